@@ -1,0 +1,17 @@
+# Notes
+
+## Open questions
+SPEC.md is a short brief, so these were decided without the owner.
+
+- **Which file format do the solvers write?** The brief says only "raw". The tool reads bare arrays of 32-bit or 64-bit floats on one structured grid, which a case file describes. A grid of several blocks has to be stored as one array, with its seams declared.
+- **What does "touches" mean?** Here it's sharing a face, an edge or a corner, also across a periodic side. That's the widest reading, so it calls the fewest regions fresh. Damage that jumps over a whole good cell between two snapshots still counts as a fresh outbreak.
+- **Is a tiny value an "extreme size"?** Here only a large one is, since still air is full of harmless tiny values. The limit is 1e20 unless a field gives its own.
+
+## Rules that must always hold
+1. A cell that I declared solid or unused never counts as a failure, whatever is stored in it.
+2. The bad cell counts are exactly what I'd get by checking each value in turn.
+3. A region is called fresh if, and only if, it touches no bad cell of the snapshot before.
+4. Every bad cell is in exactly one region, with all the bad cells that it's joined to and no others.
+5. Spreading damage is traced to an outbreak that it really came from.
+6. An outbreak's report names every boundary and seam that it touches, and no other.
+7. A snapshot that couldn't be read whole is never reported as clean.
