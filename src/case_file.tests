@@ -1,0 +1,52 @@
+// Returns why a case file with these members is refused.
+fn refusal(members: Str) -> Text {
+  _ = parse("\{{members}}") catch e { return e.message }
+  "accepted"
+}
+
+fn with_fields(fields: Str) -> Text { `"grid": [4, 3, 2], "precision": "f32", "fields": ` + fields }
+
+fn with_grid(size: Str) -> Text {
+  `"precision": "f32", "fields": [{"name": "p"}], "grid": ` + size
+}
+
+test "a case gives the grid, the fields and a snapshot's size" {
+  text = `
+    {
+      "grid": [4, 3, 2],
+      "precision": "f64",
+      "fields": [{"name": "u"}, {"name": "density", "nonnegative": true, "limit": 50}]
+    }
+    `
+  case = parse(text)
+  expect (case.grid.x.size, case.grid.y.size, case.grid.z.size) == (4, 3, 2)
+  expect case.snapshot_bytes == 24 * 2 * 8
+  expect case.fields.map(field => field.rule())
+    == [Rule { limit: 1e20, forbids_negative: false }, Rule { limit: 50.0, forbids_negative: true }]
+}
+
+test "a grid that can't exist is refused" {
+  expect refusal(with_grid("[4, 0, 2]")) == `"grid[1]": must be at least 1`
+  expect refusal(with_grid("[4, 2]")) == `"grid": has the wrong number of items`
+  expect refusal(with_grid("[1000000, 1000000, 1000000]"))
+    == "the grid is too large for any file to hold"
+  expect refusal(with_grid("[4294967296, 4294967296, 1]"))
+    == "the grid is too large for any file to hold"
+}
+
+test "a mistake in the fields is refused" {
+  expect refusal(with_fields("[]")) == `"fields": must list at least one field`
+  expect refusal(with_fields(`[{"name": "p"}, {"name": "p"}]`)) == `two fields are named "p"`
+  expect refusal(with_fields(`[{"name": "a\nb"}]`))
+    == `"fields[0].name": must not be blank or hold control characters`
+  expect refusal(with_fields(`[{"name": "p", "limit": 0}]`))
+    == `"fields[0].limit": must be a finite number above 0`
+  expect refusal(with_fields(`[{"name": "p", "limit": "NaN"}]`))
+    == `"fields[0].limit": must be a finite number above 0`
+}
+
+// If it were skipped, negative densities would pass as healthy.
+test "a misspelled key is refused" {
+  expect refusal(with_fields(`[{"name": "p", "non_negative": true}]`))
+    == `"fields[0]": line 1: non_negative isn't allowed here. Did you mean nonnegative?`
+}
