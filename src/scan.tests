@@ -1,0 +1,35 @@
+import ./case_file
+
+const two_fields = `{"grid": [50, 3, 1], "precision": "f32", "fields": [{"name": "u"}, {"name": "rho", "nonnegative": true}]}`
+
+fn scan_numbers(numbers: [F32], piece_bytes: Size) -> Scan {
+  var stored = List<u8>()
+  for number in numbers { stored.put_le32(number.bits()) }
+  scan(
+    case_file.parse(two_fields),
+    Bitmap.full(150),
+    (at, edit buffer) => buffer.copy_from(stored[at..at + buffer.size]),
+    piece_bytes,
+  )
+}
+
+test "a cell with two bad values is one bad cell" {
+  var numbers = List.filled(300, F32(1))
+  numbers[0] = -1.0  // u may be negative
+  numbers[64] = F32.nan()
+  numbers[150 + 64] = -1.0
+  numbers[150 + 149] = F32.infinity()
+  found = scan_numbers(numbers, piece_bytes: each(1, 512, usual_piece_bytes))
+  expect found.bad.words == [0, 1, 1 << 21]
+  expect found.tallies() == [
+    Tally { field: 0, fault: :undefined, count: 1 },
+    Tally { field: 1, fault: :infinite, count: 1 },
+    Tally { field: 1, fault: :negative, count: 1 },
+  ]
+}
+
+test "what an earlier piece left in the buffer isn't counted" {
+  var numbers = List.filled(300, F32(1))
+  numbers[127] = F32.nan()
+  expect scan_numbers(numbers, piece_bytes: each(1, 512)).bad.words == [0, 1 << 63, 0]
+}
