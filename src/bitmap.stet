@@ -9,11 +9,30 @@ pub fn Bitmap.empty(cell_count: Size) -> Bitmap {
 
 pub fn Bitmap.full(cell_count: Size) -> Bitmap {
   var words = List.filled(cell_count / 64, u64.max_value())
-  if cell_count % 64 != 0 { words.push((u64(1) << (cell_count % 64)) - 1) }
+  if cell_count % 64 != 0 { words.push(bits_below(cell_count % 64)) }
   Bitmap { words }
 }
 
 pub fn Bitmap.add_mask(edit self, block: Size, mask: u64) { @words[block] |= mask }
+
+pub fn Bitmap.remove_all(edit self, other: Bitmap) {
+  require other.words.size == @words.size
+
+  for block, word in other.words { @words[block] &= ~word }
+}
+
+pub fn Bitmap.remove_range(edit self, from: Size, to: Size) {
+  for block in from / 64..to.ceil_div(64) { @words[block] &= ~range_mask(block, from, to) }
+}
+
+// Returns the mask of a block's cells that are in `from..to`.
+pub fn range_mask(block: Size, from: Size, to: Size) -> u64 {
+  bits_below(to - 64 * block) & ~bits_below(from - 64 * block)
+}
+
+fn bits_below(end: Int) -> u64 {
+  if end <= 0 { 0 } else if end >= 64 { u64.max_value() } else { (u64(1) << end) - 1 }
+}
 
 pub fn Bitmap.count(self) -> Int { @words.sum(word => word.count_ones()) }
 
@@ -21,4 +40,12 @@ test "a full bitmap has no bits past its last cell" {
   cell_count = each(1, 63, 64, 65, 128)
   expect Bitmap.full(cell_count).count() == cell_count
   expect Bitmap.full(cell_count).words.size == Bitmap.empty(cell_count).words.size
+}
+
+test "removing a range clears just its cells" (a: u8, b: u8) {
+  var bitmap = Bitmap.full(256)
+  bitmap.remove_range(a, b)
+  for cell in 0..256 {
+    expect ((bitmap.words[cell / 64] >> (cell % 64)) & 1 == 0) == (a <= cell < b)
+  }
 }

@@ -1,6 +1,6 @@
 // Reads the case file, which says what the bare numbers in a snapshot are. README.md has its keys.
 import json { Json }
-import ./grid { Axis, Grid, Length }
+import ./grid { Axis, Extent, Grid, Length, Span }
 import ./values { Limit, Precision, Rule }
 
 const default_limit = 1e20
@@ -18,13 +18,33 @@ pub fn Field.rule(self) -> Rule { Rule { limit: @limit, forbids_negative: @nonne
 
 type Fields = List<Field> where it.size > 0, "must list at least one field"
 
+// A place along one axis: a single grid line, or the cells between two.
+type Lines = one(Size) | two([Size; 2])
+
+Lines is Json { tag = :untagged }
+
+// An axis that's left out means the whole of it.
+data Place is Json { name: Name, x: Lines?, y: Lines?, z: Lines? }
+
 // The file as it's written, before the checks that involve more than one key.
-data Written is Json { grid: [Length; 3], precision: Precision, fields: Fields }
+data Written is Json {
+  grid: [Length; 3],
+  precision: Precision,
+  fields: Fields,
+  solids: List<Place> = [],
+  unused: List<Place> = [],
+}
+
+pub type Kind = solid | unused
+
+// A named part of the grid.
+pub data Landmark { kind: Kind, name: Text, extent: Extent }
 
 pub type Case {
   pub readonly grid: Grid,
   pub readonly precision: Precision,
   pub readonly fields: List<Field>,
+  pub readonly landmarks: List<Landmark>,
   pub readonly snapshot_bytes: Size,
 }
 
@@ -43,16 +63,46 @@ pub fn parse(text: [u8]) -> Case {
   }
 
   [x, y, z] = written.grid
-  Case {
-    grid: Grid { x: Axis { size: x }, y: Axis { size: y }, z: Axis { size: z } },
-    precision: written.precision,
-    fields: written.fields,
-    snapshot_bytes,
-  }
+  grid = Grid { x: Axis { size: x }, y: Axis { size: y }, z: Axis { size: z } }
+  landmarks = written.solids.map(place => place.landmark(:solid, grid))
+    + written.unused.map(place => place.landmark(:unused, grid))
+  Case { grid, precision: written.precision, fields: written.fields, landmarks, snapshot_bytes }
 }
 
 fn Written.snapshot_bytes(self) -> Size? {
   var total = @fields.size * @precision.bytes
   for length in @grid { total = try total.checked_mul(length) }
   Size.of(total)
+}
+
+fn Place.landmark(self, kind: Kind, grid: Grid) -> Landmark {
+  label = "{kind.name} \"{@name}\""
+  extent = Extent {
+    x: span(@x, grid.x, "{label}: x"),
+    y: span(@y, grid.y, "{label}: y"),
+    z: span(@z, grid.z, "{label}: z"),
+  }
+
+  if [@x, @y, @z].any(lines => lines is some(:one(_))) {
+    fail InvalidCase { message: "{label} is a box, so each axis takes two grid lines" }
+  }
+
+  Landmark { kind, name: @name, extent }
+}
+
+fn span(lines: Lines?, axis: Axis, label: Str) -> Span {
+  (low, high) = match lines {
+    none => (0, axis.size)
+    some(:one(line)) => (line, line)
+    some(:two([from, to])) if from < to => (from, to)
+    some(:two(_)) => fail InvalidCase {
+      message: "{label} has to go from a lower line to a higher one",
+    }
+  }
+
+  if high > axis.size {
+    fail InvalidCase { message: "{label} goes past the grid's last line, which is {axis.size}" }
+  }
+
+  Span { low, high }
 }

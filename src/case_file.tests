@@ -50,3 +50,26 @@ test "a misspelled key is refused" {
   expect refusal(with_fields(`[{"name": "p", "non_negative": true}]`))
     == `"fields[0]": line 1: non_negative isn't allowed here. Did you mean nonnegative?`
 }
+
+fn with_members(members: Str) -> Text { with_grid("[4, 3, 2], ") + members }
+
+test "an axis that a box leaves out is the whole of it" {
+  case = parse("\{" + with_members(`"solids": [{"name": "pillar", "x": [1, 4]}]`) + "}")
+  expect case.landmarks.map(landmark => landmark.extent) == [
+    Extent {
+      x: Span { low: 1, high: 4 },
+      y: Span { low: 0, high: 3 },
+      z: Span { low: 0, high: 2 },
+    },
+  ]
+}
+
+test "a box that's empty or outside the grid is refused" {
+  expect refusal(with_members(`"solids": [{"name": "a", "y": [1, 4]}]`))
+    == `solid "a": y goes past the grid's last line, which is 3`
+  expect refusal(with_members(`"unused": [{"name": "a", "z": [1, 1]}]`))
+    == `unused "a": z has to go from a lower line to a higher one`
+  expect refusal(with_members(`"solids": [{"name": "a", "x": 1}]`))
+    == `solid "a" is a box, so each axis takes two grid lines`
+  expect refusal(with_members(`"solids": [{"name": "a", "x": [-1, 1]}]`)).contains("solids[0].x")
+}

@@ -8,6 +8,7 @@ import printf
 import system
 import ./bitmap { Bitmap }
 import ./case_file { Case, InvalidCase }
+import ./domain { Domain, UnknownCode }
 import ./report
 import ./scan { Scan }
 
@@ -20,11 +21,14 @@ const exit_trouble = 2
 data Options {
   case: cli.File,        // a JSON file that describes the grid and the fields
   snapshots: Snapshots,  // the raw results, oldest first
+  mask: cli.File?,       // a byte for each cell: 0 is air, 1 is solid and 2 is unused
 }
 
 type Snapshots = List<cli.File> where it.size > 0
 
-Options is cli.Cli { case as "CASE", snapshots as "SNAPSHOT" }
+Options is cli.Cli {
+  case as "CASE", snapshots as "SNAPSHOT", mask as "--mask FILE"
+}
 
 // A file that could be read, but doesn't hold what it should.
 data BadFile { name: Text, problem: Text }
@@ -35,20 +39,32 @@ fn read_case(file: cli.File) -> Case {
   }
 }
 
-fn open_snapshot(file: cli.File, case: Case) -> io.File {
+fn open_sized(file: cli.File, expected_bytes: Size) -> io.File {
   opened = io.open(file.path())
   size = opened.size()
-  if size != case.snapshot_bytes {
-    problem = "has {size} bytes, but the case calls for {case.snapshot_bytes}"
+  if size != expected_bytes {
+    problem = "has {size} bytes, but the case calls for {expected_bytes}"
     fail BadFile { name: file.text(), problem }
   }
 
   opened
 }
 
+fn read_domain(case: Case, mask: cli.File?) -> Domain {
+  var domain = Domain(case)
+  file = mask else return domain
+  opened = open_sized(file, case.grid.cell_count())
+  codes = opened.read_exact(0, case.grid.cell_count()) else fail opened.error(:changed)
+  domain.apply_mask(codes) catch UnknownCode(e) {
+    fail BadFile { name: file.text(), problem: "byte {e.offset} is {e.code}, and not 0, 1 or 2" }
+  }
+
+  domain
+}
+
 // The solver may still be writing, so a file that changes meanwhile is refused.
 fn scan_file(file: cli.File, case: Case, checked: Bitmap) -> Scan {
-  opened = open_snapshot(file, case)
+  opened = open_sized(file, case.snapshot_bytes)
   opened.fail_if_changed(() => scan.scan(case, checked, (at, edit buffer) => {
     if opened.read_at(at, edit buffer) < buffer.size { fail opened.error(:changed) }
   }))
@@ -59,9 +75,9 @@ fn run(options: Options) -> Bool {
   case = read_case(options.case)
 
   // This finds a cut-off file before a long scan, and a wrong grid before memory is taken for it.
-  for file in options.snapshots { _ = open_snapshot(file, case) }
+  for file in options.snapshots { _ = open_sized(file, case.snapshot_bytes) }
 
-  checked = Bitmap.full(case.grid.cell_count())
+  checked = read_domain(case, options.mask).checked
   var has_bad_cells = false
   io.with_stdout(add => {
     add(report.heading(case, checked.count()))

@@ -4,6 +4,8 @@ import server/scenarios { CommandResult, run_command, start_command, write_file 
 const duct =
   `{"grid": [6, 3, 1], "precision": "f32", "fields": [{"name": "p", "nonnegative": true}]}`
 
+fn duct_with(members: Str) -> Text { "{duct.trim_suffix("}")}, {members}}" }
+
 fn with_case(case: Str, scene: fn()) {
   scenarios.run(main, autostart: false, files: [("case", case)], scene)
 }
@@ -48,6 +50,29 @@ test "bad values are counted by kind" with scenarios {
     expect result.stdout.contains(
       "values: 2 undefined p, 1 infinite p, 1 extreme p, 1 negative p\n"
     )
+  })
+}
+
+test "solid and unused cells never count" with scenarios {
+  boxes = `"solids": [{"name": "step", "x": [0, 2], "y": [0, 2]}], "unused": [{"name": "halo", "x": [5, 6]}]`
+  with_case(duct_with(boxes), () => {
+    draw("a", "NN...I E-...N ..NN.N")
+    write_file("mask", [0, 0, 0, 0, 0, 0, 1, 0, 0, 0, 0, 0, 0, 0, 1, 2, 0, 0])
+    expect run_command("case a").stdout.contains("a: 2 bad cells")
+    masked = run_command("case a --mask mask")
+    expect masked.exit_code == 0
+    expect masked.stdout.starts_with("Grid 6 x 3 x 1: checking 9 of 18 cells\n")
+  })
+}
+
+test "a mask of the wrong size or with an unknown code is refused" with scenarios {
+  with_case(duct, () => {
+    draw("a", "...... ...... ......")
+    write_file("short", [0, 0])
+    write_file("odd", [u8(3); 18])
+    expect run_command("case a --mask short")
+      == refused("short: has 2 bytes, but the case calls for 18")
+    expect run_command("case a --mask odd") == refused("odd: byte 0 is 3, and not 0, 1 or 2")
   })
 }
 
