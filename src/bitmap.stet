@@ -34,6 +34,25 @@ fn bits_below(end: Int) -> u64 {
   if end <= 0 { 0 } else if end >= 64 { u64.max_value() } else { (u64(1) << end) - 1 }
 }
 
+// Returns the first cell of `from..to` that's in the set, or `to` if none is.
+pub fn Bitmap.next_inside(self, from: Size, to: Size) -> Size { @next(from, to, flip: 0) }
+
+// Returns the first cell of `from..to` that isn't in the set, or `to` if all are.
+pub fn Bitmap.next_outside(self, from: Size, to: Size) -> Size {
+  @next(from, to, flip: u64.max_value())
+}
+
+inline fn Bitmap.next(self, from: Size, to: Size, flip: u64) -> Size {
+  var at = from
+  while at < to {
+    rest = (@words[at / 64] ^ flip) >> (at % 64)
+    if rest != 0 { return min(at + rest.trailing_zeros(), to) }
+    at += 64 - at % 64
+  }
+
+  to
+}
+
 pub fn Bitmap.count(self) -> Int { @words.sum(word => word.count_ones()) }
 
 test "a full bitmap has no bits past its last cell" {

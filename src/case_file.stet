@@ -18,6 +18,8 @@ pub fn Field.rule(self) -> Rule { Rule { limit: @limit, forbids_negative: @nonne
 
 type Fields = List<Field> where it.size > 0, "must list at least one field"
 
+type AxisName = x | y | z
+
 // A place along one axis: a single grid line, or the cells between two.
 type Lines = one(Size) | two([Size; 2])
 
@@ -31,6 +33,7 @@ data Written is Json {
   grid: [Length; 3],
   precision: Precision,
   fields: Fields,
+  periodic: List<AxisName> = [],
   solids: List<Place> = [],
   unused: List<Place> = [],
 }
@@ -63,7 +66,12 @@ pub fn parse(text: [u8]) -> Case {
   }
 
   [x, y, z] = written.grid
-  grid = Grid { x: Axis { size: x }, y: Axis { size: y }, z: Axis { size: z } }
+  grid = Grid {
+    x: Axis { size: x, is_periodic: written.periodic.has(:x) },
+    y: Axis { size: y, is_periodic: written.periodic.has(:y) },
+    z: Axis { size: z, is_periodic: written.periodic.has(:z) },
+  }
+
   landmarks = written.solids.map(place => place.landmark(:solid, grid))
     + written.unused.map(place => place.landmark(:unused, grid))
   Case { grid, precision: written.precision, fields: written.fields, landmarks, snapshot_bytes }

@@ -1,4 +1,6 @@
 // The shape of the grid. Cells are numbered as they're stored: x changes fastest, then y, then z.
+//
+// Two things touch if they share any point: a face, an edge or a corner.
 
 pub type Length = Int where it >= 1
 
@@ -6,10 +8,40 @@ pub type Length = Int where it >= 1
 // holds the cells `low..high`.
 pub data Span { low: Size, high: Size }
 
+pub fn Span.size(self) -> Size { @high - @low }
+
+// True if the spans overlap or are end to end.
+pub fn Span.meets(self, other: Span) -> Bool { @low <= other.high and other.low <= @high }
+
+fn Span.hull(self, other: Span) -> Span {
+  Span { low: min(@low, other.low), high: max(@high, other.high) }
+}
+
 // A box that's aligned with the grid.
 pub data Extent { x: Span, y: Span, z: Span }
 
-pub data Axis { size: Length }
+// Returns the smallest box that holds both.
+pub fn Extent.hull(self, other: Extent) -> Extent {
+  Extent { x: @x.hull(other.x), y: @y.hull(other.y), z: @z.hull(other.z) }
+}
+
+// On a periodic axis, the last grid line is the same place as the first.
+pub data Axis { size: Length, is_periodic: Bool }
+
+pub fn Axis.touches(self, a: Span, b: Span) -> Bool {
+  meets_around = (a.low == 0 and b.high == @size) or (b.low == 0 and a.high == @size)
+  a.meets(b) or (@is_periodic and meets_around)
+}
+
+// Returns a cell and its two neighbors. The cell itself stands in for one that's off the grid.
+pub fn Axis.cells_around(self, cell: Size) -> [Size; 3] {
+  require cell < @size
+
+  last = @size - 1
+  before = if cell > 0 { cell - 1 } else if @is_periodic { last } else { cell }
+  after = if cell < last { cell + 1 } else if @is_periodic { 0 } else { cell }
+  [before, cell, after]
+}
 
 pub data Grid { x: Axis, y: Axis, z: Axis }
 
@@ -19,3 +51,11 @@ pub fn Grid.cell_count(self) -> Size { @x.size * @row_count() }
 pub fn Grid.row_count(self) -> Size { @y.size * @z.size }
 
 pub fn Grid.row_at(self, y: Size, z: Size) -> Size { z * @y.size + y }
+
+// Returns a row's y and z.
+pub fn Grid.row_position(self, row: Size) -> (Size, Size) { (row % @y.size, row / @y.size) }
+
+pub fn Grid.extent_of(self, row: Size, x: Span) -> Extent {
+  (y, z) = @row_position(row)
+  Extent { x, y: Span { low: y, high: y + 1 }, z: Span { low: z, high: z + 1 } }
+}

@@ -9,6 +9,7 @@ import system
 import ./bitmap { Bitmap }
 import ./case_file { Case, InvalidCase }
 import ./domain { Domain, UnknownCode }
+import ./regions { Regions }
 import ./report
 import ./scan { Scan }
 
@@ -84,10 +85,16 @@ fn run(options: Options) -> Bool {
 
     // Batches keep only one snapshot's results in memory for each core.
     for batch in options.snapshots.chunks(cores.count()) {
-      for index, found in cores.map(batch, file => scan_file(file, case, checked)) {
+      results = cores.map(batch, file => {
+        found = scan_file(file, case, checked)
+        (found.tallies(), Regions.of(found.bad, case.grid))
+      })
+
+      for index, (tallies, found) in results {
         name = printf.replace_control_chars(batch[index].text())
-        add(report.snapshot(case, name, found.bad.count(), found.tallies()))
-        if found.bad.count() > 0 { has_bad_cells = true }
+        add(report.snapshot(case, name, found, tallies))
+        for region in found.list { add(report.region(region)) }
+        if not found.list.is_empty() { has_bad_cells = true }
       }
     }
   })

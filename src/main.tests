@@ -53,6 +53,19 @@ test "bad values are counted by kind" with scenarios {
   })
 }
 
+test "bad cells are joined into regions" with scenarios {
+  with_case(duct, () => {
+    draw("a", "NN.... ..I... .E...-")
+    write_file("ring", duct_with(`"periodic": ["x"]`))
+    draw("b", "N....N ...... ......")
+    stdout = run_command("case a").stdout
+    expect stdout.contains("a: 5 bad cells in 2 regions")
+    expect stdout.contains(": 4 cells within x 0-2, y 0-2, z 0\n")
+    expect stdout.contains(": 1 cell at x 5, y 2, z 0\n")
+    expect run_command("ring b").stdout.contains("b: 2 bad cells in 1 region")
+  })
+}
+
 test "solid and unused cells never count" with scenarios {
   boxes = `"solids": [{"name": "step", "x": [0, 2], "y": [0, 2]}], "unused": [{"name": "halo", "x": [5, 6]}]`
   with_case(duct_with(boxes), () => {

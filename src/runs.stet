@@ -1,0 +1,85 @@
+// A set of cells as runs along x. Finding which runs touch costs time for each run, and not for
+// each cell, so a grid that's wholly bad is as cheap as a thin sheet.
+import ./bitmap { Bitmap }
+import ./grid { Grid, Span }
+
+pub data Run { row: Size, span: Span }
+
+// The runs are in the order of their cells, and two in one row always have a gap between them.
+pub type Runs {
+  pub readonly list: List<Run>,
+  row_starts: List<Size>,  // row r's runs are `list[row_starts[r]..row_starts[r + 1]]`
+}
+
+pub fn Runs.of(cells: Bitmap, grid: Grid) -> Runs {
+  var list = List<Run>(), row_starts: List<Size> = [0]
+  for row in 0..grid.row_count() {
+    row_start = row * grid.x.size
+    row_end = row_start + grid.x.size
+    var low = cells.next_inside(row_start, row_end)
+    while low < row_end {
+      high = cells.next_outside(low, row_end)
+      list.push(Run { row, span: Span { low: low - row_start, high: high - row_start } })
+      low = cells.next_inside(high, row_end)
+    }
+
+    row_starts.push(list.size)
+  }
+
+  Runs { list, row_starts }
+}
+
+// Calls `visit` with the indexes of each run here and each run of `other` that touch. It may be
+// given a pair more than once.
+pub inline fn Runs.each_contact(self, other: Runs, grid: Grid, visit: fn(Size, Size)) {
+  @each_nearby_row(grid, (row, near) => @each_contact_in_rows(row, other, near, grid, visit))
+}
+
+// The same for the runs among themselves, where a pair only needs to come in one of its orders.
+pub inline fn Runs.each_inner_contact(self, grid: Grid, visit: fn(Size, Size)) {
+  @each_nearby_row(grid, (row, near) => {
+    if near <= row { @each_contact_in_rows(row, self, near, grid, visit) }
+  })
+}
+
+// Visits each row that has runs, along with each of the nine rows at or around it.
+inline fn Runs.each_nearby_row(self, grid: Grid, visit: fn(Size, Size)) {
+  var at = 0
+  while at < @list.size {
+    row = @list[at].row
+    (y, z) = grid.row_position(row)
+    for near_z in grid.z.cells_around(z) {
+      for near_y in grid.y.cells_around(y) { visit(row, grid.row_at(near_y, near_z)) }
+    }
+
+    at = @row_starts[row + 1]
+  }
+}
+
+inline fn Runs.each_contact_in_rows(
+  self,
+  row: Size,
+  other: Runs,
+  other_row: Size,
+  grid: Grid,
+  visit: fn(Size, Size),
+) {
+  (start, end) = (@row_starts[row], @row_starts[row + 1])
+  (other_start, other_end) = (other.row_starts[other_row], other.row_starts[other_row + 1])
+  if start == end or other_start == other_end { return }
+
+  // The run that ends first can't reach the other row's next one, because of the gap before that.
+  var i = start, j = other_start
+  while i < end and j < other_end {
+    (here, there) = (@list[i].span, other.list[j].span)
+    if here.meets(there) { visit(i, j) }
+    if here.high < there.high { i += 1 } else { j += 1 }
+  }
+
+  // Only a first run and a last one can touch across a periodic side.
+  if grid.x.is_periodic {
+    for (a, b) in [(start, other_end - 1), (end - 1, other_start)] {
+      if grid.x.touches(@list[a].span, other.list[b].span) { visit(a, b) }
+    }
+  }
+}
