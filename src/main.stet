@@ -10,8 +10,9 @@ import ./bitmap { Bitmap }
 import ./case_file { Case, InvalidCase }
 import ./domain { Domain, UnknownCode }
 import ./regions { Regions }
-import ./report
+import ./report { Report }
 import ./scan { Scan }
+import ./tracking { Tracker }
 
 const exit_clean = 0
 const exit_bad_cells = 1
@@ -79,27 +80,29 @@ fn run(options: Options) -> Bool {
   for file in options.snapshots { _ = open_sized(file, case.snapshot_bytes) }
 
   checked = read_domain(case, options.mask).checked
-  var has_bad_cells = false
+  names = options.snapshots.map(file => printf.replace_control_chars(file.text()))
+  writer = Report { case, names }
+  var tracker = Tracker(case.grid)
   io.with_stdout(add => {
-    add(report.heading(case, checked.count()))
+    writer.heading(checked.count(), add)
 
     // Batches keep only one snapshot's results in memory for each core.
     for batch in options.snapshots.chunks(cores.count()) {
       results = cores.map(batch, file => {
-        found = scan_file(file, case, checked)
-        (found.tallies(), Regions.of(found.bad, case.grid))
+        scanned = scan_file(file, case, checked)
+        (scanned.tallies(), Regions.of(scanned.bad, case.grid))
       })
 
-      for index, (tallies, found) in results {
-        name = printf.replace_control_chars(batch[index].text())
-        add(report.snapshot(case, name, found, tallies))
-        for region in found.list { add(report.region(region)) }
-        if not found.list.is_empty() { has_bad_cells = true }
+      for (tallies, found) in take results {
+        tracker.advance(found)
+        writer.snapshot(tracker, tallies, add)
       }
     }
+
+    writer.summary(tracker, add)
   })
 
-  has_bad_cells
+  tracker.outbreak_count > 0
 }
 
 fn main() -> u8 {

@@ -36,8 +36,9 @@ fn refused(message: Str) -> CommandResult {
 test "a clean run exits with 0" with scenarios {
   with_case(duct, () => {
     draw("a", "...... ...... ......")
-    expect run_command("case a")
-      == CommandResult { stdout: "Grid 6 x 3 x 1: checking 18 of 18 cells\na: clean\n" }
+    expect run_command("case a") == CommandResult {
+      stdout: "Grid 6 x 3 x 1: checking 18 of 18 cells\n\na: clean\n\nNo bad cells in 1 snapshot.\n",
+    }
   })
 }
 
@@ -63,6 +64,67 @@ test "bad cells are joined into regions" with scenarios {
     expect stdout.contains(": 4 cells within x 0-2, y 0-2, z 0\n")
     expect stdout.contains(": 1 cell at x 5, y 2, z 0\n")
     expect run_command("ring b").stdout.contains("b: 2 bad cells in 1 region")
+  })
+}
+
+test "outbreaks appear, spread, merge and split" with scenarios {
+  with_case(duct, () => {
+    draw("a", "...... ...... ......")
+    draw("b", "...... ...... -.....")
+    draw("c", ".....E .N.... ......")
+    draw("d", "..NNN. ...... .....I")
+    draw("e", ".N...N ...... ....NN")
+    expected = """
+      Grid 6 x 3 x 1: checking 18 of 18 cells
+
+      a: clean
+      b: 1 bad cell in 1 region (1 fresh, 0 spreading)
+        values: 1 negative p
+        fresh outbreak 1: 1 cell at x 0, y 2, z 0
+      c: 2 bad cells in 2 regions (1 fresh, 1 spreading)
+        values: 1 undefined p, 1 extreme p
+        fresh outbreak 2: 1 cell at x 5, y 0, z 0
+        spreading from outbreak 1: 1 cell at x 1, y 1, z 0
+      d: 4 bad cells in 2 regions (1 fresh, 1 spreading)
+        values: 3 undefined p, 1 infinite p
+        fresh outbreak 3: 1 cell at x 5, y 2, z 0
+        spreading from outbreak 1 (merged with 2): 3 cells within x 2-4, y 0, z 0
+      e: 4 bad cells in 3 regions (0 fresh, 3 spreading)
+        values: 4 undefined p
+        spreading from outbreak 1: 1 cell at x 1, y 0, z 0
+        spreading from outbreak 1: 1 cell at x 5, y 0, z 0
+        spreading from outbreak 3: 2 cells within x 4-5, y 2, z 0
+
+      3 outbreaks in 5 snapshots. The first began in b as 1 cell at x 0, y 2, z 0
+      The damage in e traces back to:
+        outbreak 1 (2 cells now), which began in b as 1 cell at x 0, y 2, z 0
+        outbreak 3 (2 cells now), which began in d as 1 cell at x 5, y 2, z 0
+
+      """
+    expect run_command("case a b c d e") == CommandResult { exit_code: 1, stdout: expected }
+  })
+}
+
+test "damage that comes back after a clean snapshot is fresh" with scenarios {
+  with_case(duct, () => {
+    draw("bad", "N..... ...... ......")
+    draw("good", "...... ...... ......")
+    result = run_command("case bad good bad good")
+    expect result.exit_code == 1
+    expect result.stdout.contains("fresh outbreak 2: 1 cell at x 0, y 0, z 0\n")
+    expect result.stdout.contains("The first snapshot is already damaged")
+    expect result.stdout.ends_with("No damage is left in good.\n")
+  })
+}
+
+test "damage that crosses a periodic side isn't fresh" with scenarios {
+  with_case(duct, () => {
+    write_file("ring", duct_with(`"periodic": ["x"]`))
+    draw("a", ".....N ...... ......")
+    draw("b", "...... N..... ......")
+    expect run_command("case a b").stdout.contains("fresh outbreak 2")
+    expect run_command("ring a b").stdout
+      .contains("b: 1 bad cell in 1 region (0 fresh, 1 spreading)")
   })
 }
 

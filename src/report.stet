@@ -1,22 +1,77 @@
-// The words of the report. Each function returns whole lines.
+// The words of the report.
 import ./case_file { Case }
 import ./grid { Extent, Span }
-import ./regions { Region, Regions }
+import ./regions { Region }
 import ./scan { Tally }
+import ./tracking { Lineage, Outbreak, Tracker }
 
-pub fn heading(case: Case, checked_cells: Int) -> Text {
-  grid = case.grid
-  size = "{grid.x.size} x {grid.y.size} x {grid.z.size}"
-  "Grid {size}: checking {checked_cells.with_commas()} of {counted(grid.cell_count(), "cell")}\n"
+// `names` has the name of each snapshot.
+pub data Report { case: read Case, names: [Text] }
+
+pub fn Report.heading<E>(self, checked_cells: Int, add: fn([u8]) fails E) fails E {
+  grid = @case.grid
+  add("Grid {grid.x.size} x {grid.y.size} x {grid.z.size}: ")
+  add("checking {checked_cells.with_commas()} of {counted(grid.cell_count(), "cell")}\n\n")
 }
 
-pub fn snapshot(case: Case, name: Str, found: Regions, tallies: [Tally]) -> Text {
-  if found.list.is_empty() { return "{name}: clean\n" }
-  damage = "{counted(found.cell_count(), "bad cell")} in {counted(found.list.size, "region")}"
-  "{name}: {damage}\n  values: {bad_values(case, tallies)}\n"
+// Describes the tracker's latest snapshot: its fresh outbreaks first, and then the spreading
+// damage.
+pub fn Report.snapshot<E>(self, tracker: Tracker, tallies: [Tally], add: fn([u8]) fails E) fails E {
+  name = @names[tracker.snapshot_count - 1]
+  found = tracker.latest
+  if found.list.is_empty() { return add("{name}: clean\n") }
+
+  fresh = tracker.lineages.count(lineage => lineage.is_fresh)
+  add("{name}: {counted(found.cell_count(), "bad cell")} in {counted(found.list.size, "region")} ")
+  add("({fresh.with_commas()} fresh, {(found.list.size - fresh).with_commas()} spreading)\n")
+  add("  values: {@bad_values(tallies)}\n")
+  for lineage in tracker.lineages {
+    if lineage.is_fresh {
+      add("  fresh outbreak {lineage.origin.number}: {cells(lineage.origin.region)}\n")
+    }
+  }
+
+  for index, lineage in tracker.lineages {
+    if not lineage.is_fresh {
+      add("  spreading from {sources(lineage)}: {cells(found.list[index])}\n")
+    }
+  }
 }
 
-pub fn region(found: Region) -> Text { "  region: {cells(found)}\n" }
+pub fn Report.summary<E>(self, tracker: Tracker, add: fn([u8]) fails E) fails E {
+  snapshots = counted(tracker.snapshot_count, "snapshot")
+  first = tracker.first_outbreak else return add("\nNo bad cells in {snapshots}.\n")
+  add("\n{counted(tracker.outbreak_count, "outbreak")} in {snapshots}. ")
+  add("The first began {@beginning(first)}\n")
+  if first.snapshot == 0 {
+    add("The first snapshot is already damaged, so its outbreaks may have begun earlier.\n")
+  }
+
+  last_name = @names[tracker.snapshot_count - 1]
+  if tracker.lineages.is_empty() { return add("No damage is left in {last_name}.\n") }
+
+  add("The damage in {last_name} traces back to:\n")
+  for share in tracker.shares() {
+    add("  outbreak {share.origin.number} ({counted(share.cell_count, "cell")} now), ")
+    add("which began {@beginning(share.origin)}\n")
+  }
+}
+
+fn Report.beginning(self, outbreak: Outbreak) -> Text {
+  "in {@names[outbreak.snapshot]} as {cells(outbreak.region)}"
+}
+
+fn Report.bad_values(self, tallies: [Tally]) -> Text {
+  tallies
+    .map(tally => "{tally.count.with_commas()} {tally.fault.name} {@case.fields[tally.field].name}")
+    .join(", ")
+}
+
+fn sources(lineage: Lineage) -> Text {
+  oldest = "outbreak {lineage.origin.number}"
+  if lineage.merged.is_empty() { return oldest }
+  "{oldest} (merged with {lineage.merged.map(number => "{number}").join(", ")})"
+}
 
 fn cells(found: Region) -> Text {
   if found.cell_count == 1 { return "1 cell at {place(found.bounds)}" }
@@ -29,12 +84,6 @@ fn place(extent: Extent) -> Text {
 
 fn cell_range(span: Span) -> Text {
   if span.size() == 1 { "{span.low}" } else { "{span.low}-{span.high - 1}" }
-}
-
-fn bad_values(case: Case, tallies: [Tally]) -> Text {
-  tallies
-    .map(tally => "{tally.count.with_commas()} {tally.fault.name} {case.fields[tally.field].name}")
-    .join(", ")
 }
 
 fn counted(count: Int, noun: Str) -> Text {
