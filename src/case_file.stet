@@ -34,11 +34,18 @@ data Written is Json {
   precision: Precision,
   fields: Fields,
   periodic: List<AxisName> = [],
+  boundaries: List<Place> = [],
+  seams: List<Place> = [],
   solids: List<Place> = [],
   unused: List<Place> = [],
 }
 
-pub type Kind = solid | unused
+pub table Kind | is_surface: Bool {
+  boundary     | true
+  seam         | true
+  solid        | false
+  unused       | false
+}
 
 // A named part of the grid.
 pub data Landmark { kind: Kind, name: Text, extent: Extent }
@@ -72,8 +79,11 @@ pub fn parse(text: [u8]) -> Case {
     z: Axis { size: z, is_periodic: written.periodic.has(:z) },
   }
 
-  landmarks = written.solids.map(place => place.landmark(:solid, grid))
+  landmarks = written.boundaries.map(place => place.landmark(:boundary, grid))
+    + written.seams.map(place => place.landmark(:seam, grid))
+    + written.solids.map(place => place.landmark(:solid, grid))
     + written.unused.map(place => place.landmark(:unused, grid))
+    + outer_sides(grid)
   Case { grid, precision: written.precision, fields: written.fields, landmarks, snapshot_bytes }
 }
 
@@ -81,6 +91,27 @@ fn Written.snapshot_bytes(self) -> Size? {
   var total = @fields.size * @precision.bytes
   for length in @grid { total = try total.checked_mul(length) }
   Size.of(total)
+}
+
+// The grid's sides need no declaring. Each is a boundary, but a periodic axis's two are one seam.
+fn outer_sides(grid: Grid) -> List<Landmark> {
+  whole = Extent { x: grid.x.whole(), y: grid.y.whole(), z: grid.z.whole() }
+  sides_of("x", grid.x, x => Extent { ..whole, x })
+    + sides_of("y", grid.y, y => Extent { ..whole, y })
+    + sides_of("z", grid.z, z => Extent { ..whole, z })
+}
+
+fn sides_of(name: Str, axis: Axis, surface_at: fn(Span) -> Extent) -> List<Landmark> {
+  first = surface_at(Span { low: 0, high: 0 })
+  last = surface_at(Span { low: axis.size, high: axis.size })
+  if axis.is_periodic {
+    return [Landmark { kind: :seam, name: "{name}-wrap", extent: first }]
+  }
+
+  [
+    Landmark { kind: :boundary, name: "{name}-min", extent: first },
+    Landmark { kind: :boundary, name: "{name}-max", extent: last },
+  ]
 }
 
 fn Place.landmark(self, kind: Kind, grid: Grid) -> Landmark {
@@ -91,7 +122,12 @@ fn Place.landmark(self, kind: Kind, grid: Grid) -> Landmark {
     z: span(@z, grid.z, "{label}: z"),
   }
 
-  if [@x, @y, @z].any(lines => lines is some(:one(_))) {
+  flat_axes = [extent.x, extent.y, extent.z].count(along => along.size() == 0)
+  if kind.is_surface and flat_axes != 1 {
+    fail InvalidCase { message: "{label} is a surface, so just one axis takes a single grid line" }
+  }
+
+  if not kind.is_surface and flat_axes != 0 {
     fail InvalidCase { message: "{label} is a box, so each axis takes two grid lines" }
   }
 

@@ -55,13 +55,14 @@ fn with_members(members: Str) -> Text { with_grid("[4, 3, 2], ") + members }
 
 test "an axis that a box leaves out is the whole of it" {
   case = parse("\{" + with_members(`"solids": [{"name": "pillar", "x": [1, 4]}]`) + "}")
-  expect case.landmarks.map(landmark => landmark.extent) == [
-    Extent {
-      x: Span { low: 1, high: 4 },
-      y: Span { low: 0, high: 3 },
-      z: Span { low: 0, high: 2 },
-    },
-  ]
+  expect case.landmarks.filter(landmark => landmark.kind is :solid).map(landmark => landmark.extent)
+    == [
+      Extent {
+        x: Span { low: 1, high: 4 },
+        y: Span { low: 0, high: 3 },
+        z: Span { low: 0, high: 2 },
+      },
+    ]
 }
 
 test "a box that's empty or outside the grid is refused" {
@@ -72,4 +73,14 @@ test "a box that's empty or outside the grid is refused" {
   expect refusal(with_members(`"solids": [{"name": "a", "x": 1}]`))
     == `solid "a" is a box, so each axis takes two grid lines`
   expect refusal(with_members(`"solids": [{"name": "a", "x": [-1, 1]}]`)).contains("solids[0].x")
+}
+
+test "a surface has to be flat on just one axis" {
+  expect refusal(with_members(`"seams": [{"name": "a", "x": 4, "y": [0, 1]}]`)) == "accepted"
+  expect refusal(with_members(`"seams": [{"name": "a", "x": [1, 2]}]`))
+    == `seam "a" is a surface, so just one axis takes a single grid line`
+  expect refusal(with_members(`"boundaries": [{"name": "a", "x": 0, "y": 0}]`))
+    == `boundary "a" is a surface, so just one axis takes a single grid line`
+  expect refusal(with_members(`"boundaries": [{"name": "a", "x": 5}]`))
+    == `boundary "a": x goes past the grid's last line, which is 4`
 }

@@ -2,12 +2,15 @@
 // box in the case file or by a mask file, which has a byte for each cell.
 import masks
 import ./bitmap { Bitmap }
-import ./case_file { Case }
+import ./case_file { Case, Kind }
 
 const solid_code: u8 = 1
 const unused_code: u8 = 2
 
-pub type Domain { pub readonly checked: Bitmap }
+pub type Domain {
+  pub readonly checked: Bitmap,
+  pub readonly masked: List<(Kind, Bitmap)> = [],  // the mask file's solid and unused cells
+}
 
 pub data UnknownCode { offset: Size, code: u8 }
 
@@ -15,6 +18,7 @@ pub fn Domain.new(case: Case) -> Domain {
   grid = case.grid
   var checked = Bitmap.full(grid.cell_count())
   for landmark in case.landmarks {
+    if landmark.kind.is_surface { continue }
     box = landmark.extent
     for z in box.z.low..box.z.high {
       for y in box.y.low..box.y.high {
@@ -32,8 +36,11 @@ pub fn Domain.apply_mask(edit self, codes: [u8]) {
     fail UnknownCode { offset, code: codes[offset] }
   }
 
-  @checked.remove_all(cells_coded(codes, solid_code))
-  @checked.remove_all(cells_coded(codes, unused_code))
+  for (kind, code) in [(Kind.solid, solid_code), (Kind.unused, unused_code)] {
+    cells = cells_coded(codes, code)
+    @checked.remove_all(cells)
+    @masked.push((kind, cells))
+  }
 }
 
 simd fn cells_coded(codes: [u8], wanted: u8) -> Bitmap {

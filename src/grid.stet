@@ -5,7 +5,7 @@
 pub type Length = Int where it >= 1
 
 // A stretch of an axis, between two grid lines. Cell i lies between the lines i and i + 1, so this
-// holds the cells `low..high`.
+// holds the cells `low..high`. If the two are equal, it's just that line.
 pub data Span { low: Size, high: Size }
 
 pub fn Span.size(self) -> Size { @high - @low }
@@ -17,7 +17,7 @@ fn Span.hull(self, other: Span) -> Span {
   Span { low: min(@low, other.low), high: max(@high, other.high) }
 }
 
-// A box that's aligned with the grid.
+// A box that's aligned with the grid, or a flat surface between cells.
 pub data Extent { x: Span, y: Span, z: Span }
 
 // Returns the smallest box that holds both.
@@ -27,6 +27,8 @@ pub fn Extent.hull(self, other: Extent) -> Extent {
 
 // On a periodic axis, the last grid line is the same place as the first.
 pub data Axis { size: Length, is_periodic: Bool }
+
+pub fn Axis.whole(self) -> Span { Span { low: 0, high: @size } }
 
 pub fn Axis.touches(self, a: Span, b: Span) -> Bool {
   meets_around = (a.low == 0 and b.high == @size) or (b.low == 0 and a.high == @size)
@@ -58,4 +60,8 @@ pub fn Grid.row_position(self, row: Size) -> (Size, Size) { (row % @y.size, row 
 pub fn Grid.extent_of(self, row: Size, x: Span) -> Extent {
   (y, z) = @row_position(row)
   Extent { x, y: Span { low: y, high: y + 1 }, z: Span { low: z, high: z + 1 } }
+}
+
+pub fn Grid.touches(self, a: Extent, b: Extent) -> Bool {
+  @x.touches(a.x, b.x) and @y.touches(a.y, b.y) and @z.touches(a.z, b.z)
 }

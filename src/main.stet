@@ -9,6 +9,7 @@ import system
 import ./bitmap { Bitmap }
 import ./case_file { Case, InvalidCase }
 import ./domain { Domain, UnknownCode }
+import ./evidence
 import ./regions { Regions }
 import ./report { Report }
 import ./scan { Scan }
@@ -79,22 +80,22 @@ fn run(options: Options) -> Bool {
   // This finds a cut-off file before a long scan, and a wrong grid before memory is taken for it.
   for file in options.snapshots { _ = open_sized(file, case.snapshot_bytes) }
 
-  checked = read_domain(case, options.mask).checked
+  cells = read_domain(case, options.mask)
   names = options.snapshots.map(file => printf.replace_control_chars(file.text()))
   writer = Report { case, names }
   var tracker = Tracker(case.grid)
   io.with_stdout(add => {
-    writer.heading(checked.count(), add)
+    writer.heading(cells.checked.count(), add)
 
     // Batches keep only one snapshot's results in memory for each core.
     for batch in options.snapshots.chunks(cores.count()) {
       results = cores.map(batch, file => {
-        scanned = scan_file(file, case, checked)
+        scanned = scan_file(file, case, cells.checked)
         (scanned.tallies(), Regions.of(scanned.bad, case.grid))
       })
 
       for (tallies, found) in take results {
-        tracker.advance(found)
+        tracker.advance(found, (all, region) => evidence.gather(all, region, case, cells))
         writer.snapshot(tracker, tallies, add)
       }
     }

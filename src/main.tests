@@ -68,7 +68,7 @@ test "bad cells are joined into regions" with scenarios {
 }
 
 test "outbreaks appear, spread, merge and split" with scenarios {
-  with_case(duct, () => {
+  with_case(duct_with(`"periodic": ["z"]`), () => {
     draw("a", "...... ...... ......")
     draw("b", "...... ...... -.....")
     draw("c", ".....E .N.... ......")
@@ -81,13 +81,16 @@ test "outbreaks appear, spread, merge and split" with scenarios {
       b: 1 bad cell in 1 region (1 fresh, 0 spreading)
         values: 1 negative p
         fresh outbreak 1: 1 cell at x 0, y 2, z 0
+          touches: boundary "x-min", boundary "y-max", seam "z-wrap"
       c: 2 bad cells in 2 regions (1 fresh, 1 spreading)
         values: 1 undefined p, 1 extreme p
         fresh outbreak 2: 1 cell at x 5, y 0, z 0
+          touches: boundary "x-max", boundary "y-min", seam "z-wrap"
         spreading from outbreak 1: 1 cell at x 1, y 1, z 0
       d: 4 bad cells in 2 regions (1 fresh, 1 spreading)
         values: 3 undefined p, 1 infinite p
         fresh outbreak 3: 1 cell at x 5, y 2, z 0
+          touches: boundary "x-max", boundary "y-max", seam "z-wrap"
         spreading from outbreak 1 (merged with 2): 3 cells within x 2-4, y 0, z 0
       e: 4 bad cells in 3 regions (0 fresh, 3 spreading)
         values: 4 undefined p
@@ -96,9 +99,12 @@ test "outbreaks appear, spread, merge and split" with scenarios {
         spreading from outbreak 3: 2 cells within x 4-5, y 2, z 0
 
       3 outbreaks in 5 snapshots. The first began in b as 1 cell at x 0, y 2, z 0
+        touches: boundary "x-min", boundary "y-max", seam "z-wrap"
       The damage in e traces back to:
         outbreak 1 (2 cells now), which began in b as 1 cell at x 0, y 2, z 0
+          touches: boundary "x-min", boundary "y-max", seam "z-wrap"
         outbreak 3 (2 cells now), which began in d as 1 cell at x 5, y 2, z 0
+          touches: boundary "x-max", boundary "y-max", seam "z-wrap"
 
       """
     expect run_command("case a b c d e") == CommandResult { exit_code: 1, stdout: expected }
@@ -125,6 +131,37 @@ test "damage that crosses a periodic side isn't fresh" with scenarios {
     expect run_command("case a b").stdout.contains("fresh outbreak 2")
     expect run_command("ring a b").stdout
       .contains("b: 1 bad cell in 1 region (0 fresh, 1 spreading)")
+  })
+}
+
+// Returns what the one outbreak in a picture of a room's middle layer touches.
+fn contacts_in_room(picture: Str) -> Text {
+  draw("a", ".".repeat(35) + picture + ".".repeat(35))
+  stdout = run_command("case a --mask mask").stdout
+  line = stdout.lines().first_where(line => line.contains("touches: ")) else panic("no outbreak")
+  line.trim().trim_prefix("touches: ")
+}
+
+test "an outbreak names what it touches, and nothing that it only passes" with scenarios {
+  room = `
+    {
+      "grid": [7, 5, 3], "precision": "f32", "fields": [{"name": "p"}],
+      "boundaries": [{"name": "door", "x": 0, "y": [0, 1]}],
+      "seams": [{"name": "A/B", "x": 3, "y": [0, 2]}],
+      "solids": [{"name": "lamp", "x": [6, 7], "y": [0, 1], "z": [2, 3]}]
+    }
+    `
+  with_case(room, () => {
+    write_file("mask", List.filled_by(105, cell => if cell == 34 { u8(2) } else { 0 }))
+    expect contacts_in_room("....... ....... .N..... ....... .......") == "no boundary or seam"
+    expect contacts_in_room("....... N...... ....... ....... .......")
+      == `boundary "door", boundary "x-min"`
+    expect contacts_in_room("....... ....... N...... ....... .......") == `boundary "x-min"`
+    expect contacts_in_room("....... ..N.... ....... ....... .......") == `seam "A/B"`
+    expect contacts_in_room("....... ....... ...N... ....... .......") == `seam "A/B"`
+    expect contacts_in_room("....... .....N. ....... ....... .......") == `solid "lamp"`
+    expect contacts_in_room("....... ....... ....... .....N. .......") == "unused cells of the mask"
+    expect contacts_in_room("....... .N..... .N..... ..NNN.. .......") == "no boundary or seam"
   })
 }
 

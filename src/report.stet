@@ -1,5 +1,6 @@
 // The words of the report.
 import ./case_file { Case }
+import ./evidence { Contact }
 import ./grid { Extent, Span }
 import ./regions { Region }
 import ./scan { Tally }
@@ -28,6 +29,7 @@ pub fn Report.snapshot<E>(self, tracker: Tracker, tallies: [Tally], add: fn([u8]
   for lineage in tracker.lineages {
     if lineage.is_fresh {
       add("  fresh outbreak {lineage.origin.number}: {cells(lineage.origin.region)}\n")
+      add("    touches: {@contacts(lineage.origin)}\n")
     }
   }
 
@@ -43,6 +45,7 @@ pub fn Report.summary<E>(self, tracker: Tracker, add: fn([u8]) fails E) fails E 
   first = tracker.first_outbreak else return add("\nNo bad cells in {snapshots}.\n")
   add("\n{counted(tracker.outbreak_count, "outbreak")} in {snapshots}. ")
   add("The first began {@beginning(first)}\n")
+  add("  touches: {@contacts(first)}\n")
   if first.snapshot == 0 {
     add("The first snapshot is already damaged, so its outbreaks may have begun earlier.\n")
   }
@@ -54,11 +57,24 @@ pub fn Report.summary<E>(self, tracker: Tracker, add: fn([u8]) fails E) fails E 
   for share in tracker.shares() {
     add("  outbreak {share.origin.number} ({counted(share.cell_count, "cell")} now), ")
     add("which began {@beginning(share.origin)}\n")
+    add("    touches: {@contacts(share.origin)}\n")
   }
 }
 
 fn Report.beginning(self, outbreak: Outbreak) -> Text {
   "in {@names[outbreak.snapshot]} as {cells(outbreak.region)}"
+}
+
+fn Report.contacts(self, outbreak: Outbreak) -> Text {
+  if outbreak.evidence.contacts.is_empty() { return "no boundary or seam" }
+  outbreak.evidence.contacts.map(touched => @contact(touched)).join(", ")
+}
+
+fn Report.contact(self, touched: Contact) -> Text {
+  match touched {
+    :landmark(index) => "{@case.landmarks[index].kind.name} \"{@case.landmarks[index].name}\""
+    :masked(kind) => "{kind.name} cells of the mask"
+  }
 }
 
 fn Report.bad_values(self, tallies: [Tally]) -> Text {

@@ -1,11 +1,12 @@
 // Follows regions from each snapshot to the next. It only keeps the latest snapshot's regions and
 // the outbreaks that they came from, so its memory doesn't grow with the number of snapshots.
 import ./bitmap { Bitmap }
+import ./evidence { Evidence }
 import ./grid { Grid }
 import ./regions { Region, Regions }
 
 // A region as it was when it was fresh. Outbreaks are numbered from 1, in the order they appear.
-pub data Outbreak { number: Size, snapshot: Size, region: Region }
+pub data Outbreak { number: Size, snapshot: Size, region: Region, evidence: Evidence }
 
 // Where a region came from. One that joins the damage of several outbreaks carries on under the
 // oldest, and `merged` has the numbers of the others, in order.
@@ -27,11 +28,11 @@ pub fn Tracker.new(grid: Grid) -> Tracker {
   Tracker { grid, latest: Regions.of(Bitmap.empty(grid.cell_count()), grid) }
 }
 
-// Takes the regions of the next snapshot.
-pub fn Tracker.advance(edit self, take found: Regions) {
+// Takes the regions of the next snapshot. `examine` is called with the index of each fresh one.
+pub fn Tracker.advance(edit self, take found: Regions, examine: fn(Regions, Size) -> Evidence) {
   var lineages = List<Lineage>()
   for index, parents in @parents_of(found) {
-    lineages.push(@inherit(parents) else @start_outbreak(found.list[index]))
+    lineages.push(@inherit(parents) else @start_outbreak(found.list[index], examine(found, index)))
   }
 
   @latest = found
@@ -62,9 +63,10 @@ fn Tracker.inherit(self, parents: [Size]) -> Lineage? {
   Lineage { origin, is_fresh: false, merged }
 }
 
-fn Tracker.start_outbreak(edit self, region: Region) -> Lineage {
+fn Tracker.start_outbreak(edit self, region: Region, take evidence: Evidence) -> Lineage {
   @outbreak_count += 1
-  origin = Frozen.of(Outbreak { number: @outbreak_count, snapshot: @snapshot_count, region })
+  origin =
+    Frozen.of(Outbreak { number: @outbreak_count, snapshot: @snapshot_count, region, evidence })
   if @first_outbreak is none { @first_outbreak = origin }
   Lineage { origin, is_fresh: true, merged: [] }
 }
