@@ -5,13 +5,14 @@ import ./domain { Domain }
 import ./grid { Grid }
 import ./regions { Regions }
 import ./runs { Run }
+import ./scan { Scan, Tally }
 
 // Something that a region touches: one of the case's landmarks, or cells that the mask declares.
 pub type Contact = landmark(Size) | masked(Kind)
 
-pub data Evidence { contacts: List<Contact> }
+pub data Evidence { tallies: List<Tally>, contacts: List<Contact> }
 
-pub fn gather(found: Regions, region: Size, case: Case, cells: Domain) -> Evidence {
+pub fn gather(found: Regions, region: Size, scanned: Scan, case: Case, cells: Domain) -> Evidence {
   shape = case.grid
   members = found.runs_of(region)
   var contacts = List<Contact>()
@@ -27,7 +28,7 @@ pub fn gather(found: Regions, region: Size, case: Case, cells: Domain) -> Eviden
     if members.any(run => touches_any(run, declared, shape)) { contacts.push(:masked(kind)) }
   }
 
-  Evidence { contacts }
+  Evidence { tallies: scanned.tallies_in(members, shape), contacts }
 }
 
 fn touches_any(run: Run, cells: Bitmap, shape: Grid) -> Bool {

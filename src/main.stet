@@ -25,6 +25,7 @@ data Options {
   case: cli.File,        // a JSON file that describes the grid and the fields
   snapshots: Snapshots,  // the raw results, oldest first
   mask: cli.File?,       // a byte for each cell: 0 is air, 1 is solid and 2 is unused
+  cells: Bool,           // list every cell of each fresh outbreak
 }
 
 type Snapshots = List<cli.File> where it.size > 0
@@ -82,7 +83,7 @@ fn run(options: Options) -> Bool {
 
   cells = read_domain(case, options.mask)
   names = options.snapshots.map(file => printf.replace_control_chars(file.text()))
-  writer = Report { case, names }
+  writer = Report { case, names, lists_cells: options.cells }
   var tracker = Tracker(case.grid)
   io.with_stdout(add => {
     writer.heading(cells.checked.count(), add)
@@ -91,11 +92,11 @@ fn run(options: Options) -> Bool {
     for batch in options.snapshots.chunks(cores.count()) {
       results = cores.map(batch, file => {
         scanned = scan_file(file, case, cells.checked)
-        (scanned.tallies(), Regions.of(scanned.bad, case.grid))
+        (scanned.tallies(), Regions.of(scanned.bad, case.grid), scanned)
       })
 
-      for (tallies, found) in take results {
-        tracker.advance(found, (all, region) => evidence.gather(all, region, case, cells))
+      for (tallies, found, scanned) in take results {
+        tracker.advance(found, (all, region) => evidence.gather(all, region, scanned, case, cells))
         writer.snapshot(tracker, tallies, add)
       }
     }

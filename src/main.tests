@@ -81,15 +81,18 @@ test "outbreaks appear, spread, merge and split" with scenarios {
       b: 1 bad cell in 1 region (1 fresh, 0 spreading)
         values: 1 negative p
         fresh outbreak 1: 1 cell at x 0, y 2, z 0
+          values: 1 negative p
           touches: boundary "x-min", boundary "y-max", seam "z-wrap"
       c: 2 bad cells in 2 regions (1 fresh, 1 spreading)
         values: 1 undefined p, 1 extreme p
         fresh outbreak 2: 1 cell at x 5, y 0, z 0
+          values: 1 extreme p
           touches: boundary "x-max", boundary "y-min", seam "z-wrap"
         spreading from outbreak 1: 1 cell at x 1, y 1, z 0
       d: 4 bad cells in 2 regions (1 fresh, 1 spreading)
         values: 3 undefined p, 1 infinite p
         fresh outbreak 3: 1 cell at x 5, y 2, z 0
+          values: 1 infinite p
           touches: boundary "x-max", boundary "y-max", seam "z-wrap"
         spreading from outbreak 1 (merged with 2): 3 cells within x 2-4, y 0, z 0
       e: 4 bad cells in 3 regions (0 fresh, 3 spreading)
@@ -108,6 +111,19 @@ test "outbreaks appear, spread, merge and split" with scenarios {
 
       """
     expect run_command("case a b c d e") == CommandResult { exit_code: 1, stdout: expected }
+  })
+}
+
+test "--cells lists each run of an outbreak" with scenarios {
+  with_case(duct, () => {
+    draw("a", "NN.N.. ..I... ......")
+    expected = """
+          cells: x 0-1, y 0, z 0
+          cells: x 3, y 0, z 0
+          cells: x 2, y 1, z 0
+      """
+    expect run_command("case a --cells").stdout.contains(expected)
+    expect not run_command("case a").stdout.contains("cells: ")
   })
 }
 

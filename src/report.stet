@@ -3,11 +3,12 @@ import ./case_file { Case }
 import ./evidence { Contact }
 import ./grid { Extent, Span }
 import ./regions { Region }
+import ./runs { Run }
 import ./scan { Tally }
 import ./tracking { Lineage, Outbreak, Tracker }
 
 // `names` has the name of each snapshot.
-pub data Report { case: read Case, names: [Text] }
+pub data Report { case: read Case, names: [Text], lists_cells: Bool }
 
 pub fn Report.heading<E>(self, checked_cells: Int, add: fn([u8]) fails E) fails E {
   grid = @case.grid
@@ -26,16 +27,24 @@ pub fn Report.snapshot<E>(self, tracker: Tracker, tallies: [Tally], add: fn([u8]
   add("{name}: {counted(found.cell_count(), "bad cell")} in {counted(found.list.size, "region")} ")
   add("({fresh.with_commas()} fresh, {(found.list.size - fresh).with_commas()} spreading)\n")
   add("  values: {@bad_values(tallies)}\n")
-  for lineage in tracker.lineages {
-    if lineage.is_fresh {
-      add("  fresh outbreak {lineage.origin.number}: {cells(lineage.origin.region)}\n")
-      add("    touches: {@contacts(lineage.origin)}\n")
-    }
+  for index, lineage in tracker.lineages {
+    if lineage.is_fresh { @outbreak(lineage.origin, found.runs_of(index), add) }
   }
 
   for index, lineage in tracker.lineages {
     if not lineage.is_fresh {
       add("  spreading from {sources(lineage)}: {cells(found.list[index])}\n")
+    }
+  }
+}
+
+fn Report.outbreak<E>(self, fresh: Outbreak, members: [Run], add: fn([u8]) fails E) fails E {
+  add("  fresh outbreak {fresh.number}: {cells(fresh.region)}\n")
+  add("    values: {@bad_values(fresh.evidence.tallies)}\n")
+  add("    touches: {@contacts(fresh)}\n")
+  if @lists_cells {
+    for run in members {
+      add("    cells: {place(@case.grid.extent_of(run.row, run.span))}\n")
     }
   }
 }

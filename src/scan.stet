@@ -1,7 +1,9 @@
 // Reads a snapshot a piece at a time, and finds its bad values.
 import ./bitmap { Bitmap }
 import ./case_file { Case }
-import ./values { Fault, Finding, block_size }
+import ./grid { Grid }
+import ./runs { Run }
+import ./values { Fault, Faults, Finding, block_size }
 
 // A piece of this size stays in the processor's cache between being read and being classified.
 const usual_piece_bytes = 256 * 1024
@@ -13,6 +15,8 @@ pub type Scan {
 
 // How many of one field's values have one fault.
 pub data Tally { field: Size, fault: Fault, count: Int }
+
+type Counts = [Int; 4]  // one for each Fault
 
 // `read` has to fill its buffer with the snapshot's bytes from the given offset, or else fail.
 pub fn scan<E>(
@@ -52,15 +56,45 @@ pub fn scan<E>(
   Scan { bad, findings }
 }
 
-// Counts the bad values in the whole snapshot, and leaves out the counts that are 0.
+// Counts the bad values in the whole snapshot.
 pub fn Scan.tallies(self) -> List<Tally> {
+  @tallies_by((findings, edit counts) => {
+    for finding in findings { add_faults(edit counts, finding.faults, u64.max_value()) }
+  })
+}
+
+// Counts the bad values in the cells of some runs.
+pub fn Scan.tallies_in(self, members: [Run], shape: Grid) -> List<Tally> {
+  @tallies_by((findings, edit counts) => {
+    for run in members {
+      row_start = run.row * shape.x.size
+      (from, to) = (row_start + run.span.low, row_start + run.span.high)
+      for finding in findings[findings.partition_point(other => other.block < from / 64)..] {
+        if finding.block >= to.ceil_div(64) { break }
+        add_faults(edit counts, finding.faults, bitmap.range_mask(finding.block, from, to))
+      }
+    }
+  })
+}
+
+// Has `count` add up each field's faults, and leaves out the counts that are 0.
+fn Scan.tallies_by(self, count: fn([Finding], edit Counts)) -> List<Tally> {
   var tallies = List<Tally>()
   for field, findings in @findings {
+    var counts: Counts = [0; 4]
+    count(findings, edit counts)
     for fault in Fault.all {
-      count = findings.sum(finding => finding.faults.mask(fault).count_ones())
-      if count > 0 { tallies.push(Tally { field, fault, count }) }
+      if counts[Int(fault)] > 0 {
+        tallies.push(Tally { field, fault, count: counts[Int(fault)] })
+      }
     }
   }
 
   tallies
+}
+
+fn add_faults(edit counts: Counts, faults: Faults, lanes: u64) {
+  for fault in Fault.all {
+    counts[Int(fault)] += (faults.mask(fault) & lanes).count_ones()
+  }
 }

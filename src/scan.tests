@@ -1,4 +1,5 @@
 import ./case_file
+import ./grid { Span }
 
 const two_fields = `{"grid": [50, 3, 1], "precision": "f32", "fields": [{"name": "u"}, {"name": "rho", "nonnegative": true}]}`
 
@@ -32,4 +33,11 @@ test "what an earlier piece left in the buffer isn't counted" {
   var numbers = List.filled(300, F32(1))
   numbers[127] = F32.nan()
   expect scan_numbers(numbers, piece_bytes: each(1, 512)).bad.words == [0, 1 << 63, 0]
+}
+
+test "a run's counts take in both of its blocks, and none of its neighbors" {
+  found = scan_numbers(List.filled(300, F32(-1)), usual_piece_bytes)
+  across_blocks = Run { row: 1, span: Span { low: 10, high: 20 } }
+  expect found.tallies_in([across_blocks], case_file.parse(two_fields).grid)
+    == [Tally { field: 1, fault: :negative, count: 10 }]
 }
