@@ -18,6 +18,11 @@ pub fn Field.rule(self) -> Rule { Rule { limit: @limit, forbids_negative: @nonne
 
 type Fields = List<Field> where it.size > 0, "must list at least one field"
 
+pub type ByteOrder = little | big
+
+// A planar snapshot has all of one field and then the next. An interleaved one goes cell by cell.
+pub type Layout = planar | interleaved
+
 type AxisName = x | y | z
 
 // A place along one axis: a single grid line, or the cells between two.
@@ -32,6 +37,10 @@ data Place is Json { name: Name, x: Lines?, y: Lines?, z: Lines? }
 data Written is Json {
   grid: [Length; 3],
   precision: Precision,
+  byte_order: ByteOrder = :little,
+  layout: Layout = :planar,
+  header_bytes: Size = 0,
+  footer_bytes: Size = 0,
   fields: Fields,
   periodic: List<AxisName> = [],
   boundaries: List<Place> = [],
@@ -53,6 +62,9 @@ pub data Landmark { kind: Kind, name: Text, extent: Extent }
 pub type Case {
   pub readonly grid: Grid,
   pub readonly precision: Precision,
+  pub readonly byte_order: ByteOrder,
+  pub readonly layout: Layout,
+  pub readonly header_bytes: Size,
   pub readonly fields: List<Field>,
   pub readonly landmarks: List<Landmark>,
   pub readonly snapshot_bytes: Size,
@@ -63,7 +75,7 @@ pub data InvalidCase { message: Text }
 pub fn parse(text: [u8]) -> Case {
   written = json.decode_strict<Written>(text) catch e { fail InvalidCase { message: "{e}" } }
   snapshot_bytes = written.snapshot_bytes()
-    else fail InvalidCase { message: "the grid is too large for any file to hold" }
+    else fail InvalidCase { message: "a snapshot would be too large for any file to hold" }
 
   var names = Set<Text>()
   for field in written.fields {
@@ -84,13 +96,22 @@ pub fn parse(text: [u8]) -> Case {
     + written.solids.map(place => place.landmark(:solid, grid))
     + written.unused.map(place => place.landmark(:unused, grid))
     + outer_sides(grid)
-  Case { grid, precision: written.precision, fields: written.fields, landmarks, snapshot_bytes }
+  Case {
+    grid,
+    precision: written.precision,
+    byte_order: written.byte_order,
+    layout: written.layout,
+    header_bytes: written.header_bytes,
+    fields: written.fields,
+    landmarks,
+    snapshot_bytes,
+  }
 }
 
 fn Written.snapshot_bytes(self) -> Size? {
   var total = @fields.size * @precision.bytes
   for length in @grid { total = try total.checked_mul(length) }
-  Size.of(total)
+  Size.of(try total.checked_add(@header_bytes + @footer_bytes))
 }
 
 // The grid's sides need no declaring. Each is a boundary, but a periodic axis's two are one seam.

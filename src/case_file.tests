@@ -29,9 +29,9 @@ test "a grid that can't exist is refused" {
   expect refusal(with_grid("[4, 0, 2]")) == `"grid[1]": must be at least 1`
   expect refusal(with_grid("[4, 2]")) == `"grid": has the wrong number of items`
   expect refusal(with_grid("[1000000, 1000000, 1000000]"))
-    == "the grid is too large for any file to hold"
+    == "a snapshot would be too large for any file to hold"
   expect refusal(with_grid("[4294967296, 4294967296, 1]"))
-    == "the grid is too large for any file to hold"
+    == "a snapshot would be too large for any file to hold"
 }
 
 test "a mistake in the fields is refused" {

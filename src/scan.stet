@@ -27,24 +27,39 @@ pub fn scan<E>(
 ) -> Scan fails E {
   cell_count = case.grid.cell_count()
   width = case.precision.bytes
-  piece_cells = piece_bytes.ceil_div(block_size * width) * block_size
-  var buffer = List.filled(piece_cells * width, u8(0))
+
+  // The values come in groups of fields that are stored together, cell by cell.
+  group_size = if case.layout is :interleaved { case.fields.size } else { 1 }
+  stride = group_size * width
+  piece_cells = piece_bytes.ceil_div(block_size * stride) * block_size
+  needs_repacking = stride != width or case.byte_order is :big
+  var stored = List.filled(piece_cells * stride, u8(0))
+  var repacked = List.filled(if needs_repacking { piece_cells * width } else { 0 }, u8(0))
+
   var findings = List.filled(case.fields.size, List<Finding>())
-  for index, field in case.fields {
+  for first_field in 0..case.fields.size by group_size {
+    group_start = case.header_bytes + first_field * cell_count * width
     for start in 0..cell_count by piece_cells {
       cells = min(piece_cells, cell_count - start)
-      read((index * cell_count + start) * width, edit buffer[..cells * width])
+      read(group_start + start * stride, edit stored[..cells * stride])
 
       // The last block may end in stale bytes, which `checked` has no bits for.
       (first, blocks) = (start / block_size, cells.ceil_div(block_size))
-      values.classify(
-        buffer[..blocks * block_size * width],
-        case.precision,
-        field.rule(),
-        checked.words[first..first + blocks],
-        first,
-        edit findings[index],
-      )
+      for member in 0..group_size {
+        if needs_repacking {
+          repack(stored[member * width..], stride, case, edit repacked[..cells * width])
+        }
+
+        packed = if needs_repacking { repacked[..] } else { stored[..] }
+        values.classify(
+          packed[..blocks * block_size * width],
+          case.precision,
+          case.fields[first_field + member].rule(),
+          checked.words[first..first + blocks],
+          first,
+          edit findings[first_field + member],
+        )
+      }
     }
   }
 
@@ -54,6 +69,21 @@ pub fn scan<E>(
   }
 
   Scan { bad, findings }
+}
+
+// Copies the values that start every `stride` bytes into a little-endian array.
+simd fn repack(stored: [u8], stride: Size, case: Case, edit packed: [u8]) {
+  swaps = case.byte_order is :big
+  match case.precision {
+    :f32 => for i in 0..packed.size / 4 {
+      bits = stored.load_le32(i * stride)
+      packed.store_le32(4 * i, if swaps { bits.swap_bytes() } else { bits })
+    }
+    :f64 => for i in 0..packed.size / 8 {
+      bits = stored.load_le64(i * stride)
+      packed.store_le64(8 * i, if swaps { bits.swap_bytes() } else { bits })
+    }
+  }
 }
 
 // Counts the bad values in the whole snapshot.

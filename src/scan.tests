@@ -1,4 +1,5 @@
-import ./case_file
+import ./case_file { ByteOrder, Layout }
+import ./values { Precision }
 import ./grid { Span }
 
 const two_fields = `{"grid": [50, 3, 1], "precision": "f32", "fields": [{"name": "u"}, {"name": "rho", "nonnegative": true}]}`
@@ -40,4 +41,39 @@ test "a run's counts take in both of its blocks, and none of its neighbors" {
   across_blocks = Run { row: 1, span: Span { low: 10, high: 20 } }
   expect found.tallies_in([across_blocks], case_file.parse(two_fields).grid)
     == [Tally { field: 1, fault: :negative, count: 10 }]
+}
+
+test "every way of storing a snapshot gives the same findings" {
+  (precision, order, layout) = (each(Precision.all), each(ByteOrder.all), each(Layout.all))
+  var numbers = List.filled(300, F32(1))
+  for at in 0..300 by 7 {
+    numbers[at] = [F32.nan(), -F32.infinity(), 1e30, -1.0][at % 4]
+  }
+
+  // The header and the footer would be NaNs if they were read as values.
+  var stored = List.filled(5, u8(0xff))
+  for at in 0..300 {
+    number = numbers[if layout is :planar { at } else { at % 2 * 150 + at / 2 }]
+    match (precision, order) {
+      (:f32, :little) => stored.put_le32(number.bits())
+      (:f32, :big) => stored.put_be32(number.bits())
+      (:f64, :little) => stored.put_le64(F64(number).bits())
+      (:f64, :big) => stored.put_be64(F64(number).bits())
+    }
+  }
+
+  stored.grow_by(8, 0xff)
+  storage = [
+    "\"{precision.name}\", \"byte_order\": \"{order.name}\", \"layout\": \"{layout.name}\"",
+    `"header_bytes": 5, "footer_bytes": 8`,
+  ]
+  case = case_file.parse(two_fields.replace(`"f32"`, storage.join(", ")))
+  expect case.snapshot_bytes == stored.size
+  found = scan(
+    case,
+    Bitmap.full(150),
+    (at, edit buffer) => buffer.copy_from(stored[at..at + buffer.size]),
+    each(1, usual_piece_bytes),
+  )
+  expect found.findings == scan_numbers(numbers, usual_piece_bytes).findings
 }
