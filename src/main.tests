@@ -1,5 +1,7 @@
 // These tests run the real main on a simulated machine.
 import server/scenarios { CommandResult, run_command, start_command, write_file }
+import ./model
+import ./worlds
 
 const duct =
   `{"grid": [6, 3, 1], "precision": "f32", "fields": [{"name": "p", "nonnegative": true}]}`
@@ -218,6 +220,23 @@ test "input that can't be used is refused before anything is reported" with scen
     expect run_command("vast a")
       == refused("a: has 72 bytes, but the case calls for 12000000000000000")
     expect run_command("case").exit_code == 2
+  })
+}
+
+test "the whole report matches the plain model's" (seed: u64) with scenarios {
+  set_time_limit(120s)
+  world = worlds.make(seed)
+  with_case(world.case_file(), () => {
+    write_file("mask", world.mask)
+    var arguments = "case --mask mask --cells"
+    for index in 0..world.snapshots.size {
+      write_file("s{index}", world.snapshot_file(index))
+      arguments += " s{index}"
+    }
+
+    expected = model.report(world)
+    exit_code = if expected.contains("No bad cells") { 0 } else { 1 }
+    expect run_command(arguments) == CommandResult { exit_code, stdout: expected }
   })
 }
 

@@ -1,0 +1,220 @@
+// A slow and obvious version of the whole report, which shares no code with the program. It checks
+// one float at a time, and has no runs: two things touch if they have a grid point in common.
+import ./worlds { Feature, FieldRule, World, axis_names }
+
+type Point = [Int; 3]
+
+// A region. `ancestors` has every outbreak that any chain of touching regions leads back to.
+data Blob { cells: List<Int>, points: Set<Point>, ancestors: List<Int> = [] }
+
+data Birth { snapshot: Int, blob: Blob }
+
+fn fault_of(stored: F32, rule: FieldRule) -> Str? {
+  value = F64(stored)
+  if value.is_nan() { return "undefined" }
+  if value.abs() == F64.infinity() { return "infinite" }
+  if value.abs() > rule.limit { return "extreme" }
+  if rule.nonnegative and value < 0.0 { return "negative" }
+  none
+}
+
+fn World.position(self, cell: Int) -> Point {
+  [cell % @size[0], cell / @size[0] % @size[1], cell / (@size[0] * @size[1])]
+}
+
+fn World.points_in(self, low: Point, high: Point) -> Set<Point> {
+  var points = Set<Point>()
+  for x in low[0]..=high[0] {
+    for y in low[1]..=high[1] {
+      for z in low[2]..=high[2] {
+        var point = [x, y, z]
+        for axis in 0..3 {
+          if @periodic[axis] { point[axis] %= @size[axis] }
+        }
+
+        points.add(point)
+      }
+    }
+  }
+
+  points
+}
+
+fn World.corners(self, cell: Int) -> Set<Point> {
+  [x, y, z] = @position(cell)
+  @points_in([x, y, z], [x + 1, y + 1, z + 1])
+}
+
+fn World.air_cells(self) -> List<Int> {
+  List.filled_by(@mask.size, cell => cell).filter(cell => {
+    at = @position(cell)
+    is_in_box =
+      @features.any(box => [0, 1, 2].all(axis => box.low[axis] <= at[axis] < box.high[axis]))
+    @mask[cell] == 0 and not is_in_box
+  })
+}
+
+// Each bad cell swallows all the regions so far that it touches.
+fn World.blobs(self, snapshot: Int, air: [Int]) -> List<Blob> {
+  var blobs = List<Blob>()
+  for cell in air {
+    if @bad_values(snapshot, [cell]).is_empty() { continue }
+    corners = @corners(cell)
+    var grown = Blob { cells: [cell], points: corners }
+    for blob in blobs {
+      if blob.points.has_any(corners) {
+        grown.cells.extend(blob.cells)
+        grown.points.add_all(blob.points)
+      }
+    }
+
+    grown.cells.sort()
+    blobs.retain(blob => not blob.points.has_any(corners))
+    blobs.push(grown)
+  }
+
+  blobs.sorted_by(blob => blob.cells[0])
+}
+
+fn World.bad_values(self, snapshot: Int, cells: [Int]) -> Text {
+  var parts = List<Text>()
+  for field, rule in @fields {
+    for fault in ["undefined", "infinite", "extreme", "negative"] {
+      count = cells.count(cell => fault_of(@snapshots[snapshot][cell][field], rule) == fault)
+      if count > 0 { parts.push("{count} {fault} {rule.name}") }
+    }
+  }
+
+  parts.join(", ")
+}
+
+fn World.sides(self) -> List<Feature> {
+  var sides = List<Feature>()
+  for axis, name in axis_names {
+    ends = if @periodic[axis] {
+      [("seam", "wrap", 0)][..]
+    } else {
+      [("boundary", "min", 0), ("boundary", "max", @size[axis])][..]
+    }
+
+    for (kind, end, line) in ends {
+      var side = Feature { kind, name: "{name}-{end}", low: [0; 3], high: @size }
+      (side.low[axis], side.high[axis]) = (line, line)
+      sides.push(side)
+    }
+  }
+
+  sides
+}
+
+fn World.touched(self, blob: Blob) -> Text {
+  var names = (@features + @sides())
+    .filter(feature => blob.points.has_any(@points_in(feature.low, feature.high)))
+    .map(feature => "{feature.kind} \"{feature.name}\"")
+  for (code, kind) in [(1, "solid"), (2, "unused")] {
+    for cell, declared in @mask {
+      if declared == code and blob.points.has_any(@corners(cell)) {
+        names.push_unique("{kind} cells of the mask")
+      }
+    }
+  }
+
+  if names.is_empty() { "no boundary or seam" } else { names.join(", ") }
+}
+
+fn World.place(self, cells: [Int]) -> Text {
+  ranges = [0, 1, 2].map(axis => {
+    along = cells.map(cell => @position(cell)[axis]).sorted()
+    (low, high) = (along[0], along[along.size - 1])
+    if low == high { "{axis_names[axis]} {low}" } else { "{axis_names[axis]} {low}-{high}" }
+  })
+
+  ranges.join(", ")
+}
+
+fn World.shape(self, cells: [Int]) -> Text {
+  "{some_of(cells.size, "cell")} {if cells.size == 1 { "at" } else { "within" }} {@place(cells)}"
+}
+
+fn some_of(count: Int, noun: Str) -> Text { count.with_noun(noun, "{noun}s") }
+
+fn World.fresh_lines(self, number: Int, birth: Birth) -> Text {
+  cells = birth.blob.cells
+  var lines = "  fresh outbreak {number}: {@shape(cells)}\n"
+  lines += "    values: {@bad_values(birth.snapshot, cells)}\n    touches: {@touched(birth.blob)}\n"
+  var start = 0
+  for at, cell in cells {
+    if cells.get(at + 1) != cell + 1 or (cell + 1) % @size[0] == 0 {
+      lines += "    cells: {@place(cells[start..at + 1])}\n"
+      start = at + 1
+    }
+  }
+
+  lines
+}
+
+// Returns the report that `--cells` should give, for snapshots named s0, s1 and so on.
+pub fn report(world: World) -> Text {
+  air = world.air_cells()
+  [x, y, z] = world.size
+  var text = "Grid {x} x {y} x {z}: checking {air.size} of {some_of(x * y * z, "cell")}\n\n"
+  var births = List<Birth>(), previous = List<Blob>()
+  for snapshot in 0..world.snapshots.size {
+    var blobs = world.blobs(snapshot, air), fresh = List<Text>(), spreading = List<Text>()
+    for edit blob in blobs {
+      parents = previous.filter(earlier => earlier.points.has_any(blob.points))
+      if parents.is_empty() {
+        births.push(Birth { snapshot, blob })
+        blob.ancestors = [births.size]
+        fresh.push(world.fresh_lines(births.size, births[births.size - 1]))
+      } else {
+        blob.ancestors = Set.of(parents.flat_map(parent => parent.ancestors)).keys().sorted()
+        oldest = Set.of(parents.map(parent => parent.ancestors[0])).keys().sorted()
+        others = oldest[1..].map(number => "{number}").join(", ")
+        merged = if others == "" { "" } else { " (merged with {others})" }
+        spreading.push(
+          "  spreading from outbreak {blob.ancestors[0]}{merged}: {world.shape(blob.cells)}\n"
+        )
+      }
+    }
+
+    if blobs.is_empty() {
+      text += "s{snapshot}: clean\n"
+    } else {
+      bad_cells = blobs.sum(blob => blob.cells.size)
+      text += "s{snapshot}: {some_of(bad_cells, "bad cell")} in {some_of(blobs.size, "region")} "
+      text += "({fresh.size} fresh, {spreading.size} spreading)\n"
+      text += "  values: {world.bad_values(snapshot, air)}\n{fresh.join("")}{spreading.join("")}"
+    }
+
+    previous = blobs
+  }
+
+  text + world.summary(births, previous)
+}
+
+fn World.summary(self, births: [Birth], last: [Blob]) -> Text {
+  snapshots = some_of(@snapshots.size, "snapshot")
+  first = births.first() else return "\nNo bad cells in {snapshots}.\n"
+  var text = "\n{some_of(births.size, "outbreak")} in {snapshots}. "
+  text += "The first began in s{first.snapshot} as {@shape(first.blob.cells)}\n"
+  text += "  touches: {@touched(first.blob)}\n"
+  if first.snapshot == 0 {
+    text += "The first snapshot is already damaged, so its outbreaks may have begun earlier.\n"
+  }
+
+  if last.is_empty() {
+    return text + "No damage is left in s{@snapshots.size - 1}.\n"
+  }
+
+  text += "The damage in s{@snapshots.size - 1} traces back to:\n"
+  for index, birth in births {
+    now = last.sum(blob => if blob.ancestors[0] == index + 1 { blob.cells.size } else { 0 })
+    if now > 0 {
+      text += "  outbreak {index + 1} ({some_of(now, "cell")} now), which began in s{birth.snapshot} "
+      text += "as {@shape(birth.blob.cells)}\n    touches: {@touched(birth.blob)}\n"
+    }
+  }
+
+  text
+}

@@ -1,0 +1,146 @@
+// Makes up small simulations, and writes them out as the files that the command reads.
+import random { Rng }
+
+pub data FieldRule { name: Text, limit: F64, nonnegative: Bool }
+
+// `kind` is the word that the report uses, and the corners are on grid lines.
+pub data Feature { kind: Text, name: Text, low: [Int; 3], high: [Int; 3] }
+
+pub data World {
+  size: [Int; 3],
+  periodic: [Bool; 3],
+  fields: List<FieldRule>,
+  features: List<Feature>,
+  mask: List<u8>,
+  snapshots: List<List<List<F32>>>,  // by snapshot, then cell, then field
+  is_double: Bool,
+  is_big_endian: Bool,
+  is_interleaved: Bool,
+}
+
+pub const axis_names = ["x", "y", "z"]
+
+const kinds_and_keys = [
+  ("boundary", "boundaries"),
+  ("seam", "seams"),
+  ("solid", "solids"),
+  ("unused", "unused"),
+]
+
+pub fn make(seed: u64) -> World {
+  var rng = random.new(seed)
+
+  // Some grids have rows that are longer than a block of 64.
+  size = if rng.chance(0.2) {
+    [60 + rng.below(80), 1 + rng.below(2), 1 + rng.below(2)]
+  } else {
+    [1 + rng.below(9), 1 + rng.below(6), 1 + rng.below(5)]
+  }
+
+  cell_count = size[0] * size[1] * size[2]
+  fields = List.filled_by(1 + rng.below(3), index => {
+    FieldRule { name: "f{index}", limit: [2.5, 1e20][rng.below(2)], nonnegative: rng.chance(0.5) }
+  })
+
+  var features = List<Feature>()
+  for (kind, _) in kinds_and_keys {
+    for index in 0..rng.below(3) { features.push(any_feature(edit rng, kind, "n{index}", size)) }
+  }
+
+  masked_share = [0.0, 0.03, 0.3][rng.below(3)]
+  World {
+    size,
+    periodic: [rng.chance(0.3), rng.chance(0.3), rng.chance(0.3)],
+    fields,
+    features,
+    mask: List.filled_by(cell_count, _ => if rng.chance(masked_share) {
+      u8(1 + rng.below(2))
+    } else {
+      0
+    }),
+    snapshots: List.filled_by(
+      1 + rng.below(6),
+      _ => any_snapshot(edit rng, cell_count, fields.size),
+    ),
+    is_double: rng.chance(0.5),
+    is_big_endian: rng.chance(0.3),
+    is_interleaved: rng.chance(0.3),
+  }
+}
+
+fn any_feature(edit rng: Rng, kind: Str, name: Str, size: [Int; 3]) -> Feature {
+  var low = [0; 3], high = [0; 3]
+  for axis in 0..3 {
+    low[axis] = rng.below(size[axis])
+    high[axis] = low[axis] + 1 + rng.below(size[axis] - low[axis])
+  }
+
+  if kind == "boundary" or kind == "seam" {
+    flat = rng.below(3)
+    low[flat] = rng.below(size[flat] + 1)
+    high[flat] = low[flat]
+  }
+
+  Feature { kind, name, low, high }
+}
+
+fn any_snapshot(edit rng: Rng, cell_count: Size, field_count: Size) -> List<List<F32>> {
+  odd: [F32; 9] = [F32.nan(), F32.infinity(), -F32.infinity(), 1e30, -1e30, 2.5, 2.51, -1e-40, -0.0]
+  odd_share = [0.0, 0.02, 0.05, 0.1, 0.2, 0.9][rng.below(6)]
+  List.filled_by(cell_count, _ => {
+    List.filled_by(field_count, _ => if rng.chance(odd_share) { odd[rng.below(9)] } else { 1.0 })
+  })
+}
+
+pub fn World.case_file(self) -> Text {
+  fields = @fields.map(field => {
+    "\{\"name\": \"{field.name}\", \"limit\": {field.limit}, \"nonnegative\": {field.nonnegative}}"
+  })
+
+  periodic = [0, 1, 2].filter(axis => @periodic[axis]).map(axis => "\"{axis_names[axis]}\"")
+  var members: List<Text> = [
+    "\"grid\": {@size}",
+    "\"precision\": \"{if @is_double { "f64" } else { "f32" }}\"",
+    "\"byte_order\": \"{if @is_big_endian { "big" } else { "little" }}\"",
+    "\"layout\": \"{if @is_interleaved { "interleaved" } else { "planar" }}\"",
+    "\"fields\": [{fields.join(", ")}]",
+    "\"periodic\": [{periodic.join(", ")}]",
+  ]
+  for (kind, key) in kinds_and_keys {
+    places = @features.filter(feature => feature.kind == kind).map(feature => feature.json())
+    members.push("\"{key}\": [{places.join(", ")}]")
+  }
+
+  "\{{members.join(", ")}}"
+}
+
+fn Feature.json(self) -> Text {
+  lines = [0, 1, 2].map(axis => {
+    (low, high) = (@low[axis], @high[axis])
+    "\"{axis_names[axis]}\": {if low == high { "{low}" } else { "[{low}, {high}]" }}"
+  })
+
+  "\{\"name\": \"{@name}\", {lines.join(", ")}}"
+}
+
+pub fn World.snapshot_file(self, index: Size) -> List<u8> {
+  cells = @snapshots[index]
+  var numbers = List<F32>()
+  if @is_interleaved {
+    for cell in cells { numbers.extend(cell) }
+  } else {
+    for field in 0..@fields.size { numbers.append(cells.map(cell => cell[field])) }
+  }
+
+  var stored = List<u8>()
+  for number in numbers {
+    match (@is_double, @is_big_endian) {
+      (false, false) => stored.put_le32(number.bits())
+      (false, true) => stored.put_be32(number.bits())
+      (true, false) => stored.put_le64(F64(number).bits())
+      (true, true) => stored.put_be64(F64(number).bits())
+    }
+  }
+
+  stored
+}
