@@ -10,6 +10,7 @@ import ./bitmap { Bitmap }
 import ./case_file { Case, InvalidCase }
 import ./domain { Domain, UnknownCode }
 import ./evidence
+import ./order
 import ./regions { Regions }
 import ./report { Report }
 import ./scan { Scan }
@@ -74,6 +75,15 @@ fn scan_file(file: cli.File, case: Case, checked: Bitmap) -> Scan {
   }))
 }
 
+fn warn_of_order(names: [Text]) {
+  for at in 1..names.size {
+    if order.counts_down(names[at - 1], names[at]) {
+      pair = "{names[at - 1]} is given before {names[at]}"
+      return io.print_error("blowup: warning: {pair}. Snapshots are taken in the order given.")
+    }
+  }
+}
+
 // Returns true if any snapshot has a bad cell.
 fn run(options: Options) -> Bool {
   case = read_case(options.case)
@@ -83,6 +93,7 @@ fn run(options: Options) -> Bool {
 
   cells = read_domain(case, options.mask)
   names = options.snapshots.map(file => printf.replace_control_chars(file.text()))
+  warn_of_order(names)
   writer = Report { case, names, lists_cells: options.cells }
   var tracker = Tracker(case.grid)
   io.with_stdout(add => {

@@ -195,6 +195,16 @@ test "solid and unused cells never count" with scenarios {
   })
 }
 
+test "snapshots that seem out of order get one warning, and keep their order" with scenarios {
+  with_case(duct, () => {
+    for name in ["s10", "s9", "s8"] { draw(name, "...... ...... ......") }
+    result = run_command("case s10 s9 s8")
+    expect result.stdout.contains("s10: clean\ns9: clean\ns8: clean\n")
+    expect result.stderr
+      == "blowup: warning: s10 is given before s9. Snapshots are taken in the order given.\n"
+  })
+}
+
 test "a mask of the wrong size or with an unknown code is refused" with scenarios {
   with_case(duct, () => {
     draw("a", "...... ...... ......")
