@@ -1,4 +1,5 @@
 // These tests run the real main on a simulated machine.
+import sim
 import server/scenarios { CommandResult, run_command, start_command, write_file }
 import ./model
 import ./worlds
@@ -230,6 +231,31 @@ test "input that can't be used is refused before anything is reported" with scen
     expect run_command("vast a")
       == refused("a: has 72 bytes, but the case calls for 12000000000000000")
     expect run_command("case").exit_code == 2
+  })
+}
+
+// This cuts the file's bad value off just before each of the command's file operations in turn.
+test "a snapshot that's cut short during the run is never reported as clean" with scenarios {
+  with_case(duct, () => {
+    var operation = 1
+    loop {
+      draw("a", "...... ...... .....N")
+      (result, was_cut) = sim.pause_at_file_operation(
+        operation,
+        1m,
+        () => run_command("case a"),
+        _ => {
+          draw("a", "...... ......")
+          true
+        },
+      )
+      expect not result.stdout.contains("clean")
+      expect result.exit_code == if result.stdout.contains("a: 1 bad cell") { 1 } else { 2 }
+      if was_cut is none { break }
+      operation += 1
+    }
+
+    expect operation > 4
   })
 }
 

@@ -1,0 +1,80 @@
+#!/usr/bin/env python3
+# Runs the built program, $PROGRAM, on snapshots of 8 million cells. Unlike the other tests, this
+# uses the processor's real vector instructions, and several cores.
+import array
+import json
+import math
+import os
+import random
+import subprocess
+
+NX, NY, NZ = 250, 256, 128  # rows that don't line up with the blocks of 64
+CELLS = NX * NY * NZ
+FAULTS = ["undefined", "infinite", "extreme", "negative"]
+
+
+def save(name, values):
+    with open(name, "wb") as file:
+        values.tofile(file)
+
+
+def report(case, *snapshots):
+    with open("case.json", "w") as file:
+        json.dump(case, file)
+    command = [os.environ["PROGRAM"], "case.json", *snapshots]
+    result = subprocess.run(command, capture_output=True, text=True, timeout=300)
+    assert (result.returncode, result.stderr) == (1, ""), (result.returncode, result.stderr)
+    return result.stdout
+
+
+def expect(output, text):
+    assert text in output, f"expected {text!r} in {output[:2000]!r}"
+
+
+def plain_fault(value):
+    if math.isnan(value):
+        return "undefined"
+    if math.isinf(value):
+        return "infinite"
+    if abs(value) > 1000.1:
+        return "extreme"
+    return "negative" if value < 0 else None
+
+
+def counts_match_a_plain_check(precision, code):
+    rng = random.Random(1)
+    odd = array.array(code, [math.inf, -math.inf, math.nan, -0.0, -1e-44, 1000.1, 1000.1001])
+    odd.frombytes(rng.randbytes(16 * odd.itemsize))
+    values = array.array(code, [1.0]) * CELLS
+    changed = rng.sample(range(CELLS), 50_000) + list(range(CELLS - 100, CELLS))
+    for cell in changed:
+        values[cell] = rng.choice(odd)
+    save("scattered", values)
+
+    faults = [plain_fault(values[cell]) for cell in set(changed)]
+    field = {"name": "p", "limit": 1000.1, "nonnegative": True}
+    output = report({"grid": [NX, NY, NZ], "precision": precision, "fields": [field]}, "scattered")
+    expect(output, f"scattered: {len(faults) - faults.count(None):,} bad cells")
+    expect(output, ", ".join(f"{faults.count(fault):,} {fault} p" for fault in FAULTS) + "\n")
+
+
+# A grid has the most regions that it can when every other cell on each axis is bad.
+def a_million_outbreaks_merge_into_one():
+    good, bad = array.array("f", [1.0]), array.array("f", [math.nan])
+    layer = ((bad + good) * (NX // 2) + good * NX) * (NY // 2)
+    save("clean", good * CELLS)
+    save("lattice", (layer + good * NX * NY) * (NZ // 2))
+    save("ruined", bad * CELLS)
+
+    case = {"grid": [NX, NY, NZ], "precision": "f32", "fields": [{"name": "p"}]}
+    output = report(case, "clean", "lattice", "ruined", "ruined", "ruined", "ruined")
+    expect(output, "clean: clean\nlattice: 1,024,000 bad cells in 1,024,000 regions (1,024,000 fresh")
+    expect(output, "fresh outbreak 1024000: 1 cell at x 248, y 254, z 126\n")
+    expect(output, "1023999, 1024000): 8,192,000 cells within x 0-249, y 0-255, z 0-127\n")
+    assert output.count("ruined: 8,192,000 bad cells in 1 region (0 fresh, 1 spreading)") == 4
+    expect(output, "outbreak 1 (8,192,000 cells now), which began in lattice as 1 cell at x 0, y 0, z 0")
+
+
+counts_match_a_plain_check("f32", "f")
+counts_match_a_plain_check("f64", "d")
+a_million_outbreaks_merge_into_one()
