@@ -46,6 +46,7 @@ fn read_case(file: cli.File) -> Case {
 
 fn open_sized(file: cli.File, expected_bytes: Size) -> io.File {
   opened = io.open(file.path())
+  if opened.stat().kind is :folder { fail opened.error(:is_folder) }
   size = opened.size()
   if size != expected_bytes {
     problem = "has {size} bytes, but the case calls for {expected_bytes}"

@@ -32,8 +32,8 @@ expect_text out 'broken.raw: 1 bad cell'
 expect_exit 2 "$PROGRAM" case.json missing.raw
 expect_text err 'no such file or folder'
 
-mkdir folder
-expect_exit 2 "$PROGRAM" case.json folder
+mkdir results
+expect_exit 2 "$PROGRAM" case.json results
 expect_text err 'folder'
 
 expect_exit 0 "$PROGRAM" --help
