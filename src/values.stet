@@ -77,9 +77,35 @@ fn largest_f32_within(limit: Limit) -> F32 {
   if F64(nearest) > limit { nearest.nextafter(0.0) } else { nearest }
 }
 
+// The plain rule for one stored value. `largest` is the bits of the largest size that's allowed.
+spec fn fault_of(precision: Precision, bits: Int, largest: Int, forbids_negative: Bool) -> Fault? {
+  (sign, infinity) = if precision is :f32 { (1 << 31, 0xff << 23) } else { (1 << 63, 0x7ff << 52) }
+  size = if bits >= sign { bits - sign } else { bits }
+  if size > infinity { return :undefined }
+  if size == infinity { return :infinite }
+  if size > largest { return :extreme }
+  if forbids_negative and bits >= sign and size > 0 { return :negative }
+  none
+}
+
+// True if the masks give a lane that fault and no other, or no fault if it's none.
+spec fn Faults.says(self, k: Int, fault: Fault?) -> Bool {
+  has_bit(@undefined, k) == (fault == :undefined)
+    and has_bit(@infinite, k) == (fault == :infinite)
+    and has_bit(@extreme, k) == (fault == :extreme)
+    and has_bit(@negative, k) == (fault == :negative)
+}
+
 // `largest` is the bits of the largest size that's allowed.
 inline fn faults32(block: [u8], largest: u32, forbids_negative: Bool, checked: u64) -> Faults {
-  require block.size == 4 * block_size
+  require block.size == 4 * block_size, largest < infinity32
+
+  claim result.bad() & ~checked == 0
+  claim every k in 0..64 {
+    if has_bit(checked, k) {
+      result.says(k, fault_of(:f32, block.load_le32(4 * k), largest, forbids_negative))
+    }
+  }
 
   // Where negatives are forbidden the screen keeps the sign bit, which puts them above any limit.
   screen = if forbids_negative { top_bytes32 } else { top_bytes32 & ~sign32 }
@@ -96,7 +122,14 @@ inline fn faults32(block: [u8], largest: u32, forbids_negative: Bool, checked: u
 }
 
 inline fn faults64(block: [u8], largest: u64, forbids_negative: Bool, checked: u64) -> Faults {
-  require block.size == 8 * block_size
+  require block.size == 8 * block_size, largest < infinity64
+
+  claim result.bad() & ~checked == 0
+  claim every k in 0..64 {
+    if has_bit(checked, k) {
+      result.says(k, fault_of(:f64, block.load_le64(8 * k), largest, forbids_negative))
+    }
+  }
 
   screen = if forbids_negative { top_bytes64 } else { top_bytes64 & ~sign64 }
   suspects = bitmask_x64(k => bits64(block, k) & screen >= largest & top_bytes64)
