@@ -27,10 +27,14 @@ pub fn Bitmap.remove_range(edit self, from: Size, to: Size) {
 
 // Returns the mask of a block's cells that are in `from..to`.
 pub fn range_mask(block: Size, from: Size, to: Size) -> u64 {
+  claim every k in 0..64 { has_bit(result, k) == (from <= 64 * block + k < to) }
+
   bits_below(to - 64 * block) & ~bits_below(from - 64 * block)
 }
 
 fn bits_below(end: Int) -> u64 {
+  claim every k in 0..64 { has_bit(result, k) == (k < end) }
+
   if end <= 0 { 0 } else if end >= 64 { u64.max_value() } else { (u64(1) << end) - 1 }
 }
 

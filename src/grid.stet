@@ -2,7 +2,7 @@
 //
 // Two things touch if they share any point: a face, an edge or a corner.
 
-pub type Length = Int where it >= 1
+pub type Length = Size where it >= 1
 
 // A stretch of an axis, between two grid lines. Cell i lies between the lines i and i + 1, so this
 // holds the cells `low..high`. If the two are equal, it's just that line.
@@ -30,7 +30,24 @@ pub data Axis { size: Length, is_periodic: Bool }
 
 pub fn Axis.whole(self) -> Span { Span { low: 0, high: @size } }
 
+spec fn Axis.has_span(self, span: Span) -> Bool { span.low <= span.high <= @size }
+
+spec fn Axis.is_on(self, span: Span, line: Int) -> Bool {
+  span.low <= line <= span.high or (@is_periodic and line == 0 and span.high == @size)
+}
+
 pub fn Axis.touches(self, a: Span, b: Span) -> Bool {
+  // Two spans touch just when some grid line is on both.
+  claim if @has_span(a) and @has_span(b) {
+    result == any line: Int { @is_on(a, line) and @is_on(b, line) }
+  }
+
+  spec later_start = max(a.low, b.low)
+  prove if @has_span(a) and @has_span(b) and a.meets(b) {
+    @is_on(a, later_start) and @is_on(b, later_start)
+  }
+
+  prove @is_on(a, 0) == (a.low == 0 or (@is_periodic and a.high == @size))
   meets_around = (a.low == 0 and b.high == @size) or (b.low == 0 and a.high == @size)
   a.meets(b) or (@is_periodic and meets_around)
 }
@@ -38,6 +55,13 @@ pub fn Axis.touches(self, a: Span, b: Span) -> Bool {
 // Returns a cell and its two neighbors. The cell itself stands in for one that's off the grid.
 pub fn Axis.cells_around(self, cell: Size) -> [Size; 3] {
   require cell < @size
+
+  // These are all the cells that touch it, and no others.
+  claim every near in result { near < @size }
+  claim every other in 0..@size {
+    result.has(other)
+      == @touches(Span { low: cell, high: cell + 1 }, Span { low: other, high: other + 1 })
+  }
 
   last = @size - 1
   before = if cell > 0 { cell - 1 } else if @is_periodic { last } else { cell }

@@ -47,6 +47,10 @@ pub fn Faults.bad(self) -> u64 { @undefined | @infinite | @extreme | @negative }
 // A block that has at least one fault.
 pub data Finding { block: Size, faults: Faults }
 
+spec fn Finding.is_among(self, checked: [u64], first: Int) -> Bool {
+  first <= @block < first + checked.size and @faults.bad() & ~checked[@block - first] == 0
+}
+
 // Adds a finding for each block of little-endian values that has a fault. `checked` has a word for
 // each block, and a value whose bit there is clear is ignored. Blocks are numbered from `first`.
 pub simd fn classify(
@@ -59,9 +63,16 @@ pub simd fn classify(
 ) {
   require values.size == checked.size * block_size * precision.bytes
 
+  // A value that isn't checked is never a finding.
+  claim every at in (old findings).size..findings.size { findings[at].is_among(checked, first) }
+
   largest32 = largest_f32_within(rule.limit).bits()
   largest64 = rule.limit.bits()
   for i, lanes in checked {
+    invariant every at in (old findings).size..findings.size {
+      findings[at].is_among(checked, first)
+    }
+
     faults = match precision {
       :f32 => faults32(values[i * 256..i * 256 + 256], largest32, rule.forbids_negative, lanes)
       :f64 => faults64(values[i * 512..i * 512 + 512], largest64, rule.forbids_negative, lanes)
