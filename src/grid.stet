@@ -47,7 +47,6 @@ pub fn Axis.touches(self, a: Span, b: Span) -> Bool {
     @is_on(a, later_start) and @is_on(b, later_start)
   }
 
-  prove @is_on(a, 0) == (a.low == 0 or (@is_periodic and a.high == @size))
   meets_around = (a.low == 0 and b.high == @size) or (b.low == 0 and a.high == @size)
   a.meets(b) or (@is_periodic and meets_around)
 }

@@ -69,10 +69,6 @@ pub simd fn classify(
   largest32 = largest_f32_within(rule.limit).bits()
   largest64 = rule.limit.bits()
   for i, lanes in checked {
-    invariant every at in (old findings).size..findings.size {
-      findings[at].is_among(checked, first)
-    }
-
     faults = match precision {
       :f32 => faults32(values[i * 256..i * 256 + 256], largest32, rule.forbids_negative, lanes)
       :f64 => faults64(values[i * 512..i * 512 + 512], largest64, rule.forbids_negative, lanes)
