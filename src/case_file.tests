@@ -34,6 +34,12 @@ test "a grid that can't exist is refused" {
     == "a snapshot would be too large for any file to hold"
 }
 
+test "a header and a footer that no file could hold are refused" {
+  expect refusal(
+    with_members(`"header_bytes": 72057594037927936, "footer_bytes": 72057594037927936`)
+  ) == "a snapshot would be too large for any file to hold"
+}
+
 test "a mistake in the fields is refused" {
   expect refusal(with_fields("[]")) == `"fields": must list at least one field`
   expect refusal(with_fields(`[{"name": "p"}, {"name": "p"}]`)) == `two fields are named "p"`
