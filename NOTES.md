@@ -15,3 +15,17 @@ SPEC.md is a short brief, so these were decided without the owner.
 5. Spreading damage is traced to an outbreak that it really came from.
 6. An outbreak's report names every boundary and seam that it touches, and no other.
 7. A snapshot that couldn't be read whole is never reported as clean.
+
+## Other rules that a user would notice
+- A bad value is counted once, under the first of undefined, infinite, extreme and negative that applies.
+- -0 isn't negative, and a value that equals its limit isn't extreme. The comparison is exact, so the `f32` nearest to 0.1 is above a limit of 0.1.
+- Every region of the first snapshot is fresh, and the summary says that it may have begun earlier.
+- Damage that comes back after a snapshot in which nothing near it was bad is a new outbreak.
+- Outbreaks are numbered by snapshot, and then by the order of their first cells in the file.
+- When damage from several outbreaks joins, its line names them all once. From then on it's traced to the lowest-numbered, even if it splits again.
+- Boundaries and seams are only labels. Regions join across them.
+- The bounds of a region that crosses a periodic side cover the whole of that axis.
+- Snapshots are never reordered. If the numbers in two neighboring names count down, there's one warning on standard error.
+- One snapshot of the wrong size stops the whole run, even a last one that the crash cut off. Leave it out and run again.
+- A snapshot or a mask has to be a file, and not a pipe.
+- An unknown key in the case file is an error, and so are two fields with one name.
