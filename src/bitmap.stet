@@ -32,29 +32,10 @@ pub fn range_mask(block: Size, from: Size, to: Size) -> u64 {
   bits_below(to - 64 * block) & ~bits_below(from - 64 * block)
 }
 
-fn bits_below(end: Int) -> u64 {
+pub fn bits_below(end: Int) -> u64 {
   claim every k in 0..64 { has_bit(result, k) == (k < end) }
 
   if end <= 0 { 0 } else if end >= 64 { u64.max_value() } else { (u64(1) << end) - 1 }
-}
-
-// Returns the first cell of `from..to` that's in the set, or `to` if none is.
-pub fn Bitmap.next_inside(self, from: Size, to: Size) -> Size { @next(from, to, flip: 0) }
-
-// Returns the first cell of `from..to` that isn't in the set, or `to` if all are.
-pub fn Bitmap.next_outside(self, from: Size, to: Size) -> Size {
-  @next(from, to, flip: u64.max_value())
-}
-
-inline fn Bitmap.next(self, from: Size, to: Size, flip: u64) -> Size {
-  var at = from
-  while at < to {
-    rest = (@words[at / 64] ^ flip) >> (at % 64)
-    if rest != 0 { return min(at + rest.trailing_zeros(), to) }
-    at += 64 - at % 64
-  }
-
-  to
 }
 
 pub fn Bitmap.count(self) -> Int { @words.sum(word => word.count_ones()) }

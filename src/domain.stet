@@ -3,13 +3,15 @@
 import masks
 import ./bitmap { Bitmap }
 import ./case_file { Case, Kind }
+import ./grid { Grid }
+import ./volume { Volume }
 
 const solid_code: u8 = 1
 const unused_code: u8 = 2
 
 pub type Domain {
   pub readonly checked: Bitmap,
-  pub readonly masked: List<(Kind, Bitmap)> = [],  // the mask file's solid and unused cells
+  pub readonly masked: List<(Kind, Volume)> = [],  // the mask file's solid and unused cells
 }
 
 pub data UnknownCode { offset: Size, code: u8 }
@@ -31,7 +33,7 @@ pub fn Domain.new(case: Case) -> Domain {
   Domain { checked }
 }
 
-pub fn Domain.apply_mask(edit self, codes: [u8]) {
+pub fn Domain.apply_mask(edit self, codes: [u8], shape: Grid) {
   if codes.find_where(code => code > unused_code) is some(offset) {
     fail UnknownCode { offset, code: codes[offset] }
   }
@@ -39,7 +41,7 @@ pub fn Domain.apply_mask(edit self, codes: [u8]) {
   for (kind, code) in [(Kind.solid, solid_code), (Kind.unused, unused_code)] {
     cells = cells_coded(codes, code)
     @checked.remove_all(cells)
-    @masked.push((kind, cells))
+    @masked.push((kind, Volume.of(cells.words, shape)))
   }
 }
 

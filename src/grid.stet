@@ -17,6 +17,9 @@ fn Span.hull(self, other: Span) -> Span {
   Span { low: min(@low, other.low), high: max(@high, other.high) }
 }
 
+// Cells that follow each other along x.
+pub data Run { row: Size, span: Span }
+
 // A box that's aligned with the grid, or a flat surface between cells.
 pub data Extent { x: Span, y: Span, z: Span }
 

@@ -15,6 +15,7 @@ import ./regions { Regions }
 import ./report { Report }
 import ./scan { Scan }
 import ./tracking { Tracker }
+import ./volume { Volume }
 
 const exit_clean = 0
 const exit_bad_cells = 1
@@ -61,7 +62,7 @@ fn read_domain(case: Case, mask: cli.File?) -> Domain {
   file = mask else return domain
   opened = open_sized(file, case.grid.cell_count())
   codes = opened.read_exact(0, case.grid.cell_count()) else fail opened.error(:changed)
-  domain.apply_mask(codes) catch UnknownCode(e) {
+  domain.apply_mask(codes, case.grid) catch UnknownCode(e) {
     fail BadFile { name: file.text(), problem: "byte {e.offset} is {e.code}, and not 0, 1 or 2" }
   }
 
@@ -104,7 +105,7 @@ fn run(options: Options) -> Bool {
     for batch in options.snapshots.chunks(cores.count()) {
       results = cores.map(batch, file => {
         scanned = scan_file(file, case, cells.checked)
-        (scanned.tallies(), Regions.of(scanned.bad, case.grid), scanned)
+        (scanned.tallies(), Regions.of(Volume.of(scanned.bad.words, case.grid), case.grid), scanned)
       })
 
       for (tallies, found, scanned) in take results {

@@ -1,4 +1,6 @@
-import ./grid { Axis }
+import random { Rng }
+import ./bitmap { Bitmap }
+import ./grid { Axis, Span }
 
 // Takes a picture with `#` for a bad cell, a space between rows and a slash between layers. Returns
 // it with each `#` replaced by its region's letter.
@@ -17,12 +19,15 @@ fn lettered(picture: Str, periodic: Str = "") -> Text {
     if picture[cell + cell / shape.x.size] != '#' { cells.remove_range(cell, cell + 1) }
   }
 
-  found = Regions.of(cells, shape)
+  found = Regions.of(Volume.of(cells.words, shape), shape)
   var marked = picture.replace("#", "?").into_bytes()
-  for index, run in found.runs.list {
-    for x in run.span.low..run.span.high {
-      marked[run.row * (shape.x.size + 1) + x] = 'a' + u8(found.region_of_run[index])
-    }
+  for region in 0..found.list.size {
+    found.each_run(
+      region,
+      run => for x in run.span.low..run.span.high {
+        marked[run.row * (shape.x.size + 1) + x] = 'a' + u8(region)
+      },
+    )
   }
 
   marked.utf8_lossy()
@@ -55,4 +60,145 @@ test "regions join across the periodic sides alone" {
 
 test "a run goes on past the end of a word" {
   expect lettered("." + "#".repeat(200) + ".#") == "." + "a".repeat(200) + ".b"
+}
+
+test "the bulk takes in what's joined to it across a periodic side, and keeps its place in order" {
+  expect lettered("#.{"#".repeat(20)}.#") == "a.{"b".repeat(20)}.c"
+  expect lettered("#..#.{"#".repeat(20)}", periodic: "x") == "a..b.{"a".repeat(20)}"
+}
+
+// The rest of this file compares the regions with those that a plain search finds, cell by cell.
+
+fn plain_neighbors(cell: Size, shape: Grid) -> List<Size> {
+  along = [
+    (cell % shape.x.size, shape.x),
+    (cell / shape.x.size % shape.y.size, shape.y),
+    (cell / (shape.x.size * shape.y.size), shape.z),
+  ].map(((at, axis)) => {
+    [at - 1, at, at + 1]
+      .map(near => if axis.is_periodic { near.floor_mod(axis.size) } else { near })
+      .filter(near => 0 <= near < axis.size)
+  })
+
+  var cells = List<Size>()
+  for z in along[2] {
+    for y in along[1] {
+      for x in along[0] { cells.push((z * shape.y.size + y) * shape.x.size + x) }
+    }
+  }
+
+  cells
+}
+
+// Returns each region's cells, in order.
+fn plain_regions(is_bad: [Bool], shape: Grid) -> List<List<Size>> {
+  var is_left = copy is_bad, all = List<List<Size>>()
+  for first in 0..is_bad.size {
+    if not is_left[first] { continue }
+    is_left[first] = false
+    var cells: List<Size> = [first], done = 0
+    while done < cells.size {
+      for near in plain_neighbors(cells[done], shape) {
+        if replace(edit is_left[near], false) { cells.push(near) }
+      }
+
+      done += 1
+    }
+
+    all.push(cells.sorted())
+  }
+
+  all
+}
+
+fn any_grid(edit rng: Rng) -> Grid {
+  [x, y, z] = match rng.below(4) {
+    0 => [[7, 8, 63, 64, 65, 128][rng.below(6)], 1 + rng.below(8), 1 + rng.below(5)]
+    1 => [400 + rng.below(300), 1 + rng.below(3), 1 + rng.below(2)]
+    2 => [1 + rng.below(4), 1 + rng.below(40), 1 + rng.below(20)]
+    else => [1 + rng.below(30), 1 + rng.below(12), 1 + rng.below(12)]
+  }
+
+  Grid {
+    x: Axis { size: x, is_periodic: rng.chance(0.3) },
+    y: Axis { size: y, is_periodic: rng.chance(0.3) },
+    z: Axis { size: z, is_periodic: rng.chance(0.3) },
+  }
+}
+
+// The damage is thick in some stretches of the file, and thin in others.
+fn any_damage(edit rng: Rng, shape: Grid) -> List<Bool> {
+  shares = [0.0, 0.003, 0.05, 0.1, 0.15, 0.4, 1.0]
+  var share = shares[rng.below(7)]
+  List.filled_by(shape.cell_count(), _ => {
+    if rng.chance(0.002) { share = shares[rng.below(7)] }
+    rng.chance(share)
+  })
+}
+
+fn fast_regions(is_bad: [Bool], shape: Grid) -> Regions {
+  var cells = Volume(shape)
+  for first in 0..is_bad.size by 128 {
+    var words = [u64(0); 2]
+    for k, is_set in is_bad[first..].first_items(128) {
+      if is_set { words[k / 64] |= u64(1) << (k % 64) }
+    }
+
+    cells.add_words(first, words)
+  }
+
+  Regions.of(cells, shape)
+}
+
+fn plain_bounds(cells: [Size], shape: Grid) -> Extent {
+  [x, y, z] = [
+    cells.map(cell => cell % shape.x.size),
+    cells.map(cell => cell / shape.x.size % shape.y.size),
+    cells.map(cell => cell / (shape.x.size * shape.y.size)),
+  ].map(along => Span { low: along.sorted()[0], high: along.sorted()[along.size - 1] + 1 })
+    else panic("a grid has three axes")
+  Extent { x, y, z }
+}
+
+test "regions are those that a plain search finds" (seed: u64) {
+  set_time_limit(120s)
+  var rng = random.new(seed)
+  shape = any_grid(edit rng)
+  is_bad = any_damage(edit rng, shape)
+  (found, expected) = (fast_regions(is_bad, shape), plain_regions(is_bad, shape))
+  expect found.list.size == expected.size
+  for region, cells in expected {
+    var listed = List<Size>()
+    found.each_run(region, run => {
+      start = run.row * shape.x.size
+      expect run.span.low == 0 or not is_bad[start + run.span.low - 1]
+      for x in run.span.low..run.span.high { listed.push(start + x) }
+    })
+
+    expect listed == cells
+    expect found.list[region]
+      == Region { cell_count: cells.size, bounds: plain_bounds(cells, shape) }
+  }
+}
+
+test "two snapshots' regions touch where their cells do" (seed: u64) {
+  set_time_limit(120s)
+  var rng = random.new(seed)
+  shape = any_grid(edit rng)
+  (now, before) = (any_damage(edit rng, shape), any_damage(edit rng, shape))
+  var earlier_region = Map<Size, Size>(), expected = Set<(Size, Size)>()
+  for region, cells in plain_regions(before, shape) {
+    for cell in cells { earlier_region[cell] = region }
+  }
+
+  for region, cells in plain_regions(now, shape) {
+    for near in cells.flat_map(cell => plain_neighbors(cell, shape)) {
+      if earlier_region.get(near) is some(earlier) { _ = expected.add((region, earlier)) }
+    }
+  }
+
+  var found = Set<(Size, Size)>()
+  fast_regions(now, shape)
+    .each_contact(fast_regions(before, shape), shape, (a, b) => { _ = found.add((a, b)) })
+  expect found == expected
 }

@@ -2,8 +2,7 @@
 import ./case_file { Case }
 import ./evidence { Contact }
 import ./grid { Extent, Span }
-import ./regions { Region }
-import ./runs { Run }
+import ./regions { Region, Regions }
 import ./scan { Tally }
 import ./tracking { Lineage, Outbreak, Tracker }
 
@@ -28,7 +27,7 @@ pub fn Report.snapshot<E>(self, tracker: Tracker, tallies: [Tally], add: fn([u8]
   add("({fresh.with_commas()} fresh, {(found.list.size - fresh).with_commas()} spreading)\n")
   add("  values: {@bad_values(tallies)}\n")
   for index, lineage in tracker.lineages {
-    if lineage.is_fresh { @outbreak(lineage.origin, found.runs_of(index), add) }
+    if lineage.is_fresh { @outbreak(lineage.origin, found, index, add) }
   }
 
   for index, lineage in tracker.lineages {
@@ -38,14 +37,15 @@ pub fn Report.snapshot<E>(self, tracker: Tracker, tallies: [Tally], add: fn([u8]
   }
 }
 
-fn Report.outbreak<E>(self, fresh: Outbreak, members: [Run], add: fn([u8]) fails E) fails E {
+fn Report.outbreak<E>(self, fresh: Outbreak, found: Regions, region: Size, add: fn([u8]) fails E)
+    fails E {
   add("  fresh outbreak {fresh.number}: {cells(fresh.region)}\n")
   add("    values: {@bad_values(fresh.evidence.tallies)}\n")
   add("    touches: {@contacts(fresh)}\n")
   if @lists_cells {
-    for run in members {
+    found.each_run(region, run => {
       add("    cells: {place(@case.grid.extent_of(run.row, run.span))}\n")
-    }
+    })
   }
 }
 

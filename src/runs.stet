@@ -1,9 +1,7 @@
 // A set of cells as runs along x. Finding which runs touch costs time for each run, and not for
-// each cell, so a grid that's wholly bad is as cheap as a thin sheet.
-import ./bitmap { Bitmap }
-import ./grid { Grid, Span }
-
-pub data Run { row: Size, span: Span }
+// each cell.
+import ./grid { Grid, Run }
+import ./volume { Volume }
 
 // The runs are in the order of their cells, and two in one row always have a gap between them.
 pub type Runs {
@@ -11,22 +9,30 @@ pub type Runs {
   row_starts: List<Size>,  // row r's runs are `list[row_starts[r]..row_starts[r + 1]]`
 }
 
-pub fn Runs.of(cells: Bitmap, grid: Grid) -> Runs {
-  var list = List<Run>(), row_starts: List<Size> = [0]
-  for row in 0..grid.row_count() {
-    row_start = row * grid.x.size
-    row_end = row_start + grid.x.size
-    var low = cells.next_inside(row_start, row_end)
-    while low < row_end {
-      high = cells.next_outside(low, row_end)
-      list.push(Run { row, span: Span { low: low - row_start, high: high - row_start } })
-      low = cells.next_inside(high, row_end)
-    }
+pub fn Runs.of(cells: Volume, grid: Grid) -> Runs {
+  var list = List<Run>()
+  cells.each_run(run => list.push(run))
+  var runs = Runs { list, row_starts: List.filled(grid.row_count() + 1, 0) }
+  runs.find_row_starts()
+  runs
+}
 
-    row_starts.push(list.size)
+// Keeps the runs for whose indexes `keeps` is true.
+pub inline fn Runs.retain(edit self, keeps: fn(Size) -> Bool) {
+  var kept = 0
+  for index in 0..@list.size {
+    @list[kept] = @list[index]
+    kept += Int(keeps(index))
   }
 
-  Runs { list, row_starts }
+  @list.truncate(kept)
+  @find_row_starts()
+}
+
+fn Runs.find_row_starts(edit self) {
+  @row_starts.fill(0)
+  for run in @list { @row_starts[run.row + 1] += 1 }
+  for row in 1..@row_starts.size { @row_starts[row] += @row_starts[row - 1] }
 }
 
 // Calls `visit` with the indexes of each run here and each run of `other` that touch. It may be

@@ -1,8 +1,7 @@
 // Reads a snapshot a piece at a time, and finds its bad values.
 import ./bitmap { Bitmap }
 import ./case_file { Case }
-import ./grid { Grid }
-import ./runs { Run }
+import ./grid { Grid, Run }
 import ./values { Fault, Faults, Finding, block_size }
 
 // A piece of this size stays in the processor's cache between being read and being classified.

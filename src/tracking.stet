@@ -1,9 +1,9 @@
 // Follows regions from each snapshot to the next. It only keeps the latest snapshot's regions and
 // the outbreaks that they came from, so its memory doesn't grow with the number of snapshots.
-import ./bitmap { Bitmap }
 import ./evidence { Evidence }
 import ./grid { Grid }
 import ./regions { Region, Regions }
+import ./volume { Volume }
 
 // A region as it was when it was fresh. Outbreaks are numbered from 1, in the order they appear.
 pub data Outbreak { number: Size, snapshot: Size, region: Region, evidence: Evidence }
@@ -25,7 +25,7 @@ pub type Tracker {
 }
 
 pub fn Tracker.new(grid: Grid) -> Tracker {
-  Tracker { grid, latest: Regions.of(Bitmap.empty(grid.cell_count()), grid) }
+  Tracker { grid, latest: Regions.of(Volume(grid), grid) }
 }
 
 // Takes the regions of the next snapshot. `examine` is called with the index of each fresh one.
@@ -43,9 +43,8 @@ pub fn Tracker.advance(edit self, take found: Regions, examine: fn(Regions, Size
 // Lists, for each new region, the latest regions that it touches. A list may have repeats.
 fn Tracker.parents_of(self, found: Regions) -> List<List<Size>> {
   var parents = List.filled(found.list.size, List<Size>())
-  found.runs.each_contact(@latest.runs, @grid, (run, earlier_run) => {
-    edit touched = parents[found.region_of_run[run]]
-    parent = @latest.region_of_run[earlier_run]
+  found.each_contact(@latest, @grid, (region, parent) => {
+    edit touched = parents[region]
     if touched.last() != parent { touched.push(parent) }
   })
 

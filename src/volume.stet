@@ -1,0 +1,322 @@
+// A set of cells with one bit for each, laid out so that many cells' neighbors can be found at
+// once.
+//
+// Each row starts on a byte and ends with at least one clear bit, each layer ends with a clear row,
+// and there's a clear margin around the whole. So a cell's neighbors are at fixed distances from
+// it, and one that's off the grid is never in the set.
+import ./bitmap { bits_below }
+import ./grid { Extent, Grid, Length, Run, Span }
+
+// Sweeps work on a vector of eight words at a time.
+const vector_bytes = 64
+
+type Vector = [u64; 8]
+
+// How many bytes away a cell's neighbors are. It's 0 along an axis that has only one cell.
+data Steps { y: Size, z: Size }
+
+pub type Volume {
+  grid: Grid,
+  row_bytes: Length,
+  layer_bytes: Length,
+  steps: Steps,
+  start: Size,  // where the first row is in `bytes`
+  vector_count: Size,
+  bytes: List<u8>,
+}
+
+pub fn Volume.new(grid: Grid) -> Volume {
+  row_bytes = grid.x.size / 8 + 1
+  layer_bytes = row_bytes * (grid.y.size + Int(grid.y.size > 1))
+  steps = Steps {
+    y: if grid.y.size > 1 { row_bytes } else { 0 },
+    z: if grid.z.size > 1 { layer_bytes } else { 0 },
+  }
+
+  start = (steps.y + steps.z + 8).round_up(vector_bytes)
+  vector_count = (layer_bytes * grid.z.size).ceil_div(vector_bytes)
+  bytes = List.filled(2 * start + vector_count * vector_bytes, u8(0))
+  Volume { grid, row_bytes, layer_bytes, steps, start, vector_count, bytes }
+}
+
+// `words` has a bit for each cell, in the file's order.
+pub fn Volume.of(words: [u64], grid: Grid) -> Volume {
+  var cells = Volume(grid)
+  cells.add_words(0, words)
+  cells
+}
+
+fn Volume.row_start(self, y: Size, z: Size) -> Size { @start + z * @layer_bytes + y * @row_bytes }
+
+// Adds the cells whose bits are set in `words`, which start at the cell `first` in the file's
+// order.
+pub fn Volume.add_words(edit self, first: Size, words: [u64]) {
+  width = @grid.x.size
+  end = min(first + 64 * words.size, @grid.cell_count())
+  for row in first / width..end.ceil_div(width) {
+    (y, z) = @grid.row_position(row)
+    (at, offset) = (@row_start(y, z), row * width - first)
+    for x in max(-offset, 0) / 64 * 64..min(end - row * width, width) by 64 {
+      cells = word_at(words, offset + x) & bits_below(width - x)
+      @bytes.store_le64(at + x / 8, @bytes.load_le64(at + x / 8) | cells)
+    }
+  }
+}
+
+// Returns the 64 bits from `bit` on, with zeros for those outside `words`.
+inline fn word_at(words: [u64], bit: Int) -> u64 {
+  (index, shift) = (bit >> 6, bit & 63)
+  (low, high) = (words.get(index) else 0, words.get(index + 1) else 0)
+  (low >> shift) | ((high <<% 1) <<% (63 - shift))
+}
+
+pub fn Volume.add_run(edit self, run: Run) {
+  (y, z) = @grid.row_position(run.row)
+  start = @row_start(y, z)
+  for word in run.span.low / 64..run.span.high.ceil_div(64) {
+    at = start + 8 * word
+    cells = bitmap.range_mask(word, run.span.low, run.span.high)
+    @bytes.store_le64(at, @bytes.load_le64(at) | cells)
+  }
+}
+
+inline fn vector_at(bytes: [u8], at: Size) -> Vector {
+  part = bytes[at..at + vector_bytes]
+  var words: Vector = [0; 8]
+  for k in 0..8 { words[k] = part.load_le64(8 * k) }
+  words
+}
+
+inline fn store_vector(edit bytes: [u8], at: Size, words: Vector) {
+  edit part = bytes[at..at + vector_bytes]
+  for k in 0..8 { part.store_le64(8 * k, words[k]) }
+}
+
+inline fn is_zero(words: Vector) -> Bool {
+  var all: u64 = 0
+  for k in 0..8 { all |= words[k] }
+  all == 0
+}
+
+pub simd fn Volume.count(self) -> Size {
+  var count = 0
+  for word in 0..@bytes.size / 8 { count += @bytes.load_le64(8 * word).count_ones() }
+  count
+}
+
+// Calls `test` with each longest run in order, until it returns true.
+pub inline fn Volume.any_run<E>(self, test: fn(Run) -> Bool fails E) -> Bool fails E {
+  var low: Size = 0, carry: u64 = 0
+  for at in @start..@bytes.size by 8 {
+    word = @bytes.load_le64(at)
+    var edges = word ^ ((word <<% 1) | carry)
+    carry = word >> 63
+    while edges != 0 {
+      edge = edges.trailing_zeros()
+      edges &= edges - 1
+      bit = 8 * (at - @start) + edge
+      if (word >> edge) & 1 == 1 { low = bit } else if test(@run_at(low, bit)) { return true }
+    }
+  }
+
+  false
+}
+
+pub inline fn Volume.each_run<E>(self, visit: fn(Run) fails E) fails E {
+  _ = @any_run(run => {
+    visit(run)
+    false
+  })
+}
+
+inline fn Volume.run_at(self, low_bit: Size, high_bit: Size) -> Run {
+  (z, in_layer) = (low_bit / (8 * @layer_bytes), low_bit % (8 * @layer_bytes))
+  (y, x) = (in_layer / (8 * @row_bytes), in_layer % (8 * @row_bytes))
+  Run { row: @grid.row_at(y, z), span: Span { low: x, high: x + high_bit - low_bit } }
+}
+
+pub fn Volume.first_run(self) -> Run? {
+  var first: Run? = none
+  _ = @any_run(run => {
+    first = run
+    true
+  })
+
+  first
+}
+
+// Returns the smallest box that holds all the cells, or none if there aren't any.
+pub simd fn Volume.bounds(self) -> Extent? {
+  // This lays all the layers over each other, and then all the rows of that.
+  var layers = List.filled(@layer_bytes, u8(0)), row = List.filled(@row_bytes, u8(0))
+  z = try overlay(@bytes[@start..@start + @grid.z.size * @layer_bytes], edit layers)
+  y = try overlay(layers, edit row)
+  (first, last) =
+    (try row.find_where(byte => byte != 0), try row.find_last_where(byte => byte != 0))
+  x = Span { low: 8 * first + row[first].trailing_zeros(), high: 8 * last + row[last].bit_width() }
+  Extent { x, y, z }
+}
+
+// Adds each of the parts of `bytes` to `all`, and returns the span of those that aren't blank.
+inline fn overlay(bytes: [u8], edit all: [u8]) -> Span? {
+  var span: Span? = none
+  for index in 0..bytes.size / all.size {
+    part = bytes[index * all.size..][..all.size]
+    var seen: u8 = 0
+    for at, byte in part {
+      all[at] |= byte
+      seen |= byte
+    }
+
+    if seen != 0 { span = Span { low: span?.low else index, high: index + 1 } }
+  }
+
+  span
+}
+
+// True if the run touches or overlaps a cell of the set.
+pub fn Volume.touches_run(self, run: Run) -> Bool {
+  (y, z) = @grid.row_position(run.row)
+  (ys, zs) = (@grid.y.cells_around(y), @grid.z.cells_around(z))
+  if @has_any(ys, zs, max(run.span.low - 1, 0), min(run.span.high + 1, @grid.x.size)) {
+    return true
+  }
+
+  last = @grid.x.size - 1
+  @grid.x.is_periodic
+    and ((run.span.low == 0 and @has_any(ys, zs, last, last + 1))
+      or (run.span.high > last and @has_any(ys, zs, 0, 1)))
+}
+
+// True if any of nine rows has a cell in `from..to`.
+inline fn Volume.has_any(self, ys: [Size; 3], zs: [Size; 3], from: Size, to: Size) -> Bool {
+  for x in from / 8 * 8..to by 64 {
+    var cells: u64 = 0
+    for z in zs {
+      for y in ys { cells |= @bytes.load_le64(@row_start(y, z) + x / 8) }
+    }
+
+    if cells & bits_below(to - x) & ~bits_below(from - x) != 0 { return true }
+  }
+
+  false
+}
+
+// True if any cell touches or is one of `other`'s, which has to be on the same grid.
+pub fn Volume.touches(self, other: Volume) -> Bool {
+  @overlaps(other) or @any_run(run => other.touches_run(run))
+}
+
+simd fn Volume.overlaps(self, other: Volume) -> Bool {
+  for at in 0..@bytes.size by vector_bytes {
+    var shared = vector_at(@bytes, at)
+    theirs = vector_at(other.bytes, at)
+    for k in 0..8 { shared[k] &= theirs[k] }
+    if not is_zero(shared) { return true }
+  }
+
+  false
+}
+
+// Takes out a set of cells that are all joined, and returns it. It grows from where the cells are
+// densest, so it's usually most of the largest region, but it can stop short of any part of that.
+// Returns none if there are too few cells for this to save time.
+pub fn Volume.take_bulk(edit self) -> Volume? {
+  if @count() < 16 + @vector_count / 8 { return none }
+
+  var bulk = Volume(@grid)
+  at = @densest_word()
+  word = @bytes.load_le64(at)
+  seed = u64(1) << middle_bit(word)
+  @bytes.store_le64(at, word ^ seed)
+  bulk.bytes.store_le64(at, seed)
+
+  // Each sweep gains less than the last. When they no longer pay, runs are a quicker way to finish.
+  var sweeps = 0
+  loop {
+    pays = bulk.sweep(edit @bytes, is_backward: sweeps % 2 == 1)
+    sweeps += 1
+    if sweeps >= 2 and not pays { return bulk }
+  }
+}
+
+// Returns the first set bit from the middle of a word on, going around.
+pub fn middle_bit(word: u64) -> Int { (word.rotate_right(32).trailing_zeros() + 32) % 64 }
+
+simd fn Volume.densest_word(self) -> Size {
+  var best: Size = 0, most = 0
+  for at in 0..@bytes.size by 8 {
+    count = @bytes.load_le64(at).count_ones()
+    if count == 64 { return at }
+    if count > most { (best, most) = (at, count) }
+  }
+
+  best
+}
+
+// Passes over the grid once, moving each run of `rest` that touches this set into it. It doesn't
+// look across periodic sides. Returns true if it moved enough to be worth another pass.
+simd fn Volume.sweep(edit self, edit rest: [u8], is_backward: Bool) -> Bool {
+  var tried = 0, grown = 0
+  for index in 0..@vector_count {
+    at = @start + vector_bytes * (if is_backward { @vector_count - 1 - index } else { index })
+    var left = vector_at(rest, at)
+    if is_zero(left) { continue }
+
+    tried += 1
+    var moved = near_cells(@bytes, at, @steps)
+    for k in 0..8 { moved[k] &= left[k] }
+    if is_zero(moved) { continue }
+
+    grown += 1
+    var kept = vector_at(@bytes, at)
+    for k in 0..8 { moved[k] = whole_runs(left[k], moved[k]) }
+    for k in 0..8 {
+      (left[k], kept[k]) = (left[k] ^ moved[k], kept[k] | moved[k])
+    }
+
+    store_vector(edit rest, at, left)
+    store_vector(edit @bytes, at, kept)
+  }
+
+  grown > tried / 8 + @vector_count / 64
+}
+
+// Returns the cells of the vector at `at` that touch a cell of `bytes`.
+inline fn near_cells(bytes: [u8], at: Size, steps: Steps) -> Vector {
+  // Words from a byte earlier and a byte later have the neighbors at both ends of each word.
+  var earlier: Vector = [0; 8], later: Vector = [0; 8]
+  for z in 0..3 {
+    for y in 0..3 {
+      center = at + (z - 1) * steps.z + (y - 1) * steps.y
+      (before, after) = (vector_at(bytes, center - 1), vector_at(bytes, center + 1))
+      for k in 0..8 {
+        (earlier[k], later[k]) = (earlier[k] | before[k], later[k] | after[k])
+      }
+    }
+  }
+
+  var near: Vector = [0; 8]
+  for k in 0..8 {
+    near[k] = (earlier[k] >> 7)
+      | (earlier[k] >> 8)
+      | (earlier[k] >> 9)
+      | (later[k] <<% 7)
+      | (later[k] <<% 8)
+      | (later[k] <<% 9)
+  }
+
+  near
+}
+
+// Returns the runs of `cells` that have a bit of `seeds`, all of which are among `cells`.
+inline fn whole_runs(cells: u64, seeds: u64) -> u64 {
+  // A carry runs up from each seed. Going down takes steps that double in length.
+  var found = seeds, open = cells
+  for doubling in 0..6 {
+    found |= open & (found >> (1 << doubling))
+    open &= open >> (1 << doubling)
+  }
+
+  found | (cells & ((cells +% seeds) ^ cells))
+}
