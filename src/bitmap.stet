@@ -38,7 +38,26 @@ pub fn bits_below(end: Int) -> u64 {
   if end <= 0 { 0 } else if end >= 64 { u64.max_value() } else { (u64(1) << end) - 1 }
 }
 
-pub fn Bitmap.count(self) -> Int { @words.sum(word => word.count_ones()) }
+pub fn Bitmap.count(self) -> Int { count_ones(@words) }
+
+pub simd fn count_ones(words: [u64]) -> Size {
+  var count = 0
+  for word in words { count += word.count_ones() }
+  count
+}
+
+// Counts the bits of `from..to` that are set.
+pub inline fn count_range(words: [u64], from: Size, to: Size) -> Size {
+  var count = 0
+  for block in from / 64..to.ceil_div(64) {
+    count += (words[block] & range_mask(block, from, to)).count_ones()
+  }
+
+  count
+}
+
+// Returns the first set bit from the middle of a word on, going around.
+pub fn middle_bit(word: u64) -> Int { (word.rotate_right(32).trailing_zeros() + 32) % 64 }
 
 test "a full bitmap has no bits past its last cell" {
   cell_count = each(1, 63, 64, 65, 128)

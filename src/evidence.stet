@@ -1,9 +1,8 @@
 // Gathers the clues to why an outbreak began.
 import ./case_file { Case, Kind }
 import ./domain { Domain }
-import ./grid { Run }
 import ./regions { Regions }
-import ./scan { Scan, Tally }
+import ./scan { Scan, Tally, symptom_count }
 
 // Something that a region touches: one of the case's landmarks, or cells that the mask declares.
 pub type Contact = landmark(Size) | masked(Kind)
@@ -28,7 +27,7 @@ pub fn gather(found: Regions, region: Size, scanned: Scan, case: Case, cells: Do
     if found.any_run(region, run => declared.touches_run(run)) { contacts.push(:masked(kind)) }
   }
 
-  var members = List<Run>()
-  found.each_run(region, run => members.push(run))
-  Evidence { tallies: scanned.tallies_in(members, shape), contacts }
+  var counts = List.filled(symptom_count(case), 0)
+  found.each_run(region, run => scanned.count_in(run, shape, edit counts))
+  Evidence { tallies: scan.tallies(counts), contacts }
 }

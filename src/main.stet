@@ -13,7 +13,7 @@ import ./evidence
 import ./order
 import ./regions { Regions }
 import ./report { Report }
-import ./scan { Scan }
+import ./scan { Part, Scan }
 import ./tracking { Tracker }
 import ./volume { Volume }
 
@@ -70,11 +70,13 @@ fn read_domain(case: Case, mask: cli.File?) -> Domain {
 }
 
 // The solver may still be writing, so a file that changes meanwhile is refused.
-fn scan_file(file: cli.File, case: Case, checked: Bitmap) -> Scan {
+fn scan_file(file: cli.File, case: Case, checked: Bitmap) -> Part {
   opened = open_sized(file, case.snapshot_bytes)
-  opened.fail_if_changed(() => scan.scan(case, checked, (at, edit buffer) => {
-    if opened.read_at(at, edit buffer) < buffer.size { fail opened.error(:changed) }
-  }))
+  opened.fail_if_changed(
+    () => scan.scan(case, checked, 0, case.grid.cell_count(), (at, edit buffer) => {
+      if opened.read_at(at, edit buffer) < buffer.size { fail opened.error(:changed) }
+    })
+  )
 }
 
 fn warn_of_order(names: [Text]) {
@@ -104,8 +106,9 @@ fn run(options: Options) -> Bool {
     // Batches keep only one snapshot's results in memory for each core.
     for batch in options.snapshots.chunks(cores.count()) {
       results = cores.map(batch, file => {
-        scanned = scan_file(file, case, cells.checked)
-        (scanned.tallies(), Regions.of(Volume.of(scanned.bad.words, case.grid), case.grid), scanned)
+        var scanned = Scan(case), bad = Volume(case.grid)
+        scanned.add(scan_file(file, case, cells.checked), edit bad)
+        (scan.tallies(scanned.counts), Regions.of(bad, case.grid), scanned)
       })
 
       for (tallies, found, scanned) in take results {

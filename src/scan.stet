@@ -2,72 +2,78 @@
 import ./bitmap { Bitmap }
 import ./case_file { Case }
 import ./grid { Grid, Run }
-import ./values { Fault, Faults, Finding, block_size }
+import ./symptoms { Chart, Marks }
+import ./values { Fault, block_size }
+import ./volume { Volume }
 
 // A piece of this size stays in the processor's cache between being read and being classified.
-const usual_piece_bytes = 256 * 1024
+const usual_piece_bytes = 128 * 1024
 
+// A piece that has bad cells. `bad` has a bit for each of its cells, from `first` on.
+data Piece { first: Size, bad: List<u64>, chart: Chart }
+
+// What was found in a stretch of a snapshot's cells.
+pub type Part { pieces: List<Piece>, counts: List<Int> }
+
+// What's kept of a snapshot's parts, apart from which cells are bad.
 pub type Scan {
-  pub readonly bad: Bitmap,       // the cells that have a bad value in any field
-  findings: List<List<Finding>>,  // for each field, in the order of their blocks
+  charts: List<(Size, Chart)>,     // with their first cells, in order
+  pub readonly counts: List<Int>,  // for each symptom
 }
 
 // How many of one field's values have one fault.
 pub data Tally { field: Size, fault: Fault, count: Int }
 
-type Counts = [Int; 4]  // one for each Fault
+pub fn symptom_count(case: Case) -> Size { 4 * case.fields.size }
 
-// `read` has to fill its buffer with the snapshot's bytes from the given offset, or else fail.
+// Scans the cells `from..to`, where `from` starts a block, and `to` ends one or the grid. `read`
+// has to fill its buffer with the snapshot's bytes from the given offset, or else fail.
 pub fn scan<E>(
   case: Case,
   checked: Bitmap,
+  from: Size,
+  to: Size,
   read: fn(Int, edit [u8]) fails E,
   piece_bytes: Size = usual_piece_bytes,
-) -> Scan fails E {
-  cell_count = case.grid.cell_count()
+) -> Part fails E {
   width = case.precision.bytes
 
   // The values come in groups of fields that are stored together, cell by cell.
   group_size = if case.layout is :interleaved { case.fields.size } else { 1 }
   stride = group_size * width
-  piece_cells = piece_bytes.ceil_div(block_size * stride) * block_size
+  piece_blocks = min(piece_bytes.ceil_div(block_size * stride), (to - from).ceil_div(block_size))
+  piece_cells = piece_blocks * block_size
   needs_repacking = stride != width or case.byte_order is :big
   var stored = List.filled(piece_cells * stride, u8(0))
   var repacked = List.filled(if needs_repacking { piece_cells * width } else { 0 }, u8(0))
 
-  var findings = List.filled(case.fields.size, List<Finding>())
-  for first_field in 0..case.fields.size by group_size {
-    group_start = case.header_bytes + first_field * cell_count * width
-    for start in 0..cell_count by piece_cells {
-      cells = min(piece_cells, cell_count - start)
-      read(group_start + start * stride, edit stored[..cells * stride])
-
-      // The last block may end in stale bytes, which `checked` has no bits for.
-      (first, blocks) = (start / block_size, cells.ceil_div(block_size))
+  var part = Part { pieces: [], counts: List.filled(symptom_count(case), 0) }, marks = Marks()
+  for first in from..to by piece_cells {
+    // The last block may end in stale bytes, which `checked` has no bits for.
+    cells = min(piece_cells, to - first)
+    lanes = checked.words[first / block_size..][..cells.ceil_div(block_size)]
+    marks.clear(lanes.size)
+    for first_field in 0..case.fields.size by group_size {
+      group_start = case.header_bytes + first_field * case.grid.cell_count() * width
+      read(group_start + first * stride, edit stored[..cells * stride])
       for member in 0..group_size {
         if needs_repacking {
           repack(stored[member * width..], stride, case, edit repacked[..cells * width])
         }
 
         packed = if needs_repacking { repacked[..] } else { stored[..] }
-        values.classify(
-          packed[..blocks * block_size * width],
-          case.precision,
-          case.fields[first_field + member].rule(),
-          checked.words[first..first + blocks],
-          first,
-          edit findings[first_field + member],
-        )
+        blocks = packed[..lanes.size * block_size * width]
+        rule = case.fields[first_field + member].rule()
+        marks.add_field(first_field + member, edit part.counts, (edit rows) => {
+          values.classify(blocks, case.precision, rule, lanes, edit rows)
+        })
       }
     }
+
+    if marks.chart() is some((bad, chart)) { part.pieces.push(Piece { first, bad, chart }) }
   }
 
-  var bad = Bitmap.empty(cell_count)
-  for of_field in findings {
-    for finding in of_field { bad.add_mask(finding.block, finding.faults.bad()) }
-  }
-
-  Scan { bad, findings }
+  part
 }
 
 // Copies the values that start every `stride` bytes into a little-endian array.
@@ -85,45 +91,40 @@ simd fn repack(stored: [u8], stride: Size, case: Case, edit packed: [u8]) {
   }
 }
 
-// Counts the bad values in the whole snapshot.
-pub fn Scan.tallies(self) -> List<Tally> {
-  @tallies_by((findings, edit counts) => {
-    for finding in findings { add_faults(edit counts, finding.faults, u64.max_value()) }
-  })
+pub fn Scan.new(case: Case) -> Scan {
+  Scan { charts: [], counts: List.filled(symptom_count(case), 0) }
 }
 
-// Counts the bad values in the cells of some runs.
-pub fn Scan.tallies_in(self, members: [Run], shape: Grid) -> List<Tally> {
-  @tallies_by((findings, edit counts) => {
-    for run in members {
-      row_start = run.row * shape.x.size
-      (from, to) = (row_start + run.span.low, row_start + run.span.high)
-      for finding in findings[findings.partition_point(other => other.block < from / 64)..] {
-        if finding.block >= to.ceil_div(64) { break }
-        add_faults(edit counts, finding.faults, bitmap.range_mask(finding.block, from, to))
-      }
-    }
-  })
+// Takes the snapshot's next part, and adds its bad cells to `bad`.
+pub fn Scan.add(edit self, take part: Part, edit bad: Volume) {
+  for symptom, count in part.counts { @counts[symptom] += count }
+  for piece in take part.pieces {
+    bad.add_words(piece.first, piece.bad)
+    @charts.push((piece.first, take piece.chart))
+  }
 }
 
-// Has `count` add up each field's faults, and leaves out the counts that are 0.
-fn Scan.tallies_by(self, count: fn([Finding], edit Counts)) -> List<Tally> {
-  var tallies = List<Tally>()
-  for field, findings in @findings {
-    var counts: Counts = [0; 4]
-    count(findings, edit counts)
-    for fault in Fault.all {
-      if counts[Int(fault)] > 0 {
-        tallies.push(Tally { field, fault, count: counts[Int(fault)] })
-      }
+// Adds up the symptoms of a run of bad cells.
+pub fn Scan.count_in(self, run: Run, shape: Grid, edit counts: [Int]) {
+  row_start = run.row * shape.x.size
+  var from = row_start + run.span.low, to = row_start + run.span.high
+  var index = @charts.partition_point(((first, _)) => first < to)
+  while from < to {
+    index -= 1
+    (first, chart) = @charts[index]
+    chart.count(max(from - first, 0), to - first, edit counts)
+    to = first
+  }
+}
+
+// Takes a count for each symptom, and leaves out those that are 0.
+pub fn tallies(counts: [Int]) -> List<Tally> {
+  var found = List<Tally>()
+  for symptom, count in counts {
+    if count > 0 {
+      found.push(Tally { field: symptom / 4, fault: Fault.all[symptom % 4], count })
     }
   }
 
-  tallies
-}
-
-fn add_faults(edit counts: Counts, faults: Faults, lanes: u64) {
-  for fault in Fault.all {
-    counts[Int(fault)] += (faults.mask(fault) & lanes).count_ones()
-  }
+  found
 }

@@ -4,15 +4,53 @@ import ./grid { Span }
 
 const two_fields = `{"grid": [50, 3, 1], "precision": "f32", "fields": [{"name": "u"}, {"name": "rho", "nonnegative": true}]}`
 
-fn scan_numbers(numbers: [F32], piece_bytes: Size) -> Scan {
+// A snapshot's runs of bad cells, the tallies of each of their cells, and those of the whole.
+data Found { runs: List<Run>, by_cell: List<List<Tally>>, tallies: List<Tally> }
+
+fn scan_stored(case: Case, stored: [u8], piece_bytes: Size) -> (Scan, Volume) {
+  var whole = Scan(case), bad = Volume(case.grid)
+  for (from, to) in [(0, 128), (128, 150)] {
+    part = scan(
+      case,
+      Bitmap.full(150),
+      from,
+      to,
+      (at, edit buffer) => buffer.copy_from(stored[at..at + buffer.size]),
+      piece_bytes,
+    )
+    whole.add(part, edit bad)
+  }
+
+  (whole, bad)
+}
+
+fn Scan.tallies_in(self, run: Run) -> List<Tally> {
+  var counts = [0; 8]
+  @count_in(run, case_file.parse(two_fields).grid, edit counts)
+  tallies(counts)
+}
+
+fn found_in(case: Case, stored: [u8], piece_bytes: Size) -> Found {
+  (whole, bad) = scan_stored(case, stored, piece_bytes)
+  var found = Found { runs: [], by_cell: [], tallies: tallies(whole.counts) }
+  bad.each_run(run => {
+    found.runs.push(run)
+    for x in run.span.low..run.span.high { found.by_cell.push(whole.tallies_in(cell(run.row, x))) }
+  })
+
+  found
+}
+
+fn cell(row: Size, x: Size) -> Run { Run { row, span: Span { low: x, high: x + 1 } } }
+
+fn store(numbers: [F32]) -> List<u8> {
   var stored = List<u8>()
   for number in numbers { stored.put_le32(number.bits()) }
-  scan(
-    case_file.parse(two_fields),
-    Bitmap.full(150),
-    (at, edit buffer) => buffer.copy_from(stored[at..at + buffer.size]),
-    piece_bytes,
-  )
+  stored
+}
+
+fn scan_numbers(numbers: [F32], piece_bytes: Size) -> Found {
+  found_in(case_file.parse(two_fields), store(numbers), piece_bytes)
 }
 
 test "a cell with two bad values is one bad cell" {
@@ -22,8 +60,8 @@ test "a cell with two bad values is one bad cell" {
   numbers[150 + 64] = -1.0
   numbers[150 + 149] = F32.infinity()
   found = scan_numbers(numbers, piece_bytes: each(1, 512, usual_piece_bytes))
-  expect found.bad.words == [0, 1, 1 << 21]
-  expect found.tallies() == [
+  expect found.runs == [cell(1, 14), cell(2, 49)]
+  expect found.tallies == [
     Tally { field: 0, fault: :undefined, count: 1 },
     Tally { field: 1, fault: :infinite, count: 1 },
     Tally { field: 1, fault: :negative, count: 1 },
@@ -33,14 +71,14 @@ test "a cell with two bad values is one bad cell" {
 test "what an earlier piece left in the buffer isn't counted" {
   var numbers = List.filled(300, F32(1))
   numbers[127] = F32.nan()
-  expect scan_numbers(numbers, piece_bytes: each(1, 512)).bad.words == [0, 1 << 63, 0]
+  expect scan_numbers(numbers, piece_bytes: each(1, 512)).runs == [cell(2, 27)]
 }
 
 test "a run's counts take in both of its blocks, and none of its neighbors" {
-  found = scan_numbers(List.filled(300, F32(-1)), usual_piece_bytes)
+  stored = store(List.filled(300, F32(-1)))
+  (found, _) = scan_stored(case_file.parse(two_fields), stored, each(1, usual_piece_bytes))
   across_blocks = Run { row: 1, span: Span { low: 10, high: 20 } }
-  expect found.tallies_in([across_blocks], case_file.parse(two_fields).grid)
-    == [Tally { field: 1, fault: :negative, count: 10 }]
+  expect found.tallies_in(across_blocks) == [Tally { field: 1, fault: :negative, count: 10 }]
 }
 
 test "every way of storing a snapshot gives the same findings" {
@@ -69,11 +107,6 @@ test "every way of storing a snapshot gives the same findings" {
   ]
   case = case_file.parse(two_fields.replace(`"f32"`, storage.join(", ")))
   expect case.snapshot_bytes == stored.size
-  found = scan(
-    case,
-    Bitmap.full(150),
-    (at, edit buffer) => buffer.copy_from(stored[at..at + buffer.size]),
-    each(1, usual_piece_bytes),
-  )
-  expect found.findings == scan_numbers(numbers, usual_piece_bytes).findings
+  expect found_in(case, stored, each(1, usual_piece_bytes))
+    == scan_numbers(numbers, usual_piece_bytes)
 }

@@ -6,9 +6,11 @@
 // Each block is first screened on the top two bytes of its values, which hold the sign and the
 // exponent. The other bytes are only needed in a block that has a suspect: they tell a NaN from an
 // infinity, a negative number from -0, and which side of the limit a value is on.
-import masks { Lane64, bitmask_x64 }
+import masks { Lane64, bitmask_x16, bitmask_x64 }
 
 pub const block_size = 64
+
+const group_bytes = 1024
 
 const sign32: u32 = 0x8000_0000
 const infinity32: u32 = 0x7f80_0000
@@ -33,49 +35,88 @@ pub data Rule { limit: Limit, forbids_negative: Bool }
 // The faults in one block. Bit k of each mask is about the block's value k.
 pub data Faults { undefined: u64 = 0, infinite: u64 = 0, extreme: u64 = 0, negative: u64 = 0 }
 
-pub fn Faults.mask(self, fault: Fault) -> u64 {
-  match fault {
-    :undefined => @undefined
-    :infinite => @infinite
-    :extreme => @extreme
-    :negative => @negative
-  }
-}
-
 pub fn Faults.bad(self) -> u64 { @undefined | @infinite | @extreme | @negative }
 
-// A block that has at least one fault.
-pub data Finding { block: Size, faults: Faults }
-
-spec fn Finding.is_among(self, checked: [u64], first: Int) -> Bool {
-  first <= @block < first + checked.size and @faults.bad() & ~checked[@block - first] == 0
-}
-
-// Adds a finding for each block of little-endian values that has a fault. `checked` has a word for
-// each block, and a value whose bit there is clear is ignored. Blocks are numbered from `first`.
+// Marks the faults in blocks of little-endian values. `checked` has a word for each block, and a
+// value whose bit there is clear is ignored. `marks` gets a row of such words for each Fault in
+// turn. Returns false, and may leave `marks` as it was, if there are no faults.
 pub simd fn classify(
   values: [u8],
   precision: Precision,
   rule: Rule,
   checked: [u64],
-  first: Size,
-  edit findings: List<Finding>,
-) {
+  edit marks: [u64],
+) -> Bool {
   require values.size == checked.size * block_size * precision.bytes
+  require marks.size == 4 * checked.size
 
-  // A value that isn't checked is never a finding.
-  claim every at in (old findings).size..findings.size { findings[at].is_among(checked, first) }
+  // A value that isn't checked is never marked.
+  tested claim if result {
+    every i in 0..checked.size { marked_at(marks, checked.size, i).bad() & ~checked[i] == 0 }
+  }
 
   largest32 = largest_f32_within(rule.limit).bits()
   largest64 = rule.limit.bits()
-  for i, lanes in checked {
+  blocks = checked.size
+  screen = screen32(rule.forbids_negative)
+  start = match precision {
+    :f32 => 4 * clean_groups(values, screen, largest32 & top_bytes32, tops: 0xffff)
+    :f64 => 2 * clean_groups(values, screen, u32(largest64 >> 32) & top_bytes32, tops: 0xaaaa)
+  }
+
+  if start == blocks { return false }
+
+  marks.fill(0)
+  var bad: u64 = 0
+  for i in start..blocks {
+    lanes = checked[i]
     faults = match precision {
       :f32 => faults32(values[i * 256..i * 256 + 256], largest32, rule.forbids_negative, lanes)
       :f64 => faults64(values[i * 512..i * 512 + 512], largest64, rule.forbids_negative, lanes)
     }
 
-    if faults.bad() != 0 { findings.push(Finding { block: first + i, faults }) }
+    marks[i] = faults.undefined
+    marks[blocks + i] = faults.infinite
+    marks[2 * blocks + i] = faults.extreme
+    marks[3 * blocks + i] = faults.negative
+    bad |= faults.bad()
   }
+
+  bad != 0
+}
+
+spec fn marked_at(marks: [u64], blocks: Size, i: Int) -> Faults {
+  Faults {
+    undefined: marks[i],
+    infinite: marks[blocks + i],
+    extreme: marks[2 * blocks + i],
+    negative: marks[3 * blocks + i],
+  }
+}
+
+// Where negatives are forbidden the screen keeps the sign bit, which puts them above any limit.
+inline fn screen32(forbids_negative: Bool) -> u32 {
+  if forbids_negative { top_bytes32 } else { top_bytes32 & ~sign32 }
+}
+
+// Counts the groups at the start that have no suspect. Most stretches of a file have none at all,
+// and finding a group's highest top bytes is quicker than making masks.
+//
+// The bytes are read as 32-bit words, and `tops` has a bit for each of 16 that holds top bytes.
+inline fn clean_groups(values: [u8], screen: u32, least_suspect: u32, tops: u16) -> Size {
+  for group in 0..values.size / group_bytes {
+    part = values[group * group_bytes..][..group_bytes]
+    var highest = [u32(0); 16]
+    for row in 0..group_bytes / 64 {
+      for k in 0..16 {
+        highest[k] = max(highest[k], part.load_le32(64 * row + 4 * k) & screen)
+      }
+    }
+
+    if bitmask_x16(k => highest[k] >= least_suspect) & tops != 0 { return group }
+  }
+
+  values.size / group_bytes
 }
 
 // Rounding the limit to the nearest F32 could let through a value that's just above it.
@@ -114,8 +155,7 @@ inline fn faults32(block: [u8], largest: u32, forbids_negative: Bool, checked: u
     }
   }
 
-  // Where negatives are forbidden the screen keeps the sign bit, which puts them above any limit.
-  screen = if forbids_negative { top_bytes32 } else { top_bytes32 & ~sign32 }
+  screen = screen32(forbids_negative)
   suspects = bitmask_x64(k => bits32(block, k) & screen >= largest & top_bytes32)
   if suspects & checked == 0 { return Faults {} }
 

@@ -1,5 +1,8 @@
 import random
 
+// A block that has at least one fault.
+data Finding { block: Size, faults: Faults }
+
 // The plain check, which compares floats and knows nothing of their bits.
 fn plain_fault(value: F64, rule: Rule) -> Fault? {
   if value.is_nan() { return :undefined }
@@ -38,8 +41,18 @@ fn plain_findings(values: [u8], precision: Precision, rule: Rule, checked: [u64]
 }
 
 fn found(values: [u8], precision: Precision, rule: Rule, checked: [u64]) -> List<Finding> {
-  var findings = List<Finding>()
-  classify(values, precision, rule, checked, 0, edit findings)
+  blocks = checked.size
+  var marks = List.filled(4 * blocks, u64.max_value())  // as if left from an earlier call
+  if not classify(values, precision, rule, checked, edit marks) { return [] }
+
+  findings = List
+    .filled_by(blocks, block => {
+      [undefined, infinite, extreme, negative] =
+        [0, 1, 2, 3].map(row => marks[row * blocks + block]) else panic("there are four faults")
+      Finding { block, faults: Faults { undefined, infinite, extreme, negative } }
+    })
+    .filter(finding => finding.faults.bad() != 0)
+  expect not findings.is_empty()
   findings
 }
 
@@ -121,4 +134,22 @@ test "random bits get the plain check's answers" (
   var rng = random.new(seed)
   values = rng.bytes(3 * 64 * precision.bytes)
   expect found(values, precision, rule, checked) == plain_findings(values, precision, rule, checked)
+}
+
+// The screen passes over whole groups of blocks, so this has enough for some groups and a rest.
+test "one bad value among many good ones is found wherever it is" (
+  precision: Precision,
+  rule: Rule,
+  seed: u64,
+) {
+  var rng = random.new(seed)
+  checked = List.filled(4 + rng.below(6), u64.max_value())
+  for bits in edges(precision, rule.limit) {
+    at = rng.below(64 * checked.size)
+    var values = List.filled(at * precision.bytes, u8(0))
+    put_bits(edit values, precision, bits)
+    values.grow_to(64 * checked.size * precision.bytes, 0)
+    expect found(values, precision, rule, checked)
+      == plain_findings(values, precision, rule, checked)
+  }
 }

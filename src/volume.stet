@@ -4,7 +4,7 @@
 // Each row starts on a byte and ends with at least one clear bit, each layer ends with a clear row,
 // and there's a clear margin around the whole. So a cell's neighbors are at fixed distances from
 // it, and one that's off the grid is never in the set.
-import ./bitmap { bits_below }
+import ./bitmap { bits_below, middle_bit }
 import ./grid { Extent, Grid, Length, Run, Span }
 
 // Sweeps work on a vector of eight words at a time.
@@ -239,9 +239,6 @@ pub fn Volume.take_bulk(edit self) -> Volume? {
     if sweeps >= 2 and not pays { return bulk }
   }
 }
-
-// Returns the first set bit from the middle of a word on, going around.
-pub fn middle_bit(word: u64) -> Int { (word.rotate_right(32).trailing_zeros() + 32) % 64 }
 
 simd fn Volume.densest_word(self) -> Size {
   var best: Size = 0, most = 0

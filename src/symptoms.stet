@@ -1,0 +1,177 @@
+// Remembers what's wrong with each bad cell of a piece, in as little memory as it can. That's only
+// needed for the cells of fresh outbreaks, but those aren't known until the whole snapshot is read.
+//
+// A symptom is one fault in one field, and its number is `4 * field + Int(fault)`.
+import ./bitmap { count_ones, count_range, middle_bit }
+
+// A row of masks for each symptom that a piece has, with a word for each block.
+pub type Marks { blocks: Size = 0, symptoms: List<Size> = [], rows: List<u64> = [] }
+
+// Most of a piece's bad cells tend to have just the same symptoms, as inside a ball of NaNs. Those
+// typical cells take no room. Each odd one takes a bit for each symptom that any odd one has.
+pub type Chart {
+  odd_blocks: List<u64>,  // a bit for each block that has an odd cell
+  odd_cells: List<u64>,   // a word for each such block
+  columns: List<Column>,
+}
+
+// `bits` has one for each odd cell in turn. It's empty if none of them has the symptom.
+data Column { symptom: Size, is_typical: Bool, bits: List<u64> }
+
+pub fn Marks.new() -> Marks { Marks {} }
+
+// Starts on a piece.
+pub fn Marks.clear(edit self, blocks: Size) {
+  @blocks = blocks
+  @symptoms.clear()
+}
+
+fn Marks.row(self, index: Size) -> [u64] { @rows[index * @blocks..][..@blocks] }
+
+// Has `classify` fill in a row for each fault, or return false if the field has none. Adds the
+// number of values with each symptom to `counts`.
+pub inline fn Marks.add_field(
+  edit self,
+  field: Size,
+  edit counts: [Int],
+  classify: fn(edit [u64]) -> Bool,
+) {
+  first = @symptoms.size
+  @rows.grow_to(max(@rows.size, (first + 4) * @blocks), 0)
+  if not classify(edit @rows[first * @blocks..][..4 * @blocks]) { return }
+
+  for fault in 0..4 {
+    count = count_ones(@row(first + fault))
+    if count == 0 { continue }
+    @rows.copy_items((first + fault) * @blocks, @symptoms.size * @blocks, @blocks)
+    @symptoms.push(4 * field + fault)
+    counts[4 * field + fault] += count
+  }
+}
+
+// Returns the piece's bad cells and their chart, or none if it has no bad cells.
+pub simd fn Marks.chart(self) -> (List<u64>, Chart)? {
+  if @symptoms.is_empty() { return none }
+
+  var bad = List.filled(@blocks, u64(0))
+  for index in 0..@symptoms.size {
+    for block, word in @row(index) { bad[block] |= word }
+  }
+
+  // A cell in the thick of the damage stands for the typical ones.
+  sample = bad.find(u64.max_value())
+    else bad.find_max_by(word => word.count_ones())
+    else panic("a piece has a block")
+  lane = middle_bit(bad[sample])
+  var columns = List<Column>(), odd = List.filled(@blocks, u64(0))
+  columns.reserve_exact(@symptoms.size)
+  for index, symptom in @symptoms {
+    is_typical = (@row(index)[sample] >> lane) & 1 == 1
+    typical = if is_typical { u64.max_value() } else { 0 }
+    for block, word in @row(index) { odd[block] |= (word ^ typical) & bad[block] }
+    columns.push(Column { symptom, is_typical, bits: [] })
+  }
+
+  var odd_blocks = List.filled(@blocks.ceil_div(64), u64(0))
+  var places = List.filled(@blocks, 0), count = 0
+  for block, word in odd {
+    odd_blocks[block / 64] |= u64(Int(word != 0)) << (block % 64)
+    places[count] = block
+    count += Int(word != 0)
+  }
+
+  places.truncate(count)
+  odd_cells = places.map(block => odd[block])
+  if count > 0 {
+    var packer = Packer(odd_cells)
+    for index, edit column in columns {
+      row = @row(index)
+      column.bits = packer.pack(at => row[places[at]])
+    }
+  }
+
+  (bad, Chart { odd_blocks, odd_cells, columns })
+}
+
+// Packs together the bits of some words that a mask for each word selects. That's the job of x86's
+// pext, which is done here in six rounds of shifts, so that it works on a vector of words at once.
+type Packer {
+  masks: [u64],
+  bit_count: Size,
+  moves: List<u64>,  // a row for each round, with the bits that it shifts
+  words: List<u64>,
+}
+
+inline fn Packer.new(masks: [u64]) -> Packer {
+  count = masks.size
+  var moves = List.filled(6 * count, u64(0))
+  var selected = copy masks
+  var gaps = masks.map(mask => ~mask <<% 1)
+
+  // A bit moves by 2^round if the number of gaps below it has that power of two in it.
+  for round in 0..6 {
+    edit moved = moves[round * count..][..count]
+    for at in 0..count {
+      var is_odd = gaps[at]
+      for doubling in 0..6 { is_odd ^= is_odd <<% (1 << doubling) }
+      moved[at] = is_odd & selected[at]
+      selected[at] = (selected[at] ^ moved[at]) | (moved[at] >> (1 << round))
+      gaps[at] &= ~is_odd
+    }
+  }
+
+  Packer { masks, bit_count: count_ones(masks), moves, words: selected }
+}
+
+// Returns the selected bits of each `word_at(i)` in turn, or an empty list if all of those are 0.
+inline fn Packer.pack(edit self, word_at: fn(Size) -> u64) -> List<u64> {
+  count = @masks.size
+  edit words = @words[..count]
+  var seen: u64 = 0
+  for at, mask in @masks {
+    words[at] = word_at(at) & mask
+    seen |= words[at]
+  }
+
+  if seen == 0 { return [] }
+
+  for round in 0..6 {
+    for at, move in @moves[round * count..][..count] {
+      words[at] = (words[at] & ~move) | ((words[at] & move) >> (1 << round))
+    }
+  }
+
+  var packed = List.filled(@bit_count / 64 + 1, u64(0)), end: Size = 0, last: u64 = 0
+  for at, word in words {
+    (index, shift) = (end / 64, end % 64)
+    last |= word <<% shift
+    packed[index] = last
+    end += @masks[at].count_ones()
+    last = if end / 64 == index { last } else { (word >> 1) >> (63 - shift) }
+  }
+
+  packed[end / 64] = last
+  packed
+}
+
+// Adds up the symptoms of the cells `from..to`, which all have to be bad.
+pub fn Chart.count(self, from: Size, to: Size, edit counts: [Int]) {
+  (start, end) = (@odd_cells_before(from), @odd_cells_before(to))
+  for column in @columns {
+    if column.is_typical { counts[column.symptom] += (to - from) - (end - start) }
+    if not column.bits.is_empty() {
+      counts[column.symptom] += count_range(column.bits, start, end)
+    }
+  }
+}
+
+fn Chart.odd_cells_before(self, cell: Size) -> Size {
+  if cell == 0 or @odd_cells.is_empty() { return 0 }
+
+  // This goes by the cell before, since `cell` may be the end of the piece.
+  (block, lane) = ((cell - 1) / 64, (cell - 1) % 64)
+  index = count_range(@odd_blocks, 0, block)
+  is_odd = (@odd_blocks[block / 64] >> (block % 64)) & 1 == 1
+  within = if is_odd { (@odd_cells[index] <<% (63 - lane)).count_ones() } else { 0 }
+  count_ones(@odd_cells[..index]) + within
+}
