@@ -69,14 +69,47 @@ fn read_domain(case: Case, mask: cli.File?) -> Domain {
   domain
 }
 
+// A stretch of one snapshot's cells, which one core scans.
+data Job { snapshot: Size, from: Size, to: Size }
+
+// `stat` says which version of the file the part came from.
+data Done { job: Job, part: Part, stat: io.Stat }
+
+fn job_at(index: Size, case: Case) -> Job {
+  (cell_count, job_cells) = (case.grid.cell_count(), scan.job_cells(case))
+  jobs_each = cell_count.ceil_div(job_cells)
+  from = index % jobs_each * job_cells
+  Job { snapshot: index / jobs_each, from, to: min(from + job_cells, cell_count) }
+}
+
 // The solver may still be writing, so a file that changes meanwhile is refused.
-fn scan_file(file: cli.File, case: Case, checked: Bitmap) -> Part {
+fn run_job(job: Job, file: cli.File, case: Case, checked: Bitmap) -> Done {
   opened = open_sized(file, case.snapshot_bytes)
-  opened.fail_if_changed(
-    () => scan.scan(case, checked, 0, case.grid.cell_count(), (at, edit buffer) => {
+  opened.fail_if_changed(() => {
+    part = scan.scan(case, checked, job.from, job.to, (at, edit buffer) => {
       if opened.read_at(at, edit buffer) < buffer.size { fail opened.error(:changed) }
     })
-  )
+
+    Done { job, part, stat: opened.stat() }
+  })
+}
+
+// The story so far, and what has come in of the next snapshot.
+data Findings { tracker: Tracker, scanned: Scan, bad: Volume, stat: io.Stat? = none }
+
+// Takes the next part, and reports on its snapshot if that's the last one.
+fn Findings.add(edit self, take done: Done, file: cli.File, cells: Domain, writer: Report) {
+  if done.job.from == 0 { @stat = done.stat }
+  if @stat != done.stat { fail io.error(file.path(), :changed) }
+
+  case = writer.case
+  @scanned.add(take done.part, edit @bad)
+  if done.job.to < case.grid.cell_count() { return }
+
+  scanned = replace(edit @scanned, Scan(case))
+  found = Regions.of(replace(edit @bad, Volume(case.grid)), case.grid)
+  @tracker.advance(found, (all, region) => evidence.gather(all, region, scanned, case, cells))
+  io.with_stdout(add => writer.snapshot(@tracker, scan.tallies(scanned.counts), add))
 }
 
 fn warn_of_order(names: [Text]) {
@@ -99,28 +132,25 @@ fn run(options: Options) -> Bool {
   names = options.snapshots.map(file => printf.replace_control_chars(file.text()))
   warn_of_order(names)
   writer = Report { case, names, lists_cells: options.cells }
-  var tracker = Tracker(case.grid)
-  io.with_stdout(add => {
-    writer.heading(cells.checked.count(), add)
+  io.with_stdout(add => writer.heading(cells.checked.count(), add))
 
-    // Batches keep only one snapshot's results in memory for each core.
-    for batch in options.snapshots.chunks(cores.count()) {
-      results = cores.map(batch, file => {
-        var scanned = Scan(case), bad = Volume(case.grid)
-        scanned.add(scan_file(file, case, cells.checked), edit bad)
-        (scan.tallies(scanned.counts), Regions.of(bad, case.grid), scanned)
-      })
+  // All the cores share one snapshot, so only one is in memory. While a core joins up its regions
+  // and reports on it, the others go on to the next.
+  files = options.snapshots
+  (findings, _) = cores.fold_stream(
+    0,
+    (edit index) => {
+      job = job_at(replace(edit index, index + 1), case)
+      if job.snapshot < files.size { job } else { none }
+    },
+    :in_order,
+    Findings { tracker: Tracker(case.grid), scanned: Scan(case), bad: Volume(case.grid) },
+    (take job) => run_job(job, files[job.snapshot], case, cells.checked),
+    (edit findings, take done) => findings.add(done, files[done.job.snapshot], cells, writer),
+  )
 
-      for (tallies, found, scanned) in take results {
-        tracker.advance(found, (all, region) => evidence.gather(all, region, scanned, case, cells))
-        writer.snapshot(tracker, tallies, add)
-      }
-    }
-
-    writer.summary(tracker, add)
-  })
-
-  tracker.outbreak_count > 0
+  io.with_stdout(add => writer.summary(findings.tracker, add))
+  findings.tracker.outbreak_count > 0
 }
 
 fn main() -> u8 {

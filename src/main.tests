@@ -284,3 +284,20 @@ test "a reader that goes away ends the tool with 141" with scenarios {
     expect process.wait_for_exit(1m) == 141
   })
 }
+
+test "jobs cover each snapshot's cells once, in order" {
+  case = case_file.parse(
+    duct.replace("[6, 3, 1]", each("[6, 3, 1]", "[3145728, 2, 1]", "[401, 251, 161]"))
+  )
+  var index = 0
+  for snapshot in 0..3 {
+    var cell = 0
+    while cell < case.grid.cell_count() {
+      job = job_at(index, case)
+      expect job.snapshot == snapshot and job.from == cell and cell % 64 == 0
+      (cell, index) = (job.to, index + 1)
+    }
+
+    expect cell == case.grid.cell_count()
+  }
+}

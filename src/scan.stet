@@ -9,6 +9,10 @@ import ./volume { Volume }
 // A piece of this size stays in the processor's cache between being read and being classified.
 const usual_piece_bytes = 128 * 1024
 
+// The cores can only get a few jobs ahead of the one that's reporting, so smaller jobs would leave
+// them idle. Larger ones would hold more memory.
+const job_bytes = 12 * 1024 * 1024
+
 // A piece that has bad cells. `bad` has a bit for each of its cells, from `first` on.
 data Piece { first: Size, bad: List<u64>, chart: Chart }
 
@@ -23,6 +27,11 @@ pub type Scan {
 
 // How many of one field's values have one fault.
 pub data Tally { field: Size, fault: Fault, count: Int }
+
+// How many cells to give a core at a time.
+pub fn job_cells(case: Case) -> Size {
+  job_bytes.ceil_div(case.fields.size * case.precision.bytes).round_up(usual_piece_bytes / 4)
+}
 
 pub fn symptom_count(case: Case) -> Size { 4 * case.fields.size }
 

@@ -7,6 +7,7 @@ import math
 import os
 import random
 import subprocess
+import threading
 
 NX, NY, NZ = 250, 256, 128  # rows that don't line up with the blocks of 64
 CELLS = NX * NY * NZ
@@ -18,11 +19,15 @@ def save(name, values):
         values.tofile(file)
 
 
-def report(case, *snapshots):
+def run(case, *snapshots):
     with open("case.json", "w") as file:
         json.dump(case, file)
     command = [os.environ["PROGRAM"], "case.json", *snapshots]
-    result = subprocess.run(command, capture_output=True, text=True, timeout=300)
+    return subprocess.run(command, capture_output=True, text=True, timeout=300)
+
+
+def report(case, *snapshots):
+    result = run(case, *snapshots)
     assert (result.returncode, result.stderr) == (1, ""), (result.returncode, result.stderr)
     return result.stdout
 
@@ -75,6 +80,38 @@ def a_million_outbreaks_merge_into_one():
     expect(output, "outbreak 1 (8,192,000 cells now), which began in lattice as 1 cell at x 0, y 0, z 0")
 
 
+# Several cores read each snapshot. Each version of this one has one bad cell, at one end or the
+# other, so a report that mixed two of them would find none or two.
+def parts_of_two_versions_are_never_mixed():
+    for name, cell in [("early", 0), ("late", CELLS - 1)]:
+        values = array.array("f", [1.0]) * CELLS
+        values[cell] = math.nan
+        save(name, values)
+    os.link("late", "moving")
+    is_done = threading.Event()
+
+    def keep_replacing():
+        while not is_done.wait(0.001):
+            os.link("early" if os.path.samefile("moving", "late") else "late", "next")
+            os.replace("next", "moving")
+
+    writer = threading.Thread(target=keep_replacing)
+    writer.start()
+    try:
+        case = {"grid": [NX, NY, NZ], "precision": "f32", "fields": [{"name": "p"}]}
+        for _ in range(50):
+            result = run(case, "moving")
+            if result.returncode == 2:
+                expect(result.stderr, "changed")
+                assert "moving" not in result.stdout, result.stdout
+            else:
+                expect(result.stdout, "moving: 1 bad cell in")
+    finally:
+        is_done.set()
+        writer.join()
+
+
 counts_match_a_plain_check("f32", "f")
 counts_match_a_plain_check("f64", "d")
 a_million_outbreaks_merge_into_one()
+parts_of_two_versions_are_never_mixed()
