@@ -2,10 +2,17 @@
 // needed for the cells of fresh outbreaks, but those aren't known until the whole snapshot is read.
 //
 // A symptom is one fault in one field, and its number is `4 * field + Int(fault)`.
+import masks
 import ./bitmap { count_ones, count_range, middle_bit }
+import ./values { Counts }
 
 // A row of masks for each symptom that a piece has, with a word for each block.
-pub type Marks { blocks: Size = 0, symptoms: List<Size> = [], rows: List<u64> = [] }
+pub type Marks {
+  blocks: Size = 0,
+  symptoms: List<Size> = [],
+  row_starts: List<Size> = [],  // where each of those has its row
+  rows: List<u64> = [],
+}
 
 // Most of a piece's bad cells tend to have just the same symptoms, as inside a ball of NaNs. Those
 // typical cells take no room. Each odd one takes a bit for each symptom that any odd one has.
@@ -24,27 +31,24 @@ pub fn Marks.new() -> Marks { Marks {} }
 pub fn Marks.clear(edit self, blocks: Size) {
   @blocks = blocks
   @symptoms.clear()
+  @row_starts.clear()
 }
 
-fn Marks.row(self, index: Size) -> [u64] { @rows[index * @blocks..][..@blocks] }
+fn Marks.row(self, index: Size) -> [u64] { @rows[@row_starts[index]..][..@blocks] }
 
-// Has `classify` fill in a row for each fault, or return false if the field has none. Adds the
-// number of values with each symptom to `counts`.
+// Has `classify` fill in a row for each fault and count them, and adds those to `counts`.
 pub inline fn Marks.add_field(
   edit self,
   field: Size,
   edit counts: [Int],
-  classify: fn(edit [u64]) -> Bool,
+  classify: fn(edit [u64]) -> Counts,
 ) {
-  first = @symptoms.size
-  @rows.grow_to(max(@rows.size, (first + 4) * @blocks), 0)
-  if not classify(edit @rows[first * @blocks..][..4 * @blocks]) { return }
-
-  for fault in 0..4 {
-    count = count_ones(@row(first + fault))
+  start = if @row_starts.last() is some(last) { last + @blocks } else { 0 }
+  @rows.grow_to(max(@rows.size, start + 4 * @blocks), 0)
+  for fault, count in classify(edit @rows[start..][..4 * @blocks]) {
     if count == 0 { continue }
-    @rows.copy_items((first + fault) * @blocks, @symptoms.size * @blocks, @blocks)
     @symptoms.push(4 * field + fault)
+    @row_starts.push(start + fault * @blocks)
     counts[4 * field + fault] += count
   }
 }
@@ -72,22 +76,31 @@ pub simd fn Marks.chart(self) -> (List<u64>, Chart)? {
     columns.push(Column { symptom, is_typical, bits: [] })
   }
 
-  var odd_blocks = List.filled(@blocks.ceil_div(64), u64(0))
-  var places = List.filled(@blocks, 0), count = 0
-  for block, word in odd {
-    odd_blocks[block / 64] |= u64(Int(word != 0)) << (block % 64)
-    places[count] = block
-    count += Int(word != 0)
+  if count_ones(odd) == 0 {
+    return (bad, Chart { odd_blocks: [], odd_cells: [], columns })
   }
 
-  places.truncate(count)
-  odd_cells = places.map(block => odd[block])
-  if count > 0 {
-    var packer = Packer(odd_cells)
-    for index, edit column in columns {
-      row = @row(index)
-      column.bits = packer.pack(at => row[places[at]])
+  odd.grow_to(@blocks.round_up(64), 0)
+  var odd_blocks = List.filled(odd.size / 64, u64(0))
+  for index, edit blocks in odd_blocks {
+    words = odd[64 * index..64 * index + 64]
+    blocks = masks.bitmask_x64(k => words[k] != 0)
+  }
+
+  var places = List.filled(count_ones(odd_blocks), 0), count = 0
+  for index, blocks in odd_blocks {
+    var left = blocks
+    while left != 0 {
+      places[count] = 64 * index + masks.first_set_bit(left)
+      (left, count) = (masks.clear_first_set_bit(left), count + 1)
     }
+  }
+
+  odd_cells = List.filled_by(places.size, at => odd[places[at]])
+  var packer = Packer(odd_cells)
+  for index, edit column in columns {
+    row = @row(index)
+    column.bits = packer.pack(at => row[places[at]])
   }
 
   (bad, Chart { odd_blocks, odd_cells, columns })
@@ -96,17 +109,17 @@ pub simd fn Marks.chart(self) -> (List<u64>, Chart)? {
 // Packs together the bits of some words that a mask for each word selects. That's the job of x86's
 // pext, which is done here in six rounds of shifts, so that it works on a vector of words at once.
 type Packer {
-  masks: [u64],
+  selectors: [u64],
   bit_count: Size,
   moves: List<u64>,  // a row for each round, with the bits that it shifts
   words: List<u64>,
 }
 
-inline fn Packer.new(masks: [u64]) -> Packer {
-  count = masks.size
+inline fn Packer.new(selectors: [u64]) -> Packer {
+  count = selectors.size
   var moves = List.filled(6 * count, u64(0))
-  var selected = copy masks
-  var gaps = masks.map(mask => ~mask <<% 1)
+  var selected = copy selectors
+  var gaps = selectors.map(mask => ~mask <<% 1)
 
   // A bit moves by 2^round if the number of gaps below it has that power of two in it.
   for round in 0..6 {
@@ -120,15 +133,15 @@ inline fn Packer.new(masks: [u64]) -> Packer {
     }
   }
 
-  Packer { masks, bit_count: count_ones(masks), moves, words: selected }
+  Packer { selectors, bit_count: count_ones(selectors), moves, words: selected }
 }
 
 // Returns the selected bits of each `word_at(i)` in turn, or an empty list if all of those are 0.
 inline fn Packer.pack(edit self, word_at: fn(Size) -> u64) -> List<u64> {
-  count = @masks.size
+  count = @selectors.size
   edit words = @words[..count]
   var seen: u64 = 0
-  for at, mask in @masks {
+  for at, mask in @selectors {
     words[at] = word_at(at) & mask
     seen |= words[at]
   }
@@ -146,7 +159,7 @@ inline fn Packer.pack(edit self, word_at: fn(Size) -> u64) -> List<u64> {
     (index, shift) = (end / 64, end % 64)
     last |= word <<% shift
     packed[index] = last
-    end += @masks[at].count_ones()
+    end += @selectors[at].count_ones()
     last = if end / 64 == index { last } else { (word >> 1) >> (63 - shift) }
   }
 

@@ -21,7 +21,8 @@ test "a chart gives back the symptoms of every stretch of bad cells" (seed: u64)
   for field in 0..2 {
     marks.add_field(field, edit totals, (edit filled) => {
       filled.copy_from(rows[4 * field..4 * field + 4].flatten())
-      true
+      count_of = rows[4 * field..].map(row => row.sum(word => word.count_ones()))
+      [count_of[0], count_of[1], count_of[2], count_of[3]]
     })
   }
 

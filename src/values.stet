@@ -3,21 +3,23 @@
 // With its sign bit cleared, a float's bits are in the same order as its size, and the infinity and
 // then the NaNs come above every finite number. So each test is one comparison of integers.
 //
-// Each block is first screened on the top two bytes of its values, which hold the sign and the
-// exponent. The other bytes are only needed in a block that has a suspect: they tell a NaN from an
-// infinity, a negative number from -0, and which side of the limit a value is on.
-import masks { Lane64, bitmask_x16, bitmask_x64 }
+// Values are first screened on their top two bytes, which hold the sign and the exponent. The other
+// bytes are only needed near a suspect: they tell a NaN from an infinity, a negative number
+// from -0, and which side of the limit a value is on.
+import masks { Lane64, bitmask_x16 }
 
 pub const block_size = 64
 
 const group_bytes = 1024
 
+// In speckled damage the screen nearly always fails, so it isn't tried again at once.
+const blocks_between_screens = 32
+
 const sign32: u32 = 0x8000_0000
 const infinity32: u32 = 0x7f80_0000
-const top_bytes32: u32 = 0xffff_0000
+const top_bytes: u32 = 0xffff_0000
 const sign64: u64 = 0x8000_0000_0000_0000
 const infinity64: u64 = 0x7ff0_0000_0000_0000
-const top_bytes64: u64 = 0xffff_0000_0000_0000
 
 pub table Precision | bytes: Int {
   f32               | 4
@@ -37,86 +39,192 @@ pub data Faults { undefined: u64 = 0, infinite: u64 = 0, extreme: u64 = 0, negat
 
 pub fn Faults.bad(self) -> u64 { @undefined | @infinite | @extreme | @negative }
 
-// Marks the faults in blocks of little-endian values. `checked` has a word for each block, and a
-// value whose bit there is clear is ignored. `marks` gets a row of such words for each Fault in
-// turn. Returns false, and may leave `marks` as it was, if there are no faults.
+// What comparing a block's values found. Each of the first three masks includes the one before it.
+data Compared { undefined: u64, not_finite: u64, too_large: u64, forbidden: u64 }
+
+const all_good = Compared { undefined: 0, not_finite: 0, too_large: 0, forbidden: 0 }
+const every_lane = u64.max_value()
+
+const all_undefined = Compared {
+  undefined: every_lane,
+  not_finite: every_lane,
+  too_large: every_lane,
+  forbidden: 0,
+}
+
+pub type Counts = [Size; 4]  // one for each Fault
+
+// Marks and counts the faults in blocks of little-endian values. `checked` has a word for each
+// block, and a value whose bit there is clear is ignored. `marks` gets a row of such words for each
+// Fault in turn, but may be left as it was if all the counts are 0.
 pub simd fn classify(
   values: [u8],
   precision: Precision,
   rule: Rule,
   checked: [u64],
   edit marks: [u64],
-) -> Bool {
+) -> Counts {
   require values.size == checked.size * block_size * precision.bytes
   require marks.size == 4 * checked.size
 
   // A value that isn't checked is never marked.
-  tested claim if result {
-    every i in 0..checked.size { marked_at(marks, checked.size, i).bad() & ~checked[i] == 0 }
+  tested claim if result != [0; 4] { marks_only(marks, checked) }
+
+  forbids_negative = rule.forbids_negative
+  has_suspects = match precision {
+    :f32 => {
+      largest = largest_f32_within(rule.limit).bits()
+      screen = Screen.of(:f32, largest, infinity32, forbids_negative)
+      compare_blocks(values, screen, edit marks, i => {
+        compare32(values[i * 256..i * 256 + 256], largest, forbids_negative)
+      })
+    }
+    :f64 => {
+      largest = rule.limit.bits()
+      screen = Screen.of(:f64, u32(largest >> 32), u32(infinity64 >> 32), forbids_negative)
+      compare_blocks(values, screen, edit marks, i => {
+        compare64(values[i * 512..i * 512 + 512], largest, forbids_negative)
+      })
+    }
   }
 
-  largest32 = largest_f32_within(rule.limit).bits()
-  largest64 = rule.limit.bits()
+  if has_suspects { separate_blocks(checked, edit marks) } else { [0; 4] }
+}
+
+spec fn marks_only(marks: [u64], checked: [u64]) -> Bool {
   blocks = checked.size
-  screen = screen32(rule.forbids_negative)
-  start = match precision {
-    :f32 => 4 * clean_groups(values, screen, largest32 & top_bytes32, tops: 0xffff)
-    :f64 => 2 * clean_groups(values, screen, u32(largest64 >> 32) & top_bytes32, tops: 0xaaaa)
+  every i in 0..blocks {
+    (marks[i] | marks[blocks + i] | marks[2 * blocks + i] | marks[3 * blocks + i]) & ~checked[i]
+      == 0
+  }
+}
+
+// Fills `rows` with each of the masks of Compared in turn, or returns false if the screen passes
+// every value. It only calls `compare` for the blocks that the screen can't settle.
+inline fn compare_blocks(
+  values: [u8],
+  screen: Screen,
+  edit rows: [u64],
+  compare: fn(Size) -> Compared,
+) -> Bool {
+  blocks = rows.size / 4
+  var at: Size = 0
+  while at < blocks {
+    good_end = at + screen.good_blocks(values, at)
+    if at == 0 and good_end == blocks { return false }
+
+    undefined_end = good_end + screen.undefined_blocks(values, good_end)
+    end = min(undefined_end + blocks_between_screens, blocks)
+    store_blocks(edit rows, at, good_end, _ => all_good)
+    store_blocks(edit rows, good_end, undefined_end, _ => all_undefined)
+    store_blocks(edit rows, undefined_end, end, compare)
+    at = end
   }
 
-  if start == blocks { return false }
+  true
+}
 
-  marks.fill(0)
-  var bad: u64 = 0
-  for i in start..blocks {
-    lanes = checked[i]
-    faults = match precision {
-      :f32 => faults32(values[i * 256..i * 256 + 256], largest32, rule.forbids_negative, lanes)
-      :f64 => faults64(values[i * 512..i * 512 + 512], largest64, rule.forbids_negative, lanes)
+inline fn store_blocks(edit rows: [u64], from: Size, to: Size, compare: fn(Size) -> Compared) {
+  require to <= rows.size / 4
+
+  blocks = rows.size / 4
+  for i in from..to {
+    found = compare(i)
+    rows[i] = found.undefined
+    rows[blocks + i] = found.not_finite
+    rows[2 * blocks + i] = found.too_large
+    rows[3 * blocks + i] = found.forbidden
+  }
+}
+
+// Turns the rows of comparisons into rows of faults, and counts those.
+inline fn separate_blocks(checked: [u64], edit rows: [u64]) -> Counts {
+  require rows.size == 4 * checked.size
+
+  blocks = checked.size
+  var undefined = 0, infinite = 0, extreme = 0, negative = 0
+  for i, lanes in checked {
+    found = Compared {
+      undefined: rows[i],
+      not_finite: rows[blocks + i],
+      too_large: rows[2 * blocks + i],
+      forbidden: rows[3 * blocks + i],
     }
 
-    marks[i] = faults.undefined
-    marks[blocks + i] = faults.infinite
-    marks[2 * blocks + i] = faults.extreme
-    marks[3 * blocks + i] = faults.negative
-    bad |= faults.bad()
+    faults = found.separate(lanes)
+    rows[i] = faults.undefined
+    rows[blocks + i] = faults.infinite
+    rows[2 * blocks + i] = faults.extreme
+    rows[3 * blocks + i] = faults.negative
+    undefined += faults.undefined.count_ones()
+    infinite += faults.infinite.count_ones()
+    extreme += faults.extreme.count_ones()
+    negative += faults.negative.count_ones()
   }
 
-  bad != 0
+  [undefined, infinite, extreme, negative]
 }
 
-spec fn marked_at(marks: [u64], blocks: Size, i: Int) -> Faults {
-  Faults {
-    undefined: marks[i],
-    infinite: marks[blocks + i],
-    extreme: marks[2 * blocks + i],
-    negative: marks[3 * blocks + i],
+// A quick test on the top two bytes of a group of values, which it reads as rows of 32-bit words.
+data Screen {
+  block_bytes: Size,
+  tops: u16,  // the words of a row that have a value's top bytes
+  kept_bits: u32,
+  least_suspect: u32,
+  infinity: u32,
+}
+
+// `largest` and `infinity` are the top words of those sizes.
+inline fn Screen.of(
+  precision: Precision,
+  largest: u32,
+  infinity: u32,
+  forbids_negative: Bool,
+) -> Screen {
+  Screen {
+    block_bytes: block_size * precision.bytes,
+    tops: if precision is :f32 { 0xffff } else { 0xaaaa },
+
+    // Where negatives are forbidden this keeps the sign bit, which puts them above any limit.
+    kept_bits: if forbids_negative { top_bytes } else { top_bytes & ~sign32 },
+    least_suspect: largest & top_bytes,
+    infinity,
   }
 }
 
-// Where negatives are forbidden the screen keeps the sign bit, which puts them above any limit.
-inline fn screen32(forbids_negative: Bool) -> u32 {
-  if forbids_negative { top_bytes32 } else { top_bytes32 & ~sign32 }
-}
-
-// Counts the groups at the start that have no suspect. Most stretches of a file have none at all,
-// and finding a group's highest top bytes is quicker than making masks.
-//
-// The bytes are read as 32-bit words, and `tops` has a bit for each of 16 that holds top bytes.
-inline fn clean_groups(values: [u8], screen: u32, least_suspect: u32, tops: u16) -> Size {
-  for group in 0..values.size / group_bytes {
-    part = values[group * group_bytes..][..group_bytes]
+// Counts the blocks from `first` on that are plainly good, in whole groups.
+inline fn Screen.good_blocks(self, values: [u8], first: Size) -> Size {
+  @blocks_while(values, first, group => {
     var highest = [u32(0); 16]
     for row in 0..group_bytes / 64 {
       for k in 0..16 {
-        highest[k] = max(highest[k], part.load_le32(64 * row + 4 * k) & screen)
+        highest[k] = max(highest[k], group.load_le32(64 * row + 4 * k) & @kept_bits)
       }
     }
 
-    if bitmask_x16(k => highest[k] >= least_suspect) & tops != 0 { return group }
-  }
+    bitmask_x16(k => highest[k] >= @least_suspect) & @tops == 0
+  })
+}
 
-  values.size / group_bytes
+// The same for the blocks that are plainly all NaNs.
+inline fn Screen.undefined_blocks(self, values: [u8], first: Size) -> Size {
+  @blocks_while(values, first, group => {
+    var lowest = [u32.max_value(); 16]
+    for row in 0..group_bytes / 64 {
+      for k in 0..16 {
+        lowest[k] = min(lowest[k], group.load_le32(64 * row + 4 * k) & ~sign32)
+      }
+    }
+
+    bitmask_x16(k => lowest[k] <= @infinity) & @tops == 0
+  })
+}
+
+inline fn Screen.blocks_while(self, values: [u8], first: Size, passes: fn([u8]) -> Bool) -> Size {
+  rest = values[first * @block_bytes..]
+  var at: Size = 0
+  while at + group_bytes <= rest.size and passes(rest[at..at + group_bytes]) { at += group_bytes }
+  at / @block_bytes
 }
 
 // Rounding the limit to the nearest F32 could let through a value that's just above it.
@@ -145,50 +253,44 @@ spec fn Faults.says(self, k: Int, fault: Fault?) -> Bool {
 }
 
 // `largest` is the bits of the largest size that's allowed.
-inline fn faults32(block: [u8], largest: u32, forbids_negative: Bool, checked: u64) -> Faults {
+inline fn compare32(block: [u8], largest: u32, forbids_negative: Bool) -> Compared {
   require block.size == 4 * block_size, largest < infinity32
 
-  claim result.bad() & ~checked == 0
-  claim every k in 0..64 {
-    if has_bit(checked, k) {
-      result.says(k, fault_of(:f32, block.load_le32(4 * k), largest, forbids_negative))
-    }
+  tested claim every k in 0..64 {
+    result.separate(every_lane)
+      .says(k, fault_of(:f32, block.load_le32(4 * k), largest, forbids_negative))
   }
 
-  screen = screen32(forbids_negative)
-  suspects = bitmask_x64(k => bits32(block, k) & screen >= largest & top_bytes32)
-  if suspects & checked == 0 { return Faults {} }
-
-  separate(
-    checked,
-    undefined: bitmask_x64(k => bits32(block, k) & ~sign32 > infinity32),
-    not_finite: bitmask_x64(k => bits32(block, k) & ~sign32 >= infinity32),
-    too_large: bitmask_x64(k => bits32(block, k) & ~sign32 > largest),
-    forbidden: if forbids_negative { bitmask_x64(k => bits32(block, k) > sign32) } else { 0 },
-  )
+  Compared {
+    undefined: block_mask(k => bits32(block, k) & ~sign32 > infinity32),
+    not_finite: block_mask(k => bits32(block, k) & ~sign32 >= infinity32),
+    too_large: block_mask(k => bits32(block, k) & ~sign32 > largest),
+    forbidden: if forbids_negative { block_mask(k => bits32(block, k) > sign32) } else { 0 },
+  }
 }
 
-inline fn faults64(block: [u8], largest: u64, forbids_negative: Bool, checked: u64) -> Faults {
+inline fn compare64(block: [u8], largest: u64, forbids_negative: Bool) -> Compared {
   require block.size == 8 * block_size, largest < infinity64
 
-  claim result.bad() & ~checked == 0
-  claim every k in 0..64 {
-    if has_bit(checked, k) {
-      result.says(k, fault_of(:f64, block.load_le64(8 * k), largest, forbids_negative))
-    }
+  tested claim every k in 0..64 {
+    result.separate(every_lane)
+      .says(k, fault_of(:f64, block.load_le64(8 * k), largest, forbids_negative))
   }
 
-  screen = if forbids_negative { top_bytes64 } else { top_bytes64 & ~sign64 }
-  suspects = bitmask_x64(k => bits64(block, k) & screen >= largest & top_bytes64)
-  if suspects & checked == 0 { return Faults {} }
+  Compared {
+    undefined: block_mask(k => bits64(block, k) & ~sign64 > infinity64),
+    not_finite: block_mask(k => bits64(block, k) & ~sign64 >= infinity64),
+    too_large: block_mask(k => bits64(block, k) & ~sign64 > largest),
+    forbidden: if forbids_negative { block_mask(k => bits64(block, k) > sign64) } else { 0 },
+  }
+}
 
-  separate(
-    checked,
-    undefined: bitmask_x64(k => bits64(block, k) & ~sign64 > infinity64),
-    not_finite: bitmask_x64(k => bits64(block, k) & ~sign64 >= infinity64),
-    too_large: bitmask_x64(k => bits64(block, k) & ~sign64 > largest),
-    forbidden: if forbids_negative { bitmask_x64(k => bits64(block, k) > sign64) } else { 0 },
-  )
+// This is `bitmask_x64`, but it's quicker with AVX-512, where a comparison gives 16 bits of a mask.
+inline fn block_mask(is_set: fn(Lane64) -> Bool) -> u64 {
+  u64(bitmask_x16(k => is_set(k)))
+    | (u64(bitmask_x16(k => is_set(k + 16))) << 16)
+    | (u64(bitmask_x16(k => is_set(k + 32))) << 32)
+    | (u64(bitmask_x16(k => is_set(k + 48))) << 48)
 }
 
 inline fn bits32(block: [u8], k: Lane64) -> u32 {
@@ -203,19 +305,12 @@ inline fn bits64(block: [u8], k: Lane64) -> u64 {
   block.load_le64(8 * k)
 }
 
-// Gives each checked value only its first fault. Each of the first three masks includes the one
-// before it.
-inline fn separate(
-  checked: u64,
-  undefined: u64,
-  not_finite: u64,
-  too_large: u64,
-  forbidden: u64,
-) -> Faults {
+// Gives each checked value only its first fault.
+inline fn Compared.separate(self, checked: u64) -> Faults {
   Faults {
-    undefined: checked & undefined,
-    infinite: checked & not_finite & ~undefined,
-    extreme: checked & too_large & ~not_finite,
-    negative: checked & forbidden & ~too_large,
+    undefined: checked & @undefined,
+    infinite: checked & @not_finite & ~@undefined,
+    extreme: checked & @too_large & ~@not_finite,
+    negative: checked & @forbidden & ~@too_large,
   }
 }

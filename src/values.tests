@@ -43,7 +43,10 @@ fn plain_findings(values: [u8], precision: Precision, rule: Rule, checked: [u64]
 fn found(values: [u8], precision: Precision, rule: Rule, checked: [u64]) -> List<Finding> {
   blocks = checked.size
   var marks = List.filled(4 * blocks, u64.max_value())  // as if left from an earlier call
-  if not classify(values, precision, rule, checked, edit marks) { return [] }
+  counts = classify(values, precision, rule, checked, edit marks)
+  if counts == [0; 4] { return [] }
+
+  expect counts.list() == marks.chunks(blocks).map(row => row.sum(word => word.count_ones()))
 
   findings = List
     .filled_by(blocks, block => {
@@ -52,7 +55,6 @@ fn found(values: [u8], precision: Precision, rule: Rule, checked: [u64]) -> List
       Finding { block, faults: Faults { undefined, infinite, extreme, negative } }
     })
     .filter(finding => finding.faults.bad() != 0)
-  expect not findings.is_empty()
   findings
 }
 
@@ -80,17 +82,21 @@ fn edges(precision: Precision, limit: Limit) -> List<u64> {
   patterns
 }
 
-// Puts each edge alone in a block of zeros, so that no other suspect gets it past the screen.
+// Puts each edge alone among zeros, and then among NaNs, so that no other value gets it past the
+// screen. It tries one block, and then enough of them for the screen to be used.
 fn expect_edges_match(precision: Precision, rule: Rule, lane: Lane64) {
+  nan = if precision is :f32 { u64(F32.nan().bits()) } else { F64.nan().bits() }
   for bits in edges(precision, rule.limit) {
-    var values = List<u8>()
-    for k in 0..64 {
-      put_bits(edit values, precision, if k == lane { bits } else { 0 })
-    }
+    for (blocks, usual) in [(1, u64(0)), (4, 0), (4, nan)] {
+      var values = List<u8>()
+      for k in 0..64 * blocks {
+        put_bits(edit values, precision, if k == lane * blocks { bits } else { usual })
+      }
 
-    checked = [u64.max_value()]
-    expect found(values, precision, rule, checked)
-      == plain_findings(values, precision, rule, checked)
+      checked = List.filled(blocks, u64.max_value())
+      expect found(values, precision, rule, checked)
+        == plain_findings(values, precision, rule, checked)
+    }
   }
 }
 
@@ -136,20 +142,26 @@ test "random bits get the plain check's answers" (
   expect found(values, precision, rule, checked) == plain_findings(values, precision, rule, checked)
 }
 
-// The screen passes over whole groups of blocks, so this has enough for some groups and a rest.
-test "one bad value among many good ones is found wherever it is" (
+// The screen passes over whole groups of blocks, and is tried again some way after it fails. So
+// this has stretches of good values and of NaNs, of many lengths, with one odd value after each.
+test "odd values among good ones or NaNs are found wherever they are" (
   precision: Precision,
   rule: Rule,
   seed: u64,
 ) {
-  var rng = random.new(seed)
-  checked = List.filled(4 + rng.below(6), u64.max_value())
-  for bits in edges(precision, rule.limit) {
-    at = rng.below(64 * checked.size)
-    var values = List.filled(at * precision.bytes, u8(0))
-    put_bits(edit values, precision, bits)
-    values.grow_to(64 * checked.size * precision.bytes, 0)
-    expect found(values, precision, rule, checked)
-      == plain_findings(values, precision, rule, checked)
+  var rng = random.new(seed), values = List<u8>()
+  odd = edges(precision, rule.limit)
+  nan = if precision is :f32 { u64(F32.nan().bits()) } else { F64.nan().bits() }
+  for _ in 0..1 + rng.below(4) {
+    usual = if rng.chance(0.5) { nan } else { 0 }
+    for _ in 0..rng.below([600, 3000][rng.below(2)]) { put_bits(edit values, precision, usual) }
+    put_bits(edit values, precision, odd[rng.below(odd.size)])
   }
+
+  values.grow_to(values.size.round_up(64 * precision.bytes), 0)
+  checked = List.filled_by(values.size / (64 * precision.bytes), _ => {
+    if rng.chance(0.9) { u64.max_value() } else { rng.bytes(8).load_le64(0) }
+  })
+
+  expect found(values, precision, rule, checked) == plain_findings(values, precision, rule, checked)
 }
