@@ -1,15 +1,12 @@
-// Gathers the clues to why an outbreak began.
+// Finds what an outbreak touches, which is the clue to why it began.
 import ./case_file { Case, Kind }
 import ./domain { Domain }
 import ./regions { Regions }
-import ./scan { Scan, Tally, symptom_count }
 
 // Something that a region touches: one of the case's landmarks, or cells that the mask declares.
 pub type Contact = landmark(Size) | masked(Kind)
 
-pub data Evidence { tallies: List<Tally>, contacts: List<Contact> }
-
-pub fn gather(found: Regions, region: Size, scanned: Scan, case: Case, cells: Domain) -> Evidence {
+pub fn contacts_of(found: Regions, region: Size, case: Case, cells: Domain) -> List<Contact> {
   shape = case.grid
   var contacts = List<Contact>()
   for index, landmark in case.landmarks {
@@ -27,7 +24,5 @@ pub fn gather(found: Regions, region: Size, scanned: Scan, case: Case, cells: Do
     if found.any_run(region, run => declared.touches_run(run)) { contacts.push(:masked(kind)) }
   }
 
-  var counts = List.filled(symptom_count(case), 0)
-  found.each_run(region, run => scanned.count_in(run, shape, edit counts))
-  Evidence { tallies: scan.tallies(counts), contacts }
+  contacts
 }

@@ -108,8 +108,8 @@ fn Findings.add(edit self, take done: Done, file: cli.File, cells: Domain, write
 
   scanned = replace(edit @scanned, Scan(case))
   found = Regions.of(replace(edit @bad, Volume(case.grid)), case.grid)
-  @tracker.advance(found, (all, region) => evidence.gather(all, region, scanned, case, cells))
-  io.with_stdout(add => writer.snapshot(@tracker, scan.tallies(scanned.counts), add))
+  @tracker.advance(found, (all, region) => evidence.contacts_of(all, region, case, cells))
+  io.with_stdout(add => writer.snapshot(@tracker, scanned, add))
 }
 
 fn warn_of_order(names: [Text]) {

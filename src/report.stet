@@ -1,10 +1,13 @@
-// The words of the report.
+// The words of the report. It can have millions of lines, so each phrase is added straight to one
+// buffer.
 import ./case_file { Case }
-import ./evidence { Contact }
 import ./grid { Extent, Span }
-import ./regions { Region, Regions }
-import ./scan { Tally }
-import ./tracking { Lineage, Outbreak, Tracker }
+import ./regions { Region }
+import ./scan { Scan, symptom_count }
+import ./tracking { Outbreak, Tracker }
+import ./values { Fault }
+
+const buffer_bytes = 32 * 1024
 
 // `names` has the name of each snapshot.
 pub data Report { case: read Case, names: [Text], lists_cells: Bool }
@@ -17,98 +20,157 @@ pub fn Report.heading<E>(self, checked_cells: Int, add: fn([u8]) fails E) fails 
 
 // Describes the tracker's latest snapshot: its fresh outbreaks first, and then the spreading
 // damage.
-pub fn Report.snapshot<E>(self, tracker: Tracker, tallies: [Tally], add: fn([u8]) fails E) fails E {
+pub fn Report.snapshot<E>(self, tracker: Tracker, scanned: Scan, add: fn([u8]) fails E) fails E {
   name = @names[tracker.snapshot_count - 1]
   found = tracker.latest
   if found.list.is_empty() { return add("{name}: clean\n") }
 
-  fresh = tracker.lineages.count(lineage => lineage.is_fresh)
-  add("{name}: {counted(found.cell_count(), "bad cell")} in {counted(found.list.size, "region")} ")
-  add("({fresh.with_commas()} fresh, {(found.list.size - fresh).with_commas()} spreading)\n")
-  add("  values: {@bad_values(tallies)}\n")
-  for index, lineage in tracker.lineages {
-    if lineage.is_fresh { @outbreak(lineage.origin, found, index, add) }
-  }
+  (fresh, spreading) = (tracker.fresh_count, found.list.size - tracker.fresh_count)
+  var out =
+    "{name}: {counted(found.cell_count(), "bad cell")} in {counted(found.list.size, "region")}"
+  out.add(" ({fresh.with_commas()} fresh, {spreading.with_commas()} spreading)\n  values: ")
+  @add_values(edit out, scanned.counts)
+  @add_fresh(edit out, tracker, scanned, add)
+  add_spreading(edit out, tracker, add)
+  add(out)
+}
 
-  for index, lineage in tracker.lineages {
-    if not lineage.is_fresh {
-      add("  spreading from {sources(lineage)}: {cells(found.list[index])}\n")
-    }
+fn Report.add_fresh<E>(self, edit out: Text, tracker: Tracker, scanned: Scan, add: fn([u8]) fails E)
+    fails E {
+  var counts = List.filled(symptom_count(@case), 0)
+  for region in 0..tracker.latest.list.size {
+    if not tracker.is_fresh(region) { continue }
+    counts.fill(0)
+    tracker.latest.each_run(region, run => scanned.count_in(run, @case.grid, edit counts))
+
+    outbreak = tracker.origin(region)
+    out.add("  fresh outbreak {outbreak.number}: ")
+    add_cells(edit out, outbreak.region)
+    out.add("\n    values: ")
+    @add_values(edit out, counts)
+    out.add("    touches: ")
+    @add_contacts(edit out, outbreak)
+    pass_on(edit out, add)
+    if not @lists_cells { continue }
+
+    tracker.latest.each_run(region, run => {
+      out.add("    cells: ")
+      add_place(edit out, @case.grid.extent_of(run.row, run.span))
+      out.push('\n')
+      pass_on(edit out, add)
+    })
   }
 }
 
-fn Report.outbreak<E>(self, fresh: Outbreak, found: Regions, region: Size, add: fn([u8]) fails E)
-    fails E {
-  add("  fresh outbreak {fresh.number}: {cells(fresh.region)}\n")
-  add("    values: {@bad_values(fresh.evidence.tallies)}\n")
-  add("    touches: {@contacts(fresh)}\n")
-  if @lists_cells {
-    found.each_run(region, run => {
-      add("    cells: {place(@case.grid.extent_of(run.row, run.span))}\n")
-    })
+fn add_spreading<E>(edit out: Text, tracker: Tracker, add: fn([u8]) fails E) fails E {
+  var next_merge = 0
+  for region, found in tracker.latest.list {
+    if tracker.is_fresh(region) { continue }
+    out.add("  spreading from outbreak {tracker.origin(region).number}")
+    first_merge = next_merge
+    while tracker.merges.get(next_merge) is some(merge) and merge.region == region {
+      out.add(if next_merge == first_merge { " (merged with " } else { ", " })
+      out.add_int(merge.outbreak_number)
+      pass_on(edit out, add)
+      next_merge += 1
+    }
+
+    out.add(if next_merge == first_merge { ": " } else { "): " })
+    add_cells(edit out, found)
+    out.push('\n')
+    pass_on(edit out, add)
   }
 }
 
 pub fn Report.summary<E>(self, tracker: Tracker, add: fn([u8]) fails E) fails E {
   snapshots = counted(tracker.snapshot_count, "snapshot")
   first = tracker.first_outbreak else return add("\nNo bad cells in {snapshots}.\n")
-  add("\n{counted(tracker.outbreak_count, "outbreak")} in {snapshots}. ")
-  add("The first began {@beginning(first)}\n")
-  add("  touches: {@contacts(first)}\n")
+  var out = "\n{counted(tracker.outbreak_count, "outbreak")} in {snapshots}. The first began "
+  @add_beginning(edit out, first)
+  out.add("\n  touches: ")
+  @add_contacts(edit out, first)
   if first.snapshot == 0 {
-    add("The first snapshot is already damaged, so its outbreaks may have begun earlier.\n")
+    out.add("The first snapshot is already damaged, so its outbreaks may have begun earlier.\n")
   }
 
   last_name = @names[tracker.snapshot_count - 1]
-  if tracker.lineages.is_empty() { return add("No damage is left in {last_name}.\n") }
+  if tracker.outbreaks.is_empty() { return add("{out}No damage is left in {last_name}.\n") }
 
-  add("The damage in {last_name} traces back to:\n")
-  for share in tracker.shares() {
-    add("  outbreak {share.origin.number} ({counted(share.cell_count, "cell")} now), ")
-    add("which began {@beginning(share.origin)}\n")
-    add("    touches: {@contacts(share.origin)}\n")
+  out.add("The damage in {last_name} traces back to:\n")
+  for index, share in tracker.shares() {
+    outbreak = tracker.outbreaks[index]
+    out.add("  outbreak {outbreak.number} ({counted(share, "cell")} now), which began ")
+    @add_beginning(edit out, outbreak)
+    out.add("\n    touches: ")
+    @add_contacts(edit out, outbreak)
+    pass_on(edit out, add)
   }
+
+  add(out)
 }
 
-fn Report.beginning(self, outbreak: Outbreak) -> Text {
-  "in {@names[outbreak.snapshot]} as {cells(outbreak.region)}"
+// Empties the buffer into `add` if it's full.
+inline fn pass_on<E>(edit out: Text, add: fn([u8]) fails E) fails E {
+  if out.size < buffer_bytes { return }
+  add(out)
+  out.clear()
 }
 
-fn Report.contacts(self, outbreak: Outbreak) -> Text {
-  if outbreak.evidence.contacts.is_empty() { return "no boundary or seam" }
-  outbreak.evidence.contacts.map(touched => @contact(touched)).join(", ")
+fn Report.add_beginning(self, edit out: Text, outbreak: Outbreak) {
+  out.add("in {@names[outbreak.snapshot]} as ")
+  add_cells(edit out, outbreak.region)
 }
 
-fn Report.contact(self, touched: Contact) -> Text {
-  match touched {
-    :landmark(index) => "{@case.landmarks[index].kind.name} \"{@case.landmarks[index].name}\""
-    :masked(kind) => "{kind.name} cells of the mask"
+// This ends the line.
+fn Report.add_contacts(self, edit out: Text, outbreak: Outbreak) {
+  if outbreak.contacts.is_empty() { return out.add("no boundary or seam\n") }
+
+  for position, touched in outbreak.contacts {
+    if position > 0 { out.add(", ") }
+    match touched {
+      :landmark(index) => {
+        landmark = @case.landmarks[index]
+        out.add("{landmark.kind.name} \"{landmark.name}\"")
+      }
+      :masked(kind) => out.add("{kind.name} cells of the mask")
+    }
   }
+
+  out.push('\n')
 }
 
-fn Report.bad_values(self, tallies: [Tally]) -> Text {
-  tallies
-    .map(tally => "{tally.count.with_commas()} {tally.fault.name} {@case.fields[tally.field].name}")
-    .join(", ")
+// Takes a count for each symptom, and leaves out those that are 0. This ends the line.
+fn Report.add_values(self, edit out: Text, counts: [Int]) {
+  start = out.size
+  for symptom, count in counts {
+    if count == 0 { continue }
+    if out.size > start { out.add(", ") }
+    add_count(edit out, count)
+    out.add(" {Fault.all[symptom % 4].name} {@case.fields[symptom / 4].name}")
+  }
+
+  out.push('\n')
 }
 
-fn sources(lineage: Lineage) -> Text {
-  oldest = "outbreak {lineage.origin.number}"
-  if lineage.merged.is_empty() { return oldest }
-  "{oldest} (merged with {lineage.merged.map(number => "{number}").join(", ")})"
+fn add_cells(edit out: Text, found: Region) {
+  add_count(edit out, found.cell_count)
+  out.add(if found.cell_count == 1 { " cell at " } else { " cells within " })
+  add_place(edit out, found.bounds)
 }
 
-fn cells(found: Region) -> Text {
-  if found.cell_count == 1 { return "1 cell at {place(found.bounds)}" }
-  "{found.cell_count.with_commas()} cells within {place(found.bounds)}"
+fn add_place(edit out: Text, extent: Extent) {
+  add_range(edit out, "x ", extent.x)
+  add_range(edit out, ", y ", extent.y)
+  add_range(edit out, ", z ", extent.z)
 }
 
-fn place(extent: Extent) -> Text {
-  "x {cell_range(extent.x)}, y {cell_range(extent.y)}, z {cell_range(extent.z)}"
+inline fn add_range(edit out: Text, label: Str, span: Span) {
+  out.add("{label}{span.low}")
+  if span.size() != 1 { out.add("-{span.high - 1}") }
 }
 
-fn cell_range(span: Span) -> Text {
-  if span.size() == 1 { "{span.low}" } else { "{span.low}-{span.high - 1}" }
+inline fn add_count(edit out: Text, count: Int) {
+  if count < 1000 { out.add_int(count) } else { out.add(count.with_commas()) }
 }
 
 fn counted(count: Int, noun: Str) -> Text {

@@ -3,7 +3,7 @@ import ./bitmap { Bitmap }
 import ./case_file { Case }
 import ./grid { Grid, Run }
 import ./symptoms { Chart, Marks }
-import ./values { Fault, block_size }
+import ./values { block_size }
 import ./volume { Volume }
 
 // A piece of this size stays in the processor's cache between being read and being classified.
@@ -24,9 +24,6 @@ pub type Scan {
   charts: List<(Size, Chart)>,     // with their first cells, in order
   pub readonly counts: List<Int>,  // for each symptom
 }
-
-// How many of one field's values have one fault.
-pub data Tally { field: Size, fault: Fault, count: Int }
 
 // How many cells to give a core at a time.
 pub fn job_cells(case: Case) -> Size {
@@ -124,16 +121,4 @@ pub fn Scan.count_in(self, run: Run, shape: Grid, edit counts: [Int]) {
     chart.count(max(from - first, 0), to - first, edit counts)
     to = first
   }
-}
-
-// Takes a count for each symptom, and leaves out those that are 0.
-pub fn tallies(counts: [Int]) -> List<Tally> {
-  var found = List<Tally>()
-  for symptom, count in counts {
-    if count > 0 {
-      found.push(Tally { field: symptom / 4, fault: Fault.all[symptom % 4], count })
-    }
-  }
-
-  found
 }

@@ -1,8 +1,23 @@
 import ./case_file { ByteOrder, Layout }
-import ./values { Precision }
+import ./values { Fault, Precision }
 import ./grid { Span }
 
 const two_fields = `{"grid": [50, 3, 1], "precision": "f32", "fields": [{"name": "u"}, {"name": "rho", "nonnegative": true}]}`
+
+// How many of one field's values have one fault.
+data Tally { field: Size, fault: Fault, count: Int }
+
+// Takes a count for each symptom, and leaves out those that are 0.
+fn tallies(counts: [Int]) -> List<Tally> {
+  var found = List<Tally>()
+  for symptom, count in counts {
+    if count > 0 {
+      found.push(Tally { field: symptom / 4, fault: Fault.all[symptom % 4], count })
+    }
+  }
+
+  found
+}
 
 // A snapshot's runs of bad cells, the tallies of each of their cells, and those of the whole.
 data Found { runs: List<Run>, by_cell: List<List<Tally>>, tallies: List<Tally> }

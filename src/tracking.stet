@@ -1,84 +1,108 @@
 // Follows regions from each snapshot to the next. It only keeps the latest snapshot's regions and
 // the outbreaks that they came from, so its memory doesn't grow with the number of snapshots.
-import ./evidence { Evidence }
+import ./evidence { Contact }
 import ./grid { Grid }
 import ./regions { Region, Regions }
 import ./volume { Volume }
 
 // A region as it was when it was fresh. Outbreaks are numbered from 1, in the order they appear.
-pub data Outbreak { number: Size, snapshot: Size, region: Region, evidence: Evidence }
+pub data Outbreak { number: Size, snapshot: Size, region: Region, contacts: List<Contact> }
 
-// Where a region came from. One that joins the damage of several outbreaks carries on under the
-// oldest, and `merged` has the numbers of the others, in order.
-pub data Lineage { origin: Frozen<Outbreak>, is_fresh: Bool, merged: List<Size> }
-
-// How many of the latest snapshot's bad cells are traced to one outbreak.
-pub data Share { origin: Frozen<Outbreak>, cell_count: Size }
+// A region that joins the damage of several outbreaks carries on under the oldest. It has one of
+// these for each of the others.
+pub data Merge { region: Size, outbreak_number: Size }
 
 pub type Tracker {
   grid: Grid,
   pub readonly latest: Regions,
-  pub readonly lineages: List<Lineage> = [],  // one for each of the latest regions
-  pub readonly first_outbreak: Frozen<Outbreak>? = none,
+  pub readonly outbreaks: List<Outbreak> = [],  // those that the latest regions came from, in order
+  pub readonly fresh_count: Size = 0,           // how many of those, at the end, have just begun
+  origins: List<u32> = [],                      // each latest region's index in `outbreaks`
+  pub readonly merges: List<Merge> = [],        // in order of region, and then of number
+  pub readonly first_outbreak: Outbreak? = none,
   pub readonly outbreak_count: Size = 0,
   pub readonly snapshot_count: Size = 0,
 }
+
+const no_origin = u32.max_value()
 
 pub fn Tracker.new(grid: Grid) -> Tracker {
   Tracker { grid, latest: Regions.of(Volume(grid), grid) }
 }
 
+pub fn Tracker.origin(self, region: Size) -> read Outbreak { @outbreaks[@origins[region]] }
+
+pub fn Tracker.is_fresh(self, region: Size) -> Bool {
+  @origins[region] >= @outbreaks.size - @fresh_count
+}
+
 // Takes the regions of the next snapshot. `examine` is called with the index of each fresh one.
-pub fn Tracker.advance(edit self, take found: Regions, examine: fn(Regions, Size) -> Evidence) {
-  var lineages = List<Lineage>()
-  for index, parents in @parents_of(found) {
-    lineages.push(@inherit(parents) else @start_outbreak(found.list[index], examine(found, index)))
+pub fn Tracker.advance(
+  edit self,
+  take found: Regions,
+  examine: fn(Regions, Size) -> List<Contact>,
+) {
+  (@origins, @merges) = @trace(found)
+  @latest = found
+  @forget_dead_outbreaks()
+
+  @fresh_count = 0
+  for index, edit origin in @origins {
+    if origin != no_origin { continue }
+    origin = u32(@outbreaks.size)
+    @fresh_count += 1
+    @outbreak_count += 1
+    @outbreaks.push(Outbreak {
+      number: @outbreak_count,
+      snapshot: @snapshot_count,
+      region: @latest.list[index],
+      contacts: examine(@latest, index),
+    })
   }
 
-  @latest = found
-  @lineages = lineages
+  if @first_outbreak is none and @outbreaks.first() is some(first) { @first_outbreak = first }
   @snapshot_count += 1
 }
 
-// Lists, for each new region, the latest regions that it touches. A list may have repeats.
-fn Tracker.parents_of(self, found: Regions) -> List<List<Size>> {
-  var parents = List.filled(found.list.size, List<Size>())
+// Returns the oldest origin of the latest regions that each new one touches, and the other origins.
+fn Tracker.trace(self, found: Regions) -> (List<u32>, List<Merge>) {
+  var origins = List.filled(found.list.size, no_origin), merges = List<Merge>()
   found.each_contact(@latest, @grid, (region, parent) => {
-    edit touched = parents[region]
-    if touched.last() != parent { touched.push(parent) }
+    (known, origin) = (origins[region], @origins[parent])
+    origins[region] = min(known, origin)
+    if known != no_origin and known != origin {
+      merge = Merge { region, outbreak_number: @outbreaks[max(known, origin)].number }
+      if merges.last() != merge { merges.push(merge) }
+    }
   })
 
-  parents
+  merges.sort_by(merge => (merge.region, merge.outbreak_number))
+  merges.dedup()
+  (origins, merges)
 }
 
-// Returns none for a region with no parents.
-fn Tracker.inherit(self, parents: [Size]) -> Lineage? {
-  eldest = try parents.min_by(parent => @lineages[parent].origin.number)
-  origin = @lineages[eldest].origin
-  var merged = parents.map(parent => @lineages[parent].origin.number)
-  merged.retain(number => number != origin.number)
-  merged.sort()
-  merged.dedup()
-  Lineage { origin, is_fresh: false, merged }
-}
-
-fn Tracker.start_outbreak(edit self, region: Region, take evidence: Evidence) -> Lineage {
-  @outbreak_count += 1
-  origin =
-    Frozen.of(Outbreak { number: @outbreak_count, snapshot: @snapshot_count, region, evidence })
-  if @first_outbreak is none { @first_outbreak = origin }
-  Lineage { origin, is_fresh: true, merged: [] }
-}
-
-// Divides the latest snapshot's bad cells among their outbreaks, oldest first.
-pub fn Tracker.shares(self) -> List<Share> {
-  var shares = List<Share>()
-  var order = List.filled_by(@lineages.size, index => index)
-  order.sort_by_int(index => @lineages[index].origin.number)
-  for group in order.chunks_by(index => @lineages[index].origin.number) {
-    cell_count = group.sum(index => @latest.list[index].cell_count)
-    shares.push(Share { origin: @lineages[group[0]].origin, cell_count })
+fn Tracker.forget_dead_outbreaks(edit self) {
+  var new_indexes = List.filled(@outbreaks.size, no_origin), count = 0
+  for origin in @origins {
+    if origin != no_origin { new_indexes[origin] = 0 }
   }
 
+  for index, edit new_index in new_indexes {
+    if new_index == no_origin { continue }
+    @outbreaks.swap(count, index)
+    new_index = u32(count)
+    count += 1
+  }
+
+  @outbreaks.truncate(count)
+  for edit origin in @origins {
+    if origin != no_origin { origin = new_indexes[origin] }
+  }
+}
+
+// Counts the latest snapshot's bad cells that are traced to each of `outbreaks`.
+pub fn Tracker.shares(self) -> List<Size> {
+  var shares = List<Size>.filled(@outbreaks.size, 0)
+  for index, origin in @origins { shares[origin] += @latest.list[index].cell_count }
   shares
 }
