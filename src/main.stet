@@ -95,7 +95,13 @@ fn run_job(job: Job, file: cli.File, case: Case, checked: Bitmap) -> Done {
 }
 
 // The story so far, and what has come in of the next snapshot.
-data Findings { tracker: Tracker, scanned: Scan, bad: Volume, stat: io.Stat? = none }
+data Findings {
+  tracker: Tracker,
+  scanned: Scan,
+  bad: Volume,
+  found: Regions,
+  stat: io.Stat? = none,
+}
 
 // Takes the next part, and reports on its snapshot if that's the last one.
 fn Findings.add(edit self, take done: Done, file: cli.File, cells: Domain, writer: Report) {
@@ -107,8 +113,8 @@ fn Findings.add(edit self, take done: Done, file: cli.File, cells: Domain, write
   if done.job.to < case.grid.cell_count() { return }
 
   scanned = replace(edit @scanned, Scan(case))
-  found = Regions.of(replace(edit @bad, Volume(case.grid)), case.grid)
-  @tracker.advance(found, (all, region) => evidence.contacts_of(all, region, case, cells))
+  @found.take_from(edit @bad)
+  @tracker.advance(edit @found, (all, region) => evidence.contacts_of(all, region, case, cells))
   io.with_stdout(add => writer.snapshot(@tracker, scanned, add))
 }
 
@@ -144,7 +150,12 @@ fn run(options: Options) -> Bool {
       if job.snapshot < files.size { job } else { none }
     },
     :in_order,
-    Findings { tracker: Tracker(case.grid), scanned: Scan(case), bad: Volume(case.grid) },
+    Findings {
+      tracker: Tracker(case.grid),
+      scanned: Scan(case),
+      bad: Volume(case.grid),
+      found: Regions(case.grid),
+    },
     (take job) => run_job(job, files[job.snapshot], case, cells.checked),
     (edit findings, take done) => findings.add(done, files[done.job.snapshot], cells, writer),
   )

@@ -19,7 +19,8 @@ fn lettered(picture: Str, periodic: Str = "") -> Text {
     if picture[cell + cell / shape.x.size] != '#' { cells.remove_range(cell, cell + 1) }
   }
 
-  found = Regions.of(Volume.of(cells.words, shape), shape)
+  var found = Regions(shape), bad = Volume.of(cells.words, shape)
+  found.take_from(edit bad)
   var marked = picture.replace("#", "?").into_bytes()
   for region in 0..found.list.size {
     found.each_run(
@@ -137,7 +138,9 @@ fn any_damage(edit rng: Rng, shape: Grid) -> List<Bool> {
 }
 
 fn fast_regions(is_bad: [Bool], shape: Grid) -> Regions {
-  var cells = Volume(shape)
+  // These are used once before, as the program's are.
+  var found = Regions(shape), cells = Volume.of(Bitmap.full(is_bad.size).words, shape)
+  found.take_from(edit cells)
   for first in 0..is_bad.size by 128 {
     var words = [u64(0); 2]
     for k, is_set in is_bad[first..].first_items(128) {
@@ -147,7 +150,9 @@ fn fast_regions(is_bad: [Bool], shape: Grid) -> Regions {
     cells.add_words(first, words)
   }
 
-  Regions.of(cells, shape)
+  found.take_from(edit cells)
+  expect cells.count() == 0
+  found
 }
 
 fn plain_bounds(cells: [Size], shape: Grid) -> Extent {
@@ -199,6 +204,6 @@ test "two snapshots' regions touch where their cells do" (seed: u64) {
 
   var found = Set<(Size, Size)>()
   fast_regions(now, shape)
-    .each_contact(fast_regions(before, shape), shape, (a, b) => { _ = found.add((a, b)) })
+    .each_contact(fast_regions(before, shape), (a, b) => { _ = found.add((a, b)) })
   expect found == expected
 }

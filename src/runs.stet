@@ -6,15 +6,18 @@ import ./volume { Volume }
 // The runs are in the order of their cells, and two in one row always have a gap between them.
 pub type Runs {
   pub readonly list: List<Run>,
-  row_starts: List<Size>,  // row r's runs are `list[row_starts[r]..row_starts[r + 1]]`
+  row_starts: List<u32>,  // row r's runs are `list[row_starts[r]..row_starts[r + 1]]`
 }
 
-pub fn Runs.of(cells: Volume, grid: Grid) -> Runs {
-  var list = List<Run>()
-  cells.each_run(run => list.push(run))
-  var runs = Runs { list, row_starts: List.filled(grid.row_count() + 1, 0) }
-  runs.find_row_starts()
-  runs
+pub fn Runs.new(grid: Grid) -> Runs {
+  Runs { list: [], row_starts: List.filled(grid.row_count() + 1, u32(0)) }
+}
+
+// Replaces the runs with those of `cells`, which is left empty.
+pub fn Runs.take_from(edit self, edit cells: Volume) {
+  @list.clear()
+  cells.take_runs(edit @list)
+  @find_row_starts()
 }
 
 // Keeps the runs for whose indexes `keeps` is true.
@@ -31,8 +34,12 @@ pub inline fn Runs.retain(edit self, keeps: fn(Size) -> Bool) {
 
 fn Runs.find_row_starts(edit self) {
   @row_starts.fill(0)
-  for run in @list { @row_starts[run.row + 1] += 1 }
-  for row in 1..@row_starts.size { @row_starts[row] += @row_starts[row - 1] }
+  for index, run in @list { @row_starts[run.row + 1] = u32(index + 1) }
+  var start: u32 = 0
+  for edit entry in @row_starts {
+    start = max(start, entry)
+    entry = start
+  }
 }
 
 // Calls `visit` with the indexes of each run here and each run of `other` that touch. It may be
@@ -75,7 +82,7 @@ inline fn Runs.each_contact_in_rows(
   if start == end or other_start == other_end { return }
 
   // The run that ends first can't reach the other row's next one, because of the gap before that.
-  var i = start, j = other_start
+  var i: Size = start, j: Size = other_start
   while i < end and j < other_end {
     (here, there) = (@list[i].span, other.list[j].span)
     if here.meets(there) { visit(i, j) }

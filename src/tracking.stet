@@ -3,7 +3,6 @@
 import ./evidence { Contact }
 import ./grid { Grid }
 import ./regions { Region, Regions }
-import ./volume { Volume }
 
 // A region as it was when it was fresh. Outbreaks are numbered from 1, in the order they appear.
 pub data Outbreak { number: Size, snapshot: Size, region: Region, contacts: List<Contact> }
@@ -13,7 +12,6 @@ pub data Outbreak { number: Size, snapshot: Size, region: Region, contacts: List
 pub data Merge { region: Size, outbreak_number: Size }
 
 pub type Tracker {
-  grid: Grid,
   pub readonly latest: Regions,
   pub readonly outbreaks: List<Outbreak> = [],  // those that the latest regions came from, in order
   pub readonly fresh_count: Size = 0,           // how many of those, at the end, have just begun
@@ -26,9 +24,7 @@ pub type Tracker {
 
 const no_origin = u32.max_value()
 
-pub fn Tracker.new(grid: Grid) -> Tracker {
-  Tracker { grid, latest: Regions.of(Volume(grid), grid) }
-}
+pub fn Tracker.new(grid: Grid) -> Tracker { Tracker { latest: Regions(grid) } }
 
 pub fn Tracker.origin(self, region: Size) -> read Outbreak { @outbreaks[@origins[region]] }
 
@@ -36,14 +32,15 @@ pub fn Tracker.is_fresh(self, region: Size) -> Bool {
   @origins[region] >= @outbreaks.size - @fresh_count
 }
 
-// Takes the regions of the next snapshot. `examine` is called with the index of each fresh one.
+// Takes the regions of the next snapshot, and leaves the last one's in `found`. `examine` is called
+// with the index of each fresh one.
 pub fn Tracker.advance(
   edit self,
-  take found: Regions,
+  edit found: Regions,
   examine: fn(Regions, Size) -> List<Contact>,
 ) {
   (@origins, @merges) = @trace(found)
-  @latest = found
+  swap(edit @latest, edit found)
   @forget_dead_outbreaks()
 
   @fresh_count = 0
@@ -67,7 +64,7 @@ pub fn Tracker.advance(
 // Returns the oldest origin of the latest regions that each new one touches, and the other origins.
 fn Tracker.trace(self, found: Regions) -> (List<u32>, List<Merge>) {
   var origins = List.filled(found.list.size, no_origin), merges = List<Merge>()
-  found.each_contact(@latest, @grid, (region, parent) => {
+  found.each_contact(@latest, (region, parent) => {
     (known, origin) = (origins[region], @origins[parent])
     origins[region] = min(known, origin)
     if known != no_origin and known != origin {

@@ -4,6 +4,7 @@
 // Each row starts on a byte and ends with at least one clear bit, each layer ends with a clear row,
 // and there's a clear margin around the whole. So a cell's neighbors are at fixed distances from
 // it, and one that's off the grid is never in the set.
+import arrays
 import ./bitmap { bits_below, middle_bit }
 import ./grid { Extent, Grid, Length, Run, Span }
 
@@ -33,7 +34,7 @@ pub fn Volume.new(grid: Grid) -> Volume {
     z: if grid.z.size > 1 { layer_bytes } else { 0 },
   }
 
-  start = (steps.y + steps.z + 8).round_up(vector_bytes)
+  start = (steps.y + steps.z + vector_bytes).round_up(vector_bytes)
   vector_count = (layer_bytes * grid.z.size).ceil_div(vector_bytes)
   bytes = List.filled(2 * start + vector_count * vector_bytes, u8(0))
   Volume { grid, row_bytes, layer_bytes, steps, start, vector_count, bytes }
@@ -49,25 +50,47 @@ pub fn Volume.of(words: [u64], grid: Grid) -> Volume {
 fn Volume.row_start(self, y: Size, z: Size) -> Size { @start + z * @layer_bytes + y * @row_bytes }
 
 // Adds the cells whose bits are set in `words`, which start at the cell `first` in the file's
-// order.
-pub fn Volume.add_words(edit self, first: Size, words: [u64]) {
+// order. The set can't have any cell from there on yet.
+pub simd fn Volume.add_words(edit self, first: Size, words: [u64]) {
+  // With a margin, a vector can be read from any bit near the words.
+  var padded = List.filled(words.size + 2 * 9, u64(0))
+  padded[9..9 + words.size].copy_from(words)
+
   width = @grid.x.size
+  var last_cells: Vector = [0; 8]  // those that a row has in its last vector
+  for k in 0..8 { last_cells[k] = bits_below((width - 1) % 512 + 1 - 64 * k) }
+
   end = min(first + 64 * words.size, @grid.cell_count())
-  for row in first / width..end.ceil_div(width) {
-    (y, z) = @grid.row_position(row)
-    (at, offset) = (@row_start(y, z), row * width - first)
-    for x in max(-offset, 0) / 64 * 64..min(end - row * width, width) by 64 {
-      cells = word_at(words, offset + x) & bits_below(width - x)
-      @bytes.store_le64(at + x / 8, @bytes.load_le64(at + x / 8) | cells)
+  var (y, z) = @grid.row_position(first / width)
+  for row_first in first / width * width..end by width {
+    for x in max(first - row_first, 0) / 512 * 512..min(end - row_first, width) by 512 {
+      var cells = vector_from_bit(padded, 9 * 64 + row_first + x - first)
+      if x + 512 >= width {
+        for k in 0..8 { cells[k] &= last_cells[k] }
+      }
+
+      // Only the first vector can have cells already, and reading what was just stored is slow.
+      at = @row_start(y, z) + x / 8
+      if row_first + x < first {
+        earlier = vector_at(@bytes, at)
+        for k in 0..8 { cells[k] |= earlier[k] }
+      }
+
+      store_vector(edit @bytes, at, cells)
     }
+
+    (y, z) = if y + 1 < @grid.y.size { (y + 1, z) } else { (0, z + 1) }
   }
 }
 
-// Returns the 64 bits from `bit` on, with zeros for those outside `words`.
-inline fn word_at(words: [u64], bit: Int) -> u64 {
-  (index, shift) = (bit >> 6, bit & 63)
-  (low, high) = (words.get(index) else 0, words.get(index + 1) else 0)
-  (low >> shift) | ((high <<% 1) <<% (63 - shift))
+inline fn vector_from_bit(words: [u64], bit: Size) -> Vector {
+  (part, shift) = (words[bit / 64..bit / 64 + 9], bit % 64)
+  var vector: Vector = [0; 8]
+  for k in 0..8 {
+    vector[k] = (part[k] >> shift) | ((part[k + 1] <<% 1) <<% (63 - shift))
+  }
+
+  vector
 }
 
 pub fn Volume.add_run(edit self, run: Run) {
@@ -92,11 +115,17 @@ inline fn store_vector(edit bytes: [u8], at: Size, words: Vector) {
   for k in 0..8 { part.store_le64(8 * k, words[k]) }
 }
 
-inline fn is_zero(words: Vector) -> Bool {
-  var all: u64 = 0
-  for k in 0..8 { all |= words[k] }
-  all == 0
+// Returns a bit for each word that isn't 0.
+inline fn used_words(words: Vector) -> u8 {
+  var used: u8 = 0
+  for k in 0..8 {
+    used |= if words[k] != 0 { u8(1) << k } else { 0 }
+  }
+
+  used
 }
+
+inline fn is_zero(words: Vector) -> Bool { used_words(words) == 0 }
 
 pub simd fn Volume.count(self) -> Size {
   var count = 0
@@ -106,16 +135,56 @@ pub simd fn Volume.count(self) -> Size {
 
 // Calls `test` with each longest run in order, until it returns true.
 pub inline fn Volume.any_run<E>(self, test: fn(Run) -> Bool fails E) -> Bool fails E {
-  var low: Size = 0, carry: u64 = 0
-  for at in @start..@bytes.size by 8 {
-    word = @bytes.load_le64(at)
-    var edges = word ^ ((word <<% 1) | carry)
-    carry = word >> 63
-    while edges != 0 {
-      edge = edges.trailing_zeros()
-      edges &= edges - 1
-      bit = 8 * (at - @start) + edge
-      if (word >> edge) & 1 == 1 { low = bit } else if test(@run_at(low, bit)) { return true }
+  var finder = RunFinder {}
+  for at in @start..@bytes.size by vector_bytes {
+    if finder.any_run(self, at, test) { return true }
+  }
+
+  false
+}
+
+// Empties the set, and adds each of its longest runs to `runs`, in order.
+pub simd fn Volume.take_runs(edit self, edit runs: List<Run>) {
+  var finder = RunFinder {}
+  for at in @start..@bytes.size by vector_bytes {
+    if finder.open_run is none and is_zero(vector_at(@bytes, at)) { continue }
+    _ = finder.any_run(self, at, run => {
+      runs.push(run)
+      false
+    })
+
+    store_vector(edit @bytes, at, [0; 8])
+  }
+}
+
+// Finds the runs in one vector after another. `open_run` is the first bit of one that hasn't ended.
+data RunFinder { open_run: Size? = none }
+
+inline fn RunFinder.any_run<E>(
+  edit self,
+  cells: Volume,
+  at: Size,
+  test: fn(Run) -> Bool fails E,
+) -> Bool fails E {
+  // A run starts or ends at each bit that differs from the one before.
+  words = vector_at(cells.bytes, at)
+  var edges = vector_at(cells.bytes, at - 8)
+  for k in 0..8 { edges[k] = words[k] ^ ((words[k] <<% 1) | (edges[k] >> 63)) }
+  edges[0] = words[0] ^ ((words[0] <<% 1) | u64(Int(@open_run is not none)))
+
+  var used = u64(used_words(edges))
+  while used != 0 {
+    k = used.trailing_zeros()
+    used &= used - 1
+    var left = edges[k]
+    while left != 0 {
+      bit = 8 * (at - cells.start) + 64 * k + left.trailing_zeros()
+      left &= left - 1
+      if @open_run.take() is some(low) {
+        if test(cells.run_at(low, bit)) { return true }
+      } else {
+        @open_run = bit
+      }
     }
   }
 
@@ -175,28 +244,35 @@ inline fn overlay(bytes: [u8], edit all: [u8]) -> Span? {
 }
 
 // True if the run touches or overlaps a cell of the set.
-pub fn Volume.touches_run(self, run: Run) -> Bool {
+pub inline fn Volume.touches_run(self, run: Run) -> Bool {
   (y, z) = @grid.row_position(run.row)
-  (ys, zs) = (@grid.y.cells_around(y), @grid.z.cells_around(z))
-  if @has_any(ys, zs, max(run.span.low - 1, 0), min(run.span.high + 1, @grid.x.size)) {
-    return true
+  rows = NearRows {
+    ys: arrays.map(@grid.y.cells_around(y), near => near * @row_bytes),
+    zs: arrays.map(@grid.z.cells_around(z), near => @start + near * @layer_bytes),
   }
+
+  // The clear bits between the rows stand for the cells that are off each end.
+  if @has_any(rows, run.span.low - 1, run.span.high + 1) { return true }
 
   last = @grid.x.size - 1
   @grid.x.is_periodic
-    and ((run.span.low == 0 and @has_any(ys, zs, last, last + 1))
-      or (run.span.high > last and @has_any(ys, zs, 0, 1)))
+    and ((run.span.low == 0 and @has_any(rows, last, last + 1))
+      or (run.span.high > last and @has_any(rows, 0, 1)))
 }
 
-// True if any of nine rows has a cell in `from..to`.
-inline fn Volume.has_any(self, ys: [Size; 3], zs: [Size; 3], from: Size, to: Size) -> Bool {
-  for x in from / 8 * 8..to by 64 {
+// Nine rows, each of which starts at the sum of one of `ys` and one of `zs`.
+data NearRows { ys: [Size; 3], zs: [Size; 3] }
+
+// True if any of the rows has a cell in `from..to`.
+inline fn Volume.has_any(self, rows: NearRows, from: Int, to: Int) -> Bool {
+  // A word that's read from a byte has at least 57 bits from any bit of that byte on.
+  for x in from..to by 56 {
     var cells: u64 = 0
-    for z in zs {
-      for y in ys { cells |= @bytes.load_le64(@row_start(y, z) + x / 8) }
+    for z in rows.zs {
+      for y in rows.ys { cells |= @bytes.load_le64(z + y + (x >> 3)) }
     }
 
-    if cells & bits_below(to - x) & ~bits_below(from - x) != 0 { return true }
+    if (cells >> (x & 7)) <<% (64 - min(to - x, 56)) != 0 { return true }
   }
 
   false
@@ -218,13 +294,13 @@ simd fn Volume.overlaps(self, other: Volume) -> Bool {
   false
 }
 
-// Takes out a set of cells that are all joined, and returns it. It grows from where the cells are
-// densest, so it's usually most of the largest region, but it can stop short of any part of that.
-// Returns none if there are too few cells for this to save time.
-pub fn Volume.take_bulk(edit self) -> Volume? {
-  if @count() < 16 + @vector_count / 8 { return none }
+// Moves some cells that are all joined into `bulk`, in place of what that had. They grow from where
+// the cells are densest, so they're usually most of the largest region, but they can stop short of
+// any part of that. Returns false, and does nothing, if there are too few cells for this to pay.
+pub fn Volume.take_bulk(edit self, edit bulk: Volume) -> Bool {
+  if @count() < 16 + @vector_count / 8 { return false }
 
-  var bulk = Volume(@grid)
+  bulk.bytes.fill(0)
   at = @densest_word()
   word = @bytes.load_le64(at)
   seed = u64(1) << middle_bit(word)
@@ -236,7 +312,7 @@ pub fn Volume.take_bulk(edit self) -> Volume? {
   loop {
     pays = bulk.sweep(edit @bytes, is_backward: sweeps % 2 == 1)
     sweeps += 1
-    if sweeps >= 2 and not pays { return bulk }
+    if sweeps >= 2 and not pays { return true }
   }
 }
 
