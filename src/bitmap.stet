@@ -48,12 +48,16 @@ pub simd fn count_ones(words: [u64]) -> Size {
 
 // Counts the bits of `from..to` that are set.
 pub inline fn count_range(words: [u64], from: Size, to: Size) -> Size {
-  var count = 0
-  for block in from / 64..to.ceil_div(64) {
-    count += (words[block] & range_mask(block, from, to)).count_ones()
+  if from >= to { return 0 }
+
+  var count = 0, at = from / 64, word = words[at] & (u64.max_value() <<% (from % 64))
+  while at < (to - 1) / 64 {
+    count += word.count_ones()
+    at += 1
+    word = words[at]
   }
 
-  count
+  count + (word <<% (63 - (to - 1) % 64)).count_ones()
 }
 
 // Returns the first set bit from the middle of a word on, going around.

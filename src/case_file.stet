@@ -70,6 +70,11 @@ pub type Case {
   pub readonly snapshot_bytes: Size,
 }
 
+// How many fields are stored together, cell by cell.
+pub fn Case.fields_together(self) -> Size {
+  if @layout is :interleaved { @fields.size } else { 1 }
+}
+
 pub data InvalidCase { message: Text }
 
 pub fn parse(text: [u8]) -> Case {

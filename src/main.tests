@@ -287,7 +287,7 @@ test "a reader that goes away ends the tool with 141" with scenarios {
 
 test "jobs cover each snapshot's cells once, in order" {
   case = case_file.parse(
-    duct.replace("[6, 3, 1]", each("[6, 3, 1]", "[3145728, 2, 1]", "[401, 251, 161]"))
+    duct.replace("[6, 3, 1]", each("[6, 3, 1]", "[6291456, 2, 1]", "[401, 251, 161]"))
   )
   var index = 0
   for snapshot in 0..3 {

@@ -1,7 +1,7 @@
 // Reads a snapshot a piece at a time, and finds its bad values.
 import ./bitmap { Bitmap }
 import ./case_file { Case }
-import ./grid { Grid, Run }
+import ./grid { Grid, Length, Run }
 import ./symptoms { Chart, Marks }
 import ./values { block_size }
 import ./volume { Volume }
@@ -11,7 +11,7 @@ const usual_piece_bytes = 128 * 1024
 
 // The cores can only get a few jobs ahead of the one that's reporting, so smaller jobs would leave
 // them idle. Larger ones would hold more memory.
-const job_bytes = 12 * 1024 * 1024
+const job_bytes = 24 * 1024 * 1024
 
 // A piece that has bad cells. `bad` has a bit for each of its cells, from `first` on.
 data Piece { first: Size, bad: List<u64>, chart: Chart }
@@ -21,18 +21,24 @@ pub type Part { pieces: List<Piece>, counts: List<Int> }
 
 // What's kept of a snapshot's parts, apart from which cells are bad.
 pub type Scan {
-  charts: List<(Size, Chart)>,     // with their first cells, in order
+  piece_cells: Length,
+  charts: List<Chart> = [],        // for each piece, up to the last one that has bad cells
   pub readonly counts: List<Int>,  // for each symptom
 }
 
-// How many cells to give a core at a time.
-pub fn job_cells(case: Case) -> Size {
-  job_bytes.ceil_div(case.fields.size * case.precision.bytes).round_up(usual_piece_bytes / 4)
+// How many cells are read at a time. It's a number of whole blocks.
+pub fn piece_cells(case: Case, piece_bytes: Length = usual_piece_bytes) -> Length {
+  piece_bytes.ceil_div(block_size * case.fields_together() * case.precision.bytes) * block_size
+}
+
+// How many cells to give a core at a time. It's a number of whole pieces.
+pub fn job_cells(case: Case) -> Length {
+  job_bytes.ceil_div(case.fields.size * case.precision.bytes).round_up(piece_cells(case))
 }
 
 pub fn symptom_count(case: Case) -> Size { 4 * case.fields.size }
 
-// Scans the cells `from..to`, where `from` starts a block, and `to` ends one or the grid. `read`
+// Scans the cells `from..to`, where `from` starts a piece, and `to` ends one or the grid. `read`
 // has to fill its buffer with the snapshot's bytes from the given offset, or else fail.
 pub fn scan<E>(
   case: Case,
@@ -40,23 +46,20 @@ pub fn scan<E>(
   from: Size,
   to: Size,
   read: fn(Int, edit [u8]) fails E,
-  piece_bytes: Size = usual_piece_bytes,
+  piece_bytes: Length = usual_piece_bytes,
 ) -> Part fails E {
   width = case.precision.bytes
-
-  // The values come in groups of fields that are stored together, cell by cell.
-  group_size = if case.layout is :interleaved { case.fields.size } else { 1 }
+  group_size = case.fields_together()
   stride = group_size * width
-  piece_blocks = min(piece_bytes.ceil_div(block_size * stride), (to - from).ceil_div(block_size))
-  piece_cells = piece_blocks * block_size
+  most_cells = min(piece_cells(case, piece_bytes), (to - from).round_up(block_size))
   needs_repacking = stride != width or case.byte_order is :big
-  var stored = List.filled(piece_cells * stride, u8(0))
-  var repacked = List.filled(if needs_repacking { piece_cells * width } else { 0 }, u8(0))
+  var stored = List.filled(most_cells * stride, u8(0))
+  var repacked = List.filled(if needs_repacking { most_cells * width } else { 0 }, u8(0))
 
   var part = Part { pieces: [], counts: List.filled(symptom_count(case), 0) }, marks = Marks()
-  for first in from..to by piece_cells {
+  for first in from..to by most_cells {
     // The last block may end in stale bytes, which `checked` has no bits for.
-    cells = min(piece_cells, to - first)
+    cells = min(most_cells, to - first)
     lanes = checked.words[first / block_size..][..cells.ceil_div(block_size)]
     marks.clear(lanes.size)
     for first_field in 0..case.fields.size by group_size {
@@ -97,8 +100,8 @@ simd fn repack(stored: [u8], stride: Size, case: Case, edit packed: [u8]) {
   }
 }
 
-pub fn Scan.new(case: Case) -> Scan {
-  Scan { charts: [], counts: List.filled(symptom_count(case), 0) }
+pub fn Scan.new(case: Case, piece_bytes: Length = usual_piece_bytes) -> Scan {
+  Scan { piece_cells: piece_cells(case, piece_bytes), counts: List.filled(symptom_count(case), 0) }
 }
 
 // Takes the snapshot's next part, and adds its bad cells to `bad`.
@@ -106,19 +109,20 @@ pub fn Scan.add(edit self, take part: Part, edit bad: Volume) {
   for symptom, count in part.counts { @counts[symptom] += count }
   for piece in take part.pieces {
     bad.add_words(piece.first, piece.bad)
-    @charts.push((piece.first, take piece.chart))
+    @charts.grow_to(piece.first / @piece_cells, Chart.blank())
+    @charts.push(take piece.chart)
   }
 }
 
 // Adds up the symptoms of a run of bad cells.
 pub fn Scan.count_in(self, run: Run, shape: Grid, edit counts: [Int]) {
   row_start = run.row * shape.x.size
-  var from = row_start + run.span.low, to = row_start + run.span.high
-  var index = @charts.partition_point(((first, _)) => first < to)
+  var from = row_start + run.span.low
+  to = row_start + run.span.high
   while from < to {
-    index -= 1
-    (first, chart) = @charts[index]
-    chart.count(max(from - first, 0), to - first, edit counts)
-    to = first
+    (piece, within) = (from / @piece_cells, from % @piece_cells)
+    cells = min(to - from, @piece_cells - within)
+    @charts[piece].count(within, within + cells, edit counts)
+    from += cells
   }
 }

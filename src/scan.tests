@@ -23,8 +23,9 @@ fn tallies(counts: [Int]) -> List<Tally> {
 data Found { runs: List<Run>, by_cell: List<List<Tally>>, tallies: List<Tally> }
 
 fn scan_stored(case: Case, stored: [u8], piece_bytes: Size) -> (Scan, Volume) {
-  var whole = Scan(case), bad = Volume(case.grid)
-  for (from, to) in [(0, 128), (128, 150)] {
+  var whole = Scan(case, piece_bytes), bad = Volume(case.grid)
+  for from in 0..150 by 2 * piece_cells(case, piece_bytes) {
+    to = min(from + 2 * piece_cells(case, piece_bytes), 150)
     part = scan(
       case,
       Bitmap.full(150),

@@ -3,7 +3,7 @@
 //
 // A symptom is one fault in one field, and its number is `4 * field + Int(fault)`.
 import masks
-import ./bitmap { count_ones, count_range, middle_bit }
+import ./bitmap { bits_below, count_ones, count_range, middle_bit }
 import ./values { Counts }
 
 // A row of masks for each symptom that a piece has, with a word for each block.
@@ -19,11 +19,17 @@ pub type Marks {
 pub type Chart {
   odd_blocks: List<u64>,  // a bit for each block that has an odd cell
   odd_cells: List<u64>,   // a word for each such block
+  odd_before: List<u32>,  // how many odd cells come before each eight of those words
   columns: List<Column>,
 }
 
 // `bits` has one for each odd cell in turn. It's empty if none of them has the symptom.
 data Column { symptom: Size, is_typical: Bool, bits: List<u64> }
+
+// The chart of a piece that has no bad cells.
+pub fn Chart.blank() -> Chart {
+  Chart { odd_blocks: [], odd_cells: [], odd_before: [], columns: [] }
+}
 
 pub fn Marks.new() -> Marks { Marks {} }
 
@@ -76,9 +82,7 @@ pub simd fn Marks.chart(self) -> (List<u64>, Chart)? {
     columns.push(Column { symptom, is_typical, bits: [] })
   }
 
-  if count_ones(odd) == 0 {
-    return (bad, Chart { odd_blocks: [], odd_cells: [], columns })
-  }
+  if count_ones(odd) == 0 { return (bad, Chart { ..Chart.blank(), columns }) }
 
   odd.grow_to(@blocks.round_up(64), 0)
   var odd_blocks = List.filled(odd.size / 64, u64(0))
@@ -103,7 +107,13 @@ pub simd fn Marks.chart(self) -> (List<u64>, Chart)? {
     column.bits = packer.pack(at => row[places[at]])
   }
 
-  (bad, Chart { odd_blocks, odd_cells, columns })
+  var odd_before = List.filled(odd_cells.size / 8 + 1, u32(0))
+  for eight in 1..odd_before.size {
+    odd_before[eight] = odd_before[eight - 1]
+    for word in odd_cells[8 * eight - 8..8 * eight] { odd_before[eight] += u32(word.count_ones()) }
+  }
+
+  (bad, Chart { odd_blocks, odd_cells, odd_before, columns })
 }
 
 // Packs together the bits of some words that a mask for each word selects. That's the job of x86's
@@ -168,23 +178,29 @@ inline fn Packer.pack(edit self, word_at: fn(Size) -> u64) -> List<u64> {
 }
 
 // Adds up the symptoms of the cells `from..to`, which all have to be bad.
-pub fn Chart.count(self, from: Size, to: Size, edit counts: [Int]) {
-  (start, end) = (@odd_cells_before(from), @odd_cells_before(to))
+pub inline fn Chart.count(self, from: Size, to: Size, edit counts: [Int]) {
+  (start, end) = @odd_cells_in(from, to)
+  typical_count = (to - from) - (end - start)
   for column in @columns {
-    if column.is_typical { counts[column.symptom] += (to - from) - (end - start) }
-    if not column.bits.is_empty() {
-      counts[column.symptom] += count_range(column.bits, start, end)
-    }
+    odd_count = if column.bits.is_empty() { 0 } else { count_range(column.bits, start, end) }
+    counts[column.symptom] += odd_count + Int(column.is_typical) * typical_count
   }
 }
 
-fn Chart.odd_cells_before(self, cell: Size) -> Size {
-  if cell == 0 or @odd_cells.is_empty() { return 0 }
+// Returns where the odd cells of `from..to` start and end among all the odd ones.
+inline fn Chart.odd_cells_in(self, from: Size, to: Size) -> (Size, Size) {
+  if @odd_cells.is_empty() { return (0, 0) }
 
-  // This goes by the cell before, since `cell` may be the end of the piece.
-  (block, lane) = ((cell - 1) / 64, (cell - 1) % 64)
-  index = count_range(@odd_blocks, 0, block)
-  is_odd = (@odd_blocks[block / 64] >> (block % 64)) & 1 == 1
-  within = if is_odd { (@odd_cells[index] <<% (63 - lane)).count_ones() } else { 0 }
-  count_ones(@odd_cells[..index]) + within
+  var index = count_range(@odd_blocks, 0, from / 64)
+  before =
+    Int(@odd_before[index / 8]) + @odd_cells[index / 8 * 8..index].sum(word => word.count_ones())
+  var start = before, end = before
+  for block in from / 64..to.ceil_div(64) {
+    if (@odd_blocks[block / 64] >> (block % 64)) & 1 == 0 { continue }
+    start += (@odd_cells[index] & bits_below(from - 64 * block)).count_ones()
+    end += (@odd_cells[index] & bits_below(to - 64 * block)).count_ones()
+    index += 1
+  }
+
+  (start, end)
 }
