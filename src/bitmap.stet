@@ -7,22 +7,27 @@ pub fn Bitmap.empty(cell_count: Size) -> Bitmap {
   Bitmap { words: List.filled(cell_count.ceil_div(64), u64(0)) }
 }
 
-pub fn Bitmap.full(cell_count: Size) -> Bitmap {
-  var words = List.filled(cell_count / 64, u64.max_value())
-  if cell_count % 64 != 0 { words.push(bits_below(cell_count % 64)) }
-  Bitmap { words }
+// A word that gains nothing isn't stored, since memory that's never written costs none.
+pub fn Bitmap.add_mask(edit self, block: Size, mask: u64) {
+  if mask != 0 { @words[block] |= mask }
 }
 
-pub fn Bitmap.add_mask(edit self, block: Size, mask: u64) { @words[block] |= mask }
-
-pub fn Bitmap.remove_all(edit self, other: Bitmap) {
+pub fn Bitmap.add_all(edit self, other: Bitmap) {
   require other.words.size == @words.size
 
-  for block, word in other.words { @words[block] &= ~word }
+  for block, word in other.words { @add_mask(block, word) }
 }
 
-pub fn Bitmap.remove_range(edit self, from: Size, to: Size) {
-  for block in from / 64..to.ceil_div(64) { @words[block] &= ~range_mask(block, from, to) }
+pub fn Bitmap.add_range(edit self, from: Size, to: Size) {
+  for block in from / 64..to.ceil_div(64) { @add_mask(block, range_mask(block, from, to)) }
+}
+
+// Fills `words` with the cells of `from..to` that aren't in the set. `from` starts a block.
+pub simd fn Bitmap.copy_others(self, from: Size, to: Size, edit words: [u64]) {
+  require words.size == (to - from).ceil_div(64), from < to
+
+  for at, word in @words[from / 64..][..words.size] { words[at] = ~word }
+  words[words.size - 1] &= bits_below(to - from - 64 * (words.size - 1))
 }
 
 // Returns the mask of a block's cells that are in `from..to`.
@@ -63,16 +68,17 @@ pub inline fn count_range(words: [u64], from: Size, to: Size) -> Size {
 // Returns the first set bit from the middle of a word on, going around.
 pub fn middle_bit(word: u64) -> Int { (word.rotate_right(32).trailing_zeros() + 32) % 64 }
 
-test "a full bitmap has no bits past its last cell" {
+test "the cells outside a set end at the last cell" {
   cell_count = each(1, 63, 64, 65, 128)
-  expect Bitmap.full(cell_count).count() == cell_count
-  expect Bitmap.full(cell_count).words.size == Bitmap.empty(cell_count).words.size
+  var words = List.filled(Bitmap.empty(cell_count).words.size, u64(0))
+  Bitmap.empty(cell_count).copy_others(0, cell_count, edit words)
+  expect count_ones(words) == cell_count and count_range(words, 0, cell_count) == cell_count
 }
 
-test "removing a range clears just its cells" (a: u8, b: u8) {
-  var bitmap = Bitmap.full(256)
-  bitmap.remove_range(a, b)
+test "adding a range sets just its cells" (a: u8, b: u8) {
+  var bitmap = Bitmap.empty(256)
+  bitmap.add_range(a, b)
   for cell in 0..256 {
-    expect ((bitmap.words[cell / 64] >> (cell % 64)) & 1 == 0) == (a <= cell < b)
+    expect ((bitmap.words[cell / 64] >> (cell % 64)) & 1 == 1) == (a <= cell < b)
   }
 }

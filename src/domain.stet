@@ -10,7 +10,7 @@ const solid_code: u8 = 1
 const unused_code: u8 = 2
 
 pub type Domain {
-  pub readonly checked: Bitmap,
+  pub readonly skipped: Bitmap,                    // the cells that aren't checked
   pub readonly masked: List<(Kind, Volume)> = [],  // the mask file's solid and unused cells
 }
 
@@ -18,19 +18,19 @@ pub data UnknownCode { offset: Size, code: u8 }
 
 pub fn Domain.new(case: Case) -> Domain {
   grid = case.grid
-  var checked = Bitmap.full(grid.cell_count())
+  var skipped = Bitmap.empty(grid.cell_count())
   for landmark in case.landmarks {
     if landmark.kind.is_surface { continue }
     box = landmark.extent
     for z in box.z.low..box.z.high {
       for y in box.y.low..box.y.high {
         row_start = grid.row_at(y, z) * grid.x.size
-        checked.remove_range(row_start + box.x.low, row_start + box.x.high)
+        skipped.add_range(row_start + box.x.low, row_start + box.x.high)
       }
     }
   }
 
-  Domain { checked }
+  Domain { skipped }
 }
 
 pub fn Domain.apply_mask(edit self, codes: [u8], shape: Grid) {
@@ -40,7 +40,7 @@ pub fn Domain.apply_mask(edit self, codes: [u8], shape: Grid) {
 
   for (kind, code) in [(Kind.solid, solid_code), (Kind.unused, unused_code)] {
     cells = cells_coded(codes, code)
-    @checked.remove_all(cells)
+    @skipped.add_all(cells)
     @masked.push((kind, Volume.of(cells.words, shape)))
   }
 }

@@ -11,7 +11,6 @@ import ./case_file { Case, InvalidCase }
 import ./domain { Domain, UnknownCode }
 import ./evidence
 import ./order
-import ./regions { Regions }
 import ./report { Report }
 import ./scan { Part, Scan }
 import ./tracking { Tracker }
@@ -83,10 +82,10 @@ fn job_at(index: Size, case: Case) -> Job {
 }
 
 // The solver may still be writing, so a file that changes meanwhile is refused.
-fn run_job(job: Job, file: cli.File, case: Case, checked: Bitmap) -> Done {
+fn run_job(job: Job, file: cli.File, case: Case, skipped: Bitmap) -> Done {
   opened = open_sized(file, case.snapshot_bytes)
   opened.fail_if_changed(() => {
-    part = scan.scan(case, checked, job.from, job.to, (at, edit buffer) => {
+    part = scan.scan(case, skipped, job.from, job.to, (at, edit buffer) => {
       if opened.read_at(at, edit buffer) < buffer.size { fail opened.error(:changed) }
     })
 
@@ -95,13 +94,7 @@ fn run_job(job: Job, file: cli.File, case: Case, checked: Bitmap) -> Done {
 }
 
 // The story so far, and what has come in of the next snapshot.
-data Findings {
-  tracker: Tracker,
-  scanned: Scan,
-  bad: Volume,
-  found: Regions,
-  stat: io.Stat? = none,
-}
+data Findings { tracker: Tracker, scanned: Scan, bad: Volume, stat: io.Stat? = none }
 
 // Takes the next part, and reports on its snapshot if that's the last one.
 fn Findings.add(edit self, take done: Done, file: cli.File, cells: Domain, writer: Report) {
@@ -113,8 +106,7 @@ fn Findings.add(edit self, take done: Done, file: cli.File, cells: Domain, write
   if done.job.to < case.grid.cell_count() { return }
 
   scanned = replace(edit @scanned, Scan(case))
-  @found.take_from(edit @bad)
-  @tracker.advance(edit @found, (all, region) => evidence.contacts_of(all, region, case, cells))
+  @tracker.advance(edit @bad, (all, region) => evidence.contacts_of(all, region, case, cells))
   io.with_stdout(add => writer.snapshot(@tracker, scanned, add))
 }
 
@@ -138,7 +130,7 @@ fn run(options: Options) -> Bool {
   names = options.snapshots.map(file => printf.replace_control_chars(file.text()))
   warn_of_order(names)
   writer = Report { case, names, lists_cells: options.cells }
-  io.with_stdout(add => writer.heading(cells.checked.count(), add))
+  io.with_stdout(add => writer.heading(case.grid.cell_count() - cells.skipped.count(), add))
 
   // All the cores share one snapshot, so only one is in memory. While a core joins up its regions
   // and reports on it, the others go on to the next.
@@ -150,13 +142,8 @@ fn run(options: Options) -> Bool {
       if job.snapshot < files.size { job } else { none }
     },
     :in_order,
-    Findings {
-      tracker: Tracker(case.grid),
-      scanned: Scan(case),
-      bad: Volume(case.grid),
-      found: Regions(case.grid),
-    },
-    (take job) => run_job(job, files[job.snapshot], case, cells.checked),
+    Findings { tracker: Tracker(case.grid), scanned: Scan(case), bad: Volume(case.grid) },
+    (take job) => run_job(job, files[job.snapshot], case, cells.skipped),
     (edit findings, take done) => findings.add(done, files[done.job.snapshot], cells, writer),
   )
 

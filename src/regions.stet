@@ -8,36 +8,49 @@ import ./volume { Volume }
 
 pub data Region { cell_count: Size, bounds: Extent }
 
-// Regions are in the order of their first cells. One value serves for snapshot after snapshot, so
-// that its memory is used again.
-pub type Regions {
-  grid: Grid,
-  pub readonly list: List<Region> = [],
+// Which cells are in which of a snapshot's regions.
+type Footprint {
   bulk: Size? = none,  // which region that is
   bulk_cells: Volume,
   runs: Runs,  // those of all the other regions
   region_of_run: List<u32> = [],
+}
+
+// The latest snapshot's regions, in the order of their first cells. One value serves for snapshot
+// after snapshot, so that its memory is used again.
+pub type Regions {
+  grid: Grid,
+  pub readonly list: List<Region> = [],
+  now: Footprint,
+  before: Footprint,  // of the snapshot before
+  count_before: Size = 0,
 
   // These chain each region's runs together, and end with the number of runs.
   first_run: List<u32> = [],
   next_run: List<u32> = [],
 }
 
-pub fn Regions.new(grid: Grid) -> Regions {
-  Regions { grid, bulk_cells: Volume(grid), runs: Runs(grid) }
+fn Footprint.new(grid: Grid) -> Footprint {
+  Footprint { bulk_cells: Volume(grid), runs: Runs(grid) }
 }
 
-// Replaces the regions with those of `cells`, which is left empty.
+pub fn Regions.new(grid: Grid) -> Regions {
+  Regions { grid, now: Footprint(grid), before: Footprint(grid) }
+}
+
+// Goes on to the snapshot whose bad cells are `cells`, which is left empty.
 pub fn Regions.take_from(edit self, edit cells: Volume) {
-  has_bulk = cells.take_bulk(edit @bulk_cells)
-  @runs.take_from(edit cells)
-  count = @label_runs()
-  if has_bulk { @absorb(count) }
+  swap(edit @now, edit @before)
+  @count_before = @list.size
+  has_bulk = cells.take_bulk(edit @now.bulk_cells)
+  @now.runs.take_from(edit cells)
+  count = @now.label_runs(@grid)
+  if has_bulk { @now.absorb(count) }
 
   @list.clear()
-  for index, run in @runs.list {
+  for index, run in @now.runs.list {
     extent = @grid.extent_of(run.row, run.span)
-    if edit @list.get(@region_of_run[index]) is some(region) {
+    if edit @list.get(@now.region_of_run[index]) is some(region) {
       region.cell_count += run.span.size()
       region.bounds = region.bounds.hull(extent)
     } else {
@@ -45,17 +58,17 @@ pub fn Regions.take_from(edit self, edit cells: Volume) {
     }
   }
 
-  @bulk = if has_bulk { @insert_bulk() } else { none }
+  @now.bulk = if has_bulk { @insert_bulk() } else { none }
   @chain_runs()
 }
 
 // Numbers the sets of joined runs in order, and returns how many there are.
-fn Regions.label_runs(edit self) -> Size {
+fn Footprint.label_runs(edit self, grid: Grid) -> Size {
   // At first each run points to an earlier one of its set, or to itself if it's the set's first.
   edit labels = @region_of_run
   labels.clear()
   for index in 0..@runs.list.size { labels.push(u32(index)) }
-  @runs.each_inner_contact(@grid, (a, b) => {
+  @runs.each_inner_contact(grid, (a, b) => {
     (first_a, first_b) = (first_of(edit labels, u32(a)), first_of(edit labels, u32(b)))
     labels[max(first_a, first_b)] = min(first_a, first_b)
   })
@@ -82,7 +95,7 @@ inline fn first_of(edit earlier: [u32], run: u32) -> u32 {
 }
 
 // Moves each set of runs that touches the bulk into it, and numbers the others again.
-fn Regions.absorb(edit self, set_count: Size) {
+fn Footprint.absorb(edit self, set_count: Size) {
   edit labels = @region_of_run
   var is_joined = List.filled(set_count, false)
   for index, run in @runs.list {
@@ -108,21 +121,22 @@ fn Regions.absorb(edit self, set_count: Size) {
 // Puts the bulk in its place among the other regions, and returns that.
 fn Regions.insert_bulk(edit self) -> Size {
   (some(first), some(bounds)) =
-    (@bulk_cells.first_run(), @bulk_cells.bounds()) else panic("the bulk is empty")
-  earlier = @runs.list.partition_point(run => (run.row, run.span.low) < (first.row, first.span.low))
-  region = if @region_of_run[..earlier].max() is some(last) { Int(last) + 1 } else { 0 }
-  @list.insert(region, Region { cell_count: @bulk_cells.count(), bounds })
-  for edit later in @region_of_run { later += u32(Int(later >= region)) }
+    (@now.bulk_cells.first_run(), @now.bulk_cells.bounds()) else panic("the bulk is empty")
+  earlier =
+    @now.runs.list.partition_point(run => (run.row, run.span.low) < (first.row, first.span.low))
+  region = if @now.region_of_run[..earlier].max() is some(last) { Int(last) + 1 } else { 0 }
+  @list.insert(region, Region { cell_count: @now.bulk_cells.count(), bounds })
+  for edit later in @now.region_of_run { later += u32(Int(later >= region)) }
   region
 }
 
 fn Regions.chain_runs(edit self) {
-  end = u32(@runs.list.size)
+  end = u32(@now.runs.list.size)
   @first_run.clear()
   @first_run.grow_to(@list.size, end)
   @next_run.clear()
-  @next_run.grow_to(@runs.list.size, end)
-  for index, region in reverse @region_of_run {
+  @next_run.grow_to(@now.runs.list.size, end)
+  for index, region in reverse @now.region_of_run {
     @next_run[index] = @first_run[region]
     @first_run[region] = u32(index)
   }
@@ -131,11 +145,11 @@ fn Regions.chain_runs(edit self) {
 // Calls `test` with each of a region's runs in the order of their cells, until it returns true.
 pub inline fn Regions.any_run<E>(self, region: Size, test: fn(Run) -> Bool fails E) -> Bool
     fails E {
-  if @bulk == region { return @bulk_cells.any_run(test) }
+  if @now.bulk == region { return @now.bulk_cells.any_run(test) }
 
   var index = @first_run[region]
-  while index < @runs.list.size {
-    if test(@runs.list[index]) { return true }
+  while index < @now.runs.list.size {
+    if test(@now.runs.list[index]) { return true }
     index = @next_run[index]
   }
 
@@ -149,23 +163,28 @@ pub inline fn Regions.each_run<E>(self, region: Size, visit: fn(Run) fails E) fa
   })
 }
 
-// Calls `visit` with each region here and each region of `other` that touch. It may be given a pair
-// more than once.
-pub inline fn Regions.each_contact(self, other: Regions, visit: fn(Size, Size)) {
-  @runs.each_contact(other.runs, @grid, (a, b) => visit(@region_of_run[a], other.region_of_run[b]))
-  if other.bulk is some(theirs) {
-    @each_touching(other.bulk_cells, region => visit(region, theirs))
+// Calls `visit` with each region and each region of the snapshot before that touch. It may be given
+// a pair more than once.
+pub inline fn Regions.each_parent(self, visit: fn(Size, Size)) {
+  @now.runs.each_contact(@before.runs, @grid, (a, b) => {
+    visit(@now.region_of_run[a], @before.region_of_run[b])
+  })
+
+  if @before.bulk is some(parent) {
+    @now.each_touching(@before.bulk_cells, @list.size, region => visit(region, parent))
   }
 
-  if @bulk is some(ours) {
-    other.each_touching(@bulk_cells, region => visit(ours, region))
-    if other.bulk is some(theirs) and @bulk_cells.touches(other.bulk_cells) { visit(ours, theirs) }
+  if @now.bulk is some(region) {
+    @before.each_touching(@now.bulk_cells, @count_before, parent => visit(region, parent))
+    if @before.bulk is some(parent) and @now.bulk_cells.touches(@before.bulk_cells) {
+      visit(region, parent)
+    }
   }
 }
 
 // Visits each region but the bulk that touches `cells`.
-inline fn Regions.each_touching(self, cells: Volume, visit: fn(Size)) {
-  var is_found = List.filled(@list.size, false)
+inline fn Footprint.each_touching(self, cells: Volume, region_count: Size, visit: fn(Size)) {
+  var is_found = List.filled(region_count, false)
   for index, run in @runs.list {
     region = @region_of_run[index]
     if not is_found[region] and cells.touches_run(run) {

@@ -14,9 +14,9 @@ fn lettered(picture: Str, periodic: Str = "") -> Text {
   }
 
   // Every row is followed by one separator.
-  var cells = Bitmap.full(shape.cell_count())
+  var cells = Bitmap.empty(shape.cell_count())
   for cell in 0..shape.cell_count() {
-    if picture[cell + cell / shape.x.size] != '#' { cells.remove_range(cell, cell + 1) }
+    if picture[cell + cell / shape.x.size] == '#' { cells.add_range(cell, cell + 1) }
   }
 
   var found = Regions(shape), bad = Volume.of(cells.words, shape)
@@ -137,21 +137,23 @@ fn any_damage(edit rng: Rng, shape: Grid) -> List<Bool> {
   })
 }
 
-fn fast_regions(is_bad: [Bool], shape: Grid) -> Regions {
-  // These are used once before, as the program's are.
-  var found = Regions(shape), cells = Volume.of(Bitmap.full(is_bad.size).words, shape)
-  found.take_from(edit cells)
-  for first in 0..is_bad.size by 128 {
-    var words = [u64(0); 2]
-    for k, is_set in is_bad[first..].first_items(128) {
-      if is_set { words[k / 64] |= u64(1) << (k % 64) }
+// Gives one value the snapshots in turn, after a wholly bad one, so that its memory has been used.
+fn fast_regions(snapshots: [List<Bool>], shape: Grid) -> Regions {
+  var found = Regions(shape), cells = Volume(shape)
+  for is_bad in [List.filled(shape.cell_count(), true)].list() + snapshots.list() {
+    for first in 0..is_bad.size by 128 {
+      var words = [u64(0); 2]
+      for k, is_set in is_bad[first..].first_items(128) {
+        if is_set { words[k / 64] |= u64(1) << (k % 64) }
+      }
+
+      cells.add_words(first, words)
     }
 
-    cells.add_words(first, words)
+    found.take_from(edit cells)
+    expect cells.count() == 0
   }
 
-  found.take_from(edit cells)
-  expect cells.count() == 0
   found
 }
 
@@ -170,7 +172,7 @@ test "regions are those that a plain search finds" (seed: u64) {
   var rng = random.new(seed)
   shape = any_grid(edit rng)
   is_bad = any_damage(edit rng, shape)
-  (found, expected) = (fast_regions(is_bad, shape), plain_regions(is_bad, shape))
+  (found, expected) = (fast_regions([is_bad], shape), plain_regions(is_bad, shape))
   expect found.list.size == expected.size
   for region, cells in expected {
     var listed = List<Size>()
@@ -203,7 +205,6 @@ test "two snapshots' regions touch where their cells do" (seed: u64) {
   }
 
   var found = Set<(Size, Size)>()
-  fast_regions(now, shape)
-    .each_contact(fast_regions(before, shape), (a, b) => { _ = found.add((a, b)) })
+  fast_regions([before, now], shape).each_parent((a, b) => { _ = found.add((a, b)) })
   expect found == expected
 }

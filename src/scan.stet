@@ -42,7 +42,7 @@ pub fn symptom_count(case: Case) -> Size { 4 * case.fields.size }
 // has to fill its buffer with the snapshot's bytes from the given offset, or else fail.
 pub fn scan<E>(
   case: Case,
-  checked: Bitmap,
+  skipped: Bitmap,
   from: Size,
   to: Size,
   read: fn(Int, edit [u8]) fails E,
@@ -54,13 +54,15 @@ pub fn scan<E>(
   most_cells = min(piece_cells(case, piece_bytes), (to - from).round_up(block_size))
   needs_repacking = stride != width or case.byte_order is :big
   var stored = List.filled(most_cells * stride, u8(0))
+  var checked = List.filled(most_cells / block_size, u64(0))
   var repacked = List.filled(if needs_repacking { most_cells * width } else { 0 }, u8(0))
 
   var part = Part { pieces: [], counts: List.filled(symptom_count(case), 0) }, marks = Marks()
   for first in from..to by most_cells {
     // The last block may end in stale bytes, which `checked` has no bits for.
     cells = min(most_cells, to - first)
-    lanes = checked.words[first / block_size..][..cells.ceil_div(block_size)]
+    edit lanes = checked[..cells.ceil_div(block_size)]
+    skipped.copy_others(first, first + cells, edit lanes)
     marks.clear(lanes.size)
     for first_field in 0..case.fields.size by group_size {
       group_start = case.header_bytes + first_field * case.grid.cell_count() * width

@@ -28,7 +28,7 @@ fn scan_stored(case: Case, stored: [u8], piece_bytes: Size) -> (Scan, Volume) {
     to = min(from + 2 * piece_cells(case, piece_bytes), 150)
     part = scan(
       case,
-      Bitmap.full(150),
+      Bitmap.empty(150),
       from,
       to,
       (at, edit buffer) => buffer.copy_from(stored[at..at + buffer.size]),

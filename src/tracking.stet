@@ -3,6 +3,7 @@
 import ./evidence { Contact }
 import ./grid { Grid }
 import ./regions { Region, Regions }
+import ./volume { Volume }
 
 // A region as it was when it was fresh. Outbreaks are numbered from 1, in the order they appear.
 pub data Outbreak { number: Size, snapshot: Size, region: Region, contacts: List<Contact> }
@@ -32,15 +33,11 @@ pub fn Tracker.is_fresh(self, region: Size) -> Bool {
   @origins[region] >= @outbreaks.size - @fresh_count
 }
 
-// Takes the regions of the next snapshot, and leaves the last one's in `found`. `examine` is called
-// with the index of each fresh one.
-pub fn Tracker.advance(
-  edit self,
-  edit found: Regions,
-  examine: fn(Regions, Size) -> List<Contact>,
-) {
-  (@origins, @merges) = @trace(found)
-  swap(edit @latest, edit found)
+// Takes the next snapshot's bad cells, and leaves `bad` empty. `examine` is called with the index
+// of each fresh region.
+pub fn Tracker.advance(edit self, edit bad: Volume, examine: fn(Regions, Size) -> List<Contact>) {
+  @latest.take_from(edit bad)
+  (@origins, @merges) = @trace()
   @forget_dead_outbreaks()
 
   @fresh_count = 0
@@ -61,10 +58,10 @@ pub fn Tracker.advance(
   @snapshot_count += 1
 }
 
-// Returns the oldest origin of the latest regions that each new one touches, and the other origins.
-fn Tracker.trace(self, found: Regions) -> (List<u32>, List<Merge>) {
-  var origins = List.filled(found.list.size, no_origin), merges = List<Merge>()
-  found.each_contact(@latest, (region, parent) => {
+// Returns the oldest origin among each region's parents, and the other origins.
+fn Tracker.trace(self) -> (List<u32>, List<Merge>) {
+  var origins = List.filled(@latest.list.size, no_origin), merges = List<Merge>()
+  @latest.each_parent((region, parent) => {
     (known, origin) = (origins[region], @origins[parent])
     origins[region] = min(known, origin)
     if known != no_origin and known != origin {
