@@ -13,6 +13,7 @@ import ./evidence
 import ./order
 import ./report { Report }
 import ./scan { Part, Scan }
+import ./store { SparePages, Spares }
 import ./tracking { Tracker }
 import ./volume { Volume }
 
@@ -105,9 +106,9 @@ fn Findings.add(edit self, take done: Done, file: cli.File, cells: Domain, write
   @scanned.add(take done.part, edit @bad)
   if done.job.to < case.grid.cell_count() { return }
 
-  scanned = replace(edit @scanned, Scan(case))
   @tracker.advance(edit @bad, (all, region) => evidence.contacts_of(all, region, case, cells))
-  io.with_stdout(add => writer.snapshot(@tracker, scanned, add))
+  io.with_stdout(add => writer.snapshot(@tracker, @scanned, add))
+  @scanned.clear()
 }
 
 fn warn_of_order(names: [Text]) {
@@ -153,7 +154,7 @@ fn run(options: Options) -> Bool {
 
 fn main() -> u8 {
   options = cli.read<Options>("blowup") catch e { return cli.report(e) }
-  has_bad_cells = run(options) catch failure {
+  has_bad_cells = with Spares = SparePages() { run(options) } catch failure {
     message = match failure {
       BadFile(bad) => "{bad.name}: {bad.problem}"
       io.Error(e) => "{e.unquoted()}"

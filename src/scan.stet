@@ -2,6 +2,8 @@
 import ./bitmap { Bitmap }
 import ./case_file { Case }
 import ./grid { Grid, Length, Run }
+import ./packer { Packer }
+import ./store { Slot, Store }
 import ./symptoms { Chart, Marks }
 import ./values { block_size }
 import ./volume { Volume }
@@ -14,16 +16,17 @@ const usual_piece_bytes = 128 * 1024
 const job_bytes = 24 * 1024 * 1024
 
 // A piece that has bad cells. `bad` has a bit for each of its cells, from `first` on.
-data Piece { first: Size, bad: List<u64>, chart: Chart }
+data Piece { first: Size, bad: Slot, chart: Chart }
 
 // What was found in a stretch of a snapshot's cells.
-pub type Part { pieces: List<Piece>, counts: List<Int> }
+pub type Part { pieces: List<Piece>, bad_rows: Store, chart_rows: Store, counts: List<Int> }
 
 // What's kept of a snapshot's parts, apart from which cells are bad.
 pub type Scan {
   piece_cells: Length,
-  charts: List<Chart> = [],        // for each piece, up to the last one that has bad cells
-  pub readonly counts: List<Int>,  // for each symptom
+  chart_rows: List<Store> = [],      // for each part
+  charts: List<(Size, Chart)> = [],  // with their parts, for each piece up to the last bad one
+  pub readonly counts: List<Int>,    // for each symptom
 }
 
 // How many cells are read at a time. It's a number of whole blocks.
@@ -57,7 +60,9 @@ pub fn scan<E>(
   var checked = List.filled(most_cells / block_size, u64(0))
   var repacked = List.filled(if needs_repacking { most_cells * width } else { 0 }, u8(0))
 
-  var part = Part { pieces: [], counts: List.filled(symptom_count(case), 0) }, marks = Marks()
+  counts = List.filled(symptom_count(case), 0)
+  var part = Part { pieces: [], bad_rows: Store(), chart_rows: Store(), counts }
+  var marks = Marks(), packer = Packer()
   for first in from..to by most_cells {
     // The last block may end in stale bytes, which `checked` has no bits for.
     cells = min(most_cells, to - first)
@@ -81,7 +86,10 @@ pub fn scan<E>(
       }
     }
 
-    if marks.chart() is some((bad, chart)) { part.pieces.push(Piece { first, bad, chart }) }
+    if marks.bad_cells() is some(bad) {
+      chart = Chart.of(marks, bad, edit packer, edit part.chart_rows)
+      part.pieces.push(Piece { first, bad: part.bad_rows.add(bad), chart })
+    }
   }
 
   part
@@ -110,10 +118,20 @@ pub fn Scan.new(case: Case, piece_bytes: Length = usual_piece_bytes) -> Scan {
 pub fn Scan.add(edit self, take part: Part, edit bad: Volume) {
   for symptom, count in part.counts { @counts[symptom] += count }
   for piece in take part.pieces {
-    bad.add_words(piece.first, piece.bad)
-    @charts.grow_to(piece.first / @piece_cells, Chart.blank())
-    @charts.push(take piece.chart)
+    bad.add_words(piece.first, part.bad_rows.row(piece.bad))
+    @charts.grow_to(piece.first / @piece_cells, (0, Chart.blank()))
+    @charts.push((@chart_rows.size, take piece.chart))
   }
+
+  @chart_rows.push(take part.chart_rows)
+  (take part.bad_rows).release()
+}
+
+// Gets ready for the next snapshot.
+pub fn Scan.clear(edit self) {
+  for rows in take @chart_rows.take() { rows.release() }
+  @charts.clear()
+  @counts.fill(0)
 }
 
 // Adds up the symptoms of a run of bad cells.
@@ -122,9 +140,9 @@ pub fn Scan.count_in(self, run: Run, shape: Grid, edit counts: [Int]) {
   var from = row_start + run.span.low
   to = row_start + run.span.high
   while from < to {
-    (piece, within) = (from / @piece_cells, from % @piece_cells)
+    ((part, chart), within) = (@charts[from / @piece_cells], from % @piece_cells)
     cells = min(to - from, @piece_cells - within)
-    @charts[piece].count(within, within + cells, edit counts)
+    chart.count(@chart_rows[part], within, within + cells, edit counts)
     from += cells
   }
 }

@@ -1,6 +1,9 @@
 import ./case_file { ByteOrder, Layout }
 import ./values { Fault, Precision }
 import ./grid { Span }
+import ./store { SparePages, Spares }
+
+with Spares = SparePages()
 
 const two_fields = `{"grid": [50, 3, 1], "precision": "f32", "fields": [{"name": "u"}, {"name": "rho", "nonnegative": true}]}`
 

@@ -1,4 +1,7 @@
 import random { Rng }
+import ./store { SparePages, Spares }
+
+with Spares = SparePages()
 
 fn any_word(edit rng: Rng) -> u64 {
   bits = rng.bytes(24)
@@ -27,10 +30,16 @@ test "a chart gives back the symptoms of every stretch of bad cells" (seed: u64)
   }
 
   expect totals.list() == rows.map(row => row.sum(word => word.count_ones()))
-  (bad, chart) = marks.chart() else {
+  bad = marks.bad_cells() else {
     expect totals == [0; 8]
     return
   }
+
+  // The packer has been used before, as the program's has.
+  var packer = Packer(), stored = Store()
+  packer.select([u64.max_value(); 128])
+  _ = packer.pack([u64.max_value(); 128])
+  chart = Chart.of(marks, bad, edit packer, edit stored)
 
   var from = 0, expected = [0; 8]
   for cell in 0..64 * blocks {
@@ -40,7 +49,7 @@ test "a chart gives back the symptoms of every stretch of bad cells" (seed: u64)
       from = cell + 1
     } else if cell + 1 == 64 * blocks or not is_set(bad, cell + 1) or rng.chance(0.1) {
       var counts = [0; 8]
-      chart.count(from, cell + 1, edit counts)
+      chart.count(stored, from, cell + 1, edit counts)
       expect counts == expected
       (from, expected) = (cell + 1, [0; 8])
     }

@@ -17,7 +17,8 @@ pub type Tracker {
   pub readonly outbreaks: List<Outbreak> = [],  // those that the latest regions came from, in order
   pub readonly fresh_count: Size = 0,           // how many of those, at the end, have just begun
   origins: List<u32> = [],                      // each latest region's index in `outbreaks`
-  pub readonly merges: List<Merge> = [],        // in order of region, and then of number
+  origins_before: List<u32> = [],
+  pub readonly merges: List<Merge> = [],  // in order of region, and then of number
   pub readonly first_outbreak: Outbreak? = none,
   pub readonly outbreak_count: Size = 0,
   pub readonly snapshot_count: Size = 0,
@@ -37,7 +38,7 @@ pub fn Tracker.is_fresh(self, region: Size) -> Bool {
 // of each fresh region.
 pub fn Tracker.advance(edit self, edit bad: Volume, examine: fn(Regions, Size) -> List<Contact>) {
   @latest.take_from(edit bad)
-  (@origins, @merges) = @trace()
+  @trace()
   @forget_dead_outbreaks()
 
   @fresh_count = 0
@@ -58,21 +59,32 @@ pub fn Tracker.advance(edit self, edit bad: Volume, examine: fn(Regions, Size) -
   @snapshot_count += 1
 }
 
-// Returns the oldest origin among each region's parents, and the other origins.
-fn Tracker.trace(self) -> (List<u32>, List<Merge>) {
-  var origins = List.filled(@latest.list.size, no_origin), merges = List<Merge>()
+// Gives each region the oldest origin among its parents, and a merge for each of the others.
+fn Tracker.trace(edit self) {
+  swap(edit @origins, edit @origins_before)
+  @origins.clear()
+  @origins.grow_to(@latest.list.size, no_origin)
+
+  // Each merge is first a key, with its region above the index of its outbreak.
+  var keys = List<u64>()
   @latest.each_parent((region, parent) => {
-    (known, origin) = (origins[region], @origins[parent])
-    origins[region] = min(known, origin)
+    (known, origin) = (@origins[region], @origins_before[parent])
+    @origins[region] = min(known, origin)
     if known != no_origin and known != origin {
-      merge = Merge { region, outbreak_number: @outbreaks[max(known, origin)].number }
-      if merges.last() != merge { merges.push(merge) }
+      key = (u64(region) << 32) | max(known, origin)
+      if keys.last() != key { keys.push(key) }
     }
   })
 
-  merges.sort_by(merge => (merge.region, merge.outbreak_number))
-  merges.dedup()
-  (origins, merges)
+  keys.sort()
+  keys.dedup()
+  @merges.clear()
+  for key in keys {
+    @merges.push(Merge {
+      region: Int(key >> 32),
+      outbreak_number: @outbreaks[u32.wrap(key)].number,
+    })
+  }
 }
 
 fn Tracker.forget_dead_outbreaks(edit self) {
