@@ -1,6 +1,6 @@
 // A set of cells as runs along x. Finding which runs touch costs time for each run, and not for
 // each cell.
-import ./grid { Grid, Run }
+import ./grid { Grid, Run, Span }
 import ./volume { Volume }
 
 // The runs are in the order of their cells, and two in one row always have a gap between them.
@@ -45,54 +45,83 @@ fn Runs.find_row_starts(edit self) {
 // Calls `visit` with the indexes of each run here and each run of `other` that touch. It may be
 // given a pair more than once.
 pub inline fn Runs.each_contact(self, other: Runs, grid: Grid, visit: fn(Size, Size)) {
-  @each_nearby_row(grid, (row, near) => @each_contact_in_rows(row, other, near, grid, visit))
+  if other.list.is_empty() { return }
+  @each_nearby_row(grid, (here, _, near) => {
+    @each_contact_in_rows(here, other, other.row_span(near), grid, visit)
+  })
 }
 
 // The same for the runs among themselves, where a pair only needs to come in one of its orders.
 pub inline fn Runs.each_inner_contact(self, grid: Grid, visit: fn(Size, Size)) {
-  @each_nearby_row(grid, (row, near) => {
-    if near <= row { @each_contact_in_rows(row, self, near, grid, visit) }
+  @each_nearby_row(grid, (here, row, near) => {
+    if near < row {
+      @each_contact_in_rows(here, self, @row_span(near), grid, visit)
+    } else if near == row {
+      @each_contact_around(here, self, here, grid, visit)
+    }
   })
 }
 
-// Visits each row that has runs, along with each of the nine rows at or around it.
-inline fn Runs.each_nearby_row(self, grid: Grid, visit: fn(Size, Size)) {
+// Returns the indexes of a row's runs.
+inline fn Runs.row_span(self, row: Size) -> Span {
+  Span { low: @row_starts[row], high: @row_starts[row + 1] }
+}
+
+// Visits each row that has runs, with the indexes of those and each of the rows at or around it.
+inline fn Runs.each_nearby_row(self, grid: Grid, visit: fn(Span, Size, Size)) {
   var at = 0
   while at < @list.size {
     row = @list[at].row
-    (y, z) = grid.row_position(row)
-    for near_z in grid.z.cells_around(z) {
-      for near_y in grid.y.cells_around(y) { visit(row, grid.row_at(near_y, near_z)) }
-    }
+    (here, (y, z)) = (@row_span(row), grid.row_position(row))
+    each_once(grid.z.cells_around(z), near_z => {
+      each_once(grid.y.cells_around(y), near_y => visit(here, row, grid.row_at(near_y, near_z)))
+    })
 
-    at = @row_starts[row + 1]
+    at = here.high
   }
 }
 
+inline fn each_once(cells: [Size; 3], visit: fn(Size)) {
+  for index, cell in cells {
+    if index == 1 or cell != cells[1] { visit(cell) }
+  }
+}
+
+// `here` and `there` are the indexes of one row's runs and of another's, and `here` isn't empty.
 inline fn Runs.each_contact_in_rows(
   self,
-  row: Size,
+  here: Span,
   other: Runs,
-  other_row: Size,
+  there: Span,
   grid: Grid,
   visit: fn(Size, Size),
 ) {
-  (start, end) = (@row_starts[row], @row_starts[row + 1])
-  (other_start, other_end) = (other.row_starts[other_row], other.row_starts[other_row + 1])
-  if start == end or other_start == other_end { return }
+  if there.low == there.high { return }
 
   // The run that ends first can't reach the other row's next one, because of the gap before that.
-  var i: Size = start, j: Size = other_start
-  while i < end and j < other_end {
-    (here, there) = (@list[i].span, other.list[j].span)
-    if here.meets(there) { visit(i, j) }
-    if here.high < there.high { i += 1 } else { j += 1 }
+  // Which one that is can't be predicted, so it's not a branch.
+  (ours, theirs) = (@list[..here.high], other.list[..there.high])
+  var i = here.low, j = there.low
+  while (i < ours.size) & (j < theirs.size) {
+    (a, b) = (ours[i].span, theirs[j].span)
+    if max(a.low, b.low) <= min(a.high, b.high) { visit(i, j) }
+    (i, j) = (i + Int(a.high <= b.high), j + Int(b.high <= a.high))
   }
 
-  // Only a first run and a last one can touch across a periodic side.
-  if grid.x.is_periodic {
-    for (a, b) in [(start, other_end - 1), (end - 1, other_start)] {
-      if grid.x.touches(@list[a].span, other.list[b].span) { visit(a, b) }
-    }
+  @each_contact_around(here, other, there, grid, visit)
+}
+
+// Only a first run and a last one can touch across a periodic side.
+inline fn Runs.each_contact_around(
+  self,
+  here: Span,
+  other: Runs,
+  there: Span,
+  grid: Grid,
+  visit: fn(Size, Size),
+) {
+  if not grid.x.is_periodic { return }
+  for (a, b) in [(here.low, there.high - 1), (here.high - 1, there.low)] {
+    if grid.x.touches(@list[a].span, other.list[b].span) { visit(a, b) }
   }
 }
