@@ -2,6 +2,8 @@
 # Runs the built program, $PROGRAM, on snapshots of 8 million cells. Unlike the other tests, this
 # uses the processor's real vector instructions, and several cores.
 import array
+import collections
+import itertools
 import json
 import math
 import os
@@ -80,6 +82,72 @@ def a_million_outbreaks_merge_into_one():
     expect(output, "outbreak 1 (8,192,000 cells now), which began in lattice as 1 cell at x 0, y 0, z 0")
 
 
+# Returns the regions of some cells, which are (z, y, x), in order. Each is a sorted list.
+def plain_regions(cells):
+    left, regions = set(cells), []
+    for first in sorted(cells):
+        if first in left:
+            left.remove(first)
+            region = [first]
+            for cell in region:
+                joined = left.intersection(plain_neighbors(cell))
+                left -= joined
+                region.extend(joined)
+            regions.append(sorted(region))
+    return regions
+
+
+def plain_neighbors(cell):
+    return itertools.product(*[(at - 1, at, at + 1) for at in cell])
+
+
+def plain_shape(region):
+    z, y, x = [f"{min(at)}" + (f"-{max(at)}" if max(at) > min(at) else "") for at in zip(*region)]
+    size = "1 cell at" if len(region) == 1 else f"{len(region):,} cells within"
+    return f"{size} x {x}, y {y}, z {z}"
+
+
+# A ball of NaNs grows in a speckled shell, across the place where two cores' jobs meet.
+def a_speckled_outbreak_matches_a_plain_search():
+    rng = random.Random(2)
+    center, fields = (49, 128, 125), ["p", "k"]
+    odd = {"infinite": math.inf, "extreme": 1e30, "negative": -1.0}
+    expected, origins, count = [], {}, 0
+    for snapshot, radius in enumerate([12, 18, 24]):
+        values, faults = array.array("f", [1.0]) * (2 * CELLS), collections.defaultdict(list)
+        for cell in itertools.product(*[range(at - radius, at + radius) for at in center]):
+            depth = 1 - math.dist(cell, center) / radius
+            for field in range(2):
+                if depth > 0.5 or rng.random() < 0.4 * depth:
+                    fault = "undefined" if depth > 0.5 else rng.choice(list(odd))
+                    at = field * CELLS + (cell[0] * NY + cell[1]) * NX + cell[2]
+                    values[at] = odd.get(fault, math.nan)
+                    faults[cell].append((field, FAULTS.index(fault)))
+        save(f"ball{snapshot}", values)
+
+        fresh, spreading, earlier, origins = [], [], origins, {}
+        for region in plain_regions(faults):
+            near = (near for cell in region for near in plain_neighbors(cell))
+            parents = sorted({earlier[cell] for cell in near if cell in earlier})
+            if parents:
+                merged = f" (merged with {', '.join(map(str, parents[1:]))})" if parents[1:] else ""
+                spreading.append(f"  spreading from outbreak {parents[0]}{merged}: {plain_shape(region)}")
+            else:
+                count += 1
+                tallies = collections.Counter(fault for cell in region for fault in faults[cell])
+                words = [f"{n:,} {FAULTS[k]} {fields[f]}" for (f, k), n in sorted(tallies.items())]
+                fresh.append(f"  fresh outbreak {count}: {plain_shape(region)}")
+                fresh.append(f"    values: {', '.join(words)}")
+            origins.update(dict.fromkeys(region, parents[0] if parents else count))
+        expected += fresh + spreading
+
+    rules = [{"name": name, "nonnegative": True} for name in fields]
+    case = {"grid": [NX, NY, NZ], "precision": "f32", "fields": rules}
+    lines = report(case, "ball0", "ball1", "ball2").splitlines()
+    found = [line for line in lines if line.startswith(("  fresh", "    values", "  spreading"))]
+    assert count > 100 and found == expected, set(found) ^ set(expected)
+
+
 # Several cores read each snapshot. Each version of this one has one bad cell, at one end or the
 # other, so a report that mixed two of them would find none or two.
 def parts_of_two_versions_are_never_mixed():
@@ -114,4 +182,5 @@ def parts_of_two_versions_are_never_mixed():
 counts_match_a_plain_check("f32", "f")
 counts_match_a_plain_check("f64", "d")
 a_million_outbreaks_merge_into_one()
+a_speckled_outbreak_matches_a_plain_search()
 parts_of_two_versions_are_never_mixed()
