@@ -68,7 +68,19 @@ pub simd fn classify(
   require marks.size == 4 * checked.size
 
   // A value that isn't checked is never marked.
-  tested claim if result != [0; 4] { marks_only(marks, checked) }
+  claim if result != [0; 4] {
+    every i in 0..checked.size { marked_at(marks, checked.size, i).bad() & ~checked[i] == 0 }
+  }
+
+  // Each checked value gets the plain rule's fault, whether or not the screen settled it.
+  tested claim every i in 0..checked.size {
+    faults = if result == [0; 4] { Faults {} } else { marked_at(marks, checked.size, i) }
+    every k in 0..64 {
+      if has_bit(checked[i], k) {
+        faults.says(k, fault_at(values, precision, rule, 64 * i + k))
+      }
+    }
+  }
 
   forbids_negative = rule.forbids_negative
   has_suspects = match precision {
@@ -91,12 +103,22 @@ pub simd fn classify(
   if has_suspects { separate_blocks(checked, edit marks) } else { [0; 4] }
 }
 
-spec fn marks_only(marks: [u64], checked: [u64]) -> Bool {
-  blocks = checked.size
-  every i in 0..blocks {
-    (marks[i] | marks[blocks + i] | marks[2 * blocks + i] | marks[3 * blocks + i]) & ~checked[i]
-      == 0
+spec fn marked_at(marks: [u64], blocks: Size, i: Int) -> Faults {
+  Faults {
+    undefined: marks[i],
+    infinite: marks[blocks + i],
+    extreme: marks[2 * blocks + i],
+    negative: marks[3 * blocks + i],
   }
+}
+
+spec fn fault_at(values: [u8], precision: Precision, rule: Rule, at: Int) -> Fault? {
+  (bits, largest) = match precision {
+    :f32 => (Int(values.load_le32(4 * at)), Int(largest_f32_within(rule.limit).bits()))
+    :f64 => (Int(values.load_le64(8 * at)), Int(rule.limit.bits()))
+  }
+
+  fault_of(precision, bits, largest, rule.forbids_negative)
 }
 
 // Fills `rows` with each of the masks of Compared in turn, or returns false if the screen passes
@@ -141,9 +163,13 @@ inline fn store_blocks(edit rows: [u64], from: Size, to: Size, compare: fn(Size)
 inline fn separate_blocks(checked: [u64], edit rows: [u64]) -> Counts {
   require rows.size == 4 * checked.size
 
+  claim every i in 0..checked.size { marked_at(rows, checked.size, i).bad() & ~checked[i] == 0 }
+
   blocks = checked.size
   var undefined = 0, infinite = 0, extreme = 0, negative = 0
   for i, lanes in checked {
+    invariant every done in 0..i { marked_at(rows, blocks, done).bad() & ~checked[done] == 0 }
+
     found = Compared {
       undefined: rows[i],
       not_finite: rows[blocks + i],
@@ -256,7 +282,7 @@ spec fn Faults.says(self, k: Int, fault: Fault?) -> Bool {
 inline fn compare32(block: [u8], largest: u32, forbids_negative: Bool) -> Compared {
   require block.size == 4 * block_size, largest < infinity32
 
-  tested claim every k in 0..64 {
+  claim every k in 0..64 {
     result.separate(every_lane)
       .says(k, fault_of(:f32, block.load_le32(4 * k), largest, forbids_negative))
   }
@@ -272,7 +298,7 @@ inline fn compare32(block: [u8], largest: u32, forbids_negative: Bool) -> Compar
 inline fn compare64(block: [u8], largest: u64, forbids_negative: Bool) -> Compared {
   require block.size == 8 * block_size, largest < infinity64
 
-  tested claim every k in 0..64 {
+  claim every k in 0..64 {
     result.separate(every_lane)
       .says(k, fault_of(:f64, block.load_le64(8 * k), largest, forbids_negative))
   }
@@ -307,6 +333,8 @@ inline fn bits64(block: [u8], k: Lane64) -> u64 {
 
 // Gives each checked value only its first fault.
 inline fn Compared.separate(self, checked: u64) -> Faults {
+  claim result.bad() & ~checked == 0
+
   Faults {
     undefined: checked & @undefined,
     infinite: checked & @not_finite & ~@undefined,
