@@ -4,7 +4,6 @@
 // Each row starts on a byte and ends with at least one clear bit, each layer ends with a clear row,
 // and there's a clear margin around the whole. So a cell's neighbors are at fixed distances from
 // it, and one that's off the grid is never in the set.
-import arrays
 import ./bitmap { bits_below, middle_bit }
 import ./grid { Extent, Grid, Length, Run, Span }
 
@@ -247,8 +246,8 @@ inline fn overlay(bytes: [u8], edit all: [u8]) -> Span? {
 pub inline fn Volume.touches_run(self, run: Run) -> Bool {
   (y, z) = @grid.row_position(run.row)
   rows = NearRows {
-    ys: arrays.map(@grid.y.cells_around(y), near => near * @row_bytes),
-    zs: arrays.map(@grid.z.cells_around(z), near => @start + near * @layer_bytes),
+    ys: scaled(@grid.y.cells_around(y), @row_bytes, from: 0),
+    zs: scaled(@grid.z.cells_around(z), @layer_bytes, from: @start),
   }
 
   // The clear bits between the rows stand for the cells that are off each end.
@@ -262,6 +261,10 @@ pub inline fn Volume.touches_run(self, run: Run) -> Bool {
 
 // Nine rows, each of which starts at the sum of one of `ys` and one of `zs`.
 data NearRows { ys: [Size; 3], zs: [Size; 3] }
+
+inline fn scaled(cells: [Size; 3], step: Size, from: Size) -> [Size; 3] {
+  [from + cells[0] * step, from + cells[1] * step, from + cells[2] * step]
+}
 
 // True if any of the rows has a cell in `from..to`.
 inline fn Volume.has_any(self, rows: NearRows, from: Int, to: Int) -> Bool {
