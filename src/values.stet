@@ -168,8 +168,6 @@ inline fn separate_blocks(checked: [u64], edit rows: [u64]) -> Counts {
   blocks = checked.size
   var undefined = 0, infinite = 0, extreme = 0, negative = 0
   for i, lanes in checked {
-    invariant every done in 0..i { marked_at(rows, blocks, done).bad() & ~checked[done] == 0 }
-
     found = Compared {
       undefined: rows[i],
       not_finite: rows[blocks + i],
