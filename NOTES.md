@@ -27,5 +27,7 @@ SPEC.md is a short brief, so these were decided without the owner.
 - The bounds of a region that crosses a periodic side cover the whole of that axis.
 - Snapshots are never reordered. If the numbers in two neighboring names count down, there's one warning on standard error.
 - One snapshot of the wrong size stops the whole run, even a last one that the crash cut off. Leave it out and run again.
+- A large snapshot is read in parts. If it's replaced or removed between two of them, the run stops with 2, and the report ends at the snapshot before.
+- A snapshot that's listed twice is read twice.
 - A snapshot or a mask has to be a file, and not a pipe.
 - An unknown key in the case file is an error, and so are two fields with one name.

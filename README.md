@@ -61,25 +61,33 @@ For shapes that aren't boxes, `--mask` takes a file with one byte for each cell,
 order: 0 for air, 1 for solid and 2 for unused.
 
 ## Speed
-On four cores, eight cached snapshots of 1.3 GB (67 million cells, five fields) took 0.5 s and 50 MB
-when clean, and 1.2 s and 900 MB when wholly bad. Speckled damage costs the most: with 30% of the
-cells bad at random they took 25 s and 4 GB, and four snapshots with 8 million separate regions took
-22 s and 6.5 GB. Each core works on its own snapshot, so set `STET_CORES=1` to use less memory.
+[bench/make_load.py](bench/make_load.py) writes a failed run of 24 snapshots of 384 MB, in which a
+speckled outbreak grows to over half of the cells and 15,000 regions. On four cores, that list given
+four times over (37 GB, cached) takes about 2.4 s and 26 MB. Just reading it takes 1.8 s.
+
+All the cores read and classify, but one at a time joins up regions and writes the report. The
+largest region is kept as a bitmap, so what costs the most is speckle that doesn't join up: eight
+snapshots of 8 million cells take 0.3 s with 30% of the cells bad at random, and 1.5 s and 90 MB with
+5%. `STET_CORES` limits the number of cores.
 
 ## What's proved, and what's tested
 Proved, for all inputs:
-- In each block of 64 values, the vector masks give every checked value exactly the fault that a
-  plain rule on its bits gives it. The quick screen on the sign and exponent bytes misses nothing.
+- In a block of 64 values, the vector masks give every value exactly the fault that a plain rule on
+  its bits gives it.
 - The classifier never marks a value that it's told to leave out.
 - Two stretches of an axis are said to touch just when they share a grid line, also across a periodic
   side, and the neighbors listed for a cell along an axis are just those that touch it.
 
 Only tested:
+- That the quick screen on the sign and exponent bytes is right when it settles a stretch as all good
+  or all NaN, and that each block's masks end up in the right place.
 - That the rule on bits agrees with comparing floats, including how a limit is rounded for `f32`.
 - Reading the files, working out which cells are solid or unused, adding up the counts, joining
   regions, calling them fresh or spreading, tracing them, and finding what they touch. The whole
-  report is compared with a plain value-by-value model's on generated simulations, and the built
-  program is run on snapshots of 8 million cells.
+  report is compared with a plain value-by-value model's on generated simulations, the regions are
+  compared with a plain search's on larger grids, and the built program is run on snapshots of
+  8 million cells.
 
 Checked on every run: a snapshot or a mask of the wrong size is refused before anything is reported,
-and a snapshot whose size or modification time changes while it's scanned ends the run with 2.
+and a snapshot that's replaced, or whose size or modification time changes, while it's scanned ends
+the run with 2.
