@@ -12,7 +12,7 @@ import ./domain { Domain, UnknownCode }
 import ./evidence
 import ./order
 import ./report { Report }
-import ./scan { Part, Scan }
+import ./scan { Cuts, Part, Scan }
 import ./store { SparePages, Spares }
 import ./tracking { Tracker }
 import ./volume { Volume }
@@ -75,18 +75,18 @@ data Job { snapshot: Size, from: Size, to: Size }
 // `stat` says which version of the file the part came from.
 data Done { job: Job, part: Part, stat: io.Stat }
 
-fn job_at(index: Size, case: Case) -> Job {
-  (cell_count, job_cells) = (case.grid.cell_count(), scan.job_cells(case))
+fn job_at(index: Size, case: Case, cuts: Cuts) -> Job {
+  (cell_count, job_cells) = (case.grid.cell_count(), scan.job_cells(case, cuts))
   jobs_each = cell_count.ceil_div(job_cells)
   from = index % jobs_each * job_cells
   Job { snapshot: index / jobs_each, from, to: min(from + job_cells, cell_count) }
 }
 
 // The solver may still be writing, so a file that changes meanwhile is refused.
-fn run_job(job: Job, file: cli.File, case: Case, skipped: Bitmap) -> Done {
+fn run_job(job: Job, file: cli.File, case: Case, skipped: Bitmap, cuts: Cuts) -> Done {
   opened = open_sized(file, case.snapshot_bytes)
   opened.fail_if_changed(() => {
-    part = scan.scan(case, skipped, job.from, job.to, (at, edit buffer) => {
+    part = scan.scan(case, skipped, job.from, job.to, cuts, (at, edit buffer) => {
       if opened.read_at(at, edit buffer) < buffer.size { fail opened.error(:changed) }
     })
 
@@ -121,7 +121,7 @@ fn warn_of_order(names: [Text]) {
 }
 
 // Returns true if any snapshot has a bad cell.
-fn run(options: Options) -> Bool {
+fn run(options: Options, cuts: Cuts) -> Bool {
   case = read_case(options.case)
 
   // This finds a cut-off file before a long scan, and a wrong grid before memory is taken for it.
@@ -139,12 +139,12 @@ fn run(options: Options) -> Bool {
   (findings, _) = cores.fold_stream(
     0,
     (edit index) => {
-      job = job_at(replace(edit index, index + 1), case)
+      job = job_at(replace(edit index, index + 1), case, cuts)
       if job.snapshot < files.size { job } else { none }
     },
     :in_order,
-    Findings { tracker: Tracker(case.grid), scanned: Scan(case), bad: Volume(case.grid) },
-    (take job) => run_job(job, files[job.snapshot], case, cells.skipped),
+    Findings { tracker: Tracker(case.grid), scanned: Scan(case, cuts), bad: Volume(case.grid) },
+    (take job) => run_job(job, files[job.snapshot], case, cells.skipped, cuts),
     (edit findings, take done) => findings.add(done, files[done.job.snapshot], cells, writer),
   )
 
@@ -152,9 +152,11 @@ fn run(options: Options) -> Bool {
   findings.tracker.outbreak_count > 0
 }
 
-fn main() -> u8 {
+fn main() -> u8 { command(Cuts {}) }
+
+fn command(cuts: Cuts) -> u8 {
   options = cli.read<Options>("blowup") catch e { return cli.report(e) }
-  has_bad_cells = with Spares = SparePages() { run(options) } catch failure {
+  has_bad_cells = with Spares = SparePages() { run(options, cuts) } catch failure {
     message = match failure {
       BadFile(bad) => "{bad.name}: {bad.problem}"
       io.Error(e) => "{e.unquoted()}"

@@ -2,7 +2,7 @@
 import sim
 import server/scenarios { CommandResult, run_command, start_command, write_file }
 import ./model
-import ./worlds
+import ./worlds { World }
 
 const duct =
   `{"grid": [6, 3, 1], "precision": "f32", "fields": [{"name": "p", "nonnegative": true}]}`
@@ -259,20 +259,34 @@ test "a snapshot that's cut short during the run is never reported as clean" wit
   })
 }
 
+fn expect_models_report(world: World) {
+  write_file("mask", world.mask)
+  var arguments = "case --mask mask --cells"
+  for index in 0..world.snapshots.size {
+    write_file("s{index}", world.snapshot_file(index))
+    arguments += " s{index}"
+  }
+
+  expected = model.report(world)
+  exit_code = if expected.contains("No bad cells") { 0 } else { 1 }
+  expect run_command(arguments) == CommandResult { exit_code, stdout: expected }
+}
+
 test "the whole report matches the plain model's" (seed: u64) with scenarios {
   set_time_limit(120s)
   world = worlds.make(seed)
-  with_case(world.case_file(), () => {
-    write_file("mask", world.mask)
-    var arguments = "case --mask mask --cells"
-    for index in 0..world.snapshots.size {
-      write_file("s{index}", world.snapshot_file(index))
-      arguments += " s{index}"
-    }
+  with_case(world.case_file(), () => expect_models_report(world))
+}
 
-    expected = model.report(world)
-    exit_code = if expected.contains("No bad cells") { 0 } else { 1 }
-    expect run_command(arguments) == CommandResult { exit_code, stdout: expected }
+// Each piece is one block, and each job is one to three pieces, depending on the fields.
+fn main_in_small_jobs() -> u8 { command(Cuts { piece_bytes: 1, job_bytes: 600 }) }
+
+test "it also matches when a snapshot takes several jobs" (seed: u64) with scenarios {
+  set_time_limit(120s)
+  world = worlds.make(seed, least_cells: 200)
+  scenarios.run(main_in_small_jobs, autostart: false, () => {
+    write_file("case", world.case_file())
+    expect_models_report(world)
   })
 }
 
@@ -293,7 +307,7 @@ test "jobs cover each snapshot's cells once, in order" {
   for snapshot in 0..3 {
     var cell = 0
     while cell < case.grid.cell_count() {
-      job = job_at(index, case)
+      job = job_at(index, case, Cuts {})
       expect job.snapshot == snapshot and job.from == cell and cell % 64 == 0
       (cell, index) = (job.to, index + 1)
     }

@@ -13,7 +13,10 @@ const usual_piece_bytes = 128 * 1024
 
 // The cores can only get a few jobs ahead of the one that's reporting, so smaller jobs would leave
 // them idle. Larger ones would hold more memory.
-const job_bytes = 24 * 1024 * 1024
+const usual_job_bytes = 24 * 1024 * 1024
+
+// How a snapshot is cut up. No finding depends on it, so tests use small sizes to reach the cuts.
+pub data Cuts { piece_bytes: Length = usual_piece_bytes, job_bytes: Length = usual_job_bytes }
 
 // A piece that has bad cells. `bad` has a bit for each of its cells, from `first` on.
 data Piece { first: Size, bad: Slot, chart: Chart }
@@ -30,13 +33,13 @@ pub type Scan {
 }
 
 // How many cells are read at a time. It's a number of whole blocks.
-pub fn piece_cells(case: Case, piece_bytes: Length = usual_piece_bytes) -> Length {
-  piece_bytes.ceil_div(block_size * case.fields_together() * case.precision.bytes) * block_size
+pub fn piece_cells(case: Case, cuts: Cuts) -> Length {
+  cuts.piece_bytes.ceil_div(block_size * case.fields_together() * case.precision.bytes) * block_size
 }
 
 // How many cells to give a core at a time. It's a number of whole pieces.
-pub fn job_cells(case: Case) -> Length {
-  job_bytes.ceil_div(case.fields.size * case.precision.bytes).round_up(piece_cells(case))
+pub fn job_cells(case: Case, cuts: Cuts) -> Length {
+  cuts.job_bytes.ceil_div(case.fields.size * case.precision.bytes).round_up(piece_cells(case, cuts))
 }
 
 pub fn symptom_count(case: Case) -> Size { 4 * case.fields.size }
@@ -48,13 +51,13 @@ pub fn scan<E>(
   skipped: Bitmap,
   from: Size,
   to: Size,
+  cuts: Cuts,
   read: fn(Int, edit [u8]) fails E,
-  piece_bytes: Length = usual_piece_bytes,
 ) -> Part fails E {
   width = case.precision.bytes
   group_size = case.fields_together()
   stride = group_size * width
-  most_cells = min(piece_cells(case, piece_bytes), (to - from).round_up(block_size))
+  most_cells = min(piece_cells(case, cuts), (to - from).round_up(block_size))
   needs_repacking = stride != width or case.byte_order is :big
   var stored = List.filled(most_cells * stride, u8(0))
   var checked = List.filled(most_cells / block_size, u64(0))
@@ -110,8 +113,8 @@ simd fn repack(stored: [u8], stride: Size, case: Case, edit packed: [u8]) {
   }
 }
 
-pub fn Scan.new(case: Case, piece_bytes: Length = usual_piece_bytes) -> Scan {
-  Scan { piece_cells: piece_cells(case, piece_bytes), counts: List.filled(symptom_count(case), 0) }
+pub fn Scan.new(case: Case, cuts: Cuts) -> Scan {
+  Scan { piece_cells: piece_cells(case, cuts), counts: List.filled(symptom_count(case), 0) }
 }
 
 // Takes the snapshot's next part, and adds its bad cells to `bad`.

@@ -26,16 +26,17 @@ fn tallies(counts: [Int]) -> List<Tally> {
 data Found { runs: List<Run>, by_cell: List<List<Tally>>, tallies: List<Tally> }
 
 fn scan_stored(case: Case, stored: [u8], piece_bytes: Size) -> (Scan, Volume) {
-  var whole = Scan(case, piece_bytes), bad = Volume(case.grid)
-  for from in 0..150 by 2 * piece_cells(case, piece_bytes) {
-    to = min(from + 2 * piece_cells(case, piece_bytes), 150)
+  cuts = Cuts { piece_bytes }
+  var whole = Scan(case, cuts), bad = Volume(case.grid)
+  for from in 0..150 by 2 * piece_cells(case, cuts) {
+    to = min(from + 2 * piece_cells(case, cuts), 150)
     part = scan(
       case,
       Bitmap.empty(150),
       from,
       to,
+      cuts,
       (at, edit buffer) => buffer.copy_from(stored[at..at + buffer.size]),
-      piece_bytes,
     )
     whole.add(part, edit bad)
   }

@@ -16,6 +16,8 @@ pub data World {
   is_double: Bool,
   is_big_endian: Bool,
   is_interleaved: Bool,
+  header_bytes: Size,
+  footer_bytes: Size,
 }
 
 pub const axis_names = ["x", "y", "z"]
@@ -27,15 +29,17 @@ const kinds_and_keys = [
   ("unused", "unused"),
 ]
 
-pub fn make(seed: u64) -> World {
+pub fn make(seed: u64, least_cells: Size = 1) -> World {
   var rng = random.new(seed)
 
   // Some grids have rows that are longer than a block of 64.
-  size = if rng.chance(0.2) {
+  var size = if rng.chance(0.2) {
     [60 + rng.below(80), 1 + rng.below(2), 1 + rng.below(2)]
   } else {
     [1 + rng.below(9), 1 + rng.below(6), 1 + rng.below(5)]
   }
+
+  while size[0] * size[1] * size[2] < least_cells { size[rng.below(3)] += 1 }
 
   cell_count = size[0] * size[1] * size[2]
   fields = List.filled_by(1 + rng.below(3), index => {
@@ -65,6 +69,8 @@ pub fn make(seed: u64) -> World {
     is_double: rng.chance(0.5),
     is_big_endian: rng.chance(0.3),
     is_interleaved: rng.chance(0.3),
+    header_bytes: [0, 3, 8][rng.below(3)],
+    footer_bytes: [0, 3, 8][rng.below(3)],
   }
 }
 
@@ -103,6 +109,7 @@ pub fn World.case_file(self) -> Text {
     "\"precision\": \"{if @is_double { "f64" } else { "f32" }}\"",
     "\"byte_order\": \"{if @is_big_endian { "big" } else { "little" }}\"",
     "\"layout\": \"{if @is_interleaved { "interleaved" } else { "planar" }}\"",
+    "\"header_bytes\": {@header_bytes}, \"footer_bytes\": {@footer_bytes}",
     "\"fields\": [{fields.join(", ")}]",
     "\"periodic\": [{periodic.join(", ")}]",
   ]
@@ -132,7 +139,8 @@ pub fn World.snapshot_file(self, index: Size) -> List<u8> {
     for field in 0..@fields.size { numbers.append(cells.map(cell => cell[field])) }
   }
 
-  var stored = List<u8>()
+  // The header and the footer would be NaNs if they were read as values.
+  var stored = List.filled(@header_bytes, u8(0xff))
   for number in numbers {
     match (@is_double, @is_big_endian) {
       (false, false) => stored.put_le32(number.bits())
@@ -142,5 +150,6 @@ pub fn World.snapshot_file(self, index: Size) -> List<u8> {
     }
   }
 
+  stored.grow_by(@footer_bytes, 0xff)
   stored
 }

@@ -9,6 +9,7 @@ import math
 import os
 import random
 import subprocess
+import sys
 import threading
 
 NX, NY, NZ = 250, 256, 128  # rows that don't line up with the blocks of 64
@@ -21,15 +22,15 @@ def save(name, values):
         values.tofile(file)
 
 
-def run(case, *snapshots):
+def run(case, *arguments):
     with open("case.json", "w") as file:
         json.dump(case, file)
-    command = [os.environ["PROGRAM"], "case.json", *snapshots]
+    command = [os.environ["PROGRAM"], "case.json", *arguments]
     return subprocess.run(command, capture_output=True, text=True, timeout=300)
 
 
-def report(case, *snapshots):
-    result = run(case, *snapshots)
+def report(case, *arguments):
+    result = run(case, *arguments)
     assert (result.returncode, result.stderr) == (1, ""), (result.returncode, result.stderr)
     return result.stdout
 
@@ -148,6 +149,82 @@ def a_speckled_outbreak_matches_a_plain_search():
     assert count > 100 and found == expected, set(found) ^ set(expected)
 
 
+# Every declared cell holds a NaN, in each of the jobs that a snapshot is cut into. The few real
+# failures are beside those cells, across the periodic sides, and where two jobs meet.
+def declared_cells_never_count_in_any_job(precision, code, layout, byte_order):
+    def index(x, y, z):
+        return (z * NY + y) * NX + x
+
+    boxes = {
+        "solids": [{"name": "tower", "x": [100, 131], "y": [7, 40], "z": [3, 127]}],
+        "unused": [{"name": "attic", "x": [3, 70], "y": [200, 250], "z": [101, 128]}],
+    }
+    declared = set()
+    for [box] in boxes.values():
+        declared.update(itertools.starmap(index, itertools.product(*[range(*box[a]) for a in "xyz"])))
+    rng, mask = random.Random(3), bytearray(CELLS)
+    for _ in range(20_000):
+        cell = index(rng.randrange(150, 240), rng.randrange(NY), rng.randrange(NZ))
+        mask[cell] = rng.choice([1, 2])
+        declared.add(cell)
+    mask[index(80, 80, 120)] = 1
+    declared.add(index(80, 80, 120))
+    with open("mask", "wb") as file:
+        file.write(mask)
+
+    def write(name, failures):
+        fields = [array.array(code, [1.0]) * CELLS for _ in range(2)]
+        for cell in declared:
+            fields[cell % 2][cell] = math.nan
+        for place in failures:
+            fields[1][index(*place)] = -1.0
+        values = fields[0] + fields[1]
+        if layout == "interleaved":
+            values[0::2], values[1::2] = fields
+        if byte_order != sys.byteorder:
+            values.byteswap()
+        with open(name, "wb") as file:
+            file.write(b"\xff" * 13)
+            values.tofile(file)
+            file.write(b"\xff" * 5)
+
+    column = [(90, 90, z) for z in range(20, 110)]
+    corner = (NX - 1, NY - 1, NZ - 1)
+    write("first", column + [(131, 40, 100), (81, 81, 121), corner])
+    write("second", [(91, 91, 110), (0, 0, 0), (70, 220, 127), (70, 220, 0)])
+
+    case = {"grid": [NX, NY, NZ], "precision": precision, "layout": layout, "byte_order": byte_order}
+    case |= {"header_bytes": 13, "footer_bytes": 5, "periodic": ["x", "y", "z"], **boxes}
+    case["fields"] = [{"name": "p"}, {"name": "k", "nonnegative": True}]
+    expected = f"""\
+Grid 250 x 256 x 128: checking {CELLS - len(declared):,} of 8,192,000 cells
+
+first: 93 bad cells in 4 regions (4 fresh, 0 spreading)
+  values: 93 negative k
+  fresh outbreak 1: 90 cells within x 90, y 90, z 20-109
+    values: 90 negative k
+    touches: no boundary or seam
+  fresh outbreak 2: 1 cell at x 131, y 40, z 100
+    values: 1 negative k
+    touches: solid "tower"
+  fresh outbreak 3: 1 cell at x 81, y 81, z 121
+    values: 1 negative k
+    touches: solid cells of the mask
+  fresh outbreak 4: 1 cell at x 249, y 255, z 127
+    values: 1 negative k
+    touches: seam "x-wrap", seam "y-wrap", seam "z-wrap"
+second: 4 bad cells in 3 regions (1 fresh, 2 spreading)
+  values: 4 negative k
+  fresh outbreak 5: 2 cells within x 70, y 220, z 0-127
+    values: 2 negative k
+    touches: unused "attic", seam "z-wrap"
+  spreading from outbreak 4: 1 cell at x 0, y 0, z 0
+  spreading from outbreak 1: 1 cell at x 91, y 91, z 110
+
+5 outbreaks in 2 snapshots."""
+    expect(report(case, "--mask", "mask", "first", "second"), expected)
+
+
 # Several cores read each snapshot. Each version of this one has one bad cell, at one end or the
 # other, so a report that mixed two of them would find none or two.
 def parts_of_two_versions_are_never_mixed():
@@ -183,4 +260,6 @@ counts_match_a_plain_check("f32", "f")
 counts_match_a_plain_check("f64", "d")
 a_million_outbreaks_merge_into_one()
 a_speckled_outbreak_matches_a_plain_search()
+declared_cells_never_count_in_any_job("f32", "f", "planar", "little")
+declared_cells_never_count_in_any_job("f64", "d", "interleaved", "big")
 parts_of_two_versions_are_never_mixed()
