@@ -3,6 +3,17 @@
 // The bits past the last cell are always clear.
 pub type Bitmap { pub readonly words: List<u64> }
 
+pub spec fn has_cell(words: [u64], cell: Int) -> Bool {
+  0 <= cell < 64 * words.size and has_bit(words[cell / 64], cell % 64)
+}
+
+// Counts a word's set bits below `end`, one at a time.
+pub spec fn ones_below(word: u64, end: Int) -> Int {
+  if end <= 0 { 0 } else { ones_below(word, end - 1) + Int(has_bit(word, end - 1)) }
+}
+
+pub proof fn ones_are_counted(word: u64) { claim word.count_ones() == ones_below(word, 64) }
+
 pub fn Bitmap.empty(cell_count: Size) -> Bitmap {
   Bitmap { words: List.filled(cell_count.ceil_div(64), u64(0)) }
 }

@@ -6,7 +6,10 @@
 // Values are first screened on their top two bytes, which hold the sign and the exponent. The other
 // bytes are only needed near a suspect: they tell a NaN from an infinity, a negative number
 // from -0, and which side of the limit a value is on.
+part proofs/values
+
 import masks { Lane64, bitmask_x16 }
+import ./bitmap { has_cell, ones_below, ones_are_counted }
 
 pub const block_size = 64
 
@@ -73,34 +76,150 @@ pub simd fn classify(
   }
 
   // Each checked value gets the plain rule's fault, whether or not the screen settled it.
-  tested claim every i in 0..checked.size {
+  claim every i in 0..checked.size {
     faults = if result == [0; 4] { Faults {} } else { marked_at(marks, checked.size, i) }
     every k in 0..64 {
-      if has_bit(checked[i], k) {
-        faults.says(k, fault_at(values, precision, rule, 64 * i + k))
-      }
+      faults.says(k, checked_fault(values, precision, rule, checked, 64 * i + k))
     }
   }
 
+  // The counts are those of checking each value in turn.
+  claim every fault: Fault {
+    result[Int(fault)] == plain_count(values, precision, rule, checked, fault, 64 * checked.size)
+  }
+
+  has_suspects = compare_all(values, precision, rule, edit marks)
+  if not has_suspects {
+    prove every at in 0..64 * checked.size { fault_at(values, precision, rule, at) is none } by {
+      prove all_have(none, values, precision, rule, at / 64)
+    }
+
+    return [0; 4]
+  }
+
+  prove every fault: Fault {
+    ones_of(marks, checked, fault, checked.size)
+      == plain_count(values, precision, rule, checked, fault, 64 * checked.size)
+  } by {
+    counts_are_plain(marks, values, precision, rule, checked, fault, checked.size)
+  }
+
+  spec compared = marks
+  counts = separate_blocks(checked, edit marks)
+  prove every i in 0..checked.size {
+    every k in 0..64 {
+      marked_at(marks, checked.size, i)
+        .says(k, checked_fault(values, precision, rule, checked, 64 * i + k))
+    }
+  } by {
+    only_checked(compared_at(compared, checked.size, i), values, precision, rule, checked, i)
+  }
+
+  prove if counts == [0; 4] {
+    every at in 0..64 * checked.size { checked_fault(values, precision, rule, checked, at) is none }
+  } by {
+    prove counts[Int(Fault.undefined)] == 0
+      and counts[Int(Fault.infinite)] == 0
+      and counts[Int(Fault.extreme)] == 0
+      and counts[Int(Fault.negative)] == 0
+    prove every fault: Fault {
+      plain_count(values, precision, rule, checked, fault, 64 * checked.size) == 0
+    }
+  }
+
+  counts
+}
+
+// The plain rule's fault for a value, or none if it isn't checked.
+pub spec fn checked_fault(
+  values: [u8],
+  precision: Precision,
+  rule: Rule,
+  checked: [u64],
+  at: Int,
+) -> Fault? {
+  if has_cell(checked, at) { fault_at(values, precision, rule, at) } else { none }
+}
+
+// Fills `rows` with each of the masks of Compared in turn, or returns false if every value is good.
+inline fn compare_all(values: [u8], precision: Precision, rule: Rule, edit rows: [u64]) -> Bool {
+  require values.size == rows.size / 4 * block_size * precision.bytes
+
+  claim if result {
+    every i in 0..rows.size / 4 {
+      is_right(compared_at(rows, rows.size / 4, i), values, precision, rule, i)
+    }
+  }
+
+  claim if not result {
+    every i in 0..rows.size / 4 { all_have(none, values, precision, rule, i) }
+  }
+
   forbids_negative = rule.forbids_negative
-  has_suspects = match precision {
+  match precision {
     :f32 => {
       largest = largest_f32_within(rule.limit).bits()
       screen = Screen.of(:f32, largest, infinity32, forbids_negative)
-      compare_blocks(values, screen, edit marks, i => {
+      prove every i in 0..rows.size / 4 { screen.is_sound(values, :f32, rule, i) } by {
+        screen32_is_sound(screen, values, rule, i)
+      }
+
+      prove every i in 0..rows.size / 4 {
+        is_right(
+          compare32(values[i * 256..i * 256 + 256], largest, forbids_negative),
+          values,
+          :f32,
+          rule,
+          i,
+        )
+      }
+
+      compare_blocks(values, screen, edit rows, i => {
         compare32(values[i * 256..i * 256 + 256], largest, forbids_negative)
       })
     }
     :f64 => {
       largest = rule.limit.bits()
       screen = Screen.of(:f64, u32(largest >> 32), u32(infinity64 >> 32), forbids_negative)
-      compare_blocks(values, screen, edit marks, i => {
+      prove every i in 0..rows.size / 4 { screen.is_sound(values, :f64, rule, i) } by {
+        screen64_is_sound(screen, values, rule, i)
+      }
+
+      prove every i in 0..rows.size / 4 {
+        is_right(
+          compare64(values[i * 512..i * 512 + 512], largest, forbids_negative),
+          values,
+          :f64,
+          rule,
+          i,
+        )
+      }
+
+      compare_blocks(values, screen, edit rows, i => {
         compare64(values[i * 512..i * 512 + 512], largest, forbids_negative)
       })
     }
   }
+}
 
-  if has_suspects { separate_blocks(checked, edit marks) } else { [0; 4] }
+// Counts the checked values before `end` that have a fault.
+pub spec fn plain_count(
+  values: [u8],
+  precision: Precision,
+  rule: Rule,
+  checked: [u64],
+  fault: Fault,
+  end: Int,
+) -> Int {
+  require 0 <= end, end * precision.bytes <= values.size
+
+  claim result >= 0
+  claim (result == 0)
+    == every at in 0..end { checked_fault(values, precision, rule, checked, at) != fault }
+
+  if end == 0 { return 0 }
+  has_it = checked_fault(values, precision, rule, checked, end - 1) == fault
+  plain_count(values, precision, rule, checked, fault, end - 1) + Int(has_it)
 }
 
 spec fn marked_at(marks: [u64], blocks: Size, i: Int) -> Faults {
@@ -129,9 +248,23 @@ inline fn compare_blocks(
   edit rows: [u64],
   compare: fn(Size) -> Compared,
 ) -> Bool {
+  require values.size == rows.size / 4 * screen.block_bytes
+
+  claim every i in 0..rows.size / 4 {
+    if result {
+      screen.allows(values, i, compared_at(rows, rows.size / 4, i), compare(i))
+    } else {
+      screen.is_good(values, i)
+    }
+  }
+
   blocks = rows.size / 4
   var at: Size = 0
   while at < blocks {
+    invariant every i in 0..at {
+      screen.allows(values, i, compared_at(rows, blocks, i), compare(i))
+    }
+
     good_end = at + screen.good_blocks(values, at)
     if at == 0 and good_end == blocks { return false }
 
@@ -149,8 +282,18 @@ inline fn compare_blocks(
 inline fn store_blocks(edit rows: [u64], from: Size, to: Size, compare: fn(Size) -> Compared) {
   require to <= rows.size / 4
 
+  claim every i in 0..rows.size / 4 {
+    compared_at(rows, rows.size / 4, i)
+      == if from <= i < to { compare(i) } else { compared_at(old rows, rows.size / 4, i) }
+  }
+
   blocks = rows.size / 4
   for i in from..to {
+    invariant every j in 0..blocks {
+      compared_at(rows, blocks, j)
+        == if from <= j < i { compare(j) } else { compared_at(old rows, blocks, j) }
+    }
+
     found = compare(i)
     rows[i] = found.undefined
     rows[blocks + i] = found.not_finite
@@ -163,11 +306,30 @@ inline fn store_blocks(edit rows: [u64], from: Size, to: Size, compare: fn(Size)
 inline fn separate_blocks(checked: [u64], edit rows: [u64]) -> Counts {
   require rows.size == 4 * checked.size
 
-  claim every i in 0..checked.size { marked_at(rows, checked.size, i).bad() & ~checked[i] == 0 }
+  claim every i in 0..checked.size {
+    marked_at(rows, checked.size, i) == compared_at(old rows, checked.size, i).separate(checked[i])
+  }
+
+  claim every fault: Fault {
+    result[Int(fault)] == ones_of(old rows, checked, fault, checked.size)
+  }
 
   blocks = checked.size
   var undefined = 0, infinite = 0, extreme = 0, negative = 0
   for i, lanes in checked {
+    invariant every j in i..blocks {
+      compared_at(rows, blocks, j) == compared_at(old rows, blocks, j)
+    }
+
+    invariant every j in 0..i {
+      marked_at(rows, blocks, j) == compared_at(old rows, blocks, j).separate(checked[j])
+    }
+
+    invariant undefined == ones_of(old rows, checked, :undefined, i)
+    invariant infinite == ones_of(old rows, checked, :infinite, i)
+    invariant extreme == ones_of(old rows, checked, :extreme, i)
+    invariant negative == ones_of(old rows, checked, :negative, i)
+
     found = Compared {
       undefined: rows[i],
       not_finite: rows[blocks + i],
@@ -190,13 +352,14 @@ inline fn separate_blocks(checked: [u64], edit rows: [u64]) -> Counts {
 }
 
 // A quick test on the top two bytes of a group of values, which it reads as rows of 32-bit words.
-data Screen {
+type Screen {
   block_bytes: Size,
   tops: u16,  // the words of a row that have a value's top bytes
   kept_bits: u32,
   least_suspect: u32,
   infinity: u32,
 }
+  claim (@block_bytes == 256 and @tops == 0xffff) or (@block_bytes == 512 and @tops == 0xaaaa)
 
 // `largest` and `infinity` are the top words of those sizes.
 inline fn Screen.of(
@@ -205,6 +368,8 @@ inline fn Screen.of(
   infinity: u32,
   forbids_negative: Bool,
 ) -> Screen {
+  require largest < infinity
+
   Screen {
     block_bytes: block_size * precision.bytes,
     tops: if precision is :f32 { 0xffff } else { 0xaaaa },
@@ -218,36 +383,97 @@ inline fn Screen.of(
 
 // Counts the blocks from `first` on that are plainly good, in whole groups.
 inline fn Screen.good_blocks(self, values: [u8], first: Size) -> Size {
-  @blocks_while(values, first, group => {
-    var highest = [u32(0); 16]
-    for row in 0..group_bytes / 64 {
-      for k in 0..16 {
-        highest[k] = max(highest[k], group.load_le32(64 * row + 4 * k) & @kept_bits)
-      }
+  claim (first + result) * @block_bytes <= values.size
+  claim every i in first..first + result { @is_good(values, i) }
+
+  count = @blocks_while(values, first, group => @is_good_group(group))
+  prove every i in first..first + count { @is_good(values, i) } by {
+    prove @is_good_group(@group_of(values, first, i))
+    same_in_group(self, values, first, i)
+  }
+
+  count
+}
+
+inline fn Screen.is_good_group(self, group: [u8]) -> Bool {
+  require group.size == group_bytes
+
+  claim if result {
+    every i in 0..@group_blocks() { @is_good(group, i) }
+  }
+
+  var highest = [u32(0); 16]
+  for row in 0..group_bytes / 64 {
+    invariant every word in 0..16 * row {
+      group.load_le32(4 * word) & @kept_bits <= highest[word % 16]
     }
 
-    bitmask_x16(k => highest[k] >= @least_suspect) & @tops == 0
-  })
+    for k in 0..16 {
+      invariant every word in 0..16 * row + k {
+        group.load_le32(4 * word) & @kept_bits <= highest[word % 16]
+      }
+
+      highest[k] = max(highest[k], group.load_le32(64 * row + 4 * k) & @kept_bits)
+    }
+  }
+
+  bitmask_x16(k => highest[k] >= @least_suspect) & @tops == 0
 }
 
 // The same for the blocks that are plainly all NaNs.
 inline fn Screen.undefined_blocks(self, values: [u8], first: Size) -> Size {
-  @blocks_while(values, first, group => {
-    var lowest = [u32.max_value(); 16]
-    for row in 0..group_bytes / 64 {
-      for k in 0..16 {
-        lowest[k] = min(lowest[k], group.load_le32(64 * row + 4 * k) & ~sign32)
-      }
-    }
+  claim (first + result) * @block_bytes <= values.size
+  claim every i in first..first + result { @is_undefined(values, i) }
 
-    bitmask_x16(k => lowest[k] <= @infinity) & @tops == 0
-  })
+  count = @blocks_while(values, first, group => @is_undefined_group(group))
+  prove every i in first..first + count { @is_undefined(values, i) } by {
+    prove @is_undefined_group(@group_of(values, first, i))
+    same_in_group(self, values, first, i)
+  }
+
+  count
+}
+
+inline fn Screen.is_undefined_group(self, group: [u8]) -> Bool {
+  require group.size == group_bytes
+
+  claim if result {
+    every i in 0..@group_blocks() { @is_undefined(group, i) }
+  }
+
+  var lowest = [u32.max_value(); 16]
+  for row in 0..group_bytes / 64 {
+    invariant every word in 0..16 * row { group.load_le32(4 * word) & ~sign32 >= lowest[word % 16] }
+
+    for k in 0..16 {
+      invariant every word in 0..16 * row + k {
+        group.load_le32(4 * word) & ~sign32 >= lowest[word % 16]
+      }
+
+      lowest[k] = min(lowest[k], group.load_le32(64 * row + 4 * k) & ~sign32)
+    }
+  }
+
+  bitmask_x16(k => lowest[k] <= @infinity) & @tops == 0
 }
 
 inline fn Screen.blocks_while(self, values: [u8], first: Size, passes: fn([u8]) -> Bool) -> Size {
+  claim (first + result) * @block_bytes <= values.size
+  claim every i in first..first + result {
+    @group_start(first, i) + group_bytes <= values.size and passes(@group_of(values, first, i))
+  }
+
   rest = values[first * @block_bytes..]
   var at: Size = 0
-  while at + group_bytes <= rest.size and passes(rest[at..at + group_bytes]) { at += group_bytes }
+  while at + group_bytes <= rest.size and passes(rest[at..at + group_bytes]) {
+    invariant at % group_bytes == 0 and at <= rest.size
+    invariant every i in first..first + at / @block_bytes {
+      @group_start(first, i) + group_bytes <= values.size and passes(@group_of(values, first, i))
+    }
+
+    at += group_bytes
+  }
+
   at / @block_bytes
 }
 
@@ -266,6 +492,31 @@ spec fn fault_of(precision: Precision, bits: Int, largest: Int, forbids_negative
   if size > largest { return :extreme }
   if forbids_negative and bits >= sign and size > 0 { return :negative }
   none
+}
+
+// The rule as README.md gives it, which compares floats and knows nothing of their bits.
+pub spec fn float_fault(value: F64, rule: Rule) -> Fault? {
+  if value.is_nan() { return :undefined }
+  if value.abs() == F64.infinity() { return :infinite }
+  if value.abs() > rule.limit { return :extreme }
+  if rule.forbids_negative and value < 0.0 { return :negative }
+  none
+}
+
+// The rule on an f64's bits is that rule.
+pub proof fn f64_bits_agree(bits: u64, rule: Rule) {
+  claim fault_of(:f64, bits, rule.limit.bits(), rule.forbids_negative)
+    == float_fault(F64.from_bits(bits), rule)
+}
+
+// So is the rule on an f32's, provided that `largest` is the limit rounded down.
+pub proof fn f32_bits_agree(bits: u32, largest: F32, rule: Rule) {
+  spec value = F32.from_bits(bits)
+
+  require largest.bits() < infinity32
+  require (value.abs() > largest) == (F64(value).abs() > rule.limit)
+
+  claim fault_of(:f32, bits, largest.bits(), rule.forbids_negative) == float_fault(F64(value), rule)
 }
 
 // True if the masks give a lane that fault and no other, or no fault if it's none.
