@@ -14,28 +14,64 @@ pub spec fn ones_below(word: u64, end: Int) -> Int {
 
 pub proof fn ones_are_counted(word: u64) { claim word.count_ones() == ones_below(word, 64) }
 
+pub spec fn Bitmap.has(self, cell: Int) -> Bool { has_cell(@words, cell) }
+
 pub fn Bitmap.empty(cell_count: Size) -> Bitmap {
+  claim result.words.size == cell_count.ceil_div(64)
+  claim every cell: Int { not result.has(cell) }
+
   Bitmap { words: List.filled(cell_count.ceil_div(64), u64(0)) }
 }
 
 // A word that gains nothing isn't stored, since memory that's never written costs none.
 pub fn Bitmap.add_mask(edit self, block: Size, mask: u64) {
+  claim @words.size == old @words.size
+  claim every cell in 0..64 * @words.size {
+    @has(cell) == ((old self).has(cell) or has_bit(mask, cell - 64 * block))
+  }
+
   if mask != 0 { @words[block] |= mask }
 }
 
 pub fn Bitmap.add_all(edit self, other: Bitmap) {
   require other.words.size == @words.size
 
-  for block, word in other.words { @add_mask(block, word) }
+  claim @words.size == old @words.size
+  claim every cell in 0..64 * @words.size {
+    @has(cell) == ((old self).has(cell) or other.has(cell))
+  }
+
+  for block, word in other.words {
+    invariant every cell in 0..64 * @words.size {
+      @has(cell) == ((old self).has(cell) or (cell < 64 * block and other.has(cell)))
+    }
+
+    @add_mask(block, word)
+  }
 }
 
 pub fn Bitmap.add_range(edit self, from: Size, to: Size) {
-  for block in from / 64..to.ceil_div(64) { @add_mask(block, range_mask(block, from, to)) }
+  claim @words.size == old @words.size
+  claim every cell in 0..64 * @words.size {
+    @has(cell) == ((old self).has(cell) or from <= cell < to)
+  }
+
+  for block in from / 64..to.ceil_div(64) {
+    invariant every cell in 0..64 * @words.size {
+      @has(cell) == ((old self).has(cell) or from <= cell < min(to, 64 * block))
+    }
+
+    @add_mask(block, range_mask(block, from, to))
+  }
 }
 
 // Fills `words` with the cells of `from..to` that aren't in the set. `from` starts a block.
 pub simd fn Bitmap.copy_others(self, from: Size, to: Size, edit words: [u64]) {
-  require words.size == (to - from).ceil_div(64), from < to
+  require words.size == (to - from).ceil_div(64), from < to, from % 64 == 0
+
+  claim every at in 0..64 * words.size {
+    has_cell(words, at) == (from + at < to and not @has(from + at))
+  }
 
   for at, word in @words[from / 64..][..words.size] { words[at] = ~word }
   words[words.size - 1] &= bits_below(to - from - 64 * (words.size - 1))

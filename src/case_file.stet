@@ -69,6 +69,8 @@ pub type Case {
   pub readonly landmarks: List<Landmark>,
   pub readonly snapshot_bytes: Size,
 }
+  claim @fields.size > 0
+  claim every landmark in @landmarks { @grid.has_extent(landmark.extent) }
 
 // How many fields are stored together, cell by cell.
 pub fn Case.fields_together(self) -> Size {
@@ -121,6 +123,8 @@ fn Written.snapshot_bytes(self) -> Size? {
 
 // The grid's sides need no declaring. Each is a boundary, but a periodic axis's two are one seam.
 fn outer_sides(grid: Grid) -> List<Landmark> {
+  claim every side in result { grid.has_extent(side.extent) }
+
   whole = Extent { x: grid.x.whole(), y: grid.y.whole(), z: grid.z.whole() }
   sides_of("x", grid.x, x => Extent { ..whole, x })
     + sides_of("y", grid.y, y => Extent { ..whole, y })
@@ -141,6 +145,8 @@ fn sides_of(name: Str, axis: Axis, surface_at: fn(Span) -> Extent) -> List<Landm
 }
 
 fn Place.landmark(self, kind: Kind, grid: Grid) -> Landmark {
+  claim if succeeds { result.kind == kind and grid.has_extent(result.extent) }
+
   label = "{kind.name} \"{@name}\""
   extent = Extent {
     x: span(@x, grid.x, "{label}: x"),

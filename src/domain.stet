@@ -2,8 +2,8 @@
 // box in the case file or by a mask file, which has a byte for each cell.
 import masks
 import ./bitmap { Bitmap }
-import ./case_file { Case, Kind }
-import ./grid { Grid }
+import ./case_file { Case, Kind, Landmark }
+import ./grid { Extent, Grid, in_row }
 import ./volume { Volume }
 
 const solid_code: u8 = 1
@@ -16,44 +16,120 @@ pub type Domain {
 
 pub data UnknownCode { offset: Size, code: u8 }
 
+// True if one of these is a solid or unused box that has the cell in it.
+pub spec fn is_in_a_box(cell: Int, landmarks: [Landmark], grid: Grid) -> Bool {
+  any landmark in landmarks {
+    landmark.kind is :solid | :unused and grid.is_in_box(cell, landmark.extent)
+  }
+}
+
 pub fn Domain.new(case: Case) -> Domain {
+  // The cells that are skipped are just those of the solid and unused boxes.
+  claim result.skipped.words.size == case.grid.cell_count().ceil_div(64)
+  claim every cell in 0..case.grid.cell_count() {
+    result.skipped.has(cell) == is_in_a_box(cell, case.landmarks, case.grid)
+  }
+
   grid = case.grid
   var skipped = Bitmap.empty(grid.cell_count())
-  for landmark in case.landmarks {
-    if landmark.kind.is_surface { continue }
-    box = landmark.extent
-    for z in box.z.low..box.z.high {
-      for y in box.y.low..box.y.high {
-        row_start = grid.row_at(y, z) * grid.x.size
-        skipped.add_range(row_start + box.x.low, row_start + box.x.high)
-      }
+  for index, landmark in case.landmarks {
+    invariant every cell in 0..64 * skipped.words.size {
+      skipped.has(cell) == is_in_a_box(cell, case.landmarks[..index], grid)
     }
+
+    if not landmark.kind.is_surface { add_box(edit skipped, landmark.extent, grid) }
   }
 
   Domain { skipped }
 }
 
+fn add_box(edit cells: Bitmap, box: Extent, grid: Grid) {
+  proved require grid.has_extent(box)
+  claim cells.words.size == old cells.words.size
+  claim every cell in 0..64 * cells.words.size {
+    cells.has(cell) == ((old cells).has(cell) or grid.is_in_box(cell, box))
+  }
+
+  for z in box.z.low..box.z.high {
+    invariant every cell in 0..64 * cells.words.size {
+      cells.has(cell)
+        == ((old cells).has(cell)
+          or (grid.is_in_box(cell, box) and cell / grid.x.size / grid.y.size < z))
+    }
+
+    spec before = cells
+    for y in box.y.low..box.y.high {
+      invariant every cell in 0..64 * cells.words.size {
+        row = cell / grid.x.size
+        cells.has(cell)
+          == (before.has(cell)
+            or (box.x.has(cell % grid.x.size)
+              and row / grid.y.size == z
+              and box.y.low <= row % grid.y.size < y))
+      }
+
+      row = grid.row_at(y, z)
+      row_start = row * grid.x.size
+      prove every cell in 0..64 * cells.words.size {
+        other = cell / grid.x.size
+        (row_start + box.x.low <= cell < row_start + box.x.high)
+          == (box.x.has(cell % grid.x.size)
+            and other / grid.y.size == z
+            and other % grid.y.size == y)
+      } by {
+        in_row(cell, row, grid.x.size)
+        in_row(cell / grid.x.size, z, grid.y.size)
+      }
+
+      cells.add_range(row_start + box.x.low, row_start + box.x.high)
+    }
+  }
+}
+
 pub fn Domain.apply_mask(edit self, codes: [u8], shape: Grid) {
+  // It skips the cells that the mask declares as well, and no others.
+  claim @skipped.words.size == old @skipped.words.size
+  claim if succeeds {
+    every cell, code in codes {
+      @skipped.has(cell) == ((old @skipped).has(cell) or code != 0)
+    }
+  }
+
+  claim fails == any code in codes { code > 2 }
+
   if codes.find_where(code => code > unused_code) is some(offset) {
     fail UnknownCode { offset, code: codes[offset] }
   }
 
-  for (kind, code) in [(Kind.solid, solid_code), (Kind.unused, unused_code)] {
-    cells = cells_coded(codes, code)
-    @skipped.add_all(cells)
-    @masked.push((kind, Volume.of(cells.words, shape)))
-  }
+  @declare(:solid, cells_coded(codes, solid_code), shape)
+  @declare(:unused, cells_coded(codes, unused_code), shape)
+}
+
+fn Domain.declare(edit self, kind: Kind, cells: Bitmap, shape: Grid) {
+  @skipped.add_all(cells)
+  @masked.push((kind, Volume.of(cells.words, shape)))
 }
 
 simd fn cells_coded(codes: [u8], wanted: u8) -> Bitmap {
+  claim result.words.size == codes.size.ceil_div(64)
+  claim every cell in 0..64 * result.words.size { result.has(cell) == (codes.get(cell) == wanted) }
+
   var cells = Bitmap.empty(codes.size)
   for block in 0..codes.size / 64 {
+    invariant every cell in 0..64 * cells.words.size {
+      cells.has(cell) == (cell < 64 * block and codes[cell] == wanted)
+    }
+
     lanes = codes[64 * block..64 * block + 64]
     cells.add_mask(block, masks.bitmask_x64(k => lanes[k] == wanted))
   }
 
-  for cell in codes.size / 64 * 64..codes.size {
-    if codes[cell] == wanted { cells.add_mask(cell / 64, u64(1) << (cell % 64)) }
+  for at in codes.size / 64 * 64..codes.size {
+    invariant every cell in 0..64 * cells.words.size {
+      cells.has(cell) == (cell < at and codes[cell] == wanted)
+    }
+
+    if codes[at] == wanted { cells.add_range(at, at + 1) }
   }
 
   cells

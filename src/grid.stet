@@ -8,6 +8,8 @@ pub type Length = Size where it >= 1
 // holds the cells `low..high`. If the two are equal, it's just that line.
 pub data Span { low: Size, high: Size }
 
+pub spec fn Span.has(self, cell: Int) -> Bool { @low <= cell < @high }
+
 pub fn Span.size(self) -> Size { @high - @low }
 
 // True if the spans overlap or are end to end.
@@ -33,7 +35,7 @@ pub data Axis { size: Length, is_periodic: Bool }
 
 pub fn Axis.whole(self) -> Span { Span { low: 0, high: @size } }
 
-spec fn Axis.has_span(self, span: Span) -> Bool { span.low <= span.high <= @size }
+pub spec fn Axis.has_span(self, span: Span) -> Bool { span.low <= span.high <= @size }
 
 spec fn Axis.is_on(self, span: Span, line: Int) -> Bool {
   span.low <= line <= span.high or (@is_periodic and line == 0 and span.high == @size)
@@ -73,6 +75,16 @@ pub fn Axis.cells_around(self, cell: Size) -> [Size; 3] {
 
 pub data Grid { x: Axis, y: Axis, z: Axis }
 
+pub spec fn Grid.has_extent(self, extent: Extent) -> Bool {
+  @x.has_span(extent.x) and @y.has_span(extent.y) and @z.has_span(extent.z)
+}
+
+// True if the cell with this number is inside a box.
+pub spec fn Grid.is_in_box(self, cell: Int, box: Extent) -> Bool {
+  row = cell / @x.size
+  box.x.has(cell % @x.size) and box.y.has(row % @y.size) and box.z.has(row / @y.size)
+}
+
 pub fn Grid.cell_count(self) -> Size { @x.size * @row_count() }
 
 // A row is a line of cells along x.
@@ -90,4 +102,12 @@ pub fn Grid.extent_of(self, row: Size, x: Span) -> Extent {
 
 pub fn Grid.touches(self, a: Extent, b: Extent) -> Bool {
   @x.touches(a.x, b.x) and @y.touches(a.y, b.y) and @z.touches(a.z, b.z)
+}
+
+// Says which row a number is in, and where, if the rows are `width` long.
+pub proof fn in_row(number: Int, row: Int, width: Int) {
+  require number >= 0, width > 0
+
+  claim (number / width == row) == (row * width <= number < row * width + width)
+  claim if number / width == row { number % width == number - row * width }
 }
