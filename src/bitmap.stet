@@ -12,6 +12,11 @@ pub spec fn ones_below(word: u64, end: Int) -> Int {
   if end <= 0 { 0 } else { ones_below(word, end - 1) + Int(has_bit(word, end - 1)) }
 }
 
+// The same for the cells of many words.
+pub spec fn cells_below(words: [u64], end: Int) -> Int {
+  if end <= 0 { 0 } else { cells_below(words, end - 1) + Int(has_cell(words, end - 1)) }
+}
+
 pub proof fn ones_are_counted(word: u64) { claim word.count_ones() == ones_below(word, 64) }
 
 pub spec fn Bitmap.has(self, cell: Int) -> Bool { has_cell(@words, cell) }
@@ -93,8 +98,20 @@ pub fn bits_below(end: Int) -> u64 {
 pub fn Bitmap.count(self) -> Int { count_ones(@words) }
 
 pub simd fn count_ones(words: [u64]) -> Size {
+  claim result == cells_below(words, 64 * words.size)
+
   var count = 0
-  for word in words { count += word.count_ones() }
+  for at, word in words {
+    invariant count == cells_below(words, 64 * at)
+
+    prove every k in 0..65 {
+      cells_below(words, 64 * at + k) == cells_below(words, 64 * at) + ones_below(word, k)
+    }
+
+    proof ones_are_counted(word)
+    count += word.count_ones()
+  }
+
   count
 }
 

@@ -1,6 +1,7 @@
 // blowup CASE SNAPSHOT...
 //
-// Reads the files and prints the report. No other module reaches outside the program.
+// Opens the files and prints the report. Only the scan, which reads a snapshot that it's given,
+// also reaches outside the program.
 import cli
 import cores
 import io
@@ -86,10 +87,7 @@ fn job_at(index: Size, case: Case, cuts: Cuts) -> Job {
 fn run_job(job: Job, file: cli.File, case: Case, skipped: Bitmap, cuts: Cuts) -> Done {
   opened = open_sized(file, case.snapshot_bytes)
   opened.fail_if_changed(() => {
-    part = scan.scan(case, skipped, job.from, job.to, cuts, (at, edit buffer) => {
-      if opened.read_at(at, edit buffer) < buffer.size { fail opened.error(:changed) }
-    })
-
+    part = scan.scan(opened, case, skipped, job.from, job.to, cuts)
     Done { job, part, stat: opened.stat() }
   })
 }

@@ -21,13 +21,16 @@ pub fn Report.heading<E>(self, checked_cells: Int, add: fn([u8]) fails E) fails 
 // Describes the tracker's latest snapshot: its fresh outbreaks first, and then the spreading
 // damage.
 pub fn Report.snapshot<E>(self, tracker: Tracker, scanned: Scan, add: fn([u8]) fails E) fails E {
+  // The scan and the regions count the bad cells in different ways.
+  require tracker.latest.cell_count() == scanned.bad_count
+
   name = @names[tracker.snapshot_count - 1]
   found = tracker.latest
   if found.list.is_empty() { return add("{name}: clean\n") }
 
   (fresh, spreading) = (tracker.fresh_count, found.list.size - tracker.fresh_count)
   var out =
-    "{name}: {counted(found.cell_count(), "bad cell")} in {counted(found.list.size, "region")}"
+    "{name}: {counted(scanned.bad_count, "bad cell")} in {counted(found.list.size, "region")}"
   out.add(" ({fresh.with_commas()} fresh, {spreading.with_commas()} spreading)\n  values: ")
   @add_values(edit out, scanned.counts)
   @add_fresh(edit out, tracker, scanned, add)

@@ -1,9 +1,9 @@
+import system { FakeDisk }
 import ./case_file { ByteOrder, Layout }
-import ./values { Fault, Precision }
-import ./grid { Span }
+import ./values { Precision }
 import ./store { SparePages, Spares }
 
-with Spares = SparePages()
+with Spares = SparePages(), Fs, Disk, FileInfo, FileControl = FakeDisk.new()
 
 const two_fields = `{"grid": [50, 3, 1], "precision": "f32", "fields": [{"name": "u"}, {"name": "rho", "nonnegative": true}]}`
 
@@ -26,18 +26,12 @@ fn tallies(counts: [Int]) -> List<Tally> {
 data Found { runs: List<Run>, by_cell: List<List<Tally>>, tallies: List<Tally> }
 
 fn scan_stored(case: Case, stored: [u8], piece_bytes: Size) -> (Scan, Volume) {
-  cuts = Cuts { piece_bytes }
+  io.save("snapshot", stored)
+  (file, cuts) = (io.open("snapshot"), Cuts { piece_bytes })
   var whole = Scan(case, cuts), bad = Volume(case.grid)
   for from in 0..150 by 2 * piece_cells(case, cuts) {
     to = min(from + 2 * piece_cells(case, cuts), 150)
-    part = scan(
-      case,
-      Bitmap.empty(150),
-      from,
-      to,
-      cuts,
-      (at, edit buffer) => buffer.copy_from(stored[at..at + buffer.size]),
-    )
+    part = scan(file, case, Bitmap.empty(150), from, to, cuts)
     whole.add(part, edit bad)
   }
 

@@ -18,9 +18,18 @@ pub type Store { pages: List<List<u64>> = [] }
 // Where a row is in its Store.
 pub data Slot { page: u32, low: u32, high: u32 }
 
+pub spec fn Store.has(self, slot: Slot) -> Bool {
+  slot.page < @pages.size and slot.low <= slot.high <= @pages[slot.page].size
+}
+
 pub fn Store.new() -> Store { Store {} }
 
 pub fn Store.add(edit self, row: [u64]) -> Slot {
+  claim @has(result) and @row(result) == row
+  claim every slot: Slot {
+    if (old self).has(slot) { @has(slot) and @row(slot) == (old self).row(slot) }
+  }
+
   if not (@pages.last() is some(last) and last.size + row.size <= page_words) {
     var page = Spares.take_one() else []
     page.clear()

@@ -2,18 +2,22 @@
 // needed for the cells of fresh outbreaks, but those aren't known until the whole snapshot is read.
 //
 // A symptom is one fault in one field, and its number is `4 * field + Int(fault)`.
-import ./bitmap { bits_below, count_ones, count_range, middle_bit }
+import ./bitmap { bits_below, count_ones, count_range, has_cell, middle_bit }
 import ./packer { Packer }
 import ./store { Slot, Store }
-import ./values { Counts }
+import ./values { Counts, Fault, Precision, Rule, checked_fault, plain_count }
 
 // A row of masks for each symptom that a piece has, with a word for each block.
 pub type Marks {
-  blocks: Size = 0,
+  pub readonly blocks: Size = 0,
   symptoms: List<Size> = [],
   row_starts: List<Size> = [],  // where each of those has its row
   rows: List<u64> = [],
 }
+  claim @symptoms.size == @row_starts.size
+  claim every start in @row_starts {
+    start <= @row_starts[@row_starts.size - 1] and start + @blocks <= @rows.size
+  }
 
 // Most of a piece's bad cells tend to have just the same symptoms, as inside a ball of NaNs. Those
 // typical cells take no room. Each odd one takes a bit for each symptom that any odd one has.
@@ -28,10 +32,18 @@ data OddCells {
 // `bits` has one for each odd cell in turn, unless none of them has the symptom.
 data Column { symptom: Size, is_typical: Bool, bits: Slot? = none }
 
+// True if the cell has any symptom.
+pub spec fn Marks.has(self, cell: Int) -> Bool {
+  any start in @row_starts { has_cell(@rows[start..][..@blocks], cell) }
+}
+
 pub fn Marks.new() -> Marks { Marks {} }
 
 // Starts on a piece.
 pub fn Marks.clear(edit self, blocks: Size) {
+  claim @blocks == blocks
+  claim every cell: Int { not @has(cell) }
+
   @blocks = blocks
   @symptoms.clear()
   @row_starts.clear()
@@ -39,16 +51,86 @@ pub fn Marks.clear(edit self, blocks: Size) {
 
 fn Marks.row(self, index: Size) -> [u64] { @rows[@row_starts[index]..][..@blocks] }
 
-// Has `classify` fill in a row for each fault and count them, and adds those to `counts`.
-pub inline fn Marks.add_field(
+// Marks the faults of one field's checked values, and adds them to `counts`.
+pub fn Marks.add_values(
   edit self,
   field: Size,
+  stored: [u8],
+  precision: Precision,
+  rule: Rule,
+  checked: [u64],
   edit counts: [Int],
-  classify: fn(edit [u64]) -> Counts,
 ) {
+  require checked.size == @blocks, stored.size == checked.size * 64 * precision.bytes
+  require 4 * field + 4 <= counts.size
+
+  claim @blocks == old @blocks
+  claim every cell in 0..64 * @blocks {
+    @has(cell)
+      == ((old self).has(cell) or checked_fault(stored, precision, rule, checked, cell) is not none)
+  }
+
+  claim every symptom in 0..counts.size {
+    counts[symptom]
+      == (old counts)[symptom]
+        + if symptom / 4 == field {
+          plain_count(stored, precision, rule, checked, Fault.all[symptom % 4], 64 * @blocks)
+        } else {
+          0
+        }
+  }
+
+  start = @make_room()
+  found = values.classify(stored, precision, rule, checked, edit @rows[start..][..4 * @blocks])
+  @keep_rows(start, field, found, edit counts)
+}
+
+// Returns where there's room for a field's rows.
+inline fn Marks.make_room(edit self) -> Size {
   start = if @row_starts.last() is some(last) { last + @blocks } else { 0 }
   @rows.grow_to(max(@rows.size, start + 4 * @blocks), 0)
-  for fault, count in classify(edit @rows[start..][..4 * @blocks]) {
+  start
+}
+
+// Keeps those of a field's rows that have any faults, and adds those to `counts`.
+inline fn Marks.keep_rows(edit self, start: Size, field: Size, found: Counts, edit counts: [Int]) {
+  proved require start + 4 * @blocks <= @rows.size,
+    every earlier in @row_starts { earlier <= start }
+
+  claim @blocks == old @blocks, @rows == old @rows
+  claim every cell in 0..64 * @blocks {
+    @has(cell)
+      == ((old self).has(cell) or any row in 0..4 {
+        found[row] > 0 and has_cell(@rows[start + row * @blocks..][..@blocks], cell)
+      })
+  }
+
+  claim every symptom in 0..counts.size {
+    counts[symptom]
+      == (old counts)[symptom] + if symptom / 4 == field { found[symptom % 4] } else { 0 }
+  }
+
+  for fault, count in found {
+    invariant @symptoms.size == @row_starts.size
+    invariant every earlier in @row_starts {
+      earlier <= @row_starts[@row_starts.size - 1]
+        and earlier <= start + fault * @blocks
+        and earlier + @blocks <= @rows.size
+    }
+
+    invariant every cell in 0..64 * @blocks {
+      @has(cell)
+        == ((old self).has(cell) or any row in 0..fault {
+          found[row] > 0 and has_cell(@rows[start + row * @blocks..][..@blocks], cell)
+        })
+    }
+
+    invariant every symptom in 0..counts.size {
+      counts[symptom]
+        == (old counts)[symptom]
+          + if 4 * field <= symptom < 4 * field + fault { found[symptom % 4] } else { 0 }
+    }
+
     if count == 0 { continue }
     @symptoms.push(4 * field + fault)
     @row_starts.push(start + fault * @blocks)
@@ -58,14 +140,33 @@ pub inline fn Marks.add_field(
 
 // Returns the cells that have any symptom, or none if there aren't any.
 pub simd fn Marks.bad_cells(self) -> List<u64>? {
+  claim if result is some(bad) { bad.size == @blocks }
+  claim every cell in 0..64 * @blocks {
+    @has(cell) == (result is some(bad) and has_cell(bad, cell))
+  }
+
   if @symptoms.is_empty() { return none }
 
   var bad = copy @row(0)
   for index in 1..@symptoms.size {
-    for block, word in @row(index) { bad[block] |= word }
+    invariant every cell in 0..64 * @blocks {
+      has_cell(bad, cell) == any earlier in 0..index { has_cell(@row(earlier), cell) }
+    }
+
+    add_cells(edit bad, @row(index))
   }
 
   bad
+}
+
+inline fn add_cells(edit words: [u64], others: [u64]) {
+  require words.size == others.size
+
+  claim every cell in 0..64 * words.size {
+    has_cell(words, cell) == (has_cell(old words, cell) or has_cell(others, cell))
+  }
+
+  for block, word in others { words[block] |= word }
 }
 
 // The chart of a piece that has no bad cells.

@@ -22,11 +22,10 @@ test "a chart gives back the symptoms of every stretch of bad cells" (seed: u64)
   var marks = Marks(), totals = [0; 8]
   marks.clear(blocks)
   for field in 0..2 {
-    marks.add_field(field, edit totals, (edit filled) => {
-      filled.copy_from(rows[4 * field..4 * field + 4].flatten())
-      count_of = rows[4 * field..].map(row => row.sum(word => word.count_ones()))
-      [count_of[0], count_of[1], count_of[2], count_of[3]]
-    })
+    start = marks.make_room()
+    marks.rows[start..][..4 * blocks].copy_from(rows[4 * field..4 * field + 4].flatten())
+    count_of = rows[4 * field..].map(row => row.sum(word => word.count_ones()))
+    marks.keep_rows(start, field, [count_of[0], count_of[1], count_of[2], count_of[3]], edit totals)
   }
 
   expect totals.list() == rows.map(row => row.sum(word => word.count_ones()))

@@ -83,6 +83,14 @@ pub simd fn classify(
     }
   }
 
+  // The same, by the row of each fault.
+  claim every row in 0..4 {
+    every at in 0..64 * checked.size {
+      (result[row] > 0 and has_cell(marks[row * checked.size..][..checked.size], at))
+        == (checked_fault(values, precision, rule, checked, at) == Fault.all[row])
+    }
+  }
+
   // The counts are those of checking each value in turn.
   claim every fault: Fault {
     result[Int(fault)] == plain_count(values, precision, rule, checked, fault, 64 * checked.size)
@@ -231,13 +239,24 @@ spec fn marked_at(marks: [u64], blocks: Size, i: Int) -> Faults {
   }
 }
 
-spec fn fault_at(values: [u8], precision: Precision, rule: Rule, at: Int) -> Fault? {
-  (bits, largest) = match precision {
-    :f32 => (Int(values.load_le32(4 * at)), Int(largest_f32_within(rule.limit).bits()))
-    :f64 => (Int(values.load_le64(8 * at)), Int(rule.limit.bits()))
+pub spec fn bits_at(values: [u8], precision: Precision, at: Int) -> Int {
+  match precision {
+    :f32 => values.load_le32(4 * at)
+    :f64 => values.load_le64(8 * at)
+  }
+}
+
+pub spec fn fault_of_bits(precision: Precision, rule: Rule, bits: Int) -> Fault? {
+  largest = match precision {
+    :f32 => Int(largest_f32_within(rule.limit).bits())
+    :f64 => Int(rule.limit.bits())
   }
 
   fault_of(precision, bits, largest, rule.forbids_negative)
+}
+
+spec fn fault_at(values: [u8], precision: Precision, rule: Rule, at: Int) -> Fault? {
+  fault_of_bits(precision, rule, bits_at(values, precision, at))
 }
 
 // Fills `rows` with each of the masks of Compared in turn, or returns false if the screen passes
