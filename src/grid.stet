@@ -75,6 +75,22 @@ pub fn Axis.cells_around(self, cell: Size) -> [Size; 3] {
 
 pub data Grid { x: Axis, y: Axis, z: Axis }
 
+// One cell, as claims name it.
+pub spec data Cell { row: Int, x: Int }
+
+pub spec fn Run.has(self, cell: Cell) -> Bool { cell.row == @row and @span.has(cell.x) }
+
+pub spec fn Grid.rows(self) -> Int { @y.size * @z.size }
+
+pub spec fn Grid.has(self, cell: Cell) -> Bool { 0 <= cell.row < @rows() and 0 <= cell.x < @x.size }
+
+// A cell's place in the file's order.
+pub spec fn Grid.number_of(self, cell: Cell) -> Int { cell.row * @x.size + cell.x }
+
+pub spec fn Grid.has_run(self, run: Run) -> Bool {
+  run.row < @rows() and run.span.low < run.span.high <= @x.size
+}
+
 pub spec fn Grid.has_extent(self, extent: Extent) -> Bool {
   @x.has_span(extent.x) and @y.has_span(extent.y) and @z.has_span(extent.z)
 }

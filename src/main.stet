@@ -93,7 +93,8 @@ fn run_job(job: Job, file: cli.File, case: Case, skipped: Bitmap, cuts: Cuts) ->
 }
 
 // The story so far, and what has come in of the next snapshot.
-data Findings { tracker: Tracker, scanned: Scan, bad: Volume, stat: io.Stat? = none }
+type Findings { tracker: Tracker, scanned: Scan, bad: Volume, stat: io.Stat? = none }
+  claim @bad.ends_by(@scanned.end)
 
 // Takes the next part, and reports on its snapshot if that's the last one.
 fn Findings.add(edit self, take done: Done, file: cli.File, cells: Domain, writer: Report) {

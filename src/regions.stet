@@ -40,6 +40,8 @@ pub fn Regions.new(grid: Grid) -> Regions {
 
 // Goes on to the snapshot whose bad cells are `cells`, which is left empty.
 pub fn Regions.take_from(edit self, edit cells: Volume) {
+  claim cells.grid == old cells.grid, cells.is_empty()
+
   swap(edit @now, edit @before)
   @count_before = @list.size
   has_bulk = cells.take_bulk(edit @now.bulk_cells)

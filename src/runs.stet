@@ -15,6 +15,8 @@ pub fn Runs.new(grid: Grid) -> Runs {
 
 // Replaces the runs with those of `cells`, which is left empty.
 pub fn Runs.take_from(edit self, edit cells: Volume) {
+  claim cells.grid == old cells.grid, cells.is_empty()
+
   @list.clear()
   cells.take_runs(edit @list)
   @find_row_starts()

@@ -4,7 +4,7 @@ part proofs/scan
 import io
 import ./bitmap { Bitmap, cells_below, count_ones, has_cell }
 import ./case_file { Case }
-import ./grid { Grid, Length, Run, Span }
+import ./grid { Cell, Grid, Length, Run, Span }
 import ./packer { Packer }
 import ./plain { Snapshot, offset_of, stored_bits }
 import ./store { Slot, Store }
@@ -421,6 +421,13 @@ pub fn Scan.new(case: Case, cuts: Cuts) -> Scan {
 // Takes the snapshot's next part, and adds its bad cells to `bad`.
 pub fn Scan.add(edit self, take part: Part, edit bad: Volume) {
   require part.from == @end
+  proved require bad.ends_by(@end)
+
+  claim bad.grid == old bad.grid, bad.ends_by(@end)
+  claim every cell: Cell {
+    bad.has(cell)
+      == ((old bad).has(cell) or (bad.grid.has(cell) and part.has(bad.grid.number_of(cell))))
+  }
 
   claim @end == part.to, @counts.size == old @counts.size
   claim every snapshot: Snapshot {
@@ -430,14 +437,39 @@ pub fn Scan.add(edit self, take part: Part, edit bad: Volume) {
   @end = part.to
   @bad_count += part.bad_count
   for symptom, count in part.counts { @counts[symptom] += count }
+  part.add_cells_to(edit bad)
   for piece in take part.pieces {
-    bad.add_words(piece.first, part.bad_rows.row(piece.bad))
     @charts.grow_to(piece.first / @piece_cells, (0, Chart.blank()))
     @charts.push((@chart_rows.size, take piece.chart))
   }
 
   @chart_rows.push(take part.chart_rows)
   (take part.bad_rows).release()
+}
+
+fn Part.add_cells_to(self, edit bad: Volume) {
+  proved require bad.ends_by(@from)
+
+  claim bad.grid == old bad.grid, bad.ends_by(@to)
+  claim every cell: Cell {
+    bad.has(cell)
+      == ((old bad).has(cell) or (bad.grid.has(cell) and @has(bad.grid.number_of(cell))))
+  }
+
+  for index, piece in @pieces {
+    invariant bad.grid == old bad.grid
+    invariant bad.ends_by(if index < @pieces.size { @pieces[index].first } else { @to })
+    invariant every cell: Cell {
+      number = bad.grid.number_of(cell)
+      bad.has(cell)
+        == ((old bad).has(cell)
+          or (bad.grid.has(cell) and any done in 0..index {
+            has_cell(@bad_rows.row(@pieces[done].bad), number - @pieces[done].first)
+          }))
+    }
+
+    bad.add_words(piece.first, @bad_rows.row(piece.bad))
+  }
 }
 
 // Gets ready for the next snapshot.

@@ -37,6 +37,8 @@ pub fn Tracker.is_fresh(self, region: Size) -> Bool {
 // Takes the next snapshot's bad cells, and leaves `bad` empty. `examine` is called with the index
 // of each fresh region.
 pub fn Tracker.advance(edit self, edit bad: Volume, examine: fn(Regions, Size) -> List<Contact>) {
+  claim bad.grid == old bad.grid, bad.is_empty()
+
   @latest.take_from(edit bad)
   @trace()
   @forget_dead_outbreaks()
