@@ -56,6 +56,18 @@ pub fn Axis.touches(self, a: Span, b: Span) -> Bool {
   a.meets(b) or (@is_periodic and meets_around)
 }
 
+// True if two cells of the axis are the same or are neighbors.
+pub spec fn Axis.is_near(self, a: Int, b: Int) -> Bool {
+  -1 <= a - b <= 1 or (@is_periodic and (a - b == @size - 1 or b - a == @size - 1))
+}
+
+// True if a cell is in a span of cells, or is next to it.
+pub spec fn Axis.reaches(self, span: Span, cell: Int) -> Bool {
+  span.low - 1 <= cell <= span.high
+    or (@is_periodic
+      and ((span.low == 0 and cell == @size - 1) or (span.high == @size and cell == 0)))
+}
+
 // Returns a cell and its two neighbors. The cell itself stands in for one that's off the grid.
 pub fn Axis.cells_around(self, cell: Size) -> [Size; 3] {
   require cell < @size
@@ -66,6 +78,8 @@ pub fn Axis.cells_around(self, cell: Size) -> [Size; 3] {
     result.has(other)
       == @touches(Span { low: cell, high: cell + 1 }, Span { low: other, high: other + 1 })
   }
+
+  claim every other in 0..@size { result.has(other) == @is_near(cell, other) }
 
   last = @size - 1
   before = if cell > 0 { cell - 1 } else if @is_periodic { last } else { cell }
@@ -80,6 +94,22 @@ pub spec data Cell { row: Int, x: Int }
 
 pub spec fn Run.has(self, cell: Cell) -> Bool { cell.row == @row and @span.has(cell.x) }
 
+pub spec fn is_in(cell: Cell, runs: [Run]) -> Bool {
+  any run in runs { run.has(cell) }
+}
+
+// True if it ends before the other starts, with a gap if they're in one row.
+pub spec fn Run.is_before(self, other: Run) -> Bool {
+  @row < other.row or (@row == other.row and @span.high < other.span.low)
+}
+
+// True if the runs are on the grid, and each is before the later ones.
+pub spec fn Grid.are_in_order(self, runs: [Run]) -> Bool {
+  (every run in runs { @has_run(run) }) and every j in 0..runs.size {
+    every i in 0..j { runs[i].is_before(runs[j]) }
+  }
+}
+
 pub spec fn Grid.rows(self) -> Int { @y.size * @z.size }
 
 pub spec fn Grid.has(self, cell: Cell) -> Bool { 0 <= cell.row < @rows() and 0 <= cell.x < @x.size }
@@ -89,6 +119,39 @@ pub spec fn Grid.number_of(self, cell: Cell) -> Int { cell.row * @x.size + cell.
 
 pub spec fn Grid.has_run(self, run: Run) -> Bool {
   run.row < @rows() and run.span.low < run.span.high <= @x.size
+}
+
+pub spec fn Grid.rows_touch(self, a: Int, b: Int) -> Bool {
+  @y.is_near(a % @y.size, b % @y.size) and @z.is_near(a / @y.size, b / @y.size)
+}
+
+// True if two cells are the same, or share a face, an edge or a corner.
+pub spec fn Grid.cells_touch(self, a: Cell, b: Cell) -> Bool {
+  @rows_touch(a.row, b.row) and @x.is_near(a.x, b.x)
+}
+
+// That's what `touches` says of their boxes, so it means that they have a grid point in common.
+pub proof fn cells_touch_as_boxes(grid: Grid, row: Size, x: Size, other_row: Size, other_x: Size) {
+  spec a = Cell { row, x }
+  spec b = Cell { row: other_row, x: other_x }
+
+  require grid.has(a), grid.has(b)
+
+  claim grid.cells_touch(a, b) == grid.touches(
+    grid.extent_of(row, Span { low: x, high: x + 1 }),
+    grid.extent_of(other_row, Span { low: other_x, high: other_x + 1 }),
+  )
+}
+
+// A cell that a run reaches touches one of the run's cells.
+pub spec fn Grid.nearest_in(self, run: Run, cell: Cell) -> Cell {
+  claim if @has_run(run) and @has(cell) and @x.reaches(run.span, cell.x) {
+    run.has(result) and @x.is_near(result.x, cell.x)
+  }
+
+  (first, last) = (run.span.low, run.span.high - 1)
+  x = if run.span.has(cell.x) { cell.x } else if @x.is_near(first, cell.x) { first } else { last }
+  Cell { row: run.row, x }
 }
 
 pub spec fn Grid.has_extent(self, extent: Extent) -> Bool {

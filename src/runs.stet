@@ -17,7 +17,6 @@ pub fn Runs.new(grid: Grid) -> Runs {
 pub fn Runs.take_from(edit self, edit cells: Volume) {
   claim cells.grid == old cells.grid, cells.is_empty()
 
-  @list.clear()
   cells.take_runs(edit @list)
   @find_row_starts()
 }

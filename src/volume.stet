@@ -8,7 +8,7 @@ part proofs/volume
 
 import masks { Lane64 }
 import ./bitmap { bits_below, has_cell, middle_bit }
-import ./grid { Cell, Extent, Grid, Length, Run, Span, in_row }
+import ./grid { Cell, Extent, Grid, Length, Run, Span, in_row, is_in }
 
 // Sweeps work on a vector of eight words at a time.
 const vector_bytes = 64
@@ -38,6 +38,11 @@ pub spec fn Volume.has(self, cell: Cell) -> Bool {
 
 pub spec fn Volume.is_empty(self) -> Bool {
   every cell: Cell { not @has(cell) }
+}
+
+// True if the cell is in the set or touches one that is.
+pub spec fn Volume.is_near(self, cell: Cell) -> Bool {
+  any other: Cell { @has(other) and @grid.cells_touch(cell, other) }
 }
 
 // True if all the cells come before this one in the file's order.
@@ -367,27 +372,60 @@ pub simd fn Volume.count(self) -> Size {
 
 // Calls `test` with each longest run in order, until it returns true.
 pub inline fn Volume.any_run<E>(self, test: fn(Run) -> Bool fails E) -> Bool fails E {
-  var finder = RunFinder {}
-  for at in @start..@bytes.size by vector_bytes {
-    if finder.any_run(self, at, test) { return true }
+  claim if succeeds and result {
+    any run: Run { @has_run(run) and test(run) returns true }
   }
 
+  claim if succeeds and not result {
+    every cell: Cell {
+      not @has(cell) or any run: Run { @has_run(run) and run.has(cell) and test(run) returns false }
+    }
+  }
+
+  var finder = RunFinder {}, runs = List<Run>()
+  for index in 0..@vector_count {
+    invariant finder.is_at(self, @start + vector_bytes * index)
+    invariant every cell: Cell {
+      not @has(cell)
+        or bit_of(@grid, cell) >= finder.done(self, @start + vector_bytes * index)
+        or any run: Run { @has_run(run) and run.has(cell) and test(run) returns false }
+    }
+
+    at = @start + vector_bytes * index
+    runs.clear()
+    finder.find(self, at, proof_only(finder.done(self, at)), edit runs)
+    for done, run in runs {
+      invariant every earlier in 0..done { test(runs[earlier]) returns false }
+
+      if test(run) { return true }
+    }
+  }
+
+  proof ends_closed(self, finder)
   false
 }
 
-// Empties the set, and adds each of its longest runs to `runs`, in order.
+// True if all of a run's cells are in the set.
+pub spec fn Volume.has_run(self, run: Run) -> Bool {
+  @grid.has_run(run) and every cell: Cell { not run.has(cell) or @has(cell) }
+}
+
+// Empties the set, and replaces `runs` with its longest runs.
 pub simd fn Volume.take_runs(edit self, edit runs: List<Run>) {
   claim @grid == old @grid, @is_empty()
+  claim @grid.are_in_order(runs)
+  claim every cell: Cell { is_in(cell, runs) == (old self).has(cell) }
 
   var finder = RunFinder {}
-  for at in @start..@bytes.size by vector_bytes {
-    if finder.open_run is none and is_zero(vector_at(@bytes, at)) { continue }
-    _ = finder.any_run(self, at, run => {
-      runs.push(run)
-      false
-    })
+  runs.clear()
+  for index in 0..@vector_count {
+    invariant finder.is_at(self, @start + vector_bytes * index)
+    invariant @are_runs(runs, 0, finder.done(self, @start + vector_bytes * index))
+
+    finder.find(self, @start + vector_bytes * index, proof_only(0), edit runs)
   }
 
+  proof ends_closed(self, finder)
   clear_bits(edit @bytes)
 }
 
@@ -405,38 +443,116 @@ inline fn clear_bits(edit bytes: [u8]) {
   }
 }
 
-// Finds the runs in one vector after another. `open_run` is the first bit of one that hasn't ended.
+// Finds the runs in one vector after another. `open_run` is the first bit of one that hasn't ended,
+// counting from the first row.
 data RunFinder { open_run: Size? = none }
 
-inline fn RunFinder.any_run<E>(
+// Adds the runs that end in the vector at `at`.
+inline fn RunFinder.find(
   edit self,
   cells: Volume,
   at: Size,
-  test: fn(Run) -> Bool fails E,
-) -> Bool fails E {
-  // A run starts or ends at each bit that differs from the one before.
-  words = vector_at(cells.bytes, at)
-  var edges = vector_at(cells.bytes, at - 8)
-  for k in 0..8 { edges[k] = words[k] ^ ((words[k] <<% 1) | (edges[k] >> 63)) }
-  edges[0] = words[0] ^ ((words[0] <<% 1) | u64(Int(@open_run is not none)))
+  from: ProofOnly<Int>,
+  edit runs: List<Run>,
+) {
+  proved require at >= cells.start, @is_at(cells, at), cells.are_runs(runs, from, @done(cells, at))
 
+  claim @is_at(cells, at + vector_bytes),
+    cells.are_runs(runs, from, @done(cells, at + vector_bytes))
+
+  edges = edges_at(cells.bytes, at)
   var used = u64(used_words(edges))
+  spec var seen = 0
   while used != 0 {
-    k = used.trailing_zeros()
-    used &= used - 1
-    var left = edges[k]
-    while left != 0 {
-      bit = 8 * (at - cells.start) + 64 * k + left.trailing_zeros()
-      left &= left - 1
-      if @open_run.take() is some(low) {
-        if test(cells.run_at(low, bit)) { return true }
-      } else {
-        @open_run = bit
-      }
-    }
+    invariant 0 <= seen <= 8
+      and every k in 0..64 { has_bit(used, k) == (seen <= k < 8 and edges[k] != 0) }
+    invariant @is_at(cells, at + 8 * seen), cells.are_runs(runs, from, @done(cells, at + 8 * seen))
+
+    k = masks.first_set_bit(used)
+    prove every bit in 64 * seen..64 * k { not has_cell(edges, bit) }
+    proof passes_over(self, cells, runs, from, 8 * at + 64 * seen, 8 * at + 64 * k)
+    prove every bit in 0..64 { has_bit(edges[k], bit) == has_cell(edges, 64 * k + bit) }
+    used = masks.clear_first_set_bit(used)
+    @find_in_word(cells, at + 8 * k, edges[k], from, edit runs)
+    spec seen = k + 1
   }
 
-  false
+  prove every bit in 64 * seen..512 { not has_cell(edges, bit) }
+  proof passes_over(self, cells, runs, from, 8 * at + 64 * seen, 8 * at + 512)
+}
+
+// A run starts or ends at each bit that differs from the one before.
+inline fn edges_at(bytes: [u8], at: Size) -> Vector {
+  claim every bit in 8 * at..8 * at + 512 { has_cell(result, bit - 8 * at) == is_edge(bytes, bit) }
+
+  (words, earlier) = (vector_at(bytes, at), vector_at(bytes, at - 8))
+  var shifted: Vector = [0; 8]
+  for k in 0..8 {
+    invariant every bit in 0..64 * k { has_cell(shifted, bit) == bit_at(bytes, 8 * at + bit - 1) }
+
+    prove every bit in 0..64 { has_bit(words[k], bit) == has_cell(words, 64 * k + bit) }
+    prove has_bit(earlier[k], 63) == has_cell(earlier, 64 * k + 63)
+    shifted[k] = bits_from(earlier[k], words[k], 63)
+  }
+
+  just_one(words, shifted)
+}
+
+inline fn RunFinder.find_in_word(
+  edit self,
+  cells: Volume,
+  at: Size,
+  edges: u64,
+  from: ProofOnly<Int>,
+  edit runs: List<Run>,
+) {
+  proved require at >= cells.start, @is_at(cells, at), cells.are_runs(runs, from, @done(cells, at))
+  proved require every bit in 8 * at..8 * at + 64 {
+    has_bit(edges, bit - 8 * at) == is_edge(cells.bytes, bit)
+  }
+
+  claim @is_at(cells, at + 8), cells.are_runs(runs, from, @done(cells, at + 8))
+
+  var left = edges
+  spec var seen = 0
+  while left != 0 {
+    invariant 0 <= seen <= 64
+      and every k in 0..64 { has_bit(left, k) == (seen <= k and has_bit(edges, k)) }
+    invariant @has_seen(cells, 8 * at + seen),
+      cells.are_runs(runs, from, @given(cells, 8 * at + seen))
+
+    k = masks.first_set_bit(left)
+    proof passes_over(self, cells, runs, from, 8 * at + seen, 8 * at + k)
+    prove is_edge(cells.bytes, 8 * at + k)
+    left = masks.clear_first_set_bit(left)
+    @cross_edge(cells, 8 * (at - cells.start) + k, from, edit runs)
+    spec seen = k + 1
+  }
+
+  proof passes_over(self, cells, runs, from, 8 * at + seen, 8 * at + 64)
+}
+
+inline fn RunFinder.cross_edge(
+  edit self,
+  cells: Volume,
+  bit: Size,
+  from: ProofOnly<Int>,
+  edit runs: List<Run>,
+) {
+  spec edge = 8 * cells.start + bit
+  proved require is_edge(cells.bytes, edge),
+    @has_seen(cells, edge),
+    cells.are_runs(runs, from, @given(cells, edge))
+
+  claim @has_seen(cells, edge + 1), cells.are_runs(runs, from, @given(cells, edge + 1))
+
+  if @open_run.take() is some(low) {
+    run = cells.run_at(low, bit)
+    proof one_more_run(cells, runs, from, run)
+    runs.push(run)
+  } else {
+    @open_run = bit
+  }
 }
 
 pub inline fn Volume.each_run<E>(self, visit: fn(Run) fails E) fails E {
@@ -447,9 +563,27 @@ pub inline fn Volume.each_run<E>(self, visit: fn(Run) fails E) fails E {
 }
 
 inline fn Volume.run_at(self, low_bit: Size, high_bit: Size) -> Run {
+  spec low = 8 * @start + low_bit
+  spec high = 8 * @start + high_bit
+  proved require low < high, every bit in low..high { bit_at(@bytes, bit) }
+
+  claim @grid.has_run(result)
+  claim 8 * row_byte(@grid, result.row) + result.span.low == low
+  claim 8 * row_byte(@grid, result.row) + result.span.high == high
+
   (z, in_layer) = (low_bit / (8 * @layer_bytes), low_bit % (8 * @layer_bytes))
   (y, x) = (in_layer / (8 * @row_bytes), in_layer % (8 * @row_bytes))
-  Run { row: @grid.row_at(y, z), span: Span { low: x, high: x + high_bit - low_bit } }
+  row = @grid.row_at(y, z)
+  prove bit_at(@bytes, low)
+  prove every cell: Cell {
+    if @grid.has(cell) and bit_of(@grid, cell) == low { cell.row == row and cell.x == x }
+  } by {
+    is_found_by_dividing(@grid, cell)
+  }
+
+  prove @grid.has(Cell { row, x }) and 8 * row_byte(@grid, row) + x == low
+  prove not bit_at(@bytes, 8 * row_byte(@grid, row) + @grid.x.size)
+  Run { row, span: Span { low: x, high: x + high_bit - low_bit } }
 }
 
 pub fn Volume.first_run(self) -> Run? {
@@ -493,54 +627,175 @@ inline fn overlay(bytes: [u8], edit all: [u8]) -> Span? {
 
 // True if the run touches or overlaps a cell of the set.
 pub inline fn Volume.touches_run(self, run: Run) -> Bool {
-  (y, z) = @grid.row_position(run.row)
-  rows = NearRows {
-    ys: scaled(@grid.y.cells_around(y), @row_bytes, from: 0),
-    zs: scaled(@grid.z.cells_around(z), @layer_bytes, from: @start),
+  claim if @grid.has_run(run) {
+    result == any cell: Cell { run.has(cell) and @is_near(cell) }
   }
 
+  is_reached = @is_reached_by(run)
+  prove if @grid.has_run(run) {
+    every other: Cell {
+      if @has(other)
+          and @grid.rows_touch(run.row, other.row)
+          and @grid.x.reaches(run.span, other.x) {
+        run.has(@grid.nearest_in(run, other)) and @is_near(@grid.nearest_in(run, other))
+      }
+    }
+  }
+
+  is_reached
+}
+
+inline fn Volume.is_reached_by(self, run: Run) -> Bool {
+  claim if @grid.has_run(run) {
+    result == any cell: Cell {
+      @has(cell) and @grid.rows_touch(run.row, cell.row) and @grid.x.reaches(run.span, cell.x)
+    }
+  }
+
+  rows = @rows_around(run.row)
+
   // The clear bits between the rows stand for the cells that are off each end.
-  if @has_any(rows, run.span.low - 1, run.span.high + 1) { return true }
+  if @has_any(proof_only(run.row), rows, run.span.low - 1, run.span.high + 1) { return true }
 
   last = @grid.x.size - 1
   @grid.x.is_periodic
-    and ((run.span.low == 0 and @has_any(rows, last, last + 1))
-      or (run.span.high > last and @has_any(rows, 0, 1)))
+    and ((run.span.low == 0 and @has_any(proof_only(run.row), rows, last, last + 1))
+      or (run.span.high > last and @has_any(proof_only(run.row), rows, 0, 1)))
 }
 
 // Nine rows, each of which starts at the sum of one of `ys` and one of `zs`.
 data NearRows { ys: [Size; 3], zs: [Size; 3] }
 
+inline fn Volume.rows_around(self, row: Size) -> NearRows {
+  claim result.are_around(@grid, row)
+
+  (y, z) = @grid.row_position(row)
+  (ys, zs) = (@grid.y.cells_around(y), @grid.z.cells_around(z))
+  rows = NearRows {
+    ys: scaled(ys, @row_bytes, from: 0),
+    zs: scaled(zs, @layer_bytes, from: @start),
+  }
+
+  prove every j in 0..3 {
+    every i in 0..3 {
+      near = zs[j] * @grid.y.size + ys[i]
+      0 <= near < @grid.rows()
+        and @grid.rows_touch(row, near)
+        and rows.zs[j] + rows.ys[i] == row_byte(@grid, near)
+    }
+  } by {
+    row_is_at(@grid, ys[i], zs[j])
+    in_row(zs[j] * @grid.y.size + ys[i], zs[j], @grid.y.size)
+    prove ys.has(ys[i]) and zs.has(zs[j])
+  }
+
+  prove every near in 0..@grid.rows() {
+    not @grid.rows_touch(row, near) or rows.has(row_byte(@grid, near))
+  } by {
+    prove near / @grid.y.size < @grid.z.size
+    row_is_at(@grid, near % @grid.y.size, near / @grid.y.size)
+    prove ys.has(near % @grid.y.size) and zs.has(near / @grid.y.size)
+  }
+
+  rows
+}
+
 inline fn scaled(cells: [Size; 3], step: Size, from: Size) -> [Size; 3] {
   [from + cells[0] * step, from + cells[1] * step, from + cells[2] * step]
 }
 
-// True if any of the rows has a cell in `from..to`.
-inline fn Volume.has_any(self, rows: NearRows, from: Int, to: Int) -> Bool {
+// True if any of the rows around `row` has a cell in `from..to`.
+inline fn Volume.has_any(self, row: ProofOnly<Size>, rows: NearRows, from: Int, to: Int) -> Bool {
+  proved require rows.are_around(@grid, row)
+
+  claim if from >= -1 and to <= @grid.x.size + 1 {
+    result == any cell: Cell {
+      @has(cell) and @grid.rows_touch(row, cell.row) and from <= cell.x < to
+    }
+  }
+
+  is_found = has_any_bit(@bytes, rows, from, to)
+  proof bits_are_cells(self, row, rows, from, to)
+  is_found
+}
+
+inline fn has_any_bit(bytes: [u8], rows: NearRows, from: Int, to: Int) -> Bool {
+  claim result == any x in from..to { rows.has_bit_at(bytes, x) }
+
   // A word that's read from a byte has at least 57 bits from any bit of that byte on.
-  for x in from..to by 56 {
-    var cells: u64 = 0
-    for z in rows.zs {
-      for y in rows.ys { cells |= @bytes.load_le64(z + y + (x >> 3)) }
+  var x = from
+  while x < to {
+    invariant x >= from and every done in from..x { done >= to or not rows.has_bit_at(bytes, done) }
+
+    cells = rows.overlaid(bytes, x >> 3)
+    prove every at in x..x + 56 {
+      rows.has_bit_at(bytes, at) == has_bit(cells, at - 8 * (x >> 3))
     }
 
-    if (cells >> (x & 7)) <<% (64 - min(to - x, 56)) != 0 { return true }
+    prove x & 7 == x - 8 * (x >> 3)
+    if has_bit_in(cells, x & 7, min(to - x, 56)) { return true }
+    x += 56
   }
 
   false
 }
 
-// True if any cell touches or is one of `other`'s, which has to be on the same grid.
+// Lays the rows' words at a byte over each other.
+inline fn NearRows.overlaid(self, bytes: [u8], at: Int) -> u64 {
+  claim every k in 0..64 { has_bit(result, k) == @has_bit_at(bytes, 8 * at + k) }
+
+  var cells: u64 = 0
+  for j, z in @zs {
+    invariant every k in 0..64 {
+      has_bit(cells, k) == any done in 0..j {
+        any y in @ys { bit_at(bytes, 8 * (@zs[done] + y + at) + k) }
+      }
+    }
+
+    cells |= word_at(bytes, z + @ys[0] + at)
+      | word_at(bytes, z + @ys[1] + at)
+      | word_at(bytes, z + @ys[2] + at)
+  }
+
+  cells
+}
+
+inline fn has_bit_in(word: u64, first: Int, count: Int) -> Bool {
+  require 0 <= first < 8, 1 <= count <= 56
+
+  claim result == any k in first..first + count { has_bit(word, k) }
+
+  kept = (word >> first) <<% (64 - count)
+  prove every k in 0..64 {
+    has_bit(kept, k) == (k >= 64 - count and has_bit(word, k + first + count - 64))
+  }
+
+  prove every k in first..first + count {
+    has_bit(word, k) == has_bit(kept, k - first - count + 64)
+  }
+
+  prove kept == 0 or has_bit(kept, masks.first_set_bit(kept))
+  kept != 0
+}
+
+// True if any cell touches or is one of `other`'s.
 pub fn Volume.touches(self, other: Volume) -> Bool {
+  require other.grid == @grid
+
+  claim result == any cell: Cell { @has(cell) and other.is_near(cell) }
+
   @overlaps(other) or @any_run(run => other.touches_run(run))
 }
 
 simd fn Volume.overlaps(self, other: Volume) -> Bool {
+  proved require other.grid == @grid
+
+  claim if result {
+    any cell: Cell { @has(cell) and other.has(cell) }
+  }
+
   for at in 0..@bytes.size by vector_bytes {
-    var shared = vector_at(@bytes, at)
-    theirs = vector_at(other.bytes, at)
-    for k in 0..8 { shared[k] &= theirs[k] }
-    if not is_zero(shared) { return true }
+    if not is_zero(both(vector_at(@bytes, at), vector_at(other.bytes, at))) { return true }
   }
 
   false
