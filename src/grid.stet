@@ -143,6 +143,40 @@ pub proof fn cells_touch_as_boxes(grid: Grid, row: Size, x: Size, other_row: Siz
   )
 }
 
+pub spec fn Axis.spans_touch(self, a: Span, b: Span) -> Bool {
+  (a.low <= b.high and b.low <= a.high)
+    or (@is_periodic and ((a.low == 0 and b.high == @size) or (b.low == 0 and a.high == @size)))
+}
+
+pub spec fn Grid.runs_touch(self, a: Run, b: Run) -> Bool {
+  @rows_touch(a.row, b.row) and @x.spans_touch(a.span, b.span)
+}
+
+// Two runs touch just when a cell of one touches a cell of the other.
+pub proof fn runs_touch_by_cells(grid: Grid, a: Run, b: Run) {
+  require grid.has_run(a), grid.has_run(b)
+
+  claim grid.runs_touch(a, b) == any one: Cell {
+    a.has(one) and any other: Cell { b.has(other) and grid.cells_touch(one, other) }
+  }
+
+  (first, last) = (Cell { row: b.row, x: b.span.low }, Cell { row: b.row, x: b.span.high - 1 })
+  inside = Cell { row: b.row, x: max(a.span.low, b.span.low) }
+  other = if b.has(inside) and grid.x.reaches(a.span, inside.x) {
+    inside
+  } else if grid.x.reaches(a.span, first.x) {
+    first
+  } else {
+    last
+  }
+
+  prove if grid.runs_touch(a, b) {
+    b.has(other)
+      and a.has(grid.nearest_in(a, other))
+      and grid.cells_touch(grid.nearest_in(a, other), other)
+  }
+}
+
 // A cell that a run reaches touches one of the run's cells.
 pub spec fn Grid.nearest_in(self, run: Run, cell: Cell) -> Cell {
   claim if @has_run(run) and @has(cell) and @x.reaches(run.span, cell.x) {

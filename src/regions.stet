@@ -3,7 +3,7 @@
 // A blowup is mostly one large region, whose speckled edge can have a million runs. That one, the
 // bulk, is found and kept as a bitmap. Only the other regions are handled a run at a time.
 import ./grid { Extent, Grid, Run }
-import ./runs { Runs }
+import ./runs { Pair, Runs }
 import ./volume { Volume }
 
 pub data Region { cell_count: Size, bounds: Extent }
@@ -46,7 +46,7 @@ pub fn Regions.take_from(edit self, edit cells: Volume) {
   @count_before = @list.size
   has_bulk = cells.take_bulk(edit @now.bulk_cells)
   @now.runs.take_from(edit cells)
-  count = @now.label_runs(@grid)
+  count = @now.label_runs()
   if has_bulk { @now.absorb(count) }
 
   @list.clear()
@@ -65,15 +65,19 @@ pub fn Regions.take_from(edit self, edit cells: Volume) {
 }
 
 // Numbers the sets of joined runs in order, and returns how many there are.
-fn Footprint.label_runs(edit self, grid: Grid) -> Size {
+fn Footprint.label_runs(edit self) -> Size {
   // At first each run points to an earlier one of its set, or to itself if it's the set's first.
   edit labels = @region_of_run
   labels.clear()
   for index in 0..@runs.list.size { labels.push(u32(index)) }
-  @runs.each_inner_contact(grid, (a, b) => {
-    (first_a, first_b) = (first_of(edit labels, u32(a)), first_of(edit labels, u32(b)))
-    labels[max(first_a, first_b)] = min(first_a, first_b)
-  })
+  var pairs = List<Pair>(), next: Size = 0
+  while next < @runs.list.size {
+    next = @runs.find_contacts(next, @runs, :earlier, edit pairs)
+    for (a, b) in pairs {
+      (first_a, first_b) = (first_of(edit labels, u32(a)), first_of(edit labels, u32(b)))
+      labels[max(first_a, first_b)] = min(first_a, first_b)
+    }
+  }
 
   var count = 0
   for index in 0..labels.size {
@@ -108,8 +112,7 @@ fn Footprint.absorb(edit self, set_count: Size) {
     if is_joined[labels[index]] { @bulk_cells.add_run(run) }
   }
 
-  @runs.retain(index => not is_joined[labels[index]])
-  labels.retain(set => not is_joined[set])
+  @runs.remove_marked(edit labels, is_joined)
 
   var renumbered = List.filled(set_count, u32(0)), count = 0
   for set, has_moved in is_joined {
@@ -168,9 +171,13 @@ pub inline fn Regions.each_run<E>(self, region: Size, visit: fn(Run) fails E) fa
 // Calls `visit` with each region and each region of the snapshot before that touch. It may be given
 // a pair more than once.
 pub inline fn Regions.each_parent(self, visit: fn(Size, Size)) {
-  @now.runs.each_contact(@before.runs, @grid, (a, b) => {
-    visit(@now.region_of_run[a], @before.region_of_run[b])
-  })
+  require @before.runs.grid == @now.runs.grid
+
+  var pairs = List<Pair>(), next: Size = 0
+  while next < @now.runs.list.size and not @before.runs.list.is_empty() {
+    next = @now.runs.find_contacts(next, @before.runs, :all, edit pairs)
+    for (a, b) in pairs { visit(@now.region_of_run[a], @before.region_of_run[b]) }
+  }
 
   if @before.bulk is some(parent) {
     @now.each_touching(@before.bulk_cells, @list.size, region => visit(region, parent))
