@@ -2,8 +2,10 @@
 //
 // A blowup is mostly one large region, whose speckled edge can have a million runs. That one, the
 // bulk, is found and kept as a bitmap. Only the other regions are handled a run at a time.
-import ./grid { Extent, Grid, Run }
-import ./runs { Pair, Runs }
+part proofs/regions
+
+import ./grid { Cell, Extent, Grid, Run, is_in, runs_touch_by_cells }
+import ./runs { Pair, Runs, has_its_label, label_at }
 import ./volume { Volume }
 
 pub data Region { cell_count: Size, bounds: Extent }
@@ -15,19 +17,58 @@ type Footprint {
   runs: Runs,  // those of all the other regions
   region_of_run: List<u32> = [],
 }
+  claim @bulk_cells.grid == @runs.grid, @region_of_run.size == @runs.list.size
+  claim @bulk is none
+    or every cell: Cell { not (@bulk_cells.has(cell) and is_in(cell, @runs.list)) }
+
+spec fn Footprint.region_at(self, cell: Cell) -> Int? {
+  if @bulk is some(region) and @bulk_cells.has(cell) { return region }
+  label_at(cell, @runs.list, @region_of_run)
+}
+
+spec fn Footprint.is_numbered_below(self, count: Int) -> Bool {
+  (@bulk else -1) < count and every region in @region_of_run { region < count }
+}
 
 // The latest snapshot's regions, in the order of their first cells. One value serves for snapshot
 // after snapshot, so that its memory is used again.
 pub type Regions {
-  grid: Grid,
+  pub readonly grid: Grid,
   pub readonly list: List<Region> = [],
   now: Footprint,
   before: Footprint,  // of the snapshot before
-  count_before: Size = 0,
+  pub readonly count_before: Size = 0,
 
   // These chain each region's runs together, and end with the number of runs.
   first_run: List<u32> = [],
   next_run: List<u32> = [],
+}
+  claim @now.runs.grid == @grid, @before.runs.grid == @grid
+  claim @now.is_numbered_below(@list.size), @before.is_numbered_below(@count_before)
+
+// The region that a cell is in, or none if the cell isn't bad.
+pub spec fn Regions.region_at(self, cell: Cell) -> Int? { @now.region_at(cell) }
+
+// The same for the snapshot before.
+pub spec fn Regions.region_before(self, cell: Cell) -> Int? { @before.region_at(cell) }
+
+// True if a region touches a region of the snapshot before.
+pub spec fn Regions.has_parent(self, region: Int, parent: Int) -> Bool {
+  any cell: Cell {
+    @region_at(cell) == region and any earlier: Cell {
+      @region_before(earlier) == parent and @grid.cells_touch(cell, earlier)
+    }
+  }
+}
+
+pub proof fn regions_are_listed(found: Regions) {
+  claim every cell: Cell {
+    if found.region_at(cell) is some(region) { 0 <= region < found.list.size }
+  }
+
+  claim every cell: Cell {
+    if found.region_before(cell) is some(region) { 0 <= region < found.count_before }
+  }
 }
 
 fn Footprint.new(grid: Grid) -> Footprint {
@@ -35,44 +76,56 @@ fn Footprint.new(grid: Grid) -> Footprint {
 }
 
 pub fn Regions.new(grid: Grid) -> Regions {
+  claim result.grid == grid, result.list.is_empty()
+  claim every cell: Cell { result.region_at(cell) is none }
+
   Regions { grid, now: Footprint(grid), before: Footprint(grid) }
 }
 
 // Goes on to the snapshot whose bad cells are `cells`, which is left empty.
 pub fn Regions.take_from(edit self, edit cells: Volume) {
-  claim cells.grid == old cells.grid, cells.is_empty()
+  require cells.grid == @grid
+
+  claim @grid == old @grid, cells.grid == @grid, cells.is_empty(), @count_before == old @list.size
+  claim every cell: Cell { @region_before(cell) == (old self).region_at(cell) }
+
+  // Each bad cell is in a region, and no other cell is.
+  claim every cell: Cell { (@region_at(cell) is not none) == (old cells).has(cell) }
 
   swap(edit @now, edit @before)
   @count_before = @list.size
-  has_bulk = cells.take_bulk(edit @now.bulk_cells)
-  @now.runs.take_from(edit cells)
-  count = @now.label_runs()
-  if has_bulk { @now.absorb(count) }
+  @now.take_from(edit cells)
+  @now.list_regions(edit @list)
+  chain_runs(@now.region_of_run, @list.size, edit @first_run, edit @next_run)
+}
 
-  @list.clear()
-  for index, run in @now.runs.list {
-    extent = @grid.extent_of(run.row, run.span)
-    if edit @list.get(@now.region_of_run[index]) is some(region) {
-      region.cell_count += run.span.size()
-      region.bounds = region.bounds.hull(extent)
-    } else {
-      @list.push(Region { cell_count: run.span.size(), bounds: extent })
-    }
+// Any bulk is numbered after the other regions.
+fn Footprint.take_from(edit self, edit cells: Volume) {
+  proved require cells.grid == @runs.grid
+
+  claim @runs.grid == old @runs.grid, cells.grid == @runs.grid, cells.is_empty()
+  claim every cell: Cell { (@region_at(cell) is not none) == (old cells).has(cell) }
+
+  has_bulk = cells.take_bulk(edit @bulk_cells)
+  @runs.take_from(edit cells)
+  count = label_runs(@runs, edit @region_of_run)
+  if has_bulk {
+    absorb(edit @bulk_cells, edit @runs, edit @region_of_run, count)
   }
 
-  @now.bulk = if has_bulk { @insert_bulk() } else { none }
-  @chain_runs()
+  @bulk = if has_bulk { count } else { none }
 }
 
 // Numbers the sets of joined runs in order, and returns how many there are.
-fn Footprint.label_runs(edit self) -> Size {
+fn label_runs(runs: Runs, edit labels: List<u32>) -> Size {
+  claim labels.size == runs.list.size
+
   // At first each run points to an earlier one of its set, or to itself if it's the set's first.
-  edit labels = @region_of_run
   labels.clear()
-  for index in 0..@runs.list.size { labels.push(u32(index)) }
+  for index in 0..runs.list.size { labels.push(u32(index)) }
   var pairs = List<Pair>(), next: Size = 0
-  while next < @runs.list.size {
-    next = @runs.find_contacts(next, @runs, :earlier, edit pairs)
+  while next < runs.list.size {
+    next = runs.find_contacts(next, runs, :earlier, edit pairs)
     for (a, b) in pairs {
       (first_a, first_b) = (first_of(edit labels, u32(a)), first_of(edit labels, u32(b)))
       labels[max(first_a, first_b)] = min(first_a, first_b)
@@ -101,49 +154,155 @@ inline fn first_of(edit earlier: [u32], run: u32) -> u32 {
 }
 
 // Moves each set of runs that touches the bulk into it, and numbers the others again.
-fn Footprint.absorb(edit self, set_count: Size) {
-  edit labels = @region_of_run
-  var is_joined = List.filled(set_count, false)
-  for index, run in @runs.list {
-    if @bulk_cells.touches_run(run) { is_joined[labels[index]] = true }
+fn absorb(edit bulk: Volume, edit runs: Runs, edit labels: List<u32>, set_count: Size) {
+  proved require bulk.grid == runs.grid, labels.size == runs.list.size
+  proved require every cell: Cell { not (bulk.has(cell) and is_in(cell, runs.list)) }
+
+  claim bulk.grid == old bulk.grid, runs.grid == bulk.grid, labels.size == runs.list.size
+  claim every cell: Cell {
+    Int(bulk.has(cell)) + Int(is_in(cell, runs.list))
+      == Int((old bulk).has(cell) or is_in(cell, old runs.list))
   }
 
-  for index, run in @runs.list {
-    if is_joined[labels[index]] { @bulk_cells.add_run(run) }
+  is_joined = sets_touching(bulk, runs, labels, set_count)
+  add_marked(edit bulk, runs, labels, is_joined)
+  runs.remove_marked(edit labels, is_joined)
+  prove every cell: Cell {
+    is_in(cell, runs.list) == (label_at(cell, runs.list, labels) is not none)
   }
 
-  @runs.remove_marked(edit labels, is_joined)
+  prove every cell: Cell {
+    is_in(cell, old runs.list) == (label_at(cell, old runs.list, old labels) is not none)
+  }
 
-  var renumbered = List.filled(set_count, u32(0)), count = 0
-  for set, has_moved in is_joined {
+  close_gaps(edit labels, is_joined)
+}
+
+// Says for each label whether any of its runs touches `cells`.
+fn sets_touching(cells: Volume, runs: Runs, labels: [u32], set_count: Size) -> List<Bool> {
+  proved require cells.grid == runs.grid, labels.size == runs.list.size
+
+  claim result.size == set_count, every label in labels { label < set_count }
+  claim every set, is_found in result {
+    is_found == any cell: Cell {
+      label_at(cell, runs.list, labels) == set and cells.is_near(cell)
+    }
+  }
+
+  var is_found = List.filled(set_count, false)
+  for index, run in runs.list {
+    invariant every done in 0..index { labels[done] < set_count }
+    invariant every set in 0..set_count {
+      is_found[set] == any done in 0..index {
+        labels[done] == set and any cell: Cell { runs.list[done].has(cell) and cells.is_near(cell) }
+      }
+    }
+
+    set = labels[index]
+    if not is_found[set] and cells.touches_run(run) { is_found[set] = true }
+  }
+
+  proof has_its_label(runs, labels)
+  is_found
+}
+
+// Adds the runs whose labels are marked.
+fn add_marked(edit cells: Volume, runs: Runs, labels: [u32], is_marked: [Bool]) {
+  proved require labels.size == runs.list.size
+
+  claim cells.grid == old cells.grid
+  claim every cell: Cell {
+    cells.has(cell)
+      == ((old cells).has(cell)
+        or (label_at(cell, runs.list, labels) is some(set) and is_marked.get(set) == true))
+  }
+
+  for index, run in runs.list {
+    invariant cells.grid == old cells.grid
+    invariant every cell: Cell {
+      cells.has(cell)
+        == ((old cells).has(cell) or any done in 0..index {
+          runs.list[done].has(cell) and is_marked.get(labels[done]) == true
+        })
+    }
+
+    if is_marked[labels[index]] { cells.add_run(run) }
+  }
+
+  proof has_its_label(runs, labels)
+}
+
+// Numbers the sets again, without those that have gone.
+fn close_gaps(edit labels: [u32], is_gone: [Bool]) {
+  var renumbered = List.filled(is_gone.size, u32(0)), count = 0
+  for set, has_gone in is_gone {
     renumbered[set] = u32(count)
-    count += Int(not has_moved)
+    count += Int(not has_gone)
   }
 
   for edit set in labels { set = renumbered[set] }
 }
 
-// Puts the bulk in its place among the other regions, and returns that.
-fn Regions.insert_bulk(edit self) -> Size {
+// Fills `list` with the regions, and puts the bulk in its place among them.
+fn Footprint.list_regions(edit self, edit list: List<Region>) {
+  claim @runs.grid == old @runs.grid, (@bulk else -1) < list.size
+  claim every cell: Cell {
+    (@region_at(cell) is none) == ((old self).region_at(cell) is none)
+  }
+
+  list.clear()
+  for index, run in @runs.list {
+    extent = @runs.grid.extent_of(run.row, run.span)
+    if edit list.get(@region_of_run[index]) is some(region) {
+      region.cell_count += run.span.size()
+      region.bounds = region.bounds.hull(extent)
+    } else {
+      list.push(Region { cell_count: run.span.size(), bounds: extent })
+    }
+  }
+
+  if @bulk is none { return }
+
   (some(first), some(bounds)) =
-    (@now.bulk_cells.first_run(), @now.bulk_cells.bounds()) else panic("the bulk is empty")
-  earlier =
-    @now.runs.list.partition_point(run => (run.row, run.span.low) < (first.row, first.span.low))
-  region = if @now.region_of_run[..earlier].max() is some(last) { Int(last) + 1 } else { 0 }
-  @list.insert(region, Region { cell_count: @now.bulk_cells.count(), bounds })
-  for edit later in @now.region_of_run { later += u32(Int(later >= region)) }
-  region
+    (@bulk_cells.first_run(), @bulk_cells.bounds()) else panic("the bulk is empty")
+  earlier = @runs.list.partition_point(run => (run.row, run.span.low) < (first.row, first.span.low))
+  place = if @region_of_run[..earlier].max() is some(last) { Int(last) + 1 } else { 0 }
+  list.insert(place, Region { cell_count: @bulk_cells.count(), bounds })
+  @number_bulk(place)
 }
 
-fn Regions.chain_runs(edit self) {
-  end = u32(@now.runs.list.size)
-  @first_run.clear()
-  @first_run.grow_to(@list.size, end)
-  @next_run.clear()
-  @next_run.grow_to(@now.runs.list.size, end)
-  for index, region in reverse @now.region_of_run {
-    @next_run[index] = @first_run[region]
-    @first_run[region] = u32(index)
+// Gives the bulk a number, and moves the regions from there on up by one.
+fn Footprint.number_bulk(edit self, place: Size) {
+  proved require @bulk is not none
+
+  claim @runs.grid == old @runs.grid, @bulk == place
+  claim every cell: Cell {
+    (@region_at(cell) is none) == ((old self).region_at(cell) is none)
+  }
+
+  for edit later in @region_of_run { later += u32(Int(later >= place)) }
+  @bulk = place
+}
+
+fn chain_runs(
+  labels: [u32],
+  region_count: Size,
+  edit first_run: List<u32>,
+  edit next_run: List<u32>,
+) {
+  claim every region in labels { region < region_count }
+
+  end = u32(labels.size)
+  first_run.clear()
+  first_run.grow_to(region_count, end)
+  next_run.clear()
+  next_run.grow_to(labels.size, end)
+  for index, region in reverse labels {
+    invariant first_run.size == region_count
+      and every done in index..labels.size { labels[done] < region_count }
+
+    next_run[index] = first_run[region]
+    first_run[region] = u32(index)
   }
 }
 
@@ -168,37 +327,111 @@ pub inline fn Regions.each_run<E>(self, region: Size, visit: fn(Run) fails E) fa
   })
 }
 
-// Calls `visit` with each region and each region of the snapshot before that touch. It may be given
-// a pair more than once.
-pub inline fn Regions.each_parent(self, visit: fn(Size, Size)) {
-  require @before.runs.grid == @now.runs.grid
+// A region, and one of the snapshot before.
+pub type Link = (Size, Size)
 
-  var pairs = List<Pair>(), next: Size = 0
-  while next < @now.runs.list.size and not @before.runs.list.is_empty() {
-    next = @now.runs.find_contacts(next, @before.runs, :all, edit pairs)
-    for (a, b) in pairs { visit(@now.region_of_run[a], @before.region_of_run[b]) }
+// Whatever takes note of which regions touch which of the snapshot before.
+pub trait Lineage {
+  spec has(self, link: Link) -> Bool
+
+  add(edit self, region: Size, parent: Size)
+    claim every link: Link {
+      @has(link) == ((old self).has(link) or link == (region, parent))
+    }
+}
+
+// Gives `lineage` each region and each region of the snapshot before that touch. It may be given a
+// pair more than once.
+pub inline fn Regions.find_parents<L: Lineage>(self, edit lineage: L) {
+  claim every link: Link {
+    lineage.has(link) == ((old lineage).has(link) or @has_parent(link.0, link.1))
   }
 
+  link_runs(@now, @before, edit lineage)
   if @before.bulk is some(parent) {
-    @now.each_touching(@before.bulk_cells, @list.size, region => visit(region, parent))
+    is_child = sets_touching(@before.bulk_cells, @now.runs, @now.region_of_run, @list.size)
+    spec earlier = lineage
+    for region, is_found in is_child {
+      invariant every link: Link {
+        lineage.has(link)
+          == (earlier.has(link) or (link.1 == parent and link.0 < region and is_child[link.0]))
+      }
+
+      if is_found { lineage.add(region, parent) }
+    }
   }
 
   if @now.bulk is some(region) {
-    @before.each_touching(@now.bulk_cells, @count_before, parent => visit(region, parent))
-    if @before.bulk is some(parent) and @now.bulk_cells.touches(@before.bulk_cells) {
-      visit(region, parent)
+    is_parent = sets_touching(@now.bulk_cells, @before.runs, @before.region_of_run, @count_before)
+    spec earlier = lineage
+    for parent, is_found in is_parent {
+      invariant every link: Link {
+        lineage.has(link)
+          == (earlier.has(link) or (link.0 == region and link.1 < parent and is_parent[link.1]))
+      }
+
+      if is_found { lineage.add(region, parent) }
     }
+
+    if @before.bulk is some(parent) and @now.bulk_cells.touches(@before.bulk_cells) {
+      lineage.add(region, parent)
+    }
+  }
+
+  prove every link: Link {
+    lineage.has(link) == ((old lineage).has(link) or @has_parent(link.0, link.1))
+  } by {
+    parents_by_kind(self, link.0, link.1)
+    prove lineage.has(link)
+      == ((old lineage).has(link)
+        or runs_link(@now, @before, link.0, link.1)
+        or (@before.bulk == link.1 and @now.has_run_near(link.0, @before.bulk_cells))
+        or (@now.bulk == link.0 and @before.has_run_near(link.1, @now.bulk_cells))
+        or (@now.bulk == link.0 and @before.bulk == link.1 and any cell: Cell {
+          @now.bulk_cells.has(cell) and @before.bulk_cells.is_near(cell)
+        }))
   }
 }
 
-// Visits each region but the bulk that touches `cells`.
-inline fn Footprint.each_touching(self, cells: Volume, region_count: Size, visit: fn(Size)) {
-  var is_found = List.filled(region_count, false)
-  for index, run in @runs.list {
-    region = @region_of_run[index]
-    if not is_found[region] and cells.touches_run(run) {
-      is_found[region] = true
-      visit(region)
+// Links the regions whose runs touch.
+inline fn link_runs<L: Lineage>(now: Footprint, before: Footprint, edit lineage: L) {
+  proved require now.runs.grid == before.runs.grid
+
+  claim every link: Link {
+    lineage.has(link) == ((old lineage).has(link) or runs_link(now, before, link.0, link.1))
+  }
+
+  if before.runs.list.is_empty() { return }
+
+  var pairs = List<Pair>(), next: Size = 0
+  while next < now.runs.list.size {
+    invariant every link: Link {
+      (not (old lineage).has(link) or lineage.has(link))
+        and (not lineage.has(link)
+          or (old lineage).has(link)
+          or runs_link(now, before, link.0, link.1))
+    }
+
+    invariant every a in 0..next {
+      every b in 0..before.runs.list.size {
+        if now.runs.touches(a, before.runs, b) {
+          lineage.has((now.region_of_run[a], before.region_of_run[b]))
+        }
+      }
+    }
+
+    next = now.runs.find_contacts(next, before.runs, :all, edit pairs)
+    spec earlier = lineage
+    for at, (a, b) in pairs {
+      invariant every link: Link {
+        lineage.has(link)
+          == (earlier.has(link) or any done in 0..at {
+            link.0 == now.region_of_run[pairs[done].0]
+              and link.1 == before.region_of_run[pairs[done].1]
+          })
+      }
+
+      lineage.add(now.region_of_run[a], before.region_of_run[b])
     }
   }
 }

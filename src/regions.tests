@@ -188,6 +188,14 @@ test "regions are those that a plain search finds" (seed: u64) {
   }
 }
 
+type Links { all: Set<Link> = Set() }
+
+Links is Lineage {
+  spec fn has(self, link: Link) -> Bool { @all.has(link) }
+
+  fn add(edit self, region: Size, parent: Size) { _ = @all.add((region, parent)) }
+}
+
 test "two snapshots' regions touch where their cells do" (seed: u64) {
   set_time_limit(120s)
   var rng = random.new(seed)
@@ -204,7 +212,7 @@ test "two snapshots' regions touch where their cells do" (seed: u64) {
     }
   }
 
-  var found = Set<(Size, Size)>()
-  fast_regions([before, now], shape).each_parent((a, b) => { _ = found.add((a, b)) })
-  expect found == expected
+  var found = Links {}
+  fast_regions([before, now], shape).find_parents(edit found)
+  expect found.all == expected
 }

@@ -1,8 +1,10 @@
 // Follows regions from each snapshot to the next. It only keeps the latest snapshot's regions and
 // the outbreaks that they came from, so its memory doesn't grow with the number of snapshots.
+part proofs/tracking
+
 import ./evidence { Contact }
-import ./grid { Grid }
-import ./regions { Region, Regions }
+import ./grid { Cell, Grid }
+import ./regions { Lineage, Link, Region, Regions, regions_are_listed }
 import ./volume { Volume }
 
 // A region as it was when it was fresh. Outbreaks are numbered from 1, in the order they appear.
@@ -23,10 +25,31 @@ pub type Tracker {
   pub readonly outbreak_count: Size = 0,
   pub readonly snapshot_count: Size = 0,
 }
+  claim @origins.size == @latest.list.size, @fresh_count <= @outbreaks.size
+  claim every origin in @origins { origin < @outbreaks.size and origin != no_origin }
 
 const no_origin = u32.max_value()
 
-pub fn Tracker.new(grid: Grid) -> Tracker { Tracker { latest: Regions(grid) } }
+type OutbreakIndex = u32 where it != no_origin
+
+pub fn Tracker.new(grid: Grid) -> Tracker {
+  claim result.latest.grid == grid
+  claim every cell: Cell { not result.is_bad(cell) }
+
+  Tracker { latest: Regions(grid) }
+}
+
+// True if the cell is one of the latest snapshot's bad cells.
+pub spec fn Tracker.is_bad(self, cell: Cell) -> Bool { @latest.region_at(cell) is not none }
+
+// True if a region touches a cell that was bad for the tracker `before`.
+pub spec fn touches_damage(found: Regions, region: Int, before: Tracker) -> Bool {
+  any cell: Cell {
+    found.region_at(cell) == region and any earlier: Cell {
+      before.is_bad(earlier) and found.grid.cells_touch(cell, earlier)
+    }
+  }
+}
 
 pub fn Tracker.origin(self, region: Size) -> read Outbreak { @outbreaks[@origins[region]] }
 
@@ -37,16 +60,45 @@ pub fn Tracker.is_fresh(self, region: Size) -> Bool {
 // Takes the next snapshot's bad cells, and leaves `bad` empty. `examine` is called with the index
 // of each fresh region.
 pub fn Tracker.advance(edit self, edit bad: Volume, examine: fn(Regions, Size) -> List<Contact>) {
-  claim bad.grid == old bad.grid, bad.is_empty()
+  claim @latest.grid == old @latest.grid, bad.grid == old bad.grid, bad.is_empty()
+  claim every cell: Cell { @is_bad(cell) == (old bad).has(cell) }
+  claim every cell: Cell { @latest.region_before(cell) == (old @latest).region_at(cell) }
+
+  // A region is fresh just when it touches no bad cell of the snapshot before.
+  claim every region in 0..@latest.list.size {
+    @is_fresh(region) == not touches_damage(@latest, region, old self)
+  }
+
+  // Any other carries on the outbreak of a region that it touches.
+  claim every region in 0..@latest.list.size {
+    @is_fresh(region) or any parent in 0..old @latest.list.size {
+      @latest.has_parent(region, parent) and @origin(region) == (old self).origin(parent)
+    }
+  }
 
   @latest.take_from(edit bad)
-  @trace()
-  @forget_dead_outbreaks()
+  swap(edit @origins, edit @origins_before)
+  trace_origins(@latest, @origins_before, @outbreaks, edit @origins, edit @merges)
+  spec traced = @origins
+  forget_dead_outbreaks(edit @outbreaks, edit @origins)
 
+  spec kept = @outbreaks
+  spec carried = @origins
   @fresh_count = 0
-  for index, edit origin in @origins {
-    if origin != no_origin { continue }
-    origin = u32(@outbreaks.size)
+  for index in 0..@origins.size {
+    invariant @origins.size == carried.size
+      and @outbreaks.size == kept.size + @fresh_count
+      and kept.is_prefix_of(@outbreaks)
+    invariant every region, origin in @origins {
+      if region < index and carried[region] == no_origin {
+        kept.size <= origin < @outbreaks.size and origin != no_origin
+      } else {
+        origin == carried[region]
+      }
+    }
+
+    if @origins[index] != no_origin { continue }
+    @origins[index] = OutbreakIndex(@outbreaks.size)
     @fresh_count += 1
     @outbreak_count += 1
     @outbreaks.push(Outbreak {
@@ -59,51 +111,128 @@ pub fn Tracker.advance(edit self, edit bad: Volume, examine: fn(Regions, Size) -
 
   if @first_outbreak is none and @outbreaks.first() is some(first) { @first_outbreak = first }
   @snapshot_count += 1
+  prove every region in 0..@latest.list.size { @is_fresh(region) == (traced[region] == no_origin) }
+  proof damage_is_a_parent(@latest, old self)
 }
 
-// Gives each region the oldest origin among its parents, and a merge for each of the others.
-fn Tracker.trace(edit self) {
-  swap(edit @origins, edit @origins_before)
-  @origins.clear()
-  @origins.grow_to(@latest.list.size, no_origin)
+// Gives each region the oldest origin among its parents, and notes a merge for each of the others.
+type Ancestry {
+  before: [u32],  // the parents' origins
+  origins: List<u32>,
+  merge_keys: List<u64> = [],  // each has a region above the index of an outbreak
+  links: ProofOnly<SpecSet<Link>> = proof_only(SpecSet<Link>()),
+}
+  claim every link: Link {
+    not @links.has(link)
+      or (link.0 < @origins.size and link.1 < @before.size and @origins[link.0] <= @before[link.1])
+  }
+  claim every region, origin in @origins {
+    origin == no_origin or any parent in 0..@before.size {
+      @links.has((region, parent)) and origin == @before[parent]
+    }
+  }
 
-  // Each merge is first a key, with its region above the index of its outbreak.
-  var keys = List<u64>()
-  @latest.each_parent((region, parent) => {
-    (known, origin) = (@origins[region], @origins_before[parent])
+Ancestry is Lineage {
+  spec fn has(self, link: Link) -> Bool { @links.has(link) }
+
+  inline fn add(edit self, region: Size, parent: Size) {
+    (known, origin) = (@origins[region], @before[parent])
     @origins[region] = min(known, origin)
+    @links = proof_only(@links.with_key((region, parent)))
     if known != no_origin and known != origin {
       key = (u64(region) << 32) | max(known, origin)
-      if keys.last() != key { keys.push(key) }
+      if @merge_keys.last() != key { @merge_keys.push(key) }
     }
-  })
-
-  keys.sort()
-  keys.dedup()
-  @merges.clear()
-  for key in keys {
-    @merges.push(Merge {
-      region: Int(key >> 32),
-      outbreak_number: @outbreaks[u32.wrap(key)].number,
-    })
   }
 }
 
-fn Tracker.forget_dead_outbreaks(edit self) {
-  var new_indexes = List.filled(@outbreaks.size, no_origin), count = 0
-  for origin in @origins {
+// Finds each region's origin among those of its parents, if it has any, and lists the merges.
+fn trace_origins(
+  latest: Regions,
+  before: [u32],
+  outbreaks: [Outbreak],
+  edit origins: List<u32>,
+  edit merges: List<Merge>,
+) {
+  proved require before.size == latest.count_before
+
+  claim origins.size == latest.list.size
+  claim every region, origin in origins {
+    (every parent in 0..before.size {
+      not latest.has_parent(region, parent) or origin <= before[parent]
+    })
+      and (origin == no_origin or any parent in 0..before.size {
+        latest.has_parent(region, parent) and origin == before[parent]
+      })
+  }
+
+  origins.clear()
+  origins.grow_to(latest.list.size, no_origin)
+  var ancestry = Ancestry { before, origins: origins.take() }
+  latest.find_parents(edit ancestry)
+  prove every region in 0..latest.list.size {
+    every parent in 0..before.size {
+      ancestry.has((region, parent)) == latest.has_parent(region, parent)
+    }
+  }
+
+  origins = take ancestry.origins
+
+  var keys = take ancestry.merge_keys
+  keys.sort()
+  keys.dedup()
+  merges.clear()
+  for key in keys {
+    merges.push(Merge { region: Int(key >> 32), outbreak_number: outbreaks[u32.wrap(key)].number })
+  }
+}
+
+// Keeps the outbreaks that are some region's origin, and has the regions point to where they move.
+fn forget_dead_outbreaks(edit outbreaks: List<Outbreak>, edit origins: [u32]) {
+  claim every region, origin in origins {
+    was = (old origins)[region]
+    if was == no_origin {
+      origin == no_origin
+    } else {
+      origin != no_origin
+        and origin < outbreaks.size
+        and was < old outbreaks.size
+        and outbreaks[origin] == (old outbreaks)[was]
+    }
+  }
+
+  var new_indexes = List.filled(outbreaks.size, no_origin), count = 0
+  for at, origin in origins {
+    invariant every done in 0..at {
+      origins[done] == no_origin
+        or (origins[done] < new_indexes.size and new_indexes[origins[done]] == 0)
+    }
+
     if origin != no_origin { new_indexes[origin] = 0 }
   }
 
-  for index, edit new_index in new_indexes {
-    if new_index == no_origin { continue }
-    @outbreaks.swap(count, index)
-    new_index = u32(count)
+  spec marks = new_indexes
+  for index in 0..new_indexes.size {
+    invariant outbreaks.size == new_indexes.size and 0 <= count <= index
+    invariant every later in index..new_indexes.size {
+      new_indexes[later] == marks[later] and outbreaks[later] == (old outbreaks)[later]
+    }
+
+    invariant every done in 0..index {
+      marks[done] == no_origin
+        or (new_indexes[done] < count
+          and new_indexes[done] != no_origin
+          and outbreaks[new_indexes[done]] == (old outbreaks)[done])
+    }
+
+    if new_indexes[index] == no_origin { continue }
+    outbreaks.swap(count, index)
+    new_indexes[index] = OutbreakIndex(count)
     count += 1
   }
 
-  @outbreaks.truncate(count)
-  for edit origin in @origins {
+  outbreaks.truncate(count)
+  for edit origin in origins {
     if origin != no_origin { origin = new_indexes[origin] }
   }
 }
