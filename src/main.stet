@@ -9,14 +9,13 @@ import printf
 import system
 import ./bitmap { Bitmap }
 import ./case_file { Case, InvalidCase }
-import ./domain { Domain, UnknownCode }
-import ./evidence
+import ./domain { Domain, UnknownCode, is_in_a_box }
+import ./findings { Findings }
 import ./order
+import ./plain { Snapshot }
 import ./report { Report }
-import ./scan { Cuts, Part, Scan }
+import ./scan { Cuts, Part }
 import ./store { SparePages, Spares }
-import ./tracking { Tracker }
-import ./volume { Volume }
 
 const exit_clean = 0
 const exit_bad_cells = 1
@@ -47,6 +46,8 @@ fn read_case(file: cli.File) -> Case {
 }
 
 fn open_sized(file: cli.File, expected_bytes: Size) -> io.File {
+  claim if succeeds { result.name == file.path().display() }
+
   opened = io.open(file.path())
   if opened.stat().kind is :folder { fail opened.error(:is_folder) }
   size = opened.size()
@@ -59,6 +60,18 @@ fn open_sized(file: cli.File, expected_bytes: Size) -> io.File {
 }
 
 fn read_domain(case: Case, mask: cli.File?) -> Domain {
+  // The cells that are skipped are just those that a box or the mask declares solid or unused.
+  claim never uses files except [files.read]
+  claim every codes: List<u8> {
+    if succeeds
+        and (if mask is some(file) { io.holds(file.path().display(), codes) } else { true }) {
+      every cell in 0..case.grid.cell_count() {
+        is_masked = mask is not none and codes.get(cell) != 0
+        result.skipped.has(cell) == (is_masked or is_in_a_box(cell, case.landmarks, case.grid))
+      }
+    }
+  }
+
   var domain = Domain(case)
   file = mask else return domain
   opened = open_sized(file, case.grid.cell_count())
@@ -85,6 +98,18 @@ fn job_at(index: Size, case: Case, cuts: Cuts) -> Job {
 
 // The solver may still be writing, so a file that changes meanwhile is refused.
 fn run_job(job: Job, file: cli.File, case: Case, skipped: Bitmap, cuts: Cuts) -> Done {
+  // A part is the plain check's answer for the job's cells of this file.
+  claim never uses files except [files.read]
+  claim if succeeds {
+    result.job == job and result.part.from == job.from and result.part.to == job.to
+  }
+
+  claim every contents: List<u8> {
+    if succeeds and io.holds(file.path().display(), contents) {
+      result.part.matches(Snapshot { case, skipped, contents })
+    }
+  }
+
   opened = open_sized(file, case.snapshot_bytes)
   opened.fail_if_changed(() => {
     part = scan.scan(opened, case, skipped, job.from, job.to, cuts)
@@ -92,22 +117,20 @@ fn run_job(job: Job, file: cli.File, case: Case, skipped: Bitmap, cuts: Cuts) ->
   })
 }
 
-// The story so far, and what has come in of the next snapshot.
-type Findings { tracker: Tracker, scanned: Scan, bad: Volume, stat: io.Stat? = none }
-  claim @bad.ends_by(@scanned.end)
+// `stat` is that of the first part of the snapshot that's coming in.
+data Progress { findings: Findings, stat: io.Stat? = none }
 
 // Takes the next part, and reports on its snapshot if that's the last one.
-fn Findings.add(edit self, take done: Done, file: cli.File, cells: Domain, writer: Report) {
+fn Progress.add(edit self, take done: Done, file: cli.File, cells: Domain, writer: Report) {
   if done.job.from == 0 { @stat = done.stat }
   if @stat != done.stat { fail io.error(file.path(), :changed) }
 
-  case = writer.case
-  @scanned.add(take done.part, edit @bad)
-  if done.job.to < case.grid.cell_count() { return }
+  @findings.add(take done.part)
+  if done.job.to < writer.case.grid.cell_count() { return }
 
-  @tracker.advance(edit @bad, (all, region) => evidence.contacts_of(all, region, case, cells))
-  io.with_stdout(add => writer.snapshot(@tracker, @scanned, add))
-  @scanned.clear()
+  @findings.finish_snapshot(writer.case, cells)
+  io.with_stdout(add => writer.snapshot(@findings.tracker, @findings.scanned, add))
+  @findings.start_snapshot()
 }
 
 fn warn_of_order(names: [Text]) {
@@ -135,20 +158,21 @@ fn run(options: Options, cuts: Cuts) -> Bool {
   // All the cores share one snapshot, so only one is in memory. While a core joins up its regions
   // and reports on it, the others go on to the next.
   files = options.snapshots
-  (findings, _) = cores.fold_stream(
+  (progress, _) = cores.fold_stream(
     0,
     (edit index) => {
       job = job_at(replace(edit index, index + 1), case, cuts)
       if job.snapshot < files.size { job } else { none }
     },
     :in_order,
-    Findings { tracker: Tracker(case.grid), scanned: Scan(case, cuts), bad: Volume(case.grid) },
+    Progress { findings: Findings(case, cuts) },
     (take job) => run_job(job, files[job.snapshot], case, cells.skipped, cuts),
-    (edit findings, take done) => findings.add(done, files[done.job.snapshot], cells, writer),
+    (edit so_far, take done) => so_far.add(done, files[done.job.snapshot], cells, writer),
   )
 
-  io.with_stdout(add => writer.summary(findings.tracker, add))
-  findings.tracker.outbreak_count > 0
+  tracker = progress.findings.tracker
+  io.with_stdout(add => writer.summary(tracker, add))
+  tracker.outbreak_count > 0
 }
 
 fn main() -> u8 { command(Cuts {}) }

@@ -59,9 +59,11 @@ pub spec fn Snapshot.symptom_count(self, symptom: Int, end: Int) -> Int {
 
 // A cell that's skipped is never bad.
 pub proof fn skipped_is_never_bad(snapshot: Snapshot, cell: Int) {
-  require snapshot.skipped.has(cell)
+  about snapshot.is_bad(cell)
 
-  claim not snapshot.is_bad(cell)
+  claim if snapshot.skipped.has(cell) { not snapshot.is_bad(cell) }
 
-  prove every fields in 0..snapshot.case.fields.size + 1 { not snapshot.is_bad_in(fields, cell) }
+  prove every fields in 0..snapshot.case.fields.size + 1 {
+    not snapshot.skipped.has(cell) or not snapshot.is_bad_in(fields, cell)
+  }
 }

@@ -33,7 +33,7 @@ pub type Part {
   bad_rows: Store = Store(),
   chart_rows: Store = Store(),
   bad_count: Size = 0,
-  counts: List<Int>,  // for each symptom
+  pub readonly counts: List<Int>,  // for each symptom
 }
   claim @from <= @to
   claim every piece in @pieces { @bad_rows.has(piece.bad) and @from <= piece.first }
@@ -48,6 +48,24 @@ pub type Part {
 // True if the cell was found to be bad.
 pub spec fn Part.has(self, cell: Int) -> Bool {
   any piece in @pieces { has_cell(@bad_rows.row(piece.bad), cell - piece.first) }
+}
+
+pub proof fn cells_are_its_own(part: Part) {
+  claim every cell: Int { not part.has(cell) or part.from <= cell < part.to }
+
+  prove every back in 0..part.pieces.size {
+    piece = part.pieces[part.pieces.size - 1 - back]
+    ends_by(part.bad_rows.row(piece.bad), part.to - piece.first)
+  }
+
+  prove every at, piece in part.pieces {
+    ends_by(part.bad_rows.row(piece.bad), part.to - piece.first)
+  } by {
+    prove ends_by(
+      part.bad_rows.row(part.pieces[part.pieces.size - 1 - (part.pieces.size - 1 - at)].bad),
+      part.to - piece.first,
+    )
+  }
 }
 
 // True if the part's bad cells and its counts are exactly the plain check's.
@@ -73,7 +91,6 @@ pub type Scan {
 // True if the counts so far are exactly the plain check's.
 pub spec fn Scan.matches(self, snapshot: Snapshot) -> Bool {
   @bad_count == snapshot.bad_count(@end)
-    and @counts.size == 4 * snapshot.case.fields.size
     and every symptom, count in @counts { count == snapshot.symptom_count(symptom, @end) }
 }
 
@@ -411,16 +428,14 @@ fn Part.add_piece(edit self, end: Size, marks: Marks, edit packer: Packer) {
 
 pub fn Scan.new(case: Case, cuts: Cuts) -> Scan {
   claim result.end == 0
-  claim every snapshot: Snapshot {
-    if snapshot.case.fields.size == case.fields.size { result.matches(snapshot) }
-  }
+  claim every snapshot: Snapshot { result.matches(snapshot) }
 
   Scan { piece_cells: piece_cells(case, cuts), counts: List.filled(symptom_count(case), 0) }
 }
 
 // Takes the snapshot's next part, and adds its bad cells to `bad`.
 pub fn Scan.add(edit self, take part: Part, edit bad: Volume) {
-  require part.from == @end
+  require part.from == @end, part.counts.size == @counts.size
   proved require bad.ends_by(@end)
 
   claim bad.grid == old bad.grid, bad.ends_by(@end)
@@ -475,9 +490,7 @@ fn Part.add_cells_to(self, edit bad: Volume) {
 // Gets ready for the next snapshot.
 pub fn Scan.clear(edit self) {
   claim @end == 0, @counts.size == old @counts.size
-  claim every snapshot: Snapshot {
-    if @counts.size == 4 * snapshot.case.fields.size { @matches(snapshot) }
-  }
+  claim every snapshot: Snapshot { @matches(snapshot) }
 
   (@end, @bad_count) = (0, 0)
   for rows in take @chart_rows.take() { rows.release() }
