@@ -45,6 +45,21 @@ pub spec fn Volume.is_near(self, cell: Cell) -> Bool {
   any other: Cell { @has(other) and @grid.cells_touch(cell, other) }
 }
 
+// True if no two cells of the set that touch are on opposite sides of a division of the grid.
+pub spec fn Volume.is_uncut_by(self, side: SpecSet<Cell>) -> Bool {
+  every a: Cell {
+    every b: Cell {
+      if @has(a) and @has(b) and @grid.cells_touch(a, b) { side.has(a) == side.has(b) }
+    }
+  }
+}
+
+// True if a chain of touching cells of the set leads from one cell to the other. That's so just
+// when any division that parts them also parts two cells that touch.
+pub spec fn Volume.joins(self, a: Cell, b: Cell) -> Bool {
+  every side: SpecSet<Cell> { not @is_uncut_by(side) or side.has(a) == side.has(b) }
+}
+
 // True if all the cells come before this one in the file's order.
 pub spec fn Volume.ends_by(self, end: Int) -> Bool {
   every cell: Cell { not @has(cell) or @grid.number_of(cell) < end }
@@ -817,6 +832,14 @@ pub fn Volume.take_bulk(edit self, edit bulk: Volume) -> Bool {
   claim @grid == old @grid, bulk.grid == @grid
   claim if result { is_split(old self, bulk, self) } else { self == old self }
 
+  claim if result {
+    every a: Cell {
+      every b: Cell {
+        if bulk.has(a) and bulk.has(b) { (old self).joins(a, b) }
+      }
+    }
+  }
+
   if @count() < 16 + @vector_count / 8 { return false }
 
   at = @densest_word()
@@ -833,12 +856,16 @@ pub fn Volume.take_bulk(edit self, edit bulk: Volume) -> Bool {
       and bit_at(@bytes, bit) == (bit_at(old @bytes, bit) and bit != 8 * at + lane)
   }
 
+  spec origin = cell_at(@grid, 8 * at + lane)
+  proof bits_are_found(@grid)
+
   // Each sweep gains less than the last. When they no longer pay, runs are a quicker way to finish.
   var sweeps = 0
   loop {
-    invariant is_split(old self, bulk, self)
+    invariant is_split(old self, bulk, self), is_grown(old self, origin, bulk)
 
-    pays = bulk.sweep(edit self, proof_only(old self), is_backward: sweeps % 2 == 1)
+    pays =
+      bulk.sweep(edit self, proof_only(old self), proof_only(origin), is_backward: sweeps % 2 == 1)
     sweeps += 1
     if sweeps >= 2 and not pays { return true }
   }
@@ -861,15 +888,16 @@ simd fn Volume.sweep(
   edit self,
   edit rest: Volume,
   all: ProofOnly<Volume>,
+  origin: ProofOnly<Cell>,
   is_backward: Bool,
 ) -> Bool {
-  proved require is_split(all, self, rest)
+  proved require is_split(all, self, rest), is_grown(all, origin, self)
 
-  claim is_split(all, self, rest)
+  claim is_split(all, self, rest), is_grown(all, origin, self)
 
   var tried = 0, grown = 0
   for index in 0..@vector_count {
-    invariant is_split(all, self, rest)
+    invariant is_split(all, self, rest), is_grown(all, origin, self)
 
     at = @start + vector_bytes * (if is_backward { @vector_count - 1 - index } else { index })
     left = vector_at(rest.bytes, at)
@@ -880,7 +908,10 @@ simd fn Volume.sweep(
     if is_zero(seeds) { continue }
 
     grown += 1
-    @move_from(edit rest, all, at, left, runs_with(left, seeds))
+    moved = runs_with(left, seeds)
+    proof moved_are_joined(all, origin, self, rest, at, left, seeds, moved)
+    @move_from(edit rest, all, at, left, moved)
+    proof bits_are_found(@grid)
   }
 
   grown > tried / 8 + @vector_count / 64
@@ -919,52 +950,127 @@ inline fn Volume.move_from(
 
 // Does `whole_runs` for each word.
 inline fn runs_with(cells: Vector, seeds: Vector) -> Vector {
+  proved require every k in 0..512 { has_cell(cells, k) or not has_cell(seeds, k) }
+
   claim every k in 0..512 {
-    not has_cell(result, k) or has_cell(cells, k) or has_cell(seeds, k)
+    has_cell(result, k) == is_seeded(cells[k / 64], seeds[k / 64], k % 64)
   }
 
+  claim every k in 0..512 { has_cell(cells, k) or not has_cell(result, k) }
+
   var found: Vector = [0; 8]
-  for k in 0..8 { found[k] = whole_runs(cells[k], seeds[k]) }
+  for k in 0..8 {
+    invariant every at in 0..64 * k {
+      has_cell(found, at) == is_seeded(cells[at / 64], seeds[at / 64], at % 64)
+    }
+
+    prove every bit in 0..64 { has_bit(cells[k], bit) or not has_bit(seeds[k], bit) } by {
+      prove has_cell(cells, 64 * k + bit) or not has_cell(seeds, 64 * k + bit)
+    }
+
+    found[k] = whole_runs(cells[k], seeds[k])
+  }
+
   found
 }
 
 // Returns the cells of the vector at `at` that touch a cell of `bytes`.
 inline fn near_cells(bytes: [u8], at: Size, steps: Steps) -> Vector {
-  // Words from a byte earlier and a byte later have the neighbors at both ends of each word.
-  var earlier: Vector = [0; 8], later: Vector = [0; 8]
-  for z in 0..3 {
-    for y in 0..3 {
-      center = at + (z - 1) * steps.z + (y - 1) * steps.y
-      (before, after) = (vector_at(bytes, center - 1), vector_at(bytes, center + 1))
-      for k in 0..8 {
-        (earlier[k], later[k]) = (earlier[k] | before[k], later[k] | after[k])
-      }
-    }
-  }
+  claim every k in 0..512 { has_cell(result, k) == is_beside(bytes, steps, 8 * at + k) }
 
+  // Words from a byte earlier and a byte later have the neighbors at both ends of each word.
+  (earlier, later) = (rows_at(bytes, at - 1, steps), rows_at(bytes, at + 1, steps))
   var near: Vector = [0; 8]
   for k in 0..8 {
-    near[k] = (earlier[k] >> 7)
-      | (earlier[k] >> 8)
-      | (earlier[k] >> 9)
-      | (later[k] <<% 7)
-      | (later[k] <<% 8)
-      | (later[k] <<% 9)
+    invariant every bit in 0..64 * k {
+      has_cell(near, bit) == is_beside(bytes, steps, 8 * at + bit)
+    }
+
+    prove every bit in 0..64 {
+      has_bit(earlier[k], bit) == is_in_rows(bytes, steps, 8 * at + 64 * k + bit - 8)
+    } by {
+      prove has_bit(earlier[k], bit) == has_cell(earlier, 64 * k + bit)
+    }
+
+    prove every bit in 0..64 {
+      has_bit(later[k], bit) == is_in_rows(bytes, steps, 8 * at + 64 * k + bit + 8)
+    } by {
+      prove has_bit(later[k], bit) == has_cell(later, 64 * k + bit)
+    }
+
+    near[k] = widened(earlier[k], later[k])
   }
 
   near
 }
 
+// Lays the vector at `at` and those of the eight rows around it over each other.
+inline fn rows_at(bytes: [u8], at: Size, steps: Steps) -> Vector {
+  claim every k in 0..512 { has_cell(result, k) == is_in_rows(bytes, steps, 8 * at + k) }
+
+  either(
+    either(layer_at(bytes, at - steps.z, steps), layer_at(bytes, at, steps)),
+    layer_at(bytes, at + steps.z, steps),
+  )
+}
+
+inline fn layer_at(bytes: [u8], at: Size, steps: Steps) -> Vector {
+  claim every k in 0..512 { has_cell(result, k) == is_in_layer(bytes, steps, 8 * at + k) }
+
+  either(
+    either(vector_at(bytes, at - steps.y), vector_at(bytes, at)),
+    vector_at(bytes, at + steps.y),
+  )
+}
+
+// Sets each bit of a word that's at or next to a set one, given the words a byte each way from it.
+inline fn widened(earlier: u64, later: u64) -> u64 {
+  claim every k in 0..64 {
+    has_bit(result, k)
+      == (has_bit(earlier, k + 7)
+        or has_bit(earlier, k + 8)
+        or has_bit(earlier, k + 9)
+        or has_bit(later, k - 7)
+        or has_bit(later, k - 8)
+        or has_bit(later, k - 9))
+  }
+
+  (earlier >> 7) | (earlier >> 8) | (earlier >> 9) | (later <<% 7) | (later <<% 8) | (later <<% 9)
+}
+
 // Returns the runs of `cells` that have a bit of `seeds`, all of which are among `cells`.
 inline fn whole_runs(cells: u64, seeds: u64) -> u64 {
-  claim result & ~(cells | seeds) == 0
+  proved require every k in 0..64 { has_bit(cells, k) or not has_bit(seeds, k) }
 
-  // A carry runs up from each seed. Going down takes steps that double in length.
+  claim every k in 0..64 { has_bit(result, k) == is_seeded(cells, seeds, k) }
+
+  (down, up) = (spread_down(cells, seeds), spread_up(cells, seeds))
+  prove every k in 0..64 {
+    (has_bit(down, k) or has_bit(up, k)) == is_seeded(cells, seeds, k)
+  } by {
+    spreads_down(cells, seeds, down, k)
+    spreads_up(cells, seeds, up, k)
+  }
+
+  down | up
+}
+
+// Going down takes steps that double in length.
+inline fn spread_down(cells: u64, seeds: u64) -> u64 {
+  claim if seeds & ~cells == 0 { result == cells & (seeds | (result >> 1)) } by bits
+
   var found = seeds, open = cells
   for doubling in 0..6 {
     found |= open & (found >> (1 << doubling))
     open &= open >> (1 << doubling)
   }
 
-  found | (cells & ((cells +% seeds) ^ cells))
+  found
+}
+
+// A carry runs up from each seed.
+inline fn spread_up(cells: u64, seeds: u64) -> u64 {
+  claim if seeds & ~cells == 0 { result == cells & (seeds | (result <<% 1)) } by bits
+
+  seeds | (cells & ((cells +% seeds) ^ cells))
 }

@@ -271,3 +271,244 @@ proof fn bits_are_cells(cells: Volume, row: Int, rows: NearRows, from: Int, to: 
     }
   }
 }
+
+spec fn is_in_layer(bytes: [u8], steps: Steps, bit: Int) -> Bool {
+  bit_at(bytes, bit - 8 * steps.y) or bit_at(bytes, bit) or bit_at(bytes, bit + 8 * steps.y)
+}
+
+// True if the bit is set, or the same bit of one of the eight rows around.
+spec fn is_in_rows(bytes: [u8], steps: Steps, bit: Int) -> Bool {
+  is_in_layer(bytes, steps, bit - 8 * steps.z)
+    or is_in_layer(bytes, steps, bit)
+    or is_in_layer(bytes, steps, bit + 8 * steps.z)
+}
+
+// True if the bit is set, or one of the 26 around it.
+spec fn is_beside(bytes: [u8], steps: Steps, bit: Int) -> Bool {
+  is_in_rows(bytes, steps, bit - 1)
+    or is_in_rows(bytes, steps, bit)
+    or is_in_rows(bytes, steps, bit + 1)
+}
+
+// The cell that a bit stands for, if it stands for one.
+spec fn cell_at(grid: Grid, bit: Int) -> Cell {
+  opaque
+
+  (z, in_layer) = (
+    (bit - 8 * start_of(grid)) / (8 * layer_bytes_of(grid)),
+    (bit - 8 * start_of(grid)) % (8 * layer_bytes_of(grid)),
+  )
+  Cell {
+    row: z * grid.y.size + in_layer / (8 * row_bytes_of(grid)),
+    x: in_layer % (8 * row_bytes_of(grid)),
+  }
+}
+
+proof fn bits_are_found(grid: Grid) {
+  claim every cell: Cell {
+    if grid.has(cell) { cell_at(grid, bit_of(grid, cell)) == cell }
+  } by {
+    is_found_by_dividing(grid, cell)
+    unfold cell_at(grid, bit_of(grid, cell))
+  }
+}
+
+// A bit that's set stands for a cell of the set.
+proof fn bit_is_a_cell(cells: Volume, bit: Int) {
+  claim if bit_at(cells.bytes, bit) {
+    cells.has(cell_at(cells.grid, bit)) and bit_of(cells.grid, cell_at(cells.grid, bit)) == bit
+  }
+
+  bits_are_found(cells.grid)
+}
+
+// True if `all` joins each of `cells` to `origin`.
+spec fn is_grown(all: Volume, origin: Cell, cells: Volume) -> Bool {
+  every cell: Cell { not cells.has(cell) or all.joins(origin, cell) }
+}
+
+// Because of the padding, two cells whose bits are at most a step apart each way do touch.
+proof fn steps_touch(grid: Grid, a: Cell, b: Cell, dx: Int, dy: Int, dz: Int) {
+  require grid.has(a), grid.has(b), -1 <= dx <= 1, -1 <= dy <= 1, -1 <= dz <= 1
+  require bit_of(grid, b) == bit_of(grid, a) + dx + 8 * (dy * steps_y(grid) + dz * steps_z(grid))
+
+  claim grid.cells_touch(a, b)
+
+  (height, width) = (grid.y.size, row_bytes_of(grid))
+  rows = height + Int(height > 1)
+  (step_y, step_z) = (if height > 1 { dy } else { 0 }, if grid.z.size > 1 { dz } else { 0 })
+  (off_y, off_z) =
+    (b.row % height - a.row % height - step_y, b.row / height - a.row / height - step_z)
+  unfold row_byte(grid, a.row)
+  unfold row_byte(grid, b.row)
+  unfold layer_bytes_of(grid)
+  prove dy * steps_y(grid) == step_y * width and dz * steps_z(grid) == step_z * rows * width
+  prove (off_z * rows + off_y) * (8 * width) == a.x + dx - b.x
+  only_zero_fits(off_z * rows + off_y, 8 * width)
+  prove off_z * rows == -off_y
+  only_zero_fits(off_z, rows)
+}
+
+proof fn only_zero_fits(count: Int, size: Int) {
+  require -size < count * size < size
+
+  claim count == 0
+}
+
+// A cell that's a step from a cell of the bulk is joined to its origin too.
+proof fn step_joins(
+  all: Volume,
+  origin: Cell,
+  bulk: Volume,
+  rest: Volume,
+  bit: Int,
+  dx: Int,
+  dy: Int,
+  dz: Int,
+) {
+  spec other = bit + dx + 8 * (dy * steps_y(all.grid) + dz * steps_z(all.grid))
+
+  require is_split(all, bulk, rest), is_grown(all, origin, bulk), bit_at(rest.bytes, bit)
+  require -1 <= dx <= 1, -1 <= dy <= 1, -1 <= dz <= 1
+
+  claim if bit_at(bulk.bytes, other) { all.joins(origin, cell_at(all.grid, bit)) }
+
+  if bit_at(bulk.bytes, other) {
+    bit_is_a_cell(rest, bit)
+    bit_is_a_cell(bulk, other)
+    steps_touch(all.grid, cell_at(all.grid, bit), cell_at(all.grid, other), dx, dy, dz)
+  }
+}
+
+proof fn beside_joins(all: Volume, origin: Cell, bulk: Volume, rest: Volume, bit: Int) {
+  require is_split(all, bulk, rest), is_grown(all, origin, bulk), bit_at(rest.bytes, bit)
+  require is_beside(bulk.bytes, bulk.steps, bit)
+
+  claim all.joins(origin, cell_at(all.grid, bit))
+
+  steps = bulk.steps
+  dx = if is_in_rows(bulk.bytes, steps, bit - 1) {
+    -1
+  } else if is_in_rows(bulk.bytes, steps, bit) {
+    0
+  } else {
+    1
+  }
+
+  dz = if is_in_layer(bulk.bytes, steps, bit + dx - 8 * steps.z) {
+    -1
+  } else if is_in_layer(bulk.bytes, steps, bit + dx) {
+    0
+  } else {
+    1
+  }
+
+  step_joins(all, origin, bulk, rest, bit, dx, -1, dz)
+  step_joins(all, origin, bulk, rest, bit, dx, 0, dz)
+  step_joins(all, origin, bulk, rest, bit, dx, 1, dz)
+}
+
+// The cells of an unbroken stretch of bits are joined.
+proof fn stretch_joins(all: Volume, bulk: Volume, rest: Volume, low: Int, high: Int) {
+  require is_split(all, bulk, rest),
+    low <= high,
+    every bit in low..high + 1 { bit_at(rest.bytes, bit) }
+  decreases high - low
+
+  claim all.joins(cell_at(all.grid, low), cell_at(all.grid, high))
+
+  if low < high {
+    stretch_joins(all, bulk, rest, low, high - 1)
+    bit_is_a_cell(rest, high - 1)
+    bit_is_a_cell(rest, high)
+    steps_touch(all.grid, cell_at(all.grid, high - 1), cell_at(all.grid, high), 1, 0, 0)
+  }
+}
+
+// Each cell that a sweep moves is joined to the bulk's origin.
+proof fn moved_are_joined(
+  all: Volume,
+  origin: Cell,
+  bulk: Volume,
+  rest: Volume,
+  at: Int,
+  left: Vector,
+  seeds: Vector,
+  moved: Vector,
+) {
+  require is_split(all, bulk, rest), is_grown(all, origin, bulk)
+  require every k in 0..512 { has_cell(left, k) == bit_at(rest.bytes, 8 * at + k) }
+  require every k in 0..512 {
+    has_cell(seeds, k) == (has_cell(left, k) and is_beside(bulk.bytes, bulk.steps, 8 * at + k))
+  }
+
+  require every k in 0..512 {
+    has_cell(moved, k) == is_seeded(left[k / 64], seeds[k / 64], k % 64)
+  }
+
+  claim every bit in 8 * at..8 * at + 512 {
+    if has_cell(moved, bit - 8 * at) { all.joins(origin, cell_at(all.grid, bit)) }
+  } by {
+    (word, k) = ((bit - 8 * at) / 64, (bit - 8 * at) % 64)
+    start = 8 * at + 64 * word
+    prove is_seeded(left[word], seeds[word], k)
+    prove every seed in 0..64 {
+      if has_bit(seeds[word], seed) and is_unbroken(left[word], min(seed, k), max(seed, k)) {
+        all.joins(origin, cell_at(all.grid, bit))
+      }
+    } by {
+      prove has_cell(seeds, 64 * word + seed)
+      beside_joins(all, origin, bulk, rest, start + seed)
+      prove every other in start + min(seed, k)..start + max(seed, k) + 1 {
+        bit_at(rest.bytes, other)
+      } by {
+        prove has_bit(left[word], other - start) and has_cell(left, other - 8 * at)
+      }
+
+      stretch_joins(all, bulk, rest, start + min(seed, k), start + max(seed, k))
+    }
+  }
+}
+
+spec fn is_unbroken(cells: u64, low: Int, high: Int) -> Bool {
+  every at in low..high + 1 { has_bit(cells, at) }
+}
+
+// True if bit `k` is in an unbroken stretch of `cells` that has a seed.
+spec fn is_seeded(cells: u64, seeds: u64, k: Int) -> Bool {
+  any seed in 0..64 {
+    has_bit(seeds, seed) and is_unbroken(cells, min(seed, k), max(seed, k))
+  }
+}
+
+proof fn spreads_down(cells: u64, seeds: u64, found: u64, k: Int) {
+  require found == cells & (seeds | (found >> 1)), 0 <= k <= 64
+  decreases 64 - k
+
+  claim has_bit(found, k)
+    == any seed in k..64 { has_bit(seeds, seed) and is_unbroken(cells, k, seed) }
+
+  if k < 64 {
+    spreads_down(cells, seeds, found, k + 1)
+    prove has_bit(found, k) == (has_bit(cells, k) and (has_bit(seeds, k) or has_bit(found, k + 1)))
+    prove every seed in k..64 {
+      is_unbroken(cells, k, seed) == (has_bit(cells, k) and is_unbroken(cells, k + 1, seed))
+    }
+  }
+}
+
+proof fn spreads_up(cells: u64, seeds: u64, found: u64, k: Int) {
+  require found == cells & (seeds | (found <<% 1)), -1 <= k < 64
+  decreases k + 1
+
+  claim has_bit(found, k)
+    == any seed in 0..k + 1 { has_bit(seeds, seed) and is_unbroken(cells, seed, k) }
+
+  if k >= 0 {
+    spreads_up(cells, seeds, found, k - 1)
+    prove has_bit(found, k) == (has_bit(cells, k) and (has_bit(seeds, k) or has_bit(found, k - 1)))
+    prove every seed in 0..k + 1 {
+      is_unbroken(cells, seed, k) == (has_bit(cells, k) and is_unbroken(cells, seed, k - 1))
+    }
+  }
+}
