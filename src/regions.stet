@@ -18,6 +18,7 @@ type Footprint {
   region_of_run: List<u32> = [],
 }
   claim @bulk_cells.grid == @runs.grid, @region_of_run.size == @runs.list.size
+  claim every region in @region_of_run { @bulk != region }
   claim @bulk is none
     or every cell: Cell { not (@bulk_cells.has(cell) and is_in(cell, @runs.list)) }
 
@@ -82,6 +83,12 @@ pub fn Regions.new(grid: Grid) -> Regions {
   Regions { grid, now: Footprint(grid), before: Footprint(grid) }
 }
 
+// True unless two cells touch and are in different regions, or are in one and aren't joined.
+pub spec fn are_grouped(bad: Volume, a: Cell, a_region: Int?, b: Cell, b_region: Int?) -> Bool {
+  if a_region is none or b_region is none { return true }
+  if a_region == b_region { bad.joins(a, b) } else { not bad.grid.cells_touch(a, b) }
+}
+
 // Goes on to the snapshot whose bad cells are `cells`, which is left empty.
 pub fn Regions.take_from(edit self, edit cells: Volume) {
   require cells.grid == @grid
@@ -91,6 +98,11 @@ pub fn Regions.take_from(edit self, edit cells: Volume) {
 
   // Each bad cell is in a region, and no other cell is.
   claim every cell: Cell { (@region_at(cell) is not none) == (old cells).has(cell) }
+
+  // Bad cells that touch are in one region, and the cells of a region are all joined.
+  claim every a: Cell {
+    every b: Cell { are_grouped(old cells, a, @region_at(a), b, @region_at(b)) }
+  }
 
   swap(edit @now, edit @before)
   @count_before = @list.size
@@ -106,34 +118,111 @@ fn Footprint.take_from(edit self, edit cells: Volume) {
   claim @runs.grid == old @runs.grid, cells.grid == @runs.grid, cells.is_empty()
   claim every cell: Cell { (@region_at(cell) is not none) == (old cells).has(cell) }
 
+  claim every a: Cell {
+    every b: Cell { are_grouped(old cells, a, @region_at(a), b, @region_at(b)) }
+  }
+
   has_bulk = cells.take_bulk(edit @bulk_cells)
   @runs.take_from(edit cells)
-  count = label_runs(@runs, edit @region_of_run)
+  count = label_runs(@runs, proof_only(old cells), edit @region_of_run)
   if has_bulk {
-    absorb(edit @bulk_cells, edit @runs, edit @region_of_run, count)
+    absorb(edit @bulk_cells, edit @runs, edit @region_of_run, count, proof_only(old cells))
   }
 
   @bulk = if has_bulk { count } else { none }
 }
 
 // Numbers the sets of joined runs in order, and returns how many there are.
-fn label_runs(runs: Runs, edit labels: List<u32>) -> Size {
-  claim labels.size == runs.list.size
+fn label_runs(runs: Runs, bad: ProofOnly<Volume>, edit labels: List<u32>) -> Size {
+  proved require has_runs(bad, runs)
+
+  claim labels.size == runs.list.size, every label in labels { label < result }
+  claim are_labeled(bad, runs.list, labels)
 
   // At first each run points to an earlier one of its set, or to itself if it's the set's first.
   labels.clear()
   for index in 0..runs.list.size { labels.push(u32(index)) }
+  var firsts: ProofOnly<List<Int>> = proof_only(range_list(0, runs.list.size))
   var pairs = List<Pair>(), next: Size = 0
   while next < runs.list.size {
-    next = runs.find_contacts(next, runs, :earlier, edit pairs)
-    for (a, b) in pairs {
-      (first_a, first_b) = (first_of(edit labels, u32(a)), first_of(edit labels, u32(b)))
-      labels[max(first_a, first_b)] = min(first_a, first_b)
+    invariant labels.size == runs.list.size, leads_to(labels, firsts), are_joined(bad, runs, firsts)
+    invariant every a in 0..next {
+      every b in 0..a { not runs.touches(a, runs, b) or firsts[a] == firsts[b] }
     }
+
+    next = runs.find_contacts(next, runs, :earlier, edit pairs)
+    join_pairs(proof_only(runs), bad, pairs, edit labels, edit firsts)
+  }
+
+  count = number_sets(edit labels, firsts)
+  proof sets_are_regions(bad, runs, firsts, labels)
+  count
+}
+
+// Joins the sets of each pair of runs. `firsts` has the first run of each run's set.
+inline fn join_pairs(
+  runs: ProofOnly<Runs>,
+  bad: ProofOnly<Volume>,
+  pairs: [Pair],
+  edit earlier: [u32],
+  edit firsts: ProofOnly<List<Int>>,
+) {
+  proved require has_runs(bad, runs), runs.all_touch(runs, pairs)
+  proved require leads_to(earlier, firsts), are_joined(bad, runs, firsts)
+
+  claim leads_to(earlier, firsts), are_joined(bad, runs, firsts), keeps_sets(old firsts, firsts)
+  claim every pair in pairs { firsts[pair.0] == firsts[pair.1] }
+
+  for at, (a, b) in pairs {
+    invariant leads_to(earlier, firsts),
+      are_joined(bad, runs, firsts),
+      keeps_sets(old firsts, firsts)
+    invariant every done in 0..at { firsts[pairs[done].0] == firsts[pairs[done].1] }
+
+    (first_a, first_b) =
+      (first_of(edit earlier, u32(a), firsts), first_of(edit earlier, u32(b), firsts))
+    (low, high) = (min(first_a, first_b), max(first_a, first_b))
+    proof touching_runs_join(bad, runs, a, b)
+    prove bad.joins(runs.first_cell(low), runs.first_cell(high))
+    earlier[high] = low
+    firsts = proof_only(firsts.map(first => if first == high { Int(low) } else { first }))
+  }
+}
+
+// Follows the pointers to the first run of a set, and shortens the way for next time.
+inline fn first_of(edit earlier: [u32], run: u32, firsts: ProofOnly<List<Int>>) -> u32 {
+  proved require leads_to(earlier, firsts), run < earlier.size
+
+  claim leads_to(earlier, firsts), result == firsts[run], firsts[result] == result
+
+  var at = run
+  while earlier[at] < at {
+    invariant leads_to(earlier, firsts), at <= run, firsts[at] == firsts[run]
+
+    earlier[at] = earlier[earlier[at]]
+    at = earlier[at]
+  }
+
+  at
+}
+
+// Replaces each run's pointer with the number of its set, and returns how many sets there are.
+inline fn number_sets(edit labels: [u32], firsts: ProofOnly<List<Int>>) -> Size {
+  proved require leads_to(labels, firsts)
+
+  claim every a in 0..labels.size {
+    labels[a] < result
+      and every b in 0..labels.size { (labels[a] == labels[b]) == (firsts[a] == firsts[b]) }
   }
 
   var count = 0
   for index in 0..labels.size {
+    invariant every later in index..labels.size { labels[later] == (old labels)[later] }
+    invariant every a in 0..index {
+      labels[a] < count
+        and every b in 0..index { (labels[a] == labels[b]) == (firsts[a] == firsts[b]) }
+    }
+
     is_first = labels[index] == index
     labels[index] = if is_first { u32(count) } else { labels[labels[index]] }
     count += Int(is_first)
@@ -142,21 +231,20 @@ fn label_runs(runs: Runs, edit labels: List<u32>) -> Size {
   count
 }
 
-// Follows the pointers to the first run of a set, and shortens the way for next time.
-inline fn first_of(edit earlier: [u32], run: u32) -> u32 {
-  var at = run
-  while earlier[at] < at {
-    earlier[at] = earlier[earlier[at]]
-    at = earlier[at]
+// Moves each set of runs that touches the bulk into it, and numbers the others again.
+fn absorb(
+  edit bulk: Volume,
+  edit runs: Runs,
+  edit labels: List<u32>,
+  set_count: Size,
+  bad: ProofOnly<Volume>,
+) {
+  proved require bulk.grid == runs.grid, labels.size == runs.list.size, has_runs(bad, runs)
+  proved require every cell: Cell {
+    not bulk.has(cell) or (bad.has(cell) and not is_in(cell, runs.list))
   }
 
-  at
-}
-
-// Moves each set of runs that touches the bulk into it, and numbers the others again.
-fn absorb(edit bulk: Volume, edit runs: Runs, edit labels: List<u32>, set_count: Size) {
-  proved require bulk.grid == runs.grid, labels.size == runs.list.size
-  proved require every cell: Cell { not (bulk.has(cell) and is_in(cell, runs.list)) }
+  proved require are_labeled(bad, runs.list, labels), is_one_piece(bad, bulk)
 
   claim bulk.grid == old bulk.grid, runs.grid == bulk.grid, labels.size == runs.list.size
   claim every cell: Cell {
@@ -164,8 +252,14 @@ fn absorb(edit bulk: Volume, edit runs: Runs, edit labels: List<u32>, set_count:
       == Int((old bulk).has(cell) or is_in(cell, old runs.list))
   }
 
+  claim are_labeled(bad, runs.list, labels),
+    is_one_piece(bad, bulk),
+    every label in labels { label < set_count }
+  claim every cell: Cell { not (is_in(cell, runs.list) and bulk.is_near(cell)) }
+
   is_joined = sets_touching(bulk, runs, labels, set_count)
   add_marked(edit bulk, runs, labels, is_joined)
+  proof grows_whole(bad, old bulk, bulk, runs, labels, is_joined)
   runs.remove_marked(edit labels, is_joined)
   prove every cell: Cell {
     is_in(cell, runs.list) == (label_at(cell, runs.list, labels) is not none)
@@ -175,7 +269,15 @@ fn absorb(edit bulk: Volume, edit runs: Runs, edit labels: List<u32>, set_count:
     is_in(cell, old runs.list) == (label_at(cell, old runs.list, old labels) is not none)
   }
 
+  prove are_labeled(bad, runs.list, labels)
+  proof has_its_label(runs, labels)
+  prove every index, label in labels { is_joined.get(label) == false } by {
+    prove runs.list[index].has(runs.first_cell(index))
+  }
+
+  spec gapped = labels
   close_gaps(edit labels, is_joined)
+  proof same_sets(runs, gapped, labels)
 }
 
 // Says for each label whether any of its runs touches `cells`.
@@ -234,8 +336,19 @@ fn add_marked(edit cells: Volume, runs: Runs, labels: [u32], is_marked: [Bool]) 
 
 // Numbers the sets again, without those that have gone.
 fn close_gaps(edit labels: [u32], is_gone: [Bool]) {
+  proved require every label in labels { is_gone.get(label) == false }
+
+  claim every label in labels { label < is_gone.size }, are_alike(old labels, labels)
+
   var renumbered = List.filled(is_gone.size, u32(0)), count = 0
   for set, has_gone in is_gone {
+    invariant 0 <= count <= set
+    invariant every b in 0..set {
+      is_gone[b]
+        or (renumbered[b] < count
+          and every a in 0..b { is_gone[a] or renumbered[a] < renumbered[b] })
+    }
+
     renumbered[set] = u32(count)
     count += Int(not has_gone)
   }
@@ -246,9 +359,7 @@ fn close_gaps(edit labels: [u32], is_gone: [Bool]) {
 // Fills `list` with the regions, and puts the bulk in its place among them.
 fn Footprint.list_regions(edit self, edit list: List<Region>) {
   claim @runs.grid == old @runs.grid, (@bulk else -1) < list.size
-  claim every cell: Cell {
-    (@region_at(cell) is none) == ((old self).region_at(cell) is none)
-  }
+  claim @groups_like(old self)
 
   list.clear()
   for index, run in @runs.list {
@@ -276,12 +387,11 @@ fn Footprint.number_bulk(edit self, place: Size) {
   proved require @bulk is not none
 
   claim @runs.grid == old @runs.grid, @bulk == place
-  claim every cell: Cell {
-    (@region_at(cell) is none) == ((old self).region_at(cell) is none)
-  }
+  claim @groups_like(old self)
 
   for edit later in @region_of_run { later += u32(Int(later >= place)) }
   @bulk = place
+  proof same_sets(@runs, old @region_of_run, @region_of_run)
 }
 
 fn chain_runs(

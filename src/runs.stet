@@ -142,6 +142,11 @@ fn find_row_starts(runs: [Run], grid: ProofOnly<Grid>, edit starts: [u32]) {
 // ones.
 pub type Reach = all | earlier
 
+pub spec fn Runs.first_cell(self, index: Int) -> Cell {
+  run = @list.get(index) else return Cell { row: 0, x: 0 }
+  Cell { row: run.row, x: run.span.low }
+}
+
 pub spec fn Runs.touches(self, a: Int, other: Runs, b: Int) -> Bool {
   0 <= a < @list.size and 0 <= b < other.list.size and @grid.runs_touch(@list[a], other.list[b])
 }
