@@ -47,6 +47,9 @@ fn read_case(file: cli.File) -> Case {
 
 fn open_sized(file: cli.File, expected_bytes: Size) -> io.File {
   claim if succeeds { result.name == file.path().display() }
+  claim every contents: List<u8> {
+    if succeeds and io.holds(file.path().display(), contents) { contents.size == expected_bytes }
+  }
 
   opened = io.open(file.path())
   if opened.stat().kind is :folder { fail opened.error(:is_folder) }
@@ -106,7 +109,8 @@ fn run_job(job: Job, file: cli.File, case: Case, skipped: Bitmap, cuts: Cuts) ->
 
   claim every contents: List<u8> {
     if succeeds and io.holds(file.path().display(), contents) {
-      result.part.matches(Snapshot { case, skipped, contents })
+      contents.size == case.snapshot_bytes
+        and result.part.matches(Snapshot { case, skipped, contents })
     }
   }
 
