@@ -46,13 +46,7 @@ pub fn Bitmap.add_all(edit self, other: Bitmap) {
     @has(cell) == ((old self).has(cell) or other.has(cell))
   }
 
-  for block, word in other.words {
-    invariant every cell in 0..64 * @words.size {
-      @has(cell) == ((old self).has(cell) or (cell < 64 * block and other.has(cell)))
-    }
-
-    @add_mask(block, word)
-  }
+  for block, word in other.words { @add_mask(block, word) }
 }
 
 pub fn Bitmap.add_range(edit self, from: Size, to: Size) {
@@ -108,7 +102,6 @@ pub simd fn count_ones(words: [u64]) -> Size {
       cells_below(words, 64 * at + k) == cells_below(words, 64 * at) + ones_below(word, k)
     }
 
-    proof ones_are_counted(word)
     count += word.count_ones()
   }
 

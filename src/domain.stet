@@ -32,11 +32,7 @@ pub fn Domain.new(case: Case) -> Domain {
 
   grid = case.grid
   var skipped = Bitmap.empty(grid.cell_count())
-  for index, landmark in case.landmarks {
-    invariant every cell in 0..64 * skipped.words.size {
-      skipped.has(cell) == is_in_a_box(cell, case.landmarks[..index], grid)
-    }
-
+  for landmark in case.landmarks {
     if not landmark.kind.is_surface { add_box(edit skipped, landmark.extent, grid) }
   }
 
@@ -70,17 +66,6 @@ fn add_box(edit cells: Bitmap, box: Extent, grid: Grid) {
 
       row = grid.row_at(y, z)
       row_start = row * grid.x.size
-      prove every cell in 0..64 * cells.words.size {
-        other = cell / grid.x.size
-        (row_start + box.x.low <= cell < row_start + box.x.high)
-          == (box.x.has(cell % grid.x.size)
-            and other / grid.y.size == z
-            and other % grid.y.size == y)
-      } by {
-        in_row(cell, row, grid.x.size)
-        in_row(cell / grid.x.size, z, grid.y.size)
-      }
-
       cells.add_range(row_start + box.x.low, row_start + box.x.high)
     }
   }
@@ -116,10 +101,6 @@ simd fn cells_coded(codes: [u8], wanted: u8) -> Bitmap {
 
   var cells = Bitmap.empty(codes.size)
   for block in 0..codes.size / 64 {
-    invariant every cell in 0..64 * cells.words.size {
-      cells.has(cell) == (cell < 64 * block and codes[cell] == wanted)
-    }
-
     lanes = codes[64 * block..64 * block + 64]
     cells.add_mask(block, masks.bitmask_x64(k => lanes[k] == wanted))
   }

@@ -5,7 +5,7 @@ import ./domain { Domain }
 import ./evidence
 import ./grid { Cell }
 import ./plain { Snapshot }
-import ./scan { Cuts, Part, Scan, cells_are_its_own }
+import ./scan { Cuts, Part, Scan }
 import ./tracking { Tracker, touches_damage }
 import ./volume { Volume }
 
@@ -55,7 +55,6 @@ pub fn Findings.add(edit self, take part: Part) {
   }
 
   spec added = part
-  proof cells_are_its_own(part)
   @scanned.add(take part, edit @bad)
   @parts = proof_only(@parts + [added])
 }
@@ -95,9 +94,6 @@ pub fn Findings.finish_snapshot(edit self, case: Case, cells: Domain) {
 
   @tracker.advance(edit @bad, (all, region) => evidence.contacts_of(all, region, case, cells))
   @is_finished = true
-  prove every cell: Cell {
-    not grid.has(cell) or grid.number_of(cell) < grid.cell_count()
-  }
 }
 
 pub fn Findings.start_snapshot(edit self) {

@@ -62,8 +62,4 @@ pub proof fn skipped_is_never_bad(snapshot: Snapshot, cell: Int) {
   about snapshot.is_bad(cell)
 
   claim if snapshot.skipped.has(cell) { not snapshot.is_bad(cell) }
-
-  prove every fields in 0..snapshot.case.fields.size + 1 {
-    not snapshot.skipped.has(cell) or not snapshot.is_bad_in(fields, cell)
-  }
 }

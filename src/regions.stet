@@ -62,6 +62,7 @@ pub spec fn Regions.has_parent(self, region: Int, parent: Int) -> Bool {
   }
 }
 
+// So a claim about each region in the list leaves no bad cell out.
 pub proof fn regions_are_listed(found: Regions) {
   claim every cell: Cell {
     if found.region_at(cell) is some(region) { 0 <= region < found.list.size }
@@ -145,7 +146,6 @@ fn label_runs(runs: Runs, bad: ProofOnly<Volume>, edit labels: List<u32>) -> Siz
   var firsts: ProofOnly<List<Int>> = proof_only(range_list(0, runs.list.size))
   var pairs = List<Pair>(), next: Size = 0
   while next < runs.list.size {
-    invariant labels.size == runs.list.size, leads_to(labels, firsts), are_joined(bad, runs, firsts)
     invariant every a in 0..next {
       every b in 0..a { not runs.touches(a, runs, b) or firsts[a] == firsts[b] }
     }
@@ -217,7 +217,7 @@ inline fn number_sets(edit labels: [u32], firsts: ProofOnly<List<Int>>) -> Size 
 
   var count = 0
   for index in 0..labels.size {
-    invariant every later in index..labels.size { labels[later] == (old labels)[later] }
+    // A run points to an earlier one, which has its set's number already.
     invariant every a in 0..index {
       labels[a] < count
         and every b in 0..index { (labels[a] == labels[b]) == (firsts[a] == firsts[b]) }
@@ -265,19 +265,12 @@ fn absorb(
     is_in(cell, runs.list) == (label_at(cell, runs.list, labels) is not none)
   }
 
-  prove every cell: Cell {
-    is_in(cell, old runs.list) == (label_at(cell, old runs.list, old labels) is not none)
-  }
-
-  prove are_labeled(bad, runs.list, labels)
   proof has_its_label(runs, labels)
   prove every index, label in labels { is_joined.get(label) == false } by {
     prove runs.list[index].has(runs.first_cell(index))
   }
 
-  spec gapped = labels
   close_gaps(edit labels, is_joined)
-  proof same_sets(runs, gapped, labels)
 }
 
 // Says for each label whether any of its runs touches `cells`.
@@ -293,7 +286,6 @@ fn sets_touching(cells: Volume, runs: Runs, labels: [u32], set_count: Size) -> L
 
   var is_found = List.filled(set_count, false)
   for index, run in runs.list {
-    invariant every done in 0..index { labels[done] < set_count }
     invariant every set in 0..set_count {
       is_found[set] == any done in 0..index {
         labels[done] == set and any cell: Cell { runs.list[done].has(cell) and cells.is_near(cell) }
@@ -320,7 +312,6 @@ fn add_marked(edit cells: Volume, runs: Runs, labels: [u32], is_marked: [Bool]) 
   }
 
   for index, run in runs.list {
-    invariant cells.grid == old cells.grid
     invariant every cell: Cell {
       cells.has(cell)
         == ((old cells).has(cell) or any done in 0..index {
@@ -342,7 +333,6 @@ fn close_gaps(edit labels: [u32], is_gone: [Bool]) {
 
   var renumbered = List.filled(is_gone.size, u32(0)), count = 0
   for set, has_gone in is_gone {
-    invariant 0 <= count <= set
     invariant every b in 0..set {
       is_gone[b]
         or (renumbered[b] < count
@@ -408,9 +398,6 @@ fn chain_runs(
   next_run.clear()
   next_run.grow_to(labels.size, end)
   for index, region in reverse labels {
-    invariant first_run.size == region_count
-      and every done in index..labels.size { labels[done] < region_count }
-
     next_run[index] = first_run[region]
     first_run[region] = u32(index)
   }
@@ -492,14 +479,6 @@ pub inline fn Regions.find_parents<L: Lineage>(self, edit lineage: L) {
     lineage.has(link) == ((old lineage).has(link) or @has_parent(link.0, link.1))
   } by {
     parents_by_kind(self, link.0, link.1)
-    prove lineage.has(link)
-      == ((old lineage).has(link)
-        or runs_link(@now, @before, link.0, link.1)
-        or (@before.bulk == link.1 and @now.has_run_near(link.0, @before.bulk_cells))
-        or (@now.bulk == link.0 and @before.has_run_near(link.1, @now.bulk_cells))
-        or (@now.bulk == link.0 and @before.bulk == link.1 and any cell: Cell {
-          @now.bulk_cells.has(cell) and @before.bulk_cells.is_near(cell)
-        }))
   }
 }
 

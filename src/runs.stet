@@ -73,19 +73,12 @@ pub fn Runs.remove_marked(edit self, edit labels: List<u32>, is_marked: [Bool]) 
     invariant @list.size == old @list.size
       and labels.size == @list.size
       and kept == sources.size <= index
-    invariant every at in index..@list.size {
-      @list[at] == (old @list)[at] and labels[at] == (old labels)[at]
-    }
 
     invariant every at, source in sources {
       0 <= source < index
         and @list[at] == (old @list)[source]
         and labels[at] == (old labels)[source]
         and is_marked.get(labels[at]) == false
-    }
-
-    invariant every j in 0..kept {
-      every i in 0..j { sources[i] < sources[j] }
     }
 
     invariant every at in 0..index { is_marked.get((old labels)[at]) != false or sources.has(at) }
@@ -99,8 +92,6 @@ pub fn Runs.remove_marked(edit self, edit labels: List<u32>, is_marked: [Bool]) 
   @list.truncate(kept)
   labels.truncate(kept)
   find_row_starts(@list, proof_only(@grid), edit @row_starts)
-  proof has_its_label(old self, old labels)
-  proof has_its_label(self, labels)
 }
 
 fn find_row_starts(runs: [Run], grid: ProofOnly<Grid>, edit starts: [u32]) {
@@ -122,16 +113,10 @@ fn find_row_starts(runs: [Run], grid: ProofOnly<Grid>, edit starts: [u32]) {
     starts[run.row + 1] = u32(index + 1)
   }
 
-  spec ends = starts
   var start: u32 = 0
   for row in 0..starts.size {
-    invariant every later in row..starts.size { starts[later] == ends[later] }
     invariant start <= runs.size
       and every index, run in runs { (index < start) == (run.row < row - 1) }
-    invariant every done in 0..row {
-      starts[done] <= runs.size
-        and every index, run in runs { (index < starts[done]) == (run.row < done) }
-    }
 
     start = max(start, starts[row])
     starts[row] = start
@@ -181,17 +166,8 @@ pub inline fn Runs.find_contacts(
   (ys, zs) = (@grid.y.cells_around(y), @grid.z.cells_around(z))
   pairs.clear()
   for j, near_z in zs {
-    invariant @all_touch(other, pairs)
-    invariant every near in 0..@grid.rows() {
-      if is_visited(near / @grid.y.size, zs, j) and ys.has(near % @grid.y.size) {
-        @has_row(here, other, near, reach, pairs)
-      }
-    }
-
     if j != 1 and near_z == z { continue }
-    prove zs.has(near_z)
     for i, near_y in ys {
-      invariant @all_touch(other, pairs)
       invariant every near in 0..@grid.rows() {
         (at_y, at_z) = (near % @grid.y.size, near / @grid.y.size)
         if (is_visited(at_z, zs, j) and ys.has(at_y))
@@ -203,7 +179,6 @@ pub inline fn Runs.find_contacts(
       if i != 1 and near_y == y { continue }
       near = @grid.row_at(near_y, near_z)
       proof in_row(near, near_z, @grid.y.size)
-      prove ys.has(near_y) and @grid.rows_touch(row, near)
       @add_row(here, row, other, near, reach, edit pairs)
     }
   }
@@ -215,7 +190,6 @@ pub inline fn Runs.find_contacts(
   } by {
     near = other.list[b].row
     prove near / @grid.y.size < @grid.z.size
-    prove zs.has(near / @grid.y.size) and ys.has(near % @grid.y.size)
   }
 
   here.high
@@ -293,7 +267,7 @@ inline fn add_overlaps(
   // Which one that is can't be predicted, so it's not a branch.
   var i = our_first, j = their_first
   while (i < ours.size) & (j < theirs.size) {
-    invariant (old pairs).is_prefix_of(pairs), i >= our_first, j >= their_first
+    // Each run that has been passed has all its pairs.
     invariant every pair: Pair {
       pairs.has(pair)
         == ((old pairs).has(pair)

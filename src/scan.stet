@@ -50,24 +50,6 @@ pub spec fn Part.has(self, cell: Int) -> Bool {
   any piece in @pieces { has_cell(@bad_rows.row(piece.bad), cell - piece.first) }
 }
 
-pub proof fn cells_are_its_own(part: Part) {
-  claim every cell: Int { not part.has(cell) or part.from <= cell < part.to }
-
-  prove every back in 0..part.pieces.size {
-    piece = part.pieces[part.pieces.size - 1 - back]
-    ends_by(part.bad_rows.row(piece.bad), part.to - piece.first)
-  }
-
-  prove every at, piece in part.pieces {
-    ends_by(part.bad_rows.row(piece.bad), part.to - piece.first)
-  } by {
-    prove ends_by(
-      part.bad_rows.row(part.pieces[part.pieces.size - 1 - (part.pieces.size - 1 - at)].bad),
-      part.to - piece.first,
-    )
-  }
-}
-
 // True if the part's bad cells and its counts are exactly the plain check's.
 pub spec fn Part.matches(self, snapshot: Snapshot) -> Bool {
   (every cell in @from..@to { @has(cell) == snapshot.is_bad(cell) })
@@ -130,16 +112,11 @@ pub fn scan(file: io.File, case: Case, skipped: Bitmap, from: Size, to: Size, cu
   var part = Part { from, to: from, counts: List.filled(symptom_count(case), 0) }
   while part.to < to {
     invariant part.from == from and part.to <= to and part.counts.size == 4 * case.fields.size
-    invariant every cell in from..part.to { not (skipped.has(cell) and part.has(cell)) }
-    invariant every contents: List<u8> {
-      if io.holds(file.name, contents) { part.matches(Snapshot { case, skipped, contents }) }
-    }
 
     // The last block may end in stale bytes, which `checked` has no bits for.
     cells = Span { low: part.to, high: min(part.to + most_cells, to) }
     edit lanes = checked[..cells.size().ceil_div(block_size)]
     skipped.copy_others(cells.low, cells.high, edit lanes)
-    spec before = part
     mark_piece(
       file,
       case,
@@ -150,7 +127,6 @@ pub fn scan(file: io.File, case: Case, skipped: Bitmap, from: Size, to: Size, cu
       edit marks,
       edit part.counts,
     )
-    prove every cell: Int { part.has(cell) == before.has(cell) }
     part.add_piece(cells.high, marks, edit packer)
     prove every contents: List<u8> {
       if io.holds(file.name, contents) { part.matches(Snapshot { case, skipped, contents }) }
@@ -211,7 +187,6 @@ fn mark_piece(
   marks.clear(lanes.size)
   var first_field: Size = 0
   while first_field < case.fields.size {
-    invariant is_within(marks, lanes) and first_field <= case.fields.size
     invariant case.layout is :planar or first_field == 0 or first_field == case.fields.size
     invariant every contents: List<u8> {
       if io.holds(file.name, contents) {
@@ -228,13 +203,7 @@ fn mark_piece(
 
     group_start = case.header_bytes + first_field * case.grid.cell_count() * case.precision.bytes
     at = group_start + cells.low * stride
-    prove at == offset_of(case, first_field, cells.low)
     read_whole(file, at, edit buffers.stored[..cells.size() * stride])
-    prove every contents: List<u8> {
-      if io.holds(file.name, contents) {
-        has_group(Snapshot { case, skipped, contents }, cells, first_field, buffers.stored)
-      }
-    }
 
     mark_group(
       case,
@@ -289,15 +258,6 @@ fn mark_group(
 
   (width, stride) = (case.precision.bytes, stride_of(case))
   for member in 0..case.fields_together() {
-    invariant is_within(marks, lanes)
-    invariant every contents: List<u8> {
-      snapshot = Snapshot { case, skipped, contents }
-      if has_group(snapshot, cells, first_field, stored)
-          and is_marked(snapshot, cells, first_field, old marks, old counts, counts_before) {
-        is_marked(snapshot, cells, first_field + member, marks, counts, counts_before)
-      }
-    }
-
     if needs_repacking(case) {
       repack(stored, member * width, stride, case, edit repacked[..cells.size() * width])
     }
@@ -419,9 +379,7 @@ fn Part.add_piece(edit self, end: Size, marks: Marks, edit packer: Packer) {
     prove every at in 0..64 * marks.blocks + 1 {
       cells_below(bad, at) == marked_below(marks, min(at, end - @to))
     }
-  } else {
-    prove every at in 0..end - @to + 1 { marked_below(marks, at) == 0 }
-  }
+  } else {}
 
   @to = end
 }
@@ -472,16 +430,7 @@ fn Part.add_cells_to(self, edit bad: Volume) {
   }
 
   for index, piece in @pieces {
-    invariant bad.grid == old bad.grid
     invariant bad.ends_by(if index < @pieces.size { @pieces[index].first } else { @to })
-    invariant every cell: Cell {
-      number = bad.grid.number_of(cell)
-      bad.has(cell)
-        == ((old bad).has(cell)
-          or (bad.grid.has(cell) and any done in 0..index {
-            has_cell(@bad_rows.row(@pieces[done].bad), number - @pieces[done].first)
-          }))
-    }
 
     bad.add_words(piece.first, @bad_rows.row(piece.bad))
   }

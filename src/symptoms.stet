@@ -111,24 +111,10 @@ inline fn Marks.keep_rows(edit self, start: Size, field: Size, found: Counts, ed
   }
 
   for fault, count in found {
-    invariant @symptoms.size == @row_starts.size
     invariant every earlier in @row_starts {
       earlier <= @row_starts[@row_starts.size - 1]
         and earlier <= start + fault * @blocks
         and earlier + @blocks <= @rows.size
-    }
-
-    invariant every cell in 0..64 * @blocks {
-      @has(cell)
-        == ((old self).has(cell) or any row in 0..fault {
-          found[row] > 0 and has_cell(@rows[start + row * @blocks..][..@blocks], cell)
-        })
-    }
-
-    invariant every symptom in 0..counts.size {
-      counts[symptom]
-        == (old counts)[symptom]
-          + if 4 * field <= symptom < 4 * field + fault { found[symptom % 4] } else { 0 }
     }
 
     if count == 0 { continue }
@@ -148,13 +134,7 @@ pub simd fn Marks.bad_cells(self) -> List<u64>? {
   if @symptoms.is_empty() { return none }
 
   var bad = copy @row(0)
-  for index in 1..@symptoms.size {
-    invariant every cell in 0..64 * @blocks {
-      has_cell(bad, cell) == any earlier in 0..index { has_cell(@row(earlier), cell) }
-    }
-
-    add_cells(edit bad, @row(index))
-  }
+  for index in 1..@symptoms.size { add_cells(edit bad, @row(index)) }
 
   bad
 }

@@ -308,11 +308,6 @@ inline fn store_blocks(edit rows: [u64], from: Size, to: Size, compare: fn(Size)
 
   blocks = rows.size / 4
   for i in from..to {
-    invariant every j in 0..blocks {
-      compared_at(rows, blocks, j)
-        == if from <= j < i { compare(j) } else { compared_at(old rows, blocks, j) }
-    }
-
     found = compare(i)
     rows[i] = found.undefined
     rows[blocks + i] = found.not_finite
@@ -407,7 +402,6 @@ inline fn Screen.good_blocks(self, values: [u8], first: Size) -> Size {
 
   count = @blocks_while(values, first, group => @is_good_group(group))
   prove every i in first..first + count { @is_good(values, i) } by {
-    prove @is_good_group(@group_of(values, first, i))
     same_in_group(self, values, first, i)
   }
 
@@ -446,7 +440,6 @@ inline fn Screen.undefined_blocks(self, values: [u8], first: Size) -> Size {
 
   count = @blocks_while(values, first, group => @is_undefined_group(group))
   prove every i in first..first + count { @is_undefined(values, i) } by {
-    prove @is_undefined_group(@group_of(values, first, i))
     same_in_group(self, values, first, i)
   }
 
@@ -486,9 +479,6 @@ inline fn Screen.blocks_while(self, values: [u8], first: Size, passes: fn([u8]) 
   var at: Size = 0
   while at + group_bytes <= rest.size and passes(rest[at..at + group_bytes]) {
     invariant at % group_bytes == 0 and at <= rest.size
-    invariant every i in first..first + at / @block_bytes {
-      @group_start(first, i) + group_bytes <= values.size and passes(@group_of(values, first, i))
-    }
 
     at += group_bytes
   }

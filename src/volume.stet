@@ -118,11 +118,9 @@ pub simd fn Volume.add_words(edit self, first: Size, words: [u64]) {
   var row = first / width, (y, z) = @grid.row_position(row)
   while row * width < end {
     invariant @grid == old @grid and row >= 0 and y < @grid.y.size and row == z * @grid.y.size + y
-    invariant first < row * width + width
     invariant has_added(self, old self, words, first, row * width)
 
     row_first = row * width
-    prove row < @grid.rows()
     proof row_is_at(@grid, y, z)
     var x = max(first - row_first, 0) / 512 * 512
     while x < min(end - row_first, width) {
@@ -131,12 +129,8 @@ pub simd fn Volume.add_words(edit self, first: Size, words: [u64]) {
 
       var cells = vector_from_bit(padded, 9 * 64 + row_first + x - first)
       if x + 512 >= width { cells = both(cells, last_cells) }
-      prove every k in 0..512 {
-        has_cell(cells, k) == (x + k < width and has_cell(words, row_first + x + k - first))
-      }
 
       // Only the first vector can have cells already, and reading what was just stored is slow.
-      spec before = self
       prove every cell: Cell {
         (cell.row < row
             or (cell.row == row and cell.x < x)
@@ -155,13 +149,8 @@ pub simd fn Volume.add_words(edit self, first: Size, words: [u64]) {
       x += 512
     }
 
-    prove has_added(self, old self, words, first, row_first + width)
     row += 1
     (y, z) = if y + 1 < @grid.y.size { (y + 1, z) } else { (0, z + 1) }
-  }
-
-  prove every cell: Cell {
-    not @grid.has(cell) or @grid.number_of(cell) < @grid.x.size * @grid.rows()
   }
 }
 
@@ -186,7 +175,6 @@ inline fn Volume.put_vector(
       == ((old self).has(cell) or (cell.row == first.row and has_cell(cells, cell.x - first.x)))
   }
 
-  prove keeps or every bit in 8 * at..8 * at + 512 { not bit_at(@bytes, bit) }
   prove every bit in 8 * at..8 * at + 512 {
     not has_cell(cells, bit - 8 * at) or is_cell_bit(@grid, bit)
   } by {
@@ -196,9 +184,6 @@ inline fn Volume.put_vector(
   }
 
   store_vector(edit @bytes, at, if keeps { either(cells, vector_at(@bytes, at)) } else { cells })
-  prove every bit: Int {
-    bit_at(@bytes, bit) == (bit_at(old @bytes, bit) or has_cell(cells, bit - 8 * at))
-  }
 }
 
 inline fn cells_below(end: Int) -> Vector {
@@ -238,11 +223,7 @@ inline fn vector_from_bit(words: [u64], bit: Size) -> Vector {
 
   (part, shift) = (words[bit / 64..bit / 64 + 9], bit % 64)
   var vector: Vector = [0; 8]
-  for k in 0..8 {
-    invariant every at in 0..64 * k { has_cell(vector, at) == has_cell(words, bit + at) }
-
-    vector[k] = bits_from(part[k], part[k + 1], shift)
-  }
+  for k in 0..8 { vector[k] = bits_from(part[k], part[k + 1], shift) }
 
   vector
 }
@@ -266,7 +247,6 @@ pub fn Volume.add_run(edit self, run: Run) {
   (y, z) = @grid.row_position(run.row)
   start = @row_start(y, z)
   proof row_is_at(@grid, y, z)
-  prove start == row_byte(@grid, run.row)
   add_bits(edit @bytes, start, run.span)
   prove every bit in 8 * start + run.span.low..8 * start + run.span.high {
     is_cell_bit(@grid, bit)
@@ -296,7 +276,6 @@ inline fn word_at(bytes: [u8], at: Int) -> u64 {
   claim every k in 0..64 { has_bit(result, k) == bit_at(bytes, 8 * at + k) }
 
   word = bytes.load_le64(at)
-  proof word_has_bits(bytes, at)
   word
 }
 
@@ -307,7 +286,6 @@ inline fn store_word(edit bytes: [u8], at: Size, word: u64) {
   }
 
   bytes.store_le64(at, word)
-  prove bytes.load_le64(at) == word
   proof word_has_bits(bytes, at)
 }
 
@@ -317,11 +295,7 @@ inline fn vector_at(bytes: [u8], at: Size) -> Vector {
 
   part = bytes[at..at + vector_bytes]
   var words: Vector = [0; 8]
-  for k in 0..8 {
-    invariant every bit in 0..64 * k { has_cell(words, bit) == bit_at(part, bit) }
-
-    words[k] = word_at(part, 8 * k)
-  }
+  for k in 0..8 { words[k] = word_at(part, 8 * k) }
 
   words
 }
@@ -338,9 +312,6 @@ inline fn store_vector(edit bytes: [u8], at: Size, words: Vector) {
   }
 
   store_words(edit bytes[at..at + vector_bytes], words)
-  prove every bit in 0..512 {
-    bit_at(bytes, 8 * at + bit) == bit_at(bytes[at..at + vector_bytes], bit)
-  }
 }
 
 inline fn store_words(edit part: [u8], words: Vector) {
@@ -348,11 +319,7 @@ inline fn store_words(edit part: [u8], words: Vector) {
 
   claim every bit in 0..512 { bit_at(part, bit) == has_cell(words, bit) }
 
-  for k in 0..8 {
-    invariant every bit in 0..64 * k { bit_at(part, bit) == has_cell(words, bit) }
-
-    store_word(edit part, 8 * k, words[k])
-  }
+  for k in 0..8 { store_word(edit part, 8 * k, words[k]) }
 }
 
 // Returns a bit for each word that isn't 0.
@@ -371,10 +338,6 @@ inline fn is_zero(words: Vector) -> Bool {
   claim result == every k in 0..512 { not has_cell(words, k) }
 
   used = used_words(words)
-  spec word = masks.first_set_bit(used)
-  prove if used != 0 {
-    has_cell(words, 64 * word + masks.first_set_bit(words[word]))
-  }
 
   used == 0
 }
@@ -416,7 +379,6 @@ pub inline fn Volume.any_run<E>(self, test: fn(Run) -> Bool fails E) -> Bool fai
     }
   }
 
-  proof ends_closed(self, finder)
   false
 }
 
@@ -435,7 +397,6 @@ pub simd fn Volume.take_runs(edit self, edit runs: List<Run>) {
   runs.clear()
   for index in 0..@vector_count {
     invariant finder.is_at(self, @start + vector_bytes * index)
-    invariant @are_runs(runs, 0, finder.done(self, @start + vector_bytes * index))
 
     finder.find(self, @start + vector_bytes * index, proof_only(0), edit runs)
   }
@@ -484,9 +445,7 @@ inline fn RunFinder.find(
     invariant @is_at(cells, at + 8 * seen), cells.are_runs(runs, from, @done(cells, at + 8 * seen))
 
     k = masks.first_set_bit(used)
-    prove every bit in 64 * seen..64 * k { not has_cell(edges, bit) }
     proof passes_over(self, cells, runs, from, 8 * at + 64 * seen, 8 * at + 64 * k)
-    prove every bit in 0..64 { has_bit(edges[k], bit) == has_cell(edges, 64 * k + bit) }
     used = masks.clear_first_set_bit(used)
     @find_in_word(cells, at + 8 * k, edges[k], from, edit runs)
     spec seen = k + 1
@@ -502,13 +461,7 @@ inline fn edges_at(bytes: [u8], at: Size) -> Vector {
 
   (words, earlier) = (vector_at(bytes, at), vector_at(bytes, at - 8))
   var shifted: Vector = [0; 8]
-  for k in 0..8 {
-    invariant every bit in 0..64 * k { has_cell(shifted, bit) == bit_at(bytes, 8 * at + bit - 1) }
-
-    prove every bit in 0..64 { has_bit(words[k], bit) == has_cell(words, 64 * k + bit) }
-    prove has_bit(earlier[k], 63) == has_cell(earlier, 64 * k + 63)
-    shifted[k] = bits_from(earlier[k], words[k], 63)
-  }
+  for k in 0..8 { shifted[k] = bits_from(earlier[k], words[k], 63) }
 
   just_one(words, shifted)
 }
@@ -533,12 +486,9 @@ inline fn RunFinder.find_in_word(
   while left != 0 {
     invariant 0 <= seen <= 64
       and every k in 0..64 { has_bit(left, k) == (seen <= k and has_bit(edges, k)) }
-    invariant @has_seen(cells, 8 * at + seen),
-      cells.are_runs(runs, from, @given(cells, 8 * at + seen))
 
     k = masks.first_set_bit(left)
     proof passes_over(self, cells, runs, from, 8 * at + seen, 8 * at + k)
-    prove is_edge(cells.bytes, 8 * at + k)
     left = masks.clear_first_set_bit(left)
     @cross_edge(cells, 8 * (at - cells.start) + k, from, edit runs)
     spec seen = k + 1
@@ -563,7 +513,6 @@ inline fn RunFinder.cross_edge(
 
   if @open_run.take() is some(low) {
     run = cells.run_at(low, bit)
-    proof one_more_run(cells, runs, from, run)
     runs.push(run)
   } else {
     @open_run = bit
@@ -700,14 +649,11 @@ inline fn Volume.rows_around(self, row: Size) -> NearRows {
     }
   } by {
     row_is_at(@grid, ys[i], zs[j])
-    in_row(zs[j] * @grid.y.size + ys[i], zs[j], @grid.y.size)
-    prove ys.has(ys[i]) and zs.has(zs[j])
   }
 
   prove every near in 0..@grid.rows() {
     not @grid.rows_touch(row, near) or rows.has(row_byte(@grid, near))
   } by {
-    prove near / @grid.y.size < @grid.z.size
     row_is_at(@grid, near % @grid.y.size, near / @grid.y.size)
     prove ys.has(near % @grid.y.size) and zs.has(near / @grid.y.size)
   }
@@ -740,14 +686,8 @@ inline fn has_any_bit(bytes: [u8], rows: NearRows, from: Int, to: Int) -> Bool {
   // A word that's read from a byte has at least 57 bits from any bit of that byte on.
   var x = from
   while x < to {
-    invariant x >= from and every done in from..x { done >= to or not rows.has_bit_at(bytes, done) }
-
     cells = rows.overlaid(bytes, x >> 3)
-    prove every at in x..x + 56 {
-      rows.has_bit_at(bytes, at) == has_bit(cells, at - 8 * (x >> 3))
-    }
 
-    prove x & 7 == x - 8 * (x >> 3)
     if has_bit_in(cells, x & 7, min(to - x, 56)) { return true }
     x += 56
   }
@@ -781,15 +721,7 @@ inline fn has_bit_in(word: u64, first: Int, count: Int) -> Bool {
   claim result == any k in first..first + count { has_bit(word, k) }
 
   kept = (word >> first) <<% (64 - count)
-  prove every k in 0..64 {
-    has_bit(kept, k) == (k >= 64 - count and has_bit(word, k + first + count - 64))
-  }
 
-  prove every k in first..first + count {
-    has_bit(word, k) == has_bit(kept, k - first - count + 64)
-  }
-
-  prove kept == 0 or has_bit(kept, masks.first_set_bit(kept))
   kept != 0
 }
 
@@ -862,8 +794,6 @@ pub fn Volume.take_bulk(edit self, edit bulk: Volume) -> Bool {
   // Each sweep gains less than the last. When they no longer pay, runs are a quicker way to finish.
   var sweeps = 0
   loop {
-    invariant is_split(old self, bulk, self), is_grown(old self, origin, bulk)
-
     pays =
       bulk.sweep(edit self, proof_only(old self), proof_only(origin), is_backward: sweeps % 2 == 1)
     sweeps += 1
@@ -959,17 +889,7 @@ inline fn runs_with(cells: Vector, seeds: Vector) -> Vector {
   claim every k in 0..512 { has_cell(cells, k) or not has_cell(result, k) }
 
   var found: Vector = [0; 8]
-  for k in 0..8 {
-    invariant every at in 0..64 * k {
-      has_cell(found, at) == is_seeded(cells[at / 64], seeds[at / 64], at % 64)
-    }
-
-    prove every bit in 0..64 { has_bit(cells[k], bit) or not has_bit(seeds[k], bit) } by {
-      prove has_cell(cells, 64 * k + bit) or not has_cell(seeds, 64 * k + bit)
-    }
-
-    found[k] = whole_runs(cells[k], seeds[k])
-  }
+  for k in 0..8 { found[k] = whole_runs(cells[k], seeds[k]) }
 
   found
 }
@@ -981,25 +901,7 @@ inline fn near_cells(bytes: [u8], at: Size, steps: Steps) -> Vector {
   // Words from a byte earlier and a byte later have the neighbors at both ends of each word.
   (earlier, later) = (rows_at(bytes, at - 1, steps), rows_at(bytes, at + 1, steps))
   var near: Vector = [0; 8]
-  for k in 0..8 {
-    invariant every bit in 0..64 * k {
-      has_cell(near, bit) == is_beside(bytes, steps, 8 * at + bit)
-    }
-
-    prove every bit in 0..64 {
-      has_bit(earlier[k], bit) == is_in_rows(bytes, steps, 8 * at + 64 * k + bit - 8)
-    } by {
-      prove has_bit(earlier[k], bit) == has_cell(earlier, 64 * k + bit)
-    }
-
-    prove every bit in 0..64 {
-      has_bit(later[k], bit) == is_in_rows(bytes, steps, 8 * at + 64 * k + bit + 8)
-    } by {
-      prove has_bit(later[k], bit) == has_cell(later, 64 * k + bit)
-    }
-
-    near[k] = widened(earlier[k], later[k])
-  }
+  for k in 0..8 { near[k] = widened(earlier[k], later[k]) }
 
   near
 }

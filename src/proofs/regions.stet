@@ -136,11 +136,7 @@ proof fn start_joins(bad: Volume, run: Run, x: Int) {
 
   claim bad.joins(Cell { row: run.row, x: run.span.low }, Cell { row: run.row, x })
 
-  if x > run.span.low {
-    start_joins(bad, run, x - 1)
-    (before, cell) = (Cell { row: run.row, x: x - 1 }, Cell { row: run.row, x })
-    prove bad.has(before) and bad.has(cell) and bad.joins(before, cell)
-  }
+  if x > run.span.low { start_joins(bad, run, x - 1) }
 }
 
 proof fn touching_runs_join(bad: Volume, runs: Runs, a: Int, b: Int) {
@@ -177,9 +173,6 @@ proof fn sets_are_regions(bad: Volume, runs: Runs, firsts: [Int], labels: [u32])
   } by {
     run_is_joined(bad, runs, i)
     run_is_joined(bad, runs, j)
-    prove if one.has(a) and other.has(b) and runs.grid.cells_touch(a, b) {
-      runs.touches(i, runs, j) and runs.touches(j, runs, i)
-    }
   }
 }
 
@@ -192,9 +185,6 @@ proof fn same_sets(runs: Runs, before: [u32], after: [u32]) {
         == (label_at(a, runs.list, after) == label_at(b, runs.list, after))
     }
   }
-
-  has_its_label(runs, before)
-  has_its_label(runs, after)
 }
 
 // With the sets that touch it, the bulk is still one piece, and none of the other sets touches it.

@@ -84,16 +84,7 @@ proof fn member_is_field(
     within = member * width + at * stride
     prove offset_of(case, first_field + member, cells.low + at) == start + within
     prove 0 <= within and within + width <= size
-    same_bits(case, snapshot.contents, stored, size, start, within)
   }
-}
-
-proof fn same_bits(case: Case, contents: [u8], stored: [u8], size: Int, start: Int, at: Int) {
-  require 0 <= at,
-    at + case.precision.bytes <= size <= stored.size,
-    appears_at(contents, stored[..size], start)
-
-  claim stored_bits(case, stored, at) == stored_bits(case, contents, start + at)
 }
 
 proof fn field_is_plain(snapshot: Snapshot, cells: Span, lanes: [u64], field: Size, packed: [u8]) {

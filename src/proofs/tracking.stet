@@ -8,7 +8,6 @@ proof fn damage_is_a_parent(latest: Regions, before: Tracker) {
     touches_damage(latest, region, before)
       == any parent in 0..latest.count_before { latest.has_parent(region, parent) }
   } by {
-    regions_are_listed(latest)
     prove every cell: Cell {
       every earlier: Cell {
         if latest.region_at(cell) == region

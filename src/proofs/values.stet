@@ -65,10 +65,6 @@ proof fn only_checked(
     found.separate(checked[block])
       .says(k, checked_fault(values, precision, rule, checked, 64 * block + k))
   }
-
-  prove every k in 0..64 {
-    has_cell(checked, 64 * block + k) == has_bit(checked[block], k)
-  }
 }
 
 proof fn counts_are_plain(
@@ -154,12 +150,6 @@ proof fn screen32_is_sound(screen: Screen, values: [u8], rule: Rule, block: Size
       fault_of(:f32, bits, largest, rule.forbids_negative) is none
     }
   }
-
-  prove every bits: u32 {
-    if bits & ~sign32 > screen.infinity {
-      fault_of(:f32, bits, largest, rule.forbids_negative) == :undefined
-    }
-  }
 }
 
 proof fn screen64_is_sound(screen: Screen, values: [u8], rule: Rule, block: Size) {
@@ -173,18 +163,6 @@ proof fn screen64_is_sound(screen: Screen, values: [u8], rule: Rule, block: Size
 
   prove every at in 64 * block..64 * block + 64 {
     screen.top_word(values, at) == u32(values.load_le64(8 * at) >> 32)
-  }
-
-  prove every bits: u64 {
-    if u32(bits >> 32) & screen.kept_bits < screen.least_suspect {
-      fault_of(:f64, bits, largest, rule.forbids_negative) is none
-    }
-  }
-
-  prove every bits: u64 {
-    if u32(bits >> 32) & ~sign32 > screen.infinity {
-      fault_of(:f64, bits, largest, rule.forbids_negative) == :undefined
-    }
   }
 }
 

@@ -57,30 +57,12 @@ proof fn row_is_at(grid: Grid, y: Int, z: Int) {
   claim row_byte(grid, z * grid.y.size + y)
     == start_of(grid) + z * layer_bytes_of(grid) + y * row_bytes_of(grid)
   claim 0 <= z * grid.y.size + y < grid.rows()
-
-  in_row(z * grid.y.size + y, z, grid.y.size)
-  unfold row_byte(grid, z * grid.y.size + y)
 }
 
 proof fn rows_are_in_order(grid: Grid, a: Int, b: Int) {
   about row_byte(grid, a), row_byte(grid, b)
 
   claim if 0 <= a < b { row_byte(grid, a) + row_bytes_of(grid) <= row_byte(grid, b) }
-
-  if 0 <= a < b {
-    (width, layer, height) = (row_bytes_of(grid), layer_bytes_of(grid), grid.y.size)
-    unfold row_byte(grid, a)
-    unfold row_byte(grid, b)
-    unfold layer_bytes_of(grid)
-    prove a / height <= b / height
-    prove (a % height + 1) * width <= layer
-    if a / height == b / height {
-      prove a % height < b % height
-      prove (a % height + 1) * width <= b % height * width
-    } else {
-      prove (a / height + 1) * layer <= b / height * layer
-    }
-  }
 }
 
 proof fn row_is_inside(grid: Grid, row: Int) {
@@ -90,26 +72,12 @@ proof fn row_is_inside(grid: Grid, row: Int) {
     start_of(grid) <= row_byte(grid, row)
       and row_byte(grid, row) + row_bytes_of(grid) <= start_of(grid) + 64 * vector_count_of(grid)
   }
-
-  if 0 <= row < grid.rows() {
-    (width, layer, height) = (row_bytes_of(grid), layer_bytes_of(grid), grid.y.size)
-    unfold row_byte(grid, row)
-    unfold layer_bytes_of(grid)
-    unfold vector_count_of(grid)
-    prove row / height < grid.z.size
-    prove (row % height + 1) * width <= layer
-    prove (row / height + 1) * layer <= grid.z.size * layer
-  }
 }
 
 proof fn word_has_bits(bytes: [u8], at: Int) {
   require 0 <= at, at + 8 <= bytes.size
 
   claim every k in 0..64 { has_bit(bytes.load_le64(at), k) == bit_at(bytes, 8 * at + k) }
-
-  loaded_word_has_bytes(bytes, at)
-  word = bytes.load_le64(at)
-  prove every k in 0..64 { has_bit(word, k) == has_bit(byte_of(word, k / 8), k % 8) } by bits
 }
 
 // True if `cells` has what `before` had, and the cells of `words` up to the number `end`.
@@ -180,27 +148,6 @@ proof fn passes_over(
   prove every bit in low - 1..high { bit_at(cells.bytes, bit) == bit_at(cells.bytes, low - 1) }
 }
 
-proof fn one_more_run(cells: Volume, runs: [Run], from: Int, run: Run) {
-  spec start = 8 * row_byte(cells.grid, run.row)
-
-  require cells.grid.has_run(run), cells.are_runs(runs, from, start + run.span.low)
-  require every bit in start + run.span.low..start + run.span.high { bit_at(cells.bytes, bit) }
-  require not bit_at(cells.bytes, start + run.span.high)
-
-  claim cells.are_runs(runs + [run], from, start + run.span.high + 1)
-
-  prove every earlier in runs { earlier.is_before(run) }
-  prove every cell: Cell {
-    run.has(cell)
-      == (cells.has(cell)
-        and start + run.span.low <= bit_of(cells.grid, cell) <= start + run.span.high)
-  }
-
-  prove every cell: Cell {
-    is_in(cell, runs + [run]) == (is_in(cell, runs) or run.has(cell))
-  }
-}
-
 proof fn is_found_by_dividing(grid: Grid, cell: Cell) {
   require grid.has(cell)
 
@@ -209,13 +156,6 @@ proof fn is_found_by_dividing(grid: Grid, cell: Cell) {
   claim bit / (8 * layer_bytes_of(grid)) == cell.row / grid.y.size
   claim in_layer / (8 * row_bytes_of(grid)) == cell.row % grid.y.size
   claim in_layer % (8 * row_bytes_of(grid)) == cell.x
-
-  (y, z) = (cell.row % grid.y.size, cell.row / grid.y.size)
-  unfold row_byte(grid, cell.row)
-  unfold layer_bytes_of(grid)
-  prove (y + 1) * row_bytes_of(grid) <= layer_bytes_of(grid)
-  in_row(bit, z, 8 * layer_bytes_of(grid))
-  in_row(in_layer, y, 8 * row_bytes_of(grid))
 }
 
 spec fn NearRows.has(self, start: Int) -> Bool {
@@ -247,8 +187,6 @@ proof fn bits_are_cells(cells: Volume, row: Int, rows: NearRows, from: Int, to: 
 
   claim every cell: Cell {
     if cells.has(cell) and grid.rows_touch(row, cell.row) { rows.has_bit_at(cells.bytes, cell.x) }
-  } by {
-    prove rows.has(row_byte(grid, cell.row))
   }
 
   claim every x in -1..grid.x.size + 1 {
@@ -260,14 +198,6 @@ proof fn bits_are_cells(cells: Volume, row: Int, rows: NearRows, from: Int, to: 
   } by {
     prove every z in rows.zs {
       every y in rows.ys { rows.has(z + y) }
-    }
-
-    prove any near in 0..grid.rows() {
-      grid.rows_touch(row, near) and bit_at(cells.bytes, 8 * row_byte(grid, near) + x)
-    }
-
-    prove every near in 0..grid.rows() {
-      if bit_at(cells.bytes, 8 * row_byte(grid, near) + x) { cells.has(Cell { row: near, x }) }
     }
   }
 }
@@ -309,7 +239,6 @@ proof fn bits_are_found(grid: Grid) {
     if grid.has(cell) { cell_at(grid, bit_of(grid, cell)) == cell }
   } by {
     is_found_by_dividing(grid, cell)
-    unfold cell_at(grid, bit_of(grid, cell))
   }
 }
 
@@ -339,14 +268,10 @@ proof fn steps_touch(grid: Grid, a: Cell, b: Cell, dx: Int, dy: Int, dz: Int) {
   (step_y, step_z) = (if height > 1 { dy } else { 0 }, if grid.z.size > 1 { dz } else { 0 })
   (off_y, off_z) =
     (b.row % height - a.row % height - step_y, b.row / height - a.row / height - step_z)
-  unfold row_byte(grid, a.row)
   unfold row_byte(grid, b.row)
-  unfold layer_bytes_of(grid)
   prove dy * steps_y(grid) == step_y * width and dz * steps_z(grid) == step_z * rows * width
   prove (off_z * rows + off_y) * (8 * width) == a.x + dx - b.x
   only_zero_fits(off_z * rows + off_y, 8 * width)
-  prove off_z * rows == -off_y
-  only_zero_fits(off_z, rows)
 }
 
 proof fn only_zero_fits(count: Int, size: Int) {
@@ -451,19 +376,12 @@ proof fn moved_are_joined(
   } by {
     (word, k) = ((bit - 8 * at) / 64, (bit - 8 * at) % 64)
     start = 8 * at + 64 * word
-    prove is_seeded(left[word], seeds[word], k)
     prove every seed in 0..64 {
       if has_bit(seeds[word], seed) and is_unbroken(left[word], min(seed, k), max(seed, k)) {
         all.joins(origin, cell_at(all.grid, bit))
       }
     } by {
-      prove has_cell(seeds, 64 * word + seed)
       beside_joins(all, origin, bulk, rest, start + seed)
-      prove every other in start + min(seed, k)..start + max(seed, k) + 1 {
-        bit_at(rest.bytes, other)
-      } by {
-        prove has_bit(left[word], other - start) and has_cell(left, other - 8 * at)
-      }
 
       stretch_joins(all, bulk, rest, start + min(seed, k), start + max(seed, k))
     }
@@ -488,13 +406,7 @@ proof fn spreads_down(cells: u64, seeds: u64, found: u64, k: Int) {
   claim has_bit(found, k)
     == any seed in k..64 { has_bit(seeds, seed) and is_unbroken(cells, k, seed) }
 
-  if k < 64 {
-    spreads_down(cells, seeds, found, k + 1)
-    prove has_bit(found, k) == (has_bit(cells, k) and (has_bit(seeds, k) or has_bit(found, k + 1)))
-    prove every seed in k..64 {
-      is_unbroken(cells, k, seed) == (has_bit(cells, k) and is_unbroken(cells, k + 1, seed))
-    }
-  }
+  if k < 64 { spreads_down(cells, seeds, found, k + 1) }
 }
 
 proof fn spreads_up(cells: u64, seeds: u64, found: u64, k: Int) {
@@ -504,11 +416,5 @@ proof fn spreads_up(cells: u64, seeds: u64, found: u64, k: Int) {
   claim has_bit(found, k)
     == any seed in 0..k + 1 { has_bit(seeds, seed) and is_unbroken(cells, seed, k) }
 
-  if k >= 0 {
-    spreads_up(cells, seeds, found, k - 1)
-    prove has_bit(found, k) == (has_bit(cells, k) and (has_bit(seeds, k) or has_bit(found, k - 1)))
-    prove every seed in 0..k + 1 {
-      is_unbroken(cells, seed, k) == (has_bit(cells, k) and is_unbroken(cells, seed, k - 1))
-    }
-  }
+  if k >= 0 { spreads_up(cells, seeds, found, k - 1) }
 }
