@@ -6,14 +6,14 @@
 // it, and one that's off the grid is never in the set.
 part proofs/volume
 
-import masks { Lane64 }
-import ./bitmap { bits_below, has_cell, middle_bit }
+import masks
+import ./bitmap { has_cell, middle_bit }
 import ./grid { Cell, Extent, Grid, Length, Run, Span, in_row, is_in }
-
-// Sweeps work on a vector of eight words at a time.
-const vector_bytes = 64
-
-type Vector = [u64; 8]
+import ./vectors {
+  Vector, add_bits, bit_at, both, cells_below, clear_bits, edges_at, either, has_bit_in, is_edge,
+  is_seeded, is_unbroken, is_zero, just_one, runs_with, store_vector, store_word, used_words,
+  vector_at, vector_bytes, vector_from_bit, widened, word_at,
+}
 
 // How many bytes away a cell's neighbors are. It's 0 along an axis that has only one cell.
 data Steps { y: Size, z: Size }
@@ -186,58 +186,6 @@ inline fn Volume.put_vector(
   store_vector(edit @bytes, at, if keeps { either(cells, vector_at(@bytes, at)) } else { cells })
 }
 
-inline fn cells_below(end: Int) -> Vector {
-  claim every k in 0..512 { has_cell(result, k) == (k < end) }
-
-  var cells: Vector = [0; 8]
-  for k in 0..8 { cells[k] = bits_below(end - 64 * k) }
-  cells
-}
-
-inline fn both(a: Vector, b: Vector) -> Vector {
-  claim every k in 0..512 { has_cell(result, k) == (has_cell(a, k) and has_cell(b, k)) }
-
-  var cells: Vector = [0; 8]
-  for k in 0..8 { cells[k] = a[k] & b[k] }
-  cells
-}
-
-inline fn either(a: Vector, b: Vector) -> Vector {
-  claim every k in 0..512 { has_cell(result, k) == (has_cell(a, k) or has_cell(b, k)) }
-
-  var cells: Vector = [0; 8]
-  for k in 0..8 { cells[k] = a[k] | b[k] }
-  cells
-}
-
-inline fn just_one(a: Vector, b: Vector) -> Vector {
-  claim every k in 0..512 { has_cell(result, k) == (has_cell(a, k) != has_cell(b, k)) }
-
-  var cells: Vector = [0; 8]
-  for k in 0..8 { cells[k] = a[k] ^ b[k] }
-  cells
-}
-
-inline fn vector_from_bit(words: [u64], bit: Size) -> Vector {
-  claim every k in 0..512 { has_cell(result, k) == has_cell(words, bit + k) }
-
-  (part, shift) = (words[bit / 64..bit / 64 + 9], bit % 64)
-  var vector: Vector = [0; 8]
-  for k in 0..8 { vector[k] = bits_from(part[k], part[k + 1], shift) }
-
-  vector
-}
-
-// Returns 64 bits of two words, from `shift` on.
-inline fn bits_from(low: u64, high: u64, shift: Lane64) -> u64 {
-  claim every k in 0..64 {
-    has_bit(result, k)
-      == if shift + k < 64 { has_bit(low, shift + k) } else { has_bit(high, shift + k - 64) }
-  }
-
-  (low >> shift) | ((high <<% 1) <<% (63 - shift))
-}
-
 pub fn Volume.add_run(edit self, run: Run) {
   require run.row < @grid.row_count(), run.span.low < run.span.high <= @grid.x.size
 
@@ -253,93 +201,6 @@ pub fn Volume.add_run(edit self, run: Run) {
   } by {
     prove bit_of(@grid, Cell { row: run.row, x: bit - 8 * start }) == bit
   }
-}
-
-// Sets a span of the bits from the byte `start` on.
-inline fn add_bits(edit bytes: [u8], start: Size, span: Span) {
-  claim every bit in 0..8 * bytes.size {
-    bit_at(bytes, bit) == (bit_at(old bytes, bit) or span.has(bit - 8 * start))
-  }
-
-  for word in span.low / 64..span.high.ceil_div(64) {
-    invariant every bit in 0..8 * bytes.size {
-      bit_at(bytes, bit)
-        == (bit_at(old bytes, bit) or (span.has(bit - 8 * start) and bit < 8 * start + 64 * word))
-    }
-
-    at = start + 8 * word
-    store_word(edit bytes, at, word_at(bytes, at) | bitmap.range_mask(word, span.low, span.high))
-  }
-}
-
-inline fn word_at(bytes: [u8], at: Int) -> u64 {
-  claim every k in 0..64 { has_bit(result, k) == bit_at(bytes, 8 * at + k) }
-
-  word = bytes.load_le64(at)
-  word
-}
-
-inline fn store_word(edit bytes: [u8], at: Size, word: u64) {
-  claim every bit in 0..8 * bytes.size {
-    bit_at(bytes, bit)
-      == if 0 <= bit - 8 * at < 64 { has_bit(word, bit - 8 * at) } else { bit_at(old bytes, bit) }
-  }
-
-  bytes.store_le64(at, word)
-  proof word_has_bits(bytes, at)
-}
-
-inline fn vector_at(bytes: [u8], at: Size) -> Vector {
-  claim at + vector_bytes <= bytes.size
-  claim every k in 0..512 { has_cell(result, k) == bit_at(bytes, 8 * at + k) }
-
-  part = bytes[at..at + vector_bytes]
-  var words: Vector = [0; 8]
-  for k in 0..8 { words[k] = word_at(part, 8 * k) }
-
-  words
-}
-
-inline fn store_vector(edit bytes: [u8], at: Size, words: Vector) {
-  claim at + vector_bytes <= bytes.size
-  claim every bit in 0..8 * bytes.size {
-    bit_at(bytes, bit)
-      == if 0 <= bit - 8 * at < 512 {
-        has_cell(words, bit - 8 * at)
-      } else {
-        bit_at(old bytes, bit)
-      }
-  }
-
-  store_words(edit bytes[at..at + vector_bytes], words)
-}
-
-inline fn store_words(edit part: [u8], words: Vector) {
-  require part.size == vector_bytes
-
-  claim every bit in 0..512 { bit_at(part, bit) == has_cell(words, bit) }
-
-  for k in 0..8 { store_word(edit part, 8 * k, words[k]) }
-}
-
-// Returns a bit for each word that isn't 0.
-inline fn used_words(words: Vector) -> u8 {
-  claim every k in 0..64 { has_bit(result, k) == (k < 8 and words[k] != 0) }
-
-  var used: u8 = 0
-  for k in 0..8 {
-    used |= if words[k] != 0 { u8(1) << k } else { 0 }
-  }
-
-  used
-}
-
-inline fn is_zero(words: Vector) -> Bool {
-  claim result == every k in 0..512 { not has_cell(words, k) }
-
-  used = used_words(words)
-
-  used == 0
 }
 
 pub simd fn Volume.count(self) -> Size {
@@ -405,20 +266,6 @@ pub simd fn Volume.take_runs(edit self, edit runs: List<Run>) {
   clear_bits(edit @bytes)
 }
 
-// A vector that's already clear isn't stored, since memory that's never written costs none.
-inline fn clear_bits(edit bytes: [u8]) {
-  require bytes.size % vector_bytes == 0
-
-  claim every bit: Int { not bit_at(bytes, bit) }
-
-  for index in 0..bytes.size / vector_bytes {
-    invariant every bit in 0..512 * index { not bit_at(bytes, bit) }
-
-    at = vector_bytes * index
-    if not is_zero(vector_at(bytes, at)) { store_vector(edit bytes, at, [0; 8]) }
-  }
-}
-
 // Finds the runs in one vector after another. `open_run` is the first bit of one that hasn't ended,
 // counting from the first row.
 data RunFinder { open_run: Size? = none }
@@ -453,17 +300,6 @@ inline fn RunFinder.find(
 
   prove every bit in 64 * seen..512 { not has_cell(edges, bit) }
   proof passes_over(self, cells, runs, from, 8 * at + 64 * seen, 8 * at + 512)
-}
-
-// A run starts or ends at each bit that differs from the one before.
-inline fn edges_at(bytes: [u8], at: Size) -> Vector {
-  claim every bit in 8 * at..8 * at + 512 { has_cell(result, bit - 8 * at) == is_edge(bytes, bit) }
-
-  (words, earlier) = (vector_at(bytes, at), vector_at(bytes, at - 8))
-  var shifted: Vector = [0; 8]
-  for k in 0..8 { shifted[k] = bits_from(earlier[k], words[k], 63) }
-
-  just_one(words, shifted)
 }
 
 inline fn RunFinder.find_in_word(
@@ -715,16 +551,6 @@ inline fn NearRows.overlaid(self, bytes: [u8], at: Int) -> u64 {
   cells
 }
 
-inline fn has_bit_in(word: u64, first: Int, count: Int) -> Bool {
-  require 0 <= first < 8, 1 <= count <= 56
-
-  claim result == any k in first..first + count { has_bit(word, k) }
-
-  kept = (word >> first) <<% (64 - count)
-
-  kept != 0
-}
-
 // True if any cell touches or is one of `other`'s.
 pub fn Volume.touches(self, other: Volume) -> Bool {
   require other.grid == @grid
@@ -878,22 +704,6 @@ inline fn Volume.move_from(
   }
 }
 
-// Does `whole_runs` for each word.
-inline fn runs_with(cells: Vector, seeds: Vector) -> Vector {
-  proved require every k in 0..512 { has_cell(cells, k) or not has_cell(seeds, k) }
-
-  claim every k in 0..512 {
-    has_cell(result, k) == is_seeded(cells[k / 64], seeds[k / 64], k % 64)
-  }
-
-  claim every k in 0..512 { has_cell(cells, k) or not has_cell(result, k) }
-
-  var found: Vector = [0; 8]
-  for k in 0..8 { found[k] = whole_runs(cells[k], seeds[k]) }
-
-  found
-}
-
 // Returns the cells of the vector at `at` that touch a cell of `bytes`.
 inline fn near_cells(bytes: [u8], at: Size, steps: Steps) -> Vector {
   claim every k in 0..512 { has_cell(result, k) == is_beside(bytes, steps, 8 * at + k) }
@@ -923,56 +733,4 @@ inline fn layer_at(bytes: [u8], at: Size, steps: Steps) -> Vector {
     either(vector_at(bytes, at - steps.y), vector_at(bytes, at)),
     vector_at(bytes, at + steps.y),
   )
-}
-
-// Sets each bit of a word that's at or next to a set one, given the words a byte each way from it.
-inline fn widened(earlier: u64, later: u64) -> u64 {
-  claim every k in 0..64 {
-    has_bit(result, k)
-      == (has_bit(earlier, k + 7)
-        or has_bit(earlier, k + 8)
-        or has_bit(earlier, k + 9)
-        or has_bit(later, k - 7)
-        or has_bit(later, k - 8)
-        or has_bit(later, k - 9))
-  }
-
-  (earlier >> 7) | (earlier >> 8) | (earlier >> 9) | (later <<% 7) | (later <<% 8) | (later <<% 9)
-}
-
-// Returns the runs of `cells` that have a bit of `seeds`, all of which are among `cells`.
-inline fn whole_runs(cells: u64, seeds: u64) -> u64 {
-  proved require every k in 0..64 { has_bit(cells, k) or not has_bit(seeds, k) }
-
-  claim every k in 0..64 { has_bit(result, k) == is_seeded(cells, seeds, k) }
-
-  (down, up) = (spread_down(cells, seeds), spread_up(cells, seeds))
-  prove every k in 0..64 {
-    (has_bit(down, k) or has_bit(up, k)) == is_seeded(cells, seeds, k)
-  } by {
-    spreads_down(cells, seeds, down, k)
-    spreads_up(cells, seeds, up, k)
-  }
-
-  down | up
-}
-
-// Going down takes steps that double in length.
-inline fn spread_down(cells: u64, seeds: u64) -> u64 {
-  claim if seeds & ~cells == 0 { result == cells & (seeds | (result >> 1)) } by bits
-
-  var found = seeds, open = cells
-  for doubling in 0..6 {
-    found |= open & (found >> (1 << doubling))
-    open &= open >> (1 << doubling)
-  }
-
-  found
-}
-
-// A carry runs up from each seed.
-inline fn spread_up(cells: u64, seeds: u64) -> u64 {
-  claim if seeds & ~cells == 0 { result == cells & (seeds | (result <<% 1)) } by bits
-
-  seeds | (cells & ((cells +% seeds) ^ cells))
 }

@@ -1,10 +1,6 @@
 // Where each cell's bit is in a Volume, and the lemmas about that.
 part of volume
 
-spec fn bit_at(bytes: [u8], bit: Int) -> Bool {
-  0 <= bit < 8 * bytes.size and has_bit(bytes[bit / 8], bit % 8)
-}
-
 spec fn row_bytes_of(grid: Grid) -> Int { grid.x.size / 8 + 1 }
 
 spec fn layer_bytes_of(grid: Grid) -> Int {
@@ -74,12 +70,6 @@ proof fn row_is_inside(grid: Grid, row: Int) {
   }
 }
 
-proof fn word_has_bits(bytes: [u8], at: Int) {
-  require 0 <= at, at + 8 <= bytes.size
-
-  claim every k in 0..64 { has_bit(bytes.load_le64(at), k) == bit_at(bytes, 8 * at + k) }
-}
-
 // True if `cells` has what `before` had, and the cells of `words` up to the number `end`.
 spec fn has_added(cells: Volume, before: Volume, words: [u64], first: Int, end: Int) -> Bool {
   every cell: Cell {
@@ -115,8 +105,6 @@ spec fn Volume.are_runs(self, runs: [Run], from: Int, to: Int) -> Bool {
       is_in(cell, runs) == (@has(cell) and from <= bit_of(@grid, cell) < to)
     }
 }
-
-spec fn is_edge(bytes: [u8], bit: Int) -> Bool { bit_at(bytes, bit) != bit_at(bytes, bit - 1) }
 
 // The last row ends with a clear bit, so no run is left open.
 proof fn ends_closed(cells: Volume, finder: RunFinder) {
@@ -386,35 +374,4 @@ proof fn moved_are_joined(
       stretch_joins(all, bulk, rest, start + min(seed, k), start + max(seed, k))
     }
   }
-}
-
-spec fn is_unbroken(cells: u64, low: Int, high: Int) -> Bool {
-  every at in low..high + 1 { has_bit(cells, at) }
-}
-
-// True if bit `k` is in an unbroken stretch of `cells` that has a seed.
-spec fn is_seeded(cells: u64, seeds: u64, k: Int) -> Bool {
-  any seed in 0..64 {
-    has_bit(seeds, seed) and is_unbroken(cells, min(seed, k), max(seed, k))
-  }
-}
-
-proof fn spreads_down(cells: u64, seeds: u64, found: u64, k: Int) {
-  require found == cells & (seeds | (found >> 1)), 0 <= k <= 64
-  decreases 64 - k
-
-  claim has_bit(found, k)
-    == any seed in k..64 { has_bit(seeds, seed) and is_unbroken(cells, k, seed) }
-
-  if k < 64 { spreads_down(cells, seeds, found, k + 1) }
-}
-
-proof fn spreads_up(cells: u64, seeds: u64, found: u64, k: Int) {
-  require found == cells & (seeds | (found <<% 1)), -1 <= k < 64
-  decreases k + 1
-
-  claim has_bit(found, k)
-    == any seed in 0..k + 1 { has_bit(seeds, seed) and is_unbroken(cells, seed, k) }
-
-  if k >= 0 { spreads_up(cells, seeds, found, k - 1) }
 }
