@@ -1,5 +1,6 @@
 // These tests run the real main on a simulated machine.
 import sim
+import tasks
 import server/scenarios { CommandResult, run_command, start_command, write_file }
 import ./model
 import ./worlds { World }
@@ -287,6 +288,51 @@ test "it also matches when a snapshot takes several jobs" (seed: u64) with scena
   scenarios.run(main_in_small_jobs, autostart: false, () => {
     write_file("case", world.case_file())
     expect_models_report(world)
+  })
+}
+
+// The bad value moves from the last cell to the first, just before each file operation in turn. A
+// scan that mixed the two versions would find none. The first grid takes one job, and the other
+// three.
+test "a snapshot that's written over during the run is never reported as clean" with scenarios {
+  cell_count = each(150, 400)
+  scenarios.run(main_in_small_jobs, autostart: false, () => {
+    write_file("case", duct.replace("[6, 3, 1]", "[{cell_count}, 1, 1]"))
+    var operation = 1, refusals = 0
+    loop {
+      draw("a", ".".repeat(cell_count - 1) + "N")
+      (result, was_written) = sim.pause_at_file_operation(
+        operation,
+        1m,
+        () => run_command("case a"),
+        _ => {
+          _ = tasks.sleep(1s)  // so that the file's time differs
+          draw("a", "N" + ".".repeat(cell_count - 1))
+          true
+        },
+      )
+      if result.exit_code == 2 {
+        expect result.stderr.contains("changed") and not result.stdout.contains("a: ")
+        refusals += 1
+      } else {
+        expect result.exit_code == 1 and result.stdout.contains("a: 1 bad cell in")
+      }
+
+      if was_written is none { break }
+      operation += 1
+    }
+
+    expect refusals > 0
+  })
+}
+
+test "one bad cell in a long run is enough to exit with 1" with scenarios {
+  with_case(duct, () => {
+    draw("good", "...... ...... ......")
+    draw("bad", "...... ..N... ......")
+    before = each(0, 150, 300)
+    result = run_command("case{" good".repeat(before)} bad{" good".repeat(300 - before)}")
+    expect result.exit_code == 1 and result.stdout.contains("\n1 outbreak in 301 snapshots.")
   })
 }
 

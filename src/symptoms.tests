@@ -12,8 +12,9 @@ fn any_word(edit rng: Rng) -> u64 {
 fn is_set(words: [u64], bit: Size) -> Bool { (words[bit / 64] >> (bit % 64)) & 1 == 1 }
 
 test "a chart gives back the symptoms of every stretch of bad cells" (seed: u64) {
+  set_time_limit(120s)
   var rng = random.new(seed)
-  blocks = [1, 2, 9, 64, 70][rng.below(5)]
+  blocks = [1, 2, 9, 64, 70, 512][rng.below(6)]  // A piece usually has 512.
   rows = List.filled_by(8, _ => {
     share = [0.0, 0.0, 0.1, 1.0][rng.below(4)]
     List.filled_by(blocks, _ => if rng.chance(share) { any_word(edit rng) } else { 0 })

@@ -69,8 +69,8 @@ pub fn make(seed: u64, least_cells: Size = 1) -> World {
     is_double: rng.chance(0.5),
     is_big_endian: rng.chance(0.3),
     is_interleaved: rng.chance(0.3),
-    header_bytes: [0, 3, 8][rng.below(3)],
-    footer_bytes: [0, 3, 8][rng.below(3)],
+    header_bytes: [0, 3, 8, 300][rng.below(4)],
+    footer_bytes: [0, 3, 8, 300][rng.below(4)],
   }
 }
 
