@@ -71,23 +71,48 @@ snapshots of 8 million cells take 0.3 s with 30% of the cells bad at random, and
 5%. `STET_CORES` limits the number of cores.
 
 ## What's proved, and what's tested
-Proved, for all inputs:
-- In a block of 64 values, the vector masks give every value exactly the fault that a plain rule on
-  its bits gives it.
-- The classifier never marks a value that it's told to leave out.
-- Two stretches of an axis are said to touch just when they share a grid line, also across a periodic
-  side, and the neighbors listed for a cell along an axis are just those that touch it.
+### Proved, for all inputs
+SPEC.md's three rules are proved from the bytes of the files to the findings that the report is
+written from. [src/plain.stet](src/plain.stet) says what a plain value-by-value check finds, and the
+claims of `read_domain`, `run_job` and [src/findings.stet](src/findings.stet) tie the program to it.
 
-Only tested:
-- That the quick screen on the sign and exponent bytes is right when it settles a stretch as all good
-  or all NaN, and that each block's masks end up in the right place.
-- That the rule on bits agrees with comparing floats, including how a limit is rounded for `f32`.
-- Reading the files, working out which cells are solid or unused, adding up the counts, joining
-  regions, calling them fresh or spreading, tracing them, and finding what they touch. The whole
-  report is compared with a plain value-by-value model's on generated simulations, the regions are
-  compared with a plain search's on larger grids, and the built program is run on snapshots of
-  8 million cells.
+- **Solid and unused cells never count.** The cells that are skipped are just those in a solid or
+  unused box or marked in the mask, and none of them is ever counted or put in a region.
+- **A snapshot's counts are exact.** Its number of bad cells, and its number of each fault in each
+  field, are those of checking each value in turn, for every precision, byte order, layout and header.
+  That includes that the quick screen on the sign and exponent bytes misses nothing.
+- **A region is fresh just when it touches no bad cell of the snapshot before.**
+- Every bad cell is in one region, and no other cell is in any. Bad cells that touch are in the same
+  region, and a chain of touching bad cells joins any two cells of a region.
+- A region that isn't fresh carries on the outbreak of an earlier region that it touches.
+- In all of these, two cells touch just when they share a grid point, also across a periodic side.
+- The rule on a value's bits is the same as comparing floats, provided that a limit is rounded down
+  correctly for `f32`.
 
-Checked on every run: a snapshot or a mask of the wrong size is refused before anything is reported,
-and a snapshot that's replaced, or whose size or modification time changes, while it's scanned ends
-the run with 2.
+### Where the proofs stop
+- They suppose that a file doesn't change while it's read, and they're about runs that get that far:
+  nothing is proved about crashing, time or memory.
+- They start from the case as it was parsed, and end before the report is put into words.
+- They cover scanning each part of a snapshot, and putting the parts together. The lines of `run` and
+  `Progress.add` that connect those, by handing each core the right file and skipped cells and then
+  handing on its part, are only tested.
+
+### Only tested
+- Parsing the case file, and rounding a limit for `f32`.
+- How many regions there are, and how many of them are fresh. Each one's number, size, bounds, listed
+  cells and `values:` line.
+- Which boundaries, seams and solids an outbreak touches.
+- Which outbreak merged damage is traced to, which others its line names, and the summary.
+- The report's wording, the heading's count of checked cells, and the exit code.
+
+The whole report is compared with a plain model's on generated simulations, also when each snapshot
+is cut into several jobs. The regions are compared with a plain search's on larger grids. A snapshot
+is cut short or written over at each file operation in turn. The built program is run on snapshots of
+8 million cells, some with solids, a mask, periodic sides, a header and interleaved fields.
+
+### Checked on every run
+- A snapshot or a mask of the wrong size is refused before anything is reported.
+- A snapshot that's replaced, or whose size or modification time changes, while it's scanned ends the
+  run with 2.
+- A snapshot's parts have to arrive in order and cover the grid, and its regions' sizes have to add up
+  to its number of bad cells. Only a bug could break those, and the program would then stop.

@@ -1,5 +1,5 @@
-// What a plain check of each value in turn finds in a snapshot. Only claims use this, and it shares
-// no code with the scan.
+// What a plain check of each value in turn finds in a snapshot. Only claims use this. All that it
+// shares with the scan is the case, each field's rule and how a limit is rounded for f32.
 import ./bitmap { Bitmap }
 import ./case_file { Case }
 import ./values { Fault, fault_of_bits }
