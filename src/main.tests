@@ -207,6 +207,26 @@ test "snapshots that seem out of order get one warning, and keep their order" wi
   })
 }
 
+// Returns what's printed on standard error for clean snapshots with these names.
+fn order_warning(names: [Text]) -> Text {
+  for name in names { draw(name, "...... ...... ......") }
+  run_command("case {names.join(" ")}").stderr
+}
+
+fn given_before(one: Str, other: Str) -> Text {
+  "blowup: warning: {one} is given before {other}. Snapshots are taken in the order given.\n"
+}
+
+test "snapshots that are named by their times are judged by those times" with scenarios {
+  with_case(duct, () => {
+    // This is the order that a shell gives for t_*.raw.
+    expect order_warning(["t_0.5.raw", "t_1.5.raw", "t_1.raw", "t_2.raw"])
+      == given_before("t_1.5.raw", "t_1.raw")
+    expect order_warning(["t_0.0001", "t_5e-05"]) == given_before("t_0.0001", "t_5e-05")
+    expect order_warning(["t_5e-05", "t_0.0001", "t_0.1", "t_0.15", "t_0.2"]) == ""
+  })
+}
+
 test "a mask of the wrong size or with an unknown code is refused" with scenarios {
   with_case(duct, () => {
     draw("a", "...... ...... ......")
