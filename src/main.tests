@@ -1,4 +1,5 @@
 // These tests run the real main on a simulated machine.
+import random
 import sim
 import tasks
 import server/scenarios { CommandResult, run_command, start_command, write_file }
@@ -224,6 +225,54 @@ test "snapshots that are named by their times are judged by those times" with sc
       == given_before("t_1.5.raw", "t_1.raw")
     expect order_warning(["t_0.0001", "t_5e-05"]) == given_before("t_0.0001", "t_5e-05")
     expect order_warning(["t_5e-05", "t_0.0001", "t_0.1", "t_0.15", "t_0.2"]) == ""
+  })
+}
+
+// The ways that solvers write a step or a time into a name.
+type Numbering = plain | padded | after_a_point | shortest | like_python | fixed | scientific
+
+fn Numbering.write(self, millionths: Size) -> Text {
+  (time, digits) = (F64.from_decimal(millionths, -6), "{millionths}")
+  power = digits.size - 7
+  exponent = "{if power < 0 { "-" } else { "+" }}{power.abs().zero_pad(2)}"
+  match self {
+    :plain => digits
+    :padded => millionths.zero_pad(12)
+    :after_a_point => "2.{digits}"
+    :shortest => time.without_exponent()
+    :like_python if power < -4 => "{F64.from_decimal(millionths, 1 - digits.size)}e{exponent}"
+    :like_python if millionths % 1_000_000 == 0 => time.to_fixed(1)
+    :like_python => time.without_exponent()
+    :fixed => time.to_fixed(6)
+    :scientific => "{F64.from_decimal(millionths, 1 - digits.size).to_fixed(4)}E{exponent}"
+  }
+}
+
+test "there's a warning just when a snapshot is older than the one before it" (
+  numbering: Numbering,
+  seed: u64,
+) with scenarios {
+  set_time_limit(120s)
+  var rng = random.new(seed)
+  interval = rng.between(1, 25) * Int(10).pow(rng.below(8))
+  (prefix, suffix) = (["", "t_", "re1.50-"][rng.below(3)], ["", ".raw", "_p3.f32"][rng.below(3)])
+  var series = List.filled_by(rng.between(11, 15), step => {
+    (step * interval, prefix + numbering.write(step * interval) + suffix)
+  })
+
+  match rng.below(3) {
+    0 => series.sort_by(((_, name)) => name[..])
+    1 => series.swap(rng.below(series.size), rng.below(series.size))
+    else => {}
+  }
+
+  var expected = ""
+  for at in reverse 1..series.size {
+    if series[at - 1].0 > series[at].0 { expected = given_before(series[at - 1].1, series[at].1) }
+  }
+
+  with_case(duct, () => {
+    expect order_warning(series.map(((_, name)) => name)) == expected
   })
 }
 
