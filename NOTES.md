@@ -25,7 +25,8 @@ SPEC.md is a short brief, so these were decided without the owner.
 - When damage from several outbreaks joins, its line names them all once. From then on it's traced to the lowest-numbered, even if it splits again.
 - Boundaries and seams are only labels. Regions join across them.
 - The bounds of a region that crosses a periodic side cover the whole of that axis.
-- Snapshots are never reordered. If the numbers in two neighboring names count down, there's one warning on standard error.
+- Snapshots are never reordered. If the numbers in two neighboring names count down, there's one warning on standard error. It goes by the first number in which the two differ, which may be a time such as `0.25` or `5e-05`, and has no sign.
+- In a name, `2.9` is later than `2.11`, unless that number ends in a spare 0 in some name, as in `case2.10`. Then what follows the point is taken as a step.
 - One snapshot of the wrong size stops the whole run, even a last one that the crash cut off. Leave it out and run again.
 - A large snapshot is read in parts. If it's replaced or removed between two of them, the run stops with 2, and the report ends at the snapshot before.
 - A snapshot that's listed twice is read twice.

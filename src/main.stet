@@ -138,12 +138,9 @@ fn Progress.add(edit self, take done: Done, file: cli.File, cells: Domain, write
 }
 
 fn warn_of_order(names: [Text]) {
-  for at in 1..names.size {
-    if order.counts_down(names[at - 1], names[at]) {
-      pair = "{names[at - 1]} is given before {names[at]}"
-      return io.print_error("blowup: warning: {pair}. Snapshots are taken in the order given.")
-    }
-  }
+  at = order.first_step_back(names) else return
+  pair = "{names[at - 1]} is given before {names[at]}"
+  io.print_error("blowup: warning: {pair}. Snapshots are taken in the order given.")
 }
 
 // Returns true if any snapshot has a bad cell.

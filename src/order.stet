@@ -1,25 +1,86 @@
-// Notices snapshots that seem to be out of order. A shell's `*` puts step_10 before step_9, and the
-// report would then trace the damage to the wrong place.
-
-// True if the names first differ inside a number, and the earlier name's is the larger.
-pub fn counts_down(earlier: [u8], later: [u8]) -> Bool {
-  var start: Size = 0
-  while start < earlier.size and later.get(start) == earlier[start] { start += 1 }
-  while start > 0 and earlier[start - 1].is_digit() { start -= 1 }
-  number_at(earlier, start) is some(a) and number_at(later, start) is some(b) and a > b
-}
+// Notices snapshots that seem to be out of order. A shell's `*` puts step_10 before step_9, and
+// t_1.5.raw before t_1.raw, and the report would then trace the damage to the wrong place.
 
 const digits = ascii_set("0123456789")
 
-fn number_at(name: [u8], start: Size) -> u64? { name[start..name.skip(start, digits)].to_u64() }
+// A step or a time in a name, such as 12, 0.25 or 5e-05. `fraction` has the digits after any point.
+data Number { text: [u8], whole: [u8], fraction: [u8], has_exponent: Bool }
 
-test counts_down {
-  "step_10.f32", "step_9.f32"  => true
-  "step_19.f32", "step_2.f32"  => true
-  "step_10.raw", "step_1.raw"  => true
-  "step_9.f32", "step_10.f32"  => false
-  "step_009", "step_010"       => false
-  "run1/step_9", "run2/step_1" => false
-  "step_9", "step_9"           => false
-  "step_9", "final"            => false
+// The first numbers in which the name at `index` and the one before it differ.
+data Change { index: Size, from: Number, to: Number }
+
+// Returns the index of the first name whose number is below that of the name before it.
+pub fn first_step_back(names: [Text]) -> Size? {
+  var changes = List<Change>()
+  for index in 1..names.size {
+    if change_at(names, index) is some(change) { changes.push(change) }
+  }
+
+  // A time only ends in a spare 0 if all have as many places, and then either reading will do. So
+  // case2.10 shows that the point is only a separator, and that case2.9 is earlier.
+  has_steps = changes.any(change => change.from.has_spare_zero() or change.to.has_spare_zero())
+  changes.first_where(change => change.goes_back(point_separates: has_steps))?.index
+}
+
+// Returns none if the names first differ outside a number, or are the same.
+fn change_at(names: [Text], index: Size) -> Change? {
+  (earlier, later) = (names[index - 1].bytes, names[index].bytes)
+  var at: Size = 0
+  while earlier.get(at) is some(a) and later.get(at) is some(b) {
+    if a.is_digit() and b.is_digit() {
+      (from, to) = (leading_number(earlier[at..]), leading_number(later[at..]))
+      if from.text != to.text { return Change { index, from, to } }
+      at += from.text.size
+    } else if a == b {
+      at += 1
+    } else {
+      break
+    }
+  }
+
+  none
+}
+
+fn leading_number(text: [u8]) -> Number {
+  whole = leading_digits(text)
+  fraction = leading_digits(text[whole.size..].strip_prefix(".") else "")
+  end = whole.size + if fraction.is_empty() { 0 } else { 1 + fraction.size }
+  exponent_bytes = exponent_size(text[end..])
+  Number { text: text[..end + exponent_bytes], whole, fraction, has_exponent: exponent_bytes > 0 }
+}
+
+fn leading_digits(text: [u8]) -> [u8] { text[..text.skip(0, digits)] }
+
+// Returns 0 unless the text starts with an exponent, such as e-05.
+fn exponent_size(text: [u8]) -> Size {
+  start = match text {
+    ['e' | 'E', '+' | '-', ..] => 2
+    ['e' | 'E', ..] => 1
+    else => return 0
+  }
+
+  end = text.skip(start, digits)
+  if end > start { end } else { 0 }
+}
+
+fn Number.has_spare_zero(self) -> Bool {
+  not @has_exponent and @fraction.size > 1 and @fraction.ends_with("0")
+}
+
+fn Change.goes_back(self, point_separates: Bool) -> Bool {
+  if @from.has_exponent or @to.has_exponent {
+    return @from.text.to_float() is some(from) and @to.text.to_float() is some(to) and to < from
+  }
+
+  @to.rank(point_separates) < @from.rank(point_separates)
+}
+
+// Orders numbers without exponents exactly, however long they are. Of two whole numbers, the one
+// with more digits is the larger, while fractions are in the order of their text.
+fn Number.rank(self, point_separates: Bool) -> (Size, [u8], Size, [u8]) {
+  whole = @whole.trim_start_chars("0")
+  if not point_separates { return (whole.size, whole, 0, @fraction.trim_end_chars("0")) }
+
+  step = @fraction.trim_start_chars("0")
+  (whole.size, whole, step.size, step)
 }
