@@ -287,6 +287,16 @@ test "a mask of the wrong size or with an unknown code is refused" with scenario
   })
 }
 
+test "a second mask is refused, and doesn't take the place of the first" with scenarios {
+  with_case(duct, () => {
+    draw("a", "N..... ...... .....N")
+    write_file("walls", List.filled_by(18, cell => u8(if cell == 0 { 1 } else { 0 })))
+    write_file("halo", List.filled_by(18, cell => u8(if cell == 17 { 2 } else { 0 })))
+    expect run_command("case a --mask walls --mask halo")
+      == refused("--mask was given twice (see --help)")
+  })
+}
+
 test "input that can't be used is refused before anything is reported" with scenarios {
   with_case(duct, () => {
     draw("a", "...... ...... ......")
