@@ -31,4 +31,5 @@ SPEC.md is a short brief, so these were decided without the owner.
 - A large snapshot is read in parts. If it's replaced or removed between two of them, the run stops with 2, and the report ends at the snapshot before.
 - A snapshot that's listed twice is read twice.
 - A snapshot or a mask has to be a file, and not a pipe.
+- There can be only one mask. Giving an option twice is an error.
 - An unknown key in the case file is an error, and so are two fields with one name.

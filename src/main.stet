@@ -179,7 +179,7 @@ fn run(options: Options, cuts: Cuts) -> Bool {
 fn main() -> u8 { command(Cuts {}) }
 
 fn command(cuts: Cuts) -> u8 {
-  options = cli.read<Options>("blowup") catch e { return cli.report(e) }
+  options = cli.read<Options>("blowup", reject_repeats: true) catch e { return cli.report(e) }
   has_bad_cells = with Spares = SparePages() { run(options, cuts) } catch failure {
     message = match failure {
       BadFile(bad) => "{bad.name}: {bad.problem}"
