@@ -8,6 +8,7 @@ import json
 import math
 import os
 import random
+import resource
 import subprocess
 import sys
 import threading
@@ -256,6 +257,35 @@ def parts_of_two_versions_are_never_mixed():
         writer.join()
 
 
+# Each cell is a NaN with this chance, and otherwise 0.
+def speckle(share):
+    marks = random.Random(4).randbytes(CELLS).translate(bytes(255 * (n < 256 * share) for n in range(256)))
+    values = bytearray(4 * CELLS)
+    values[2::4] = values[3::4] = marks
+    return values
+
+
+# Processor time depends less on what else the machine is doing than the clock's does.
+def seconds_to_report(case, snapshot):
+    before = resource.getrusage(resource.RUSAGE_CHILDREN).ru_utime
+    report(case, snapshot)
+    return resource.getrusage(resource.RUSAGE_CHILDREN).ru_utime - before
+
+
+def expect_little_cost(places, snapshot):
+    case = {"grid": [NX, NY, NZ], "precision": "f32", "fields": [{"name": "p"}]}
+    without, with_places = seconds_to_report(case, snapshot), seconds_to_report(case | places, snapshot)
+    assert with_places < 1 + 5 * without, f"{snapshot}: {with_places:.2f} s, up from {without:.2f} s"
+
+
+def a_ceiling_full_of_vents_costs_little():
+    with open("speckled", "wb") as file:
+        file.write(speckle(0.3))
+    spots = itertools.product(range(0, NX - 2, 8), range(0, NY - 2, 8))
+    vents = [{"name": f"vent {x} {y}", "x": [x, x + 2], "y": [y, y + 2], "z": NZ} for x, y in spots]
+    expect_little_cost({"boundaries": vents}, "speckled")
+
+
 counts_match_a_plain_check("f32", "f")
 counts_match_a_plain_check("f64", "d")
 a_million_outbreaks_merge_into_one()
@@ -263,3 +293,4 @@ a_speckled_outbreak_matches_a_plain_search()
 declared_cells_never_count_in_any_job("f32", "f", "planar", "little")
 declared_cells_never_count_in_any_job("f64", "d", "interleaved", "big")
 parts_of_two_versions_are_never_mixed()
+a_ceiling_full_of_vents_costs_little()
