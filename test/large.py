@@ -286,6 +286,30 @@ def a_ceiling_full_of_vents_costs_little():
     expect_little_cost({"boundaries": vents}, "speckled")
 
 
+# The time goes with the damage plus the places that are declared, and not with their product. The
+# damage is one large region, many small ones or many large ones. The places are of every kind, and
+# are all over the grid or crowded at its far end.
+def many_places_cost_little_whatever_the_damage():
+    rng = random.Random(5)
+
+    def any_place(is_surface, share):
+        lows = [size - 3 - rng.randrange(int(share * (size - 2))) for size in (NX, NY, NZ)]
+        place = {axis: [low, low + rng.randint(1, 3)] for axis, low in zip("xyz", lows)}
+        if is_surface:
+            flat = rng.choice("xyz")
+            place[flat] = place[flat][1]
+        return {"name": "n", **place}
+
+    keys = {"boundaries": True, "seams": True, "solids": False, "unused": False}
+    sheets = (bytes(4) + b"\xff" * 4) * (CELLS // 2)
+    for name, values in [("dust", speckle(0.05)), ("sheets", sheets), ("cloud", speckle(0.3))]:
+        with open(name, "wb") as file:
+            file.write(values)
+        for share in [1, 0.2]:
+            places = {key: [any_place(keys[key], share) for _ in range(4000)] for key in keys}
+            expect_little_cost(places, name)
+
+
 counts_match_a_plain_check("f32", "f")
 counts_match_a_plain_check("f64", "d")
 a_million_outbreaks_merge_into_one()
@@ -293,4 +317,5 @@ a_speckled_outbreak_matches_a_plain_search()
 declared_cells_never_count_in_any_job("f32", "f", "planar", "little")
 declared_cells_never_count_in_any_job("f64", "d", "interleaved", "big")
 parts_of_two_versions_are_never_mixed()
+many_places_cost_little_whatever_the_damage()
 a_ceiling_full_of_vents_costs_little()
