@@ -1,5 +1,6 @@
 // Puts the parts of each snapshot together, and hands the whole to the tracker. The claims here
 // join up those of the other modules, and say what's true of the values that the report prints.
+import ./atlas { Atlas }
 import ./case_file { Case }
 import ./domain { Domain }
 import ./evidence
@@ -14,6 +15,7 @@ pub type Findings {
   pub readonly tracker: Tracker,
   pub readonly scanned: Scan,
   bad: Volume,
+  atlas: Atlas,
   pub readonly is_finished: Bool = false,  // the tracker has taken the bad cells
   parts: ProofOnly<List<Part>> = proof_only([]),
 }
@@ -42,7 +44,12 @@ pub fn Findings.new(case: Case, cuts: Cuts) -> Findings {
   claim every snapshot: Snapshot { result.is_from(snapshot) }
   claim every cell: Cell { not result.tracker.is_bad(cell) }
 
-  Findings { tracker: Tracker(case.grid), scanned: Scan(case, cuts), bad: Volume(case.grid) }
+  Findings {
+    tracker: Tracker(case.grid),
+    scanned: Scan(case, cuts),
+    bad: Volume(case.grid),
+    atlas: Atlas(case.grid, case.landmarks.map(landmark => landmark.extent)),
+  }
 }
 
 // Takes the snapshot's next part.
@@ -60,7 +67,7 @@ pub fn Findings.add(edit self, take part: Part) {
 }
 
 // Joins the snapshot's bad cells into regions, and traces those.
-pub fn Findings.finish_snapshot(edit self, case: Case, cells: Domain) {
+pub fn Findings.finish_snapshot(edit self, cells: Domain) {
   spec grid = old @tracker.latest.grid
   require not @is_finished, @scanned.end == @tracker.latest.grid.cell_count()
 
@@ -92,7 +99,7 @@ pub fn Findings.finish_snapshot(edit self, case: Case, cells: Domain) {
     @tracker.is_fresh(region) == not touches_damage(@tracker.latest, region, old @tracker)
   }
 
-  @tracker.advance(edit @bad, (all, region) => evidence.contacts_of(all, region, case, cells))
+  @tracker.advance(edit @bad, (all, region) => evidence.contacts_of(all, region, @atlas, cells))
   @is_finished = true
 }
 

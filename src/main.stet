@@ -132,7 +132,7 @@ fn Progress.add(edit self, take done: Done, file: cli.File, cells: Domain, write
   @findings.add(take done.part)
   if done.job.to < writer.case.grid.cell_count() { return }
 
-  @findings.finish_snapshot(writer.case, cells)
+  @findings.finish_snapshot(cells)
   io.with_stdout(add => writer.snapshot(@findings.tracker, @findings.scanned, add))
   @findings.start_snapshot()
 }
