@@ -86,6 +86,8 @@ claims of `read_domain`, `run_job` and [src/findings.stet](src/findings.stet) ti
   region, and a chain of touching bad cells joins any two cells of a region.
 - A region that isn't fresh carries on the outbreak of an earlier region that it touches.
 - In all of these, two cells touch just when they share a grid point, also across a periodic side.
+- Looking up the boundaries, seams and boxes beside a row of bad cells finds all that it touches, and
+  no others.
 - The rule on a value's bits is the same as comparing floats, provided that a limit is rounded down
   correctly for `f32`.
 
@@ -101,7 +103,8 @@ claims of `read_domain`, `run_job` and [src/findings.stet](src/findings.stet) ti
 - Parsing the case file, and rounding a limit for `f32`.
 - How many regions there are, and how many of them are fresh. Each one's number, size, bounds, listed
   cells and `values:` line.
-- Which boundaries, seams and solids an outbreak touches.
+- The rest of an outbreak's `touches:` line: that all its cells are looked up, where the grid's own
+  sides are, and whether it touches the mask's cells.
 - Which outbreak merged damage is traced to, which others its line names, and the summary.
 - The report's wording, the heading's count of checked cells, and the exit code.
 
