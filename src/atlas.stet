@@ -94,11 +94,7 @@ pub fn Atlas.add_touched(self, run: Run, edit found: Set<Size>) {
       any i in first..last + 1 { row[i].has(index) }
     }
   } by {
-    strip_touches(@zs, cells.z, extent.z)
-    strip_touches(@ys, cells.y, extent.y)
     strip_touches(@xs, cells.x, extent.x)
-    prove if @grid.touches(cells, extent) { @zs.touches(cells.z.low / @zs.width, extent.z) }
-    prove if @grid.touches(cells, extent) { @ys.touches(cells.y.low / @ys.width, extent.y) }
   }
 }
 
@@ -124,7 +120,6 @@ proof fn strip_touches(strips: Strips, cells: Span, other: Span) {
 
   (first, last) = (cells.low / strips.width, (cells.high - 1) / strips.width)
   nearest = other.low.clamp(cells.low, cells.high - 1) / strips.width
-  prove first <= nearest <= last
   prove if strips.axis.touches(cells, other) {
     strips.touches(first, other) or strips.touches(nearest, other) or strips.touches(last, other)
   }

@@ -178,7 +178,6 @@ pub inline fn Runs.find_contacts(
 
       if i != 1 and near_y == y { continue }
       near = @grid.row_at(near_y, near_z)
-      proof in_row(near, near_z, @grid.y.size)
       @add_row(here, row, other, near, reach, edit pairs)
     }
   }

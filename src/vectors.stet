@@ -123,7 +123,6 @@ pub inline fn store_word(edit bytes: [u8], at: Size, word: u64) {
   }
 
   bytes.store_le64(at, word)
-  proof word_has_bits(bytes, at)
 }
 
 pub inline fn vector_at(bytes: [u8], at: Size) -> Vector {
@@ -188,12 +187,6 @@ pub inline fn clear_bits(edit bytes: [u8]) {
     at = vector_bytes * index
     if not is_zero(vector_at(bytes, at)) { store_vector(edit bytes, at, [0; 8]) }
   }
-}
-
-proof fn word_has_bits(bytes: [u8], at: Int) {
-  require 0 <= at, at + 8 <= bytes.size
-
-  claim every k in 0..64 { has_bit(bytes.load_le64(at), k) == bit_at(bytes, 8 * at + k) }
 }
 
 pub spec fn is_edge(bytes: [u8], bit: Int) -> Bool { bit_at(bytes, bit) != bit_at(bytes, bit - 1) }

@@ -233,9 +233,7 @@ pub inline fn Volume.any_run<E>(self, test: fn(Run) -> Bool fails E) -> Bool fai
     at = @start + vector_bytes * index
     runs.clear()
     finder.find(self, at, proof_only(finder.done(self, at)), edit runs)
-    for done, run in runs {
-      invariant every earlier in 0..done { test(runs[earlier]) returns false }
-
+    for run in runs {
       if test(run) { return true }
     }
   }
@@ -257,8 +255,6 @@ pub simd fn Volume.take_runs(edit self, edit runs: List<Run>) {
   var finder = RunFinder {}
   runs.clear()
   for index in 0..@vector_count {
-    invariant finder.is_at(self, @start + vector_bytes * index)
-
     finder.find(self, @start + vector_bytes * index, proof_only(0), edit runs)
   }
 

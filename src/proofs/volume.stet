@@ -256,7 +256,6 @@ proof fn steps_touch(grid: Grid, a: Cell, b: Cell, dx: Int, dy: Int, dz: Int) {
   (step_y, step_z) = (if height > 1 { dy } else { 0 }, if grid.z.size > 1 { dz } else { 0 })
   (off_y, off_z) =
     (b.row % height - a.row % height - step_y, b.row / height - a.row / height - step_z)
-  unfold row_byte(grid, b.row)
   prove dy * steps_y(grid) == step_y * width and dz * steps_z(grid) == step_z * rows * width
   prove (off_z * rows + off_y) * (8 * width) == a.x + dx - b.x
   only_zero_fits(off_z * rows + off_y, 8 * width)
