@@ -94,28 +94,32 @@ claims of `read_domain`, `run_job` and [src/findings.stet](src/findings.stet) ti
 ### Where the proofs stop
 - They suppose that a file doesn't change while it's read, and they're about runs that get that far:
   nothing is proved about crashing, time or memory.
-- They start from the case as it was parsed, and end before the report is put into words.
+- They start from the options, the case and each field's rule as they were parsed, and end before the
+  report is put into words.
 - They cover scanning each part of a snapshot, and putting the parts together. The lines of `run` and
   `Progress.add` that connect those, by handing each core the right file and skipped cells and then
   handing on its part, are only tested.
 
 ### Only tested
-- Parsing the case file, and rounding a limit for `f32`.
+- Parsing the command line and the case file, and rounding a limit for `f32`.
 - How many regions there are, and how many of them are fresh. Each one's number, size, bounds, listed
   cells and `values:` line.
 - The rest of an outbreak's `touches:` line: that all its cells are looked up, where the grid's own
   sides are, and whether it touches the mask's cells.
 - Which outbreak merged damage is traced to, which others its line names, and the summary.
 - The report's wording, the heading's count of checked cells, and the exit code.
+- The warning about the snapshots' order.
 
 The whole report is compared with a plain model's on generated simulations, also when each snapshot
 is cut into several jobs. The regions are compared with a plain search's on larger grids. A snapshot
 is cut short or written over at each file operation in turn. The built program is run on snapshots of
-8 million cells, some with solids, a mask, periodic sides, a header and interleaved fields.
+8 million cells, some with solids, a mask, periodic sides, a header and interleaved fields, and
+it's timed with 16,000 boundaries, seams and boxes.
 
 ### Checked on every run
 - A snapshot or a mask of the wrong size is refused before anything is reported.
-- A snapshot that's replaced, or whose size or modification time changes, while it's scanned ends the
-  run with 2.
+- A snapshot whose size or modification time changes while it's scanned, or that's replaced between
+  two of its parts, ends the run with 2. A change that keeps the size and the time isn't noticed, as
+  when a solver writes through a memory mapping. So stop the solver first.
 - A snapshot's parts have to arrive in order and cover the grid, and its regions' sizes have to add up
   to its number of bad cells. Only a bug could break those, and the program would then stop.
