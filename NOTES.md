@@ -1,15 +1,9 @@
 # Notes
 
 ## Open questions
-SPEC.md is a short brief, so these were decided without the owner.
+SPEC.md is a short brief, so this was decided without the owner.
 
-- **Which file format do the solvers write?** The brief says only "raw". The tool reads bare arrays of 32-bit or 64-bit floats on one structured grid, which a case file describes. A grid of several blocks has to be stored as one array, with its seams declared.
-- **What does "touches" mean?** Here it's sharing a face, an edge or a corner, also across a periodic side. That's the widest reading, so it calls the fewest regions fresh. Damage that jumps over a whole good cell between two snapshots still counts as a fresh outbreak.
-- **Is a tiny value an "extreme size"?** Here only a large one is, since still air is full of harmless tiny values. The limit is 1e20 unless a field gives its own.
 - **Does a periodic axis have ghost cells?** Here its first and last stored cells are joined. If those are declared unused, damage that wraps around is called a fresh outbreak. The alternative is a key that gives the ghost layers' depth.
-- **Should a thin wall stop damage?** Here a boundary is only a label, so an outbreak that begins just behind a wall from earlier damage is called spreading. That follows SPEC.md's rule on what's fresh. The alternative is to mark some boundaries as closed.
-- **Is the tool ever run while the solver is writing?** A change is noticed by the file's size and time. One through a memory mapping can keep both, so a damaged snapshot can be reported as clean, against rule 7. So can a file that was given its full size and never filled, since it reads as zeros. Ruling those out needs a checksum or an end mark from the solver.
-- **Should snapshots that seem out of order be refused?** Here there's only a warning, since names can mislead. The report that follows may trace the damage to the wrong place.
 
 ## Rules that must always hold
 1. A cell that I declared solid or unused never counts as a failure, whatever is stored in it.
@@ -18,19 +12,22 @@ SPEC.md is a short brief, so these were decided without the owner.
 4. Every bad cell is in exactly one region, with all the bad cells that it's joined to and no others.
 5. Spreading damage is traced to an outbreak that it really came from.
 6. An outbreak's report names every boundary and seam that it touches, and no other.
-7. A snapshot that couldn't be read whole is never reported as clean.
+7. A snapshot that couldn't be read whole is never reported as clean. That goes by the file's size and time, since there's no checksum or end mark. So a change that keeps both goes unnoticed, and a file that was never filled reads as zeros.
 
 ## Other rules that a user would notice
+- Snapshots are bare arrays on one structured grid, which a case file describes. A grid of several blocks has to be stored as one array, with its seams declared.
+- Touching is by face, edge or corner, also across a periodic side. Damage that jumps over a whole good cell between two snapshots is a fresh outbreak.
+- Only a large value is extreme, and never a tiny one.
 - A bad value is counted once, under the first of undefined, infinite, extreme and negative that applies.
 - -0 isn't negative, and a value that equals its limit isn't extreme. The comparison is exact, so the `f32` nearest to 0.1 is above a limit of 0.1.
 - Every region of the first snapshot is fresh, and the summary says that it may have begun earlier.
 - Damage that comes back after a snapshot in which nothing near it was bad is a new outbreak.
 - Outbreaks are numbered by snapshot, and then by the order of their first cells in the file.
 - When damage from several outbreaks joins, its line names them all once. From then on it's traced to the lowest-numbered, even if it splits again.
-- Boundaries and seams are only labels. Regions join across them.
+- Boundaries and seams are only labels, and even a thin wall doesn't stop damage. Regions join across them, and a region just behind one from earlier damage is spreading.
 - Places may share a name. An outbreak that touches several of them lists that name once for each.
 - The bounds of a region that crosses a periodic side cover the whole of that axis.
-- Snapshots are never reordered. If the numbers in two neighboring names count down, there's one warning on standard error. It goes by the first number in which the two differ, which may be a time such as `0.25` or `5e-05`, and has no sign.
+- Snapshots are never reordered, or refused for their order. If the numbers in two neighboring names count down, there's one warning on standard error. It goes by the first number in which the two differ, which may be a time such as `0.25` or `5e-05`, and has no sign.
 - In a name, `2.9` is later than `2.11`, unless that number ends in a spare 0 in some name, as in `case2.10`. Then what follows the point is taken as a step.
 - One snapshot of the wrong size stops the whole run, even a last one that the crash cut off. Leave it out and run again.
 - A large snapshot is read in parts. If it's replaced or removed between two of them, the run stops with 2, and the report ends at the snapshot before.

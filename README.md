@@ -120,6 +120,7 @@ it's timed with 16,000 boundaries, seams and boxes.
 - A snapshot or a mask of the wrong size is refused before anything is reported.
 - A snapshot whose size or modification time changes while it's scanned, or that's replaced between
   two of its parts, ends the run with 2. A change that keeps the size and the time isn't noticed, as
-  when a solver writes through a memory mapping. So stop the solver first.
+  when a solver writes through a memory mapping. So stop the solver first. Nor is a file that was
+  given its full size and never filled: it reads as zeros, and so as clean.
 - A snapshot's parts have to arrive in order and cover the grid, and its regions' sizes have to add up
   to its number of bad cells. Only a bug could break those, and the program would then stop.
