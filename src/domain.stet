@@ -25,13 +25,13 @@ pub spec fn is_in_a_box(cell: Int, landmarks: [Landmark], grid: Grid) -> Bool {
 
 pub fn Domain.new(case: Case) -> Domain {
   // The cells that are skipped are just those of the solid and unused boxes.
-  claim result.skipped.words.size == case.grid.cell_count().ceil_div(64)
-  claim every cell in 0..case.grid.cell_count() {
+  claim result.skipped.words.size == case.grid.stored_count().ceil_div(64)
+  claim every cell in 0..case.grid.stored_count() {
     result.skipped.has(cell) == is_in_a_box(cell, case.landmarks, case.grid)
   }
 
   grid = case.grid
-  var skipped = Bitmap.empty(grid.cell_count())
+  var skipped = Bitmap.empty(grid.stored_count())
   for landmark in case.landmarks {
     if not landmark.kind.is_surface { add_box(edit skipped, landmark.extent, grid) }
   }

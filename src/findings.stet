@@ -69,14 +69,14 @@ pub fn Findings.add(edit self, take part: Part) {
 // Joins the snapshot's bad cells into regions, and traces those.
 pub fn Findings.finish_snapshot(edit self, cells: Domain) {
   spec grid = old @tracker.latest.grid
-  require not @is_finished, @scanned.end == @tracker.latest.grid.cell_count()
+  require not @is_finished, @scanned.end == @tracker.latest.grid.stored_count()
 
   claim every snapshot: Snapshot {
     if (old self).is_from(snapshot) {
       // The counts are those of checking each value in turn.
-      @scanned.bad_count == snapshot.bad_count(grid.cell_count())
+      @scanned.bad_count == snapshot.bad_count(grid.stored_count())
         and (every symptom, count in @scanned.counts {
-          count == snapshot.symptom_count(symptom, grid.cell_count())
+          count == snapshot.symptom_count(symptom, grid.stored_count())
         })
         // The regions have all the cells that such a check finds bad, and no others.
         and every cell: Cell {

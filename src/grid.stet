@@ -198,7 +198,7 @@ pub spec fn Grid.is_in_box(self, cell: Int, box: Extent) -> Bool {
   box.x.has(cell % @x.size) and box.y.has(row % @y.size) and box.z.has(row / @y.size)
 }
 
-pub fn Grid.cell_count(self) -> Size { @x.size * @row_count() }
+pub fn Grid.stored_count(self) -> Size { @x.size * @row_count() }
 
 // A row is a line of cells along x.
 pub fn Grid.row_count(self) -> Size { @y.size * @z.size }

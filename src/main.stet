@@ -68,7 +68,7 @@ fn read_domain(case: Case, mask: cli.File?) -> Domain {
   claim every codes: List<u8> {
     if succeeds
         and (if mask is some(file) { io.holds(file.path().display(), codes) } else { true }) {
-      every cell in 0..case.grid.cell_count() {
+      every cell in 0..case.grid.stored_count() {
         is_masked = mask is not none and codes.get(cell) != 0
         result.skipped.has(cell) == (is_masked or is_in_a_box(cell, case.landmarks, case.grid))
       }
@@ -77,8 +77,8 @@ fn read_domain(case: Case, mask: cli.File?) -> Domain {
 
   var domain = Domain(case)
   file = mask else return domain
-  opened = open_sized(file, case.grid.cell_count())
-  codes = opened.read_exact(0, case.grid.cell_count()) else fail opened.error(:changed)
+  opened = open_sized(file, case.grid.stored_count())
+  codes = opened.read_exact(0, case.grid.stored_count()) else fail opened.error(:changed)
   domain.apply_mask(codes, case.grid) catch UnknownCode(e) {
     fail BadFile { name: file.text(), problem: "byte {e.offset} is {e.code}, and not 0, 1 or 2" }
   }
@@ -93,7 +93,7 @@ data Job { snapshot: Size, from: Size, to: Size }
 data Done { job: Job, part: Part, stat: io.Stat }
 
 fn job_at(index: Size, case: Case, cuts: Cuts) -> Job {
-  (cell_count, job_cells) = (case.grid.cell_count(), scan.job_cells(case, cuts))
+  (cell_count, job_cells) = (case.grid.stored_count(), scan.job_cells(case, cuts))
   jobs_each = cell_count.ceil_div(job_cells)
   from = index % jobs_each * job_cells
   Job { snapshot: index / jobs_each, from, to: min(from + job_cells, cell_count) }
@@ -130,7 +130,7 @@ fn Progress.add(edit self, take done: Done, file: cli.File, cells: Domain, write
   if @stat != done.stat { fail io.error(file.path(), :changed) }
 
   @findings.add(take done.part)
-  if done.job.to < writer.case.grid.cell_count() { return }
+  if done.job.to < writer.case.grid.stored_count() { return }
 
   @findings.finish_snapshot(cells)
   io.with_stdout(add => writer.snapshot(@findings.tracker, @findings.scanned, add))
@@ -154,7 +154,7 @@ fn run(options: Options, cuts: Cuts) -> Bool {
   names = options.snapshots.map(file => printf.replace_control_chars(file.text()))
   warn_of_order(names)
   writer = Report { case, names, lists_cells: options.cells }
-  io.with_stdout(add => writer.heading(case.grid.cell_count() - cells.skipped.count(), add))
+  io.with_stdout(add => writer.heading(case.grid.stored_count() - cells.skipped.count(), add))
 
   // All the cores share one snapshot, so only one is in memory. While a core joins up its regions
   // and reports on it, the others go on to the next.

@@ -431,12 +431,12 @@ test "jobs cover each snapshot's cells once, in order" {
   var index = 0
   for snapshot in 0..3 {
     var cell = 0
-    while cell < case.grid.cell_count() {
+    while cell < case.grid.stored_count() {
       job = job_at(index, case, Cuts {})
       expect job.snapshot == snapshot and job.from == cell and cell % 64 == 0
       (cell, index) = (job.to, index + 1)
     }
 
-    expect cell == case.grid.cell_count()
+    expect cell == case.grid.stored_count()
   }
 }

@@ -14,8 +14,8 @@ fn lettered(picture: Str, periodic: Str = "") -> Text {
   }
 
   // Every row is followed by one separator.
-  var cells = Bitmap.empty(shape.cell_count())
-  for cell in 0..shape.cell_count() {
+  var cells = Bitmap.empty(shape.stored_count())
+  for cell in 0..shape.stored_count() {
     if picture[cell + cell / shape.x.size] == '#' { cells.add_range(cell, cell + 1) }
   }
 
@@ -131,7 +131,7 @@ fn any_grid(edit rng: Rng) -> Grid {
 fn any_damage(edit rng: Rng, shape: Grid) -> List<Bool> {
   shares = [0.0, 0.003, 0.05, 0.1, 0.15, 0.4, 1.0]
   var share = shares[rng.below(7)]
-  List.filled_by(shape.cell_count(), _ => {
+  List.filled_by(shape.stored_count(), _ => {
     if rng.chance(0.002) { share = shares[rng.below(7)] }
     rng.chance(share)
   })
@@ -140,7 +140,7 @@ fn any_damage(edit rng: Rng, shape: Grid) -> List<Bool> {
 // Gives one value the snapshots in turn, after a wholly bad one, so that its memory has been used.
 fn fast_regions(snapshots: [List<Bool>], shape: Grid) -> Regions {
   var found = Regions(shape), cells = Volume(shape)
-  for is_bad in [List.filled(shape.cell_count(), true)].list() + snapshots.list() {
+  for is_bad in [List.filled(shape.stored_count(), true)].list() + snapshots.list() {
     for first in 0..is_bad.size by 128 {
       var words = [u64(0); 2]
       for k, is_set in is_bad[first..].first_items(128) {

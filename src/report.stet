@@ -15,7 +15,7 @@ pub data Report { case: read Case, names: [Text], lists_cells: Bool }
 pub fn Report.heading<E>(self, checked_cells: Int, add: fn([u8]) fails E) fails E {
   grid = @case.grid
   add("Grid {grid.x.size} x {grid.y.size} x {grid.z.size}: ")
-  add("checking {checked_cells.with_commas()} of {counted(grid.cell_count(), "cell")}\n\n")
+  add("checking {checked_cells.with_commas()} of {counted(grid.stored_count(), "cell")}\n\n")
 }
 
 // Describes the tracker's latest snapshot: its fresh outbreaks first, and then the spreading

@@ -201,7 +201,7 @@ fn mark_piece(
       }
     }
 
-    group_start = case.header_bytes + first_field * case.grid.cell_count() * case.precision.bytes
+    group_start = case.header_bytes + first_field * case.grid.stored_count() * case.precision.bytes
     at = group_start + cells.low * stride
     read_whole(file, at, edit buffers.stored[..cells.size() * stride])
 

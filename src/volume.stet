@@ -114,7 +114,7 @@ pub simd fn Volume.add_words(edit self, first: Size, words: [u64]) {
 
   width = @grid.x.size
   last_cells = cells_below((width - 1) % 512 + 1)  // those that a row has in its last vector
-  end = min(first + 64 * words.size, @grid.cell_count())
+  end = min(first + 64 * words.size, @grid.stored_count())
   var row = first / width, (y, z) = @grid.row_position(row)
   while row * width < end {
     invariant @grid == old @grid and row >= 0 and y < @grid.y.size and row == z * @grid.y.size + y
