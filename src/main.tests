@@ -155,6 +155,47 @@ test "damage that crosses a periodic side isn't fresh" with scenarios {
   })
 }
 
+// Writes a snapshot of one field, which is extreme in the cells at these x, y and z.
+fn spoil(name: Str, size: [Int; 3], cells: [(Int, Int, Int)]) {
+  var picture = List.filled(size[0] * size[1] * size[2], u8('.'))
+  for (x, y, z) in cells { picture[(z * size[1] + y) * size[0] + x] = 'E' }
+  draw(name, picture.utf8_lossy())
+}
+
+fn case_of(size: [Int; 3], members: Str) -> Text {
+  "\{\"grid\": {size}, \"precision\": \"f32\", \"fields\": [\{\"name\": \"p\"}], {members}}"
+}
+
+test "damage that wraps around past ghost cells is one outbreak" with scenarios {
+  size = [10, 3, 3]
+  with_case(case_of(size, `"periodic": ["x"], "ghost_layers": [1, 0, 0]`), () => {
+    // Cell 0 is a copy of cell 8, and cell 9 of cell 1.
+    spoil("s1", size, [(0, 1, 1), (8, 1, 1)])
+    spoil("s2", size, [(0, 1, 1), (1, 1, 1), (8, 1, 1), (9, 1, 1)])
+    expected = """
+      Grid 10 x 3 x 3: checking 72 of 90 cells
+
+      s1: 1 bad cell in 1 region (1 fresh, 0 spreading)
+        values: 1 extreme p
+        fresh outbreak 1: 1 cell at x 8, y 1, z 1
+          values: 1 extreme p
+          touches: seam "x-wrap"
+      s2: 2 bad cells in 1 region (0 fresh, 1 spreading)
+        values: 2 extreme p
+        spreading from outbreak 1: 2 cells within x 1-8, y 1, z 1
+
+      1 outbreak in 2 snapshots. The first began in s1 as 1 cell at x 8, y 1, z 1
+        touches: seam "x-wrap"
+      The first snapshot is already damaged, so its outbreaks may have begun earlier.
+      The damage in s2 traces back to:
+        outbreak 1 (2 cells now), which began in s1 as 1 cell at x 8, y 1, z 1
+          touches: seam "x-wrap"
+
+      """
+    expect run_command("case s1 s2") == CommandResult { exit_code: 1, stdout: expected }
+  })
+}
+
 // Returns what the one outbreak in a picture of a room's middle layer touches.
 fn contacts_in_room(picture: Str) -> Text {
   draw("a", ".".repeat(35) + picture + ".".repeat(35))
