@@ -380,7 +380,8 @@ test "a snapshot that's cut short during the run is never reported as clean" wit
   })
 }
 
-fn expect_models_report(world: World) {
+fn run_on(world: World) -> CommandResult {
+  write_file("case", world.case_file())
   write_file("mask", world.mask)
   var arguments = "case --mask mask --cells"
   for index in 0..world.snapshots.size {
@@ -388,15 +389,19 @@ fn expect_models_report(world: World) {
     arguments += " s{index}"
   }
 
+  run_command(arguments)
+}
+
+fn expect_models_report(world: World) {
   expected = model.report(world)
   exit_code = if expected.contains("No bad cells") { 0 } else { 1 }
-  expect run_command(arguments) == CommandResult { exit_code, stdout: expected }
+  expect run_on(world) == CommandResult { exit_code, stdout: expected }
 }
 
 test "the whole report matches the plain model's" (seed: u64) with scenarios {
   set_time_limit(120s)
   world = worlds.make(seed)
-  with_case(world.case_file(), () => expect_models_report(world))
+  scenarios.run(main, autostart: false, () => expect_models_report(world))
 }
 
 // Each piece is one block, and each job is one to three pieces, depending on the fields.
@@ -405,9 +410,39 @@ fn main_in_small_jobs() -> u8 { command(Cuts { piece_bytes: 1, job_bytes: 600 })
 test "it also matches when a snapshot takes several jobs" (seed: u64) with scenarios {
   set_time_limit(120s)
   world = worlds.make(seed, least_cells: 200)
-  scenarios.run(main_in_small_jobs, autostart: false, () => {
-    write_file("case", world.case_file())
-    expect_models_report(world)
+  scenarios.run(main_in_small_jobs, autostart: false, () => expect_models_report(world))
+}
+
+test "it also matches with ghost layers" (seed: u64) with scenarios {
+  set_time_limit(120s)
+  world = worlds.make(seed).with_ghosts(seed)
+  scenarios.run(main_in_small_jobs, autostart: false, () => expect_models_report(world))
+}
+
+// Adds to the cell numbers that a line of the report ends with, if it has any.
+fn renumbered(line: Str, offsets: [Int; 3]) -> Text {
+  (start, some(place)) = line.cut_text(" x ") else return line
+  ranges = place.replace(" y ", "").replace(" z ", "").split(',').map(range => Text(range))
+  [x, y, z] = [0, 1, 2].map(axis => {
+    ends = ranges[axis].split('-').map(end => end.to_int() else panic("not a cell's number"))
+    ends.map(end => "{end + offsets[axis]}").join("-")
+  }) else panic("a grid has three axes")
+
+  "{start} x {x}, y {y}, z {z}"
+}
+
+// This needs no model. It's run with two sets of ghosts, so nothing in them can matter.
+test "ghost layers change only the heading and the cell numbers" (seed: u64) with scenarios {
+  set_time_limit(120s)
+  bare = worlds.make(seed)
+  scenarios.run(main, autostart: false, () => {
+    without = run_on(bare)
+    for world in [bare.with_ghosts(seed), bare.with_ghosts(seed +% 1)] {
+      result = run_on(world)
+      expect (result.exit_code, result.stderr) == (without.exit_code, "")
+      expect result.stdout.lines()[1..].map(line => "{line}")
+        == without.stdout.lines()[1..].map(line => renumbered(line, world.ghosts))
+    }
   })
 }
 

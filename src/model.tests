@@ -18,18 +18,23 @@ fn fault_of(stored: F32, rule: FieldRule) -> Str? {
   none
 }
 
-fn World.position(self, cell: Int) -> Point {
-  [cell % @size[0], cell / @size[0] % @size[1], cell / (@size[0] * @size[1])]
+// The grid line where an axis's real cells end.
+fn World.last_line(self, axis: Int) -> Int { @size[axis] - @ghosts[axis] }
+
+fn World.is_real(self, cell: Int) -> Bool {
+  [0, 1, 2].all(axis => @ghosts[axis] <= @position(cell)[axis] < @last_line(axis))
 }
 
+// Leaves out those that are off the real grid.
 fn World.points_in(self, low: Point, high: Point) -> Set<Point> {
   var points = Set<Point>()
   for x in low[0]..=high[0] {
     for y in low[1]..=high[1] {
       for z in low[2]..=high[2] {
         var point = [x, y, z]
+        if not [0, 1, 2].all(axis => @ghosts[axis] <= point[axis] <= @last_line(axis)) { continue }
         for axis in 0..3 {
-          if @periodic[axis] { point[axis] %= @size[axis] }
+          if @periodic[axis] and point[axis] == @last_line(axis) { point[axis] = @ghosts[axis] }
         }
 
         points.add(point)
@@ -50,7 +55,7 @@ fn World.air_cells(self) -> List<Int> {
     at = @position(cell)
     is_in_box =
       @features.any(box => [0, 1, 2].all(axis => box.low[axis] <= at[axis] < box.high[axis]))
-    @mask[cell] == 0 and not is_in_box
+    @is_real(cell) and @mask[cell] == 0 and not is_in_box
   })
 }
 
@@ -92,9 +97,9 @@ fn World.sides(self) -> List<Feature> {
   var sides = List<Feature>()
   for axis, name in axis_names {
     ends = if @periodic[axis] {
-      [("seam", "wrap", 0)][..]
+      [("seam", "wrap", @ghosts[axis])][..]
     } else {
-      [("boundary", "min", 0), ("boundary", "max", @size[axis])][..]
+      [("boundary", "min", @ghosts[axis]), ("boundary", "max", @last_line(axis))][..]
     }
 
     for (kind, end, line) in ends {
@@ -113,7 +118,7 @@ fn World.touched(self, blob: Blob) -> Text {
     .map(feature => "{feature.kind} \"{feature.name}\"")
   for (code, kind) in [(1, "solid"), (2, "unused")] {
     for cell, declared in @mask {
-      if declared == code and blob.points.has_any(@corners(cell)) {
+      if declared == code and @is_real(cell) and blob.points.has_any(@corners(cell)) {
         names.push_unique("{kind} cells of the mask")
       }
     }

@@ -7,7 +7,8 @@ pub data FieldRule { name: Text, limit: F64, nonnegative: Bool }
 pub data Feature { kind: Text, name: Text, low: [Int; 3], high: [Int; 3] }
 
 pub data World {
-  size: [Int; 3],
+  size: [Int; 3],  // with the ghosts
+  ghosts: [Int; 3] = [0; 3],
   periodic: [Bool; 3],
   fields: List<FieldRule>,
   features: List<Feature>,
@@ -98,6 +99,44 @@ fn any_snapshot(edit rng: Rng, cell_count: Size, field_count: Size) -> List<List
   })
 }
 
+// Returns the same simulation inside layers of ghosts. Those hold any values and mask codes, and a
+// feature that reaches a side may go on into them.
+pub fn World.with_ghosts(self, seed: u64) -> World {
+  var rng = random.new(~seed)
+  ghosts = [rng.below(3), rng.below(3), rng.below(3)]
+  size = [@size[0] + 2 * ghosts[0], @size[1] + 2 * ghosts[1], @size[2] + 2 * ghosts[2]]
+  cell_count = size[0] * size[1] * size[2]
+  var world = World {
+    ..self,
+    size,
+    ghosts,
+    mask: List.filled_by(cell_count, _ => u8(rng.below(3))),
+    snapshots: @snapshots.map(_ => any_snapshot(edit rng, cell_count, @fields.size)),
+  }
+
+  for cell, code in @mask {
+    [x, y, z] = @position(cell)
+    stored = ((z + ghosts[2]) * size[1] + y + ghosts[1]) * size[0] + x + ghosts[0]
+    world.mask[stored] = code
+    for index, snapshot in @snapshots { world.snapshots[index][stored] = snapshot[cell] }
+  }
+
+  for edit feature in world.features {
+    for axis, layers in ghosts {
+      (low, high) = (feature.low[axis], feature.high[axis])
+      (feature.low[axis], feature.high[axis]) = (low + layers, high + layers)
+      if low < high and low == 0 { feature.low[axis] -= rng.below(layers + 1) }
+      if low < high and high == @size[axis] { feature.high[axis] += rng.below(layers + 1) }
+    }
+  }
+
+  world
+}
+
+pub fn World.position(self, cell: Int) -> [Int; 3] {
+  [cell % @size[0], cell / @size[0] % @size[1], cell / (@size[0] * @size[1])]
+}
+
 pub fn World.case_file(self) -> Text {
   fields = @fields.map(field => {
     "\{\"name\": \"{field.name}\", \"limit\": {field.limit}, \"nonnegative\": {field.nonnegative}}"
@@ -113,6 +152,7 @@ pub fn World.case_file(self) -> Text {
     "\"fields\": [{fields.join(", ")}]",
     "\"periodic\": [{periodic.join(", ")}]",
   ]
+  if @ghosts != [0; 3] { members.push("\"ghost_layers\": {@ghosts}") }
   for (kind, key) in kinds_and_keys {
     places = @features.filter(feature => feature.kind == kind).map(feature => feature.json())
     members.push("\"{key}\": [{places.join(", ")}]")
