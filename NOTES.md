@@ -1,9 +1,7 @@
 # Notes
 
 ## Open questions
-SPEC.md is a short brief, so this was decided without the owner.
-
-- **Does a periodic axis have ghost cells?** Here its first and last stored cells are joined. If those are declared unused, damage that wraps around is called a fresh outbreak. The alternative is a key that gives the ghost layers' depth.
+None.
 
 ## Rules that must always hold
 1. A cell that I declared solid or unused never counts as a failure, whatever is stored in it.
@@ -13,6 +11,8 @@ SPEC.md is a short brief, so this was decided without the owner.
 5. Spreading damage is traced to an outbreak that it really came from.
 6. An outbreak's report names every boundary and seam that it touches, and no other.
 7. A snapshot that couldn't be read whole is never reported as clean. That goes by the file's size and time, since there's no checksum or end mark. So a change that keeps both goes unnoticed, and a file that was never filled reads as zeros.
+8. With ghost layers, apart from its heading and its cell numbers, the report is the one that I'd get by cutting the ghosts out of the snapshots, the mask and the case.
+9. Nothing that's stored in a ghost cell of a snapshot ever changes the report.
 
 ## Other rules that a user would notice
 - Snapshots are bare arrays on one structured grid, which a case file describes. A grid of several blocks has to be stored as one array, with its seams declared.
@@ -26,7 +26,8 @@ SPEC.md is a short brief, so this was decided without the owner.
 - When damage from several outbreaks joins, its line names them all once. From then on it's traced to the lowest-numbered, even if it splits again.
 - Boundaries and seams are only labels, and even a thin wall doesn't stop damage. Regions join across them, and a region just behind one from earlier damage is spreading.
 - Places may share a name. An outbreak that touches several of them lists that name once for each.
-- The bounds of a region that crosses a periodic side cover the whole of that axis.
+- The bounds of a region that crosses a periodic side cover all the real cells of that axis.
+- A surface that meets the real cells only along an edge has no face of one, so it's refused. One that lies inside the ghosts is refused on a periodic axis too, and isn't moved to the far side.
 - Snapshots are never reordered, or refused for their order. If the numbers in two neighboring names count down, there's one warning on standard error. It goes by the first number in which the two differ, which may be a time such as `0.25` or `5e-05`, and has no sign.
 - In a name, `2.9` is later than `2.11`, unless that number ends in a spare 0 in some name, as in `case2.10`. Then what follows the point is taken as a step.
 - One snapshot of the wrong size stops the whole run, even a last one that the crash cut off. Leave it out and run again.

@@ -38,13 +38,14 @@ file that describes them, such as [example/room.json](example/room.json).
 
 | Key | What it gives | Default |
 |-|-|-|
-| `grid` | The number of cells along x, y and z | required |
+| `grid` | The number of cells that are stored along x, y and z, with any ghosts | required |
 | `precision` | `"f32"` or `"f64"` | required |
 | `fields` | The fields, in the order they're stored | required |
 | `layout` | `"planar"` for one whole field after another, or `"interleaved"` for cell after cell | `"planar"` |
 | `byte_order` | `"little"` or `"big"` | `"little"` |
 | `header_bytes`, `footer_bytes` | Bytes to skip at each end of a snapshot | 0 |
 | `periodic` | The axes whose two sides are joined, such as `["y"]` | none |
+| `ghost_layers` | How many layers of cells at each end of x, y and z are ghosts, such as `[1, 0, 0]` | `[0, 0, 0]` |
 | `boundaries`, `seams` | Named surfaces between cells | none |
 | `solids`, `unused` | Named boxes of cells that are never checked | none |
 
@@ -59,6 +60,22 @@ that's left out means the whole of it. The grid's own sides need no declaring: t
 
 For shapes that aren't boxes, `--mask` takes a file with one byte for each cell, in a snapshot's
 order: 0 for air, 1 for solid and 2 for unused.
+
+### Ghost cells
+If the solver stores ghost cells around the real grid, give them in `ghost_layers`, and not as `unused`.
+Unused cells at the ends of a periodic axis keep its sides apart, so damage that wraps around would be
+called a fresh outbreak. Say that an axis has n stored cells, and g layers at each end.
+
+- The snapshots and the mask include the ghosts. Cells and grid lines are numbered as they're stored,
+  in the case file and in the report.
+- A ghost is never checked, and has no name in a `touches:` line. The heading's grid and total include
+  the ghosts, and its count of checked cells doesn't. A ghost's byte in the mask has to be 0, 1 or 2,
+  but has no effect.
+- The grid's own sides are the lines g and n - g. On a periodic axis those are one seam, and the cells
+  g and n - g - 1 are neighbors.
+- A boundary, seam or box is cut down to the real grid. It's refused if that leaves a box no real
+  cell, or a surface no face of one. So an inlet on the first side is at line g, and not 0.
+- Each axis needs at least one real cell.
 
 ## Speed
 [bench/make_load.py](bench/make_load.py) writes a failed run of 24 snapshots of 384 MB, in which a

@@ -64,6 +64,16 @@ pub fn Bitmap.add_range(edit self, from: Size, to: Size) {
   }
 }
 
+// Returns the cells before `end` that aren't in the set.
+pub fn Bitmap.others(self, end: Size) -> Bitmap {
+  claim result.words.size == end.ceil_div(64)
+  claim every cell in 0..end { result.has(cell) == not @has(cell) }
+
+  var others = Bitmap.empty(end)
+  @copy_others(0, end, edit others.words)
+  others
+}
+
 // Fills `words` with the cells of `from..to` that aren't in the set. `from` starts a block.
 pub simd fn Bitmap.copy_others(self, from: Size, to: Size, edit words: [u64]) {
   require words.size == (to - from).ceil_div(64), from < to, from % 64 == 0

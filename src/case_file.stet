@@ -43,6 +43,7 @@ data Written is Json {
   footer_bytes: Size = 0,
   fields: Fields,
   periodic: List<AxisName> = [],
+  ghost_layers: [Size; 3] = [0, 0, 0],
   boundaries: List<Place> = [],
   seams: List<Place> = [],
   solids: List<Place> = [],
@@ -56,7 +57,7 @@ pub table Kind | is_surface: Bool {
   unused       | false
 }
 
-// A named part of the grid.
+// A named part of the real grid.
 pub data Landmark { kind: Kind, name: Text, extent: Extent }
 
 pub type Case {
@@ -91,13 +92,7 @@ pub fn parse(text: [u8]) -> Case {
     }
   }
 
-  [x, y, z] = written.grid
-  grid = Grid {
-    x: Axis { size: x, is_periodic: written.periodic.has(:x) },
-    y: Axis { size: y, is_periodic: written.periodic.has(:y) },
-    z: Axis { size: z, is_periodic: written.periodic.has(:z) },
-  }
-
+  grid = Grid { x: written.axis(:x), y: written.axis(:y), z: written.axis(:z) }
   landmarks = written.boundaries.map(place => place.landmark(:boundary, grid))
     + written.seams.map(place => place.landmark(:seam, grid))
     + written.solids.map(place => place.landmark(:solid, grid))
@@ -115,6 +110,13 @@ pub fn parse(text: [u8]) -> Case {
   }
 }
 
+fn Written.axis(self, along: AxisName) -> Axis {
+  (stored_size, ghosts) = (@grid[Int(along)], @ghost_layers[Int(along)])
+  size = Length.of(stored_size - 2 * ghosts)
+    else fail InvalidCase { message: "\"ghost_layers\": leaves no real cell along {along.name}" }
+  Axis { size, is_periodic: @periodic.has(along), ghosts }
+}
+
 fn Written.snapshot_bytes(self) -> Size? {
   var total = @fields.size * @precision.bytes
   for length in @grid { total = try total.checked_mul(length) }
@@ -125,7 +127,7 @@ fn Written.snapshot_bytes(self) -> Size? {
 fn outer_sides(grid: Grid) -> List<Landmark> {
   claim every side in result { grid.has_extent(side.extent) }
 
-  whole = Extent { x: grid.x.whole(), y: grid.y.whole(), z: grid.z.whole() }
+  whole = grid.whole()
   sides_of("x", grid.x, x => Extent { ..whole, x })
     + sides_of("y", grid.y, y => Extent { ..whole, y })
     + sides_of("z", grid.z, z => Extent { ..whole, z })
@@ -166,9 +168,10 @@ fn Place.landmark(self, kind: Kind, grid: Grid) -> Landmark {
   Landmark { kind, name: @name, extent }
 }
 
+// Returns the part of the real axis that a place's lines take in.
 fn span(lines: Lines?, axis: Axis, label: Str) -> Span {
   (low, high) = match lines {
-    none => (0, axis.size)
+    none => (0, axis.stored_size())
     some(:one(line)) => (line, line)
     some(:two([from, to])) if from < to => (from, to)
     some(:two(_)) => fail InvalidCase {
@@ -176,9 +179,14 @@ fn span(lines: Lines?, axis: Axis, label: Str) -> Span {
     }
   }
 
-  if high > axis.size {
-    fail InvalidCase { message: "{label} goes past the grid's last line, which is {axis.size}" }
+  if high > axis.stored_size() {
+    fail InvalidCase {
+      message: "{label} goes past the grid's last line, which is {axis.stored_size()}",
+    }
   }
 
-  Span { low, high }
+  axis.real_part(Span { low, high }) else {
+    real_lines = "lines {axis.ghosts} and {axis.ghosts + axis.size}"
+    fail InvalidCase { message: "{label} is all in the ghost layers, outside {real_lines}" }
+  }
 }

@@ -90,3 +90,49 @@ test "a surface has to be flat on just one axis" {
   expect refusal(with_members(`"boundaries": [{"name": "a", "x": 5}]`))
     == `boundary "a": x goes past the grid's last line, which is 4`
 }
+
+test "ghost layers have to be three whole numbers that leave a real cell on each axis" {
+  expect refusal(with_members(`"ghost_layers": [1, 1, 0]`)) == "accepted"
+  layers = each(
+    "[2, 0, 0]",
+    "[0, 2, 0]",
+    "[0, 0, 1]",
+    "[72057594037927936, 0, 0]",
+    "[1e30, 0, 0]",
+    "[-1, 0, 0]",
+    "[0.5, 0, 0]",
+    `["1", 0, 0]`,
+    "[1, 0]",
+    "[1, 0, 0, 0]",
+    "1",
+    "null",
+  )
+  expect refusal(with_members(`"ghost_layers": ` + layers)).starts_with(`"ghost_layers`)
+}
+
+// The real cells along y are 2, 3 and 4.
+fn with_ghosts(key: Str, lines: Str) -> Text {
+  with_grid(`[4, 7, 2], "ghost_layers": [0, 2, 0], "periodic": ` + each("[]", `["y"]`))
+    + ", \"{key}\": [\{\"name\": \"a\", {lines}}]"
+}
+
+test "a place is refused just when it has no real cell, or no face of one" {
+  (low, high) = (each(0..8), each(0..8))
+  (key, label, lines, is_kept) = if low < high {
+    (key, label, x) = each(("unused", "unused", "[0, 1]"), ("seams", "seam", "1"))
+    (key, label, "\"x\": {x}, \"y\": [{low}, {high}]", [2, 3, 4].any(cell => low <= cell < high))
+  } else {
+    ("boundaries", "boundary", "\"y\": {low}", 2 <= low <= 5)
+  }
+
+  lost = "{label} \"a\": y is all in the ghost layers, outside lines 2 and 5"
+  expect refusal(with_ghosts(key, lines)) == if is_kept { "accepted" } else { lost }
+}
+
+test "a place's lines are numbered as they're stored, and it's cut down to the real cells" {
+  (lines, low, high) = each((`"y": [0, 3]`, 2, 3), (`"y": [3, 7]`, 3, 5), (`"x": [0, 1]`, 2, 5))
+  case = parse("\{{with_ghosts("solids", lines)}}")
+  expect case.grid.as_stored(case.landmarks[0].extent).y == Span { low, high }
+  expect refusal(with_ghosts("solids", `"y": [3, 8]`))
+    == `solid "a": y goes past the grid's last line, which is 7`
+}

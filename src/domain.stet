@@ -1,5 +1,5 @@
-// Works out which cells hold air, and so are checked. The rest are declared solid or unused, by a
-// box in the case file or by a mask file, which has a byte for each cell.
+// Works out which cells hold air, and so are checked. The rest are ghosts, or are declared solid or
+// unused, by a box in the case file or by a mask file, which has a byte for each cell.
 import masks
 import ./bitmap { Bitmap }
 import ./case_file { Case, Kind, Landmark }
@@ -24,19 +24,32 @@ pub spec fn is_in_a_box(cell: Int, landmarks: [Landmark], grid: Grid) -> Bool {
 }
 
 pub fn Domain.new(case: Case) -> Domain {
-  // The cells that are skipped are just those of the solid and unused boxes.
+  // The cells that are skipped are just the ghosts and those of the solid and unused boxes.
   claim result.skipped.words.size == case.grid.stored_count().ceil_div(64)
   claim every cell in 0..case.grid.stored_count() {
-    result.skipped.has(cell) == is_in_a_box(cell, case.landmarks, case.grid)
+    result.skipped.has(cell)
+      == (case.grid.is_ghost(cell) or is_in_a_box(cell, case.landmarks, case.grid))
   }
 
   grid = case.grid
-  var skipped = Bitmap.empty(grid.stored_count())
+  var skipped = ghost_cells(grid)
   for landmark in case.landmarks {
     if not landmark.kind.is_surface { add_box(edit skipped, landmark.extent, grid) }
   }
 
   Domain { skipped }
+}
+
+fn ghost_cells(grid: Grid) -> Bitmap {
+  claim result.words.size == grid.stored_count().ceil_div(64)
+  claim every cell in 0..grid.stored_count() { result.has(cell) == grid.is_ghost(cell) }
+
+  // Memory that's never written costs none.
+  if not grid.has_ghosts() { return Bitmap.empty(grid.stored_count()) }
+
+  var real = Bitmap.empty(grid.stored_count())
+  add_box(edit real, grid.whole(), grid)
+  real.others(grid.stored_count())
 }
 
 fn add_box(edit cells: Bitmap, box: Extent, grid: Grid) {
@@ -46,26 +59,26 @@ fn add_box(edit cells: Bitmap, box: Extent, grid: Grid) {
     cells.has(cell) == ((old cells).has(cell) or grid.is_in_box(cell, box))
   }
 
+  spec (width, height) = (grid.x.stored_size(), grid.y.stored_size())
   for z in box.z.low..box.z.high {
     invariant every cell in 0..64 * cells.words.size {
       cells.has(cell)
         == ((old cells).has(cell)
-          or (grid.is_in_box(cell, box) and cell / grid.x.size / grid.y.size < z))
+          or (grid.is_in_box(cell, box) and cell / width / height - grid.z.ghosts < z))
     }
 
     spec before = cells
     for y in box.y.low..box.y.high {
       invariant every cell in 0..64 * cells.words.size {
-        row = cell / grid.x.size
+        row = cell / width
         cells.has(cell)
           == (before.has(cell)
-            or (box.x.has(cell % grid.x.size)
-              and row / grid.y.size == z
-              and box.y.low <= row % grid.y.size < y))
+            or (box.x.has(cell % width - grid.x.ghosts)
+              and row / height - grid.z.ghosts == z
+              and box.y.low <= row % height - grid.y.ghosts < y))
       }
 
-      row = grid.row_at(y, z)
-      row_start = row * grid.x.size
+      row_start = grid.first_in_row(y, z)
       cells.add_range(row_start + box.x.low, row_start + box.x.high)
     }
   }

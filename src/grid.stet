@@ -1,4 +1,6 @@
-// The shape of the grid. Cells are numbered as they're stored: x changes fastest, then y, then z.
+// The shape of the grid. Rows, spans and grid lines count only the real cells, so ghosts play no
+// part in what touches what. A cell's number is its place in a file, which has the ghosts too.
+// There x changes fastest, then y, then z.
 //
 // Two things touch if they share any point: a face, an edge or a corner.
 
@@ -30,8 +32,24 @@ pub fn Extent.hull(self, other: Extent) -> Extent {
   Extent { x: @x.hull(other.x), y: @y.hull(other.y), z: @z.hull(other.z) }
 }
 
-// On a periodic axis, the last grid line is the same place as the first.
-pub data Axis { size: Length, is_periodic: Bool }
+// On a periodic axis, the last grid line is the same place as the first. A file has `ghosts` more
+// cells at each end.
+pub data Axis { size: Length, is_periodic: Bool, ghosts: Size = 0 }
+
+pub fn Axis.stored_size(self) -> Int { @size + 2 * @ghosts }
+
+// Returns a span as the case file and the report give it, counting from the first ghost.
+fn Axis.as_stored(self, span: Span) -> Span {
+  Span { low: span.low + @ghosts, high: span.high + @ghosts }
+}
+
+// Goes the other way, and cuts off what's in the ghosts. Returns none if that leaves none of a
+// span's cells, or loses a single line.
+pub fn Axis.real_part(self, stored: Span) -> Span? {
+  (low, high) = (max(stored.low - @ghosts, 0), min(stored.high - @ghosts, @size))
+  if low > high or (low == high and stored.low < stored.high) { return none }
+  Span { low, high }
+}
 
 pub fn Axis.whole(self) -> Span { Span { low: 0, high: @size } }
 
@@ -89,7 +107,7 @@ pub fn Axis.cells_around(self, cell: Size) -> [Size; 3] {
 
 pub data Grid { x: Axis, y: Axis, z: Axis }
 
-// One cell, as claims name it.
+// One real cell, as claims name it.
 pub spec data Cell { row: Int, x: Int }
 
 pub spec fn Run.has(self, cell: Cell) -> Bool { cell.row == @row and @span.has(cell.x) }
@@ -115,7 +133,14 @@ pub spec fn Grid.rows(self) -> Int { @y.size * @z.size }
 pub spec fn Grid.has(self, cell: Cell) -> Bool { 0 <= cell.row < @rows() and 0 <= cell.x < @x.size }
 
 // A cell's place in the file's order.
-pub spec fn Grid.number_of(self, cell: Cell) -> Int { cell.row * @x.size + cell.x }
+pub spec fn Grid.number_of(self, cell: Cell) -> Int {
+  @stored_row(cell.row) * @x.stored_size() + @x.ghosts + cell.x
+}
+
+// A row's place among those of a file.
+pub spec fn Grid.stored_row(self, row: Int) -> Int {
+  (row / @y.size + @z.ghosts) * @y.stored_size() + row % @y.size + @y.ghosts
+}
 
 pub spec fn Grid.has_run(self, run: Run) -> Bool {
   run.row < @rows() and run.span.low < run.span.high <= @x.size
@@ -194,11 +219,46 @@ pub spec fn Grid.has_extent(self, extent: Extent) -> Bool {
 
 // True if the cell with this number is inside a box.
 pub spec fn Grid.is_in_box(self, cell: Int, box: Extent) -> Bool {
-  row = cell / @x.size
-  box.x.has(cell % @x.size) and box.y.has(row % @y.size) and box.z.has(row / @y.size)
+  row = cell / @x.stored_size()
+  box.x.has(cell % @x.stored_size() - @x.ghosts)
+    and box.y.has(row % @y.stored_size() - @y.ghosts)
+    and box.z.has(row / @y.stored_size() - @z.ghosts)
 }
 
-pub fn Grid.stored_count(self) -> Size { @x.size * @row_count() }
+pub spec fn Grid.is_ghost(self, cell: Int) -> Bool { not @is_in_box(cell, @whole()) }
+
+pub fn Grid.whole(self) -> Extent { Extent { x: @x.whole(), y: @y.whole(), z: @z.whole() } }
+
+pub fn Grid.has_ghosts(self) -> Bool { @x.ghosts > 0 or @y.ghosts > 0 or @z.ghosts > 0 }
+
+// How many cells a file has, with the ghosts.
+pub fn Grid.stored_count(self) -> Size { @x.stored_size() * @y.stored_size() * @z.stored_size() }
+
+// Returns the number of a row's first real cell.
+pub fn Grid.first_in_row(self, y: Size, z: Size) -> Size {
+  ((z + @z.ghosts) * @y.stored_size() + y + @y.ghosts) * @x.stored_size() + @x.ghosts
+}
+
+// The same, given the row. It's called for each run, so it only divides if there are ghosts.
+pub inline fn Grid.first_of(self, row: Size) -> Size {
+  claim result == @number_of(Cell { row, x: 0 })
+
+  if not @has_ghosts() { return row * @x.size }
+  (y, z) = @row_position(row)
+  @first_in_row(y, z)
+}
+
+// Returns the y and z of the row that has the cell with this number, or if that's a row of ghosts,
+// of the next real one. z is past the grid if there isn't one.
+pub fn Grid.first_row_from(self, cell: Size) -> (Size, Size) {
+  row = cell / @x.stored_size()
+  (y, z) = (row % @y.stored_size() - @y.ghosts, row / @y.stored_size() - @z.ghosts)
+  if z < 0 { (0, 0) } else if y < @y.size { (max(y, 0), z) } else { (0, z + 1) }
+}
+
+pub fn Grid.as_stored(self, extent: Extent) -> Extent {
+  Extent { x: @x.as_stored(extent.x), y: @y.as_stored(extent.y), z: @z.as_stored(extent.z) }
+}
 
 // A row is a line of cells along x.
 pub fn Grid.row_count(self) -> Size { @y.size * @z.size }

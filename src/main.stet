@@ -63,14 +63,15 @@ fn open_sized(file: cli.File, expected_bytes: Size) -> io.File {
 }
 
 fn read_domain(case: Case, mask: cli.File?) -> Domain {
-  // The cells that are skipped are just those that a box or the mask declares solid or unused.
+  // The cells that are skipped are just the ghosts, and those that a box or the mask declares.
   claim never uses files except [files.read]
   claim every codes: List<u8> {
     if succeeds
         and (if mask is some(file) { io.holds(file.path().display(), codes) } else { true }) {
       every cell in 0..case.grid.stored_count() {
         is_masked = mask is not none and codes.get(cell) != 0
-        result.skipped.has(cell) == (is_masked or is_in_a_box(cell, case.landmarks, case.grid))
+        result.skipped.has(cell)
+          == (case.grid.is_ghost(cell) or is_masked or is_in_a_box(cell, case.landmarks, case.grid))
       }
     }
   }

@@ -9,7 +9,7 @@ pub spec data Snapshot { case: Case, skipped: Bitmap, contents: List<u8> }
 
 // Where one field's value for one cell is in the file.
 pub spec fn offset_of(case: Case, field: Int, cell: Int) -> Int {
-  cell_count = case.grid.x.size * case.grid.y.size * case.grid.z.size
+  cell_count = case.grid.x.stored_size() * case.grid.y.stored_size() * case.grid.z.stored_size()
   position = match case.layout {
     :planar => field * cell_count + cell
     :interleaved => cell * case.fields.size + field

@@ -14,7 +14,7 @@ pub data Report { case: read Case, names: [Text], lists_cells: Bool }
 
 pub fn Report.heading<E>(self, checked_cells: Int, add: fn([u8]) fails E) fails E {
   grid = @case.grid
-  add("Grid {grid.x.size} x {grid.y.size} x {grid.z.size}: ")
+  add("Grid {grid.x.stored_size()} x {grid.y.stored_size()} x {grid.z.stored_size()}: ")
   add("checking {checked_cells.with_commas()} of {counted(grid.stored_count(), "cell")}\n\n")
 }
 
@@ -34,7 +34,7 @@ pub fn Report.snapshot<E>(self, tracker: Tracker, scanned: Scan, add: fn([u8]) f
   out.add(" ({fresh.with_commas()} fresh, {spreading.with_commas()} spreading)\n  values: ")
   @add_values(edit out, scanned.counts)
   @add_fresh(edit out, tracker, scanned, add)
-  add_spreading(edit out, tracker, add)
+  @add_spreading(edit out, tracker, add)
   add(out)
 }
 
@@ -48,7 +48,7 @@ fn Report.add_fresh<E>(self, edit out: Text, tracker: Tracker, scanned: Scan, ad
 
     outbreak = tracker.origin(region)
     out.add("  fresh outbreak {outbreak.number}: ")
-    add_cells(edit out, outbreak.region)
+    @add_cells(edit out, outbreak.region)
     out.add("\n    values: ")
     @add_values(edit out, counts)
     out.add("    touches: ")
@@ -58,14 +58,14 @@ fn Report.add_fresh<E>(self, edit out: Text, tracker: Tracker, scanned: Scan, ad
 
     tracker.latest.each_run(region, run => {
       out.add("    cells: ")
-      add_place(edit out, @case.grid.extent_of(run.row, run.span))
+      @add_place(edit out, @case.grid.extent_of(run.row, run.span))
       out.push('\n')
       pass_on(edit out, add)
     })
   }
 }
 
-fn add_spreading<E>(edit out: Text, tracker: Tracker, add: fn([u8]) fails E) fails E {
+fn Report.add_spreading<E>(self, edit out: Text, tracker: Tracker, add: fn([u8]) fails E) fails E {
   var next_merge = 0
   for region, found in tracker.latest.list {
     if tracker.is_fresh(region) { continue }
@@ -79,7 +79,7 @@ fn add_spreading<E>(edit out: Text, tracker: Tracker, add: fn([u8]) fails E) fai
     }
 
     out.add(if next_merge == first_merge { ": " } else { "): " })
-    add_cells(edit out, found)
+    @add_cells(edit out, found)
     out.push('\n')
     pass_on(edit out, add)
   }
@@ -121,7 +121,7 @@ inline fn pass_on<E>(edit out: Text, add: fn([u8]) fails E) fails E {
 
 fn Report.add_beginning(self, edit out: Text, outbreak: Outbreak) {
   out.add("in {@names[outbreak.snapshot]} as ")
-  add_cells(edit out, outbreak.region)
+  @add_cells(edit out, outbreak.region)
 }
 
 // This ends the line.
@@ -155,13 +155,14 @@ fn Report.add_values(self, edit out: Text, counts: [Int]) {
   out.push('\n')
 }
 
-fn add_cells(edit out: Text, found: Region) {
+fn Report.add_cells(self, edit out: Text, found: Region) {
   add_count(edit out, found.cell_count)
   out.add(if found.cell_count == 1 { " cell at " } else { " cells within " })
-  add_place(edit out, found.bounds)
+  @add_place(edit out, found.bounds)
 }
 
-fn add_place(edit out: Text, extent: Extent) {
+fn Report.add_place(self, edit out: Text, real: Extent) {
+  extent = @case.grid.as_stored(real)
   add_range(edit out, "x ", extent.x)
   add_range(edit out, ", y ", extent.y)
   add_range(edit out, ", z ", extent.z)

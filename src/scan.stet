@@ -449,7 +449,7 @@ pub fn Scan.clear(edit self) {
 
 // Adds up the symptoms of a run of bad cells.
 pub fn Scan.count_in(self, run: Run, shape: Grid, edit counts: [Int]) {
-  row_start = run.row * shape.x.size
+  row_start = shape.first_of(run.row)
   var from = row_start + run.span.low
   to = row_start + run.span.high
   while from < to {

@@ -81,7 +81,7 @@ pub fn Volume.new(grid: Grid) -> Volume {
   Volume { grid, row_bytes, layer_bytes, steps, start, vector_count, bytes }
 }
 
-// `words` has a bit for each cell, in the file's order.
+// `words` has a bit for each cell, in the file's order. Those of the ghosts are left out.
 pub fn Volume.of(words: [u64], grid: Grid) -> Volume {
   claim result.grid == grid
   claim every cell: Cell {
@@ -95,7 +95,7 @@ pub fn Volume.of(words: [u64], grid: Grid) -> Volume {
 
 fn Volume.row_start(self, y: Size, z: Size) -> Size { @start + z * @layer_bytes + y * @row_bytes }
 
-// Adds the cells whose bits are set in `words`, which start at the cell `first` in the file's
+// Adds the real cells whose bits are set in `words`, which start at the cell `first` in the file's
 // order.
 pub simd fn Volume.add_words(edit self, first: Size, words: [u64]) {
   proved require @ends_by(first)
@@ -114,13 +114,14 @@ pub simd fn Volume.add_words(edit self, first: Size, words: [u64]) {
 
   width = @grid.x.size
   last_cells = cells_below((width - 1) % 512 + 1)  // those that a row has in its last vector
-  end = min(first + 64 * words.size, @grid.stored_count())
-  var row = first / width, (y, z) = @grid.row_position(row)
-  while row * width < end {
-    invariant @grid == old @grid and row >= 0 and y < @grid.y.size and row == z * @grid.y.size + y
-    invariant has_added(self, old self, words, first, row * width)
+  end = first + 64 * words.size
+  var (y, z) = @grid.first_row_from(first)
+  while z < @grid.z.size and @grid.first_in_row(y, z) < end {
+    invariant @grid == old @grid and y < @grid.y.size
+    invariant has_added(self, old self, words, first, @grid.first_in_row(y, z))
 
-    row_first = row * width
+    spec row = z * @grid.y.size + y
+    row_first = @grid.first_in_row(y, z)
     proof row_is_at(@grid, y, z)
     var x = max(first - row_first, 0) / 512 * 512
     while x < min(end - row_first, width) {
@@ -149,7 +150,6 @@ pub simd fn Volume.add_words(edit self, first: Size, words: [u64]) {
       x += 512
     }
 
-    row += 1
     (y, z) = if y + 1 < @grid.y.size { (y + 1, z) } else { (0, z + 1) }
   }
 }
