@@ -80,6 +80,16 @@ fn add_box(edit cells: Bitmap, box: Extent, grid: Grid) {
 
       row_start = grid.first_in_row(y, z)
       cells.add_range(row_start + box.x.low, row_start + box.x.high)
+      prove every cell in 0..64 * cells.words.size {
+        row = cell / width
+        (row_start + box.x.low <= cell < row_start + box.x.high)
+          == (box.x.has(cell % width - grid.x.ghosts)
+            and row / height - grid.z.ghosts == z
+            and row % height - grid.y.ghosts == y)
+      } by {
+        in_row(cell, grid.stored_row(y, z), width)
+        in_row(cell / width, z + grid.z.ghosts, height)
+      }
     }
   }
 }

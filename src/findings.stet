@@ -4,7 +4,7 @@ import ./atlas { Atlas }
 import ./case_file { Case }
 import ./domain { Domain }
 import ./evidence
-import ./grid { Cell }
+import ./grid { Cell, real_cells_are_stored }
 import ./plain { Snapshot }
 import ./scan { Cuts, Part, Scan }
 import ./tracking { Tracker, touches_damage }
@@ -99,6 +99,7 @@ pub fn Findings.finish_snapshot(edit self, cells: Domain) {
     @tracker.is_fresh(region) == not touches_damage(@tracker.latest, region, old @tracker)
   }
 
+  proof real_cells_are_stored(grid)
   @tracker.advance(edit @bad, (all, region) => evidence.contacts_of(all, region, @atlas, cells))
   @is_finished = true
 }

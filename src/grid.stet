@@ -46,6 +46,23 @@ fn Axis.as_stored(self, span: Span) -> Span {
 // Goes the other way, and cuts off what's in the ghosts. Returns none if that leaves none of a
 // span's cells, or loses a single line.
 pub fn Axis.real_part(self, stored: Span) -> Span? {
+  claim if result is some(real) {
+    @has_span(real) and every cell in 0..@size { real.has(cell) == stored.has(cell + @ghosts) }
+  }
+
+  claim if stored.low < stored.high {
+    (result is none) == (stored.high <= @ghosts or stored.low >= @ghosts + @size)
+  }
+
+  claim if stored.low == stored.high {
+    line = stored.low - @ghosts
+    if result is some(real) {
+      real.low == line and real.high == line
+    } else {
+      line < 0 or line > @size
+    }
+  }
+
   (low, high) = (max(stored.low - @ghosts, 0), min(stored.high - @ghosts, @size))
   if low > high or (low == high and stored.low < stored.high) { return none }
   Span { low, high }
@@ -133,13 +150,18 @@ pub spec fn Grid.rows(self) -> Int { @y.size * @z.size }
 pub spec fn Grid.has(self, cell: Cell) -> Bool { 0 <= cell.row < @rows() and 0 <= cell.x < @x.size }
 
 // A cell's place in the file's order.
-pub spec fn Grid.number_of(self, cell: Cell) -> Int {
-  @stored_row(cell.row) * @x.stored_size() + @x.ghosts + cell.x
+pub spec fn Grid.number_of(self, cell: Cell) -> Int { @row_offset(cell.row) + cell.x }
+
+// How many cells a file has before a row's first real one.
+pub spec fn Grid.row_offset(self, row: Int) -> Int {
+  opaque
+
+  @stored_row(row % @y.size, row / @y.size) * @x.stored_size() + @x.ghosts
 }
 
 // A row's place among those of a file.
-pub spec fn Grid.stored_row(self, row: Int) -> Int {
-  (row / @y.size + @z.ghosts) * @y.stored_size() + row % @y.size + @y.ghosts
+pub spec fn Grid.stored_row(self, y: Int, z: Int) -> Int {
+  (z + @z.ghosts) * @y.stored_size() + y + @y.ghosts
 }
 
 pub spec fn Grid.has_run(self, run: Run) -> Bool {
@@ -236,12 +258,15 @@ pub fn Grid.stored_count(self) -> Size { @x.stored_size() * @y.stored_size() * @
 
 // Returns the number of a row's first real cell.
 pub fn Grid.first_in_row(self, y: Size, z: Size) -> Size {
+  claim if y < @y.size { result == @row_offset(z * @y.size + y) }
+
+  proof in_row(z * @y.size + y, z, @y.size)
   ((z + @z.ghosts) * @y.stored_size() + y + @y.ghosts) * @x.stored_size() + @x.ghosts
 }
 
 // The same, given the row. It's called for each run, so it only divides if there are ghosts.
 pub inline fn Grid.first_of(self, row: Size) -> Size {
-  claim result == @number_of(Cell { row, x: 0 })
+  claim result == @row_offset(row)
 
   if not @has_ghosts() { return row * @x.size }
   (y, z) = @row_position(row)
@@ -251,6 +276,15 @@ pub inline fn Grid.first_of(self, row: Size) -> Size {
 // Returns the y and z of the row that has the cell with this number, or if that's a row of ghosts,
 // of the next real one. z is past the grid if there isn't one.
 pub fn Grid.first_row_from(self, cell: Size) -> (Size, Size) {
+  claim result.0 < @y.size
+  claim every earlier in 0..result.1 * @y.size + result.0 {
+    @row_offset(earlier) + @x.size <= cell
+  } by {
+    (earlier_y, earlier_z) = (earlier % @y.size, earlier / @y.size)
+    prove earlier_z < result.1 or (earlier_z == result.1 and earlier_y < result.0)
+    prove @stored_row(earlier_y, earlier_z) < cell / @x.stored_size()
+  }
+
   row = cell / @x.stored_size()
   (y, z) = (row % @y.stored_size() - @y.ghosts, row / @y.stored_size() - @z.ghosts)
   if z < 0 { (0, 0) } else if y < @y.size { (max(y, 0), z) } else { (0, z + 1) }
@@ -275,6 +309,48 @@ pub fn Grid.extent_of(self, row: Size, x: Span) -> Extent {
 
 pub fn Grid.touches(self, a: Extent, b: Extent) -> Bool {
   @x.touches(a.x, b.x) and @y.touches(a.y, b.y) and @z.touches(a.z, b.z)
+}
+
+// A file has the real rows in order.
+pub proof fn rows_are_apart(grid: Grid, a: Int, b: Int) {
+  about grid.row_offset(a), grid.row_offset(b)
+
+  claim if 0 <= a < b { grid.row_offset(a) + grid.x.size <= grid.row_offset(b) }
+
+  height = grid.y.size
+  prove if 0 <= a < b {
+    grid.stored_row(a % height, a / height) < grid.stored_row(b % height, b / height)
+  }
+}
+
+// The numbers of the real cells are just those in a file that aren't ghosts.
+pub proof fn real_cells_are_stored(grid: Grid) {
+  spec (width, height) = (grid.x.stored_size(), grid.y.stored_size())
+
+  claim every cell: Cell {
+    if grid.has(cell) {
+      0 <= grid.number_of(cell) < grid.stored_count() and not grid.is_ghost(grid.number_of(cell))
+    }
+  } by {
+    if grid.has(cell) {
+      (y, z) = (cell.row % grid.y.size, cell.row / grid.y.size)
+      prove 0 <= z < grid.z.size
+      prove 0 <= grid.stored_row(y, z) < height * grid.z.stored_size()
+      in_row(grid.number_of(cell), grid.stored_row(y, z), width)
+      in_row(grid.stored_row(y, z), z + grid.z.ghosts, height)
+    }
+  }
+
+  claim every number in 0..grid.stored_count() {
+    grid.is_ghost(number) or any cell: Cell { grid.has(cell) and grid.number_of(cell) == number }
+  } by {
+    (y, z) = (number / width % height - grid.y.ghosts, number / width / height - grid.z.ghosts)
+    real = Cell { row: z * grid.y.size + y, x: number % width - grid.x.ghosts }
+    if not grid.is_ghost(number) {
+      in_row(real.row, z, grid.y.size)
+      prove grid.has(real) and grid.number_of(real) == number
+    }
+  }
 }
 
 // Says which row a number is in, and where, if the rows are `width` long.

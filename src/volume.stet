@@ -8,7 +8,7 @@ part proofs/volume
 
 import masks
 import ./bitmap { has_cell, middle_bit }
-import ./grid { Cell, Extent, Grid, Length, Run, Span, in_row, is_in }
+import ./grid { Cell, Extent, Grid, Length, Run, Span, in_row, is_in, rows_are_apart }
 import ./vectors {
   Vector, add_bits, bit_at, both, cells_below, clear_bits, edges_at, either, has_bit_in, is_edge,
   is_seeded, is_unbroken, is_zero, just_one, runs_with, store_vector, store_word, used_words,
@@ -118,7 +118,7 @@ pub simd fn Volume.add_words(edit self, first: Size, words: [u64]) {
   var (y, z) = @grid.first_row_from(first)
   while z < @grid.z.size and @grid.first_in_row(y, z) < end {
     invariant @grid == old @grid and y < @grid.y.size
-    invariant has_added(self, old self, words, first, @grid.first_in_row(y, z))
+    invariant has_added(self, old self, words, first, @grid.row_offset(z * @grid.y.size + y))
 
     spec row = z * @grid.y.size + y
     row_first = @grid.first_in_row(y, z)
