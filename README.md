@@ -93,8 +93,9 @@ SPEC.md's three rules are proved from the bytes of the files to the findings tha
 written from. [src/plain.stet](src/plain.stet) says what a plain value-by-value check finds, and the
 claims of `read_domain`, `run_job` and [src/findings.stet](src/findings.stet) tie the program to it.
 
-- **Solid and unused cells never count.** The cells that are skipped are just those in a solid or
-  unused box or marked in the mask, and none of them is ever counted or put in a region.
+- **Solid, unused and ghost cells never count.** The cells that are skipped are just the ghosts and
+  those in a solid or unused box or marked in the mask, and none of them is ever counted or put in a
+  region.
 - **A snapshot's counts are exact.** Its number of bad cells, and its number of each fault in each
   field, are those of checking each value in turn, for every precision, byte order, layout and header.
   That includes that the quick screen on the sign and exponent bytes misses nothing.
@@ -102,7 +103,8 @@ claims of `read_domain`, `run_job` and [src/findings.stet](src/findings.stet) ti
 - Every bad cell is in one region, and no other cell is in any. Bad cells that touch are in the same
   region, and a chain of touching bad cells joins any two cells of a region.
 - A region that isn't fresh carries on the outbreak of an earlier region that it touches.
-- In all of these, two cells touch just when they share a grid point, also across a periodic side.
+- In all of these, two cells touch just when they share a grid point, also across a periodic side,
+  which is a side of the real cells.
 - Looking up the boundaries, seams and boxes beside a row of bad cells finds all that it touches, and
   no others.
 - The rule on a value's bits is the same as comparing floats, provided that a limit is rounded down
@@ -119,6 +121,8 @@ claims of `read_domain`, `run_job` and [src/findings.stet](src/findings.stet) ti
 
 ### Only tested
 - Parsing the command line and the case file, and rounding a limit for `f32`.
+- That the whole report with ghost layers is the one without them, apart from its heading and its cell
+  numbers, and so that nothing in a ghost changes it.
 - How many regions there are, and how many of them are fresh. Each one's number, size, bounds, listed
   cells and `values:` line.
 - The rest of an outbreak's `touches:` line: that all its cells are looked up, where the grid's own
@@ -127,11 +131,12 @@ claims of `read_domain`, `run_job` and [src/findings.stet](src/findings.stet) ti
 - The report's wording, the heading's count of checked cells, and the exit code.
 - The warning about the snapshots' order.
 
-The whole report is compared with a plain model's on generated simulations, also when each snapshot
-is cut into several jobs. The regions are compared with a plain search's on larger grids. A snapshot
-is cut short or written over at each file operation in turn. The built program is run on snapshots of
-8 million cells, some with solids, a mask, periodic sides, a header and interleaved fields, and
-it's timed with 16,000 boundaries, seams and boxes.
+The whole report is compared with a plain model's on generated simulations, also when each snapshot is
+cut into several jobs. With ghost layers, it's also compared with the report on the same simulation
+without them. The regions are compared with a plain search's on larger grids. A snapshot is cut short
+or written over at each file operation in turn. The built program is run on snapshots of 8 million
+cells, some with solids, a mask, periodic sides, ghosts, a header and interleaved fields, and it's
+timed with 16,000 boundaries, seams and boxes.
 
 ### Checked on every run
 - A snapshot or a mask of the wrong size is refused before anything is reported.

@@ -8,6 +8,7 @@ import json
 import math
 import os
 import random
+import re
 import resource
 import subprocess
 import sys
@@ -265,6 +266,37 @@ def speckle(share):
     return values
 
 
+# Surrounds the cells with ghosts, each of which holds the bytes `ghost`.
+def with_ghosts(cells, size, layers, ghost):
+    for length, depth in zip(size, layers):
+        step, padding = length * len(ghost), ghost * depth
+        cells = b"".join(padding + cells[at : at + step] + padding for at in range(0, len(cells), step))
+        ghost *= length + 2 * depth
+    return cells
+
+
+# The ghosts are all NaNs, and solid in the mask. Damage covers every side, in each of the jobs.
+def ghosts_change_only_the_heading_and_the_numbers(size, layers):
+    def report_with(layers):
+        files = [("cloud", speckle(0.3), b"\xff" * 4), ("clean", bytes(4 * CELLS), b"\xff" * 4)]
+        files += [("dust", speckle(0.01), b"\xff" * 4), ("mask", (b"\2" + bytes(999)) * (CELLS // 1000), b"\1")]
+        for name, cells, ghost in files:
+            with open(name, "wb") as file:
+                file.write(with_ghosts(cells, size, layers, ghost))
+        case = {"grid": [n + 2 * g for n, g in zip(size, layers)], "ghost_layers": layers}
+        case |= {"precision": "f32", "fields": [{"name": "p"}], "periodic": ["x", "z"]}
+        return report(case, "--mask", "mask", "cloud", "dust", "clean", "dust", "cloud").split("\n", 1)
+
+    def renumbered(match):
+        depth = layers["xyz".index(match[1])]
+        return f" {match[1]} " + "-".join(str(int(end) + depth) for end in match[2].split("-"))
+
+    (heading, found), (_, without) = report_with(layers), report_with([0, 0, 0])
+    stored = math.prod(n + 2 * g for n, g in zip(size, layers))
+    expect(heading, f"checking {CELLS - CELLS // 1000:,} of {stored:,} cells")
+    assert found == re.sub(r" ([xyz]) ([0-9-]+)", renumbered, without), f"{size} in {layers}"
+
+
 # Processor time depends less on what else the machine is doing than the clock's does.
 def seconds_to_report(case, snapshot):
     before = resource.getrusage(resource.RUSAGE_CHILDREN).ru_utime
@@ -316,6 +348,8 @@ a_million_outbreaks_merge_into_one()
 a_speckled_outbreak_matches_a_plain_search()
 declared_cells_never_count_in_any_job("f32", "f", "planar", "little")
 declared_cells_never_count_in_any_job("f64", "d", "interleaved", "big")
+ghosts_change_only_the_heading_and_the_numbers([NX, NY, NZ], [3, 2, 1])
+ghosts_change_only_the_heading_and_the_numbers([2000, 512, 8], [600, 1, 9])
 parts_of_two_versions_are_never_mixed()
 many_places_cost_little_whatever_the_damage()
 a_ceiling_full_of_vents_costs_little()
