@@ -282,7 +282,6 @@ pub fn Grid.first_row_from(self, cell: Size) -> (Size, Size) {
   } by {
     (earlier_y, earlier_z) = (earlier % @y.size, earlier / @y.size)
     prove earlier_z < result.1 or (earlier_z == result.1 and earlier_y < result.0)
-    prove @stored_row(earlier_y, earlier_z) < cell / @x.stored_size()
   }
 
   row = cell / @x.stored_size()
@@ -316,11 +315,6 @@ pub proof fn rows_are_apart(grid: Grid, a: Int, b: Int) {
   about grid.row_offset(a), grid.row_offset(b)
 
   claim if 0 <= a < b { grid.row_offset(a) + grid.x.size <= grid.row_offset(b) }
-
-  height = grid.y.size
-  prove if 0 <= a < b {
-    grid.stored_row(a % height, a / height) < grid.stored_row(b % height, b / height)
-  }
 }
 
 // The numbers of the real cells are just those in a file that aren't ghosts.

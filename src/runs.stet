@@ -182,15 +182,6 @@ pub inline fn Runs.find_contacts(
     }
   }
 
-  prove every a in first..here.high {
-    every b in 0..other.list.size {
-      if @touches(a, other, b) { @has_row(here, other, other.list[b].row, reach, pairs) }
-    }
-  } by {
-    near = other.list[b].row
-    prove near / @grid.y.size < @grid.z.size
-  }
-
   here.high
 }
 

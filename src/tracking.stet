@@ -89,6 +89,8 @@ pub fn Tracker.advance(edit self, edit bad: Volume, examine: fn(Regions, Size) -
     invariant @origins.size == carried.size
       and @outbreaks.size == kept.size + @fresh_count
       and kept.is_prefix_of(@outbreaks)
+
+    // Each region so far that had no parent has a new outbreak, and the others keep their origins.
     invariant every region, origin in @origins {
       if region < index and carried[region] == no_origin {
         kept.size <= origin < @outbreaks.size and origin != no_origin
@@ -170,11 +172,6 @@ fn trace_origins(
   origins.grow_to(latest.list.size, no_origin)
   var ancestry = Ancestry { before, origins: origins.take() }
   latest.find_parents(edit ancestry)
-  prove every region in 0..latest.list.size {
-    every parent in 0..before.size {
-      ancestry.has((region, parent)) == latest.has_parent(region, parent)
-    }
-  }
 
   origins = take ancestry.origins
 

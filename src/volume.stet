@@ -117,7 +117,6 @@ pub simd fn Volume.add_words(edit self, first: Size, words: [u64]) {
   end = first + 64 * words.size
   var (y, z) = @grid.first_row_from(first)
   while z < @grid.z.size and @grid.first_in_row(y, z) < end {
-    invariant @grid == old @grid and y < @grid.y.size
     invariant has_added(self, old self, words, first, @grid.row_offset(z * @grid.y.size + y))
 
     spec row = z * @grid.y.size + y
