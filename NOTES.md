@@ -8,11 +8,13 @@ None.
 2. The bad cell counts are exactly what I'd get by checking each value in turn.
 3. A region is called fresh if, and only if, it touches no bad cell of the snapshot before.
 4. Every bad cell is in exactly one region, with all the bad cells that it's joined to and no others.
-5. Spreading damage is traced to an outbreak that it really came from.
+5. Spreading damage is traced to an outbreak that it really came from: one whose damage it touches. None that it touches was larger in the snapshot before.
 6. An outbreak's report names every boundary and seam that it touches, and no other.
 7. A snapshot that couldn't be read whole is never reported as clean. That goes by the file's size and time, since there's no checksum or end mark. So a change that keeps both goes unnoticed, and a file that was never filled reads as zeros.
 8. With ghost layers, apart from its heading and its cell numbers, the report is the one that I'd get by cutting the ghosts out of the snapshots, the mask and the case.
 9. Nothing that's stored in a ghost cell of a snapshot ever changes the report.
+10. No outbreak that's left out of the ranking had a greater peak than one that's in it.
+11. `--top` changes only what's shown: every count, number and size agrees with the full report.
 
 ## Other rules that a user would notice
 - Snapshots are bare arrays on one structured grid, which a case file describes. A grid of several blocks has to be stored as one array, with its seams declared.
@@ -23,7 +25,10 @@ None.
 - Every region of the first snapshot is fresh, and the summary says that it may have begun earlier.
 - Damage that comes back after a snapshot in which nothing near it was bad is a new outbreak.
 - Outbreaks are numbered by snapshot, and then by the order of their first cells in the file.
-- When damage from several outbreaks joins, its line names them all once. From then on it's traced to the lowest-numbered, even if it splits again.
+- When damage from several outbreaks joins, its line names them all once. It's traced to the one that had the most cells in the snapshot before, in all its regions together, and a tie goes to the lowest number. It stays with that one even if it splits again.
+- An outbreak that loses only some of its regions to a merge hasn't ended, and nothing has taken it in. So `took in:` can count fewer than the full report's `merged with` lists.
+- The oldest outbreak that one took in may be younger than itself.
+- `--top` has no upper limit. Beyond its N, outbreaks that have ended aren't kept in memory.
 - Boundaries and seams are only labels, and even a thin wall doesn't stop damage. Regions join across them, and a region just behind one from earlier damage is spreading.
 - Places may share a name. An outbreak that touches several of them lists that name once for each.
 - The bounds of a region that crosses a periodic side cover all the real cells of that axis.
