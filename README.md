@@ -32,6 +32,11 @@ The report begins like this, and ends by tracing the last snapshot's damage to i
 Cells are numbered from 0, and `x 31-32` includes both ends. Two things touch if they share a face,
 an edge or a corner.
 
+An outbreak's *size* in a snapshot is the number of bad cells that are traced to it there, in all its
+regions together. A region that touches the damage of several outbreaks is traced to the one whose size
+was greatest in the snapshot before, and a tie goes to the lowest number. Size is all that counts, so a
+large harmless patch can take in a small real outbreak.
+
 ## The input
 A snapshot is a file of bare floats, in which x changes fastest, then y, then z. The case is a JSON
 file that describes them, such as [example/room.json](example/room.json).

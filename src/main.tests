@@ -119,6 +119,133 @@ test "outbreaks appear, spread, merge and split" with scenarios {
   })
 }
 
+// The case of one row of cells. Each of them touches the four `walls`.
+fn row_case(length: Int, members: Str = `"periodic": []`) -> Text {
+  duct_with(members).replace("[6, 3, 1]", "[{length}, 1, 1]").replace(`"p"`, `"k"`)
+}
+
+const walls = `boundary "y-min", boundary "y-max", boundary "z-min", boundary "z-max"`
+
+// Draws the snapshots s1, s2 and so on, and returns their names.
+fn draw_all(pictures: [Str]) -> Text {
+  names = List.filled_by(pictures.size, index => "s{index + 1}")
+  for index, picture in pictures { draw(names[index], picture) }
+  names.join(" ")
+}
+
+// A harmless cell comes first, and the real outbreak begins at a seam and takes it in.
+const wreck_case = row_case(14, `"seams": [{"name": "block 1/2", "x": 6}]`)
+
+const wreck = [
+  "-.............", "-.....E.......", "-...EEEE......", "EEEEEEEEEEE...", "EEEE..EEEEE..-",
+]
+
+test "merged damage is traced to the larger outbreak, and not the older" with scenarios {
+  with_case(wreck_case, () => {
+    expected = """
+      Grid 14 x 1 x 1: checking 14 of 14 cells
+
+      s1: 1 bad cell in 1 region (1 fresh, 0 spreading)
+        values: 1 negative k
+        fresh outbreak 1: 1 cell at x 0, y 0, z 0
+          values: 1 negative k
+          touches: boundary "x-min", {walls}
+      s2: 2 bad cells in 2 regions (1 fresh, 1 spreading)
+        values: 1 extreme k, 1 negative k
+        fresh outbreak 2: 1 cell at x 6, y 0, z 0
+          values: 1 extreme k
+          touches: seam "block 1/2", {walls}
+        spreading from outbreak 1: 1 cell at x 0, y 0, z 0
+      s3: 5 bad cells in 2 regions (0 fresh, 2 spreading)
+        values: 4 extreme k, 1 negative k
+        spreading from outbreak 1: 1 cell at x 0, y 0, z 0
+        spreading from outbreak 2: 4 cells within x 4-7, y 0, z 0
+      s4: 11 bad cells in 1 region (0 fresh, 1 spreading)
+        values: 11 extreme k
+        spreading from outbreak 2 (merged with 1): 11 cells within x 0-10, y 0, z 0
+      s5: 10 bad cells in 3 regions (1 fresh, 2 spreading)
+        values: 9 extreme k, 1 negative k
+        fresh outbreak 3: 1 cell at x 13, y 0, z 0
+          values: 1 negative k
+          touches: boundary "x-max", {walls}
+        spreading from outbreak 2: 4 cells within x 0-3, y 0, z 0
+        spreading from outbreak 2: 5 cells within x 6-10, y 0, z 0
+
+      3 outbreaks in 5 snapshots. The first began in s1 as 1 cell at x 0, y 0, z 0
+        touches: boundary "x-min", {walls}
+      The first snapshot is already damaged, so its outbreaks may have begun earlier.
+      The damage in s5 traces back to:
+        outbreak 2 (9 cells now), which began in s2 as 1 cell at x 6, y 0, z 0
+          touches: seam "block 1/2", {walls}
+        outbreak 3 (1 cell now), which began in s5 as 1 cell at x 13, y 0, z 0
+          touches: boundary "x-max", {walls}
+
+      """
+    expect run_command("case {draw_all(wreck)}") == CommandResult { exit_code: 1, stdout: expected }
+  })
+}
+
+test "a merge goes by all of an outbreak's regions, and a tie to the lowest number" with scenarios {
+  with_case(row_case(20), () => {
+    names = draw_all([
+      "EE.EEEEEE.E...EE.EE.",
+      "EE.E..EEE.E...EE.EE.",
+      "EEEE..EEE.E...EEEEE.",
+      "EEEEEEEEEEE...EEEEE.",
+    ])
+    expected = """
+      Grid 20 x 1 x 1: checking 20 of 20 cells
+
+      s1: 13 bad cells in 5 regions (5 fresh, 0 spreading)
+        values: 13 extreme k
+        fresh outbreak 1: 2 cells within x 0-1, y 0, z 0
+          values: 2 extreme k
+          touches: boundary "x-min", {walls}
+        fresh outbreak 2: 6 cells within x 3-8, y 0, z 0
+          values: 6 extreme k
+          touches: {walls}
+        fresh outbreak 3: 1 cell at x 10, y 0, z 0
+          values: 1 extreme k
+          touches: {walls}
+        fresh outbreak 4: 2 cells within x 14-15, y 0, z 0
+          values: 2 extreme k
+          touches: {walls}
+        fresh outbreak 5: 2 cells within x 17-18, y 0, z 0
+          values: 2 extreme k
+          touches: {walls}
+      s2: 11 bad cells in 6 regions (0 fresh, 6 spreading)
+        values: 11 extreme k
+        spreading from outbreak 1: 2 cells within x 0-1, y 0, z 0
+        spreading from outbreak 2: 1 cell at x 3, y 0, z 0
+        spreading from outbreak 2: 3 cells within x 6-8, y 0, z 0
+        spreading from outbreak 3: 1 cell at x 10, y 0, z 0
+        spreading from outbreak 4: 2 cells within x 14-15, y 0, z 0
+        spreading from outbreak 5: 2 cells within x 17-18, y 0, z 0
+      s3: 13 bad cells in 4 regions (0 fresh, 4 spreading)
+        values: 13 extreme k
+        spreading from outbreak 2 (merged with 1): 4 cells within x 0-3, y 0, z 0
+        spreading from outbreak 2: 3 cells within x 6-8, y 0, z 0
+        spreading from outbreak 3: 1 cell at x 10, y 0, z 0
+        spreading from outbreak 4 (merged with 5): 5 cells within x 14-18, y 0, z 0
+      s4: 16 bad cells in 2 regions (0 fresh, 2 spreading)
+        values: 16 extreme k
+        spreading from outbreak 2 (merged with 3): 11 cells within x 0-10, y 0, z 0
+        spreading from outbreak 4: 5 cells within x 14-18, y 0, z 0
+
+      5 outbreaks in 4 snapshots. The first began in s1 as 2 cells within x 0-1, y 0, z 0
+        touches: boundary "x-min", {walls}
+      The first snapshot is already damaged, so its outbreaks may have begun earlier.
+      The damage in s4 traces back to:
+        outbreak 2 (11 cells now), which began in s1 as 6 cells within x 3-8, y 0, z 0
+          touches: {walls}
+        outbreak 4 (5 cells now), which began in s1 as 2 cells within x 14-15, y 0, z 0
+          touches: {walls}
+
+      """
+    expect run_command("case {names}") == CommandResult { exit_code: 1, stdout: expected }
+  })
+}
+
 test "--cells lists each run of an outbreak" with scenarios {
   with_case(duct, () => {
     draw("a", "NN.N.. ..I... ......")

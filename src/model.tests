@@ -4,8 +4,8 @@ import ./worlds { Feature, FieldRule, World, axis_names }
 
 type Point = [Int; 3]
 
-// A region. `ancestors` has every outbreak that any chain of touching regions leads back to.
-data Blob { cells: List<Int>, points: Set<Point>, ancestors: List<Int> = [] }
+// A region, and the number of the outbreak that it's traced to.
+data Blob { cells: List<Int>, points: Set<Point>, outbreak: Int = 0 }
 
 data Birth { snapshot: Int, blob: Blob }
 
@@ -158,6 +158,10 @@ fn World.fresh_lines(self, number: Int, birth: Birth) -> Text {
   lines
 }
 
+fn size_in(blobs: [Blob], outbreak: Int) -> Int {
+  blobs.sum(blob => if blob.outbreak == outbreak { blob.cells.size } else { 0 })
+}
+
 // Returns the report that `--cells` should give, for snapshots named s0, s1 and so on.
 pub fn report(world: World) -> Text {
   air = world.air_cells()
@@ -170,16 +174,15 @@ pub fn report(world: World) -> Text {
       parents = previous.filter(earlier => earlier.points.has_any(blob.points))
       if parents.is_empty() {
         births.push(Birth { snapshot, blob })
-        blob.ancestors = [births.size]
+        blob.outbreak = births.size
         fresh.push(world.fresh_lines(births.size, births[births.size - 1]))
       } else {
-        blob.ancestors = Set.of(parents.flat_map(parent => parent.ancestors)).keys().sorted()
-        oldest = Set.of(parents.map(parent => parent.ancestors[0])).keys().sorted()
-        others = oldest[1..].map(number => "{number}").join(", ")
+        touched = Set.of(parents.map(parent => parent.outbreak)).keys().sorted()
+        largest = touched.sorted_by(number => (-size_in(previous, number), number))[0]
+        blob.outbreak = largest
+        others = touched.filter(number => number != largest).map(number => "{number}").join(", ")
         merged = if others == "" { "" } else { " (merged with {others})" }
-        spreading.push(
-          "  spreading from outbreak {blob.ancestors[0]}{merged}: {world.shape(blob.cells)}\n"
-        )
+        spreading.push("  spreading from outbreak {largest}{merged}: {world.shape(blob.cells)}\n")
       }
     }
 
@@ -214,7 +217,7 @@ fn World.summary(self, births: [Birth], last: [Blob]) -> Text {
 
   text += "The damage in s{@snapshots.size - 1} traces back to:\n"
   for index, birth in births {
-    now = last.sum(blob => if blob.ancestors[0] == index + 1 { blob.cells.size } else { 0 })
+    now = size_in(last, index + 1)
     if now > 0 {
       text += "  outbreak {index + 1} ({some_of(now, "cell")} now), which began in s{birth.snapshot} "
       text += "as {@shape(birth.blob.cells)}\n    touches: {@touched(birth.blob)}\n"

@@ -100,9 +100,9 @@ pub fn Report.summary<E>(self, tracker: Tracker, add: fn([u8]) fails E) fails E 
   if tracker.outbreaks.is_empty() { return add("{out}No damage is left in {last_name}.\n") }
 
   out.add("The damage in {last_name} traces back to:\n")
-  for index, share in tracker.shares() {
+  for index, size in tracker.sizes() {
     outbreak = tracker.outbreaks[index]
-    out.add("  outbreak {outbreak.number} ({counted(share, "cell")} now), which began ")
+    out.add("  outbreak {outbreak.number} ({counted(size, "cell")} now), which began ")
     @add_beginning(edit out, outbreak)
     out.add("\n    touches: ")
     @add_contacts(edit out, outbreak)

@@ -10,7 +10,7 @@ import ./volume { Volume }
 // A region as it was when it was fresh. Outbreaks are numbered from 1, in the order they appear.
 pub data Outbreak { number: Size, snapshot: Size, region: Region, contacts: List<Contact> }
 
-// A region that joins the damage of several outbreaks carries on under the oldest. It has one of
+// A region that joins the damage of several outbreaks carries on under the largest. It has one of
 // these for each of the others.
 pub data Merge { region: Size, outbreak_number: Size }
 
@@ -76,9 +76,10 @@ pub fn Tracker.advance(edit self, edit bad: Volume, examine: fn(Regions, Size) -
     }
   }
 
+  sizes_before = @sizes()
   @latest.take_from(edit bad)
   swap(edit @origins, edit @origins_before)
-  trace_origins(@latest, @origins_before, @outbreaks, edit @origins, edit @merges)
+  trace_origins(@latest, @origins_before, @outbreaks, sizes_before, edit @origins, edit @merges)
   spec traced = @origins
   forget_dead_outbreaks(edit @outbreaks, edit @origins)
 
@@ -117,9 +118,16 @@ pub fn Tracker.advance(edit self, edit bad: Volume, examine: fn(Regions, Size) -
   proof damage_is_a_parent(@latest, old self)
 }
 
-// Gives each region the oldest origin among its parents, and notes a merge for each of the others.
+// True if damage that touches two outbreaks goes to the first. They're given by their indexes,
+// which are in the same order as their numbers.
+inline fn wins_merge(one: u32, other: u32, sizes: [Size]) -> Bool {
+  sizes[one] > sizes[other] or (sizes[one] == sizes[other] and one < other)
+}
+
+// Gives each region the largest origin among its parents, and notes a merge for each of the others.
 type Ancestry {
   before: [u32],  // the parents' origins
+  sizes: [Size],  // each outbreak's, in the parents' snapshot
   origins: List<u32>,
   merge_keys: List<u64> = [],  // each has a region above the index of an outbreak
   links: ProofOnly<SpecSet<Link>> = proof_only(SpecSet<Link>()),
@@ -139,10 +147,18 @@ Ancestry is Lineage {
 
   inline fn add(edit self, region: Size, parent: Size) {
     (known, origin) = (@origins[region], @before[parent])
-    @origins[region] = min(known, origin)
     @links = proof_only(@links.with_key((region, parent)))
-    if known != no_origin and known != origin {
-      key = (u64(region) << 32) | max(known, origin)
+    if known == no_origin or known == origin {
+      @origins[region] = origin
+    } else {
+      (winner, loser) = if wins_merge(origin, known, @sizes) {
+        (origin, known)
+      } else {
+        (known, origin)
+      }
+
+      @origins[region] = winner
+      key = (u64(region) << 32) | loser
       if @merge_keys.last() != key { @merge_keys.push(key) }
     }
   }
@@ -153,6 +169,7 @@ fn trace_origins(
   latest: Regions,
   before: [u32],
   outbreaks: [Outbreak],
+  sizes: [Size],
   edit origins: List<u32>,
   edit merges: List<Merge>,
 ) {
@@ -170,7 +187,7 @@ fn trace_origins(
 
   origins.clear()
   origins.grow_to(latest.list.size, no_origin)
-  var ancestry = Ancestry { before, origins: origins.take() }
+  var ancestry = Ancestry { before, sizes, origins: origins.take() }
   latest.find_parents(edit ancestry)
 
   origins = take ancestry.origins
@@ -235,8 +252,8 @@ fn forget_dead_outbreaks(edit outbreaks: List<Outbreak>, edit origins: [u32]) {
 }
 
 // Counts the latest snapshot's bad cells that are traced to each of `outbreaks`.
-pub fn Tracker.shares(self) -> List<Size> {
-  var shares = List<Size>.filled(@outbreaks.size, 0)
-  for index, origin in @origins { shares[origin] += @latest.list[index].cell_count }
-  shares
+pub fn Tracker.sizes(self) -> List<Size> {
+  var sizes = List<Size>.filled(@outbreaks.size, 0)
+  for index, origin in @origins { sizes[origin] += @latest.list[index].cell_count }
+  sizes
 }

@@ -129,19 +129,22 @@ def a_speckled_outbreak_matches_a_plain_search():
         save(f"ball{snapshot}", values)
 
         fresh, spreading, earlier, origins = [], [], origins, {}
+        sizes = collections.Counter(earlier.values())
         for region in plain_regions(faults):
             near = (near for cell in region for near in plain_neighbors(cell))
             parents = sorted({earlier[cell] for cell in near if cell in earlier})
             if parents:
-                merged = f" (merged with {', '.join(map(str, parents[1:]))})" if parents[1:] else ""
-                spreading.append(f"  spreading from outbreak {parents[0]}{merged}: {plain_shape(region)}")
+                largest = min(parents, key=lambda number: (-sizes[number], number))
+                others = [str(number) for number in parents if number != largest]
+                merged = f" (merged with {', '.join(others)})" if others else ""
+                spreading.append(f"  spreading from outbreak {largest}{merged}: {plain_shape(region)}")
             else:
                 count += 1
                 tallies = collections.Counter(fault for cell in region for fault in faults[cell])
                 words = [f"{n:,} {FAULTS[k]} {fields[f]}" for (f, k), n in sorted(tallies.items())]
                 fresh.append(f"  fresh outbreak {count}: {plain_shape(region)}")
                 fresh.append(f"    values: {', '.join(words)}")
-            origins.update(dict.fromkeys(region, parents[0] if parents else count))
+            origins.update(dict.fromkeys(region, largest if parents else count))
         expected += fresh + spreading
 
     rules = [{"name": name, "nonnegative": True} for name in fields]
