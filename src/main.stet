@@ -13,6 +13,7 @@ import ./domain { Domain, UnknownCode, is_in_a_box }
 import ./findings { Findings }
 import ./order
 import ./plain { Snapshot }
+import ./ranking { Ranking }
 import ./report { Report }
 import ./scan { Cuts, Part }
 import ./store { SparePages, Spares }
@@ -28,12 +29,29 @@ data Options {
   snapshots: Snapshots,  // the raw results, oldest first
   mask: cli.File?,       // a byte for each cell: 0 is air, 1 is solid and 2 is unused
   cells: Bool,           // list every cell of each fresh outbreak
-}
+  top: Top?,             // give a short report, which ranks the N worst outbreaks
+} where top is none or not cells, "--top can't be used with --cells"
 
 type Snapshots = List<cli.File> where it.size > 0
 
+// How many outbreaks to list. A number that's too large for a Size still means all of them.
+data Top { count: Size }
+
+Top is Shown {
+  fn text(self) -> Text { "{@count}" }
+}
+
+Top is FromText {
+  misfit = "must be a whole number of 1 or more"
+
+  fn read(text: Str) -> Top? {
+    count = try text.parse_size_clamped()
+    if count >= 1 { Top { count } } else { none }
+  }
+}
+
 Options is cli.Cli {
-  case as "CASE", snapshots as "SNAPSHOT", mask as "--mask FILE"
+  case as "CASE", snapshots as "SNAPSHOT", mask as "--mask FILE", top as "--top N"
 }
 
 // A file that could be read, but doesn't hold what it should.
@@ -123,7 +141,7 @@ fn run_job(job: Job, file: cli.File, case: Case, skipped: Bitmap, cuts: Cuts) ->
 }
 
 // `stat` is that of the first part of the snapshot that's coming in.
-data Progress { findings: Findings, stat: io.Stat? = none }
+data Progress { findings: Findings, ranking: Ranking?, stat: io.Stat? = none }
 
 // Takes the next part, and reports on its snapshot if that's the last one.
 fn Progress.add(edit self, take done: Done, file: cli.File, cells: Domain, writer: Report) {
@@ -134,6 +152,7 @@ fn Progress.add(edit self, take done: Done, file: cli.File, cells: Domain, write
   if done.job.to < writer.case.grid.stored_count() { return }
 
   @findings.finish_snapshot(cells)
+  if edit @ranking is some(ranks) { ranks.record(@findings.tracker, @findings.scanned) }
   io.with_stdout(add => writer.snapshot(@findings.tracker, @findings.scanned, add))
   @findings.start_snapshot()
 }
@@ -154,7 +173,7 @@ fn run(options: Options, cuts: Cuts) -> Bool {
   cells = read_domain(case, options.mask)
   names = options.snapshots.map(file => printf.replace_control_chars(file.text()))
   warn_of_order(names)
-  writer = Report { case, names, lists_cells: options.cells }
+  writer = Report { case, names, lists_regions: options.top is none, lists_cells: options.cells }
   io.with_stdout(add => writer.heading(case.grid.stored_count() - cells.skipped.count(), add))
 
   // All the cores share one snapshot, so only one is in memory. While a core joins up its regions
@@ -167,13 +186,17 @@ fn run(options: Options, cuts: Cuts) -> Bool {
       if job.snapshot < files.size { job } else { none }
     },
     :in_order,
-    Progress { findings: Findings(case, cuts) },
+    Progress {
+      findings: Findings(case, cuts),
+      ranking: options.top.map(top => Ranking(top.count)),
+    },
     (take job) => run_job(job, files[job.snapshot], case, cells.skipped, cuts),
     (edit so_far, take done) => so_far.add(done, files[done.job.snapshot], cells, writer),
   )
 
   tracker = progress.findings.tracker
-  io.with_stdout(add => writer.summary(tracker, add))
+  worst = if take progress.ranking is some(ranks) { ranks.worst() } else { none }
+  io.with_stdout(add => writer.summary(tracker, worst, add))
   tracker.outbreak_count > 0
 }
 

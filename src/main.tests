@@ -246,6 +246,34 @@ test "a merge goes by all of an outbreak's regions, and a tie to the lowest numb
   })
 }
 
+test "--top takes any whole number of 1 or more, and nothing else" with scenarios {
+  with_case(wreck_case, () => {
+    names = draw_all(wreck)
+    for top in ["3", "04", "99999999999999999999999"] {
+      stdout = run_command("--top {top} case {names}").stdout
+      expect stdout.contains("\nThe worst 3 of 3 outbreaks:\n")
+        and not stdout.contains("Not listed")
+    }
+
+    for top in ["0", "-1", "1.5", "1e3", "1,000", "all", "-99999999999999999999999"] {
+      expect run_command("--top {top} case {names}")
+        == refused("--top must be a whole number of 1 or more (see --help)")
+    }
+
+    expect run_command("case {names} --top")
+      == refused("--top needs a value after it: N (see --help)")
+    expect run_command("--cells --top 2 case {names}")
+      == refused("--top can't be used with --cells (see --help)")
+  })
+}
+
+test "--top doesn't change the report of a clean run" with scenarios {
+  with_case(duct, () => {
+    draw("a", "...... ...... ......")
+    expect run_command("--top 1 case a a") == run_command("case a a")
+  })
+}
+
 test "--cells lists each run of an outbreak" with scenarios {
   with_case(duct, () => {
     draw("a", "NN.N.. ..I... ......")
@@ -678,10 +706,10 @@ test "a snapshot that's cut short during the run is never reported as clean" wit
   })
 }
 
-fn run_on(world: World) -> CommandResult {
+fn run_on(world: World, top: Int? = none) -> CommandResult {
   write_file("case", world.case_file())
   write_file("mask", world.mask)
-  var arguments = "case --mask mask --cells"
+  var arguments = "case --mask mask " + if top is some(count) { "--top {count}" } else { "--cells" }
   for index in 0..world.snapshots.size {
     write_file("s{index}", world.snapshot_file(index))
     arguments += " s{index}"
@@ -690,10 +718,10 @@ fn run_on(world: World) -> CommandResult {
   run_command(arguments)
 }
 
-fn expect_models_report(world: World) {
-  expected = model.report(world)
+fn expect_models_report(world: World, top: Int? = none) {
+  expected = model.report(world, top)
   exit_code = if expected.contains("No bad cells") { 0 } else { 1 }
-  expect run_on(world) == CommandResult { exit_code, stdout: expected }
+  expect run_on(world, top) == CommandResult { exit_code, stdout: expected }
 }
 
 test "the whole report matches the plain model's" (seed: u64) with scenarios {
@@ -715,6 +743,23 @@ test "it also matches with ghost layers" (seed: u64) with scenarios {
   set_time_limit(120s)
   world = worlds.make(seed).with_ghosts(seed)
   scenarios.run(main_in_small_jobs, autostart: false, () => expect_models_report(world))
+}
+
+test "the short report matches the plain model's" (seed: u64) with scenarios {
+  set_time_limit(120s)
+  world = worlds.make(seed).with_ghosts(seed)
+  scenarios.run(main_in_small_jobs, autostart: false, () => {
+    for top in [2, 1000] { expect_models_report(world, top) }
+  })
+}
+
+test "both reports match when outbreaks last" (seed: u64) with scenarios {
+  set_time_limit(120s)
+  world = worlds.make(seed).with_slow_damage(seed)
+  scenarios.run(main, autostart: false, () => {
+    expect_models_report(world)
+    for top in [1 + Int(seed % 5), 1000] { expect_models_report(world, top) }
+  })
 }
 
 // Adds to the cell numbers that a line of the report ends with, if it has any.

@@ -9,6 +9,9 @@ data Blob { cells: List<Int>, points: Set<Point>, outbreak: Int = 0 }
 
 data Birth { snapshot: Int, blob: Blob }
 
+// The regions of every snapshot.
+type Story = List<List<Blob>>
+
 fn fault_of(stored: F32, rule: FieldRule) -> Str? {
   value = F64(stored)
   if value.is_nan() { return "undefined" }
@@ -162,12 +165,13 @@ fn size_in(blobs: [Blob], outbreak: Int) -> Int {
   blobs.sum(blob => if blob.outbreak == outbreak { blob.cells.size } else { 0 })
 }
 
-// Returns the report that `--cells` should give, for snapshots named s0, s1 and so on.
-pub fn report(world: World) -> Text {
+// Returns the report that `--top` should give, or else `--cells`, for snapshots named s0, s1 and so
+// on.
+pub fn report(world: World, top: Int?) -> Text {
   air = world.air_cells()
   [x, y, z] = world.size
   var text = "Grid {x} x {y} x {z}: checking {air.size} of {some_of(x * y * z, "cell")}\n\n"
-  var births = List<Birth>(), previous = List<Blob>()
+  var births = List<Birth>(), previous = List<Blob>(), story = Story()
   for snapshot in 0..world.snapshots.size {
     var blobs = world.blobs(snapshot, air), fresh = List<Text>(), spreading = List<Text>()
     for edit blob in blobs {
@@ -192,16 +196,18 @@ pub fn report(world: World) -> Text {
       bad_cells = blobs.sum(blob => blob.cells.size)
       text += "s{snapshot}: {some_of(bad_cells, "bad cell")} in {some_of(blobs.size, "region")} "
       text += "({fresh.size} fresh, {spreading.size} spreading)\n"
-      text += "  values: {world.bad_values(snapshot, air)}\n{fresh.join("")}{spreading.join("")}"
+      text += "  values: {world.bad_values(snapshot, air)}\n"
+      if top is none { text += fresh.join("") + spreading.join("") }
     }
 
     previous = blobs
+    story.push(blobs)
   }
 
-  text + world.summary(births, previous)
+  text + world.summary(births, story, top)
 }
 
-fn World.summary(self, births: [Birth], last: [Blob]) -> Text {
+fn World.summary(self, births: [Birth], story: Story, top: Int?) -> Text {
   snapshots = some_of(@snapshots.size, "snapshot")
   first = births.first() else return "\nNo bad cells in {snapshots}.\n"
   var text = "\n{some_of(births.size, "outbreak")} in {snapshots}. "
@@ -211,6 +217,9 @@ fn World.summary(self, births: [Birth], last: [Blob]) -> Text {
     text += "The first snapshot is already damaged, so its outbreaks may have begun earlier.\n"
   }
 
+  if top is some(count) { return text + @ranking(births, story, count) }
+
+  last = story[story.size - 1]
   if last.is_empty() {
     return text + "No damage is left in s{@snapshots.size - 1}.\n"
   }
@@ -224,5 +233,37 @@ fn World.summary(self, births: [Birth], last: [Blob]) -> Text {
     }
   }
 
+  text
+}
+
+fn peak_of(story: Story, outbreak: Int) -> Int {
+  story.map(blobs => size_in(blobs, outbreak)).max() else panic("there's no snapshot")
+}
+
+fn World.ranking(self, births: [Birth], story: Story, top: Int) -> Text {
+  ranked = List
+    .filled_by(births.size, index => index + 1)
+    .sorted_by(number => (-peak_of(story, number), number))
+  listed = ranked.first_items(top)
+  others = ranked[listed.size..]
+  var text = "The worst {listed.size} of {some_of(births.size, "outbreak")}:\n"
+  for number in listed { text += @ranked_lines(number, births, story) }
+  if others.is_empty() { return text }
+
+  now = others.sum(number => size_in(story[story.size - 1], number))
+  text + "Not listed: {some_of(others.size, "outbreak")}, with {some_of(now, "cell")} now.\n"
+}
+
+fn World.ranked_lines(self, number: Int, births: [Birth], story: Story) -> Text {
+  (birth, peak) = (births[number - 1], peak_of(story, number))
+  sizes = story.map(blobs => size_in(blobs, number))
+  peak_snapshot = sizes.find(peak) else panic("the peak is one of the sizes")
+  lasted = sizes.filter(size => size > 0).map(size => size.with_commas())
+  var text = "  outbreak {number} (peak of {some_of(peak, "cell")} in s{peak_snapshot}), "
+  text += "which began in s{birth.snapshot} as {@shape(birth.blob.cells)}\n"
+  text += "    values: {@bad_values(birth.snapshot, birth.blob.cells)}\n"
+  text += "    touches: {@touched(birth.blob)}\n"
+  text += "    sizes: {lasted.first_items(6).join(" -> ")}"
+  text += if lasted.size > 6 { " -> ...\n" } else { "\n" }
   text
 }

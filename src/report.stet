@@ -2,6 +2,7 @@
 // buffer.
 import ./case_file { Case }
 import ./grid { Extent, Span }
+import ./history { History, sizes_shown }
 import ./regions { Region }
 import ./scan { Scan, symptom_count }
 import ./tracking { Outbreak, Tracker }
@@ -10,7 +11,7 @@ import ./values { Fault }
 const buffer_bytes = 32 * 1024
 
 // `names` has the name of each snapshot.
-pub data Report { case: read Case, names: [Text], lists_cells: Bool }
+pub data Report { case: read Case, names: [Text], lists_regions: Bool, lists_cells: Bool }
 
 pub fn Report.heading<E>(self, checked_cells: Int, add: fn([u8]) fails E) fails E {
   grid = @case.grid
@@ -33,8 +34,11 @@ pub fn Report.snapshot<E>(self, tracker: Tracker, scanned: Scan, add: fn([u8]) f
     "{name}: {counted(scanned.bad_count, "bad cell")} in {counted(found.list.size, "region")}"
   out.add(" ({fresh.with_commas()} fresh, {spreading.with_commas()} spreading)\n  values: ")
   @add_values(edit out, scanned.counts)
-  @add_fresh(edit out, tracker, scanned, add)
-  @add_spreading(edit out, tracker, add)
+  if @lists_regions {
+    @add_fresh(edit out, tracker, scanned, add)
+    @add_spreading(edit out, tracker, add)
+  }
+
   add(out)
 }
 
@@ -85,7 +89,9 @@ fn Report.add_spreading<E>(self, edit out: Text, tracker: Tracker, add: fn([u8])
   }
 }
 
-pub fn Report.summary<E>(self, tracker: Tracker, add: fn([u8]) fails E) fails E {
+// A short report gives `worst`, which is listed in place of the last snapshot's outbreaks.
+pub fn Report.summary<E>(self, tracker: Tracker, worst: List<History>?, add: fn([u8]) fails E)
+    fails E {
   snapshots = counted(tracker.snapshot_count, "snapshot")
   first = tracker.first_outbreak else return add("\nNo bad cells in {snapshots}.\n")
   var out = "\n{counted(tracker.outbreak_count, "outbreak")} in {snapshots}. The first began "
@@ -96,8 +102,19 @@ pub fn Report.summary<E>(self, tracker: Tracker, add: fn([u8]) fails E) fails E 
     out.add("The first snapshot is already damaged, so its outbreaks may have begun earlier.\n")
   }
 
+  if worst is some(listed) {
+    @add_ranking(edit out, tracker, listed, add)
+  } else {
+    @add_damage_left(edit out, tracker, add)
+  }
+
+  add(out)
+}
+
+fn Report.add_damage_left<E>(self, edit out: Text, tracker: Tracker, add: fn([u8]) fails E)
+    fails E {
   last_name = @names[tracker.snapshot_count - 1]
-  if tracker.outbreaks.is_empty() { return add("{out}No damage is left in {last_name}.\n") }
+  if tracker.outbreaks.is_empty() { return out.add("No damage is left in {last_name}.\n") }
 
   out.add("The damage in {last_name} traces back to:\n")
   for index, size in tracker.sizes() {
@@ -108,8 +125,48 @@ pub fn Report.summary<E>(self, tracker: Tracker, add: fn([u8]) fails E) fails E 
     @add_contacts(edit out, outbreak)
     pass_on(edit out, add)
   }
+}
 
-  add(out)
+fn Report.add_ranking<E>(
+  self,
+  edit out: Text,
+  tracker: Tracker,
+  listed: [History],
+  add: fn([u8]) fails E,
+) fails E {
+  out.add(
+    "The worst {listed.size.with_commas()} of {counted(tracker.outbreak_count, "outbreak")}:\n"
+  )
+  for entry in listed {
+    @add_history(edit out, entry)
+    pass_on(edit out, add)
+  }
+
+  others = tracker.outbreak_count - listed.size
+  if others == 0 { return }
+
+  cells = tracker.latest.cell_count() - listed.sum(entry => entry.size)
+  out.add("Not listed: {counted(others, "outbreak")}, with {counted(cells, "cell")} now.\n")
+}
+
+fn Report.add_history(self, edit out: Text, entry: History) {
+  out.add("  outbreak {entry.outbreak.number} (peak of {counted(entry.peak, "cell")}")
+  out.add(" in {@names[entry.peak_snapshot]}), which began ")
+  @add_beginning(edit out, entry.outbreak)
+
+  var counts = List.filled(symptom_count(@case), 0)
+  for tally in entry.values { counts[tally.symptom] = tally.count }
+  out.add("\n    values: ")
+  @add_values(edit out, counts)
+  out.add("    touches: ")
+  @add_contacts(edit out, entry.outbreak)
+
+  for position, size in entry.first_sizes() {
+    out.add(if position == 0 { "    sizes: " } else { " -> " })
+    add_count(edit out, size)
+  }
+
+  out.add(if entry.lasted > sizes_shown { " -> ...\n" } else { "\n" })
 }
 
 // Empties the buffer into `add` if it's full.

@@ -99,6 +99,25 @@ fn any_snapshot(edit rng: Rng, cell_count: Size, field_count: Size) -> List<List
   })
 }
 
+// Returns a longer run on the same grid, in which only some cells change from each snapshot to the
+// next. So its outbreaks last, and they split and merge a little at a time.
+pub fn World.with_slow_damage(self, seed: u64) -> World {
+  var rng = random.new(~seed), world = self
+  (spoils, heals) = ([0.03, 0.08, 0.2][rng.below(3)], [0.05, 0.2, 0.5][rng.below(3)])
+  var cells = List.filled(@mask.size, List.filled(@fields.size, F32(1.0)))
+  world.snapshots.clear()
+  for _ in 0..5 + rng.below(6) {
+    for edit cell in cells {
+      if rng.chance(heals) { cell.fill(1.0) }
+      if rng.chance(spoils) { cell[rng.below(cell.size)] = [F32.nan(), 1e30][rng.below(2)] }
+    }
+
+    world.snapshots.push(cells)
+  }
+
+  world
+}
+
 // Returns the same simulation inside layers of ghosts. Those hold any values and mask codes, and a
 // feature that reaches a side may go on into them.
 pub fn World.with_ghosts(self, seed: u64) -> World {
