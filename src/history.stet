@@ -6,6 +6,12 @@ pub const sizes_shown = 6
 // How many values have one symptom.
 pub data Tally { symptom: Size, count: Int }
 
+// All the outbreaks that ended by merging into one, however indirectly.
+pub data Intake { count: Size, oldest: Outbreak }
+
+// `merged` has the number of the outbreak that took this one in.
+pub type Fate = living | merged(Size) | gone
+
 pub type History {
   pub readonly outbreak: Outbreak,
   pub readonly values: List<Tally>,  // when it was fresh
@@ -14,6 +20,8 @@ pub type History {
   pub readonly peak_snapshot: Size,
   pub readonly lasted: Size = 1,  // how many snapshots it had cells in
   early_sizes: [Size; sizes_shown],
+  pub readonly intake: Box<Intake>? = none,  // boxed, since few have any
+  pub readonly fate: Fate = :living,
 }
 
 pub fn History.new(outbreak: Outbreak, take values: List<Tally>) -> History {
@@ -28,20 +36,37 @@ pub fn History.new(outbreak: Outbreak, take values: List<Tally>) -> History {
   }
 }
 
+// The first snapshot after those that it had cells in.
+pub fn History.snapshot_after(self) -> Size { @outbreak.snapshot + @lasted }
+
 // Takes its size in the next snapshot.
 pub fn History.add_size(edit self, size: Size) {
-  if size > @peak {
-    (@peak, @peak_snapshot) = (size, @outbreak.snapshot + @lasted)
-  }
+  if size > @peak { (@peak, @peak_snapshot) = (size, @snapshot_after()) }
 
   if @lasted < sizes_shown { @early_sizes[@lasted] = size }
   @size = size
   @lasted += 1
 }
 
-pub fn History.end(edit self) { @size = 0 }
+pub fn History.end(edit self) { (@size, @fate) = (0, :gone) }
 
-pub fn History.has_ended(self) -> Bool { @size == 0 }
+pub fn History.has_ended(self) -> Bool { @fate is not :living }
+
+// Hands an outbreak that has just ended to the one that took its damage, with all that it took in.
+pub fn History.merge_into(edit self, edit heir: History) {
+  @fate = :merged(heir.outbreak.number)
+  heir.take_in(1, @outbreak)
+  if @intake is some(taken) { heir.take_in(taken.count, taken.oldest) }
+}
+
+fn History.take_in(edit self, count: Size, oldest: Outbreak) {
+  if edit @intake is some(taken) {
+    taken.count += count
+    if oldest.number < taken.oldest.number { taken.oldest = oldest }
+  } else {
+    @intake = Box.of(Intake { count, oldest })
+  }
+}
 
 pub fn History.first_sizes(self) -> [Size] { @early_sizes.first_items(@lasted) }
 

@@ -240,6 +240,25 @@ fn peak_of(story: Story, outbreak: Int) -> Int {
   story.map(blobs => size_in(blobs, outbreak)).max() else panic("there's no snapshot")
 }
 
+// The first snapshot where an outbreak's size falls to 0, and which outbreak it merged into there.
+data Ending { snapshot: Int, into: Int? }
+
+fn ending_of(story: Story, outbreak: Int) -> Ending? {
+  last = story.find_last_where(blobs => size_in(blobs, outbreak) > 0) else panic("it never began")
+  next = try story.get(last + 1)
+  touching = next.filter(blob => {
+    story[last].any(earlier => earlier.outbreak == outbreak and earlier.points.has_any(blob.points))
+  })
+
+  Ending { snapshot: last + 1, into: touching.map(blob => blob.outbreak).min() }
+}
+
+// True if a chain of merges leads from one outbreak to the other.
+fn ends_up_in(from: Int, to: Int, endings: [Ending?]) -> Bool {
+  ending = endings[from - 1] else return false
+  ending.into is some(next) and (next == to or ends_up_in(next, to, endings))
+}
+
 fn World.ranking(self, births: [Birth], story: Story, top: Int) -> Text {
   ranked = List
     .filled_by(births.size, index => index + 1)
@@ -247,14 +266,21 @@ fn World.ranking(self, births: [Birth], story: Story, top: Int) -> Text {
   listed = ranked.first_items(top)
   others = ranked[listed.size..]
   var text = "The worst {listed.size} of {some_of(births.size, "outbreak")}:\n"
-  for number in listed { text += @ranked_lines(number, births, story) }
+  endings = List.filled_by(births.size, index => ending_of(story, index + 1))
+  for number in listed { text += @ranked_lines(number, births, story, endings) }
   if others.is_empty() { return text }
 
   now = others.sum(number => size_in(story[story.size - 1], number))
   text + "Not listed: {some_of(others.size, "outbreak")}, with {some_of(now, "cell")} now.\n"
 }
 
-fn World.ranked_lines(self, number: Int, births: [Birth], story: Story) -> Text {
+fn World.ranked_lines(
+  self,
+  number: Int,
+  births: [Birth],
+  story: Story,
+  endings: [Ending?],
+) -> Text {
   (birth, peak) = (births[number - 1], peak_of(story, number))
   sizes = story.map(blobs => size_in(blobs, number))
   peak_snapshot = sizes.find(peak) else panic("the peak is one of the sizes")
@@ -265,5 +291,17 @@ fn World.ranked_lines(self, number: Int, births: [Birth], story: Story) -> Text 
   text += "    touches: {@touched(birth.blob)}\n"
   text += "    sizes: {lasted.first_items(6).join(" -> ")}"
   text += if lasted.size > 6 { " -> ...\n" } else { "\n" }
-  text
+
+  taken = List
+    .filled_by(births.size, index => index + 1)
+    .filter(other => ends_up_in(other, number, endings))
+  if taken.min() is some(oldest) {
+    text += "    took in: {some_of(taken.size, "outbreak")}. The oldest, outbreak {oldest}, "
+    text += "began in s{births[oldest - 1].snapshot} as {@shape(births[oldest - 1].blob.cells)}\n"
+  }
+
+  ending = endings[number - 1]
+    else return text + "    fate: {some_of(sizes[sizes.size - 1], "cell")} now\n"
+  fate = if ending.into is some(other) { "merged into outbreak {other}" } else { "gone" }
+  text + "    fate: {fate} in s{ending.snapshot}\n"
 }

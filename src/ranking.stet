@@ -29,15 +29,28 @@ pub fn Ranking.new(limit: Size) -> Ranking { Ranking { ended: Shortlist { limit 
 // Takes the tracker's latest snapshot. It has to be given each one in turn.
 pub fn Ranking.record(edit self, tracker: Tracker, scanned: Scan) {
   sizes = tracker.sizes()
-  var carried = 0
-  for edit known in @living {
-    if tracker.outbreaks.get(carried)?.number == known.outbreak.number {
-      known.add_size(sizes[carried])
-      carried += 1
+  var survivors = List<Size>()  // where each outbreak that the tracker has kept is in `living`
+  for index, edit known in @living {
+    if tracker.outbreaks.get(survivors.size)?.number == known.outbreak.number {
+      known.add_size(sizes[survivors.size])
+      survivors.push(index)
     } else {
       known.end()
-      @ended.offer(known)
     }
+  }
+
+  // An heir has cells in this snapshot, so nothing is handed to an outbreak that has ended.
+  for index, heir in tracker.heirs(@living.size) {
+    if not @living[index].has_ended() { continue }
+    if heir is some(at) {
+      @living.edit_two(
+        index,
+        survivors[at],
+        (edit ended, edit survivor) => ended.merge_into(edit survivor),
+      )
+    }
+
+    @ended.offer(@living[index])
   }
 
   @living.retain(known => not known.has_ended())

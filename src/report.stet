@@ -167,6 +167,19 @@ fn Report.add_history(self, edit out: Text, entry: History) {
   }
 
   out.add(if entry.lasted > sizes_shown { " -> ...\n" } else { "\n" })
+  if entry.intake is some(taken) {
+    out.add("    took in: {counted(taken.count, "outbreak")}.")
+    out.add(" The oldest, outbreak {taken.oldest.number}, began ")
+    @add_beginning(edit out, taken.oldest)
+    out.push('\n')
+  }
+
+  out.add("    fate: ")
+  match entry.fate {
+    :living => out.add("{counted(entry.size, "cell")} now\n")
+    :merged(heir) => out.add("merged into outbreak {heir} in {@names[entry.snapshot_after()]}\n")
+    :gone => out.add("gone in {@names[entry.snapshot_after()]}\n")
+  }
 }
 
 // Empties the buffer into `add` if it's full.

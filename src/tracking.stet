@@ -11,8 +11,8 @@ import ./volume { Volume }
 pub data Outbreak { number: Size, snapshot: Size, region: Region, contacts: List<Contact> }
 
 // A region that joins the damage of several outbreaks carries on under the largest. It has one of
-// these for each of the others.
-pub data Merge { region: Size, outbreak_number: Size }
+// these for each of the others. `index_before` is where that was in the tracker's `outbreaks`.
+pub data Merge { region: u32, index_before: u32, outbreak_number: Size }
 
 pub type Tracker {
   pub readonly latest: Regions,
@@ -197,7 +197,8 @@ fn trace_origins(
   keys.dedup()
   merges.clear()
   for key in keys {
-    merges.push(Merge { region: Int(key >> 32), outbreak_number: outbreaks[u32.wrap(key)].number })
+    (region, index_before) = (u32(key >> 32), u32.wrap(key))
+    merges.push(Merge { region, index_before, outbreak_number: outbreaks[index_before].number })
   }
 }
 
@@ -256,4 +257,16 @@ pub fn Tracker.sizes(self) -> List<Size> {
   var sizes = List<Size>.filled(@outbreaks.size, 0)
   for index, origin in @origins { sizes[origin] += @latest.list[index].cell_count }
   sizes
+}
+
+// For each of the `count_before` outbreaks of the snapshot before, finds the lowest-numbered one
+// that has just taken any of its damage, as an index in `outbreaks`.
+pub fn Tracker.heirs(self, count_before: Size) -> List<u32?> {
+  var heirs = List<u32?>.filled(count_before, none)
+  for merge in @merges {
+    winner = @origins[merge.region]
+    heirs[merge.index_before] = min(heirs[merge.index_before] else winner, winner)
+  }
+
+  heirs
 }
