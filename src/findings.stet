@@ -7,7 +7,7 @@ import ./evidence
 import ./grid { Cell, real_cells_are_stored }
 import ./plain { Snapshot }
 import ./scan { Cuts, Part, Scan }
-import ./tracking { Tracker, touches_damage }
+import ./tracking { Succession, Tracker, touches_damage }
 import ./volume { Volume }
 
 // The story so far, and what has come in of the next snapshot.
@@ -67,7 +67,7 @@ pub fn Findings.add(edit self, take part: Part) {
 }
 
 // Joins the snapshot's bad cells into regions, and traces those.
-pub fn Findings.finish_snapshot(edit self, cells: Domain) {
+pub fn Findings.finish_snapshot(edit self, cells: Domain, observe: fn(Succession)) {
   spec grid = old @tracker.latest.grid
   require not @is_finished, @scanned.end == @tracker.latest.grid.stored_count()
 
@@ -100,7 +100,11 @@ pub fn Findings.finish_snapshot(edit self, cells: Domain) {
   }
 
   proof real_cells_are_stored(grid)
-  @tracker.advance(edit @bad, (all, region) => evidence.contacts_of(all, region, @atlas, cells))
+  @tracker.advance(
+    edit @bad,
+    (all, region) => evidence.contacts_of(all, region, @atlas, cells),
+    observe,
+  )
   @is_finished = true
 }
 

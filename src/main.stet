@@ -151,8 +151,11 @@ fn Progress.add(edit self, take done: Done, file: cli.File, cells: Domain, write
   @findings.add(take done.part)
   if done.job.to < writer.case.grid.stored_count() { return }
 
-  @findings.finish_snapshot(cells)
-  if edit @ranking is some(ranks) { ranks.record(@findings.tracker, @findings.scanned) }
+  @findings.finish_snapshot(cells, next => {
+    if edit @ranking is some(ranks) { ranks.carry_over(next) }
+  })
+
+  if edit @ranking is some(ranks) { ranks.add_fresh(@findings.tracker, @findings.scanned) }
   io.with_stdout(add => writer.snapshot(@findings.tracker, @findings.scanned, add))
   @findings.start_snapshot()
 }
@@ -195,7 +198,7 @@ fn run(options: Options, cuts: Cuts) -> Bool {
   )
 
   tracker = progress.findings.tracker
-  worst = if take progress.ranking is some(ranks) { ranks.worst() } else { none }
+  worst = if take progress.ranking is some(ranks) { ranks.worst(tracker) } else { none }
   io.with_stdout(add => writer.summary(tracker, worst, add))
   tracker.outbreak_count > 0
 }

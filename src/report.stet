@@ -2,7 +2,8 @@
 // buffer.
 import ./case_file { Case }
 import ./grid { Extent, Span }
-import ./history { History, sizes_shown }
+import ./history { sizes_shown }
+import ./ranking { Entry }
 import ./regions { Region }
 import ./scan { Scan, symptom_count }
 import ./tracking { Outbreak, Tracker }
@@ -90,7 +91,7 @@ fn Report.add_spreading<E>(self, edit out: Text, tracker: Tracker, add: fn([u8])
 }
 
 // A short report gives `worst`, which is listed in place of the last snapshot's outbreaks.
-pub fn Report.summary<E>(self, tracker: Tracker, worst: List<History>?, add: fn([u8]) fails E)
+pub fn Report.summary<E>(self, tracker: Tracker, worst: List<Entry>?, add: fn([u8]) fails E)
     fails E {
   snapshots = counted(tracker.snapshot_count, "snapshot")
   first = tracker.first_outbreak else return add("\nNo bad cells in {snapshots}.\n")
@@ -131,54 +132,56 @@ fn Report.add_ranking<E>(
   self,
   edit out: Text,
   tracker: Tracker,
-  listed: [History],
+  listed: [Entry],
   add: fn([u8]) fails E,
 ) fails E {
   out.add(
     "The worst {listed.size.with_commas()} of {counted(tracker.outbreak_count, "outbreak")}:\n"
   )
   for entry in listed {
-    @add_history(edit out, entry)
+    @add_entry(edit out, entry)
     pass_on(edit out, add)
   }
 
   others = tracker.outbreak_count - listed.size
   if others == 0 { return }
 
-  cells = tracker.latest.cell_count() - listed.sum(entry => entry.size)
+  cells = tracker.latest.cell_count() - listed.sum(entry => entry.history.size)
   out.add("Not listed: {counted(others, "outbreak")}, with {counted(cells, "cell")} now.\n")
 }
 
-fn Report.add_history(self, edit out: Text, entry: History) {
-  out.add("  outbreak {entry.outbreak.number} (peak of {counted(entry.peak, "cell")}")
-  out.add(" in {@names[entry.peak_snapshot]}), which began ")
-  @add_beginning(edit out, entry.outbreak)
+fn Report.add_entry(self, edit out: Text, entry: Entry) {
+  Entry { outbreak, history, fate } = entry
+  out.add("  outbreak {outbreak.number} (peak of {counted(history.peak, "cell")}")
+  out.add(" in {@names[outbreak.snapshot + history.peak_age]}), which began ")
+  @add_beginning(edit out, outbreak)
 
   var counts = List.filled(symptom_count(@case), 0)
-  for tally in entry.values { counts[tally.symptom] = tally.count }
+  for tally in history.values { counts[tally.symptom] = tally.count }
   out.add("\n    values: ")
   @add_values(edit out, counts)
   out.add("    touches: ")
-  @add_contacts(edit out, entry.outbreak)
+  @add_contacts(edit out, outbreak)
 
-  for position, size in entry.first_sizes() {
+  for position, size in history.first_sizes() {
     out.add(if position == 0 { "    sizes: " } else { " -> " })
     add_count(edit out, size)
   }
 
-  out.add(if entry.lasted > sizes_shown { " -> ...\n" } else { "\n" })
-  if entry.intake is some(taken) {
+  out.add(if history.lasted > sizes_shown { " -> ...\n" } else { "\n" })
+  if history.intake is some(taken) {
     out.add("    took in: {counted(taken.count, "outbreak")}.")
     out.add(" The oldest, outbreak {taken.oldest.number}, began ")
     @add_beginning(edit out, taken.oldest)
     out.push('\n')
   }
 
+  end = outbreak.snapshot + history.lasted
   out.add("    fate: ")
-  match entry.fate {
-    :living => out.add("{counted(entry.size, "cell")} now\n")
-    :merged(heir) => out.add("merged into outbreak {heir} in {@names[entry.snapshot_after()]}\n")
-    :gone => out.add("gone in {@names[entry.snapshot_after()]}\n")
+  match fate {
+    :living => out.add("{counted(history.size, "cell")} now\n")
+    :merged(heir) => out.add("merged into outbreak {heir} in {@names[end]}\n")
+    :gone => out.add("gone in {@names[end]}\n")
   }
 }
 

@@ -58,8 +58,13 @@ pub fn Tracker.is_fresh(self, region: Size) -> Bool {
 }
 
 // Takes the next snapshot's bad cells, and leaves `bad` empty. `examine` is called with the index
-// of each fresh region.
-pub fn Tracker.advance(edit self, edit bad: Volume, examine: fn(Regions, Size) -> List<Contact>) {
+// of each fresh region, and `observe` once, before the outbreaks that have ended are forgotten.
+pub fn Tracker.advance(
+  edit self,
+  edit bad: Volume,
+  examine: fn(Regions, Size) -> List<Contact>,
+  observe: fn(Succession),
+) {
   claim @latest.grid == old @latest.grid, bad.grid == old bad.grid, bad.is_empty()
   claim every cell: Cell { @is_bad(cell) == (old bad).has(cell) }
   claim every cell: Cell { @latest.region_before(cell) == (old @latest).region_at(cell) }
@@ -80,6 +85,13 @@ pub fn Tracker.advance(edit self, edit bad: Volume, examine: fn(Regions, Size) -
   @latest.take_from(edit bad)
   swap(edit @origins, edit @origins_before)
   trace_origins(@latest, @origins_before, @outbreaks, sizes_before, edit @origins, edit @merges)
+  observe(Succession {
+    outbreaks: @outbreaks,
+    found: @latest.list,
+    origins: @origins,
+    merges: @merges,
+  })
+
   spec traced = @origins
   forget_dead_outbreaks(edit @outbreaks, edit @origins)
 
@@ -253,16 +265,31 @@ fn forget_dead_outbreaks(edit outbreaks: List<Outbreak>, edit origins: [u32]) {
 }
 
 // Counts the latest snapshot's bad cells that are traced to each of `outbreaks`.
-pub fn Tracker.sizes(self) -> List<Size> {
-  var sizes = List<Size>.filled(@outbreaks.size, 0)
-  for index, origin in @origins { sizes[origin] += @latest.list[index].cell_count }
+pub fn Tracker.sizes(self) -> List<Size> { sizes_of(@outbreaks.size, @latest.list, @origins) }
+
+fn sizes_of(outbreak_count: Size, found: [Region], origins: [u32]) -> List<Size> {
+  var sizes = List<Size>.filled(outbreak_count, 0)
+  for region, origin in origins {
+    if origin != no_origin { sizes[origin] += found[region].cell_count }
+  }
+
   sizes
 }
 
-// For each of the `count_before` outbreaks of the snapshot before, finds the lowest-numbered one
-// that has just taken any of its damage, as an index in `outbreaks`.
-pub fn Tracker.heirs(self, count_before: Size) -> List<u32?> {
-  var heirs = List<u32?>.filled(count_before, none)
+// What has become of the outbreaks of the snapshot before. Any that have ended are still here.
+pub type Succession {
+  pub readonly outbreaks: [Outbreak],
+  found: [Region],
+  origins: [u32],
+  merges: [Merge],
+}
+
+// Counts the new snapshot's bad cells that are traced to each of `outbreaks`.
+pub fn Succession.sizes(self) -> List<Size> { sizes_of(@outbreaks.size, @found, @origins) }
+
+// For each of `outbreaks`, finds the index of the lowest-numbered one that took any of its damage.
+pub fn Succession.heirs(self) -> List<u32?> {
+  var heirs = List<u32?>.filled(@outbreaks.size, none)
   for merge in @merges {
     winner = @origins[merge.region]
     heirs[merge.index_before] = min(heirs[merge.index_before] else winner, winner)
