@@ -84,6 +84,11 @@ def a_million_outbreaks_merge_into_one():
     assert output.count("ruined: 8,192,000 bad cells in 1 region (0 fresh, 1 spreading)") == 4
     expect(output, "outbreak 1 (8,192,000 cells now), which began in lattice as 1 cell at x 0, y 0, z 0")
 
+    output = report(case, "--top", "2", "clean", "lattice", "ruined", "ruined")
+    expect(output, "The worst 2 of 1,024,000 outbreaks:\n  outbreak 1 (peak of 8,192,000 cells in ruined)")
+    expect(output, "sizes: 1 -> 8,192,000 -> 8,192,000\n    took in: 1,023,999 outbreaks. The oldest, outbreak 2,")
+    expect(output, "merged into outbreak 1 in ruined\nNot listed: 1,023,998 outbreaks, with 0 cells now.\n")
+
 
 # Returns the regions of some cells, which are (z, y, x), in order. Each is a sorted list.
 def plain_regions(cells):
