@@ -19,21 +19,40 @@ pub type History {
   pub readonly lasted: Size = 1,    // how many snapshots it had cells in
   early_sizes: [Size; sizes_shown],
   pub readonly intake: Box<Intake>? = none,  // boxed, since few have any
+  sizes: ProofOnly<List<Size>>,              // in each snapshot that it lasted
 }
+  // The peak is the greatest of its sizes, and is dated by the first snapshot with that size.
+  claim @lasted == @sizes.size, @peak_age < @lasted, @sizes[@peak_age] == @peak
+  claim every age, size in @sizes {
+    if age < @peak_age { size < @peak } else { size <= @peak }
+  }
 
 pub fn History.new(outbreak: Outbreak, take values: List<Tally>) -> History {
+  require outbreak.region.cell_count > 0
+
   size = outbreak.region.cell_count
-  History { number: outbreak.number, values, size, peak: size, early_sizes: [size; sizes_shown] }
+  History {
+    number: outbreak.number,
+    values,
+    size,
+    peak: size,
+    early_sizes: [size; sizes_shown],
+    sizes: proof_only([size]),
+  }
 }
 
 // Takes its size in the next snapshot.
 pub fn History.add_size(edit self, size: Size) {
+  claim @sizes == if size == 0 { old @sizes } else { old @sizes + [size] }
+  claim @peak == max(old @peak, size)
+
   @size = size
   if @has_ended() { return }
 
   if size > @peak { (@peak, @peak_age) = (size, @lasted) }
   if @lasted < sizes_shown { @early_sizes[@lasted] = size }
   @lasted += 1
+  @sizes = proof_only(@sizes + [size])
 }
 
 pub fn History.has_ended(self) -> Bool { @size == 0 }

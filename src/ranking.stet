@@ -12,12 +12,36 @@ pub data Entry { outbreak: Outbreak, history: History, fate: Fate }
 
 // Of the outbreaks that it's offered, this keeps the `limit` that rank highest.
 type Shortlist { limit: Size, kept: Heap<Entry> = Heap() }
+  claim @kept.size <= @limit, is_heap(@kept.items(), ranks_lower)
+
+// True if a list does justice to an outbreak that once had `size` cells. Either that's listed with
+// a peak at least as great, or the list is full of others that have one.
+pub spec fn is_fair_to(number: Int, size: Int, listed: [Entry], limit: Int) -> Bool {
+  (any entry in listed {
+    entry.outbreak.number == number and entry.history.peak >= size
+  }) or (listed.size == limit and every entry in listed { entry.history.peak >= size })
+}
+
+spec fn Shortlist.has_seen(self, number: Int, size: Int) -> Bool {
+  is_fair_to(number, size, @kept.items(), @limit)
+}
 
 // The heap's order, which puts the next one to be dropped first.
 fn ranks_lower(one: Entry, other: Entry) -> Bool { other.history.outranks(one.history) }
 
 // An outbreak is only copied if it's kept.
 fn Shortlist.offer(edit self, outbreak: Outbreak, history: History, fate: Fate) {
+  require history.number == outbreak.number
+
+  claim every number: Int {
+    every size: Int {
+      if (old self).has_seen(number, size) or (number == outbreak.number and size <= history.peak) {
+        @has_seen(number, size)
+      }
+    }
+  }
+
+  proof heap_root_is_minimum(@kept.items(), ranks_lower)
   if @kept.size < @limit {
     @kept.push(Entry { outbreak, history, fate }, ranks_lower)
   } else if @kept.peek() is some(lowest) and history.outranks(lowest.history) {
@@ -31,6 +55,17 @@ pub type Ranking {
   ended: Shortlist,
 }
 
+// True if the ranking takes into account that an outbreak once had `size` cells.
+pub spec fn Ranking.has_seen(self, number: Int, size: Int) -> Bool {
+  is_living(number, size, @living) or @ended.has_seen(number, size)
+}
+
+spec fn is_living(number: Int, size: Int, histories: [History]) -> Bool {
+  any history in histories {
+    history.number == number and history.peak >= size and history.size > 0
+  }
+}
+
 pub fn Ranking.new(limit: Size) -> Ranking { Ranking { ended: Shortlist { limit } } }
 
 // Follows the living outbreaks into the next snapshot. `add_fresh` then adds those that begin
@@ -38,8 +73,25 @@ pub fn Ranking.new(limit: Size) -> Ranking { Ranking { ended: Shortlist { limit 
 pub fn Ranking.carry_over(edit self, next: Succession) {
   require next.outbreaks.size == @living.size
 
+  // It sees each outbreak's new size, and forgets none that it has seen.
+  claim every index, outbreak in next.outbreaks { @has_seen(outbreak.number, next.size_at(index)) }
+  claim every number: Int {
+    every size: Int {
+      if (old self).has_seen(number, size) { @has_seen(number, size) }
+    }
+  }
+
   (sizes, heirs) = (next.sizes(), next.heirs())
   for index, outbreak in next.outbreaks {
+    invariant @living.size == next.outbreaks.size
+    invariant every done in 0..index { @has_seen(next.outbreaks[done].number, sizes[done]) }
+    invariant every number: Int {
+      every size: Int {
+        if (old self).has_seen(number, size) { @has_seen(number, size) }
+      }
+    }
+
+    if @living[index].number != outbreak.number { panic("the ranking has missed a snapshot") }
     @living[index].add_size(sizes[index])
     if not @living[index].has_ended() { continue }
 
@@ -59,9 +111,28 @@ pub fn Ranking.carry_over(edit self, next: Succession) {
 pub fn Ranking.add_fresh(edit self, tracker: Tracker, scanned: Scan) {
   require @living.size + tracker.fresh_count == tracker.outbreaks.size
 
+  claim every number: Int {
+    every size: Int {
+      if (old self).has_seen(number, size) { @has_seen(number, size) }
+    }
+  }
+
+  claim every region in 0..tracker.latest.list.size {
+    outbreak = tracker.origin(region)
+    if tracker.is_fresh(region) { @has_seen(outbreak.number, outbreak.region.cell_count) }
+  }
+
   @living.reserve(tracker.fresh_count)
   var counts = List.filled(scanned.counts.size, 0)
   for region in 0..tracker.latest.list.size {
+    invariant (old @living).is_prefix_of(@living)
+    invariant every done in 0..region {
+      outbreak = tracker.origin(done)
+      if tracker.is_fresh(done) {
+        is_living(outbreak.number, outbreak.region.cell_count, @living)
+      }
+    }
+
     if not tracker.is_fresh(region) { continue }
     counts.fill(0)
     tracker.latest.each_run(region, run => scanned.count_in(run, tracker.latest.grid, edit counts))
@@ -84,10 +155,35 @@ fn tallies_of(counts: [Int]) -> List<Tally> {
 pub fn Ranking.worst(take self, tracker: Tracker) -> List<Entry> {
   require tracker.outbreaks.size == @living.size
 
-  var shortlist = take @ended
-  for index, history in @living { shortlist.offer(tracker.outbreaks[index], history, :living) }
+  spec limit = old @ended.limit
 
-  var listed = shortlist.kept.into_list()
+  // No outbreak that's left out had a greater peak than one that's listed.
+  claim result.size <= limit
+  claim every number: Int {
+    every size: Int {
+      if (old self).has_seen(number, size) { is_fair_to(number, size, result, limit) }
+    }
+  }
+
+  claim every b in 0..result.size {
+    every a in 0..b { result[a].history.peak >= result[b].history.peak }
+  }
+
+  spec before = @ended
+  for index, history in @living {
+    invariant @ended.limit == before.limit
+    invariant every number: Int {
+      every size: Int {
+        if before.has_seen(number, size) or is_living(number, size, @living[..index]) {
+          @ended.has_seen(number, size)
+        }
+      }
+    }
+
+    @ended.offer(tracker.outbreaks[index], history, :living)
+  }
+
+  var listed = (take @ended.kept).into_list()
   listed.sort_with((one, other) => one.history.outranks(other.history))
   listed
 }

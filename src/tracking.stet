@@ -27,6 +27,14 @@ pub type Tracker {
 }
   claim @origins.size == @latest.list.size, @fresh_count <= @outbreaks.size
   claim every origin in @origins { origin < @outbreaks.size and origin != no_origin }
+  claim are_in_order(@outbreaks),
+    every outbreak in @outbreaks { outbreak.number <= @outbreak_count }
+
+spec fn are_in_order(outbreaks: [Outbreak]) -> Bool {
+  every b in 0..outbreaks.size {
+    every a in 0..b { outbreaks[a].number < outbreaks[b].number }
+  }
+}
 
 const no_origin = u32.max_value()
 
@@ -49,6 +57,32 @@ pub spec fn touches_damage(found: Regions, region: Int, before: Tracker) -> Bool
       before.is_bad(earlier) and found.grid.cells_touch(cell, earlier)
     }
   }
+}
+
+// Adds up the cells of those regions before `end` that are traced to the outbreak at `index`.
+spec fn traced_cells(index: Int, found: [Region], origins: [u32], end: Int) -> Int {
+  if end <= 0 { return 0 }
+  earlier = traced_cells(index, found, origins, end - 1)
+  if origins.get(end - 1) is some(origin)
+      and origin == index
+      and origin != no_origin
+      and found.get(end - 1) is some(region) {
+    earlier + region.cell_count
+  } else {
+    earlier
+  }
+}
+
+// The size of the outbreak at `index` in the latest snapshot.
+pub spec fn Tracker.size_at(self, index: Int) -> Int {
+  traced_cells(index, @latest.list, @origins, @origins.size)
+}
+
+// True if one region's outbreak is larger than the other's, or as large with no higher a number.
+spec fn Tracker.prevails(self, one: Int, other: Int) -> Bool {
+  (some(a), some(b)) = (@origins.get(one), @origins.get(other)) else return false
+  @size_at(a) > @size_at(b)
+    or (@size_at(a) == @size_at(b) and @outbreaks[a].number <= @outbreaks[b].number)
 }
 
 pub fn Tracker.origin(self, region: Size) -> read Outbreak { @outbreaks[@origins[region]] }
@@ -74,10 +108,15 @@ pub fn Tracker.advance(
     @is_fresh(region) == not touches_damage(@latest, region, old self)
   }
 
-  // Any other carries on the outbreak of a region that it touches.
+  // Any other carries on the outbreak of a region that it touches, and none that it touches was
+  // larger.
   claim every region in 0..@latest.list.size {
     @is_fresh(region) or any parent in 0..old @latest.list.size {
-      @latest.has_parent(region, parent) and @origin(region) == (old self).origin(parent)
+      @latest.has_parent(region, parent)
+        and @origin(region) == (old self).origin(parent)
+        and every other in 0..old @latest.list.size {
+          not @latest.has_parent(region, other) or (old self).prevails(parent, other)
+        }
     }
   }
 
@@ -102,6 +141,8 @@ pub fn Tracker.advance(
     invariant @origins.size == carried.size
       and @outbreaks.size == kept.size + @fresh_count
       and kept.is_prefix_of(@outbreaks)
+    invariant are_in_order(@outbreaks),
+      every outbreak in @outbreaks { outbreak.number <= @outbreak_count }
 
     // Each region so far that had no parent has a new outbreak, and the others keep their origins.
     invariant every region, origin in @origins {
@@ -136,6 +177,14 @@ inline fn wins_merge(one: u32, other: u32, sizes: [Size]) -> Bool {
   sizes[one] > sizes[other] or (sizes[one] == sizes[other] and one < other)
 }
 
+// True if `origin` is an outbreak that `other` wouldn't take a region from.
+spec fn withstands(origin: u32, other: u32, sizes: [Size]) -> Bool {
+  origin < sizes.size
+    and other < sizes.size
+    and origin != no_origin
+    and (sizes[origin] > sizes[other] or (sizes[origin] == sizes[other] and origin <= other))
+}
+
 // Gives each region the largest origin among its parents, and notes a merge for each of the others.
 type Ancestry {
   before: [u32],  // the parents' origins
@@ -144,9 +193,12 @@ type Ancestry {
   merge_keys: List<u64> = [],  // each has a region above the index of an outbreak
   links: ProofOnly<SpecSet<Link>> = proof_only(SpecSet<Link>()),
 }
+  claim every origin in @before { origin < @sizes.size and origin != no_origin }
   claim every link: Link {
     not @links.has(link)
-      or (link.0 < @origins.size and link.1 < @before.size and @origins[link.0] <= @before[link.1])
+      or (link.0 < @origins.size
+        and link.1 < @before.size
+        and withstands(@origins[link.0], @before[link.1], @sizes))
   }
   claim every region, origin in @origins {
     origin == no_origin or any parent in 0..@before.size {
@@ -186,11 +238,12 @@ fn trace_origins(
   edit merges: List<Merge>,
 ) {
   proved require before.size == latest.count_before
+  proved require every origin in before { origin < sizes.size and origin != no_origin }
 
   claim origins.size == latest.list.size
   claim every region, origin in origins {
     (every parent in 0..before.size {
-      not latest.has_parent(region, parent) or origin <= before[parent]
+      not latest.has_parent(region, parent) or withstands(origin, before[parent], sizes)
     })
       and (origin == no_origin or any parent in 0..before.size {
         latest.has_parent(region, parent) and origin == before[parent]
@@ -216,6 +269,13 @@ fn trace_origins(
 
 // Keeps the outbreaks that are some region's origin, and has the regions point to where they move.
 fn forget_dead_outbreaks(edit outbreaks: List<Outbreak>, edit origins: [u32]) {
+  proved require are_in_order(outbreaks)
+
+  claim are_in_order(outbreaks),
+    every outbreak in outbreaks {
+      any was in old outbreaks { outbreak.number <= was.number }
+    }
+
   claim every region, origin in origins {
     was = (old origins)[region]
     if was == no_origin {
@@ -241,6 +301,11 @@ fn forget_dead_outbreaks(edit outbreaks: List<Outbreak>, edit origins: [u32]) {
   spec marks = new_indexes
   for index in 0..new_indexes.size {
     invariant outbreaks.size == new_indexes.size and 0 <= count <= index
+    invariant every b in 0..count {
+      outbreaks[b].number <= (old outbreaks)[index - 1].number
+        and every a in 0..b { outbreaks[a].number < outbreaks[b].number }
+    }
+
     invariant every later in index..new_indexes.size {
       new_indexes[later] == marks[later] and outbreaks[later] == (old outbreaks)[later]
     }
@@ -265,11 +330,21 @@ fn forget_dead_outbreaks(edit outbreaks: List<Outbreak>, edit origins: [u32]) {
 }
 
 // Counts the latest snapshot's bad cells that are traced to each of `outbreaks`.
-pub fn Tracker.sizes(self) -> List<Size> { sizes_of(@outbreaks.size, @latest.list, @origins) }
+pub fn Tracker.sizes(self) -> List<Size> {
+  claim result.size == @outbreaks.size
+  claim every index, size in result { size == @size_at(index) }
+
+  sizes_of(@outbreaks.size, @latest.list, @origins)
+}
 
 fn sizes_of(outbreak_count: Size, found: [Region], origins: [u32]) -> List<Size> {
+  claim result.size == outbreak_count
+  claim every index, size in result { size == traced_cells(index, found, origins, origins.size) }
+
   var sizes = List<Size>.filled(outbreak_count, 0)
   for region, origin in origins {
+    invariant every index, size in sizes { size == traced_cells(index, found, origins, region) }
+
     if origin != no_origin { sizes[origin] += found[region].cell_count }
   }
 
@@ -282,6 +357,11 @@ pub type Succession {
   found: [Region],
   origins: [u32],
   merges: [Merge],
+}
+
+// The size of the outbreak at `index` in the new snapshot.
+pub spec fn Succession.size_at(self, index: Int) -> Int {
+  traced_cells(index, @found, @origins, @origins.size)
 }
 
 // Counts the new snapshot's bad cells that are traced to each of `outbreaks`.
