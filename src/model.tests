@@ -165,8 +165,7 @@ fn size_in(blobs: [Blob], outbreak: Int) -> Int {
   blobs.sum(blob => if blob.outbreak == outbreak { blob.cells.size } else { 0 })
 }
 
-// Returns the report that `--top` should give, or else `--cells`, for snapshots named s0, s1 and so
-// on.
+// Returns what `--top` should print, or else `--cells`, for snapshots named s0, s1 and so on.
 pub fn report(world: World, top: Int?) -> Text {
   air = world.air_cells()
   [x, y, z] = world.size

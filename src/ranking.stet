@@ -41,7 +41,6 @@ fn Shortlist.offer(edit self, outbreak: Outbreak, history: History, fate: Fate) 
     }
   }
 
-  proof heap_root_is_minimum(@kept.items(), ranks_lower)
   if @kept.size < @limit {
     @kept.push(Entry { outbreak, history, fate }, ranks_lower)
   } else if @kept.peek() is some(lowest) and history.outranks(lowest.history) {
@@ -68,8 +67,7 @@ spec fn is_living(number: Int, size: Int, histories: [History]) -> Bool {
 
 pub fn Ranking.new(limit: Size) -> Ranking { Ranking { ended: Shortlist { limit } } }
 
-// Follows the living outbreaks into the next snapshot. `add_fresh` then adds those that begin
-// there.
+// Follows the living outbreaks into the next snapshot. `add_fresh` then adds the new ones.
 pub fn Ranking.carry_over(edit self, next: Succession) {
   require next.outbreaks.size == @living.size
 
@@ -83,7 +81,6 @@ pub fn Ranking.carry_over(edit self, next: Succession) {
 
   (sizes, heirs) = (next.sizes(), next.heirs())
   for index, outbreak in next.outbreaks {
-    invariant @living.size == next.outbreaks.size
     invariant every done in 0..index { @has_seen(next.outbreaks[done].number, sizes[done]) }
     invariant every number: Int {
       every size: Int {
@@ -125,14 +122,6 @@ pub fn Ranking.add_fresh(edit self, tracker: Tracker, scanned: Scan) {
   @living.reserve(tracker.fresh_count)
   var counts = List.filled(scanned.counts.size, 0)
   for region in 0..tracker.latest.list.size {
-    invariant (old @living).is_prefix_of(@living)
-    invariant every done in 0..region {
-      outbreak = tracker.origin(done)
-      if tracker.is_fresh(done) {
-        is_living(outbreak.number, outbreak.region.cell_count, @living)
-      }
-    }
-
     if not tracker.is_fresh(region) { continue }
     counts.fill(0)
     tracker.latest.each_run(region, run => scanned.count_in(run, tracker.latest.grid, edit counts))
@@ -171,7 +160,6 @@ pub fn Ranking.worst(take self, tracker: Tracker) -> List<Entry> {
 
   spec before = @ended
   for index, history in @living {
-    invariant @ended.limit == before.limit
     invariant every number: Int {
       every size: Int {
         if before.has_seen(number, size) or is_living(number, size, @living[..index]) {

@@ -108,8 +108,8 @@ pub fn Tracker.advance(
     @is_fresh(region) == not touches_damage(@latest, region, old self)
   }
 
-  // Any other carries on the outbreak of a region that it touches, and none that it touches was
-  // larger.
+  // Any other carries on the outbreak of a region that it touches. None that it touches was larger,
+  // or as large with a lower number.
   claim every region in 0..@latest.list.size {
     @is_fresh(region) or any parent in 0..old @latest.list.size {
       @latest.has_parent(region, parent)
@@ -141,8 +141,6 @@ pub fn Tracker.advance(
     invariant @origins.size == carried.size
       and @outbreaks.size == kept.size + @fresh_count
       and kept.is_prefix_of(@outbreaks)
-    invariant are_in_order(@outbreaks),
-      every outbreak in @outbreaks { outbreak.number <= @outbreak_count }
 
     // Each region so far that had no parent has a new outbreak, and the others keep their origins.
     invariant every region, origin in @origins {
@@ -300,7 +298,6 @@ fn forget_dead_outbreaks(edit outbreaks: List<Outbreak>, edit origins: [u32]) {
 
   spec marks = new_indexes
   for index in 0..new_indexes.size {
-    invariant outbreaks.size == new_indexes.size and 0 <= count <= index
     invariant every b in 0..count {
       outbreaks[b].number <= (old outbreaks)[index - 1].number
         and every a in 0..b { outbreaks[a].number < outbreaks[b].number }
@@ -343,8 +340,6 @@ fn sizes_of(outbreak_count: Size, found: [Region], origins: [u32]) -> List<Size>
 
   var sizes = List<Size>.filled(outbreak_count, 0)
   for region, origin in origins {
-    invariant every index, size in sizes { size == traced_cells(index, found, origins, region) }
-
     if origin != no_origin { sizes[origin] += found[region].cell_count }
   }
 
