@@ -4,18 +4,31 @@
 them back to the cells where they first appeared. It joins bad cells into regions, tells fresh
 outbreaks from spreading damage, and says which boundary or grid seam each outbreak touches.
 
-    blowup [--mask FILE] [--cells] CASE SNAPSHOT...
+    blowup [--top N | --cells] [--mask FILE] CASE SNAPSHOT...
 
-Give the snapshots oldest first. `--cells` lists every cell of each outbreak. It exits with 0 if all
-the snapshots are clean, 1 if any has bad cells, and 2 if the input can't be used.
+Give the snapshots oldest first. `--top` gives a short report that ranks the N worst outbreaks, where N
+is a whole number of 1 or more. Without it every region is listed, and `--cells` also lists every cell of
+each outbreak. It exits with 0 if all the snapshots are clean, 1 if any has bad cells, and 2 if the input
+can't be used.
 
 ## Try it
 
     stet build -o tmp/blowup
     python3 example/make_snapshots.py tmp/room
-    tmp/blowup example/room.json tmp/room/step_*.raw
+    tmp/blowup --top 1 example/room.json tmp/room/step_*.raw
 
-The report begins like this, and ends by tracing the last snapshot's damage to its outbreaks.
+That gives each snapshot's counts, and ends with the outbreak that wrecked the run.
+
+    The worst 1 of 2 outbreaks:
+      outbreak 1 (peak of 6,942 cells in tmp/room/step_5.raw), which began in tmp/room/step_2.raw as 2 cells within x 31-32, y 12, z 6
+        values: 2 negative k
+        touches: seam "block 1/2", solid "desk"
+        sizes: 2 -> 298 -> 2,152 -> 6,942
+        fate: 6,942 cells now
+    Not listed: 1 outbreak, with 102 cells now.
+
+Without `--top`, the full report begins like this, and ends by tracing the last snapshot's damage to its
+outbreaks.
 
     Grid 64 x 32 x 24: checking 48,384 of 49,152 cells
 
@@ -36,6 +49,18 @@ An outbreak's *size* in a snapshot is the number of bad cells that are traced to
 regions together. A region that touches the damage of several outbreaks is traced to the one whose size
 was greatest in the snapshot before, and a tie goes to the lowest number. Size is all that counts, so a
 large harmless patch can take in a small real outbreak.
+
+### Reading the ranking
+Outbreaks are ranked by their peak size, even if they've ended, and a tie goes to the lowest number. The
+peak's snapshot is the first with that size.
+
+- `values:` and `touches:` are from when the outbreak was fresh.
+- `sizes:` has its first six sizes, and then `...` if it lasted longer.
+- `fate:` is its last size, unless that fell to 0. Then it `merged into` the outbreak of a region that
+  touched its last damage, or the lowest-numbered of several. If none did, it's `gone`.
+- `took in:` counts any outbreaks that merged into this one, however indirectly, and names the oldest.
+  If the worst outbreak began harmlessly, the real one may be among those, so try a larger N.
+- `Not listed:` counts the other outbreaks, and their cells in the last snapshot.
 
 ## The input
 A snapshot is a file of bare floats, in which x changes fastest, then y, then z. The case is a JSON
@@ -92,6 +117,11 @@ largest region is kept as a bitmap, so what costs the most is speckle that doesn
 snapshots of 8 million cells take 0.3 s with 30% of the cells bad at random, and 1.5 s and 90 MB with
 5%. `STET_CORES` limits the number of cores.
 
+`--top 10` or `--top 10000` takes about as long as the full report, or less. It keeps about 140 bytes more
+for each living outbreak, and no more than N of those that have ended. Only a ranking that isn't short
+costs more: listing all of several hundred thousand outbreaks takes up to twice as long, and all of 4
+million takes five times as long.
+
 ## What's proved, and what's tested
 ### Proved, for all inputs
 SPEC.md's three rules are proved from the bytes of the files to the findings that the report is
@@ -107,7 +137,12 @@ claims of `read_domain`, `run_job` and [src/findings.stet](src/findings.stet) ti
 - **A region is fresh just when it touches no bad cell of the snapshot before.**
 - Every bad cell is in one region, and no other cell is in any. Bad cells that touch are in the same
   region, and a chain of touching bad cells joins any two cells of a region.
-- A region that isn't fresh carries on the outbreak of an earlier region that it touches.
+- A region that isn't fresh carries on the outbreak of an earlier region that it touches. No outbreak
+  that it touches was larger in the snapshot before, or as large with a lower number. An outbreak's size
+  is the sum of its regions' sizes, and counting a region's cells is only tested.
+- No outbreak that's left out of the ranking reached a size above the peak of one that's in it, and the
+  peaks are listed greatest first. That covers the sizes that the ranking is given. Giving it every
+  snapshot, and that a listed peak is no more than its outbreak really reached, are only tested.
 - In all of these, two cells touch just when they share a grid point, also across a periodic side,
   which is a side of the real cells.
 - Looking up the boundaries, seams and boxes beside a row of bad cells finds all that it touches, and
@@ -132,16 +167,20 @@ claims of `read_domain`, `run_job` and [src/findings.stet](src/findings.stet) ti
   cells and `values:` line.
 - The rest of an outbreak's `touches:` line: that all its cells are looked up, where the grid's own
   sides are, and whether it touches the mask's cells.
-- Which outbreak merged damage is traced to, which others its line names, and the summary.
+- Which other outbreaks the line for merged damage names, and the summary.
+- The rest of the ranking: how many it lists, its ties, each peak's snapshot, and the `sizes:`,
+  `took in:`, `fate:` and `Not listed:` lines.
+- That every count, number and size in the short report agrees with the full one.
 - The report's wording, the heading's count of checked cells, and the exit code.
 - The warning about the snapshots' order.
 
-The whole report is compared with a plain model's on generated simulations, also when each snapshot is
-cut into several jobs. With ghost layers, it's also compared with the report on the same simulation
+Both reports are compared whole with a plain model's on generated simulations, also when each snapshot is
+cut into several jobs. With ghost layers, the full one is also compared with that of the same simulation
 without them. The regions are compared with a plain search's on larger grids. A snapshot is cut short
 or written over at each file operation in turn. The built program is run on snapshots of 8 million
 cells, some with solids, a mask, periodic sides, ghosts, a header and interleaved fields, and it's
-timed with 16,000 boundaries, seams and boxes.
+timed with 16,000 boundaries, seams and boxes. Its short report is compared with one that's worked out
+from the full report's words, and its memory is measured as 2 million outbreaks begin and end.
 
 ### Checked on every run
 - A snapshot or a mask of the wrong size is refused before anything is reported.
