@@ -1,7 +1,7 @@
 # Notes
 
 ## Open questions
-None.
+- **May a run exit with 0 when its last snapshot is cut off and all the others are clean?** The ticket gives it the exit code of the snapshots before. But 0 says that all are clean, and a script sees nothing else, so that would break rule 7 just when the only damage may be in the cut-off file. Here such a run gets the report that the ticket asks for, and exits with 2. To have it exit with 0, say that rule 7 doesn't cover the exit code.
 
 ## Rules that must always hold
 1. A cell that I declared solid or unused never counts as a failure, whatever is stored in it.
@@ -15,6 +15,8 @@ None.
 9. Nothing that's stored in a ghost cell of a snapshot ever changes the report.
 10. No outbreak that's left out of the ranking had a greater peak than one that's in it.
 11. `--top` changes only what's shown: every count, number and size agrees with the full report.
+12. Every count, region and outbreak is what I'd get by leaving a cut-off last snapshot off the list.
+13. Nothing that's stored in a cut-off file changes the report. Only its size does.
 
 ## Other rules that a user would notice
 - Snapshots are bare arrays on one structured grid, which a case file describes. A grid of several blocks has to be stored as one array, with its seams declared.
@@ -35,7 +37,8 @@ None.
 - A surface that meets the real cells only along an edge has no face of one, so it's refused. One that lies inside the ghosts is refused on a periodic axis too, and isn't moved to the far side.
 - Snapshots are never reordered, or refused for their order. If the numbers in two neighboring names count down, there's one warning on standard error. It goes by the first number in which the two differ, which may be a time such as `0.25` or `5e-05`, and has no sign.
 - In a name, `2.9` is later than `2.11`, unless that number ends in a spare 0 in some name, as in `case2.10`. Then what follows the point is taken as a step.
-- One snapshot of the wrong size stops the whole run, even a last one that the crash cut off. Leave it out and run again.
+- Whether the last snapshot is cut off is decided once, before the scan. It's still left out if it's finished later, and one that's cut short later stops the run with 2.
+- Only a regular file, or a link to one, can be cut off. A device such as `/dev/null` is refused.
 - A large snapshot is read in parts. If it's replaced or removed between two of them, the run stops with 2, and the report ends at the snapshot before.
 - A snapshot that's listed twice is read twice.
 - A snapshot or a mask has to be a file, and not a pipe.
