@@ -24,6 +24,7 @@ const exit_trouble = 2
 
 // Finds the broken values in a flow simulation's snapshots, and the cells where they began.
 // Exits with 0 if all are clean, 1 if any has bad cells, and 2 if the input can't be used.
+// A last snapshot that's cut off is left out, and then it exits with 2 if the others are clean.
 data Options {
   case: cli.File,        // a JSON file that describes the grid and the fields
   snapshots: Snapshots,  // the raw results, oldest first
@@ -78,6 +79,23 @@ fn open_sized(file: cli.File, expected_bytes: Size) -> io.File {
   }
 
   opened
+}
+
+// Returns the size of a regular file that has too few bytes. It doesn't open the file.
+fn size_if_short(file: cli.File, expected_bytes: Size) -> Int? {
+  stat = try io.stat(file.path())
+  if stat.kind is :file and stat.size < expected_bytes { stat.size } else { none }
+}
+
+// Returns the last snapshot's size if it's cut off, and refuses any other wrong size.
+fn check_sizes(snapshots: [cli.File], expected_bytes: Size) -> Int? {
+  for index, file in snapshots {
+    may_be_cut_off = index > 0 and index == snapshots.size - 1
+    if may_be_cut_off and size_if_short(file, expected_bytes) is some(size) { return size }
+    _ = open_sized(file, expected_bytes)
+  }
+
+  none
 }
 
 fn read_domain(case: Case, mask: cli.File?) -> Domain {
@@ -166,12 +184,13 @@ fn warn_of_order(names: [Text]) {
   io.print_error("blowup: warning: {pair}. Snapshots are taken in the order given.")
 }
 
-// Returns true if any snapshot has a bad cell.
-fn run(options: Options, cuts: Cuts) -> Bool {
+// Returns the exit code.
+fn run(options: Options, cuts: Cuts) -> u8 {
   case = read_case(options.case)
 
-  // This finds a cut-off file before a long scan, and a wrong grid before memory is taken for it.
-  for file in options.snapshots { _ = open_sized(file, case.snapshot_bytes) }
+  // This finds a wrong size before a long scan, and a wrong grid before memory is taken for it.
+  cut_off_at = check_sizes(options.snapshots, case.snapshot_bytes)
+  files = options.snapshots[..options.snapshots.size - if cut_off_at is none { 0 } else { 1 }]
 
   cells = read_domain(case, options.mask)
   names = options.snapshots.map(file => printf.replace_control_chars(file.text()))
@@ -181,7 +200,6 @@ fn run(options: Options, cuts: Cuts) -> Bool {
 
   // All the cores share one snapshot, so only one is in memory. While a core joins up its regions
   // and reports on it, the others go on to the next.
-  files = options.snapshots
   (progress, _) = cores.fold_stream(
     0,
     (edit index) => {
@@ -197,24 +215,27 @@ fn run(options: Options, cuts: Cuts) -> Bool {
     (edit so_far, take done) => so_far.add(done, files[done.job.snapshot], cells, writer),
   )
 
+  if cut_off_at is some(size) { io.with_stdout(add => writer.cut_off(size, add)) }
+
   tracker = progress.findings.tracker
   worst = if take progress.ranking is some(ranks) { ranks.worst(tracker) } else { none }
   io.with_stdout(add => writer.summary(tracker, worst, add))
-  tracker.outbreak_count > 0
+  if tracker.outbreak_count > 0 { return exit_bad_cells }
+
+  // The only damage may be in the snapshot that was left out, so the run can't be called clean.
+  if cut_off_at is none { exit_clean } else { exit_trouble }
 }
 
 fn main() -> u8 { command(Cuts {}) }
 
 fn command(cuts: Cuts) -> u8 {
   options = cli.read<Options>("blowup", reject_repeats: true) catch e { return cli.report(e) }
-  has_bad_cells = with Spares = SparePages() { run(options, cuts) } catch failure {
+  with Spares = SparePages() { run(options, cuts) } catch failure {
     message = match failure {
       BadFile(bad) => "{bad.name}: {bad.problem}"
       io.Error(e) => "{e.unquoted()}"
     }
 
-    return io.report(exit_trouble, "blowup: {system.unquoted_line(message)}")
+    io.report(exit_trouble, "blowup: {system.unquoted_line(message)}")
   }
-
-  if has_bad_cells { exit_bad_cells } else { exit_clean }
 }

@@ -90,6 +90,12 @@ fn Report.add_spreading<E>(self, edit out: Text, tracker: Tracker, add: fn([u8])
   }
 }
 
+// Says that the last snapshot has only `size` bytes.
+pub fn Report.cut_off<E>(self, size: Int, add: fn([u8]) fails E) fails E {
+  add("{@names[@names.size - 1]}: cut off at {size.with_commas()} ")
+  add("of {@case.snapshot_bytes.with_commas()} bytes, and left out\n")
+}
+
 // A short report gives `worst`, which is listed in place of the last snapshot's outbreaks.
 pub fn Report.summary<E>(self, tracker: Tracker, worst: List<Entry>?, add: fn([u8]) fails E)
     fails E {
