@@ -1046,6 +1046,43 @@ test "a snapshot that's cut short during the run is never reported as clean" wit
   })
 }
 
+// The last file is finished or cut short just before each file operation in turn.
+test "a last snapshot that changes size is checked whole, left out or refused" with scenarios {
+  (whole, short) = ("...... ...... .....N", "...... ......")
+  (at_first, later) = each((short, whole), (whole, short))
+  with_case(duct, () => {
+    draw("a", "...... ...... ......")
+    draw("b", whole)
+    checked = run_command("case a b")
+    draw("b", short)
+    left_out = run_command("case a b")
+
+    var operation = 1, results = List<CommandResult>()
+    loop {
+      draw("b", at_first)
+      (result, was_changed) = sim.pause_at_file_operation(
+        operation,
+        1m,
+        () => run_command("case a b"),
+        _ => {
+          draw("b", later)
+          true
+        },
+      )
+      if result != checked and result != left_out {
+        expect at_first == whole and result.exit_code == 2
+        expect result.stderr.starts_with("blowup: b: ") and not result.stdout.contains("b: ")
+      }
+
+      results.push(result)
+      if was_changed is none { break }
+      operation += 1
+    }
+
+    expect results.has(checked) and results.has(left_out)
+  })
+}
+
 fn run_on(world: World, top: Int? = none) -> CommandResult {
   write_file("case", world.case_file())
   write_file("mask", world.mask)
@@ -1055,12 +1092,18 @@ fn run_on(world: World, top: Int? = none) -> CommandResult {
     arguments += " s{index}"
   }
 
+  if world.cut_off is some(written) {
+    write_file("s{world.snapshots.size}", written)
+    arguments += " s{world.snapshots.size}"
+  }
+
   run_command(arguments)
 }
 
 fn expect_models_report(world: World, top: Int? = none) {
   expected = model.report(world, top)
-  exit_code = if expected.contains("No bad cells") { 0 } else { 1 }
+  without_bad_cells = if world.cut_off is none { 0 } else { 2 }
+  exit_code = if expected.contains("No bad cells") { without_bad_cells } else { 1 }
   expect run_on(world, top) == CommandResult { exit_code, stdout: expected }
 }
 
@@ -1099,6 +1142,36 @@ test "both reports match when outbreaks last" (seed: u64) with scenarios {
   scenarios.run(main, autostart: false, () => {
     expect_models_report(world)
     for top in [1 + Int(seed % 5), 1000] { expect_models_report(world, top) }
+  })
+}
+
+test "both reports match when the last snapshot is cut off" (seed: u64) with scenarios {
+  set_time_limit(120s)
+  world = worlds.make(seed).with_ghosts(seed).with_cut_off(seed)
+  scenarios.run(main_in_small_jobs, autostart: false, () => {
+    expect_models_report(world)
+    expect_models_report(world, 2)
+  })
+}
+
+// This needs no model.
+test "a cut-off snapshot adds one line to the report, whatever it holds" (seed: u64)
+    with scenarios {
+  set_time_limit(120s)
+  whole = worlds.make(seed)
+  crashed = whole.with_cut_off(seed)
+  top: Int? = if seed % 2 == 0 { none } else { 2 }
+  scenarios.run(main, autostart: false, () => {
+    result = run_on(crashed, top)
+    (before, some(rest)) =
+      result.stdout.cut_text("s{whole.snapshots.size}: cut off at ") else panic("it has no line")
+    (_, some(after)) = rest.cut('\n') else panic("its line has no end")
+    expect before + after == run_on(whole, top).stdout
+
+    for filler in [u8(0), 0xff] {
+      cut_off = crashed.cut_off.map(written => List.filled(written.size, filler))
+      expect run_on(World { ..crashed, cut_off }, top) == result
+    }
   })
 }
 

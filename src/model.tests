@@ -203,6 +203,11 @@ pub fn report(world: World, top: Int?) -> Text {
     story.push(blobs)
   }
 
+  if world.cut_off is some(written) {
+    text += "s{world.snapshots.size}: cut off at {written.size.with_commas()} of "
+    text += "{world.snapshot_file(0).size.with_commas()} bytes, and left out\n"
+  }
+
   text + world.summary(births, story, top)
 }
 

@@ -19,6 +19,7 @@ pub data World {
   is_interleaved: Bool,
   header_bytes: Size,
   footer_bytes: Size,
+  cut_off: List<u8>? = none,  // what was written of one more snapshot
 }
 
 pub const axis_names = ["x", "y", "z"]
@@ -150,6 +151,16 @@ pub fn World.with_ghosts(self, seed: u64) -> World {
   }
 
   world
+}
+
+// Returns the same simulation, which died as it wrote one more snapshot. That often has no bytes,
+// or lacks just one.
+pub fn World.with_cut_off(self, seed: u64) -> World {
+  var rng = random.new(~seed)
+  next = World { ..self, snapshots: [any_snapshot(edit rng, @mask.size, @fields.size)] }
+  var written = next.snapshot_file(0)
+  written.truncate([0, written.size - 1, rng.below(written.size)][rng.below(3)])
+  World { ..self, cut_off: written }
 }
 
 pub fn World.position(self, cell: Int) -> [Int; 3] {

@@ -36,5 +36,24 @@ mkdir results
 expect_exit 2 "$PROGRAM" case.json results
 expect_text err 'folder'
 
+# Only a file can be cut off, though these others have fewer bytes than this case calls for too.
+echo '{"grid": [100, 100, 10], "precision": "f32", "fields": [{"name": "p"}]}' > wide.json
+head -c 400000 /dev/zero | tr '\000' z > whole.raw
+head -c 1000 whole.raw > short.raw
+ln -s short.raw link.raw
+for last in short.raw link.raw; do
+  expect_exit 1 "$PROGRAM" wide.json whole.raw "$last"
+  expect_text out "$last: cut off at 1,000 of 400,000 bytes, and left out"
+  [ ! -s err ] || { echo "$last: expected no message, but got: $(cat err)"; exit 1; }
+done
+
+mkfifo pipe
+ln -s missing.raw dangling.raw
+for last in results pipe /dev/null missing.raw dangling.raw; do
+  expect_exit 2 "$PROGRAM" wide.json whole.raw "$last"
+  expect_text err "$last"
+  [ ! -s out ] || { echo "$last: expected no report, but got: $(cat out)"; exit 1; }
+done
+
 expect_exit 0 "$PROGRAM" --help
 expect_text out usage
