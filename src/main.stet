@@ -83,13 +83,40 @@ fn open_sized(file: cli.File, expected_bytes: Size) -> io.File {
 
 // Returns the size of a regular file that has too few bytes. It doesn't open the file.
 fn size_if_short(file: cli.File, expected_bytes: Size) -> Int? {
+  claim never uses files except [io.stat]
+
   stat = try io.stat(file.path())
   if stat.kind is :file and stat.size < expected_bytes { stat.size } else { none }
 }
 
+spec fn has_size(file: cli.File, bytes: Size) -> Bool {
+  every contents: List<u8> {
+    if io.holds(file.path().display(), contents) { contents.size == bytes }
+  }
+}
+
 // Returns the last snapshot's size if it's cut off, and refuses any other wrong size.
 fn check_sizes(snapshots: [cli.File], expected_bytes: Size) -> Int? {
+  // Only the last of several is left out, and only if it was seen to be a short file of that size.
+  claim never uses files except [files.read]
+  claim if succeeds and result is some(size) {
+    snapshots.size > 1 and size < expected_bytes and any io.stat(path) returned some(stat) {
+      path.display() == snapshots[snapshots.size - 1].path().display()
+        and stat.kind is :file
+        and stat.size == size
+    }
+  }
+
+  // Every snapshot that's kept had the right size.
+  claim if succeeds {
+    every index, file in snapshots {
+      (result is not none and index == snapshots.size - 1) or has_size(file, expected_bytes)
+    }
+  }
+
   for index, file in snapshots {
+    invariant every earlier in snapshots[..index] { has_size(earlier, expected_bytes) }
+
     may_be_cut_off = index > 0 and index == snapshots.size - 1
     if may_be_cut_off and size_if_short(file, expected_bytes) is some(size) { return size }
     _ = open_sized(file, expected_bytes)
@@ -186,6 +213,14 @@ fn warn_of_order(names: [Text]) {
 
 // Returns the exit code.
 fn run(options: Options, cuts: Cuts) -> u8 {
+  // A run that left a snapshot out is never called clean.
+  claim if succeeds and result == exit_clean { last check_sizes returned none }
+
+  // A snapshot that's cut off is never scanned.
+  claim before run_job(job, _, _, _, _) {
+    job.snapshot < options.snapshots.size - 1 or last check_sizes returned none
+  }
+
   case = read_case(options.case)
 
   // This finds a wrong size before a long scan, and a wrong grid before memory is taken for it.
