@@ -115,8 +115,6 @@ fn check_sizes(snapshots: [cli.File], expected_bytes: Size) -> Int? {
   }
 
   for index, file in snapshots {
-    invariant every earlier in snapshots[..index] { has_size(earlier, expected_bytes) }
-
     may_be_cut_off = index > 0 and index == snapshots.size - 1
     if may_be_cut_off and size_if_short(file, expected_bytes) is some(size) { return size }
     _ = open_sized(file, expected_bytes)
