@@ -9,7 +9,7 @@ outbreaks from spreading damage, and says which boundary or grid seam each outbr
 Give the snapshots oldest first. `--top` gives a short report that ranks the N worst outbreaks, where N
 is a whole number of 1 or more. Without it every region is listed, and `--cells` also lists every cell of
 each outbreak. It exits with 0 if all the snapshots are clean, 1 if any has bad cells, and 2 if the input
-can't be used.
+can't be used. A last snapshot that the crash [cut off](#a-last-snapshot-thats-cut-off) is left out.
 
 ## Try it
 
@@ -91,6 +91,27 @@ that's left out means the whole of it. The grid's own sides need no declaring: t
 For shapes that aren't boxes, `--mask` takes a file with one byte for each cell, in a snapshot's
 order: 0 for air, 1 for solid and 2 for unused.
 
+### A last snapshot that's cut off
+A solver often dies while it's writing. The last snapshot on the command line is *cut off* if it's a file
+with fewer bytes than the case calls for, even none, and even if only some of its footer is missing. If at
+least one snapshot comes before it, it's left out, and gets one line after theirs and before the summary.
+
+    s4: cut off at 1,000 of 1,200 bytes, and left out
+
+- Both numbers count any header and footer. None of its values are checked, so only its size matters.
+- The rest of the report is that of the snapshots before it, with `--top`, `--cells` and `--mask` too. So
+  the summary doesn't count it, and "now" means the last whole snapshot.
+- The exit code is 1 if those have bad cells. **If they're all clean, it's 2 and not 0,** since the only
+  damage may be in the file that was left out. The report is given either way.
+- Its name still counts for the warning about the snapshots' order. Nothing else is written to standard
+  error.
+
+These are refused with 2, before anything is reported:
+
+- a short snapshot that isn't the last, or that's the only one;
+- a snapshot that's too long, missing, a folder or a pipe, even the last;
+- a mask of the wrong size.
+
 ### Ghost cells
 If the solver stores ghost cells around the real grid, give them in `ghost_layers`, and not as `unused`.
 Unused cells at the ends of a periodic axis keep its sides apart, so damage that wraps around would be
@@ -149,6 +170,9 @@ claims of `read_domain`, `run_job` and [src/findings.stet](src/findings.stet) ti
   no others.
 - The rule on a value's bits is the same as comparing floats, provided that a limit is rounded down
   correctly for `f32`.
+- A snapshot is only left out if it's the last of several, and was seen to be a file with too few bytes.
+  It's then given to no core to scan, and the run doesn't exit with 0. That every such file is left out,
+  and not refused, is only tested.
 
 ### Where the proofs stop
 - They suppose that a file doesn't change while it's read, and they're about runs that get that far:
@@ -171,19 +195,23 @@ claims of `read_domain`, `run_job` and [src/findings.stet](src/findings.stet) ti
 - The rest of the ranking: how many it lists, its ties, each peak's snapshot, and the `sizes:`,
   `took in:`, `fate:` and `Not listed:` lines.
 - That every count, number and size in the short report agrees with the full one.
-- The report's wording, the heading's count of checked cells, and the exit code.
+- A cut-off snapshot's line, and that the rest of the report is the one without that file, whatever it
+  holds.
+- The report's wording, the heading's count of checked cells, and the rest of the exit code.
 - The warning about the snapshots' order.
 
 Both reports are compared whole with a plain model's on generated simulations, also when each snapshot is
 cut into several jobs. With ghost layers, the full one is also compared with that of the same simulation
-without them. The regions are compared with a plain search's on larger grids. A snapshot is cut short
+without them. With a cut-off snapshot, both are compared with the model's, and with those without that
+file. The regions are compared with a plain search's on larger grids. A snapshot is cut short, finished
 or written over at each file operation in turn. The built program is run on snapshots of 8 million
 cells, some with solids, a mask, periodic sides, ghosts, a header and interleaved fields, and it's
 timed with 16,000 boundaries, seams and boxes. Its short report is compared with one that's worked out
 from the full report's words, and its memory is measured as 2 million outbreaks begin and end.
 
 ### Checked on every run
-- A snapshot or a mask of the wrong size is refused before anything is reported.
+- A snapshot or a mask of the wrong size is refused before anything is reported, unless it's a last
+  snapshot that's cut off.
 - A snapshot whose size or modification time changes while it's scanned, or that's replaced between
   two of its parts, ends the run with 2. A change that keeps the size and the time isn't noticed, as
   when a solver writes through a memory mapping. So stop the solver first. Nor is a file that was
