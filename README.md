@@ -145,46 +145,41 @@ million takes five times as long.
 
 ## What's proved, and what's tested
 ### Proved, for all inputs
-SPEC.md's three rules are proved from the bytes of the files to the findings that the report is
-written from. [src/plain.stet](src/plain.stet) says what a plain value-by-value check finds, and the
-claims of `read_domain`, `run_job` and [src/findings.stet](src/findings.stet) tie the program to it.
+The first three are SPEC.md's rules. All have the limits under [Where the proofs stop](#where-the-proofs-stop).
 
-- **Solid, unused and ghost cells never count.** The cells that are skipped are just the ghosts and
-  those in a solid or unused box or marked in the mask, and none of them is ever counted or put in a
-  region.
+- **Solid, unused and ghost cells never count.** None of them is counted or put in a region, whether
+  the case or the mask declares it, and no other cell is skipped.
 - **A snapshot's counts are exact.** Its number of bad cells, and its number of each fault in each
   field, are those of checking each value in turn, for every precision, byte order, layout and header.
-  That includes that the quick screen on the sign and exponent bytes misses nothing.
-- **A region is fresh just when it touches no bad cell of the snapshot before.**
+  Rounding a field's limit down to an `f32` is only tested.
+- **A region is fresh if, and only if, it touches no bad cell of the snapshot before.**
 - Every bad cell is in one region, and no other cell is in any. Bad cells that touch are in the same
   region, and a chain of touching bad cells joins any two cells of a region.
-- A region that isn't fresh carries on the outbreak of an earlier region that it touches. No outbreak
-  that it touches was larger in the snapshot before, or as large with a lower number. An outbreak's size
-  is the sum of its regions' sizes, and counting a region's cells is only tested.
-- No outbreak that's left out of the ranking reached a size above the peak of one that's in it, and the
-  peaks are listed greatest first. That covers the sizes that the ranking is given. Giving it every
-  snapshot, and that a listed peak is no more than its outbreak really reached, are only tested.
-- In all of these, two cells touch just when they share a grid point, also across a periodic side,
-  which is a side of the real cells.
-- Looking up the boundaries, seams and boxes beside a row of bad cells finds all that it touches, and
-  no others.
-- The rule on a value's bits is the same as comparing floats, provided that a limit is rounded down
-  correctly for `f32`.
-- A snapshot is only left out if it's the last of several, and was seen to be a file with too few bytes.
-  It's then given to no core to scan, and the run doesn't exit with 0. That every such file is left out,
-  and not refused, is only tested.
+- Cells touch if, and only if, they share a face, an edge or a corner, also across a periodic side.
+- Spreading damage is traced to an outbreak that it touches: the one that was largest in the snapshot
+  before, or in a tie the lowest-numbered. An outbreak's size is the sum of its regions' sizes, but
+  counting a region's cells is only tested.
+- No outbreak that's left out of the ranking had a greater peak than one that's in it, and the peaks are
+  listed greatest first. It's only tested that the ranking gets the right sizes from every snapshot, and
+  that it never overstates a peak.
+- Looking up what a row of bad cells touches finds every such boundary, seam and box, and no others.
+- A snapshot is only called cut off if it's the last of several, and was a file with too few bytes.
+  It's then not scanned, and the run doesn't exit with 0. It's only tested that such a file is never
+  refused instead.
+
+[src/plain.stet](src/plain.stet) defines the value-by-value check. The claims of `read_domain`, `run_job`
+and [src/findings.stet](src/findings.stet) tie the program to it.
 
 ### Where the proofs stop
-- They suppose that a file doesn't change while it's read, and they're about runs that get that far:
-  nothing is proved about crashing, time or memory.
-- They start from the options, the case and each field's rule as they were parsed, and end before the
-  report is put into words.
-- They cover scanning each part of a snapshot, and putting the parts together. The lines of `run` and
-  `Progress.add` that connect those, by handing each core the right file and skipped cells and then
-  handing on its part, are only tested.
+- They suppose that a file doesn't change while it's read. Nothing is proved about crashes, time or
+  memory.
+- They start after the options and the case file are parsed, and end before the report is put into words.
+- They cover scanning each part of a snapshot, and putting the parts together, but not handing out that
+  work. So it's only tested that every whole snapshot is scanned, in the order given, and that each part
+  gets the right file and the right cells to skip.
 
 ### Only tested
-- Parsing the command line and the case file, and rounding a limit for `f32`.
+- Parsing the command line and the case file.
 - That the whole report with ghost layers is the one without them, apart from its heading and its cell
   numbers, and so that nothing in a ghost changes it.
 - How many regions there are, and how many of them are fresh. Each one's number, size, bounds, listed
