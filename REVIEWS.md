@@ -47,3 +47,44 @@ README.md said it was proved that a snapshot is only left out if it's the last a
 copy whose `run` always drops the last snapshot, the four claims of `run` and `check_sizes` still prove.
 They say which file may be called cut off, and no claim says that all the others are scanned. README.md
 now gives that as only tested. Its other rules match their claims.
+
+## 2027-01-07, a second review, at a1c249d
+**Two bugs, both in the warning about the snapshots' order.** Each lets damage be traced backwards with no
+warning. No count, region or outbreak was wrong for the order that was given.
+
+### Bugs
+1. **There's no warning if the names differ before the numbers that count down.**
+   - Input: README.md's example, with step_4.raw and step_5.raw renamed to restart_4.raw and restart_5.raw,
+     as after a restart. `blowup example/room.json tmp/room/*.raw` then has restart_5.raw before step_1.raw.
+   - Right: one warning. NOTES.md promises it "if the numbers in two neighboring names count down", going
+     by "the first number in which the two differ", and those are 5 and 1.
+   - Seen: standard error is empty, and the report says `3 outbreaks in 5 snapshots. The first began in
+     restart_4.raw as 2,152 cells`. There were two, and the first began in step_2.raw as 2 cells. The
+     warning is also missed for a cut-off file, as in `step_0100.raw crash_0050`.
+2. **A spare 0 in one number changes how the names' other numbers are read.**
+   - Input: `from_0.00/t_0.5.raw from_0.00/t_0.25.raw from_0.50/t_0.75.raw`, which is the order of `ls -v`.
+     The grid is 8 x 1 x 1 with one `f32` field. Cell 3 is a NaN at 0.25, and cells 0-6 are later.
+   - Right: a warning that 0.5 is given before 0.25, and none for the right order. NOTES.md only takes a
+     number as a step if "that number ends in a spare 0 in some name", and none after `t_` does.
+   - Seen: no warning, and `The first began in from_0.00/t_0.5.raw as 7 cells`. The right order gets the
+     warning instead. With the folders named from_0 and from_0.5, both orders are judged rightly.
+
+### What was tried, on the built program
+- About 2,700 random runs against a new model, with `--cells` and with `--top`, all of which matched. Each
+  snapshot was large enough to be read in two to four parts, and damage, boxes and masked cells were put
+  where parts and pieces meet. The runs had up to 1,100 fields, mixed faults, limits among the tiniest
+  floats, 4 GB headers, 2 GB footers, cut-off files, and `STET_CORES` from 1 to 256.
+- 60 more under valgrind, which stood in for a processor without AVX-512.
+- About 70 odd case files: repeated keys, nulls, huge and fractional numbers, a byte-order mark, other
+  encodings, deep nesting, and names in other scripts.
+- A mask of 4.6 GB (11 s and 7 GB), terrain made of a million boxes (3 s), and 250,000 buildings on a flat,
+  speckled grid (6 s).
+- Standard input as a file, the program piped into itself, its own output as the last snapshot, closed
+  outputs, and a stalled reader of the report, which cost no more memory.
+
+### For the owner to decide
+1. **Boxes that share a name can flood even the short report.** NOTES.md says that the name is listed once
+   for each. With 62,500 boxes named "terrain" under a fresh outbreak that fills the grid, `--top 1` prints
+   two `touches:` lines of 1 MB each. Should a name be listed just once?
+2. **`"x": null` counts as an axis that's left out.** So a script that fails to fill in a solid's place gets
+   the first review's case 3, in which NaNs are `clean`. A null `limit` or `solids` is refused. Should this be?
