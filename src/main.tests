@@ -771,6 +771,58 @@ test "snapshots that are named by their times are judged by those times" with sc
   })
 }
 
+test "a restart that the shell puts first gets the warning" with scenarios {
+  with_case(case_of([8, 1, 1], `"periodic": []`), () => {
+    draw("restart_4.raw", ".EEEEE..")
+    draw("restart_5.raw", "EEEEEEE.")
+    draw("step_1.raw", "........")
+    draw("step_2.raw", "...E....")
+    stdout = """
+      Grid 8 x 1 x 1: checking 8 of 8 cells
+
+      restart_4.raw: 5 bad cells in 1 region (1 fresh, 0 spreading)
+        values: 5 extreme p
+      restart_5.raw: 7 bad cells in 1 region (0 fresh, 1 spreading)
+        values: 7 extreme p
+      step_1.raw: clean
+      step_2.raw: 1 bad cell in 1 region (1 fresh, 0 spreading)
+        values: 1 extreme p
+
+      2 outbreaks in 4 snapshots. The first began in restart_4.raw as 5 cells within x 1-5, y 0, z 0
+        touches: {walls}
+      The first snapshot is already damaged, so its outbreaks may have begun earlier.
+      The worst 1 of 2 outbreaks:
+        outbreak 1 (peak of 7 cells in restart_5.raw), which began in restart_4.raw as 5 cells within x 1-5, y 0, z 0
+          values: 5 extreme p
+          touches: {walls}
+          sizes: 5 -> 7
+          fate: gone in step_1.raw
+      Not listed: 1 outbreak, with 1 cell now.
+
+      """
+    expect run_command("--top 1 case restart_4.raw restart_5.raw step_1.raw step_2.raw")
+      == CommandResult { exit_code: 1, stdout, stderr: given_before("restart_5.raw", "step_1.raw") }
+  })
+}
+
+test "a cut-off snapshot with another kind of name gets the warning" with scenarios {
+  with_case(row_case(8), () => {
+    draw("step_0100.raw", "........")
+    draw("crash_0050", "..")
+    stdout = """
+      Grid 8 x 1 x 1: checking 8 of 8 cells
+
+      step_0100.raw: clean
+      crash_0050: cut off at 8 of 32 bytes, and left out
+
+      No bad cells in 1 snapshot.
+
+      """
+    expect run_command("case step_0100.raw crash_0050")
+      == CommandResult { exit_code: 2, stdout, stderr: given_before("step_0100.raw", "crash_0050") }
+  })
+}
+
 // The ways that solvers write a step or a time into a name.
 type Numbering = plain | padded | after_a_point | shortest | like_python | fixed | scientific
 
