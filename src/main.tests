@@ -1,5 +1,5 @@
 // These tests run the real main on a simulated machine.
-import random
+import random { Rng }
 import sim
 import tasks
 import server/scenarios { CommandResult, run_command, start_command, write_file }
@@ -869,6 +869,40 @@ test "there's a warning just when a snapshot is older than the one before it" (
   with_case(duct, () => {
     expect order_warning(series.map(((_, name)) => name)) == expected
   })
+}
+
+// Returns a name that has just these numbers, with any text and folders around them.
+fn name_with(edit rng: Rng, numbers: [Text]) -> Text {
+  gaps = ["_", "-", "/", "/t", ".f", "..", "east", "_e-", "é"]
+  var name: Text = ["", "step_", "restart_", "old/t-"][rng.below(4)]
+  for position, number in numbers {
+    if position > 0 { name.add(gaps[rng.below(gaps.size)]) }
+    name.add(number)
+  }
+
+  name + [".raw", "_end"][rng.below(2)]
+}
+
+test "the warning goes by the names' numbers, whatever text is around them" (seed: u64)
+    with scenarios {
+  set_time_limit(120s)
+  var rng = random.new(seed)
+  series = List.filled_by(rng.between(2, 5), _ => {
+    List.filled_by(rng.below(4), _ => Text(["9", "09", "10"][rng.below(3)]))
+  })
+
+  names = series.map(numbers => name_with(edit rng, numbers))
+  var expected = ""
+  for at in reverse 1..series.size {
+    (earlier, later) = (series[at - 1], series[at])
+    for position in 0..min(earlier.size, later.size) {
+      if earlier[position] == later[position] { continue }
+      if earlier[position] == "10" { expected = given_before(names[at - 1], names[at]) }
+      break
+    }
+  }
+
+  with_case(duct, () => { expect order_warning(names) == expected })
 }
 
 test "a mask of the wrong size or with an unknown code is refused" with scenarios {
