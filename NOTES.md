@@ -17,6 +17,7 @@
 11. `--top` changes only what's shown: every count, number and size agrees with the full report.
 12. Every count, region and outbreak is what I'd get by leaving a cut-off last snapshot off the list.
 13. Nothing that's stored in a cut-off file changes the report. Only its size does.
+14. Whether I'm warned about the order depends only on the numbers in the snapshots' names.
 
 ## Other rules that a user would notice
 - Snapshots are bare arrays on one structured grid, which a case file describes. A grid of several blocks has to be stored as one array, with its seams declared.
@@ -35,7 +36,7 @@
 - Places may share a name. An outbreak that touches several of them lists that name once for each.
 - The bounds of a region that crosses a periodic side cover all the real cells of that axis.
 - A surface that meets the real cells only along an edge has no face of one, so it's refused. One that lies inside the ghosts is refused on a periodic axis too, and isn't moved to the far side.
-- Snapshots are never reordered, or refused for their order. If the numbers in two neighboring names count down, there's one warning on standard error. It goes by the first number in which the two differ, which may be a time such as `0.25` or `5e-05`, and has no sign.
+- Snapshots are never reordered, or refused for their order. If the numbers in two neighboring names count down, there's one warning on standard error. Their numbers are paired in order, whatever text is around them, and the first pair that's written differently decides. A number may be a time such as `0.25` or `5e-05`, and has no sign.
 - In a name, `2.9` is later than `2.11`, unless that number ends in a spare 0 in some name, as in `case2.10`. Then what follows the point is taken as a step.
 - Whether the last snapshot is cut off is decided once, before the scan. It's still left out if it's finished later, and one that's cut short later stops the run with 2.
 - Only a regular file, or a link to one, can be cut off. A device such as `/dev/null` is refused.

@@ -22,23 +22,26 @@ pub fn first_step_back(names: [Text]) -> Size? {
   changes.first_where(change => change.goes_back(point_separates: has_steps))?.index
 }
 
-// Returns none if the names first differ outside a number, or are the same.
+// Pairs the two names' numbers in order, and returns none if each pair is written alike.
 fn change_at(names: [Text], index: Size) -> Change? {
-  (earlier, later) = (names[index - 1].bytes, names[index].bytes)
-  var at: Size = 0
-  while earlier.get(at) is some(a) and later.get(at) is some(b) {
-    if a.is_digit() and b.is_digit() {
-      (from, to) = (leading_number(earlier[at..]), leading_number(later[at..]))
-      if from.text != to.text { return Change { index, from, to } }
-      at += from.text.size
-    } else if a == b {
-      at += 1
-    } else {
-      break
-    }
+  (earlier, later) = (numbers_in(names[index - 1]), numbers_in(names[index]))
+  for position, from in earlier {
+    to = try later.get(position)
+    if from.text != to.text { return Change { index, from, to } }
   }
 
   none
+}
+
+fn numbers_in(name: [u8]) -> List<Number> {
+  var numbers = List<Number>(), rest = name
+  while rest.find_in(digits) is some(start) {
+    number = leading_number(rest[start..])
+    rest = rest[start + number.text.size..]
+    numbers.push(number)
+  }
+
+  numbers
 }
 
 fn leading_number(text: [u8]) -> Number {
