@@ -741,6 +741,31 @@ test "solid and unused cells never count" with scenarios {
   })
 }
 
+const all_skipped = "there's no cell to check, since each is solid, unused or a ghost"
+
+test "a solid whose axes were forgotten doesn't make a run clean" with scenarios {
+  with_case(row_case(8, `"solids": [{"name": "desk"}]`), () => {
+    draw("s1", each("EEEEEEEE", "NNNNNNNN"))
+    expect run_command("case s1") == refused(all_skipped)
+  })
+}
+
+test "the boxes, the mask and the ghosts have to leave one cell between them" with scenarios {
+  boxes = `"solids": [{"name": "desk", "x": [1, 3]}], "unused": [{"name": "pad", "x": [3, 5]}]`
+  with_case(row_case(8, `"ghost_layers": [1, 0, 0], ` + boxes), () => {
+    draw("s1", "EEEEEEEE")
+    write_file("mask", [0, 0, 0, 0, 0, 1, 2, 0])
+    expect run_command("--mask mask case s1") == refused(all_skipped)
+
+    write_file("mask", [0, 0, 0, 0, 0, 1, 0, 0])
+    expect run_command("--mask mask case s1").exit_code == 1
+    draw("s1", "EEEEEE.E")
+    expect run_command("--mask mask case s1") == CommandResult {
+      stdout: "Grid 8 x 1 x 1: checking 1 of 8 cells\n\ns1: clean\n\nNo bad cells in 1 snapshot.\n",
+    }
+  })
+}
+
 test "snapshots that seem out of order get one warning, and keep their order" with scenarios {
   with_case(duct, () => {
     for name in ["s10", "s9", "s8"] { draw(name, "...... ...... ......") }
