@@ -214,6 +214,13 @@ fn run(options: Options, cuts: Cuts) -> u8 {
   // A run that left a snapshot out is never called clean.
   claim if succeeds and result == exit_clean { last check_sizes returned none }
 
+  // Nor is one that skipped every cell.
+  claim if succeeds and result == exit_clean {
+    any read_domain(described, _) returned declared {
+      any cell in 0..described.grid.stored_count() { not declared.skipped.has(cell) }
+    }
+  }
+
   // A snapshot that's cut off is never scanned.
   claim before run_job(job, _, _, _, _) {
     job.snapshot < options.snapshots.size - 1 or last check_sizes returned none
