@@ -18,6 +18,7 @@
 12. Every count, region and outbreak is what I'd get by leaving a cut-off last snapshot off the list.
 13. Nothing that's stored in a cut-off file changes the report. Only its size does.
 14. Whether I'm warned about the order depends only on the numbers in the snapshots' names.
+15. A run that checks no cell never exits with 0.
 
 ## Other rules that a user would notice
 - Snapshots are bare arrays on one structured grid, which a case file describes. A grid of several blocks has to be stored as one array, with its seams declared.

@@ -99,7 +99,22 @@ pub fn bits_below(end: Int) -> u64 {
   if end <= 0 { 0 } else if end >= 64 { u64.max_value() } else { (u64(1) << end) - 1 }
 }
 
-pub fn Bitmap.count(self) -> Int { count_ones(@words) }
+pub fn Bitmap.count(self) -> Int {
+  // It can't have all of the first `result + 1` cells.
+  claim any cell in 0..result + 1 { not @has(cell) }
+
+  proof one_is_missing(@words, 64 * @words.size)
+  count_ones(@words)
+}
+
+proof fn one_is_missing(words: [u64], end: Int) {
+  require end >= 0
+
+  claim cells_below(words, end) == end
+    or any cell in 0..cells_below(words, end) + 1 { not has_cell(words, cell) }
+
+  if end > 0 { one_is_missing(words, end - 1) }
+}
 
 pub simd fn count_ones(words: [u64]) -> Size {
   claim result == cells_below(words, 64 * words.size)

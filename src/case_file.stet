@@ -112,8 +112,11 @@ pub fn parse(text: [u8]) -> Case {
 
 fn Written.axis(self, along: AxisName) -> Axis {
   (stored_size, ghosts) = (@grid[Int(along)], @ghost_layers[Int(along)])
-  size = Length.of(stored_size - 2 * ghosts)
-    else fail InvalidCase { message: "\"ghost_layers\": leaves no real cell along {along.name}" }
+  size = Length.of(stored_size - 2 * ghosts) else {
+    problem = "leaves no real cell along {along.name}, so there's no cell to check"
+    fail InvalidCase { message: "\"ghost_layers\": {problem}" }
+  }
+
   Axis { size, is_periodic: @periodic.has(along), ghosts }
 }
 

@@ -15,6 +15,7 @@ pub type Domain {
 }
 
 pub data UnknownCode { offset: Size, code: u8 }
+pub data NoCellToCheck {}
 
 // True if one of these is a solid or unused box that has the cell in it.
 pub spec fn is_in_a_box(cell: Int, landmarks: [Landmark], grid: Grid) -> Bool {
@@ -111,6 +112,17 @@ pub fn Domain.apply_mask(edit self, codes: [u8], shape: Grid) {
 
   @declare(:solid, cells_coded(codes, solid_code), shape)
   @declare(:unused, cells_coded(codes, unused_code), shape)
+}
+
+// Returns how many cells are checked, and fails if that's none.
+pub fn Domain.checked_count(self, shape: Grid) -> Size {
+  claim if succeeds {
+    any cell in 0..shape.stored_count() { not @skipped.has(cell) }
+  }
+
+  count: Size = shape.stored_count() - @skipped.count()
+  if count == 0 { fail NoCellToCheck {} }
+  count
 }
 
 fn Domain.declare(edit self, kind: Kind, cells: Bitmap, shape: Grid) {

@@ -9,7 +9,7 @@ import printf
 import system
 import ./bitmap { Bitmap }
 import ./case_file { Case, InvalidCase }
-import ./domain { Domain, UnknownCode, is_in_a_box }
+import ./domain { Domain, NoCellToCheck, UnknownCode, is_in_a_box }
 import ./findings { Findings }
 import ./order
 import ./plain { Snapshot }
@@ -233,10 +233,11 @@ fn run(options: Options, cuts: Cuts) -> u8 {
   files = options.snapshots[..options.snapshots.size - if cut_off_at is none { 0 } else { 1 }]
 
   cells = read_domain(case, options.mask)
+  checked_count = cells.checked_count(case.grid)
   names = options.snapshots.map(file => printf.replace_control_chars(file.text()))
   warn_of_order(names)
   writer = Report { case, names, lists_regions: options.top is none, lists_cells: options.cells }
-  io.with_stdout(add => writer.heading(case.grid.stored_count() - cells.skipped.count(), add))
+  io.with_stdout(add => writer.heading(checked_count, add))
 
   // All the cores share one snapshot, so only one is in memory. While a core joins up its regions
   // and reports on it, the others go on to the next.
@@ -273,6 +274,7 @@ fn command(cuts: Cuts) -> u8 {
   with Spares = SparePages() { run(options, cuts) } catch failure {
     message = match failure {
       BadFile(bad) => "{bad.name}: {bad.problem}"
+      NoCellToCheck(_) => "there's no cell to check, since each is solid, unused or a ghost"
       io.Error(e) => "{e.unquoted()}"
     }
 

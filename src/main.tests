@@ -692,8 +692,9 @@ test "an inlet in the ghosts is refused, and so is a grid that's all ghosts" wit
       spoil("s1", size, [])
       expect run_command("case s1")
         == refused(`case: boundary "inlet": x is all in the ghost layers, outside lines 1 and 9`)
-      expect run_command("hollow s1")
-        == refused(`hollow: "ghost_layers": leaves no real cell along x`)
+      expect run_command("hollow s1") == refused(
+        `hollow: "ghost_layers": leaves no real cell along x, so there's no cell to check`
+      )
     },
   )
 }
@@ -1212,6 +1213,11 @@ fn run_on(world: World, top: Int? = none) -> CommandResult {
 }
 
 fn expect_models_report(world: World, top: Int? = none) {
+  if model.checks_nothing(world) {
+    expect run_on(world, top) == refused(all_skipped)
+    return
+  }
+
   expected = model.report(world, top)
   without_bad_cells = if world.cut_off is none { 0 } else { 2 }
   exit_code = if expected.contains("No bad cells") { without_bad_cells } else { 1 }
@@ -1265,7 +1271,7 @@ test "both reports match when the last snapshot is cut off" (seed: u64) with sce
   })
 }
 
-// This needs no model.
+// This needs no model of the report.
 test "a cut-off snapshot adds one line to the report, whatever it holds" (seed: u64)
     with scenarios {
   set_time_limit(120s)
@@ -1274,10 +1280,14 @@ test "a cut-off snapshot adds one line to the report, whatever it holds" (seed: 
   top: Int? = if seed % 2 == 0 { none } else { 2 }
   scenarios.run(main, autostart: false, () => {
     result = run_on(crashed, top)
-    (before, some(rest)) =
-      result.stdout.cut_text("s{whole.snapshots.size}: cut off at ") else panic("it has no line")
-    (_, some(after)) = rest.cut('\n') else panic("its line has no end")
-    expect before + after == run_on(whole, top).stdout
+    if model.checks_nothing(whole) {
+      expect result == refused(all_skipped)
+    } else {
+      (before, some(rest)) =
+        result.stdout.cut_text("s{whole.snapshots.size}: cut off at ") else panic("it has no line")
+      (_, some(after)) = rest.cut('\n') else panic("its line has no end")
+      expect before + after == run_on(whole, top).stdout
+    }
 
     for filler in [u8(0), 0xff] {
       cut_off = crashed.cut_off.map(written => List.filled(written.size, filler))
@@ -1298,17 +1308,20 @@ fn renumbered(line: Str, offsets: [Int; 3]) -> Text {
   "{start} x {x}, y {y}, z {z}"
 }
 
-// This needs no model. It's run with two sets of ghosts, so nothing in them can matter.
+fn after_heading(printed: Str) -> List<Str> { (printed.cut('\n').1 else "").lines() }
+
+// This needs no model of the report. It has two sets of ghosts, so nothing in them can matter.
 test "ghost layers change only the heading and the cell numbers" (seed: u64) with scenarios {
   set_time_limit(120s)
   bare = worlds.make(seed)
   scenarios.run(main, autostart: false, () => {
     without = run_on(bare)
+    message = if model.checks_nothing(bare) { refused(all_skipped).stderr } else { "" }
     for world in [bare.with_ghosts(seed), bare.with_ghosts(seed +% 1)] {
       result = run_on(world)
-      expect (result.exit_code, result.stderr) == (without.exit_code, "")
-      expect result.stdout.lines()[1..].map(line => "{line}")
-        == without.stdout.lines()[1..].map(line => renumbered(line, world.ghosts))
+      expect (result.exit_code, result.stderr) == (without.exit_code, message)
+      expect after_heading(result.stdout).map(line => "{line}")
+        == after_heading(without.stdout).map(line => renumbered(line, world.ghosts))
     }
   })
 }

@@ -62,6 +62,8 @@ fn World.air_cells(self) -> List<Int> {
   })
 }
 
+pub fn checks_nothing(world: World) -> Bool { world.air_cells().is_empty() }
+
 // Each bad cell swallows all the regions so far that it touches.
 fn World.blobs(self, snapshot: Int, air: [Int]) -> List<Blob> {
   var blobs = List<Blob>()
