@@ -767,6 +767,17 @@ test "the boxes, the mask and the ghosts have to leave one cell between them" wi
   })
 }
 
+test "a null axis is refused, and isn't taken for one that's left out" with scenarios {
+  key = each("boundaries", "seams", "solids", "unused")
+  (axis, other) = each(("x", "y"), ("y", "z"), ("z", "x"))
+  lines = if key is "boundaries" | "seams" { "1" } else { "[0, 1]" }
+  place = "\{\"name\": \"desk\", \"{axis}\": null, \"{other}\": {lines}}"
+  with_case(case_of([4, 2, 1], "\"{key}\": [{place}]"), () => {
+    draw("s1", "...E ....")
+    expect run_command("case s1") == refused("case: \"{key}[0].{axis}\": is null")
+  })
+}
+
 test "snapshots that seem out of order get one warning, and keep their order" with scenarios {
   with_case(duct, () => {
     for name in ["s10", "s9", "s8"] { draw(name, "...... ...... ......") }
