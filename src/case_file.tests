@@ -57,6 +57,47 @@ test "a misspelled key is refused" {
     == `"fields[0]": line 1: non_negative isn't allowed here. Did you mean nonnegative?`
 }
 
+const with_every_key = `
+  "grid": [4, 3, 2], "precision": "f32", "byte_order": "big", "layout": "planar",
+  "header_bytes": 4, "footer_bytes": 4, "periodic": ["x"], "ghost_layers": [0, 0, 0],
+  "fields": [{"name": "p", "limit": 5, "nonnegative": true}],
+  "boundaries": [{"name": "a", "x": 0, "y": [0, 1], "z": [0, 1]}],
+  "seams": [{"name": "b", "x": [0, 1], "y": 1, "z": [0, 1]}],
+  "solids": [{"name": "c", "x": [0, 1], "y": [0, 1], "z": [0, 1]}],
+  "unused": [{"name": "d", "x": [1, 2], "y": [0, 1], "z": [0, 1]}]
+  `
+
+// Returns each way to make one value in the tree null, with that value's path.
+fn with_one_null(tree: json.Tree, path: Str) -> List<(Text, json.Tree)> {
+  var ways: List<(Text, json.Tree)> = [(path, :null)]
+  if tree is :list(items) {
+    for index, item in items {
+      for (at, changed) in with_one_null(item, "{path}[{index}]") {
+        var others = items
+        others[index] = changed
+        ways.push((at, :list(others)))
+      }
+    }
+  } else if tree is :object(_) {
+    for member in tree.root().entries() {
+      for (at, changed) in with_one_null(member.value.tree(), "{path}.{member.name}") {
+        var others = tree
+        _ = others.put(member.name, changed)
+        ways.push((at, others))
+      }
+    }
+  }
+
+  ways
+}
+
+test "a null anywhere in a case is refused, and the message says where" {
+  expect refusal(with_every_key) == "accepted"
+  for (path, tree) in with_one_null(json.parse("\{{with_every_key}}").tree(), "")[1..] {
+    expect parse(tree.json()) fails InvalidCase { message: "\"{path.trim_prefix(".")}\": is null" }
+  }
+}
+
 fn with_members(members: Str) -> Text { with_grid("[4, 3, 2], ") + members }
 
 test "an axis that a box leaves out is the whole of it" {
