@@ -30,8 +30,10 @@ type Lines = one(Size) | two([Size; 2])
 
 Lines is Json { tag = :untagged }
 
-// An axis that's left out means the whole of it.
-data Place is Json { name: Name, x: Lines?, y: Lines?, z: Lines? }
+// An axis that's left out means the whole of it, but one that's null is refused.
+data Place { name: Name, x: Lines?, y: Lines?, z: Lines? }
+
+Place is Json { null_is_none = false }
 
 // The file as it's written, before the checks that involve more than one key.
 data Written is Json {
