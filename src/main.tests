@@ -860,6 +860,41 @@ test "a cut-off snapshot with another kind of name gets the warning" with scenar
   })
 }
 
+test "a spare 0 in a folder's name doesn't change how a file's time is read" with scenarios {
+  (early, middle, late) = ("from_0.00/t_0.25.raw", "from_0.00/t_0.5.raw", "from_0.50/t_0.75.raw")
+  with_case(case_of([8, 1, 1], `"periodic": []`), () => {
+    draw(early, "...E....")
+    draw(middle, "EEEEEEE.")
+    draw(late, "EEEEEEE.")
+    stdout = """
+      Grid 8 x 1 x 1: checking 8 of 8 cells
+
+      {middle}: 7 bad cells in 1 region (1 fresh, 0 spreading)
+        values: 7 extreme p
+        fresh outbreak 1: 7 cells within x 0-6, y 0, z 0
+          values: 7 extreme p
+          touches: boundary "x-min", {walls}
+      {early}: 1 bad cell in 1 region (0 fresh, 1 spreading)
+        values: 1 extreme p
+        spreading from outbreak 1: 1 cell at x 3, y 0, z 0
+      {late}: 7 bad cells in 1 region (0 fresh, 1 spreading)
+        values: 7 extreme p
+        spreading from outbreak 1: 7 cells within x 0-6, y 0, z 0
+
+      1 outbreak in 3 snapshots. The first began in {middle} as 7 cells within x 0-6, y 0, z 0
+        touches: boundary "x-min", {walls}
+      The first snapshot is already damaged, so its outbreaks may have begun earlier.
+      The damage in {late} traces back to:
+        outbreak 1 (7 cells now), which began in {middle} as 7 cells within x 0-6, y 0, z 0
+          touches: boundary "x-min", {walls}
+
+      """
+    expect run_command("case {middle} {early} {late}")
+      == CommandResult { exit_code: 1, stdout, stderr: given_before(middle, early) }
+    expect run_command("case {early} {middle} {late}").stderr == ""
+  })
+}
+
 // The ways that solvers write a step or a time into a name.
 type Numbering = plain | padded | after_a_point | shortest | like_python | fixed | scientific
 

@@ -14,6 +14,7 @@ test counts_down {
   "t_1.0", "t_1"                               => false
   "case2.10", "case2.9"                        => true
   "case2.9", "case2.10"                        => false
+  "a/case2.10", "b/case2.9"                    => true
   "v1.2.11", "v1.2.9"                          => true
   "10east", "9east"                            => true
   "1e999", "2e999"                             => false
