@@ -38,7 +38,7 @@
 - The bounds of a region that crosses a periodic side cover all the real cells of that axis.
 - A surface that meets the real cells only along an edge has no face of one, so it's refused. One that lies inside the ghosts is refused on a periodic axis too, and isn't moved to the far side.
 - Snapshots are never reordered, or refused for their order. If the numbers in two neighboring names count down, there's one warning on standard error. Their numbers are paired in order, whatever text is around them, and the first pair that's written differently decides. A number may be a time such as `0.25` or `5e-05`, and has no sign.
-- In a name, `2.9` is later than `2.11`, unless that number ends in a spare 0 in some name, as in `case2.10`. Then what follows the point is taken as a step.
+- In a name, `2.9` is later than `2.11`, unless the number in that position ends in a spare 0 in some name, as the first does in `case2.10`. Then what follows the point is taken as a step, in that position alone.
 - Whether the last snapshot is cut off is decided once, before the scan. It's still left out if it's finished later, and one that's cut short later stops the run with 2.
 - Only a regular file, or a link to one, can be cut off. A device such as `/dev/null` is refused.
 - A large snapshot is read in parts. If it's replaced or removed between two of them, the run stops with 2, and the report ends at the snapshot before.

@@ -6,28 +6,39 @@ const digits = ascii_set("0123456789")
 // A step or a time in a name, such as 12, 0.25 or 5e-05. `fraction` has the digits after any point.
 data Number { text: [u8], whole: [u8], fraction: [u8], has_exponent: Bool }
 
-// The first numbers in which the name at `index` and the one before it differ.
-data Change { index: Size, from: Number, to: Number }
+// The first pair of two names' numbers that's written differently. `position` says which pair.
+data Change { position: Size, from: Number, to: Number }
 
 // Returns the index of the first name whose number is below that of the name before it.
 pub fn first_step_back(names: [Text]) -> Size? {
-  var changes = List<Change>()
-  for index in 1..names.size {
-    if change_at(names, index) is some(change) { changes.push(change) }
+  series = names.map(name => numbers_in(name))
+  steps = step_positions(series)
+  for index in 1..series.size {
+    change = first_change(series[index - 1], series[index]) else continue
+    if change.goes_back(point_separates: steps.has(change.position)) { return index }
   }
 
-  // A time only ends in a spare 0 if all have as many places, and then either reading will do. So
-  // case2.10 shows that the point is only a separator, and that case2.9 is earlier.
-  has_steps = changes.any(change => change.from.has_spare_zero() or change.to.has_spare_zero())
-  changes.first_where(change => change.goes_back(point_separates: has_steps))?.index
+  none
 }
 
-// Pairs the two names' numbers in order, and returns none if each pair is written alike.
-fn change_at(names: [Text], index: Size) -> Change? {
-  (earlier, later) = (numbers_in(names[index - 1]), numbers_in(names[index]))
+// A time only ends in a spare 0 if all have as many places, and then either reading will do. So
+// case2.10 shows that the point in each name's first number is only a separator, and that case2.9
+// is earlier. It says nothing about the names' other numbers.
+fn step_positions(series: [List<Number>]) -> Set<Size> {
+  var positions = Set<Size>()
+  for numbers in series {
+    for position, number in numbers {
+      if number.has_spare_zero() { positions.add(position) }
+    }
+  }
+
+  positions
+}
+
+fn first_change(earlier: [Number], later: [Number]) -> Change? {
   for position, from in earlier {
     to = try later.get(position)
-    if from.text != to.text { return Change { index, from, to } }
+    if from.text != to.text { return Change { position, from, to } }
   }
 
   none
