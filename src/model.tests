@@ -118,9 +118,13 @@ fn World.sides(self) -> List<Feature> {
 }
 
 fn World.touched(self, blob: Blob) -> Text {
-  var names = (@features + @sides())
-    .filter(feature => blob.points.has_any(@points_in(feature.low, feature.high)))
-    .map(feature => "{feature.kind} \"{feature.name}\"")
+  var names = List<Text>()
+  for feature in @features + @sides() {
+    if blob.points.has_any(@points_in(feature.low, feature.high)) {
+      names.push_unique("{feature.kind} \"{feature.name}\"")
+    }
+  }
+
   for (code, kind) in [(1, "solid"), (2, "unused")] {
     for cell, declared in @mask {
       if declared == code and @is_real(cell) and blob.points.has_any(@corners(cell)) {

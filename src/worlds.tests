@@ -31,6 +31,9 @@ const kinds_and_keys = [
   ("unused", "unused"),
 ]
 
+// There are few, so places often share a name, with each other or with one of the grid's own sides.
+const place_names = ["n0", "n1", "x-min", "y-wrap"]
+
 pub fn make(seed: u64, least_cells: Size = 1) -> World {
   var rng = random.new(seed)
 
@@ -50,7 +53,10 @@ pub fn make(seed: u64, least_cells: Size = 1) -> World {
 
   var features = List<Feature>()
   for (kind, _) in kinds_and_keys {
-    for index in 0..rng.below(3) { features.push(any_feature(edit rng, kind, "n{index}", size)) }
+    for _ in 0..rng.below(4) {
+      name = place_names[rng.below(place_names.size)]
+      features.push(any_feature(edit rng, kind, name, size))
+    }
   }
 
   masked_share = [0.0, 0.03, 0.3][rng.below(3)]
