@@ -9,7 +9,7 @@
 3. A region is called fresh if, and only if, it touches no bad cell of the snapshot before.
 4. Every bad cell is in exactly one region, with all the bad cells that it's joined to and no others.
 5. Spreading damage is traced to an outbreak that it really came from: one whose damage it touches. None that it touches was larger in the snapshot before.
-6. An outbreak's report names every boundary and seam that it touches, and no other.
+6. A `touches:` line names every boundary, seam and box that the outbreak touches, no other, and none twice.
 7. A snapshot that couldn't be read whole is never reported as clean. That goes by the file's size and time, since there's no checksum or end mark. So a change that keeps both goes unnoticed, and a file that was never filled reads as zeros.
 8. With ghost layers, apart from its heading and its cell numbers, the report is the one that I'd get by cutting the ghosts out of the snapshots, the mask and the case.
 9. Nothing that's stored in a ghost cell of a snapshot ever changes the report.
@@ -34,7 +34,7 @@
 - The oldest outbreak that one took in may be younger than itself.
 - `--top` has no upper limit. Beyond its N, outbreaks that have ended aren't kept in memory.
 - Boundaries and seams are only labels, and even a thin wall doesn't stop damage. Regions join across them, and a region just behind one from earlier damage is spreading.
-- Places may share a name. An outbreak that touches several of them lists that name once for each.
+- A `touches:` line has the case's boundaries, seams, solids and unused boxes, each in the order declared, then the grid's own sides, and then the mask's cells. Places of one kind and name are listed where the first that's touched comes.
 - The bounds of a region that crosses a periodic side cover all the real cells of that axis.
 - A surface that meets the real cells only along an edge has no face of one, so it's refused. One that lies inside the ghosts is refused on a periodic axis too, and isn't moved to the far side.
 - Snapshots are never reordered, or refused for their order. If the numbers in two neighboring names count down, there's one warning on standard error. Their numbers are paired in order, whatever text is around them, and the first pair that's written differently decides. A number may be a time such as `0.25` or `5e-05`, and has no sign.

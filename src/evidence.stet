@@ -2,15 +2,22 @@
 import ./atlas { Atlas }
 import ./case_file { Kind }
 import ./domain { Domain }
+import ./namesakes { Namesakes }
 import ./regions { Regions }
 
 // Something that a region touches: one of the case's landmarks, or cells that the mask declares.
 pub type Contact = landmark(Size) | masked(Kind)
 
-pub fn contacts_of(found: Regions, region: Size, atlas: Atlas, cells: Domain) -> List<Contact> {
+pub fn contacts_of(
+  found: Regions,
+  region: Size,
+  atlas: Atlas,
+  names: Namesakes,
+  cells: Domain,
+) -> List<Contact> {
   var touched = Set<Size>()
   found.each_run(region, run => atlas.add_touched(run, edit touched))
-  var contacts = touched.keys().sorted().map(index => Contact.landmark(index))
+  var contacts = names.one_of_each(touched).map(index => Contact.landmark(index))
   for (kind, declared) in cells.masked {
     if found.any_run(region, run => declared.touches_run(run)) { contacts.push(:masked(kind)) }
   }

@@ -5,6 +5,7 @@ import ./case_file { Case }
 import ./domain { Domain }
 import ./evidence
 import ./grid { Cell, real_cells_are_stored }
+import ./namesakes { Namesakes }
 import ./plain { Snapshot }
 import ./scan { Cuts, Part, Scan }
 import ./tracking { Succession, Tracker, touches_damage }
@@ -16,6 +17,7 @@ pub type Findings {
   pub readonly scanned: Scan,
   bad: Volume,
   atlas: Atlas,
+  namesakes: Namesakes,
   pub readonly is_finished: Bool = false,  // the tracker has taken the bad cells
   parts: ProofOnly<List<Part>> = proof_only([]),
 }
@@ -49,6 +51,7 @@ pub fn Findings.new(case: Case, cuts: Cuts) -> Findings {
     scanned: Scan(case, cuts),
     bad: Volume(case.grid),
     atlas: Atlas(case.grid, case.landmarks.map(landmark => landmark.extent)),
+    namesakes: Namesakes(case.landmarks),
   }
 }
 
@@ -102,7 +105,7 @@ pub fn Findings.finish_snapshot(edit self, cells: Domain, observe: fn(Succession
   proof real_cells_are_stored(grid)
   @tracker.advance(
     edit @bad,
-    (all, region) => evidence.contacts_of(all, region, @atlas, cells),
+    (all, region) => evidence.contacts_of(all, region, @atlas, @namesakes, cells),
     observe,
   )
   @is_finished = true

@@ -350,6 +350,16 @@ def many_places_cost_little_whatever_the_damage():
             expect_little_cost(places, name)
 
 
+def terrain_of_many_solids_is_named_once():
+    save("ruined", array.array("f", [math.nan]) * CELLS)
+    spots = itertools.product(range(NX), range(NY))
+    solids = [{"name": "terrain", "x": [x, x + 1], "y": [y, y + 1], "z": [0, 1]} for x, y in spots]
+    case = {"grid": [NX, NY, NZ], "precision": "f32", "fields": [{"name": "p"}], "solids": solids}
+    sides = [f'boundary "{side}"' for side in ["x-min", "x-max", "y-min", "y-max", "z-max"]]
+    lines = re.findall("touches: (.*)", report(case, "--top", "1", "ruined"))
+    assert lines == [", ".join(['solid "terrain"', *sides])] * 2, [line[:200] for line in lines]
+
+
 counts_match_a_plain_check("f32", "f")
 counts_match_a_plain_check("f64", "d")
 a_million_outbreaks_merge_into_one()
@@ -361,3 +371,4 @@ ghosts_change_only_the_heading_and_the_numbers([2000, 512, 8], [600, 1, 9])
 parts_of_two_versions_are_never_mixed()
 many_places_cost_little_whatever_the_damage()
 a_ceiling_full_of_vents_costs_little()
+terrain_of_many_solids_is_named_once()
