@@ -156,9 +156,9 @@ fn Place.landmark(self, kind: Kind, grid: Grid) -> Landmark {
 
   label = "{kind.name} \"{@name}\""
   extent = Extent {
-    x: span(@x, grid.x, "{label}: x"),
-    y: span(@y, grid.y, "{label}: y"),
-    z: span(@z, grid.z, "{label}: z"),
+    x: span(@x, grid.x, label, :x),
+    y: span(@y, grid.y, label, :y),
+    z: span(@z, grid.z, label, :z),
   }
 
   flat_axes = [extent.x, extent.y, extent.z].count(along => along.size() == 0)
@@ -174,24 +174,26 @@ fn Place.landmark(self, kind: Kind, grid: Grid) -> Landmark {
 }
 
 // Returns the part of the real axis that a place's lines take in.
-fn span(lines: Lines?, axis: Axis, label: Str) -> Span {
+fn span(lines: Lines?, axis: Axis, label: Str, along: AxisName) -> Span {
   (low, high) = match lines {
     none => (0, axis.stored_size())
     some(:one(line)) => (line, line)
     some(:two([from, to])) if from < to => (from, to)
     some(:two(_)) => fail InvalidCase {
-      message: "{label} has to go from a lower line to a higher one",
+      message: "{label}: {along.name} has to go from a lower line to a higher one",
     }
   }
 
   if high > axis.stored_size() {
     fail InvalidCase {
-      message: "{label} goes past the grid's last line, which is {axis.stored_size()}",
+      message: "{label}: {along.name} goes past the grid's last line, which is {axis.stored_size()}",
     }
   }
 
   axis.real_part(Span { low, high }) else {
     real_lines = "lines {axis.ghosts} and {axis.ghosts + axis.size}"
-    fail InvalidCase { message: "{label} is all in the ghost layers, outside {real_lines}" }
+    fail InvalidCase {
+      message: "{label}: {along.name} is all in the ghost layers, outside {real_lines}",
+    }
   }
 }

@@ -25,6 +25,7 @@ pub fn Namesakes.new(landmarks: [Landmark]) -> Namesakes {
   claim result.landmarks == landmarks
 
   var firsts = List<Size>(), by_name = Map<(Kind, Str), Size>()
+  by_name.reserve(landmarks.size)
   for index, landmark in landmarks {
     invariant firsts.size == index
     invariant every done, first in firsts {
