@@ -1,7 +1,7 @@
 # Notes
 
 ## Open questions
-- **May a run exit with 0 when its last snapshot is cut off and all the others are clean?** The ticket gives it the exit code of the snapshots before. But 0 says that all are clean, and a script sees nothing else, so that would break rule 7 just when the only damage may be in the cut-off file. Here such a run gets the report that the ticket asks for, and exits with 2. To have it exit with 0, say that rule 7 doesn't cover the exit code.
+None.
 
 ## Rules that must always hold
 1. A cell that I declared solid or unused never counts as a failure, whatever is stored in it.
@@ -37,8 +37,7 @@
 - A `touches:` line has the case's boundaries, seams, solids and unused boxes, each in the order declared, then the grid's own sides, and then the mask's cells. Places of one kind and name are listed where the first that's touched comes.
 - The bounds of a region that crosses a periodic side cover all the real cells of that axis.
 - A surface that meets the real cells only along an edge has no face of one, so it's refused. One that lies inside the ghosts is refused on a periodic axis too, and isn't moved to the far side.
-- Snapshots are never reordered, or refused for their order. If the numbers in two neighboring names count down, there's one warning on standard error. Their numbers are paired in order, whatever text is around them, and the first pair that's written differently decides. A number may be a time such as `0.25` or `5e-05`, and has no sign.
-- In a name, `2.9` is later than `2.11`, unless the number in that position ends in a spare 0 in some name, as the first does in `case2.10`. Then what follows the point is taken as a step, in that position alone.
+- For the warning about the order, two numbers are compared as floats if either has an exponent, and one that's too large for a float never counts down. Other numbers are compared exactly.
 - Whether the last snapshot is cut off is decided once, before the scan. It's still left out if it's finished later, and one that's cut short later stops the run with 2.
 - Only a regular file, or a link to one, can be cut off. A device such as `/dev/null` is refused.
 - A large snapshot is read in parts. If it's replaced or removed between two of them, the run stops with 2, and the report ends at the snapshot before.

@@ -6,10 +6,10 @@ outbreaks from spreading damage, and says which boundary or grid seam each outbr
 
     blowup [--top N | --cells] [--mask FILE] CASE SNAPSHOT...
 
-Give the snapshots oldest first. `--top` gives a short report that ranks the N worst outbreaks, where N
-is a whole number of 1 or more. Without it every region is listed, and `--cells` also lists every cell of
-each outbreak. It exits with 0 if all the snapshots are clean, 1 if any has bad cells, and 2 if the input
-can't be used. A last snapshot that the crash [cut off](#a-last-snapshot-thats-cut-off) is left out.
+Give the snapshots [oldest first](#the-snapshots-order). `--top` gives a short report that ranks the N worst
+outbreaks, where N is a whole number of 1 or more. Without it every region is listed, and `--cells` also lists
+every cell of each outbreak. It exits with 0 if all the snapshots are clean, 1 if any has bad cells, and 2 if
+the input can't be used. A last snapshot that the crash [cut off](#a-last-snapshot-thats-cut-off) is left out.
 
 ## Try it
 
@@ -43,7 +43,9 @@ outbreaks.
       spreading from outbreak 1: 298 cells within x 27-36, y 8-16, z 4-10
 
 Cells are numbered from 0, and `x 31-32` includes both ends. Two things touch if they share a face,
-an edge or a corner.
+an edge or a corner. A `touches:` line lists each kind and name once, however many places share it. So a
+seam and a solid with one name are two entries, while a boundary that you name `x-min` and the grid's own
+are one.
 
 An outbreak's *size* in a snapshot is the number of bad cells that are traced to it there, in all its
 regions together. A region that touches the damage of several outbreaks is traced to the one whose size
@@ -85,11 +87,38 @@ size than the field's `limit`, which is 1e20 by default), or *negative* in a fie
 
 Surfaces and boxes are placed on grid lines, and cell i lies between lines i and i + 1. So
 `"x": [24, 40]` covers cells 24 to 39, `"x": 32` is the surface between cells 31 and 32, and an axis
-that's left out means the whole of it. The grid's own sides need no declaring: they're the boundaries
-`x-min`, `x-max` and so on, or on a periodic axis a seam such as `y-wrap`.
+that's left out means the whole of it. An axis that's `null` is refused, like any other null. The grid's
+own sides need no declaring: they're the boundaries `x-min`, `x-max` and so on, or on a periodic axis a
+seam such as `y-wrap`.
 
 For shapes that aren't boxes, `--mask` takes a file with one byte for each cell, in a snapshot's
 order: 0 for air, 1 for solid and 2 for unused.
+
+If the boxes, the mask and the ghosts together leave no cell to check, the run is refused with 2, before
+anything is reported. One cell is enough.
+
+### The snapshots' order
+Snapshots are always taken in the order given, and a wrong order traces the damage backwards. A shell's `*`
+puts step_10.raw before step_2.raw, so list names that aren't padded in one of these ways.
+
+    blowup case.json step_{1..10}.raw
+    blowup case.json $(ls -v step_*.raw)
+
+`ls -v` only suits whole numbers, since it puts t_0.5 before t_0.25. After a restart, list each series in
+turn, as in `$(ls -v step_*.raw) $(ls -v restart_*.raw)`.
+
+The first two neighboring names that count down get a warning on standard error.
+
+- Only their numbers are compared, whatever text is around them: the first with the first, the second
+  with the second, and so on. Those in folders count, and so does the 32 of `.f32`.
+- The first pair that's written differently decides. If there's none, the names don't count down.
+- A number has no sign, and may be a time such as `0.25` or `5e-05`. So `2.9` is later than `2.11`.
+- But if the first number of any snapshot's name ends in a spare 0, as `2.10` does and `2.0` doesn't, what
+  follows the point in each name's first number is read as a step. Likewise for the second, and so on. So
+  `a/case2.10 b/case2.9` counts down.
+
+**Names can't settle the order, so the warning is only a guess.** `run2.11 run2.9` gets none, and a right
+order may get a needless one, as when a restart counts from 1 again.
 
 ### A last snapshot that's cut off
 A solver often dies while it's writing. The last snapshot on the command line is *cut off* if it's a file
@@ -108,7 +137,8 @@ least one snapshot comes before it, it's left out, and gets one line after their
 
 These are refused with 2, before anything is reported:
 
-- a short snapshot that isn't the last, or that's the only one;
+- a short snapshot that's the only one, or that isn't the last, such as a step_10.raw that the shell put
+  [before step_2.raw](#the-snapshots-order);
 - a snapshot that's too long, missing, a folder or a pipe, even the last;
 - a mask of the wrong size.
 
@@ -163,6 +193,9 @@ The first three are SPEC.md's rules. All have the limits under [Where the proofs
   listed greatest first. It's only tested that the ranking gets the right sizes from every snapshot, and
   that it never overstates a peak.
 - Looking up what a row of bad cells touches finds every such boundary, seam and box, and no others.
+  Listing each kind and name of those once loses none, adds none and repeats none.
+- A run that skips every cell never exits with 0. It's only tested that it's refused before anything is
+  reported, and that one cell is enough to go on.
 - A snapshot is only called cut off if it's the last of several, and was a file with too few bytes.
   It's then not scanned, and the run doesn't exit with 0. It's only tested that such a file is never
   refused instead.
@@ -179,13 +212,13 @@ and [src/findings.stet](src/findings.stet) tie the program to it.
   gets the right file and the right cells to skip.
 
 ### Only tested
-- Parsing the command line and the case file.
+- Parsing the command line and the case file, and that every null is refused.
 - That the whole report with ghost layers is the one without them, apart from its heading and its cell
   numbers, and so that nothing in a ghost changes it.
 - How many regions there are, and how many of them are fresh. Each one's number, size, bounds, listed
   cells and `values:` line.
 - The rest of an outbreak's `touches:` line: that all its cells are looked up, where the grid's own
-  sides are, and whether it touches the mask's cells.
+  sides are, whether it touches the mask's cells, and that what's found reaches the line, in order.
 - Which other outbreaks the line for merged damage names, and the summary.
 - The rest of the ranking: how many it lists, its ties, each peak's snapshot, and the `sizes:`,
   `took in:`, `fate:` and `Not listed:` lines.
@@ -193,7 +226,7 @@ and [src/findings.stet](src/findings.stet) tie the program to it.
 - A cut-off snapshot's line, and that the rest of the report is the one without that file, whatever it
   holds.
 - The report's wording, the heading's count of checked cells, and the rest of the exit code.
-- The warning about the snapshots' order.
+- The warning about the snapshots' order, and that it depends only on the numbers in their names.
 
 Both reports are compared whole with a plain model's on generated simulations, also when each snapshot is
 cut into several jobs. With ghost layers, the full one is also compared with that of the same simulation
