@@ -3,39 +3,14 @@ import random { Rng }
 import sim
 import tasks
 import server/scenarios { CommandResult, run_command, start_command, write_file }
+import ./end_to_end/helpers {
+  all_skipped, case_of, draw, draw_all, duct, nonnegative_k, nonnegative_p, refused, spoil, walls,
+}
 import ./model
 import ./worlds { World }
 
-const duct =
-  `{"grid": [6, 3, 1], "precision": "f32", "fields": [{"name": "p", "nonnegative": true}]}`
-
-fn duct_with(members: Str) -> Text { "{duct.trim_suffix("}")}, {members}}" }
-
 fn with_case(case: Str, scene: fn()) {
   scenarios.run(main, autostart: false, files: [("case", case)], scene)
-}
-
-// Writes a snapshot from a picture of its rows, which has a character for each value.
-fn draw(name: Str, picture: Str) {
-  var stored = List<u8>()
-  for symbol in picture.replace(" ", "").bytes {
-    value: F32 = match symbol {
-      '.' => 1.0
-      'N' => F32.nan()
-      'I' => F32.infinity()
-      'E' => 1e30
-      '-' => -1.0
-      else => panic("not a symbol")
-    }
-
-    stored.put_le32(value.bits())
-  }
-
-  write_file(name, stored)
-}
-
-fn refused(message: Str) -> CommandResult {
-  CommandResult { exit_code: 2, stderr: "blowup: {message}\n" }
 }
 
 test "a clean run exits with 0" with scenarios {
@@ -62,7 +37,7 @@ test "bad values are counted by kind" with scenarios {
 test "bad cells are joined into regions" with scenarios {
   with_case(duct, () => {
     draw("a", "NN.... ..I... .E...-")
-    write_file("ring", duct_with(`"periodic": ["x"]`))
+    write_file("ring", case_of([6, 3, 1], `"periodic": ["x"]`, nonnegative_p))
     draw("b", "N....N ...... ......")
     stdout = run_command("case a").stdout
     expect stdout.contains("a: 5 bad cells in 2 regions")
@@ -73,7 +48,7 @@ test "bad cells are joined into regions" with scenarios {
 }
 
 test "outbreaks appear, spread, merge and split" with scenarios {
-  with_case(duct_with(`"periodic": ["z"]`), () => {
+  with_case(case_of([6, 3, 1], `"periodic": ["z"]`, nonnegative_p), () => {
     draw("a", "...... ...... ......")
     draw("b", "...... ...... -.....")
     draw("c", ".....E .N.... ......")
@@ -119,22 +94,8 @@ test "outbreaks appear, spread, merge and split" with scenarios {
   })
 }
 
-// The case of one row of cells. Each of them touches the four `walls`.
-fn row_case(length: Int, members: Str = `"periodic": []`) -> Text {
-  duct_with(members).replace("[6, 3, 1]", "[{length}, 1, 1]").replace(`"p"`, `"k"`)
-}
-
-const walls = `boundary "y-min", boundary "y-max", boundary "z-min", boundary "z-max"`
-
-// Draws the snapshots s1, s2 and so on, and returns their names.
-fn draw_all(pictures: [Str]) -> Text {
-  names = List.filled_by(pictures.size, index => "s{index + 1}")
-  for index, picture in pictures { draw(names[index], picture) }
-  names.join(" ")
-}
-
 // A harmless cell comes first, and the real outbreak begins at a seam and takes it in.
-const wreck_case = row_case(14, `"seams": [{"name": "block 1/2", "x": 6}]`)
+const wreck_case = case_of([14, 1, 1], `"seams": [{"name": "block 1/2", "x": 6}]`, nonnegative_k)
 
 const wreck = [
   "-.............", "-.....E.......", "-...EEEE......", "EEEEEEEEEEE...", "EEEE..EEEEE..-",
@@ -186,7 +147,7 @@ test "merged damage is traced to the larger outbreak, and not the older" with sc
 }
 
 test "a merge goes by all of an outbreak's regions, and a tie to the lowest number" with scenarios {
-  with_case(row_case(20), () => {
+  with_case(case_of([20, 1, 1], fields: nonnegative_k), () => {
     names = draw_all([
       "EE.EEEEEE.E...EE.EE.",
       "EE.E..EEE.E...EE.EE.",
@@ -281,7 +242,7 @@ test "--top names the outbreak that wrecked the run" with scenarios {
 }
 
 test "outbreaks that have ended are ranked, and pass on all that they took in" with scenarios {
-  with_case(row_case(16), () => {
+  with_case(case_of([16, 1, 1], fields: nonnegative_k), () => {
     names = draw_all([
       "................", "-...............", "-.EE..........--", "EEEE..EEEEE.....",
       "EEEEEEEEEEE.....",
@@ -332,7 +293,7 @@ test "outbreaks that have ended are ranked, and pass on all that they took in" w
 
 test "an outbreak outlives the loss of one region, and merges into the lowest number"
     with scenarios {
-  with_case(row_case(24), () => {
+  with_case(case_of([24, 1, 1], fields: nonnegative_k), () => {
     names = draw_all([
       "EEEEEE.EEEEEEEEE.EEEEEEE", "EEEEEE.E..EEE....EEEEEEE", "EEEEEEEE..EEE....EEEEEEE",
       "EEEEEEEEEEE.EEEEEEEEEEEE",
@@ -376,7 +337,8 @@ test "an outbreak outlives the loss of one region, and merges into the lowest nu
 }
 
 test "only the first six sizes are shown" with scenarios {
-  with_case(row_case(12, `"periodic": ["x"], "ghost_layers": [1, 0, 0]`), () => {
+  case = case_of([12, 1, 1], `"periodic": ["x"], "ghost_layers": [1, 0, 0]`, nonnegative_k)
+  with_case(case, () => {
     names = draw_all([
       "E...-..E...E", "E...-..E..EE", "EE..-..E..EE", "EEE.-..E..EE", "EEE.-..E..EE",
       "EE..-..E...E", "EE..-..E...E", "E......E...E",
@@ -477,24 +439,13 @@ test "damage that comes back after a clean snapshot is fresh" with scenarios {
 
 test "damage that crosses a periodic side isn't fresh" with scenarios {
   with_case(duct, () => {
-    write_file("ring", duct_with(`"periodic": ["x"]`))
+    write_file("ring", case_of([6, 3, 1], `"periodic": ["x"]`, nonnegative_p))
     draw("a", ".....N ...... ......")
     draw("b", "...... N..... ......")
     expect run_command("case a b").stdout.contains("fresh outbreak 2")
     expect run_command("ring a b").stdout
       .contains("b: 1 bad cell in 1 region (0 fresh, 1 spreading)")
   })
-}
-
-// Writes a snapshot of one field, which is extreme in the cells at these x, y and z.
-fn spoil(name: Str, size: [Int; 3], cells: [(Int, Int, Int)]) {
-  var picture = List.filled(size[0] * size[1] * size[2], u8('.'))
-  for (x, y, z) in cells { picture[(z * size[1] + y) * size[0] + x] = 'E' }
-  draw(name, picture.utf8_lossy())
-}
-
-fn case_of(size: [Int; 3], members: Str) -> Text {
-  "\{\"grid\": {size}, \"precision\": \"f32\", \"fields\": [\{\"name\": \"p\"}], {members}}"
 }
 
 test "damage that wraps around past ghost cells is one outbreak" with scenarios {
@@ -685,18 +636,15 @@ test "boxes and the mask are touched across the seam, and not in the ghosts" wit
 
 test "an inlet in the ghosts is refused, and so is a grid that's all ghosts" with scenarios {
   size = [10, 3, 3]
-  with_case(
-    case_of(size, `"ghost_layers": [1, 0, 0], "boundaries": [{"name": "inlet", "x": 0}]`),
-    () => {
-      write_file("hollow", case_of(size, `"ghost_layers": [5, 0, 0]`))
-      spoil("s1", size, [])
-      expect run_command("case s1")
-        == refused(`case: boundary "inlet": x is all in the ghost layers, outside lines 1 and 9`)
-      expect run_command("hollow s1") == refused(
-        `hollow: "ghost_layers": leaves no real cell along x, so there's no cell to check`
-      )
-    },
-  )
+  case = case_of(size, `"ghost_layers": [1, 0, 0], "boundaries": [{"name": "inlet", "x": 0}]`)
+  with_case(case, () => {
+    write_file("hollow", case_of(size, `"ghost_layers": [5, 0, 0]`))
+    spoil("s1", size, [])
+    expect run_command("case s1")
+      == refused(`case: boundary "inlet": x is all in the ghost layers, outside lines 1 and 9`)
+    expect run_command("hollow s1")
+      == refused(`hollow: "ghost_layers": leaves no real cell along x, so there's no cell to check`)
+  })
 }
 
 // Returns what the one outbreak in a picture of a room's middle layer touches.
@@ -807,7 +755,7 @@ test "a boundary that's named x-min is one with the grid's own" with scenarios {
 
 test "solid and unused cells never count" with scenarios {
   boxes = `"solids": [{"name": "step", "x": [0, 2], "y": [0, 2]}], "unused": [{"name": "halo", "x": [5, 6]}]`
-  with_case(duct_with(boxes), () => {
+  with_case(case_of([6, 3, 1], boxes, nonnegative_p), () => {
     draw("a", "NN...I E-...N ..NN.N")
     write_file("mask", [0, 0, 0, 0, 0, 0, 1, 0, 0, 0, 0, 0, 0, 0, 1, 2, 0, 0])
     expect run_command("case a").stdout.contains("a: 2 bad cells")
@@ -817,10 +765,8 @@ test "solid and unused cells never count" with scenarios {
   })
 }
 
-const all_skipped = "there's no cell to check, since each is solid, unused or a ghost"
-
 test "a solid whose axes were forgotten doesn't make a run clean" with scenarios {
-  with_case(row_case(8, `"solids": [{"name": "desk"}]`), () => {
+  with_case(case_of([8, 1, 1], `"solids": [{"name": "desk"}]`, nonnegative_k), () => {
     draw("s1", each("EEEEEEEE", "NNNNNNNN"))
     expect run_command("case s1") == refused(all_skipped)
   })
@@ -828,7 +774,7 @@ test "a solid whose axes were forgotten doesn't make a run clean" with scenarios
 
 test "the boxes, the mask and the ghosts have to leave one cell between them" with scenarios {
   boxes = `"solids": [{"name": "desk", "x": [1, 3]}], "unused": [{"name": "pad", "x": [3, 5]}]`
-  with_case(row_case(8, `"ghost_layers": [1, 0, 0], ` + boxes), () => {
+  with_case(case_of([8, 1, 1], `"ghost_layers": [1, 0, 0], ` + boxes, nonnegative_k), () => {
     draw("s1", "EEEEEEEE")
     write_file("mask", [0, 0, 0, 0, 0, 1, 2, 0])
     expect run_command("--mask mask case s1") == refused(all_skipped)
@@ -884,7 +830,7 @@ test "snapshots that are named by their times are judged by those times" with sc
 }
 
 test "a restart that the shell puts first gets the warning" with scenarios {
-  with_case(case_of([8, 1, 1], `"periodic": []`), () => {
+  with_case(case_of([8, 1, 1]), () => {
     draw("restart_4.raw", ".EEEEE..")
     draw("restart_5.raw", "EEEEEEE.")
     draw("step_1.raw", "........")
@@ -918,7 +864,7 @@ test "a restart that the shell puts first gets the warning" with scenarios {
 }
 
 test "a cut-off snapshot with another kind of name gets the warning" with scenarios {
-  with_case(row_case(8), () => {
+  with_case(case_of([8, 1, 1], fields: nonnegative_k), () => {
     draw("step_0100.raw", "........")
     draw("crash_0050", "..")
     stdout = """
@@ -937,7 +883,7 @@ test "a cut-off snapshot with another kind of name gets the warning" with scenar
 
 test "a spare 0 in a folder's name doesn't change how a file's time is read" with scenarios {
   (early, middle, late) = ("from_0.00/t_0.25.raw", "from_0.00/t_0.5.raw", "from_0.50/t_0.75.raw")
-  with_case(case_of([8, 1, 1], `"periodic": []`), () => {
+  with_case(case_of([8, 1, 1]), () => {
     draw(early, "...E....")
     draw(middle, "EEEEEEE.")
     draw(late, "EEEEEEE.")
@@ -1080,8 +1026,8 @@ test "input that can't be used is refused before anything is reported" with scen
     draw("a", "...... ...... ......")
     draw("short", "...... ......")
     draw("long", "...... ...... ...... N")
-    write_file("typo", duct.replace("[6,", "[0,"))
-    write_file("vast", duct.replace("[6,", "[1000000000000000,"))
+    write_file("typo", case_of([0, 3, 1]))
+    write_file("vast", case_of([1_000_000_000_000_000, 3, 1]))
     for names in ["short", "short a", "a short a", "a short short", "a short gone"] {
       expect run_command("case {names}")
         == refused("short: has 48 bytes, but the case calls for 72")
@@ -1099,7 +1045,7 @@ test "input that can't be used is refused before anything is reported" with scen
 
 test "a last snapshot that's cut off gets one line, and is left out" with scenarios {
   size = [10, 6, 5]
-  with_case(case_of(size, `"periodic": []`), () => {
+  with_case(case_of(size), () => {
     spoil("s1", size, [])
     spoil("s2", size, [(4, 2, 2)])
     spoil("s3", size, [(4, 2, 2), (5, 2, 2), (4, 3, 2)])
@@ -1132,7 +1078,7 @@ test "a last snapshot that's cut off gets one line, and is left out" with scenar
 const middle_seam = `"seams": [{"name": "block 1/2", "x": 4}]`
 
 test "an empty last snapshot ends no outbreak in the ranking" with scenarios {
-  with_case(row_case(8, middle_seam), () => {
+  with_case(case_of([8, 1, 1], middle_seam, nonnegative_k), () => {
     names = draw_all(["........", "....E...", "E..EEE..", ""])
     expected = """
       Grid 8 x 1 x 1: checking 8 of 8 cells
@@ -1160,7 +1106,8 @@ test "an empty last snapshot ends no outbreak in the ranking" with scenarios {
 }
 
 test "a last snapshot that lacks only some of its footer is cut off" with scenarios {
-  with_case(row_case(8, middle_seam + `, "header_bytes": 4, "footer_bytes": 4`), () => {
+  case = case_of([8, 1, 1], middle_seam + `, "header_bytes": 4, "footer_bytes": 4`, nonnegative_k)
+  with_case(case, () => {
     write_file("s1", "HEADAAAAAAAAAAAAAAAAAAAAAAAAAAAAAAAAFOOT")
     write_file("s2", "HEADAAAAAAAAAAAAAAAAzzzzAAAAAAAAAAAAFOOT")
     write_file("s3", "HEADAAAAAAAAAAAAzzzzzzzzzzzzAAAAAAAAFOO")
@@ -1190,7 +1137,7 @@ test "a last snapshot that lacks only some of its footer is cut off" with scenar
 }
 
 test "the damage that's left is that of the last whole snapshot" with scenarios {
-  with_case(row_case(8, middle_seam), () => {
+  with_case(case_of([8, 1, 1], middle_seam, nonnegative_k), () => {
     names = draw_all(["....E...", "........"])
     write_file("s3", "z")
     expected = """
@@ -1215,7 +1162,7 @@ test "the damage that's left is that of the last whole snapshot" with scenarios 
 }
 
 test "a run whose only damage may be in a cut-off snapshot doesn't exit with 0" with scenarios {
-  with_case(row_case(8), () => {
+  with_case(case_of([8, 1, 1], fields: nonnegative_k), () => {
     names = draw_all(["........", each("NNNNN", ".....")])
     expected = """
       Grid 8 x 1 x 1: checking 8 of 8 cells
@@ -1231,7 +1178,7 @@ test "a run whose only damage may be in a cut-off snapshot doesn't exit with 0" 
 }
 
 test "a snapshot is only left out if it's short, and the last of several" with scenarios {
-  with_case(row_case(8, middle_seam), () => {
+  with_case(case_of([8, 1, 1], middle_seam, nonnegative_k), () => {
     for last in ["...EEE..", ".."] {
       expect run_command("case {draw_all(["....E...", "...EE", last])}")
         == refused("s2: has 20 bytes, but the case calls for 32")
@@ -1245,7 +1192,7 @@ test "a snapshot is only left out if it's short, and the last of several" with s
 }
 
 test "a cut-off snapshot's name counts for the warning about the order" with scenarios {
-  with_case(row_case(2), () => {
+  with_case(case_of([2, 1, 1], fields: nonnegative_k), () => {
     draw("s10", "N.")
     draw("s9", "N")
     result = run_command("case s10 s9")
@@ -1453,7 +1400,7 @@ test "ghost layers change only the heading and the cell numbers" (seed: u64) wit
 test "a snapshot that's written over during the run is never reported as clean" with scenarios {
   cell_count = each(150, 400)
   scenarios.run(main_in_small_jobs, autostart: false, () => {
-    write_file("case", duct.replace("[6, 3, 1]", "[{cell_count}, 1, 1]"))
+    write_file("case", case_of([cell_count, 1, 1], fields: nonnegative_p))
     var operation = 1, refusals = 0
     loop {
       draw("a", ".".repeat(cell_count - 1) + "N")
@@ -1502,9 +1449,7 @@ test "a reader that goes away ends the tool with 141" with scenarios {
 }
 
 test "jobs cover each snapshot's cells once, in order" {
-  case = case_file.parse(
-    duct.replace("[6, 3, 1]", each("[6, 3, 1]", "[6291456, 2, 1]", "[401, 251, 161]"))
-  )
+  case = case_file.parse(case_of(each([6, 3, 1], [6291456, 2, 1], [401, 251, 161])))
   var index = 0
   for snapshot in 0..3 {
     var cell = 0
