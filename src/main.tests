@@ -1,10 +1,10 @@
 // These tests run the real main on a simulated machine.
 import random { Rng }
-import sim
 import tasks
 import server/scenarios { CommandResult, run_command, start_command, write_file }
 import ./end_to_end/helpers {
-  all_skipped, case_of, draw, draw_all, duct, nonnegative_k, nonnegative_p, refused, spoil, walls,
+  all_skipped, case_of, draw, draw_all, duct, nonnegative_k, nonnegative_p, refused,
+  results_with_interference, spoil, walls,
 }
 import ./model
 import ./worlds { World }
@@ -1201,32 +1201,24 @@ test "a cut-off snapshot's name counts for the warning about the order" with sce
   })
 }
 
-// This cuts the file's bad value off just before each of the command's file operations in turn.
+// This cuts the file's bad value off.
 test "a snapshot that's cut short during the run is never reported as clean" with scenarios {
   with_case(duct, () => {
-    var operation = 1
-    loop {
-      draw("a", "...... ...... .....N")
-      (result, was_cut) = sim.pause_at_file_operation(
-        operation,
-        1m,
-        () => run_command("case a"),
-        _ => {
-          draw("a", "...... ......")
-          true
-        },
-      )
+    results = results_with_interference(
+      "case a",
+      prepare: () => draw("a", "...... ...... .....N"),
+      interfere: () => draw("a", "...... ......"),
+    )
+    for result in results {
       expect not result.stdout.contains("clean")
       expect result.exit_code == if result.stdout.contains("a: 1 bad cell") { 1 } else { 2 }
-      if was_cut is none { break }
-      operation += 1
     }
 
-    expect operation > 4
+    expect results.size > 4
   })
 }
 
-// The last file is finished or cut short just before each file operation in turn.
+// The last file is finished, or is cut short.
 test "a last snapshot that changes size is checked whole, left out or refused" with scenarios {
   (whole, short) = ("...... ...... .....N", "...... ......")
   (at_first, later) = each((short, whole), (whole, short))
@@ -1237,26 +1229,16 @@ test "a last snapshot that changes size is checked whole, left out or refused" w
     draw("b", short)
     left_out = run_command("case a b")
 
-    var operation = 1, results = List<CommandResult>()
-    loop {
-      draw("b", at_first)
-      (result, was_changed) = sim.pause_at_file_operation(
-        operation,
-        1m,
-        () => run_command("case a b"),
-        _ => {
-          draw("b", later)
-          true
-        },
-      )
+    results = results_with_interference(
+      "case a b",
+      prepare: () => draw("b", at_first),
+      interfere: () => draw("b", later),
+    )
+    for result in results {
       if result != checked and result != left_out {
         expect at_first == whole and result.exit_code == 2
         expect result.stderr.starts_with("blowup: b: ") and not result.stdout.contains("b: ")
       }
-
-      results.push(result)
-      if was_changed is none { break }
-      operation += 1
     }
 
     expect results.has(checked) and results.has(left_out)
@@ -1394,38 +1376,29 @@ test "ghost layers change only the heading and the cell numbers" (seed: u64) wit
   })
 }
 
-// The bad value moves from the last cell to the first, just before each file operation in turn. A
-// scan that mixed the two versions would find none. The first grid takes one job, and the other
-// three.
+// The bad value moves from the last cell to the first. A scan that mixed the two versions would
+// find none. The first grid takes one job, and the other three.
 test "a snapshot that's written over during the run is never reported as clean" with scenarios {
   cell_count = each(150, 400)
   scenarios.run(main_in_small_jobs, autostart: false, () => {
     write_file("case", case_of([cell_count, 1, 1], fields: nonnegative_p))
-    var operation = 1, refusals = 0
-    loop {
-      draw("a", ".".repeat(cell_count - 1) + "N")
-      (result, was_written) = sim.pause_at_file_operation(
-        operation,
-        1m,
-        () => run_command("case a"),
-        _ => {
-          _ = tasks.sleep(1s)  // so that the file's time differs
-          draw("a", "N" + ".".repeat(cell_count - 1))
-          true
-        },
-      )
+    results = results_with_interference(
+      "case a",
+      prepare: () => draw("a", ".".repeat(cell_count - 1) + "N"),
+      interfere: () => {
+        _ = tasks.sleep(1s)  // so that the file's time differs
+        draw("a", "N" + ".".repeat(cell_count - 1))
+      },
+    )
+    for result in results {
       if result.exit_code == 2 {
         expect result.stderr.contains("changed") and not result.stdout.contains("a: ")
-        refusals += 1
       } else {
         expect result.exit_code == 1 and result.stdout.contains("a: 1 bad cell in")
       }
-
-      if was_written is none { break }
-      operation += 1
     }
 
-    expect refusals > 0
+    expect results.any(result => result.exit_code == 2)
   })
 }
 

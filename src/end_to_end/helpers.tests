@@ -1,6 +1,7 @@
 // What the tests of the whole command share: ways to write its input, and words that it prints.
 // `with_case`, which starts the simulated machine that they run on, is in src/main.tests.
-import server/scenarios { CommandResult, write_file }
+import sim
+import server/scenarios { CommandResult, run_command, write_file }
 
 pub const signed_p = `{"name": "p"}`
 pub const nonnegative_p = `{"name": "p", "nonnegative": true}`
@@ -58,3 +59,27 @@ pub fn refused(message: Str) -> CommandResult {
 }
 
 pub const all_skipped = "there's no cell to check, since each is solid, unused or a ghost"
+
+// Runs the command once with `interfere` just before each of its file operations in turn, and then
+// once undisturbed. `prepare` comes before every run. Returns the results in that order.
+pub fn results_with_interference(
+  arguments: Str,
+  prepare: fn(),
+  interfere: concurrent fn(),
+) -> List<CommandResult> {
+  var results = List<CommandResult>()
+  loop {
+    prepare()
+    (result, interfered) = sim.pause_at_file_operation(
+      results.size + 1,
+      1m,
+      () => run_command(arguments),
+      _ => {
+        interfere()
+        true
+      },
+    )
+    results.push(result)
+    if interfered is none { return results }
+  }
+}
