@@ -17,6 +17,14 @@ pub fn case_of(grid: [Int; 3], more: Str = "", fields: Str = signed_p) -> Text {
 // The case to use when any small one will do.
 pub const duct = case_of([6, 3, 1], fields: nonnegative_p)
 
+// A harmless cell comes first, and the real outbreak begins at a seam and takes it in.
+pub const wreck_case =
+  case_of([14, 1, 1], `"seams": [{"name": "block 1/2", "x": 6}]`, nonnegative_k)
+
+pub const wreck = [
+  "-.............", "-.....E.......", "-...EEEE......", "EEEEEEEEEEE...", "EEEE..EEEEE..-",
+]
+
 // Writes a snapshot from a picture of its rows, which has a character for each value.
 pub fn draw(name: Str, picture: Str) {
   var stored = List<u8>()
