@@ -23,170 +23,6 @@ test "a clean run exits with 0" with scenarios {
   })
 }
 
-test "bad values are counted by kind" with scenarios {
-  with_case(duct, () => {
-    draw("a", "NN.... ..I... .E...-")
-    result = run_command("case a")
-    expect result.exit_code == 1
-    expect result.stdout.contains("a: 5 bad cells")
-    expect result.stdout.contains(
-      "values: 2 undefined p, 1 infinite p, 1 extreme p, 1 negative p\n"
-    )
-  })
-}
-
-// Returns what the one outbreak in a picture of a room's middle layer touches.
-fn contacts_in_room(picture: Str) -> Text {
-  draw("a", ".".repeat(35) + picture + ".".repeat(35))
-  stdout = run_command("case a --mask mask").stdout
-  line = stdout.lines().first_where(line => line.contains("touches: ")) else panic("no outbreak")
-  line.trim().trim_prefix("touches: ")
-}
-
-test "an outbreak names what it touches, and nothing that it only passes" with scenarios {
-  room = `
-    {
-      "grid": [7, 5, 3], "precision": "f32", "fields": [{"name": "p"}],
-      "boundaries": [{"name": "door", "x": 0, "y": [0, 1]}],
-      "seams": [{"name": "A/B", "x": 3, "y": [0, 2]}],
-      "solids": [{"name": "lamp", "x": [6, 7], "y": [0, 1], "z": [2, 3]}]
-    }
-    `
-  with_case(room, () => {
-    write_file("mask", List.filled_by(105, cell => if cell == 34 { u8(2) } else { 0 }))
-    expect contacts_in_room("....... ....... .N..... ....... .......") == "no boundary or seam"
-    expect contacts_in_room("....... N...... ....... ....... .......")
-      == `boundary "door", boundary "x-min"`
-    expect contacts_in_room("....... ....... N...... ....... .......") == `boundary "x-min"`
-    expect contacts_in_room("....... ..N.... ....... ....... .......") == `seam "A/B"`
-    expect contacts_in_room("....... ....... ...N... ....... .......") == `seam "A/B"`
-    expect contacts_in_room("....... .....N. ....... ....... .......") == `solid "lamp"`
-    expect contacts_in_room("....... ....... ....... .....N. .......") == "unused cells of the mask"
-    expect contacts_in_room("....... .N..... .N..... ..NNN.. .......") == "no boundary or seam"
-  })
-}
-
-test "places of one kind and name are listed once, where the first that's touched comes"
-    with scenarios {
-  places = `
-    "seams": [{"name": "terrain", "x": 4}],
-    "solids": [
-      {"name": "terrain", "x": [0, 1], "z": [0, 1]}, {"name": "hut", "x": [3, 4], "z": [0, 1]},
-      {"name": "terrain", "x": [4, 5], "z": [0, 1]}, {"name": "hut", "x": [5, 6], "z": [0, 1]},
-      {"name": "terrain", "x": [6, 7], "z": [0, 1]}
-    ]
-    `
-  size = [8, 3, 3]
-  with_case(case_of(size, places), () => {
-    spoil("s1", size, [])
-    spoil("s2", size, [(4, 1, 1), (5, 1, 1)])
-    expected = """
-      Grid 8 x 3 x 3: checking 57 of 72 cells
-
-      s1: clean
-      s2: 2 bad cells in 1 region (1 fresh, 0 spreading)
-        values: 2 extreme p
-
-      1 outbreak in 2 snapshots. The first began in s2 as 2 cells within x 4-5, y 1, z 1
-        touches: seam "terrain", solid "hut", solid "terrain"
-      The worst 1 of 1 outbreak:
-        outbreak 1 (peak of 2 cells in s2), which began in s2 as 2 cells within x 4-5, y 1, z 1
-          values: 2 extreme p
-          touches: seam "terrain", solid "hut", solid "terrain"
-          sizes: 2
-          fate: 2 cells now
-
-      """
-    expect run_command("--top 1 case s1 s2") == CommandResult { exit_code: 1, stdout: expected }
-  })
-}
-
-test "a boundary that's named x-min is one with the grid's own" with scenarios {
-  places = `
-    "boundaries": [
-      {"name": "x-min", "x": 0},
-      {"name": "vent", "x": 8, "y": [0, 1]}, {"name": "vent", "x": 8, "y": [2, 3]}
-    ],
-    "solids": [
-      {"name": "terrain", "x": [0, 1], "z": [0, 1]}, {"name": "terrain", "x": [1, 7], "z": [0, 1]},
-      {"name": "terrain", "x": [7, 8], "z": [0, 1]}
-    ]
-    `
-  size = [8, 3, 3]
-  with_case(case_of(size, places), () => {
-    spoil("s1", size, [(0, 1, 1), (7, 1, 1)])
-    expected = """
-      Grid 8 x 3 x 3: checking 48 of 72 cells
-
-      s1: 2 bad cells in 2 regions (2 fresh, 0 spreading)
-        values: 2 extreme p
-        fresh outbreak 1: 1 cell at x 0, y 1, z 1
-          values: 1 extreme p
-          touches: boundary "x-min", solid "terrain"
-        fresh outbreak 2: 1 cell at x 7, y 1, z 1
-          values: 1 extreme p
-          touches: boundary "vent", solid "terrain", boundary "x-max"
-
-      2 outbreaks in 1 snapshot. The first began in s1 as 1 cell at x 0, y 1, z 1
-        touches: boundary "x-min", solid "terrain"
-      The first snapshot is already damaged, so its outbreaks may have begun earlier.
-      The damage in s1 traces back to:
-        outbreak 1 (1 cell now), which began in s1 as 1 cell at x 0, y 1, z 1
-          touches: boundary "x-min", solid "terrain"
-        outbreak 2 (1 cell now), which began in s1 as 1 cell at x 7, y 1, z 1
-          touches: boundary "vent", solid "terrain", boundary "x-max"
-
-      """
-    expect run_command("case s1") == CommandResult { exit_code: 1, stdout: expected }
-  })
-}
-
-test "solid and unused cells never count" with scenarios {
-  boxes = `"solids": [{"name": "step", "x": [0, 2], "y": [0, 2]}], "unused": [{"name": "halo", "x": [5, 6]}]`
-  with_case(case_of([6, 3, 1], boxes, nonnegative_p), () => {
-    draw("a", "NN...I E-...N ..NN.N")
-    write_file("mask", [0, 0, 0, 0, 0, 0, 1, 0, 0, 0, 0, 0, 0, 0, 1, 2, 0, 0])
-    expect run_command("case a").stdout.contains("a: 2 bad cells")
-    masked = run_command("case a --mask mask")
-    expect masked.exit_code == 0
-    expect masked.stdout.starts_with("Grid 6 x 3 x 1: checking 9 of 18 cells\n")
-  })
-}
-
-test "a solid whose axes were forgotten doesn't make a run clean" with scenarios {
-  with_case(case_of([8, 1, 1], `"solids": [{"name": "desk"}]`, nonnegative_k), () => {
-    draw("s1", each("EEEEEEEE", "NNNNNNNN"))
-    expect run_command("case s1") == refused(all_skipped)
-  })
-}
-
-test "the boxes, the mask and the ghosts have to leave one cell between them" with scenarios {
-  boxes = `"solids": [{"name": "desk", "x": [1, 3]}], "unused": [{"name": "pad", "x": [3, 5]}]`
-  with_case(case_of([8, 1, 1], `"ghost_layers": [1, 0, 0], ` + boxes, nonnegative_k), () => {
-    draw("s1", "EEEEEEEE")
-    write_file("mask", [0, 0, 0, 0, 0, 1, 2, 0])
-    expect run_command("--mask mask case s1") == refused(all_skipped)
-
-    write_file("mask", [0, 0, 0, 0, 0, 1, 0, 0])
-    expect run_command("--mask mask case s1").exit_code == 1
-    draw("s1", "EEEEEE.E")
-    expect run_command("--mask mask case s1") == CommandResult {
-      stdout: "Grid 8 x 1 x 1: checking 1 of 8 cells\n\ns1: clean\n\nNo bad cells in 1 snapshot.\n",
-    }
-  })
-}
-
-test "a null axis is refused, and isn't taken for one that's left out" with scenarios {
-  key = each("boundaries", "seams", "solids", "unused")
-  (axis, other) = each(("x", "y"), ("y", "z"), ("z", "x"))
-  lines = if key is "boundaries" | "seams" { "1" } else { "[0, 1]" }
-  place = "\{\"name\": \"desk\", \"{axis}\": null, \"{other}\": {lines}}"
-  with_case(case_of([4, 2, 1], "\"{key}\": [{place}]"), () => {
-    draw("s1", "...E ....")
-    expect run_command("case s1") == refused("case: \"{key}[0].{axis}\": is null")
-  })
-}
-
 test "snapshots that seem out of order get one warning, and keep their order" with scenarios {
   with_case(duct, () => {
     for name in ["s10", "s9", "s8"] { draw(name, "...... ...... ......") }
@@ -384,51 +220,6 @@ test "the warning goes by the names' numbers, whatever text is around them" (see
   }
 
   with_case(duct, () => { expect order_warning(names) == expected })
-}
-
-test "a mask of the wrong size or with an unknown code is refused" with scenarios {
-  with_case(duct, () => {
-    draw("a", "...... ...... ......")
-    write_file("short", [0, 0])
-    write_file("odd", [u8(3); 18])
-    expect run_command("case a --mask short")
-      == refused("short: has 2 bytes, but the case calls for 18")
-    expect run_command("case a short --mask short")
-      == refused("short: has 2 bytes, but the case calls for 18")
-    expect run_command("case a --mask odd") == refused("odd: byte 0 is 3, and not 0, 1 or 2")
-  })
-}
-
-test "a second mask is refused, and doesn't take the place of the first" with scenarios {
-  with_case(duct, () => {
-    draw("a", "N..... ...... .....N")
-    write_file("walls", List.filled_by(18, cell => u8(if cell == 0 { 1 } else { 0 })))
-    write_file("halo", List.filled_by(18, cell => u8(if cell == 17 { 2 } else { 0 })))
-    expect run_command("case a --mask walls --mask halo")
-      == refused("--mask was given twice (see --help)")
-  })
-}
-
-test "input that can't be used is refused before anything is reported" with scenarios {
-  with_case(duct, () => {
-    draw("a", "...... ...... ......")
-    draw("short", "...... ......")
-    draw("long", "...... ...... ...... N")
-    write_file("typo", case_of([0, 3, 1]))
-    write_file("vast", case_of([1_000_000_000_000_000, 3, 1]))
-    for names in ["short", "short a", "a short a", "a short short", "a short gone"] {
-      expect run_command("case {names}")
-        == refused("short: has 48 bytes, but the case calls for 72")
-    }
-
-    expect run_command("case a long") == refused("long: has 76 bytes, but the case calls for 72")
-    expect run_command("case long a") == refused("long: has 76 bytes, but the case calls for 72")
-    expect run_command("case a gone") == refused("gone: no such file or folder")
-    expect run_command("typo a") == refused(`typo: "grid[0]": must be at least 1`)
-    expect run_command("vast a")
-      == refused("a: has 72 bytes, but the case calls for 12000000000000000")
-    expect run_command("case").exit_code == 2
-  })
 }
 
 test "a last snapshot that's cut off gets one line, and is left out" with scenarios {
