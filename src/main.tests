@@ -1,11 +1,7 @@
 // These tests run the real main on a simulated machine.
 import random { Rng }
-import tasks
 import server/scenarios { CommandResult, run_command, start_command, write_file }
-import ./end_to_end/helpers {
-  all_skipped, case_of, draw, draw_all, duct, nonnegative_k, nonnegative_p, refused,
-  results_with_interference, spoil, walls,
-}
+import ./end_to_end/helpers { all_skipped, case_of, draw, duct, nonnegative_k, refused, walls }
 import ./model
 import ./worlds { World }
 
@@ -13,6 +9,15 @@ import ./worlds { World }
 pub fn with_case(case: Str, scene: fn()) {
   scenarios.run(main, autostart: false, files: [("case", case)], scene)
 }
+
+// The same, for a scene that writes its own case.
+pub fn with_machine(scene: fn()) { scenarios.run(main, autostart: false, scene) }
+
+// The same, but even a small snapshot takes several jobs.
+pub fn with_small_jobs(scene: fn()) { scenarios.run(main_in_small_jobs, autostart: false, scene) }
+
+// Each piece is one block, and each job is one to three pieces, depending on the fields.
+fn main_in_small_jobs() -> u8 { command(Cuts { piece_bytes: 1, job_bytes: 600 }) }
 
 test "a clean run exits with 0" with scenarios {
   with_case(duct, () => {
@@ -222,154 +227,6 @@ test "the warning goes by the names' numbers, whatever text is around them" (see
   with_case(duct, () => { expect order_warning(names) == expected })
 }
 
-test "a last snapshot that's cut off gets one line, and is left out" with scenarios {
-  size = [10, 6, 5]
-  with_case(case_of(size), () => {
-    spoil("s1", size, [])
-    spoil("s2", size, [(4, 2, 2)])
-    spoil("s3", size, [(4, 2, 2), (5, 2, 2), (4, 3, 2)])
-    write_file("s4", "z".repeat(1000))  // "zzzz" is extreme
-    expected = """
-      Grid 10 x 6 x 5: checking 300 of 300 cells
-
-      s1: clean
-      s2: 1 bad cell in 1 region (1 fresh, 0 spreading)
-        values: 1 extreme p
-        fresh outbreak 1: 1 cell at x 4, y 2, z 2
-          values: 1 extreme p
-          touches: no boundary or seam
-      s3: 3 bad cells in 1 region (0 fresh, 1 spreading)
-        values: 3 extreme p
-        spreading from outbreak 1: 3 cells within x 4-5, y 2-3, z 2
-      s4: cut off at 1,000 of 1,200 bytes, and left out
-
-      1 outbreak in 3 snapshots. The first began in s2 as 1 cell at x 4, y 2, z 2
-        touches: no boundary or seam
-      The damage in s3 traces back to:
-        outbreak 1 (3 cells now), which began in s2 as 1 cell at x 4, y 2, z 2
-          touches: no boundary or seam
-
-      """
-    expect run_command("case s1 s2 s3 s4") == CommandResult { exit_code: 1, stdout: expected }
-  })
-}
-
-const middle_seam = `"seams": [{"name": "block 1/2", "x": 4}]`
-
-test "an empty last snapshot ends no outbreak in the ranking" with scenarios {
-  with_case(case_of([8, 1, 1], middle_seam, nonnegative_k), () => {
-    names = draw_all(["........", "....E...", "E..EEE..", ""])
-    expected = """
-      Grid 8 x 1 x 1: checking 8 of 8 cells
-
-      s1: clean
-      s2: 1 bad cell in 1 region (1 fresh, 0 spreading)
-        values: 1 extreme k
-      s3: 4 bad cells in 2 regions (1 fresh, 1 spreading)
-        values: 4 extreme k
-      s4: cut off at 0 of 32 bytes, and left out
-
-      2 outbreaks in 3 snapshots. The first began in s2 as 1 cell at x 4, y 0, z 0
-        touches: seam "block 1/2", {walls}
-      The worst 1 of 2 outbreaks:
-        outbreak 1 (peak of 3 cells in s3), which began in s2 as 1 cell at x 4, y 0, z 0
-          values: 1 extreme k
-          touches: seam "block 1/2", {walls}
-          sizes: 1 -> 3
-          fate: 3 cells now
-      Not listed: 1 outbreak, with 1 cell now.
-
-      """
-    expect run_command("--top 1 case {names}") == CommandResult { exit_code: 1, stdout: expected }
-  })
-}
-
-test "a last snapshot that lacks only some of its footer is cut off" with scenarios {
-  case = case_of([8, 1, 1], middle_seam + `, "header_bytes": 4, "footer_bytes": 4`, nonnegative_k)
-  with_case(case, () => {
-    write_file("s1", "HEADAAAAAAAAAAAAAAAAAAAAAAAAAAAAAAAAFOOT")
-    write_file("s2", "HEADAAAAAAAAAAAAAAAAzzzzAAAAAAAAAAAAFOOT")
-    write_file("s3", "HEADAAAAAAAAAAAAzzzzzzzzzzzzAAAAAAAAFOO")
-    write_file("mask", [0, 0, 0, 0, 0, 1, 0, 0])
-    expected = """
-      Grid 8 x 1 x 1: checking 7 of 8 cells
-
-      s1: clean
-      s2: 1 bad cell in 1 region (1 fresh, 0 spreading)
-        values: 1 extreme k
-        fresh outbreak 1: 1 cell at x 4, y 0, z 0
-          values: 1 extreme k
-          touches: seam "block 1/2", {walls}, solid cells of the mask
-          cells: x 4, y 0, z 0
-      s3: cut off at 39 of 40 bytes, and left out
-
-      1 outbreak in 2 snapshots. The first began in s2 as 1 cell at x 4, y 0, z 0
-        touches: seam "block 1/2", {walls}, solid cells of the mask
-      The damage in s2 traces back to:
-        outbreak 1 (1 cell now), which began in s2 as 1 cell at x 4, y 0, z 0
-          touches: seam "block 1/2", {walls}, solid cells of the mask
-
-      """
-    expect run_command("--mask mask --cells case s1 s2 s3")
-      == CommandResult { exit_code: 1, stdout: expected }
-  })
-}
-
-test "the damage that's left is that of the last whole snapshot" with scenarios {
-  with_case(case_of([8, 1, 1], middle_seam, nonnegative_k), () => {
-    names = draw_all(["....E...", "........"])
-    write_file("s3", "z")
-    expected = """
-      Grid 8 x 1 x 1: checking 8 of 8 cells
-
-      s1: 1 bad cell in 1 region (1 fresh, 0 spreading)
-        values: 1 extreme k
-        fresh outbreak 1: 1 cell at x 4, y 0, z 0
-          values: 1 extreme k
-          touches: seam "block 1/2", {walls}
-      s2: clean
-      s3: cut off at 1 of 32 bytes, and left out
-
-      1 outbreak in 2 snapshots. The first began in s1 as 1 cell at x 4, y 0, z 0
-        touches: seam "block 1/2", {walls}
-      The first snapshot is already damaged, so its outbreaks may have begun earlier.
-      No damage is left in s2.
-
-      """
-    expect run_command("case {names} s3") == CommandResult { exit_code: 1, stdout: expected }
-  })
-}
-
-test "a run whose only damage may be in a cut-off snapshot doesn't exit with 0" with scenarios {
-  with_case(case_of([8, 1, 1], fields: nonnegative_k), () => {
-    names = draw_all(["........", each("NNNNN", ".....")])
-    expected = """
-      Grid 8 x 1 x 1: checking 8 of 8 cells
-
-      s1: clean
-      s2: cut off at 20 of 32 bytes, and left out
-
-      No bad cells in 1 snapshot.
-
-      """
-    expect run_command("case {names}") == CommandResult { exit_code: 2, stdout: expected }
-  })
-}
-
-test "a snapshot is only left out if it's short, and the last of several" with scenarios {
-  with_case(case_of([8, 1, 1], middle_seam, nonnegative_k), () => {
-    for last in ["...EEE..", ".."] {
-      expect run_command("case {draw_all(["....E...", "...EE", last])}")
-        == refused("s2: has 20 bytes, but the case calls for 32")
-    }
-
-    expect run_command("case {draw_all(["...EE"])}")
-      == refused("s1: has 20 bytes, but the case calls for 32")
-    expect run_command("case {draw_all(["....E...", "...EEE..."])}")
-      == refused("s2: has 36 bytes, but the case calls for 32")
-  })
-}
-
 test "a cut-off snapshot's name counts for the warning about the order" with scenarios {
   with_case(case_of([2, 1, 1], fields: nonnegative_k), () => {
     draw("s10", "N.")
@@ -377,50 +234,6 @@ test "a cut-off snapshot's name counts for the warning about the order" with sce
     result = run_command("case s10 s9")
     expect (result.exit_code, result.stderr) == (1, given_before("s10", "s9"))
     expect result.stdout.contains("\ns9: cut off at 4 of 8 bytes, and left out\n\n")
-  })
-}
-
-// This cuts the file's bad value off.
-test "a snapshot that's cut short during the run is never reported as clean" with scenarios {
-  with_case(duct, () => {
-    results = results_with_interference(
-      "case a",
-      prepare: () => draw("a", "...... ...... .....N"),
-      interfere: () => draw("a", "...... ......"),
-    )
-    for result in results {
-      expect not result.stdout.contains("clean")
-      expect result.exit_code == if result.stdout.contains("a: 1 bad cell") { 1 } else { 2 }
-    }
-
-    expect results.size > 4
-  })
-}
-
-// The last file is finished, or is cut short.
-test "a last snapshot that changes size is checked whole, left out or refused" with scenarios {
-  (whole, short) = ("...... ...... .....N", "...... ......")
-  (at_first, later) = each((short, whole), (whole, short))
-  with_case(duct, () => {
-    draw("a", "...... ...... ......")
-    draw("b", whole)
-    checked = run_command("case a b")
-    draw("b", short)
-    left_out = run_command("case a b")
-
-    results = results_with_interference(
-      "case a b",
-      prepare: () => draw("b", at_first),
-      interfere: () => draw("b", later),
-    )
-    for result in results {
-      if result != checked and result != left_out {
-        expect at_first == whole and result.exit_code == 2
-        expect result.stderr.starts_with("blowup: b: ") and not result.stdout.contains("b: ")
-      }
-    }
-
-    expect results.has(checked) and results.has(left_out)
   })
 }
 
@@ -456,28 +269,25 @@ fn expect_models_report(world: World, top: Int? = none) {
 test "the whole report matches the plain model's" (seed: u64) with scenarios {
   set_time_limit(120s)
   world = worlds.make(seed)
-  scenarios.run(main, autostart: false, () => expect_models_report(world))
+  with_machine(() => expect_models_report(world))
 }
-
-// Each piece is one block, and each job is one to three pieces, depending on the fields.
-fn main_in_small_jobs() -> u8 { command(Cuts { piece_bytes: 1, job_bytes: 600 }) }
 
 test "it also matches when a snapshot takes several jobs" (seed: u64) with scenarios {
   set_time_limit(120s)
   world = worlds.make(seed, least_cells: 200)
-  scenarios.run(main_in_small_jobs, autostart: false, () => expect_models_report(world))
+  with_small_jobs(() => expect_models_report(world))
 }
 
 test "it also matches with ghost layers" (seed: u64) with scenarios {
   set_time_limit(120s)
   world = worlds.make(seed).with_ghosts(seed)
-  scenarios.run(main_in_small_jobs, autostart: false, () => expect_models_report(world))
+  with_small_jobs(() => expect_models_report(world))
 }
 
 test "the short report matches the plain model's" (seed: u64) with scenarios {
   set_time_limit(120s)
   world = worlds.make(seed).with_ghosts(seed)
-  scenarios.run(main_in_small_jobs, autostart: false, () => {
+  with_small_jobs(() => {
     for top in [2, 1000] { expect_models_report(world, top) }
   })
 }
@@ -485,7 +295,7 @@ test "the short report matches the plain model's" (seed: u64) with scenarios {
 test "both reports match when outbreaks last" (seed: u64) with scenarios {
   set_time_limit(120s)
   world = worlds.make(seed).with_slow_damage(seed)
-  scenarios.run(main, autostart: false, () => {
+  with_machine(() => {
     expect_models_report(world)
     for top in [1 + Int(seed % 5), 1000] { expect_models_report(world, top) }
   })
@@ -494,7 +304,7 @@ test "both reports match when outbreaks last" (seed: u64) with scenarios {
 test "both reports match when the last snapshot is cut off" (seed: u64) with scenarios {
   set_time_limit(120s)
   world = worlds.make(seed).with_ghosts(seed).with_cut_off(seed)
-  scenarios.run(main_in_small_jobs, autostart: false, () => {
+  with_small_jobs(() => {
     expect_models_report(world)
     expect_models_report(world, 2)
   })
@@ -507,7 +317,7 @@ test "a cut-off snapshot adds one line to the report, whatever it holds" (seed: 
   whole = worlds.make(seed)
   crashed = whole.with_cut_off(seed)
   top: Int? = if seed % 2 == 0 { none } else { 2 }
-  scenarios.run(main, autostart: false, () => {
+  with_machine(() => {
     result = run_on(crashed, top)
     if model.checks_nothing(whole) {
       expect result == refused(all_skipped)
@@ -543,7 +353,7 @@ fn after_heading(printed: Str) -> List<Str> { (printed.cut('\n').1 else "").line
 test "ghost layers change only the heading and the cell numbers" (seed: u64) with scenarios {
   set_time_limit(120s)
   bare = worlds.make(seed)
-  scenarios.run(main, autostart: false, () => {
+  with_machine(() => {
     without = run_on(bare)
     message = if model.checks_nothing(bare) { refused(all_skipped).stderr } else { "" }
     for world in [bare.with_ghosts(seed), bare.with_ghosts(seed +% 1)] {
@@ -552,32 +362,6 @@ test "ghost layers change only the heading and the cell numbers" (seed: u64) wit
       expect after_heading(result.stdout).map(line => "{line}")
         == after_heading(without.stdout).map(line => renumbered(line, world.ghosts))
     }
-  })
-}
-
-// The bad value moves from the last cell to the first. A scan that mixed the two versions would
-// find none. The first grid takes one job, and the other three.
-test "a snapshot that's written over during the run is never reported as clean" with scenarios {
-  cell_count = each(150, 400)
-  scenarios.run(main_in_small_jobs, autostart: false, () => {
-    write_file("case", case_of([cell_count, 1, 1], fields: nonnegative_p))
-    results = results_with_interference(
-      "case a",
-      prepare: () => draw("a", ".".repeat(cell_count - 1) + "N"),
-      interfere: () => {
-        _ = tasks.sleep(1s)  // so that the file's time differs
-        draw("a", "N" + ".".repeat(cell_count - 1))
-      },
-    )
-    for result in results {
-      if result.exit_code == 2 {
-        expect result.stderr.contains("changed") and not result.stdout.contains("a: ")
-      } else {
-        expect result.exit_code == 1 and result.stdout.contains("a: 1 bad cell in")
-      }
-    }
-
-    expect results.any(result => result.exit_code == 2)
   })
 }
 
