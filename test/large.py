@@ -4,37 +4,19 @@
 import array
 import collections
 import itertools
-import json
 import math
 import os
 import random
 import re
 import resource
-import subprocess
 import sys
 import threading
+
+from helpers import report, run, save, speckle
 
 NX, NY, NZ = 250, 256, 128  # rows that don't line up with the blocks of 64
 CELLS = NX * NY * NZ
 FAULTS = ["undefined", "infinite", "extreme", "negative"]
-
-
-def save(name, values):
-    with open(name, "wb") as file:
-        values.tofile(file)
-
-
-def run(case, *arguments):
-    with open("case.json", "w") as file:
-        json.dump(case, file)
-    command = [os.environ["PROGRAM"], "case.json", *arguments]
-    return subprocess.run(command, capture_output=True, text=True, timeout=300)
-
-
-def report(case, *arguments):
-    result = run(case, *arguments)
-    assert (result.returncode, result.stderr) == (1, ""), (result.returncode, result.stderr)
-    return result.stdout
 
 
 def expect(output, text):
@@ -179,8 +161,7 @@ def declared_cells_never_count_in_any_job(precision, code, layout, byte_order):
         declared.add(cell)
     mask[index(80, 80, 120)] = 1
     declared.add(index(80, 80, 120))
-    with open("mask", "wb") as file:
-        file.write(mask)
+    save("mask", mask)
 
     def write(name, failures):
         fields = [array.array(code, [1.0]) * CELLS for _ in range(2)]
@@ -266,14 +247,6 @@ def parts_of_two_versions_are_never_mixed():
         writer.join()
 
 
-# Each cell is a NaN with this chance, and otherwise 0.
-def speckle(share):
-    marks = random.Random(4).randbytes(CELLS).translate(bytes(255 * (n < 256 * share) for n in range(256)))
-    values = bytearray(4 * CELLS)
-    values[2::4] = values[3::4] = marks
-    return values
-
-
 # Surrounds the cells with ghosts, each of which holds the bytes `ghost`.
 def with_ghosts(cells, size, layers, ghost):
     for length, depth in zip(size, layers):
@@ -286,11 +259,11 @@ def with_ghosts(cells, size, layers, ghost):
 # The ghosts are all NaNs, and solid in the mask. Damage covers every side, in each of the jobs.
 def ghosts_change_only_the_heading_and_the_numbers(size, layers):
     def report_with(layers):
-        files = [("cloud", speckle(0.3), b"\xff" * 4), ("clean", bytes(4 * CELLS), b"\xff" * 4)]
-        files += [("dust", speckle(0.01), b"\xff" * 4), ("mask", (b"\2" + bytes(999)) * (CELLS // 1000), b"\1")]
+        cloud, dust = speckle(CELLS, 0.3, seed=4), speckle(CELLS, 0.01, seed=4)
+        files = [("cloud", cloud, b"\xff" * 4), ("clean", bytes(4 * CELLS), b"\xff" * 4)]
+        files += [("dust", dust, b"\xff" * 4), ("mask", (b"\2" + bytes(999)) * (CELLS // 1000), b"\1")]
         for name, cells, ghost in files:
-            with open(name, "wb") as file:
-                file.write(with_ghosts(cells, size, layers, ghost))
+            save(name, with_ghosts(cells, size, layers, ghost))
         case = {"grid": [n + 2 * g for n, g in zip(size, layers)], "ghost_layers": layers}
         case |= {"precision": "f32", "fields": [{"name": "p"}], "periodic": ["x", "z"]}
         return report(case, "--mask", "mask", "cloud", "dust", "clean", "dust", "cloud").split("\n", 1)
@@ -319,8 +292,7 @@ def expect_little_cost(places, snapshot):
 
 
 def a_ceiling_full_of_vents_costs_little():
-    with open("speckled", "wb") as file:
-        file.write(speckle(0.3))
+    save("speckled", speckle(CELLS, 0.3, seed=4))
     spots = itertools.product(range(0, NX - 2, 8), range(0, NY - 2, 8))
     vents = [{"name": f"vent {x} {y}", "x": [x, x + 2], "y": [y, y + 2], "z": NZ} for x, y in spots]
     expect_little_cost({"boundaries": vents}, "speckled")
@@ -342,9 +314,9 @@ def many_places_cost_little_whatever_the_damage():
 
     keys = {"boundaries": True, "seams": True, "solids": False, "unused": False}
     sheets = (bytes(4) + b"\xff" * 4) * (CELLS // 2)
-    for name, values in [("dust", speckle(0.05)), ("sheets", sheets), ("cloud", speckle(0.3))]:
-        with open(name, "wb") as file:
-            file.write(values)
+    dust, cloud = speckle(CELLS, 0.05, seed=4), speckle(CELLS, 0.3, seed=4)
+    for name, values in [("dust", dust), ("sheets", sheets), ("cloud", cloud)]:
+        save(name, values)
         for share in [1, 0.2]:
             places = {key: [any_place(keys[key], share) for _ in range(4000)] for key in keys}
             expect_little_cost(places, name)

@@ -2,30 +2,15 @@
 # Tries the short report of the built program, $PROGRAM, on runs with very many outbreaks.
 import collections
 import itertools
-import json
 import os
-import random
 import re
 import subprocess
 
+from helpers import command_for, report, save, speckle
+
 SIDE = 100
 CELLS = SIDE**3
-
-
-# Each cell is a NaN with this chance. With one seed, a larger share only adds cells.
-def save_speckle(name, share, seed):
-    marks = random.Random(seed).randbytes(CELLS).translate(bytes(255 * (n < 256 * share) for n in range(256)))
-    values = bytearray(4 * CELLS)
-    values[2::4] = values[3::4] = marks
-    with open(name, "wb") as file:
-        file.write(values)
-
-
-def report(*arguments):
-    command = [os.environ["PROGRAM"], "case.json", *arguments]
-    result = subprocess.run(command, capture_output=True, text=True, timeout=300)
-    assert (result.returncode, result.stderr) == (1, ""), (result.returncode, result.stderr)
-    return result.stdout.splitlines()
+CASE = {"grid": [SIDE] * 3, "precision": "f32", "fields": [{"name": "p"}], "periodic": ["y"]}
 
 
 def counted(count, noun):
@@ -91,18 +76,18 @@ def the_short_report_agrees_with_the_full_one():
     steps = [(0.01, 1), (0.05, 2), (0.07, 2), (0.085, 2), (0.095, 2), (0.11, 2), (0.05, 3), (0.06, 3)]
     names = [f"s{index}" for index in range(len(steps))]
     for name, step in zip(names, steps):
-        save_speckle(name, *step)
+        save(name, speckle(CELLS, *step))
 
-    full = FullReport(report(*names))
+    full = FullReport(report(CASE, *names).splitlines())
     assert max(map(len, full.taken.values())) > 1000
     for top in [1, 1500, 10**9]:
-        for found, expected in itertools.zip_longest(report("--top", str(top), *names), full.shortened(top)):
+        short = report(CASE, "--top", str(top), *names).splitlines()
+        for found, expected in itertools.zip_longest(short, full.shortened(top)):
             assert found == expected, (top, found, expected)
 
 
 def usage(*arguments):
-    command = [os.environ["PROGRAM"], "case.json", *arguments]
-    child = subprocess.Popen(command, stdout=subprocess.DEVNULL)
+    child = subprocess.Popen(command_for(CASE, *arguments), stdout=subprocess.DEVNULL)
     _, status, used = os.wait4(child.pid, 0)
     assert os.waitstatus_to_exitcode(status) == 1, status
     return used
@@ -110,16 +95,13 @@ def usage(*arguments):
 
 # The longer run has over 2 million more outbreaks, so 16 bytes for each would be noticed.
 def ended_outbreaks_cost_no_memory_and_little_time():
-    save_speckle("dust", 0.05, 1)
-    save_speckle("clean", 0, 1)
+    save("dust", speckle(CELLS, 0.05, seed=1))
+    save("clean", bytes(4 * CELLS))
     few, many = [usage("--top", "5", *["dust", "clean"] * count) for count in (20, 120)]
     assert many.ru_maxrss < few.ru_maxrss + 30_000, f"{many.ru_maxrss} KB, up from {few.ru_maxrss} KB"
     full = usage(*["dust", "clean"] * 120)
     assert many.ru_utime < 0.5 + 1.5 * full.ru_utime, f"{many.ru_utime} s, up from {full.ru_utime} s"
 
-
-with open("case.json", "w") as file:
-    json.dump({"grid": [SIDE] * 3, "precision": "f32", "fields": [{"name": "p"}], "periodic": ["y"]}, file)
 
 # This comes first, since a child's peak memory is never less than this script's.
 ended_outbreaks_cost_no_memory_and_little_time()

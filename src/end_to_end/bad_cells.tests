@@ -49,3 +49,61 @@ test "the boxes, the mask and the ghosts have to leave one cell between them" wi
     }
   })
 }
+
+fn write_interleaved(name: Str, cells: [(u64, u64)]) {
+  var stored = copy "HEAD".bytes
+  for (p, k) in cells {
+    stored.put_be64(p)
+    stored.put_be64(k)
+  }
+
+  stored.extend("FT")
+  write_file(name, stored)
+}
+
+test "a value at its limit is good, and the next one up is extreme" with scenarios {
+  case = `
+    {
+      "grid": [3, 2, 1], "precision": "f64", "byte_order": "big", "layout": "interleaved",
+      "header_bytes": 4, "footer_bytes": 2,
+      "fields": [{"name": "p", "limit": 2261634.5098039214}, {"name": "k", "nonnegative": true}]
+    }
+    `
+  limit: u64 = 0x4141_4141_4141_4141
+  negative: u64 = 0xc2a9_4141_4141_4141
+  nan: u64 = 0x7ff0_9f98_8041_4141
+  with_case(case, () => {
+    write_interleaved("s1", List.filled(6, (limit, limit + 1)))
+    write_interleaved("s2", [
+      (limit + 1, 0),
+      (limit, 0),
+      (limit, negative),
+      (0, 0),
+      (limit, limit),
+      (nan, negative),
+    ])
+    expected = """
+      Grid 3 x 2 x 1: checking 6 of 6 cells
+
+      s1: clean
+      s2: 3 bad cells in 2 regions (2 fresh, 0 spreading)
+        values: 1 undefined p, 1 extreme p, 2 negative k
+        fresh outbreak 1: 1 cell at x 0, y 0, z 0
+          values: 1 extreme p
+          touches: boundary "x-min", boundary "y-min", boundary "z-min", boundary "z-max"
+        fresh outbreak 2: 2 cells within x 2, y 0-1, z 0
+          values: 1 undefined p, 2 negative k
+          touches: boundary "x-max", boundary "y-min", boundary "y-max", boundary "z-min", boundary "z-max"
+
+      2 outbreaks in 2 snapshots. The first began in s2 as 1 cell at x 0, y 0, z 0
+        touches: boundary "x-min", boundary "y-min", boundary "z-min", boundary "z-max"
+      The damage in s2 traces back to:
+        outbreak 1 (1 cell now), which began in s2 as 1 cell at x 0, y 0, z 0
+          touches: boundary "x-min", boundary "y-min", boundary "z-min", boundary "z-max"
+        outbreak 2 (2 cells now), which began in s2 as 2 cells within x 2, y 0-1, z 0
+          touches: boundary "x-max", boundary "y-min", boundary "y-max", boundary "z-min", boundary "z-max"
+
+      """
+    expect run_command("case s1 s2") == CommandResult { exit_code: 1, stdout: expected }
+  })
+}

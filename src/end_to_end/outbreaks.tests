@@ -206,3 +206,42 @@ test "--cells lists each run of an outbreak" with scenarios {
     expect not run_command("case a").stdout.contains("cells: ")
   })
 }
+
+test "damage spreads through a thin wall, but is fresh if it jumps a cell or comes back"
+    with scenarios {
+  with_case(case_of([9, 1, 1], `"boundaries": [{"name": "thin wall", "x": 3}]`), () => {
+    names = draw_all(["..E......", "...E.....", ".....E...", ".........", ".....E..."])
+    expected = """
+      Grid 9 x 1 x 1: checking 9 of 9 cells
+
+      s1: 1 bad cell in 1 region (1 fresh, 0 spreading)
+        values: 1 extreme p
+        fresh outbreak 1: 1 cell at x 2, y 0, z 0
+          values: 1 extreme p
+          touches: boundary "thin wall", {walls}
+      s2: 1 bad cell in 1 region (0 fresh, 1 spreading)
+        values: 1 extreme p
+        spreading from outbreak 1: 1 cell at x 3, y 0, z 0
+      s3: 1 bad cell in 1 region (1 fresh, 0 spreading)
+        values: 1 extreme p
+        fresh outbreak 2: 1 cell at x 5, y 0, z 0
+          values: 1 extreme p
+          touches: {walls}
+      s4: clean
+      s5: 1 bad cell in 1 region (1 fresh, 0 spreading)
+        values: 1 extreme p
+        fresh outbreak 3: 1 cell at x 5, y 0, z 0
+          values: 1 extreme p
+          touches: {walls}
+
+      3 outbreaks in 5 snapshots. The first began in s1 as 1 cell at x 2, y 0, z 0
+        touches: boundary "thin wall", {walls}
+      The first snapshot is already damaged, so its outbreaks may have begun earlier.
+      The damage in s5 traces back to:
+        outbreak 3 (1 cell now), which began in s5 as 1 cell at x 5, y 0, z 0
+          touches: {walls}
+
+      """
+    expect run_command("case {names}") == CommandResult { exit_code: 1, stdout: expected }
+  })
+}

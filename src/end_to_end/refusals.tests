@@ -58,3 +58,20 @@ test "a second mask is refused, and doesn't take the place of the first" with sc
       == refused("--mask was given twice (see --help)")
   })
 }
+
+test "a mask's unknown code is found among good ones" with scenarios {
+  with_case(case_of([9, 1, 1], `"boundaries": [{"name": "thin wall", "x": 3}]`), () => {
+    draw("s1", "..E......")
+    write_file("mask", [0, 0, 0, 0, 3, 0, 0, 0, 0])
+    expect run_command("--mask mask case s1") == refused("mask: byte 4 is 3, and not 0, 1 or 2")
+  })
+}
+
+test "a misspelled key doesn't let a negative value pass" with scenarios {
+  with_case(case_of([9, 1, 1], fields: `{"name": "k", "non_negative": true}`), () => {
+    draw("s1", "..-......")
+    expect run_command("case s1") == refused(
+      `case: "fields[0]": line 1: non_negative isn't allowed here. Did you mean nonnegative?`
+    )
+  })
+}
