@@ -12,9 +12,9 @@ pub spec fn ones_below(word: u64, end: Int) -> Int {
   if end <= 0 { 0 } else { ones_below(word, end - 1) + Int(has_bit(word, end - 1)) }
 }
 
-// The same for the cells of many words.
-pub spec fn cells_below(words: [u64], end: Int) -> Int {
-  if end <= 0 { 0 } else { cells_below(words, end - 1) + Int(has_cell(words, end - 1)) }
+// Counts the cells of many words in the same way.
+pub spec fn count_below(words: [u64], end: Int) -> Int {
+  if end <= 0 { 0 } else { count_below(words, end - 1) + Int(has_cell(words, end - 1)) }
 }
 
 pub proof fn ones_are_counted(word: u64) { claim word.count_ones() == ones_below(word, 64) }
@@ -110,21 +110,21 @@ pub fn Bitmap.count(self) -> Int {
 proof fn one_is_missing(words: [u64], end: Int) {
   require end >= 0
 
-  claim cells_below(words, end) == end
-    or any cell in 0..cells_below(words, end) + 1 { not has_cell(words, cell) }
+  claim count_below(words, end) == end
+    or any cell in 0..count_below(words, end) + 1 { not has_cell(words, cell) }
 
   if end > 0 { one_is_missing(words, end - 1) }
 }
 
 pub simd fn count_ones(words: [u64]) -> Size {
-  claim result == cells_below(words, 64 * words.size)
+  claim result == count_below(words, 64 * words.size)
 
   var count = 0
   for at, word in words {
-    invariant count == cells_below(words, 64 * at)
+    invariant count == count_below(words, 64 * at)
 
     prove every k in 0..65 {
-      cells_below(words, 64 * at + k) == cells_below(words, 64 * at) + ones_below(word, k)
+      count_below(words, 64 * at + k) == count_below(words, 64 * at) + ones_below(word, k)
     }
 
     count += word.count_ones()

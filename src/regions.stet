@@ -150,7 +150,7 @@ fn label_runs(runs: Runs, bad: ProofOnly<Volume>, edit labels: List<u32>) -> Siz
       every b in 0..a { not runs.touches(a, runs, b) or firsts[a] == firsts[b] }
     }
 
-    next = runs.find_contacts(next, runs, :earlier, edit pairs)
+    next = runs.find_pairs(next, runs, :earlier, edit pairs)
     join_pairs(proof_only(runs), bad, pairs, edit labels, edit firsts)
   }
 
@@ -509,7 +509,7 @@ inline fn link_runs<L: Lineage>(now: Footprint, before: Footprint, edit lineage:
       }
     }
 
-    next = now.runs.find_contacts(next, before.runs, :all, edit pairs)
+    next = now.runs.find_pairs(next, before.runs, :all, edit pairs)
     spec earlier = lineage
     for at, (a, b) in pairs {
       invariant every link: Link {

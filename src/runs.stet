@@ -140,9 +140,9 @@ pub spec fn Runs.all_touch(self, other: Runs, pairs: [Pair]) -> Bool {
   every pair in pairs { @touches(pair.0, other, pair.1) }
 }
 
-// Fills `pairs` with the contacts of the runs from `first` to the end of its row, and returns that
-// end. It may list a pair more than once.
-pub inline fn Runs.find_contacts(
+// Pairs each run from `first` to the end of its row with the runs of `other` that it touches, and
+// returns that end. It replaces what `pairs` had, and may list a pair more than once.
+pub inline fn Runs.find_pairs(
   self,
   first: Size,
   other: Runs,
@@ -151,7 +151,7 @@ pub inline fn Runs.find_contacts(
 ) -> Size {
   proved require other.grid == @grid, reach is :all or other.list == @list
 
-  // It finds every contact, and nothing else.
+  // It finds every pair that touches, and no other.
   claim first < result <= @list.size, @all_touch(other, pairs)
   claim every a in first..result {
     every b in 0..other.list.size {
@@ -185,7 +185,7 @@ pub inline fn Runs.find_contacts(
   here.high
 }
 
-// Adds the contacts between the runs `here`, which are in `row`, and those of the row `near`.
+// Pairs the runs `here`, which are in `row`, with those that they touch in the row `near`.
 inline fn Runs.add_row(
   self,
   here: Span,

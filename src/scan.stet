@@ -2,7 +2,7 @@
 part proofs/scan
 
 import io
-import ./bitmap { Bitmap, cells_below, count_ones, has_cell }
+import ./bitmap { Bitmap, count_below, count_ones, has_cell }
 import ./case_file { Case }
 import ./grid { Cell, Grid, Length, Run, Span }
 import ./packer { Packer }
@@ -377,7 +377,7 @@ fn Part.add_piece(edit self, end: Size, marks: Marks, edit packer: Packer) {
     @pieces.push(Piece { first: @to, bad: @bad_rows.add(bad), chart })
     @bad_count += count_ones(bad)
     prove every at in 0..64 * marks.blocks + 1 {
-      cells_below(bad, at) == marked_below(marks, min(at, end - @to))
+      count_below(bad, at) == marked_below(marks, min(at, end - @to))
     }
   } else {}
 

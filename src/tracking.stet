@@ -183,7 +183,8 @@ spec fn withstands(origin: u32, other: u32, sizes: [Size]) -> Bool {
     and (sizes[origin] > sizes[other] or (sizes[origin] == sizes[other] and origin <= other))
 }
 
-// Gives each region the largest origin among its parents, and notes a merge for each of the others.
+// Traces each region to the largest of its parents' outbreaks, and notes a merge for each of the
+// others. An origin is the index of an outbreak.
 type Ancestry {
   before: [u32],  // the parents' origins
   sizes: [Size],  // each outbreak's, in the parents' snapshot

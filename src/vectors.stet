@@ -12,7 +12,8 @@ pub spec fn bit_at(bytes: [u8], bit: Int) -> Bool {
   0 <= bit < 8 * bytes.size and has_bit(bytes[bit / 8], bit % 8)
 }
 
-pub inline fn cells_below(end: Int) -> Vector {
+// Returns a vector whose bits below `end` are set.
+pub inline fn mask_below(end: Int) -> Vector {
   claim every k in 0..512 { has_cell(result, k) == (k < end) }
 
   var cells: Vector = [0; 8]

@@ -10,7 +10,7 @@ import masks
 import ./bitmap { has_cell, middle_bit }
 import ./grid { Cell, Extent, Grid, Length, Run, Span, in_row, is_in, rows_are_apart }
 import ./vectors {
-  Vector, add_bits, bit_at, both, cells_below, clear_bits, edges_at, either, has_bit_in, is_edge,
+  Vector, add_bits, bit_at, both, mask_below, clear_bits, edges_at, either, has_bit_in, is_edge,
   is_seeded, is_unbroken, is_zero, just_one, runs_with, store_vector, store_word, used_words,
   vector_at, vector_bytes, vector_from_bit, widened, word_at,
 }
@@ -113,7 +113,7 @@ pub simd fn Volume.add_words(edit self, first: Size, words: [u64]) {
   prove every at: Int { has_cell(padded, 9 * 64 + at) == has_cell(words, at) }
 
   width = @grid.x.size
-  last_cells = cells_below((width - 1) % 512 + 1)  // those that a row has in its last vector
+  last_cells = mask_below((width - 1) % 512 + 1)  // those that a row has in its last vector
   end = first + 64 * words.size
   var (y, z) = @grid.first_row_from(first)
   while z < @grid.z.size and @grid.first_in_row(y, z) < end {

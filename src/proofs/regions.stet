@@ -149,7 +149,7 @@ proof fn touching_runs_join(bad: Volume, runs: Runs, a: Int, b: Int) {
   run_is_joined(bad, runs, b)
 }
 
-// Sets of runs that are joined, and that no contact leads out of, are regions.
+// Sets of runs that are joined, and that touch no run of another set, are regions.
 proof fn sets_are_regions(bad: Volume, runs: Runs, firsts: [Int], labels: [u32]) {
   require has_runs(bad, runs), are_joined(bad, runs, firsts), labels.size == firsts.size
   require every a in 0..labels.size {

@@ -7,7 +7,7 @@ spec fn are_row_starts(starts: [u32], runs: [Run]) -> Bool {
   }
 }
 
-// True if `pairs` has all the contacts between some runs and one row of `other`.
+// True if `pairs` pairs some runs with all that they touch in one row of `other`.
 spec fn Runs.has_row(self, here: Span, other: Runs, row: Int, reach: Reach, pairs: [Pair]) -> Bool {
   every a in here.low..here.high {
     every b in 0..other.list.size {
