@@ -379,7 +379,7 @@ fn Part.add_piece(edit self, end: Size, marks: Marks, edit packer: Packer) {
     prove every at in 0..64 * marks.blocks + 1 {
       count_below(bad, at) == marked_below(marks, min(at, end - @to))
     }
-  } else {}
+  }
 
   @to = end
 }

@@ -70,12 +70,8 @@ pub simd fn classify(
   require values.size == checked.size * block_size * precision.bytes
   require marks.size == 4 * checked.size
 
-  // A value that isn't checked is never marked.
-  claim if result != [0; 4] {
-    every i in 0..checked.size { marked_at(marks, checked.size, i).bad() & ~checked[i] == 0 }
-  }
-
-  // Each checked value gets the plain rule's fault, whether or not the screen settled it.
+  // Each checked value gets the plain rule's fault, whether or not the screen settled it. A value
+  // that isn't checked gets none.
   claim every i in 0..checked.size {
     faults = if result == [0; 4] { Faults {} } else { marked_at(marks, checked.size, i) }
     every k in 0..64 {

@@ -60,9 +60,7 @@ pub inline fn used_words(words: Vector) -> u8 {
 pub inline fn is_zero(words: Vector) -> Bool {
   claim result == every k in 0..512 { not has_cell(words, k) }
 
-  used = used_words(words)
-
-  used == 0
+  used_words(words) == 0
 }
 
 pub inline fn vector_from_bit(words: [u64], bit: Size) -> Vector {
@@ -90,9 +88,7 @@ pub inline fn has_bit_in(word: u64, first: Int, count: Int) -> Bool {
 
   claim result == any k in first..first + count { has_bit(word, k) }
 
-  kept = (word >> first) <<% (64 - count)
-
-  kept != 0
+  (word >> first) <<% (64 - count) != 0
 }
 
 // Sets each bit of a word that's at or next to a set one, given the words a byte each way from it.
@@ -113,8 +109,7 @@ pub inline fn widened(earlier: u64, later: u64) -> u64 {
 pub inline fn word_at(bytes: [u8], at: Int) -> u64 {
   claim every k in 0..64 { has_bit(result, k) == bit_at(bytes, 8 * at + k) }
 
-  word = bytes.load_le64(at)
-  word
+  bytes.load_le64(at)
 }
 
 pub inline fn store_word(edit bytes: [u8], at: Size, word: u64) {
