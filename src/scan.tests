@@ -47,9 +47,10 @@ fn Scan.tallies_in(self, run: Run) -> List<Tally> {
 fn found_in(case: Case, stored: [u8], piece_bytes: Size) -> Found {
   (whole, bad) = scan_stored(case, stored, piece_bytes)
   var found = Found { runs: [], by_cell: [], tallies: tallies(whole.counts) }
-  bad.each_run(run => {
+  _ = bad.any_run(run => {
     found.runs.push(run)
     for x in run.span.low..run.span.high { found.by_cell.push(whole.tallies_in(cell(run.row, x))) }
+    false
   })
 
   found
