@@ -6,6 +6,9 @@ import ./grid { Span }
 
 pub const vector_bytes = 64
 
+// A vector that doesn't start on a word has its 512 bits in this many.
+pub const words_spanned = 9
+
 pub type Vector = [u64; 8]
 
 pub spec fn bit_at(bytes: [u8], bit: Int) -> Bool {
@@ -66,7 +69,7 @@ pub inline fn is_zero(words: Vector) -> Bool {
 pub inline fn vector_from_bit(words: [u64], bit: Size) -> Vector {
   claim every k in 0..512 { has_cell(result, k) == has_cell(words, bit + k) }
 
-  (part, shift) = (words[bit / 64..bit / 64 + 9], bit % 64)
+  (part, shift) = (words[bit / 64..bit / 64 + words_spanned], bit % 64)
   var vector: Vector = [0; 8]
   for k in 0..8 { vector[k] = bits_from(part[k], part[k + 1], shift) }
 

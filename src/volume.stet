@@ -14,7 +14,7 @@ import ./grid { Cell, Extent, Grid, Length, Run, Span, in_row, is_in, rows_are_a
 import ./vectors {
   Vector, add_bits, bit_at, both, mask_below, clear_bits, edges_at, either, has_bit_in, is_edge,
   is_seeded, is_unbroken, is_zero, just_one, runs_with, store_vector, store_word, used_words,
-  vector_at, vector_bytes, vector_from_bit, widened, word_at,
+  vector_at, vector_bytes, vector_from_bit, widened, word_at, words_spanned,
 }
 
 // How many bytes away a cell's neighbors are. It's 0 along an axis that has only one cell.
@@ -89,10 +89,11 @@ pub simd fn Volume.add_words(edit self, first: Size, words: [u64]) {
         or (@grid.has(cell) and has_cell(words, @grid.number_of(cell) - first)))
   }
 
-  // With a margin, a vector can be read from any bit near the words.
-  var padded = List.filled(words.size + 2 * 9, u64(0))
-  padded[9..9 + words.size].copy_from(words)
-  prove every at: Int { has_cell(padded, 9 * 64 + at) == has_cell(words, at) }
+  // A vector can start before the words or end after them, so they get a clear margin on each side.
+  margin = words_spanned
+  var padded = List.filled(words.size + 2 * margin, u64(0))
+  padded[margin..margin + words.size].copy_from(words)
+  prove every at: Int { has_cell(padded, margin * 64 + at) == has_cell(words, at) }
 
   width = @grid.x.size
   last_cells = mask_below((width - 1) % 512 + 1)  // those that a row has in its last vector
@@ -109,7 +110,7 @@ pub simd fn Volume.add_words(edit self, first: Size, words: [u64]) {
       invariant @grid == old @grid and x % 512 == 0 and x >= 0 and first < row_first + x + 512
       invariant has_added(self, old self, words, first, row_first + min(x, width))
 
-      var cells = vector_from_bit(padded, 9 * 64 + row_first + x - first)
+      var cells = vector_from_bit(padded, margin * 64 + row_first + x - first)
       if x + 512 >= width { cells = both(cells, last_cells) }
 
       // Only the first vector can have cells already, and reading what was just stored is slow.

@@ -2,6 +2,21 @@
 // at a time.
 part of volume
 
+// A sweep takes time for each of the grid's vectors, while joining runs takes time for each run.
+// These numbers choose between the two ways. They were tuned on the load of bench/make_load.py, and
+// only affect the speed, since runs join up whatever the sweeps leave.
+
+// There's no bulk unless the set has this many cells, and one more for every so many vectors. With
+// fewer, it has so few runs that two sweeps would cost more than they save.
+const least_bulk_cells = 16
+const vectors_per_bulk_cell = 8
+
+// Another sweep has to pay for the vectors that it tries, which are those that have cells left, and
+// for passing over the whole grid. So the last one has to have grown in one of every so many of
+// each.
+const tries_per_gain = 8
+const vectors_per_gain = 64
+
 // True if no two cells of the set that touch are on opposite sides of a division of the grid.
 pub spec fn Volume.is_uncut_by(self, side: SpecSet<Cell>) -> Bool {
   every a: Cell {
@@ -41,7 +56,7 @@ pub fn Volume.take_bulk(edit self, edit bulk: Volume) -> Bool {
     }
   }
 
-  if @count() < 16 + @vector_count / 8 { return false }
+  if @count() < least_bulk_cells + @vector_count / vectors_per_bulk_cell { return false }
 
   at = @densest_word()
   word = word_at(@bytes, at)
@@ -113,7 +128,7 @@ simd fn Volume.sweep(
     proof bits_are_found(@grid)
   }
 
-  grown > tried / 8 + @vector_count / 64
+  grown > tried / tries_per_gain + @vector_count / vectors_per_gain
 }
 
 // Moves some of the cells of `left`, which is the vector at `at` in `rest`, into this set.
