@@ -79,7 +79,7 @@ pub fn Findings.finish_snapshot(edit self, cells: Domain, observe: fn(Succession
       // The counts are those of checking each value in turn.
       @scanned.bad_count == snapshot.bad_count(grid.stored_count())
         and (every symptom, count in @scanned.counts {
-          count == snapshot.symptom_count(symptom, grid.stored_count())
+          count == snapshot.cells_with(symptom, grid.stored_count())
         })
         // The regions have all the cells that such a check finds bad, and no others.
         and every cell: Cell {

@@ -50,11 +50,15 @@ pub spec fn Snapshot.bad_count(self, end: Int) -> Int {
   if end <= 0 { 0 } else { @bad_count(end - 1) + Int(@is_bad(end - 1)) }
 }
 
-// Counts the cells before `end` that have a symptom, which is `4 * field + Int(fault)`.
-pub spec fn Snapshot.symptom_count(self, symptom: Int, end: Int) -> Int {
+// The symptoms are numbered here as `4 * field + Int(fault)`, and not by symptoms.stet, so that a
+// slip in that can't change what the claims say.
+pub spec fn Snapshot.possible_symptoms(self) -> Int { 4 * @case.fields.size }
+
+// Counts the cells before `end` that have a symptom.
+pub spec fn Snapshot.cells_with(self, symptom: Int, end: Int) -> Int {
   if end <= 0 { return 0 }
   has_it = @fault(symptom / 4, end - 1) is some(fault) and Int(fault) == symptom % 4
-  @symptom_count(symptom, end - 1) + Int(has_it)
+  @cells_with(symptom, end - 1) + Int(has_it)
 }
 
 // A cell that's skipped is never bad.

@@ -5,9 +5,9 @@ import ./grid { Extent, Span }
 import ./history { sizes_shown }
 import ./ranking { Entry }
 import ./regions { Region }
-import ./scan { Scan, symptom_count }
+import ./scan { Scan }
+import ./symptoms { fault_of, field_of, possible_symptoms }
 import ./tracking { Outbreak, Tracker }
-import ./values { Fault }
 
 const buffer_bytes = 32 * 1024
 
@@ -45,7 +45,7 @@ pub fn Report.snapshot<E>(self, tracker: Tracker, scanned: Scan, add: fn([u8]) f
 
 fn Report.add_fresh<E>(self, edit out: Text, tracker: Tracker, scanned: Scan, add: fn([u8]) fails E)
     fails E {
-  var counts = List.filled(symptom_count(@case), 0)
+  var counts = List.filled(possible_symptoms(@case.fields.size), 0)
   for region in 0..tracker.latest.list.size {
     if not tracker.is_fresh(region) { continue }
     counts.fill(0)
@@ -162,7 +162,7 @@ fn Report.add_entry(self, edit out: Text, entry: Entry) {
   out.add(" in {@names[outbreak.snapshot + history.peak_age]}), which began ")
   @add_beginning(edit out, outbreak)
 
-  var counts = List.filled(symptom_count(@case), 0)
+  var counts = List.filled(possible_symptoms(@case.fields.size), 0)
   for tally in history.values { counts[tally.symptom] = tally.count }
   out.add("\n    values: ")
   @add_values(edit out, counts)
@@ -228,7 +228,7 @@ fn Report.add_values(self, edit out: Text, counts: [Int]) {
     if count == 0 { continue }
     if out.size > start { out.add(", ") }
     add_count(edit out, count)
-    out.add(" {Fault.all[symptom % 4].name} {@case.fields[symptom / 4].name}")
+    out.add(" {fault_of(symptom).name} {@case.fields[field_of(symptom)].name}")
   }
 
   out.push('\n')

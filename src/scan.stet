@@ -8,8 +8,8 @@ import ./grid { Cell, Grid, Length, Run, Span }
 import ./packer { Packer }
 import ./plain { Snapshot, offset_of, stored_bits }
 import ./store { Slot, Store }
-import ./symptoms { Chart, Marks }
-import ./values { Fault, bits_at, block_size, checked_fault, plain_count }
+import ./symptoms { Chart, Marks, fault_of, field_of, possible_symptoms }
+import ./values { bits_at, block_size, checked_fault, plain_count }
 import ./volume { Volume }
 
 // A piece of this size stays in the processor's cache between being read and being classified.
@@ -54,9 +54,9 @@ pub spec fn Part.has(self, cell: Int) -> Bool {
 pub spec fn Part.matches(self, snapshot: Snapshot) -> Bool {
   (every cell in @from..@to { @has(cell) == snapshot.is_bad(cell) })
     and @bad_count == snapshot.bad_count(@to) - snapshot.bad_count(@from)
-    and @counts.size == 4 * snapshot.case.fields.size
+    and @counts.size == snapshot.possible_symptoms()
     and every symptom, count in @counts {
-      count == snapshot.symptom_count(symptom, @to) - snapshot.symptom_count(symptom, @from)
+      count == snapshot.cells_with(symptom, @to) - snapshot.cells_with(symptom, @from)
     }
 }
 
@@ -73,7 +73,7 @@ pub type Scan {
 // True if the counts so far are exactly the plain check's.
 pub spec fn Scan.matches(self, snapshot: Snapshot) -> Bool {
   @bad_count == snapshot.bad_count(@end)
-    and every symptom, count in @counts { count == snapshot.symptom_count(symptom, @end) }
+    and every symptom, count in @counts { count == snapshot.cells_with(symptom, @end) }
 }
 
 // How many cells are read at a time. It's a number of whole blocks.
@@ -85,8 +85,6 @@ pub fn piece_cells(case: Case, cuts: Cuts) -> Length {
 pub fn job_cells(case: Case, cuts: Cuts) -> Length {
   cuts.job_bytes.ceil_div(case.fields.size * case.precision.bytes).round_up(piece_cells(case, cuts))
 }
-
-pub fn symptom_count(case: Case) -> Size { 4 * case.fields.size }
 
 // Scans the cells `from..to`, where `from` starts a piece, and `to` ends one or the grid.
 pub fn scan(file: io.File, case: Case, skipped: Bitmap, from: Size, to: Size, cuts: Cuts) -> Part {
@@ -109,9 +107,10 @@ pub fn scan(file: io.File, case: Case, skipped: Bitmap, from: Size, to: Size, cu
   most_cells = min(piece_cells(case, cuts), (to - from).round_up(block_size))
   var buffers = Buffers(case, most_cells), marks = Marks(), packer = Packer()
   var checked = List.filled(most_cells / block_size, u64(0))
-  var part = Part { from, to: from, counts: List.filled(symptom_count(case), 0) }
+  var part = Part { from, to: from, counts: List.filled(possible_symptoms(case.fields.size), 0) }
   while part.to < to {
-    invariant part.from == from and part.to <= to and part.counts.size == 4 * case.fields.size
+    invariant part.from == from and part.to <= to
+    invariant part.counts.size == possible_symptoms(case.fields.size)
 
     // The last block may end in stale bytes, which `checked` has no bits for.
     cells = Span { low: part.to, high: min(part.to + most_cells, to) }
@@ -388,7 +387,10 @@ pub fn Scan.new(case: Case, cuts: Cuts) -> Scan {
   claim result.end == 0
   claim every snapshot: Snapshot { result.matches(snapshot) }
 
-  Scan { piece_cells: piece_cells(case, cuts), counts: List.filled(symptom_count(case), 0) }
+  Scan {
+    piece_cells: piece_cells(case, cuts),
+    counts: List.filled(possible_symptoms(case.fields.size), 0),
+  }
 }
 
 // Takes the snapshot's next part, and adds its bad cells to `bad`.

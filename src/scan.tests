@@ -1,6 +1,6 @@
 import system { FakeDisk }
 import ./case_file { ByteOrder, Layout }
-import ./values { Precision }
+import ./values { Fault, Precision }
 import ./store { SparePages, Spares }
 
 with Spares = SparePages(), Fs, Disk, FileInfo, FileControl = FakeDisk.new()

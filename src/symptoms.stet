@@ -1,11 +1,22 @@
-// Remembers what's wrong with each bad cell of a piece, in as little memory as it can. That's only
+// A symptom is one fault in one field, such as a negative k. This module numbers the symptoms, and
+// remembers which of them each bad cell of a piece has, in as little memory as it can. That's only
 // needed for the cells of fresh outbreaks, but those aren't known until the whole snapshot is read.
-//
-// A symptom is one fault in one field, and its number is `4 * field + Int(fault)`.
 import ./bitmap { bits_below, count_ones, count_range, has_cell, middle_bit }
 import ./packer { Packer }
 import ./store { Slot, Store }
 import ./values { Counts, Fault, Precision, Rule, checked_fault, plain_count }
+
+const faults_per_field = Fault.all.size
+
+// Symptoms are numbered from 0, by field and then by fault, which is the report's order.
+pub fn symptom_of(field: Size, fault: Fault) -> Size { faults_per_field * field + Int(fault) }
+
+pub fn field_of(symptom: Size) -> Size { symptom / faults_per_field }
+
+pub fn fault_of(symptom: Size) -> Fault { Fault.all[symptom % faults_per_field] }
+
+// How many symptoms there can be in this many fields.
+pub fn possible_symptoms(field_count: Size) -> Size { faults_per_field * field_count }
 
 // A row of masks for each symptom that a piece has, with a word for each block.
 pub type Marks {
@@ -62,7 +73,7 @@ pub fn Marks.add_values(
   edit counts: [Int],
 ) {
   require checked.size == @blocks, stored.size == checked.size * 64 * precision.bytes
-  require 4 * field + 4 <= counts.size
+  require possible_symptoms(field + 1) <= counts.size
 
   claim @blocks == old @blocks
   claim every cell in 0..64 * @blocks {
@@ -73,54 +84,57 @@ pub fn Marks.add_values(
   claim every symptom in 0..counts.size {
     counts[symptom]
       == (old counts)[symptom]
-        + if symptom / 4 == field {
-          plain_count(stored, precision, rule, checked, Fault.all[symptom % 4], 64 * @blocks)
+        + if field_of(symptom) == field {
+          plain_count(stored, precision, rule, checked, fault_of(symptom), 64 * @blocks)
         } else {
           0
         }
   }
 
   start = @make_room()
-  found = values.classify(stored, precision, rule, checked, edit @rows[start..][..4 * @blocks])
+  edit rows = @rows[start..][..faults_per_field * @blocks]
+  found = values.classify(stored, precision, rule, checked, edit rows)
   @keep_rows(start, field, found, edit counts)
 }
 
 // Returns where there's room for a field's rows.
 inline fn Marks.make_room(edit self) -> Size {
   start = if @row_starts.last() is some(last) { last + @blocks } else { 0 }
-  @rows.grow_to(max(@rows.size, start + 4 * @blocks), 0)
+  @rows.grow_to(max(@rows.size, start + faults_per_field * @blocks), 0)
   start
 }
 
 // Keeps those of a field's rows that have any faults, and adds those to `counts`.
 inline fn Marks.keep_rows(edit self, start: Size, field: Size, found: Counts, edit counts: [Int]) {
-  proved require start + 4 * @blocks <= @rows.size,
+  proved require start + faults_per_field * @blocks <= @rows.size,
     every earlier in @row_starts { earlier <= start }
 
   claim @blocks == old @blocks, @rows == old @rows
   claim every cell in 0..64 * @blocks {
     @has(cell)
-      == ((old self).has(cell) or any row in 0..4 {
+      == ((old self).has(cell) or any row in 0..faults_per_field {
         found[row] > 0 and has_cell(@rows[start + row * @blocks..][..@blocks], cell)
       })
   }
 
   claim every symptom in 0..counts.size {
     counts[symptom]
-      == (old counts)[symptom] + if symptom / 4 == field { found[symptom % 4] } else { 0 }
+      == (old counts)[symptom]
+        + if field_of(symptom) == field { found[Int(fault_of(symptom))] } else { 0 }
   }
 
-  for fault, count in found {
+  for row, count in found {
     invariant every earlier in @row_starts {
       earlier <= @row_starts[@row_starts.size - 1]
-        and earlier <= start + fault * @blocks
+        and earlier <= start + row * @blocks
         and earlier + @blocks <= @rows.size
     }
 
     if count == 0 { continue }
-    @symptoms.push(4 * field + fault)
-    @row_starts.push(start + fault * @blocks)
-    counts[4 * field + fault] += count
+    symptom = symptom_of(field, Fault.all[row])
+    @symptoms.push(symptom)
+    @row_starts.push(start + row * @blocks)
+    counts[symptom] += count
   }
 }
 

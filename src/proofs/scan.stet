@@ -32,9 +32,8 @@ spec fn is_marked(
   })
     and counts.size == counts_before.size
     and every symptom, count in counts {
-      added =
-        snapshot.symptom_count(symptom, cells.high) - snapshot.symptom_count(symptom, cells.low)
-      count == counts_before[symptom] + if symptom < 4 * fields { added } else { 0 }
+      added = snapshot.cells_with(symptom, cells.high) - snapshot.cells_with(symptom, cells.low)
+      count == counts_before[symptom] + if field_of(symptom) < fields { added } else { 0 }
     }
 }
 
@@ -100,14 +99,14 @@ proof fn field_is_plain(snapshot: Snapshot, cells: Span, lanes: [u64], field: Si
       == if cells.low + at < cells.high { snapshot.fault(field, cells.low + at) } else { none }
   }
 
-  claim every symptom in 4 * field..4 * field + 4 {
-    plain_count(packed, precision, rule, lanes, Fault.all[symptom % 4], 64 * lanes.size)
-      == snapshot.symptom_count(symptom, cells.high) - snapshot.symptom_count(symptom, cells.low)
+  claim every symptom in possible_symptoms(field)..possible_symptoms(field + 1) {
+    plain_count(packed, precision, rule, lanes, fault_of(symptom), 64 * lanes.size)
+      == snapshot.cells_with(symptom, cells.high) - snapshot.cells_with(symptom, cells.low)
   } by {
     prove every end in 0..64 * lanes.size + 1 {
-      plain_count(packed, precision, rule, lanes, Fault.all[symptom % 4], end)
-        == snapshot.symptom_count(symptom, min(cells.low + end, cells.high))
-          - snapshot.symptom_count(symptom, cells.low)
+      plain_count(packed, precision, rule, lanes, fault_of(symptom), end)
+        == snapshot.cells_with(symptom, min(cells.low + end, cells.high))
+          - snapshot.cells_with(symptom, cells.low)
     }
   }
 }
