@@ -8,6 +8,7 @@ import ./grid { Cell, real_cells_are_stored }
 import ./namesakes { Namesakes }
 import ./plain { Snapshot }
 import ./scan { Cuts, Part, Scan }
+import ./symptoms { Tally, find_tallies }
 import ./tracking { Succession, Tracker, touches_damage }
 import ./volume { Volume }
 
@@ -109,6 +110,26 @@ pub fn Findings.finish_snapshot(edit self, cells: Domain, observe: fn(Succession
     observe,
   )
   @is_finished = true
+}
+
+// The symptoms of all the snapshot's bad cells.
+pub fn Findings.tallies(self) -> List<Tally> {
+  var tallies = List<Tally>()
+  find_tallies(@scanned.counts, edit tallies)
+  tallies
+}
+
+// Calls `visit` with each of a finished snapshot's fresh regions in order, and with its symptoms.
+pub inline fn Findings.each_fresh<E>(self, visit: fn(Size, [Tally]) fails E) fails E {
+  found = @tracker.latest
+  var counts = List.filled(@scanned.counts.size, 0), tallies = List<Tally>()
+  for region in 0..found.list.size {
+    if not @tracker.is_fresh(region) { continue }
+    counts.fill(0)
+    found.each_run(region, run => @scanned.count_in(run, found.grid, edit counts))
+    find_tallies(counts, edit tallies)
+    visit(region, tallies)
+  }
 }
 
 pub fn Findings.start_snapshot(edit self) {

@@ -1,11 +1,9 @@
 // What the short report says of an outbreak, beyond what the tracker knows. There can be a million
 // of these at once, so each is small, and takes the same room however long its outbreak lasts.
+import ./symptoms { Tally }
 import ./tracking { Outbreak }
 
 pub const sizes_shown = 6
-
-// How many values have one symptom.
-pub data Tally { symptom: Size, count: Int }
 
 // All the outbreaks that ended by merging into one, however indirectly.
 pub data Intake { count: Size, oldest: Outbreak }

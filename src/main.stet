@@ -198,8 +198,8 @@ fn Progress.add(edit self, take done: Done, file: cli.File, cells: Domain, write
     if edit @ranking is some(ranks) { ranks.carry_over(next) }
   })
 
-  if edit @ranking is some(ranks) { ranks.add_fresh(@findings.tracker, @findings.scanned) }
-  io.with_stdout(add => writer.snapshot(@findings.tracker, @findings.scanned, add))
+  if edit @ranking is some(ranks) { ranks.add_fresh(@findings) }
+  io.with_stdout(add => writer.snapshot(@findings, add))
   @findings.start_snapshot()
 }
 

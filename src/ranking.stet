@@ -1,7 +1,7 @@
-// Ranks the outbreaks by their peak sizes, for `--top`. It only reads the tracker, so it can't
+// Ranks the outbreaks by their peak sizes, for `--top`. It only reads the findings, so it can't
 // change what's found, and a full report doesn't pay for it.
-import ./history { History, Tally }
-import ./scan { Scan }
+import ./findings { Findings }
+import ./history { History }
 import ./tracking { Outbreak, Succession, Tracker }
 
 // `merged` has the number of the outbreak that took this one in.
@@ -105,8 +105,8 @@ pub fn Ranking.carry_over(edit self, next: Succession) {
   @living.retain(history => not history.has_ended())
 }
 
-pub fn Ranking.add_fresh(edit self, tracker: Tracker, scanned: Scan) {
-  require @living.size + tracker.fresh_count == tracker.outbreaks.size
+pub fn Ranking.add_fresh(edit self, findings: Findings) {
+  require @living.size + findings.tracker.fresh_count == findings.tracker.outbreaks.size
 
   claim every number: Int {
     every size: Int {
@@ -114,30 +114,14 @@ pub fn Ranking.add_fresh(edit self, tracker: Tracker, scanned: Scan) {
     }
   }
 
-  claim every region in 0..tracker.latest.list.size {
-    outbreak = tracker.origin(region)
-    if tracker.is_fresh(region) { @has_seen(outbreak.number, outbreak.region.cell_count) }
+  claim every region in 0..findings.tracker.latest.list.size {
+    outbreak = findings.tracker.origin(region)
+    if findings.tracker.is_fresh(region) { @has_seen(outbreak.number, outbreak.region.cell_count) }
   }
 
+  tracker = findings.tracker
   @living.reserve(tracker.fresh_count)
-  var counts = List.filled(scanned.counts.size, 0)
-  for region in 0..tracker.latest.list.size {
-    if not tracker.is_fresh(region) { continue }
-    counts.fill(0)
-    tracker.latest.each_run(region, run => scanned.count_in(run, tracker.latest.grid, edit counts))
-    @living.push(History(tracker.origin(region), tallies_of(counts)))
-  }
-}
-
-// A case can have many fields, and most outbreaks have just one symptom.
-fn tallies_of(counts: [Int]) -> List<Tally> {
-  var tallies = List<Tally>()
-  tallies.reserve_exact(counts.count(count => count > 0))
-  for symptom, count in counts {
-    if count > 0 { tallies.push(Tally { symptom, count }) }
-  }
-
-  tallies
+  findings.each_fresh((region, tallies) => @living.push(History(tracker.origin(region), tallies)))
 }
 
 // Returns the outbreaks to list, from the greatest peak down.

@@ -1,12 +1,12 @@
 // The words of the report. It can have millions of lines, so each phrase is added straight to one
 // buffer.
 import ./case_file { Case }
+import ./findings { Findings }
 import ./grid { Extent, Span }
 import ./history { sizes_shown }
 import ./ranking { Entry }
 import ./regions { Region }
-import ./scan { Scan }
-import ./symptoms { fault_of, field_of, possible_symptoms }
+import ./symptoms { Tally, fault_of, field_of }
 import ./tracking { Outbreak, Tracker }
 
 const buffer_bytes = 32 * 1024
@@ -20,54 +20,47 @@ pub fn Report.heading<E>(self, checked_cells: Int, add: fn([u8]) fails E) fails 
   add("checking {checked_cells.with_commas()} of {counted(grid.stored_count(), "cell")}\n\n")
 }
 
-// Describes the tracker's latest snapshot: its fresh outbreaks first, and then the spreading
-// damage.
-pub fn Report.snapshot<E>(self, tracker: Tracker, scanned: Scan, add: fn([u8]) fails E) fails E {
+// Describes a finished snapshot: its fresh outbreaks first, and then the spreading damage.
+pub fn Report.snapshot<E>(self, findings: Findings, add: fn([u8]) fails E) fails E {
   // The scan and the regions count the bad cells in different ways.
-  require tracker.latest.cell_count() == scanned.bad_count
+  require findings.tracker.latest.cell_count() == findings.scanned.bad_count
 
+  (tracker, bad_count) = (findings.tracker, findings.scanned.bad_count)
   name = @names[tracker.snapshot_count - 1]
   found = tracker.latest
   if found.list.is_empty() { return add("{name}: clean\n") }
 
   (fresh, spreading) = (tracker.fresh_count, found.list.size - tracker.fresh_count)
-  var out =
-    "{name}: {counted(scanned.bad_count, "bad cell")} in {counted(found.list.size, "region")}"
+  var out = "{name}: {counted(bad_count, "bad cell")} in {counted(found.list.size, "region")}"
   out.add(" ({fresh.with_commas()} fresh, {spreading.with_commas()} spreading)\n  values: ")
-  @add_values(edit out, scanned.counts)
+  @add_values(edit out, findings.tallies())
   if @lists_regions {
-    @add_fresh(edit out, tracker, scanned, add)
+    @add_fresh(edit out, findings, add)
     @add_spreading(edit out, tracker, add)
   }
 
   add(out)
 }
 
-fn Report.add_fresh<E>(self, edit out: Text, tracker: Tracker, scanned: Scan, add: fn([u8]) fails E)
-    fails E {
-  var counts = List.filled(possible_symptoms(@case.fields.size), 0)
-  for region in 0..tracker.latest.list.size {
-    if not tracker.is_fresh(region) { continue }
-    counts.fill(0)
-    tracker.latest.each_run(region, run => scanned.count_in(run, @case.grid, edit counts))
-
-    outbreak = tracker.origin(region)
+fn Report.add_fresh<E>(self, edit out: Text, findings: Findings, add: fn([u8]) fails E) fails E {
+  findings.each_fresh((region, tallies) => {
+    outbreak = findings.tracker.origin(region)
     out.add("  fresh outbreak {outbreak.number}: ")
     @add_cells(edit out, outbreak.region)
     out.add("\n    values: ")
-    @add_values(edit out, counts)
+    @add_values(edit out, tallies)
     out.add("    touches: ")
     @add_contacts(edit out, outbreak)
     pass_on(edit out, add)
-    if not @lists_cells { continue }
+    if not @lists_cells { return }
 
-    tracker.latest.each_run(region, run => {
+    findings.tracker.latest.each_run(region, run => {
       out.add("    cells: ")
       @add_place(edit out, @case.grid.extent_of(run.row, run.span))
       out.push('\n')
       pass_on(edit out, add)
     })
-  }
+  })
 }
 
 fn Report.add_spreading<E>(self, edit out: Text, tracker: Tracker, add: fn([u8]) fails E) fails E {
@@ -161,11 +154,8 @@ fn Report.add_entry(self, edit out: Text, entry: Entry) {
   out.add("  outbreak {outbreak.number} (peak of {counted(history.peak, "cell")}")
   out.add(" in {@names[outbreak.snapshot + history.peak_age]}), which began ")
   @add_beginning(edit out, outbreak)
-
-  var counts = List.filled(possible_symptoms(@case.fields.size), 0)
-  for tally in history.values { counts[tally.symptom] = tally.count }
   out.add("\n    values: ")
-  @add_values(edit out, counts)
+  @add_values(edit out, history.values)
   out.add("    touches: ")
   @add_contacts(edit out, outbreak)
 
@@ -221,14 +211,12 @@ fn Report.add_contacts(self, edit out: Text, outbreak: Outbreak) {
   out.push('\n')
 }
 
-// Takes a count for each symptom, and leaves out those that are 0. This ends the line.
-fn Report.add_values(self, edit out: Text, counts: [Int]) {
-  start = out.size
-  for symptom, count in counts {
-    if count == 0 { continue }
-    if out.size > start { out.add(", ") }
-    add_count(edit out, count)
-    out.add(" {fault_of(symptom).name} {@case.fields[field_of(symptom)].name}")
+// This ends the line.
+fn Report.add_values(self, edit out: Text, tallies: [Tally]) {
+  for position, tally in tallies {
+    if position > 0 { out.add(", ") }
+    add_count(edit out, tally.count)
+    out.add(" {fault_of(tally.symptom).name} {@case.fields[field_of(tally.symptom)].name}")
   }
 
   out.push('\n')

@@ -7,7 +7,8 @@ with Spares = SparePages(), Fs, Disk, FileInfo, FileControl = FakeDisk.new()
 
 const two_fields = `{"grid": [50, 3, 1], "precision": "f32", "fields": [{"name": "u"}, {"name": "rho", "nonnegative": true}]}`
 
-// How many of one field's values have one fault.
+// How many of one field's values have one fault. It's worked out here without symptoms.stet, so
+// these tests check that module's numbering too.
 data Tally { field: Size, fault: Fault, count: Int }
 
 // Takes a count for each symptom, and leaves out those that are 0.

@@ -1,6 +1,7 @@
-// A symptom is one fault in one field, such as a negative k. This module numbers the symptoms, and
-// remembers which of them each bad cell of a piece has, in as little memory as it can. That's only
-// needed for the cells of fresh outbreaks, but those aren't known until the whole snapshot is read.
+// A symptom is one fault in one field, such as a negative k. This module numbers and tallies the
+// symptoms. It also remembers which of them each bad cell of a piece has, in as little memory as it
+// can. That's only needed for the cells of fresh outbreaks, but those aren't known until the whole
+// snapshot is read.
 import ./bitmap { bits_below, count_ones, count_range, has_cell, middle_bit }
 import ./packer { Packer }
 import ./store { Slot, Store }
@@ -17,6 +18,19 @@ pub fn fault_of(symptom: Size) -> Fault { Fault.all[symptom % faults_per_field] 
 
 // How many symptoms there can be in this many fields.
 pub fn possible_symptoms(field_count: Size) -> Size { faults_per_field * field_count }
+
+// How many values have one symptom. The scan adds up in a list with a count for every symptom, but
+// what it found is passed on as these. A case can have many fields, and most outbreaks have just
+// one symptom.
+pub data Tally { symptom: Size, count: Int }
+
+// Replaces `tallies` with one for each symptom whose count isn't 0.
+pub inline fn find_tallies(counts: [Int], edit tallies: List<Tally>) {
+  tallies.clear()
+  for symptom, count in counts {
+    if count > 0 { tallies.push(Tally { symptom, count }) }
+  }
+}
 
 // A row of masks for each symptom that a piece has, with a word for each block.
 pub type Marks {
