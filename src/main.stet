@@ -8,9 +8,11 @@ import io
 import printf
 import system
 import ./bitmap { Bitmap }
-import ./case_file { Case, InvalidCase }
-import ./domain { Domain, NoCellToCheck, UnknownCode, is_in_a_box }
+import ./case_file { Case }
+import ./domain { Domain, NoCellToCheck }
 import ./findings { Findings }
+import ./inputs { BadFile, check_sizes, open_sized, read_case, read_domain }
+import ./options { Options }
 import ./order
 import ./plain { Snapshot }
 import ./ranking { Ranking }
@@ -21,132 +23,6 @@ import ./store { SparePages, Spares }
 const exit_clean = 0
 const exit_bad_cells = 1
 const exit_trouble = 2
-
-// Finds the broken values in a flow simulation's snapshots, and the cells where they began.
-// Exits with 0 if all are clean, 1 if any has bad cells, and 2 if the input can't be used.
-// A last snapshot that's cut off is left out, and then it exits with 2 if the others are clean.
-data Options {
-  case: cli.File,        // a JSON file that describes the grid and the fields
-  snapshots: Snapshots,  // the raw results, oldest first
-  mask: cli.File?,       // a byte for each cell: 0 is air, 1 is solid and 2 is unused
-  cells: Bool,           // list every cell of each fresh outbreak
-  top: Top?,             // give a short report, which ranks the N worst outbreaks
-} where top is none or not cells, "--top can't be used with --cells"
-
-type Snapshots = List<cli.File> where it.size > 0
-
-// How many outbreaks to list. A number that's too large for a Size still means all of them.
-data Top { count: Size }
-
-Top is Shown {
-  fn text(self) -> Text { "{@count}" }
-}
-
-Top is FromText {
-  misfit = "must be a whole number of 1 or more"
-
-  fn read(text: Str) -> Top? {
-    count = try text.parse_size_clamped()
-    if count >= 1 { Top { count } } else { none }
-  }
-}
-
-Options is cli.Cli {
-  case as "CASE", snapshots as "SNAPSHOT", mask as "--mask FILE", top as "--top N"
-}
-
-// A file that could be read, but doesn't hold what it should.
-data BadFile { name: Text, problem: Text }
-
-fn read_case(file: cli.File) -> Case {
-  case_file.parse(io.read(file.path())) catch InvalidCase(e) {
-    fail BadFile { name: file.text(), problem: e.message }
-  }
-}
-
-fn open_sized(file: cli.File, expected_bytes: Size) -> io.File {
-  claim if succeeds { result.name == file.path().display() }
-  claim every contents: List<u8> {
-    if succeeds and io.holds(file.path().display(), contents) { contents.size == expected_bytes }
-  }
-
-  opened = io.open(file.path())
-  if opened.stat().kind is :folder { fail opened.error(:is_folder) }
-  size = opened.size()
-  if size != expected_bytes {
-    problem = "has {size} bytes, but the case calls for {expected_bytes}"
-    fail BadFile { name: file.text(), problem }
-  }
-
-  opened
-}
-
-// Returns the size of a regular file that has too few bytes. It doesn't open the file.
-fn size_if_short(file: cli.File, expected_bytes: Size) -> Int? {
-  claim never uses files except [io.stat]
-
-  stat = try io.stat(file.path())
-  if stat.kind is :file and stat.size < expected_bytes { stat.size } else { none }
-}
-
-spec fn has_size(file: cli.File, bytes: Size) -> Bool {
-  every contents: List<u8> {
-    if io.holds(file.path().display(), contents) { contents.size == bytes }
-  }
-}
-
-// Returns the last snapshot's size if it's cut off, and refuses any other wrong size.
-fn check_sizes(snapshots: [cli.File], expected_bytes: Size) -> Int? {
-  // Only the last of several is left out, and only if it was seen to be a short file of that size.
-  claim never uses files except [files.read]
-  claim if succeeds and result is some(size) {
-    snapshots.size > 1 and size < expected_bytes and any io.stat(path) returned some(stat) {
-      path.display() == snapshots[snapshots.size - 1].path().display()
-        and stat.kind is :file
-        and stat.size == size
-    }
-  }
-
-  // Every snapshot that's kept had the right size.
-  claim if succeeds {
-    every index, file in snapshots {
-      (result is not none and index == snapshots.size - 1) or has_size(file, expected_bytes)
-    }
-  }
-
-  for index, file in snapshots {
-    may_be_cut_off = index > 0 and index == snapshots.size - 1
-    if may_be_cut_off and size_if_short(file, expected_bytes) is some(size) { return size }
-    _ = open_sized(file, expected_bytes)
-  }
-
-  none
-}
-
-fn read_domain(case: Case, mask: cli.File?) -> Domain {
-  // The cells that are skipped are just the ghosts, and those that a box or the mask declares.
-  claim never uses files except [files.read]
-  claim every codes: List<u8> {
-    if succeeds
-        and (if mask is some(file) { io.holds(file.path().display(), codes) } else { true }) {
-      every cell in 0..case.grid.stored_count() {
-        is_masked = mask is not none and codes.get(cell) != 0
-        result.skipped.has(cell)
-          == (case.grid.is_ghost(cell) or is_masked or is_in_a_box(cell, case.landmarks, case.grid))
-      }
-    }
-  }
-
-  var domain = Domain(case)
-  file = mask else return domain
-  opened = open_sized(file, case.grid.stored_count())
-  codes = opened.read_exact(0, case.grid.stored_count()) else fail opened.error(:changed)
-  domain.apply_mask(codes, case.grid) catch UnknownCode(e) {
-    fail BadFile { name: file.text(), problem: "byte {e.offset} is {e.code}, and not 0, 1 or 2" }
-  }
-
-  domain
-}
 
 // A stretch of one snapshot's cells, which one core scans.
 data Job { snapshot: Size, from: Size, to: Size }
