@@ -1,6 +1,7 @@
 // Reads the case and the mask, and checks the snapshots' sizes, all before anything is reported.
 import cli
 import io
+import printf
 import ./case_file { Case, InvalidCase }
 import ./domain { Domain, UnknownCode, is_in_a_box }
 
@@ -44,32 +45,47 @@ spec fn has_size(file: cli.File, bytes: Size) -> Bool {
   }
 }
 
-// Returns the last snapshot's size if it's cut off, and refuses any other wrong size.
-pub fn check_sizes(snapshots: [cli.File], expected_bytes: Size) -> Int? {
+// A file's name as the report and the warning give it.
+pub fn printable_name(file: cli.File) -> Text { printf.replace_control_chars(file.text()) }
+
+// A last snapshot that has only `size` bytes.
+pub data CutOff { name: Text, size: Int }
+
+// The snapshots to scan, and any that's left out after them.
+pub data Series { whole: [cli.File], cut_off: CutOff? = none }
+
+// Sets the last snapshot aside if it's cut off, and refuses any other wrong size.
+pub fn check_sizes(snapshots: [cli.File], expected_bytes: Size) -> Series {
   // Only the last of several is left out, and only if it was seen to be a short file of that size.
   claim never uses files except [files.read]
-  claim if succeeds and result is some(size) {
-    snapshots.size > 1 and size < expected_bytes and any io.stat(path) returned some(stat) {
+  claim if succeeds {
+    result.whole == snapshots[..snapshots.size - Int(result.cut_off is not none)]
+  }
+
+  claim if succeeds and result.cut_off is some(cut_off) {
+    snapshots.size > 1 and cut_off.size < expected_bytes and any io.stat(path) returned some(stat) {
       path.display() == snapshots[snapshots.size - 1].path().display()
         and stat.kind is :file
-        and stat.size == size
+        and stat.size == cut_off.size
     }
   }
 
   // Every snapshot that's kept had the right size.
   claim if succeeds {
-    every index, file in snapshots {
-      (result is not none and index == snapshots.size - 1) or has_size(file, expected_bytes)
-    }
+    every file in result.whole { has_size(file, expected_bytes) }
   }
 
   for index, file in snapshots {
     may_be_cut_off = index > 0 and index == snapshots.size - 1
-    if may_be_cut_off and size_if_short(file, expected_bytes) is some(size) { return size }
+    if may_be_cut_off and size_if_short(file, expected_bytes) is some(size) {
+      cut_off = CutOff { name: printable_name(file), size }
+      return Series { whole: snapshots[..index], cut_off }
+    }
+
     _ = open_sized(file, expected_bytes)
   }
 
-  none
+  Series { whole: snapshots }
 }
 
 pub fn read_domain(case: Case, mask: cli.File?) -> Domain {

@@ -5,13 +5,12 @@
 import cli
 import cores
 import io
-import printf
 import system
 import ./bitmap { Bitmap }
 import ./case_file { Case }
 import ./domain { Domain, NoCellToCheck }
 import ./findings { Findings }
-import ./inputs { BadFile, check_sizes, open_sized, read_case, read_domain }
+import ./inputs { BadFile, check_sizes, open_sized, printable_name, read_case, read_domain }
 import ./options { Options }
 import ./order
 import ./plain { Snapshot }
@@ -88,7 +87,9 @@ fn warn_of_order(names: [Text]) {
 // Returns the exit code.
 fn run(options: Options, cuts: Cuts) -> u8 {
   // A run that left a snapshot out is never called clean.
-  claim if succeeds and result == exit_clean { last check_sizes returned none }
+  claim if succeeds and result == exit_clean {
+    last check_sizes returned sized and sized.cut_off is none
+  }
 
   // Nor is one that skipped every cell.
   claim if succeeds and result == exit_clean {
@@ -99,18 +100,17 @@ fn run(options: Options, cuts: Cuts) -> u8 {
 
   // A snapshot that's cut off is never scanned.
   claim before run_job(job, _, _, _, _) {
-    job.snapshot < options.snapshots.size - 1 or last check_sizes returned none
+    job.snapshot < options.snapshots.size - 1
+      or (last check_sizes returned sized and sized.cut_off is none)
   }
 
   case = read_case(options.case)
 
   // This finds a wrong size before a long scan, and a wrong grid before memory is taken for it.
-  cut_off_at = check_sizes(options.snapshots, case.snapshot_bytes)
-  files = options.snapshots[..options.snapshots.size - if cut_off_at is none { 0 } else { 1 }]
-
+  series = check_sizes(options.snapshots, case.snapshot_bytes)
   cells = read_domain(case, options.mask)
   checked_count = cells.checked_count(case.grid)
-  names = options.snapshots.map(file => printf.replace_control_chars(file.text()))
+  names = options.snapshots.map(printable_name)
   warn_of_order(names)
   writer = Report { case, names, lists_regions: options.top is none, lists_cells: options.cells }
   io.with_stdout(add => writer.heading(checked_count, add))
@@ -121,18 +121,18 @@ fn run(options: Options, cuts: Cuts) -> u8 {
     0,
     (edit index) => {
       job = job_at(replace(edit index, index + 1), case, cuts)
-      if job.snapshot < files.size { job } else { none }
+      if job.snapshot < series.whole.size { job } else { none }
     },
     :in_order,
     Progress {
       findings: Findings(case, cuts),
       ranking: options.top.map(top => Ranking(top.count)),
     },
-    (take job) => run_job(job, files[job.snapshot], case, cells.skipped, cuts),
-    (edit so_far, take done) => so_far.add(done, files[done.job.snapshot], cells, writer),
+    (take job) => run_job(job, series.whole[job.snapshot], case, cells.skipped, cuts),
+    (edit so_far, take done) => so_far.add(done, series.whole[done.job.snapshot], cells, writer),
   )
 
-  if cut_off_at is some(size) { io.with_stdout(add => writer.cut_off(size, add)) }
+  if series.cut_off is some(last) { io.with_stdout(add => writer.cut_off(last, add)) }
 
   tracker = progress.findings.tracker
   worst = if take progress.ranking is some(ranks) { ranks.worst(tracker) } else { none }
@@ -140,7 +140,7 @@ fn run(options: Options, cuts: Cuts) -> u8 {
   if tracker.outbreak_count > 0 { return exit_bad_cells }
 
   // The only damage may be in the snapshot that was left out, so the run can't be called clean.
-  if cut_off_at is none { exit_clean } else { exit_trouble }
+  if series.cut_off is none { exit_clean } else { exit_trouble }
 }
 
 fn main() -> u8 { command(Cuts {}) }

@@ -4,6 +4,7 @@ import ./case_file { Case }
 import ./findings { Findings }
 import ./grid { Extent, Span }
 import ./history { sizes_shown }
+import ./inputs { CutOff }
 import ./ranking { Entry }
 import ./regions { Region }
 import ./symptoms { Tally, fault_of, field_of }
@@ -83,9 +84,8 @@ fn Report.add_spreading<E>(self, edit out: Text, tracker: Tracker, add: fn([u8])
   }
 }
 
-// Says that the last snapshot has only `size` bytes.
-pub fn Report.cut_off<E>(self, size: Int, add: fn([u8]) fails E) fails E {
-  add("{@names[@names.size - 1]}: cut off at {size.with_commas()} ")
+pub fn Report.cut_off<E>(self, last: CutOff, add: fn([u8]) fails E) fails E {
+  add("{last.name}: cut off at {last.size.with_commas()} ")
   add("of {@case.snapshot_bytes.with_commas()} bytes, and left out\n")
 }
 
