@@ -14,8 +14,7 @@ import ./inputs { BadFile, check_sizes, open_sized, printable_name, read_case, r
 import ./options { Options }
 import ./order
 import ./plain { Snapshot }
-import ./ranking { Ranking }
-import ./report { Report }
+import ./report { Form, Report }
 import ./scan { Cuts, Part }
 import ./store { SparePages, Spares }
 
@@ -59,7 +58,7 @@ fn run_job(job: Job, file: cli.File, case: Case, skipped: Bitmap, cuts: Cuts) ->
 }
 
 // `stat` is that of the first part of the snapshot that's coming in.
-data Progress { findings: Findings, ranking: Ranking?, stat: io.Stat? = none }
+data Progress { findings: Findings, form: Form, stat: io.Stat? = none }
 
 // Takes the next part, and reports on its snapshot if that's the last one.
 fn Progress.add(edit self, take done: Done, file: cli.File, cells: Domain, writer: Report) {
@@ -70,11 +69,11 @@ fn Progress.add(edit self, take done: Done, file: cli.File, cells: Domain, write
   if done.job.to < writer.case.grid.stored_count() { return }
 
   @findings.finish_snapshot(cells, next => {
-    if edit @ranking is some(ranks) { ranks.carry_over(next) }
+    if edit @form is :short(ranking) { ranking.carry_over(next) }
   })
 
-  if edit @ranking is some(ranks) { ranks.add_fresh(@findings) }
-  io.with_stdout(add => writer.snapshot(@findings, add))
+  if edit @form is :short(ranking) { ranking.add_fresh(@findings) }
+  io.with_stdout(add => writer.snapshot(@findings, @form, add))
   @findings.start_snapshot()
 }
 
@@ -112,7 +111,7 @@ fn run(options: Options, cuts: Cuts) -> u8 {
   checked_count = cells.checked_count(case.grid)
   names = options.snapshots.map(printable_name)
   warn_of_order(names)
-  writer = Report { case, names, lists_regions: options.top is none, lists_cells: options.cells }
+  writer = Report { case, names }
   io.with_stdout(add => writer.heading(checked_count, add))
 
   // All the cores share one snapshot, so only one is in memory. While a core joins up its regions
@@ -124,10 +123,7 @@ fn run(options: Options, cuts: Cuts) -> u8 {
       if job.snapshot < series.whole.size { job } else { none }
     },
     :in_order,
-    Progress {
-      findings: Findings(case, cuts),
-      ranking: options.top.map(top => Ranking(top.count)),
-    },
+    Progress { findings: Findings(case, cuts), form: options.form() },
     (take job) => run_job(job, series.whole[job.snapshot], case, cells.skipped, cuts),
     (edit so_far, take done) => so_far.add(done, series.whole[done.job.snapshot], cells, writer),
   )
@@ -135,8 +131,14 @@ fn run(options: Options, cuts: Cuts) -> u8 {
   if series.cut_off is some(last) { io.with_stdout(add => writer.cut_off(last, add)) }
 
   tracker = progress.findings.tracker
-  worst = if take progress.ranking is some(ranks) { ranks.worst(tracker) } else { none }
-  io.with_stdout(add => writer.summary(tracker, worst, add))
+  match take progress.form {
+    :full | :full_with_cells => io.with_stdout(add => writer.full_summary(tracker, add))
+    :short(ranking) => {
+      worst = ranking.worst(tracker)
+      io.with_stdout(add => writer.short_summary(tracker, worst, add))
+    }
+  }
+
   if tracker.outbreak_count > 0 { return exit_bad_cells }
 
   // The only damage may be in the snapshot that was left out, so the run can't be called clean.

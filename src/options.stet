@@ -1,5 +1,7 @@
 // The command line. The comments on Options and its fields are the text of --help.
 import cli
+import ./ranking { Ranking }
+import ./report { Form }
 
 // Finds the broken values in a flow simulation's snapshots, and the cells where they began.
 // Exits with 0 if all are clean, 1 if any has bad cells, and 2 if the input can't be used.
@@ -16,12 +18,17 @@ pub Options is cli.Cli {
   case as "CASE", snapshots as "SNAPSHOT", mask as "--mask FILE", top as "--top N"
 }
 
+pub fn Options.form(self) -> Form {
+  if @top is some(top) { return :short(Ranking(top.count)) }
+  if @cells { :full_with_cells } else { :full }
+}
+
 type Snapshots = List<cli.File> where it.size > 0
 
 // How many outbreaks to list. A number that's too large for a Size still means all of them.
-pub data Top { count: Size }
+data Top { count: Size }
 
-pub Top is Shown {
+Top is Shown {
   fn text(self) -> Text { "{@count}" }
 }
 

@@ -5,15 +5,19 @@ import ./findings { Findings }
 import ./grid { Extent, Span }
 import ./history { sizes_shown }
 import ./inputs { CutOff }
-import ./ranking { Entry }
+import ./ranking { Entry, Ranking }
 import ./regions { Region }
 import ./symptoms { Tally, fault_of, field_of }
 import ./tracking { Outbreak, Tracker }
 
 const buffer_bytes = 32 * 1024
 
+// How much the report says. The full one lists every region. The short one lists none, and keeps a
+// ranking up to date to end with.
+pub type Form = full | full_with_cells | short(Ranking)
+
 // `names` has the name of each snapshot.
-pub data Report { case: read Case, names: [Text], lists_regions: Bool, lists_cells: Bool }
+pub data Report { case: read Case, names: [Text] }
 
 pub fn Report.heading<E>(self, checked_cells: Int, add: fn([u8]) fails E) fails E {
   grid = @case.grid
@@ -22,7 +26,7 @@ pub fn Report.heading<E>(self, checked_cells: Int, add: fn([u8]) fails E) fails 
 }
 
 // Describes a finished snapshot: its fresh outbreaks first, and then the spreading damage.
-pub fn Report.snapshot<E>(self, findings: Findings, add: fn([u8]) fails E) fails E {
+pub fn Report.snapshot<E>(self, findings: Findings, form: Form, add: fn([u8]) fails E) fails E {
   // The scan and the regions count the bad cells in different ways.
   require findings.tracker.latest.cell_count() == findings.scanned.bad_count
 
@@ -35,15 +39,21 @@ pub fn Report.snapshot<E>(self, findings: Findings, add: fn([u8]) fails E) fails
   var out = "{name}: {counted(bad_count, "bad cell")} in {counted(found.list.size, "region")}"
   out.add(" ({fresh.with_commas()} fresh, {spreading.with_commas()} spreading)\n  values: ")
   @add_values(edit out, findings.tallies())
-  if @lists_regions {
-    @add_fresh(edit out, findings, add)
+  if form is not :short(_) {
+    @add_fresh(edit out, findings, lists_cells: form is :full_with_cells, add)
     @add_spreading(edit out, tracker, add)
   }
 
   add(out)
 }
 
-fn Report.add_fresh<E>(self, edit out: Text, findings: Findings, add: fn([u8]) fails E) fails E {
+fn Report.add_fresh<E>(
+  self,
+  edit out: Text,
+  findings: Findings,
+  lists_cells: Bool,
+  add: fn([u8]) fails E,
+) fails E {
   findings.each_fresh((region, tallies) => {
     outbreak = findings.tracker.origin(region)
     out.add("  fresh outbreak {outbreak.number}: ")
@@ -53,7 +63,7 @@ fn Report.add_fresh<E>(self, edit out: Text, findings: Findings, add: fn([u8]) f
     out.add("    touches: ")
     @add_contacts(edit out, outbreak)
     pass_on(edit out, add)
-    if not @lists_cells { return }
+    if not lists_cells { return }
 
     findings.tracker.latest.each_run(region, run => {
       out.add("    cells: ")
@@ -89,11 +99,25 @@ pub fn Report.cut_off<E>(self, last: CutOff, add: fn([u8]) fails E) fails E {
   add("of {@case.snapshot_bytes.with_commas()} bytes, and left out\n")
 }
 
-// A short report gives `worst`, which is listed in place of the last snapshot's outbreaks.
-pub fn Report.summary<E>(self, tracker: Tracker, worst: List<Entry>?, add: fn([u8]) fails E)
+// Ends the full report by tracing the last snapshot's damage to its outbreaks.
+pub fn Report.full_summary<E>(self, tracker: Tracker, add: fn([u8]) fails E) fails E {
+  var out = @totals(tracker)
+  if tracker.outbreak_count > 0 { @add_damage_left(edit out, tracker, add) }
+  add(out)
+}
+
+// Ends the short report by listing the worst outbreaks.
+pub fn Report.short_summary<E>(self, tracker: Tracker, worst: [Entry], add: fn([u8]) fails E)
     fails E {
+  var out = @totals(tracker)
+  if tracker.outbreak_count > 0 { @add_ranking(edit out, tracker, worst, add) }
+  add(out)
+}
+
+// Says how many outbreaks there were, and where the first began.
+fn Report.totals(self, tracker: Tracker) -> Text {
   snapshots = counted(tracker.snapshot_count, "snapshot")
-  first = tracker.first_outbreak else return add("\nNo bad cells in {snapshots}.\n")
+  first = tracker.first_outbreak else return "\nNo bad cells in {snapshots}.\n"
   var out = "\n{counted(tracker.outbreak_count, "outbreak")} in {snapshots}. The first began "
   @add_beginning(edit out, first)
   out.add("\n  touches: ")
@@ -102,13 +126,7 @@ pub fn Report.summary<E>(self, tracker: Tracker, worst: List<Entry>?, add: fn([u
     out.add("The first snapshot is already damaged, so its outbreaks may have begun earlier.\n")
   }
 
-  if worst is some(listed) {
-    @add_ranking(edit out, tracker, listed, add)
-  } else {
-    @add_damage_left(edit out, tracker, add)
-  }
-
-  add(out)
+  out
 }
 
 fn Report.add_damage_left<E>(self, edit out: Text, tracker: Tracker, add: fn([u8]) fails E)
