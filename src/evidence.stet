@@ -13,12 +13,12 @@ pub fn contacts_of(
   region: Size,
   atlas: Atlas,
   names: Namesakes,
-  cells: Domain,
+  domain: Domain,
 ) -> List<Contact> {
   var touched = Set<Size>()
   found.each_run(region, run => atlas.add_touched(run, edit touched))
   var contacts = names.one_of_each(touched).map(index => Contact.landmark(index))
-  for (kind, declared) in cells.masked {
+  for (kind, declared) in domain.masked {
     if found.any_run(region, run => declared.touches_run(run)) { contacts.push(:masked(kind)) }
   }
 

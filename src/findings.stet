@@ -70,10 +70,12 @@ pub fn Findings.add(edit self, take part: Part) {
   @parts = proof_only(@parts + [added])
 }
 
+pub fn Findings.has_every_part(self) -> Bool { @scanned.end == @tracker.latest.grid.stored_count() }
+
 // Joins the snapshot's bad cells into regions, and traces those.
-pub fn Findings.finish_snapshot(edit self, cells: Domain, observe: fn(Succession)) {
+pub fn Findings.finish_snapshot(edit self, domain: Domain, observe: fn(Succession)) {
   spec grid = old @tracker.latest.grid
-  require not @is_finished, @scanned.end == @tracker.latest.grid.stored_count()
+  require not @is_finished, @has_every_part()
 
   claim every snapshot: Snapshot {
     if (old self).is_from(snapshot) {
@@ -106,7 +108,7 @@ pub fn Findings.finish_snapshot(edit self, cells: Domain, observe: fn(Succession
   proof real_cells_are_stored(grid)
   @tracker.advance(
     edit @bad,
-    (all, region) => evidence.contacts_of(all, region, @atlas, @namesakes, cells),
+    (all, region) => evidence.contacts_of(all, region, @atlas, @namesakes, domain),
     observe,
   )
   @is_finished = true

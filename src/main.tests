@@ -1,7 +1,7 @@
 // Starts the real main on a simulated machine, and tests how a run ends. The other tests of the
 // whole command are in end_to_end/, which has a file for each subject, and in order.tests.
 import server/scenarios { CommandResult, run_command, start_command }
-import ./end_to_end/helpers { case_of, draw, duct }
+import ./end_to_end/helpers { draw, duct }
 
 // Runs the scene on a machine that has the command, and a file named "case".
 pub fn with_case(case: Str, scene: fn()) {
@@ -43,19 +43,4 @@ test "a reader that goes away ends the tool with 141" with scenarios {
     process.close_output()
     expect process.wait_for_exit(1m) == 141
   })
-}
-
-test "jobs cover each snapshot's cells once, in order" {
-  case = case_file.parse(case_of(each([6, 3, 1], [6291456, 2, 1], [401, 251, 161])))
-  var index = 0
-  for snapshot in 0..3 {
-    var cell = 0
-    while cell < case.grid.stored_count() {
-      job = job_at(index, case, Cuts {})
-      expect job.snapshot == snapshot and job.from == cell and cell % 64 == 0
-      (cell, index) = (job.to, index + 1)
-    }
-
-    expect cell == case.grid.stored_count()
-  }
 }

@@ -10,17 +10,21 @@ pub data Options {
   case: cli.File,        // a JSON file that describes the grid and the fields
   snapshots: Snapshots,  // the raw results, oldest first
   mask: cli.File?,       // a byte for each cell: 0 is air, 1 is solid and 2 is unused
-  cells: Bool,           // list every cell of each fresh outbreak
+  lists_cells: Bool,     // list every cell of each fresh outbreak
   top: Top?,             // give a short report, which ranks the N worst outbreaks
-} where top is none or not cells, "--top can't be used with --cells"
+} where top is none or not lists_cells, "--top can't be used with --cells"
 
 pub Options is cli.Cli {
-  case as "CASE", snapshots as "SNAPSHOT", mask as "--mask FILE", top as "--top N"
+  case as "CASE",
+  snapshots as "SNAPSHOT",
+  mask as "--mask FILE",
+  lists_cells as "--cells",
+  top as "--top N"
 }
 
 pub fn Options.form(self) -> Form {
   if @top is some(top) { return :short(Ranking(top.count)) }
-  if @cells { :full_with_cells } else { :full }
+  if @lists_cells { :full_with_cells } else { :full }
 }
 
 type Snapshots = List<cli.File> where it.size > 0

@@ -9,8 +9,14 @@ data Number { text: [u8], whole: [u8], fraction: [u8], has_exponent: Bool }
 // The first pair of two names' numbers that's written differently. `position` says which pair.
 data Change { position: Size, from: Number, to: Number }
 
+// Returns the warning to give, if the names seem to be out of order.
+pub fn warning(names: [Text]) -> Text? {
+  at = try first_step_back(names)
+  "{names[at - 1]} is given before {names[at]}. Snapshots are taken in the order given."
+}
+
 // Returns the index of the first name whose number is below that of the name before it.
-pub fn first_step_back(names: [Text]) -> Size? {
+fn first_step_back(names: [Text]) -> Size? {
   series = names.map(name => numbers_in(name))
   steps = step_positions(series)
   for index in 1..series.size {
