@@ -8,7 +8,7 @@ import ./grid { Cell, real_cells_are_stored }
 import ./namesakes { Namesakes }
 import ./plain { Snapshot }
 import ./scan { Cuts, Part, Scan }
-import ./symptoms { Tally, find_tallies }
+import ./symptoms { Tally, take_tallies }
 import ./tracking { Succession, Tracker, touches_damage }
 import ./volume { Volume }
 
@@ -116,8 +116,8 @@ pub fn Findings.finish_snapshot(edit self, domain: Domain, observe: fn(Successio
 
 // The symptoms of all the snapshot's bad cells.
 pub fn Findings.tallies(self) -> List<Tally> {
-  var tallies = List<Tally>()
-  find_tallies(@scanned.counts, edit tallies)
+  var counts = copy @scanned.counts, tallies = List<Tally>()
+  take_tallies(edit counts, edit tallies)
   tallies
 }
 
@@ -127,9 +127,8 @@ pub inline fn Findings.each_fresh<E>(self, visit: fn(Size, [Tally]) fails E) fai
   var counts = List.filled(@scanned.counts.size, 0), tallies = List<Tally>()
   for region in 0..found.list.size {
     if not @tracker.is_fresh(region) { continue }
-    counts.fill(0)
     found.each_run(region, run => @scanned.count_in(run, found.grid, edit counts))
-    find_tallies(counts, edit tallies)
+    take_tallies(edit counts, edit tallies)
     visit(region, tallies)
   }
 }

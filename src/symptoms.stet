@@ -24,11 +24,14 @@ pub fn possible_symptoms(field_count: Size) -> Size { faults_per_field * field_c
 // one symptom.
 pub data Tally { symptom: Size, count: Int }
 
-// Replaces `tallies` with one for each symptom whose count isn't 0.
-pub inline fn find_tallies(counts: [Int], edit tallies: List<Tally>) {
+// Replaces `tallies` with one for each count that isn't 0, and sets those counts back to 0. That's
+// quicker than clearing all of them for the next region, since so few are used.
+pub inline fn take_tallies(edit counts: [Int], edit tallies: List<Tally>) {
   tallies.clear()
-  for symptom, count in counts {
-    if count > 0 { tallies.push(Tally { symptom, count }) }
+  for symptom, edit count in counts {
+    if count == 0 { continue }
+    tallies.push(Tally { symptom, count })
+    count = 0
   }
 }
 
