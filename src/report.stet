@@ -230,7 +230,7 @@ fn Report.add_contacts(self, edit out: Text, outbreak: Outbreak) {
 }
 
 // This ends the line.
-fn Report.add_values(self, edit out: Text, tallies: [Tally]) {
+inline fn Report.add_values(self, edit out: Text, tallies: [Tally]) {
   for position, tally in tallies {
     if position > 0 { out.add(", ") }
     add_count(edit out, tally.count)
