@@ -1,23 +1,19 @@
 # Simulation Blowup Locator
 
-`blowup` scans the snapshots of a failed flow simulation for broken floating-point values, and traces
-them back to the cells where they first appeared. It joins bad cells into regions, tells fresh
-outbreaks from spreading damage, and says which boundary or grid seam each outbreak touches.
-
-    blowup [--top N | --cells] [--mask FILE] CASE SNAPSHOT...
-
-Give the snapshots [oldest first](#the-snapshots-order). `--top` gives a short report that ranks the N worst
-outbreaks, where N is a whole number of 1 or more. Without it every region is listed, and `--cells` also lists
-every cell of each outbreak. It exits with 0 if all the snapshots are clean, 1 if any has bad cells, and 2 if
-the input can't be used. A last snapshot that the crash [cut off](#a-last-snapshot-thats-cut-off) is left out.
+When a flow simulation fails overnight, it leaves many snapshots of its grid, and the last ones are full of
+broken numbers. `blowup` finds the cells where those first appeared. It joins the bad cells of each snapshot
+into regions, tells a fresh outbreak from damage that has only spread, and says which boundary or grid seam
+each outbreak touches. That's usually the clue to what went wrong.
 
 ## Try it
+These commands build the program, make up five snapshots of a ventilated room, and ask for the worst outbreak.
+Run them from the top of the project.
 
     stet build -o tmp/blowup
     python3 example/make_snapshots.py tmp/room
     tmp/blowup --top 1 example/room.json tmp/room/step_*.raw
 
-That gives each snapshot's counts, and ends with the outbreak that wrecked the run.
+The report gives each snapshot's counts, and ends with the outbreak that wrecked the run.
 
     The worst 1 of 2 outbreaks:
       outbreak 1 (peak of 6,942 cells in tmp/room/step_5.raw), which began in tmp/room/step_2.raw as 2 cells within x 31-32, y 12, z 6
@@ -27,8 +23,10 @@ That gives each snapshot's counts, and ends with the outbreak that wrecked the r
         fate: 6,942 cells now
     Not listed: 1 outbreak, with 102 cells now.
 
-Without `--top`, the full report begins like this, and ends by tracing the last snapshot's damage to its
-outbreaks.
+So the run began to fail in step 2, when k turned negative where a seam meets the desk.
+
+Without `--top 1` you get the full report, which lists every region. It begins like this, and ends by tracing
+the last snapshot's damage to its outbreaks.
 
     Grid 64 x 32 x 24: checking 48,384 of 49,152 cells
 
@@ -41,6 +39,24 @@ outbreaks.
     tmp/room/step_3.raw: 298 bad cells in 1 region (0 fresh, 1 spreading)
       values: 298 negative k
       spreading from outbreak 1: 298 cells within x 27-36, y 8-16, z 4-10
+
+## Running it on your own simulation
+Describe your grid and fields in [a case file](#the-input). Then name that file, followed by the snapshots,
+[oldest first](#the-snapshots-order). A last snapshot that the crash
+[cut off](#a-last-snapshot-thats-cut-off) is left out.
+
+    blowup [--top N | --cells] [--mask FILE] CASE SNAPSHOT...
+
+- `--top N` gives a short report that ranks the N worst outbreaks. N is any whole number of 1 or more.
+- `--cells` makes the full report list every cell of each fresh outbreak too. It can't be used with `--top`.
+- `--mask FILE` names a file that marks solid and unused cells one by one.
+
+The command exits with 0 if all the snapshots are clean, 1 if any has bad cells, and 2 if the input can't be
+used.
+
+## Reading the report
+A *region* is a group of bad cells that are joined by touching. It's a *fresh outbreak* if it touches no bad cell
+of the snapshot before, and otherwise it's *spreading*.
 
 Cells are numbered from 0, and `x 31-32` includes both ends. Two things touch if they share a face,
 an edge or a corner. A `touches:` line lists each kind and name once, however many places share it. So a
@@ -63,6 +79,36 @@ peak's snapshot is the first with that size.
 - `took in:` counts any outbreaks that merged into this one, however indirectly, and names the oldest.
   If the worst outbreak began harmlessly, the real one may be among those, so try a larger N.
 - `Not listed:` counts the other outbreaks, and their cells in the last snapshot.
+
+## What's proved, and what's only tested
+A rule that's proved holds for every input, within [the limits below](#where-the-proofs-stop). One that's only
+tested has held for the inputs that were tried. SPEC.md's three rules are all proved: declared cells never
+count, the counts are exact, and a fresh region touches no earlier damage.
+
+| Subject | What's proved | What's only tested |
+|-|-|-|
+| Skipped cells | No solid, unused or ghost cell is counted or put in a region, whether the case or the mask declares it. No other cell is skipped. A run that skips every cell never exits with 0. | Such a run is refused before anything is reported, and one cell is enough to go on. The heading's count of checked cells is right. Ghost layers, and whatever they hold, change only the heading and the cell numbers. |
+| Counts | A snapshot's number of bad cells, and its number of each fault in each field, are those of checking each value in turn. That holds for every precision, byte order, layout and header. | A field's limit is rounded down to an `f32` correctly. An outbreak's own `values:` line is right. |
+| Regions | Cells touch if, and only if, they share a face, an edge or a corner, also across a periodic side. Every bad cell is in one region, and no other cell is in any. Bad cells that touch are in the same region, and a chain of touching bad cells joins any two cells of a region. | The number of regions is right, and so are each one's size, bounds and listed cells. |
+| Outbreaks | A region is fresh if, and only if, it touches no bad cell of the snapshot before. Any other is traced to an outbreak that it touches: the one that was largest in the snapshot before, or in a tie the lowest-numbered. An outbreak's size is the sum of its regions' sizes. | The number of fresh regions is right, and so is each outbreak's number. The line for merged damage names the right other outbreaks, and the summary is right. |
+| `touches:` lines | Looking up what a row of bad cells touches finds every such boundary, seam and box, and no others. Listing each kind and name of those once loses none, adds none and repeats none. | All of an outbreak's cells are looked up, and the grid's own sides are in the right places. The mask's cells are named if they're touched. What's found reaches the line, in order. |
+| The ranking | Of the sizes that the ranking is given, no outbreak that's left out had a greater peak than one that's listed. The peaks are listed greatest first. | It's given the right sizes from every snapshot, and never overstates a peak. It lists the right number of outbreaks, settles ties and dates each peak correctly. Its `sizes:`, `took in:`, `fate:` and `Not listed:` lines are right. Every count, number and size agrees with the full report. |
+| A cut-off snapshot | A snapshot is only called cut off if it's the last of several, and was a file with too few bytes. It's then not scanned, and the run doesn't exit with 0. | Such a file is never refused instead, and its line is right. The rest of the report is the one without that file, whatever it holds. |
+| The snapshots' order | Nothing is proved. | The warning follows its rule, and depends only on the numbers in the names. |
+
+### Where the proofs stop
+- They start after the options and the case file are parsed, and end before the report is put into words. So
+  the parsing, the refusal of every null and the report's wording are only tested. So is the exit code, beyond
+  what the table says.
+- They cover scanning each part of a snapshot, and putting the parts together, but not handing out that
+  work. So it's only tested that every whole snapshot is scanned, in the order given, and that each part
+  gets the right file and the right cells to skip.
+- They suppose that a file doesn't change while it's read. Every run
+  [checks for that](#a-snapshot-thats-still-being-written), and checks each file's size.
+- Nothing is proved about crashes, time or memory.
+
+Every run also checks that a snapshot's parts arrive in order and cover the grid, and that its regions' sizes
+add up to its number of bad cells. Only a bug could break those, and the program would then stop.
 
 ## The input
 A snapshot is a file of bare floats, in which x changes fastest, then y, then z. The case is a JSON
@@ -158,6 +204,14 @@ called a fresh outbreak. Say that an axis has n stored cells, and g layers at ea
   cell, or a surface no face of one. So an inlet on the first side is at line g, and not 0.
 - Each axis needs at least one real cell.
 
+### A snapshot that's still being written
+Stop the solver before you run this. A snapshot whose size or modification time changes while it's scanned, or
+that's replaced between two of its parts, ends the run with 2. But a snapshot has no checksum or end mark, so two
+things go unnoticed.
+
+- A change that keeps the size and the time isn't seen, as when a solver writes through a memory mapping.
+- A file that was given its full size and never filled reads as zeros, and so as clean.
+
 ## Speed
 [bench/make_load.py](bench/make_load.py) writes a failed run of 24 snapshots of 384 MB, in which a
 speckled outbreak grows to over half of the cells and 15,000 regions. On four cores, that list given
@@ -173,76 +227,37 @@ for each living outbreak, and no more than N of those that have ended. Only a ra
 costs more: listing all of several hundred thousand outbreaks takes up to twice as long, and all of 4
 million takes five times as long.
 
-## What's proved, and what's tested
-### Proved, for all inputs
-The first three are SPEC.md's rules. All have the limits under [Where the proofs stop](#where-the-proofs-stop).
+## Working on the code
+[NOTES.md](NOTES.md) has the rules that must always hold, and some finer points of behavior. A change has to pass
+`stet prove --thorough`, and then `stet test --thorough --scripts`.
 
-- **Solid, unused and ghost cells never count.** None of them is counted or put in a region, whether
-  the case or the mask declares it, and no other cell is skipped.
-- **A snapshot's counts are exact.** Its number of bad cells, and its number of each fault in each
-  field, are those of checking each value in turn, for every precision, byte order, layout and header.
-  Rounding a field's limit down to an `f32` is only tested.
-- **A region is fresh if, and only if, it touches no bad cell of the snapshot before.**
-- Every bad cell is in one region, and no other cell is in any. Bad cells that touch are in the same
-  region, and a chain of touching bad cells joins any two cells of a region.
-- Cells touch if, and only if, they share a face, an edge or a corner, also across a periodic side.
-- Spreading damage is traced to an outbreak that it touches: the one that was largest in the snapshot
-  before, or in a tie the lowest-numbered. An outbreak's size is the sum of its regions' sizes, but
-  counting a region's cells is only tested.
-- No outbreak that's left out of the ranking had a greater peak than one that's in it, and the peaks are
-  listed greatest first. It's only tested that the ranking gets the right sizes from every snapshot, and
-  that it never overstates a peak.
-- Looking up what a row of bad cells touches finds every such boundary, seam and box, and no others.
-  Listing each kind and name of those once loses none, adds none and repeats none.
-- A run that skips every cell never exits with 0. It's only tested that it's refused before anything is
-  reported, and that one cell is enough to go on.
-- A snapshot is only called cut off if it's the last of several, and was a file with too few bytes.
-  It's then not scanned, and the run doesn't exit with 0. It's only tested that such a file is never
-  refused instead.
+A run goes through the modules of [src/](src) in this order.
 
-[src/plain.stet](src/plain.stet) defines the value-by-value check. The claims of `read_domain`, `run_job`
-and [src/findings.stet](src/findings.stet) tie the program to it.
+1. `run` in main.stet takes the command line from options.stet. It has inputs.stet read the case (case_file.stet),
+   check the snapshots' sizes and find the cells to skip (domain.stet).
+2. jobs.stet shares each snapshot among the cores. On each, scan.stet reads a part, values.stet classifies its
+   values, and symptoms.stet remembers what's wrong with each bad cell.
+3. findings.stet puts the parts together in a set of cells (volume.stet). Then regions.stet joins those up,
+   tracking.stet traces the regions to outbreaks, and evidence.stet finds what the fresh ones touch.
+4. For `--top`, ranking.stet keeps the worst outbreaks. Last, report.stet puts it all into words.
 
-### Where the proofs stop
-- They suppose that a file doesn't change while it's read. Nothing is proved about crashes, time or
-  memory.
-- They start after the options and the case file are parsed, and end before the report is put into words.
-- They cover scanning each part of a snapshot, and putting the parts together, but not handing out that
-  work. So it's only tested that every whole snapshot is scanned, in the order given, and that each part
-  gets the right file and the right cells to skip.
+[src/plain.stet](src/plain.stet) defines the value-by-value check. The claims of `read_domain` in inputs.stet,
+`run_job` in jobs.stet and [src/findings.stet](src/findings.stet) tie the program to it, and the longer lemmas
+are in [src/proofs/](src/proofs). That check, the other spec functions, the tests' model and their plain searches
+look like copies of the code. Keep them apart from it, or one slip would change both.
 
-### Only tested
-- Parsing the command line and the case file, and that every null is refused.
-- That the whole report with ghost layers is the one without them, apart from its heading and its cell
-  numbers, and so that nothing in a ghost changes it.
-- How many regions there are, and how many of them are fresh. Each one's number, size, bounds, listed
-  cells and `values:` line.
-- The rest of an outbreak's `touches:` line: that all its cells are looked up, where the grid's own
-  sides are, whether it touches the mask's cells, and that what's found reaches the line, in order.
-- Which other outbreaks the line for merged damage names, and the summary.
-- The rest of the ranking: how many it lists, its ties, each peak's snapshot, and the `sizes:`,
-  `took in:`, `fate:` and `Not listed:` lines.
-- That every count, number and size in the short report agrees with the full one.
-- A cut-off snapshot's line, and that the rest of the report is the one without that file, whatever it
-  holds.
-- The report's wording, the heading's count of checked cells, and the rest of the exit code.
-- The warning about the snapshots' order, and that it depends only on the numbers in their names.
-
-Both reports are compared whole with a plain model's on generated simulations, also when each snapshot is
-cut into several jobs. With ghost layers, the full one is also compared with that of the same simulation
-without them. With a cut-off snapshot, both are compared with the model's, and with those without that
-file. The regions are compared with a plain search's on larger grids. A snapshot is cut short, finished
-or written over at each file operation in turn. The built program is run on snapshots of 8 million
-cells, some with solids, a mask, periodic sides, ghosts, a header and interleaved fields, and it's
-timed with 16,000 boundaries, seams and boxes. Its short report is compared with one that's worked out
-from the full report's words, and its memory is measured as 2 million outbreaks begin and end.
-
-### Checked on every run
-- A snapshot or a mask of the wrong size is refused before anything is reported, unless it's a last
-  snapshot that's cut off.
-- A snapshot whose size or modification time changes while it's scanned, or that's replaced between
-  two of its parts, ends the run with 2. A change that keeps the size and the time isn't noticed, as
-  when a solver writes through a memory mapping. So stop the solver first. Nor is a file that was
-  given its full size and never filled: it reads as zeros, and so as clean.
-- A snapshot's parts have to arrive in order and cover the grid, and its regions' sizes have to add up
-  to its number of bad cells. Only a bug could break those, and the program would then stop.
+### The tests
+- A module's own tests are in it or beside it. For instance, src/regions.tests compares the regions with a plain
+  search's, and src/order.tests has all the tests of the warning about the order.
+- [src/end_to_end/](src/end_to_end) runs the whole command on a simulated machine, with a file for each subject.
+  To add a test, start it with `with_case` from src/main.tests, and write its input with helpers.tests.
+  - generated.tests compares both reports whole with a plain model's, on made-up simulations. Some of those take
+    several jobs for each snapshot. Others have ghost layers or a cut-off snapshot, and are also compared with
+    the same simulation without them.
+  - changing_files.tests cuts a snapshot short, finishes it or writes over it at each file operation in turn.
+- The scripts in [test/](test) run the built program.
+  - run.sh tries the exit codes, and real folders, links and pipes.
+  - large.py uses snapshots of 8 million cells, some with solids, a mask, periodic sides, ghosts, a header and
+    interleaved fields. It also times a case with 16,000 boundaries, seams and boxes.
+  - top.py compares the short report with one that's worked out from the full report's words, and measures its
+    memory as 2 million outbreaks begin and end.
